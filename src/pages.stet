@@ -1,0 +1,82 @@
+// Page ranges, such as "1-3,7,9-", and the pages that they select from a document.
+import bytes { Bytes }
+
+pub const max_pages = 1_000_000
+
+// A page's number, counting from 1, or a number of pages.
+pub type Page = Int where 1 <= it <= max_pages
+
+pub data Range { first: Page, last: Page } where first <= last
+
+// The pages to print. They're kept as ranges, so that a long document takes no more room.
+pub type Selection { pub readonly ranges: List<Range>, pub readonly count: Page }
+  claim @count == @ranges.sum(range => range.last - range.first + 1)
+
+pub Selection is Bytes
+
+pub table Problem | message: Str {
+  malformed       | "pages must look like 1-3,7,9-"
+  outside         | "a page is outside the document"
+  out_of_order    | "page ranges must go upward, and can't overlap"
+}
+
+// Every page of the ranges, one by one.
+pub spec fn listed(ranges: [Range]) -> [Int] {
+  claim result.size == ranges.sum(range => range.last - range.first + 1)
+
+  range = ranges.first() else return []
+  range_list(range.first, range.last + 1) + listed(ranges[1..])
+}
+
+// A range with no end, such as "9-", runs to the document's last page.
+pub fn parse(text: Str, document_pages: Page) -> Selection {
+  var ranges = List<Range>()
+  for part in text.split(',') {
+    range = parse_range(part.trim(), document_pages)
+    if ranges.last() is some(previous) and range.first <= previous.last {
+      fail Problem.out_of_order
+    }
+
+    ranges.push(range)
+  }
+
+  count = ranges.sum(range => range.last - range.first + 1)
+  Selection { ranges, count }
+}
+
+fn parse_range(text: Str, document_pages: Page) -> Range {
+  (start, end) = text.cut('-')
+  first = parse_page(start, document_pages)
+  last = match end {
+    none => first
+    some("") => document_pages
+    some(digits) => parse_page(digits, document_pages)
+  }
+
+  if last < first { fail Problem.out_of_order }
+  Range { first, last }
+}
+
+fn parse_page(digits: Str, document_pages: Page) -> Page {
+  number = digits.parse_digits(10) else fail Problem.malformed
+  if not 1 <= number <= document_pages { fail Problem.outside }
+  Page(number)
+}
+
+// The page at this position among the selected ones, counting from 0.
+pub fn Selection.page_at(self, position: Int) -> Page {
+  require 0 <= position < @count
+  claim result == listed(@ranges)[position]
+
+  var left = position
+  for at, range in @ranges {
+    invariant 0 <= left < listed(@ranges[at..]).size
+    invariant listed(@ranges[at..])[left] == listed(@ranges)[position]
+
+    size = range.last - range.first + 1
+    if left < size { return range.first + left }
+    left -= size
+  }
+
+  panic("the ranges hold `count` pages")
+}
