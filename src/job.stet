@@ -1,0 +1,120 @@
+// One job's progress and its money, from when it's accepted until its last sheet.
+import ./layout { Sheet }
+import ./orders { Credits, Name, Order, PagePrice }
+
+// Identifies one attempt to print one sheet.
+pub type Ticket = Int
+
+// A copy that has been begun.
+pub data Progress {
+  number: Int,             // counting from 1
+  confirmed: Size = 0,     // how many sheets are out, which is also the index of the next one
+  ticket: Ticket? = none,  // the next sheet's, while the printer hasn't answered for it
+}
+
+pub type Job {
+  pub readonly order: Order,
+  pub readonly price: PagePrice,
+  pub readonly begun: Size = 0,
+  pub readonly finished: Size = 0,
+  // The copy that each printer is working on.
+  pub readonly printing: Map<Text, Progress> = Map(),
+  pub readonly charged: Credits = 0,
+  pub readonly reserved: Credits,
+}
+  claim @begun <= @order.copies
+  claim every _, progress in @printing { progress.confirmed < @order.layout.sheet_count() }
+
+  // Exactly the pages that are still to come are reserved.
+  claim @reserved
+    == @price * (
+      (@order.copies - @begun) * @order.layout.pages.count + @printing.values()
+        .sum(progress => @order.layout.pages.count - @order.layout.pages_before(progress.confirmed))
+    )
+  claim @charged + @reserved <= @order.quote(@price)
+
+// Everything that can happen to a job. Each names the printer where it happens.
+pub type Step =
+  | begin(Name)         // it takes the next copy
+  | feed(Name, Ticket)  // it's sent its copy's next sheet
+  | confirm(Name)       // that sheet came out
+  | spoil(Name)         // that sheet didn't come out, and has to be sent again
+
+// The step makes no sense for the job as it stands.
+pub data OutOfStep {}
+
+pub fn Job.new(take order: Order, price: PagePrice) -> Job {
+  reserved = order.quote(price)
+  Job { order, price, reserved }
+}
+
+pub fn Job.has_waiting_copy(self) -> Bool { @begun < @order.copies }
+
+pub fn Job.has_ended(self) -> Bool {
+  claim if result { @reserved == 0 }
+
+  not @has_waiting_copy() and @printing.is_empty()
+}
+
+// The first unconfirmed sheet of the printer's copy.
+pub fn Job.next_sheet(self, printer: Str) -> Sheet? {
+  progress = try @printing.get(printer)
+  @order.layout.sheet(progress.confirmed)
+}
+
+pub fn Job.apply(edit self, step: Step) {
+  claim if fails { identical(self, old self) }
+  claim @order == old @order and @price == old @price
+
+  // Only a confirmation costs anything, and it costs the pages on the sheet that was sent.
+  claim if succeeds {
+    if step is :confirm(printer) {
+      (old self).next_sheet(printer) is some(sheet)
+        and @charged == old @charged + sheet.page_count() * @price
+    } else {
+      @charged == old @charged
+    }
+  }
+
+  match step {
+    :begin(printer) => @begin(printer)
+    :feed(printer, ticket) => @feed(printer, ticket)
+    :confirm(printer) => @confirm(printer)
+    :spoil(printer) => @spoil(printer)
+  }
+}
+
+fn Job.begin(edit self, printer: Str) {
+  if @printing.has(printer) or not @has_waiting_copy() { fail OutOfStep {} }
+  @begun += 1
+  @printing[printer] = Progress { number: @begun }
+}
+
+fn Job.feed(edit self, printer: Str, ticket: Ticket) {
+  edit progress = @printing.get(printer) else fail OutOfStep {}
+  if progress.ticket is not none { fail OutOfStep {} }
+  progress.ticket = ticket
+}
+
+fn Job.confirm(edit self, printer: Str) {
+  progress = @printing.get(printer) else fail OutOfStep {}
+  if progress.ticket is none { fail OutOfStep {} }
+
+  cost = @order.layout.sheet(progress.confirmed).page_count() * @price
+  confirmed = progress.confirmed + 1
+  if confirmed == @order.layout.sheet_count() {
+    _ = @printing.swap_remove(printer)
+    @finished += 1
+  } else {
+    @printing[printer] = Progress { ..progress, confirmed, ticket: none }
+  }
+
+  @reserved -= cost
+  @charged += cost
+}
+
+fn Job.spoil(edit self, printer: Str) {
+  edit progress = @printing.get(printer) else fail OutOfStep {}
+  if progress.ticket is none { fail OutOfStep {} }
+  progress.ticket = none
+}

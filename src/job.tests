@@ -1,0 +1,48 @@
+import ./samples
+
+fn Job.print_sheet(edit self, printer: Name) {
+  @apply(:feed(printer, 1))
+  @apply(:confirm(printer))
+}
+
+test "each confirmed sheet turns its pages from reserved to charged" {
+  var job = Job.new(samples.order("ann", page_count: 3, copies: 2), price: 5)
+  expect (job.charged, job.reserved) == (0, 30)
+
+  job.apply(:begin("desk"))
+  job.print_sheet("desk")
+  expect (job.charged, job.reserved) == (10, 20)
+  job.print_sheet("desk")  // Its back is blank.
+  expect (job.charged, job.reserved) == (15, 15)
+  expect job.finished == 1 and not job.has_ended()
+
+  job.apply(:begin("desk"))
+  for _ in 0..2 { job.print_sheet("desk") }
+  expect (job.charged, job.reserved) == (30, 0) and job.has_ended()
+}
+
+test "a spoiled sheet is free, and is the next one again" {
+  var job = Job.new(samples.order("ann", page_count: 6, copies: 1), price: 1)
+  job.apply(:begin("desk"))
+  job.print_sheet("desk")
+  job.apply(:feed("desk", 2))
+  job.apply(:spoil("desk"))
+  expect job.charged == 2 and job.next_sheet("desk") == Sheet { front: 3, back: 4 }
+}
+
+test "two printers each work on a copy of their own" {
+  var job = Job.new(samples.order("ann", page_count: 4, copies: 2), price: 1)
+  job.apply(:begin("desk"))
+  job.apply(:begin("hall"))
+  job.print_sheet("hall")
+  expect job.next_sheet("desk")?.front == 1 and job.next_sheet("hall")?.front == 3
+  expect job.apply(:begin("attic")) fails OutOfStep {}
+}
+
+test "a sheet can't be confirmed before it's sent, or twice" {
+  var job = Job.new(samples.order("ann", page_count: 4, copies: 1), price: 1)
+  job.apply(:begin("desk"))
+  expect job.apply(:confirm("desk")) fails OutOfStep {}
+  job.print_sheet("desk")
+  expect job.apply(:confirm("desk")) fails OutOfStep {}
+}

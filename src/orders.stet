@@ -1,0 +1,34 @@
+// What a member asks to have printed, and the words and units that the whole program shares.
+import bytes { Bytes }
+import ./layout { Layout }
+
+// These limits are far above any real order. They keep every amount below 2^53, so that any JSON
+// reader gets it exactly.
+pub const max_credits = 1_000_000_000_000_000
+pub type Credits = Int where 0 <= it <= max_credits
+pub type Copies = Int where 1 <= it <= 1_000_000
+pub type PagePrice = Int where 0 <= it <= 1000
+
+// The name of a member, a printer, a tray or a paper size. There are no capitals, so that "Ann" and
+// "ann" can't become two accounts.
+pub type Name = Text
+  where 1 <= it.size <= 100
+      and it.bytes.all(c => c is 'a'..='z' | '0'..='9' | '-' | '_' | '.' | '@'),
+    "must be 1 to 100 of a-z, 0-9, -, _, . and @"
+
+// What the printers know a document by, such as a path or a URL.
+pub type Document = Text where 1 <= it.size <= 4096, "must be 1 to 4,096 bytes"
+
+pub data Order {
+  member: Name,
+  document: Document,
+  layout: Layout,
+  copies: Copies,
+  paper: Name,
+  is_color: Bool,
+}
+
+pub Order is Bytes
+
+// What the order costs if every sheet is printed. A blank back is free.
+pub fn Order.quote(self, price: PagePrice) -> Credits { @copies * @layout.pages.count * price }
