@@ -40,6 +40,12 @@ pub type Step =
   | confirm(Name)       // that sheet came out
   | spoil(Name)         // that sheet didn't come out, and has to be sent again
 
+pub fn Step.printer(self) -> Str {
+  match self {
+    :begin(printer) | :feed(printer, _) | :confirm(printer) | :spoil(printer) => printer
+  }
+}
+
 // The step makes no sense for the job as it stands.
 pub data OutOfStep {}
 
@@ -65,6 +71,10 @@ pub fn Job.next_sheet(self, printer: Str) -> Sheet? {
 pub fn Job.apply(edit self, step: Step) {
   claim if fails { identical(self, old self) }
   claim @order == old @order and @price == old @price
+  claim @charged + @reserved <= old @charged + old @reserved
+  claim every other: Text {
+    other == step.printer() or @printing.get(other) == (old @printing).get(other)
+  }
 
   // Only a confirmation costs anything, and it costs the pages on the sheet that was sent.
   claim if succeeds {

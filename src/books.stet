@@ -1,0 +1,95 @@
+// Every account and job. They change only by entries, so the entries alone can rebuild them.
+import ./job { Job, OutOfStep, Step }
+import ./orders { Credits, Name, Order, PagePrice }
+
+// Jobs are numbered from 1, in the order that they were accepted.
+pub type JobNumber = Int
+
+pub data Account { granted: Credits = 0, spent: Credits = 0, reserved: Credits = 0 }
+
+pub fn Account.available(self) -> Int { @granted - @spent - @reserved }
+
+pub type Books {
+  pub readonly accounts: Map<Text, Account> = Map(),
+  pub readonly jobs: Map<JobNumber, Job> = Map(),
+  // The job that each busy printer has a copy of.
+  pub readonly holders: Map<Text, JobNumber> = Map(),
+}
+  claim every number, job in @jobs { number <= @jobs.size and @accounts.has(job.order.member) }
+
+  // An account shows just what its own jobs have cost and still hold, and is never overdrawn.
+  claim every member, account in @accounts {
+    account.spent
+      == @jobs.values().sum(job => if job.order.member == member { job.charged } else { 0 })
+  }
+  claim every member, account in @accounts {
+    account.reserved
+      == @jobs.values().sum(job => if job.order.member == member { job.reserved } else { 0 })
+  }
+  claim every _, account in @accounts { account.spent + account.reserved <= account.granted }
+
+  // No printer has copies of two jobs at once.
+  claim every number, job in @jobs {
+    every printer, _ in job.printing { @holders.get(printer) == number }
+  }
+
+pub type Entry = grant(Name, Credits) | accept(Order, PagePrice) | step(JobNumber, Step)
+
+pub type Refusal = unknown_member | too_little_credit(needed: Int, available: Int) | too_much_credit
+
+pub fn Books.new() -> Books { Books {} }
+
+pub fn Books.job(self, number: JobNumber) -> read Job {
+  @jobs.get(number) else panic("jobs are never removed")
+}
+
+pub fn Books.apply(edit self, entry: Entry) {
+  claim if fails { identical(self, old self) }
+
+  match entry {
+    :grant(member, credits) => @grant(member, credits)
+    :accept(order, price) => @accept(order, price)
+    :step(number, step) => @step(number, step)
+  }
+}
+
+// A member's first credit opens their account.
+fn Books.grant(edit self, member: Str, credits: Credits) {
+  account = @accounts.get(member) else Account {}
+  granted = Credits.of(account.granted + credits) else fail Refusal.too_much_credit
+  @accounts[member] = Account { ..account, granted }
+}
+
+fn Books.accept(edit self, order: Order, price: PagePrice) {
+  // An order is accepted whenever its member can pay for all of it.
+  claim succeeds
+    == ((old @accounts).get(order.member) is some(account)
+      and order.quote(price) <= account.available())
+
+  edit account = @accounts.get(order.member) else fail Refusal.unknown_member
+  job = Job.new(order, price)
+  if job.reserved > account.available() {
+    fail Refusal.too_little_credit(job.reserved, account.available())
+  }
+
+  account.reserved += job.reserved
+  @jobs[@jobs.size + 1] = job
+}
+
+fn Books.step(edit self, number: JobNumber, step: Step) {
+  edit job = @jobs.get(number) else fail OutOfStep {}
+  printer = step.printer()
+  if @holders.get(printer) is some(holder) and holder != number { fail OutOfStep {} }
+
+  (was_charged, was_reserved) = (job.charged, job.reserved)
+  job.apply(step)
+
+  edit account = @accounts.get(job.order.member) else panic("every job has an account")
+  account.reserved += job.reserved - was_reserved
+  account.spent += job.charged - was_charged
+  if job.printing.has(printer) {
+    @holders[printer] = number
+  } else {
+    _ = @holders.swap_remove(printer)
+  }
+}
