@@ -1,0 +1,59 @@
+// The operator's config: the printers, what each can do, and the prices.
+import json { Json }
+import ./orders { Name, Order, PagePrice }
+
+pub data Site { prices: Map<Name, PaperPrices>, printers: Map<Name, Printer> }
+  where printers.all((_, printer) => printer.paper_trays.all((_, paper) => prices.has(paper))),
+    "every paper size in a tray needs a price"
+
+// The price of one printed side.
+pub data PaperPrices { mono: PagePrice, color: PagePrice }
+
+pub data Printer {
+  color: Bool = false,
+  two_sided: Bool = false,
+  paper_trays: Map<Name, Name>,  // the paper size in each tray
+  output_trays: OutputTrays,
+}
+
+pub type OutputTrays = List<Name> where it.size > 0, "can't be empty"
+
+pub Site is Json
+
+// What a printer last said about itself.
+pub data Condition { is_jammed: Bool = false, empty_trays: Set<Text> = Set() }
+
+// None if no printer here could ever do the order.
+pub fn Site.price_of(self, order: Order) -> PagePrice? {
+  if not @printers.any((_, printer) => printer.suits(order)) { return none }
+  prices = @prices.get(order.paper) else panic("every paper size in a tray has a price")
+  if order.is_color { prices.color } else { prices.mono }
+}
+
+pub fn Printer.suits(self, order: Order) -> Bool {
+  (@color or not order.is_color)
+    and (@two_sided or not order.layout.is_two_sided)
+    and @paper_trays.any((_, paper) => paper == order.paper)
+}
+
+// The tray to take the order's next sheet from, or none if this printer can't print it now.
+pub fn Printer.tray_for(self, order: Order, condition: Condition) -> Name? {
+  claim if result is some(tray) {
+    not condition.is_jammed
+      and not condition.empty_trays.has(tray)
+      and @paper_trays.get(tray) == order.paper
+      and (if order.is_color { @color })
+      and (if order.layout.is_two_sided { @two_sided })
+  }
+
+  claim if result is none and @suits(order) and not condition.is_jammed {
+    every tray, paper in @paper_trays { paper != order.paper or condition.empty_trays.has(tray) }
+  }
+
+  if condition.is_jammed or not @suits(order) { return none }
+  for tray, paper in @paper_trays {
+    if paper == order.paper and not condition.empty_trays.has(tray) { return tray }
+  }
+
+  none
+}

@@ -1,0 +1,44 @@
+import ./samples
+
+fn suitable(order: Order) -> Text {
+  samples.three_printers().printers
+    .filter_map((name, printer) => if printer.suits(order) { name } else { none })
+    .join(" ")
+}
+
+test "a printer needs the order's paper, color and sides" {
+  plain = samples.order("ann", page_count: 2, copies: 1)
+  expect suitable(plain) == "desk hall"
+  expect suitable(Order { ..plain, is_color: true }) == "hall"
+  expect suitable(Order { ..plain, paper: "letter" }) == ""
+
+  var large = Order { ..plain, paper: "a3" }
+  expect suitable(large) == "hall"
+  large.layout.is_two_sided = false
+  expect suitable(large) == "attic hall"
+}
+
+test "the price follows the paper and the color" {
+  site = samples.three_printers()
+  plain = samples.order("ann", page_count: 2, copies: 1)
+  expect site.price_of(plain) == 1
+  expect site.price_of(Order { ..plain, is_color: true }) == 4
+  expect site.price_of(Order { ..plain, paper: "a3" }) == 2
+  expect site.price_of(Order { ..plain, paper: "letter" }) is none
+}
+
+test "another tray with the same paper stands in for an empty one" {
+  desk = samples.three_printers().printers["desk"]
+  order = samples.order("ann", page_count: 2, copies: 1)
+  expect desk.tray_for(order, Condition {}) == "1"
+  expect desk.tray_for(order, Condition { empty_trays: Set.of(["1"]) }) == "2"
+  expect desk.tray_for(order, Condition { empty_trays: Set.of(["1", "2"]) }) is none
+  expect desk.tray_for(order, Condition { is_jammed: true }) is none
+}
+
+test "a config with a gap is refused" {
+  unpriced = `{"prices":{},"printers":{"p":{"paper_trays":{"1":"a4"},"output_trays":["top"]}}}`
+  expect json.decode_strict<Site>(unpriced) fails e and "{e}".contains("needs a price")
+  no_output = `{"prices":{},"printers":{"p":{"paper_trays":{},"output_trays":[]}}}`
+  expect json.decode_strict<Site>(no_output) fails e and "{e}".contains("can't be empty")
+}
