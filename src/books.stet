@@ -1,6 +1,7 @@
 // Every account and job. They change only by entries, so the entries alone can rebuild them.
 import ./job { Job, OutOfStep, Step }
 import ./orders { Credits, Name, Order, PagePrice }
+import ./turns { Turns }
 
 // Jobs are numbered from 1, in the order that they were accepted.
 pub type JobNumber = Int
@@ -14,8 +15,13 @@ pub type Books {
   pub readonly jobs: Map<JobNumber, Job> = Map(),
   // The job that each busy printer has a copy of.
   pub readonly holders: Map<Text, JobNumber> = Map(),
+  // The jobs that have a copy waiting for a printer.
+  pub readonly waiting: Set<JobNumber> = Set(),
+  pub readonly turns: Turns = Turns.new(),
 }
   claim every number, job in @jobs { number <= @jobs.size and @accounts.has(job.order.member) }
+  claim every number in @waiting { @jobs.has(number) }
+  claim every number, job in @jobs { @waiting.has(number) == job.has_waiting_copy() }
 
   // An account shows just what its own jobs have cost and still hold, and is never overdrawn.
   claim every member, account in @accounts {
@@ -73,7 +79,9 @@ fn Books.accept(edit self, order: Order, price: PagePrice) {
   }
 
   account.reserved += job.reserved
-  @jobs[@jobs.size + 1] = job
+  number = @jobs.size + 1
+  @jobs[number] = job
+  @waiting.add(number)
 }
 
 fn Books.step(edit self, number: JobNumber, step: Step) {
@@ -87,6 +95,9 @@ fn Books.step(edit self, number: JobNumber, step: Step) {
   edit account = @accounts.get(job.order.member) else panic("every job has an account")
   account.reserved += job.reserved - was_reserved
   account.spent += job.charged - was_charged
+
+  if step is :begin(_) { @turns.record(printer, job.order.member, number) }
+  if job.has_waiting_copy() { @waiting.add(number) } else { @waiting.swap_remove(number) }
   if job.printing.has(printer) {
     @holders[printer] = number
   } else {

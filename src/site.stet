@@ -36,18 +36,23 @@ pub fn Printer.suits(self, order: Order) -> Bool {
     and @paper_trays.any((_, paper) => paper == order.paper)
 }
 
+pub fn Printer.can_print_now(self, order: Order, condition: Condition) -> Bool {
+  not condition.is_jammed
+    and @suits(order)
+    and @paper_trays.any(
+      (tray, paper) => paper == order.paper and not condition.empty_trays.has(tray)
+    )
+}
+
 // The tray to take the order's next sheet from, or none if this printer can't print it now.
 pub fn Printer.tray_for(self, order: Order, condition: Condition) -> Name? {
+  claim (result is not none) == @can_print_now(order, condition)
   claim if result is some(tray) {
     not condition.is_jammed
       and not condition.empty_trays.has(tray)
       and @paper_trays.get(tray) == order.paper
       and (if order.is_color { @color })
       and (if order.layout.is_two_sided { @two_sided })
-  }
-
-  claim if result is none and @suits(order) and not condition.is_jammed {
-    every tray, paper in @paper_trays { paper != order.paper or condition.empty_trays.has(tray) }
   }
 
   if condition.is_jammed or not @suits(order) { return none }
