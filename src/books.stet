@@ -1,5 +1,5 @@
 // Every account and job. They change only by entries, so the entries alone can rebuild them.
-import ./job { Job, OutOfStep, Step }
+import ./job { Job, OutOfStep, Step, Ticket }
 import ./orders { Credits, Name, Order, PagePrice }
 import ./turns { Turns }
 
@@ -18,6 +18,7 @@ pub type Books {
   // The jobs that have a copy waiting for a printer.
   pub readonly waiting: Set<JobNumber> = Set(),
   pub readonly turns: Turns = Turns.new(),
+  pub readonly last_ticket: Ticket = 0,
 }
   claim every number, job in @jobs { number <= @jobs.size and @accounts.has(job.order.member) }
   claim every number in @waiting { @jobs.has(number) }
@@ -96,6 +97,7 @@ fn Books.step(edit self, number: JobNumber, step: Step) {
   account.reserved += job.reserved - was_reserved
   account.spent += job.charged - was_charged
 
+  if step is :feed(_, feed) { @last_ticket = feed.ticket }
   if step is :begin(_) { @turns.record(printer, job.order.member, number) }
   if job.has_waiting_copy() { @waiting.add(number) } else { @waiting.swap_remove(number) }
   if job.printing.has(printer) {

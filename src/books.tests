@@ -13,7 +13,7 @@ test "an accepted job reserves its whole cost, and sheets turn that into spendin
   books.apply(:accept(samples.order("ann", page_count: 3, copies: 1), 2))
   expect books.accounts["ann"] == Account { granted: 10, spent: 0, reserved: 6 }
 
-  steps: List<Step> = [:begin("desk"), :feed("desk", 1), :confirm("desk")]
+  steps: List<Step> = [:begin("desk"), :feed("desk", samples.feed(1)), :confirm("desk")]
   for step in steps { books.apply(:step(1, step)) }
   expect books.accounts["ann"] == Account { granted: 10, spent: 4, reserved: 2 }
   expect books.accounts["bo"] == Account { granted: 10 }
@@ -44,7 +44,7 @@ test "a printer takes another job only when its copy is finished" {
   books.apply(:step(1, :begin("desk")))
   expect books.apply(:step(2, :begin("desk"))) fails OutOfStep {}
 
-  books.apply(:step(1, :feed("desk", 1)))
+  books.apply(:step(1, :feed("desk", samples.feed(1))))
   books.apply(:step(1, :confirm("desk")))
   books.apply(:step(2, :begin("desk")))
 }

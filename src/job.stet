@@ -5,11 +5,14 @@ import ./orders { Credits, Name, Order, PagePrice }
 // Identifies one attempt to print one sheet.
 pub type Ticket = Int
 
+// The order to print one sheet.
+pub data Feed { ticket: Ticket, paper_tray: Name, output_tray: Name }
+
 // A copy that has been begun.
 pub data Progress {
-  number: Int,             // counting from 1
-  confirmed: Size = 0,     // how many sheets are out, which is also the index of the next one
-  ticket: Ticket? = none,  // the next sheet's, while the printer hasn't answered for it
+  number: Int,          // counting from 1
+  confirmed: Size = 0,  // how many sheets are out, which is also the index of the next one
+  sent: Feed? = none,   // the next sheet, while the printer hasn't answered for it
 }
 
 pub type Job {
@@ -19,6 +22,8 @@ pub type Job {
   pub readonly finished: Size = 0,
   // The copy that each printer is working on.
   pub readonly printing: Map<Text, Progress> = Map(),
+  // How many of the job's sheets are in each printer's output trays.
+  pub readonly piles: Map<(Text, Text), Size> = Map(),
   pub readonly charged: Credits = 0,
   pub readonly reserved: Credits,
 }
@@ -35,10 +40,10 @@ pub type Job {
 
 // Everything that can happen to a job. Each names the printer where it happens.
 pub type Step =
-  | begin(Name)         // it takes the next copy
-  | feed(Name, Ticket)  // it's sent its copy's next sheet
-  | confirm(Name)       // that sheet came out
-  | spoil(Name)         // that sheet didn't come out, and has to be sent again
+  | begin(Name)       // it takes the next copy
+  | feed(Name, Feed)  // it's sent its copy's next sheet
+  | confirm(Name)     // that sheet came out
+  | spoil(Name)       // that sheet didn't come out, and has to be sent again
 
 pub fn Step.printer(self) -> Str {
   match self {
@@ -68,6 +73,15 @@ pub fn Job.next_sheet(self, printer: Str) -> Sheet? {
   @order.layout.sheet(progress.confirmed)
 }
 
+spec fn Job.sheets_in(self, place: (Text, Text)) -> Int { @piles.get(place) else 0 }
+
+spec fn Job.lands_in(self, step: Step, place: (Text, Text)) -> Bool {
+  step is :confirm(printer)
+    and @printing.get(printer)?.sent is some(sent)
+    and place.0 == printer
+    and place.1 == sent.output_tray
+}
+
 pub fn Job.apply(edit self, step: Step) {
   claim if fails { identical(self, old self) }
   claim @order == old @order and @price == old @price
@@ -86,9 +100,17 @@ pub fn Job.apply(edit self, step: Step) {
     }
   }
 
+  // A confirmed sheet is counted in the tray that it was sent to, and no other count changes.
+  claim if succeeds {
+    every place: (Text, Text) {
+      @sheets_in(place)
+        == (old self).sheets_in(place) + if (old self).lands_in(step, place) { 1 } else { 0 }
+    }
+  }
+
   match step {
     :begin(printer) => @begin(printer)
-    :feed(printer, ticket) => @feed(printer, ticket)
+    :feed(printer, feed) => @feed(printer, feed)
     :confirm(printer) => @confirm(printer)
     :spoil(printer) => @spoil(printer)
   }
@@ -100,15 +122,16 @@ fn Job.begin(edit self, printer: Str) {
   @printing[printer] = Progress { number: @begun }
 }
 
-fn Job.feed(edit self, printer: Str, ticket: Ticket) {
+fn Job.feed(edit self, printer: Str, feed: Feed) {
   edit progress = @printing.get(printer) else fail OutOfStep {}
-  if progress.ticket is not none { fail OutOfStep {} }
-  progress.ticket = ticket
+  if progress.sent is not none { fail OutOfStep {} }
+  progress.sent = feed
 }
 
-fn Job.confirm(edit self, printer: Str) {
+fn Job.confirm(edit self, printer: Text) {
   progress = @printing.get(printer) else fail OutOfStep {}
-  if progress.ticket is none { fail OutOfStep {} }
+  sent = progress.sent else fail OutOfStep {}
+  @piles.get_or_insert((printer, sent.output_tray), 0) += 1
 
   cost = @order.layout.sheet(progress.confirmed).page_count() * @price
   confirmed = progress.confirmed + 1
@@ -116,7 +139,7 @@ fn Job.confirm(edit self, printer: Str) {
     _ = @printing.swap_remove(printer)
     @finished += 1
   } else {
-    @printing[printer] = Progress { ..progress, confirmed, ticket: none }
+    @printing[printer] = Progress { ..progress, confirmed, sent: none }
   }
 
   @reserved -= cost
@@ -125,6 +148,6 @@ fn Job.confirm(edit self, printer: Str) {
 
 fn Job.spoil(edit self, printer: Str) {
   edit progress = @printing.get(printer) else fail OutOfStep {}
-  if progress.ticket is none { fail OutOfStep {} }
-  progress.ticket = none
+  if progress.sent is none { fail OutOfStep {} }
+  progress.sent = none
 }

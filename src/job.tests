@@ -1,7 +1,7 @@
 import ./samples
 
 fn Job.print_sheet(edit self, printer: Name) {
-  @apply(:feed(printer, 1))
+  @apply(:feed(printer, samples.feed(1)))
   @apply(:confirm(printer))
 }
 
@@ -25,7 +25,7 @@ test "a spoiled sheet is free, and is the next one again" {
   var job = Job.new(samples.order("ann", page_count: 6, copies: 1), price: 1)
   job.apply(:begin("desk"))
   job.print_sheet("desk")
-  job.apply(:feed("desk", 2))
+  job.apply(:feed("desk", samples.feed(2)))
   job.apply(:spoil("desk"))
   expect job.charged == 2 and job.next_sheet("desk") == Sheet { front: 3, back: 4 }
 }
@@ -45,4 +45,15 @@ test "a sheet can't be confirmed before it's sent, or twice" {
   expect job.apply(:confirm("desk")) fails OutOfStep {}
   job.print_sheet("desk")
   expect job.apply(:confirm("desk")) fails OutOfStep {}
+}
+
+test "confirmed sheets are counted in the trays that they went to" {
+  var job = Job.new(samples.order("ann", page_count: 4, copies: 2), price: 1)
+  job.apply(:begin("desk"))
+  job.apply(:begin("hall"))
+  for _ in 0..2 { job.print_sheet("desk") }
+  job.apply(:feed("hall", Feed { ticket: 3, paper_tray: "1", output_tray: "left" }))
+  expect job.piles.size == 1
+  job.apply(:confirm("hall"))
+  expect job.piles[("desk", "top")] == 2 and job.piles[("hall", "left")] == 1
 }

@@ -1,5 +1,6 @@
 // Values for the other tests to start from.
 import json
+import ./job { Feed, Ticket }
 import ./layout { Layout }
 import ./orders { Copies, Name, Order }
 import ./pages { Page }
@@ -11,6 +12,8 @@ pub fn order(member: Name, page_count: Page, copies: Copies) -> Order {
   layout = Layout { pages: selection, is_two_sided: true }
   Order { member, document: "{member}.pdf", layout, copies, paper: "a4", is_color: false }
 }
+
+pub fn feed(ticket: Ticket) -> Feed { Feed { ticket, paper_tray: "1", output_tray: "top" } }
 
 // "desk" has A4 in two trays, "attic" has one-sided A3, and "hall" can do anything.
 pub const config: [u8] = embed "../examples/site.json"

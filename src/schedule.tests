@@ -23,7 +23,7 @@ fn serve(edit books: Books, name: Name, turns: Int) -> List<JobNumber> {
   var served = List<JobNumber>()
   for _ in 0..turns {
     number = next_job(books, name, printer, Condition {}) else break
-    steps: List<Step> = [:begin(name), :feed(name, 1), :confirm(name)]
+    steps: List<Step> = [:begin(name), :feed(name, samples.feed(1)), :confirm(name)]
     for step in steps { books.apply(:step(number, step)) }
     served.push(number)
   }

@@ -36,6 +36,12 @@ pub fn Printer.suits(self, order: Order) -> Bool {
     and @paper_trays.any((_, paper) => paper == order.paper)
 }
 
+// A job keeps to one tray at each printer, and consecutive jobs get different trays if there are
+// any.
+pub fn Printer.output_tray_for(self, job_number: Int) -> Name {
+  @output_trays[(job_number - 1).floor_mod(@output_trays.size)]
+}
+
 pub fn Printer.can_print_now(self, order: Order, condition: Condition) -> Bool {
   not condition.is_jammed
     and @suits(order)

@@ -42,3 +42,8 @@ test "a config with a gap is refused" {
   no_output = `{"prices":{},"printers":{"p":{"paper_trays":{},"output_trays":[]}}}`
   expect json.decode_strict<Site>(no_output) fails e and "{e}".contains("can't be empty")
 }
+
+test "jobs go round a printer's output trays" {
+  hall = samples.three_printers().printers["hall"]
+  expect [1, 2, 3].map(number => hall.output_tray_for(number)).join(" ") == "left right left"
+}
