@@ -1,0 +1,106 @@
+// Turns each message from a client into entries for the books and messages to send. It uses no
+// ports, so all waiting, saving and sending is left to its caller.
+import json
+import ./books { Books, Entry }
+import ./job { OutOfStep }
+import ./layout { Layout }
+import ./orders { Order }
+import ./pages
+import ./protocol { Incoming, Outgoing, Refused }
+import ./reports
+import ./site { Site }
+
+// Identifies one client's connection. A number is never used twice.
+pub type Connection = Int
+
+pub data Effects { entries: List<Entry> = [], messages: List<(Connection, Outgoing)> = [] }
+
+pub type Spooler { site: Site, pub readonly books: Books, effects: Effects = Effects {} }
+
+pub fn Spooler.new(take site: Site, take books: Books) -> Spooler { Spooler { site, books } }
+
+// Returns all that has to be done for the calls since the last time.
+pub fn Spooler.take_effects(edit self) -> Effects { replace(edit @effects, Effects {}) }
+
+pub fn Spooler.receive(edit self, from: Connection, line: [u8]) {
+  @handle(from, decode(line)) catch Refused(refused) { @send(from, :refused(refused)) }
+}
+
+fn decode(line: [u8]) -> Incoming {
+  json.decode_strict<Incoming>(line) catch e { fail Refused { reason: :malformed, message: "{e}" } }
+}
+
+fn Spooler.handle(edit self, from: Connection, message: Incoming) {
+  match message {
+    :credit(credit) => {
+      @enter(:grant(credit.member, credit.credits))
+      @send_account(from, credit.member)
+    }
+    :print(request) => {
+      number = @accept(request)
+      @send(from, :job(reports.of_job(@books, number)))
+    }
+    :status(status) => @send_account(from, status.member)
+  }
+}
+
+fn Spooler.accept(edit self, request: protocol.Print) -> books.JobNumber {
+  order = order_from(request)
+  price = @site.price_of(order) else fail Refused {
+    reason: :no_suitable_printer,
+    message: "no printer here has that paper, color and number of sides",
+  }
+
+  @enter(:accept(order, price))
+  @books.jobs.size
+}
+
+fn order_from(request: protocol.Print) -> Order {
+  selection = pages.parse(request.pages, request.document_pages) catch problem {
+    fail Refused { reason: :bad_pages, message: problem.message }
+  }
+
+  Order {
+    member: request.member,
+    document: request.document,
+    layout: Layout { pages: selection, is_two_sided: request.two_sided },
+    copies: request.copies,
+    paper: request.paper,
+    is_color: request.color,
+  }
+}
+
+fn Spooler.send_account(edit self, to: Connection, member: Str) {
+  report = reports.of_account(@books, member) else fail explain(:unknown_member)
+  @send(to, :account(report))
+}
+
+fn Spooler.send(edit self, to: Connection, take message: Outgoing) {
+  @effects.messages.push((to, message))
+}
+
+// Every change to the books goes through here, so that it's also saved.
+fn Spooler.enter(edit self, take entry: Entry) {
+  @books.apply(entry) catch e {
+    match e {
+      books.Refusal(refusal) => fail explain(refusal)
+      OutOfStep(_) => panic("the spooler only takes steps that a job is ready for")
+    }
+  }
+
+  @effects.entries.push(entry)
+}
+
+fn explain(refusal: books.Refusal) -> Refused {
+  match refusal {
+    :unknown_member => Refused { reason: :unknown_member, message: "that member has no account" }
+    :too_little_credit(needed, available) => Refused {
+      reason: :too_little_credit,
+      message: "the job needs {needed.with_noun("credit", "credits")}, with {available} available",
+    }
+    :too_much_credit => Refused {
+      reason: :too_much_credit,
+      message: "the account can't hold that much",
+    }
+  }
+}
