@@ -1,5 +1,5 @@
 // Every account and job. They change only by entries, so the entries alone can rebuild them.
-import ./job { Job, OutOfStep, Step, Ticket }
+import ./job { Job, OutOfStep, Progress, Step, Ticket }
 import ./orders { Credits, Name, Order, PagePrice }
 import ./turns { Turns }
 
@@ -48,6 +48,11 @@ pub fn Books.new() -> Books { Books {} }
 
 pub fn Books.job(self, number: JobNumber) -> read Job {
   @jobs.get(number) else panic("jobs are never removed")
+}
+
+// The copy that the printer is working on.
+pub fn Books.progress_at(self, printer: Str) -> read Progress? {
+  @job(try @holders.get(printer)).printing.get(printer)
 }
 
 pub fn Books.apply(edit self, entry: Entry) {

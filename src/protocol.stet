@@ -1,10 +1,23 @@
 // The messages that pass between the worker and its clients, as one JSON object on each line.
 import json { Json }
 import ./books { JobNumber }
+import ./job { Ticket }
 import ./orders { Copies, Credits, Document, Name }
 import ./pages { Page }
 
-pub type Incoming = credit(Credit) | print(Print) | status(Status)
+pub type Incoming =
+  // From members
+  | credit(Credit)
+  | print(Print)
+  | status(Status)
+  // From printers
+  | hello(Hello)
+  | printed(Printed)
+  | jammed(Jammed)
+  | cleared
+  | empty(Empty)
+  | refilled(Refilled)
+
 pub Incoming is Json { tag = :member("type") }
 
 pub data Credit { member: Name, credits: Credits }
@@ -21,7 +34,21 @@ pub data Print {
   two_sided: Bool = false,
 }
 
-pub type Outgoing = account(AccountReport) | job(JobReport) | refused(Refused)
+pub data Hello { printer: Name, jammed: Bool = false, empty_trays: List<Text> = [] }
+pub data Printed { ticket: Ticket }
+pub data Refilled { tray: Name }
+
+// With a ticket, these also say that its sheet didn't come out.
+pub data Jammed { ticket: Ticket? }
+pub data Empty { tray: Name, ticket: Ticket? }
+
+pub type Outgoing =
+  | account(AccountReport)
+  | job(JobReport)
+  | welcome
+  | sheet(Sheet)
+  | refused(Refused)
+
 pub Outgoing is Json { tag = :member("type") }
 
 pub data AccountReport {
@@ -47,6 +74,22 @@ pub type JobState = waiting | printing | done
 
 pub data Pile { printer: Text, tray: Text, sheets: Int }
 
+pub data Sheet {
+  ticket: Ticket,
+  job: JobNumber,
+  document: Text,
+  copy_number: Int,
+  sheet: Int,  // counting from 1 in each copy
+  sheets: Int,
+  front: Page,
+  back: Page?,
+  color: Bool,
+  paper_tray: Text,
+  output_tray: Text,
+}
+
+pub Sheet is Json { copy_number as "copy" }
+
 // A message that's refused changes nothing.
 pub data Refused { reason: Reason, message: Text }
 
@@ -57,3 +100,7 @@ pub type Reason =
   | unknown_member
   | too_little_credit
   | too_much_credit
+  | unknown_printer
+  | unknown_tray
+  | out_of_order
+  | wrong_ticket

@@ -1,21 +1,33 @@
 // Turns each message from a client into entries for the books and messages to send. It uses no
 // ports, so all waiting, saving and sending is left to its caller.
+part feeding
+
 import json
-import ./books { Books, Entry }
-import ./job { OutOfStep }
+import ./books { Books, Entry, JobNumber }
+import ./job { Feed, OutOfStep, Step, Ticket }
 import ./layout { Layout }
-import ./orders { Order }
+import ./orders { Name, Order }
 import ./pages
 import ./protocol { Incoming, Outgoing, Refused }
 import ./reports
-import ./site { Site }
+import ./schedule
+import ./site { Condition, Site }
 
 // Identifies one client's connection. A number is never used twice.
 pub type Connection = Int
 
-pub data Effects { entries: List<Entry> = [], messages: List<(Connection, Outgoing)> = [] }
+pub data Effects {
+  entries: List<Entry> = [],
+  messages: List<(Connection, Outgoing)> = [],
+  hang_ups: List<Connection> = [],
+}
 
-pub type Spooler { site: Site, pub readonly books: Books, effects: Effects = Effects {} }
+pub type Spooler {
+  site: Site,
+  pub readonly books: Books,
+  links: Map<Name, Link> = Map(),
+  effects: Effects = Effects {},
+}
 
 pub fn Spooler.new(take site: Site, take books: Books) -> Spooler { Spooler { site, books } }
 
@@ -24,6 +36,12 @@ pub fn Spooler.take_effects(edit self) -> Effects { replace(edit @effects, Effec
 
 pub fn Spooler.receive(edit self, from: Connection, line: [u8]) {
   @handle(from, decode(line)) catch Refused(refused) { @send(from, :refused(refused)) }
+  @feed_printers()
+}
+
+// A printer that goes away keeps its copy, and goes on with it when it's back.
+pub fn Spooler.disconnect(edit self, connection: Connection) {
+  @links.retain((_, link) => link.connection != connection)
 }
 
 fn decode(line: [u8]) -> Incoming {
@@ -41,10 +59,16 @@ fn Spooler.handle(edit self, from: Connection, message: Incoming) {
       @send(from, :job(reports.of_job(@books, number)))
     }
     :status(status) => @send_account(from, status.member)
+    :hello(hello) => @greet(from, hello)
+    :printed(report) => @hear_printed(from, report.ticket)
+    :jammed(report) => @hear_jam(from, report.ticket)
+    :cleared => @hear_cleared(from)
+    :empty(report) => @hear_empty(from, report.tray, report.ticket)
+    :refilled(report) => @hear_refilled(from, report.tray)
   }
 }
 
-fn Spooler.accept(edit self, request: protocol.Print) -> books.JobNumber {
+fn Spooler.accept(edit self, request: protocol.Print) -> JobNumber {
   order = order_from(request)
   price = @site.price_of(order) else fail Refused {
     reason: :no_suitable_printer,
@@ -89,6 +113,10 @@ fn Spooler.enter(edit self, take entry: Entry) {
   }
 
   @effects.entries.push(entry)
+}
+
+fn Spooler.take_step(edit self, number: JobNumber, take step: Step) {
+  @enter(:step(number, step)) catch _ { panic("only grants and new jobs can be refused") }
 }
 
 fn explain(refusal: books.Refusal) -> Refused {

@@ -67,3 +67,90 @@ test "a malformed message is refused" {
   )
   expect spooler.refusal(kiosk, line) == :malformed
 }
+
+const desk = 2
+const hall = 3
+
+// Returns the sheets that are sent because of the line, each as "connection: #ticket job
+// front/back".
+fn Spooler.sheets_after(edit self, from: Connection, line: Str) -> Text {
+  @receive(from, line)
+  @take_effects().messages
+    .filter_map(((to, message)) => {
+      :sheet(sheet) = message else return none
+      back = if sheet.back is some(page) { "{page}" } else { "-" }
+      "{to}: #{sheet.ticket} job {sheet.job} {sheet.front}/{back}"
+    })
+    .join(", ")
+}
+
+fn printed(ticket: Ticket) -> Text { `{"type":"printed","ticket":` + "{ticket}}" }
+
+const desk_hello = `{"type":"hello","printer":"desk"}`
+
+// The desk printer has been sent the first sheet of Ann's two copies of pages 1 to 5.
+fn under_way() -> Spooler {
+  var spooler = funded()
+  _ = spooler.say(desk, desk_hello)
+  line = print_line("ann", `"paper":"a4","pages":"1-5","two_sided":true,"copies":2`)
+  expect spooler.sheets_after(kiosk, line) == "2: #1 job 1 1/2"
+  spooler
+}
+
+test "a sheet says all that its printer needs" {
+  expect under_way().say(desk, printed(1))
+    == `2 {"type":"sheet","ticket":2,"job":1,"document":"d.pdf","copy":1,"sheet":2,"sheets":3,`
+      + `"front":3,"back":4,"color":false,"paper_tray":"1","output_tray":"top"}`
+}
+
+test "a jam is free, and printing resumes at its sheet before anyone else's job" {
+  var spooler = under_way()
+  expect spooler.sheets_after(desk, printed(1)) == "2: #2 job 1 3/4"
+  expect spooler.sheets_after(desk, `{"type":"jammed","ticket":2}`) == ""
+  expect spooler.sheets_after(kiosk, print_line("bo", `"paper":"a4","pages":"6"`)) == ""
+  expect spooler.sheets_after(desk, `{"type":"cleared"}`) == "2: #3 job 1 3/4"
+  expect spooler.sheets_after(desk, printed(3)) == "2: #4 job 1 5/-"
+  expect spooler.sheets_after(desk, printed(4)) == "2: #5 job 2 6/-"
+  expect spooler.books.accounts["ann"].spent == 5
+}
+
+test "a copy goes on from another tray, or waits for paper" {
+  var spooler = under_way()
+  _ = spooler.say(desk, printed(1))
+  expect spooler.say(desk, `{"type":"empty","tray":"1","ticket":2}`).contains(`"paper_tray":"2"`)
+  expect spooler.sheets_after(desk, `{"type":"empty","tray":"2","ticket":3}`) == ""
+  expect spooler.sheets_after(desk, `{"type":"refilled","tray":"1"}`) == "2: #4 job 1 3/4"
+}
+
+test "trouble with no ticket leaves the sheet that's on its way to be answered" {
+  var spooler = under_way()
+  expect spooler.say(desk, `{"type":"jammed"}`) == ""
+  expect spooler.say(desk, printed(1)) == ""
+  expect spooler.sheets_after(desk, `{"type":"cleared"}`) == "2: #2 job 1 3/4"
+}
+
+test "a repeated or borrowed ticket counts for nothing" {
+  var spooler = under_way()
+  expect spooler.sheets_after(hall, `{"type":"hello","printer":"hall"}`) == "3: #2 job 1 1/2"
+  _ = spooler.say(desk, printed(1))
+  expect spooler.refusal(desk, printed(each(1, 2, 99))) == :wrong_ticket
+  expect spooler.refusal(desk, `{"type":"jammed","ticket":1}`) == :wrong_ticket
+  expect spooler.sheets_after(desk, printed(3)) == "2: #4 job 1 5/-"
+}
+
+test "a printer that comes back is asked about its sheet by the same ticket" {
+  var spooler = under_way()
+  if each(true, false) { spooler.disconnect(desk) }
+  expect spooler.sheets_after(9, desk_hello) == "9: #1 job 1 1/2"
+  expect spooler.refusal(desk, printed(1)) == :out_of_order
+  expect spooler.sheets_after(9, printed(1)) == "9: #2 job 1 3/4"
+}
+
+test "a printer has to match the config, and say hello once" {
+  var spooler = under_way()
+  expect spooler.refusal(9, `{"type":"hello","printer":"cellar"}`) == :unknown_printer
+  expect spooler.refusal(9, `{"type":"hello","printer":"desk","empty_trays":["7"]}`)
+    == :unknown_tray
+  expect spooler.refusal(desk, `{"type":"empty","tray":"7","ticket":1}`) == :unknown_tray
+  expect spooler.refusal(desk, desk_hello) == :out_of_order
+}

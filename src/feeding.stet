@@ -1,0 +1,142 @@
+// The spooler's dealings with printers: hearing their reports, and sending each its next sheet.
+//
+// A printer has one sheet at a time. So when it jams or goes away, there's no doubt about which
+// sheets are out, apart from that one, whose ticket settles it.
+part of spooler
+
+// A printer that's connected.
+data Link { connection: Connection, condition: Condition }
+
+fn Spooler.greet(edit self, from: Connection, hello: protocol.Hello) {
+  if not @site.printers.has(hello.printer) {
+    fail Refused { reason: :unknown_printer, message: "the config has no such printer" }
+  }
+
+  if @printer_at(from) is not none {
+    fail Refused { reason: :out_of_order, message: "this connection has already said hello" }
+  }
+
+  for tray in hello.empty_trays { @check_tray(hello.printer, tray) }
+
+  // A printer that restarts can be back before its old connection is seen to be dead.
+  if @links.get(hello.printer) is some(stale) { @effects.hang_ups.push(stale.connection) }
+
+  condition = Condition { is_jammed: hello.jammed, empty_trays: Set.of(hello.empty_trays) }
+  @links[hello.printer] = Link { connection: from, condition }
+  @send(from, :welcome)
+
+  // Only the printer knows whether an unanswered sheet came out, so it's asked by the same ticket.
+  if @unanswered(hello.printer) is not none { @send_sheet(hello.printer) }
+}
+
+fn Spooler.hear_printed(edit self, from: Connection, ticket: Ticket) {
+  name = @sender(from)
+  @take_step(@job_of_ticket(name, ticket), :confirm(name))
+}
+
+fn Spooler.hear_jam(edit self, from: Connection, ticket: Ticket?) {
+  name = @sender(from)
+  @spoil(name, ticket)
+  @condition_of(name).is_jammed = true
+}
+
+fn Spooler.hear_cleared(edit self, from: Connection) {
+  name = @sender(from)
+  @condition_of(name).is_jammed = false
+}
+
+fn Spooler.hear_empty(edit self, from: Connection, tray: Str, ticket: Ticket?) {
+  name = @sender(from)
+  @check_tray(name, tray)
+  @spoil(name, ticket)
+  @condition_of(name).empty_trays.add(tray)
+}
+
+fn Spooler.hear_refilled(edit self, from: Connection, tray: Str) {
+  name = @sender(from)
+  @check_tray(name, tray)
+  @condition_of(name).empty_trays.swap_remove(tray)
+}
+
+// Trouble that's reported with no ticket says nothing about a sheet, which may be on its way.
+fn Spooler.spoil(edit self, name: Name, ticket: Ticket?) {
+  if ticket is some(lost) { @take_step(@job_of_ticket(name, lost), :spoil(name)) }
+}
+
+fn Spooler.printer_at(self, connection: Connection) -> Name? {
+  for name, link in @links {
+    if link.connection == connection { return name }
+  }
+
+  none
+}
+
+fn Spooler.sender(self, from: Connection) -> Name {
+  @printer_at(from)
+    else fail Refused { reason: :out_of_order, message: "a printer has to say hello first" }
+}
+
+fn Spooler.condition_of(self, name: Str) -> edit Condition { @links[name].condition }
+
+fn Spooler.check_tray(self, name: Str, tray: Str) {
+  if not @site.printers[name].paper_trays.has(tray) {
+    fail Refused { reason: :unknown_tray, message: "this printer has no paper tray {tray}" }
+  }
+}
+
+fn Spooler.unanswered(self, name: Str) -> Feed? { @books.progress_at(name)?.sent }
+
+// Refuses any ticket but the one that the printer has to answer for, so a repeat counts for
+// nothing.
+fn Spooler.job_of_ticket(self, name: Str, ticket: Ticket) -> JobNumber {
+  if @unanswered(name)?.ticket != ticket {
+    fail Refused { reason: :wrong_ticket, message: "ticket {ticket} isn't waiting for an answer" }
+  }
+
+  @books.holders[name]
+}
+
+// Printers that are free at the same moment are offered work in the config's order.
+fn Spooler.feed_printers(edit self) {
+  for name in @site.printers.keys() {
+    if @links.has(name) and @unanswered(name) is none { @feed(name) }
+  }
+}
+
+fn Spooler.feed(edit self, name: Name) {
+  printer = @site.printers[name]
+  condition = @links[name].condition
+  if not @books.holders.has(name) {
+    next = schedule.next_job(@books, name, printer, condition) else return
+    @take_step(next, :begin(name))
+  }
+
+  number = @books.holders[name]
+  paper_tray = printer.tray_for(@books.job(number).order, condition) else return
+  output_tray = printer.output_tray_for(number)
+  @take_step(number, :feed(name, Feed { ticket: @books.last_ticket + 1, paper_tray, output_tray }))
+  @send_sheet(name)
+}
+
+fn Spooler.send_sheet(edit self, name: Str) {
+  number = @books.holders[name]
+  job = @books.job(number)
+  progress = job.printing[name]
+  sent = progress.sent else panic("a sheet is entered before it's sent")
+  sheet = job.order.layout.sheet(progress.confirmed)
+  message = protocol.Sheet {
+    ticket: sent.ticket,
+    job: number,
+    document: job.order.document,
+    copy_number: progress.number,
+    sheet: progress.confirmed + 1,
+    sheets: job.order.layout.sheet_count(),
+    front: sheet.front,
+    back: sheet.back,
+    color: job.order.is_color,
+    paper_tray: sent.paper_tray,
+    output_tray: sent.output_tray,
+  }
+
+  @send(@links[name].connection, :sheet(message))
+}
