@@ -3,7 +3,7 @@ import cli
 import io
 import net
 import settings
-import ./books { Books }
+import ./journal
 import ./site { Site }
 import ./spooler { Spooler }
 import ./worker
@@ -26,9 +26,10 @@ Options is cli.Cli { dir as "-d --dir FOLDER", command as "COMMAND" }
 fn serve(folder: Path, config: Path) {
   site = settings.json_file<Site>(config)
   io.make_private_folders(folder)
+  (log, books) = journal.open(folder)
   listener = net.listen_at("{folder}/socket")
   Log.line("ready")
-  worker.run(Spooler.new(site, Books.new()), listener)
+  worker.run(Spooler.new(site, books), log, listener)
 }
 
 fn main() -> u8 {

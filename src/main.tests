@@ -116,3 +116,41 @@ test "the worker won't start with a bad config, or beside another" with scenario
     expect connect().ask(credit_ann) is some(:account(_))
   })
 }
+
+test "after a power cut, the unanswered sheet is asked about again and charged once"
+    with scenarios {
+  with_site(() => {
+    _ = start_worker()
+    var kiosk = connect(), desk = connect_printer("desk")
+    _ = kiosk.ask(credit_ann)
+    _ = kiosk.ask(print_ann)
+    desk.report("printed", desk.next_sheet())
+    unanswered = desk.next_sheet()
+
+    scenarios.power_loss()
+    scenarios.write_file("site.json", samples.config.replace(`"mono": 1`, `"mono": 7`))
+    _ = start_worker()
+    desk = connect_printer("desk")
+    expect desk.next_sheet() == unanswered
+    desk.report("printed", unanswered)
+    expect desk.next_sheet().ticket == unanswered.ticket + 1
+
+    // The job keeps the price that it was accepted at.
+    some(:account(account)) = connect().ask(status_ann) else panic("expected an account")
+    expect (account.available, account.reserved, account.spent) == (94, 3, 3)
+  })
+}
+
+test "a worker that can't save stops without answering" with scenarios {
+  with_site(() => {
+    process = start_worker()
+    var kiosk = connect()
+    scenarios.set_disk_fault(:full)
+    expect (kiosk.ask(credit_ann) catch _ { none }) is none
+    expect process.wait_for_exit(1m) == 2
+
+    scenarios.set_disk_fault(:ok)
+    _ = start_worker()
+    expect connect().ask(status_ann) is some(:refused(_))
+  })
+}

@@ -4,6 +4,7 @@ import json
 import net
 import streams { LineReader }
 import tasks
+import ./journal { Journal }
 import ./protocol { Refused }
 import ./spooler { Connection, Spooler }
 
@@ -18,14 +19,16 @@ const limits = conns.Limits {
 
 type Worker {
   spooler: Spooler,
+  journal: Journal,
   sockets: Conns<Connection> = Conns.new(limits),
   // The connections that are still listened to, each with its unfinished line.
   readers: Map<Connection, LineReader> = Map(),
   last_connection: Connection = 0,
 }
 
-pub fn run(take spooler: Spooler, listener: net.Conn) {
-  var worker = Worker { spooler }
+// Fails if the journal can't be written, since the books in memory are then ahead of those on disk.
+pub fn run(take spooler: Spooler, take journal: Journal, listener: net.Conn) {
+  var worker = Worker { spooler, journal }
   while not tasks.is_canceled() {
     worker.sockets.wait_and_accept([listener.id()])
     while worker.sockets.next() is some(event) { worker.handle(event) }
@@ -65,7 +68,11 @@ fn Worker.read_lines(edit self, connection: Connection, take bytes: List<u8>) {
 }
 
 fn Worker.carry_out(edit self) {
+  // Nobody is told of anything, and no sheet is sent, that a crash could make the worker forget.
+  claim before Worker.send(_, _, _) { Journal.save returned _ }
+
   effects = @spooler.take_effects()
+  @journal.save(effects.entries)
   for connection in effects.hang_ups { @hang_up(connection) }
   for (connection, message) in effects.messages { @send(connection, message) }
 }
