@@ -92,8 +92,7 @@ fn Books.accept(edit self, order: Order, price: PagePrice) {
 
 fn Books.step(edit self, number: JobNumber, step: Step) {
   edit job = @jobs.get(number) else fail OutOfStep {}
-  printer = step.printer()
-  if @holders.get(printer) is some(holder) and holder != number { fail OutOfStep {} }
+  if step is :begin(printer) and @holders.has(printer) { fail OutOfStep {} }
 
   (was_charged, was_reserved) = (job.charged, job.reserved)
   job.apply(step)
@@ -103,11 +102,15 @@ fn Books.step(edit self, number: JobNumber, step: Step) {
   account.spent += job.charged - was_charged
 
   if step is :feed(_, feed) { @last_ticket = feed.ticket }
-  if step is :begin(_) { @turns.record(printer, job.order.member, number) }
-  if job.has_waiting_copy() { @waiting.add(number) } else { @waiting.swap_remove(number) }
-  if job.printing.has(printer) {
+  if step is :begin(printer) {
     @holders[printer] = number
-  } else {
-    _ = @holders.swap_remove(printer)
+    @turns.record(printer, job.order.member, number)
   }
+
+  if job.has_waiting_copy() { @waiting.add(number) } else { @waiting.swap_remove(number) }
+  prove every printer, _ in job.printing { @holders.get(printer) == number }
+  spec held = @holders
+  @holders.retain((printer, holder) => holder != number or job.printing.has(printer))
+  prove every printer, _ in job.printing { @holders.get(printer) == number }
+  prove every printer, holder in held { holder == number or @holders.get(printer) == holder }
 }

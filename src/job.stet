@@ -24,32 +24,41 @@ pub type Job {
   pub readonly printing: Map<Text, Progress> = Map(),
   // How many of the job's sheets are in each printer's output trays.
   pub readonly piles: Map<(Text, Text), Size> = Map(),
+  pub readonly is_canceled: Bool = false,
   pub readonly charged: Credits = 0,
   pub readonly reserved: Credits,
 }
   claim @begun <= @order.copies
   claim every _, progress in @printing { progress.confirmed < @order.layout.sheet_count() }
 
-  // Exactly the pages that are still to come are reserved.
-  claim @reserved
-    == @price * (
-      (@order.copies - @begun) * @order.layout.pages.count + @printing.values()
-        .sum(progress => @order.layout.pages.count - @order.layout.pages_before(progress.confirmed))
-    )
-  claim @charged + @reserved <= @order.quote(@price)
+  // Exactly the pages that may still come out are reserved. After a cancel, those are the pages of
+  // the sheets that had already been sent.
+  claim if not @is_canceled {
+    @reserved
+      == @price * (
+        (@order.copies - @begun) * @order.layout.pages.count
+          + @printing.values().sum(progress => @order.layout.pages_from(progress.confirmed))
+      )
+  }
+  claim if @is_canceled {
+    @reserved
+      == @price * @printing.values().sum(progress => @order.layout.pages_on(progress.confirmed))
+  }
+  claim if @is_canceled {
+    every _, progress in @printing { progress.sent is not none }
+  }
 
-// Everything that can happen to a job. Each names the printer where it happens.
+  // However often it jams, a job never costs more than its quote, and a whole one costs just that.
+  claim @charged + @reserved <= @order.quote(@price)
+  claim @is_canceled or @charged + @reserved == @order.quote(@price)
+
+// Everything that can happen to a job. A name is that of the printer where it happens.
 pub type Step =
   | begin(Name)       // it takes the next copy
   | feed(Name, Feed)  // it's sent its copy's next sheet
   | confirm(Name)     // that sheet came out
   | spoil(Name)       // that sheet didn't come out, and has to be sent again
-
-pub fn Step.printer(self) -> Str {
-  match self {
-    :begin(printer) | :feed(printer, _) | :confirm(printer) | :spoil(printer) => printer
-  }
-}
+  | cancel            // no more sheets are to be sent
 
 // The step makes no sense for the job as it stands.
 pub data OutOfStep {}
@@ -59,13 +68,16 @@ pub fn Job.new(take order: Order, price: PagePrice) -> Job {
   Job { order, price, reserved }
 }
 
-pub fn Job.has_waiting_copy(self) -> Bool { @begun < @order.copies }
+pub fn Job.has_waiting_copy(self) -> Bool { not @is_canceled and @begun < @order.copies }
 
 pub fn Job.has_ended(self) -> Bool {
   claim if result { @reserved == 0 }
 
   not @has_waiting_copy() and @printing.is_empty()
 }
+
+// The credit that was reserved for this job and has gone back to its member.
+pub fn Job.returned(self) -> Int { @order.quote(@price) - @charged - @reserved }
 
 // The first unconfirmed sheet of the printer's copy.
 pub fn Job.next_sheet(self, printer: Str) -> Sheet? {
@@ -86,8 +98,8 @@ pub fn Job.apply(edit self, step: Step) {
   claim if fails { identical(self, old self) }
   claim @order == old @order and @price == old @price
   claim @charged + @reserved <= old @charged + old @reserved
-  claim every other: Text {
-    other == step.printer() or @printing.get(other) == (old @printing).get(other)
+  claim every printer, _ in @printing {
+    (old @printing).has(printer) or (step is :begin(taker) and taker == printer)
   }
 
   // Only a confirmation costs anything, and it costs the pages on the sheet that was sent.
@@ -113,6 +125,7 @@ pub fn Job.apply(edit self, step: Step) {
     :feed(printer, feed) => @feed(printer, feed)
     :confirm(printer) => @confirm(printer)
     :spoil(printer) => @spoil(printer)
+    :cancel => @cancel()
   }
 }
 
@@ -133,21 +146,36 @@ fn Job.confirm(edit self, printer: Text) {
   sent = progress.sent else fail OutOfStep {}
   @piles.get_or_insert((printer, sent.output_tray), 0) += 1
 
-  cost = @order.layout.sheet(progress.confirmed).page_count() * @price
+  cost = @order.layout.pages_on(progress.confirmed) * @price
+  @reserved -= cost
+  @charged += cost
+
   confirmed = progress.confirmed + 1
-  if confirmed == @order.layout.sheet_count() {
+  is_finished = confirmed == @order.layout.sheet_count()
+  if is_finished { @finished += 1 }
+  if is_finished or @is_canceled {
     _ = @printing.swap_remove(printer)
-    @finished += 1
   } else {
     @printing[printer] = Progress { ..progress, confirmed, sent: none }
   }
-
-  @reserved -= cost
-  @charged += cost
 }
 
 fn Job.spoil(edit self, printer: Str) {
-  edit progress = @printing.get(printer) else fail OutOfStep {}
+  progress = @printing.get(printer) else fail OutOfStep {}
   if progress.sent is none { fail OutOfStep {} }
-  progress.sent = none
+  if @is_canceled {
+    @reserved -= @order.layout.pages_on(progress.confirmed) * @price
+    _ = @printing.swap_remove(printer)
+  } else {
+    @printing[printer] = Progress { ..progress, sent: none }
+  }
+}
+
+// A sheet that was already sent may yet come out, so its credit is held until its printer answers.
+fn Job.cancel(edit self) {
+  if @is_canceled or @has_ended() { fail OutOfStep {} }
+  @is_canceled = true
+  @printing.retain((_, progress) => progress.sent is not none)
+  @reserved =
+    @price * @printing.values().sum(progress => @order.layout.pages_on(progress.confirmed))
 }

@@ -10,7 +10,7 @@ pub Layout is Bytes
 
 pub data Sheet { front: Page, back: Page? }
 
-pub fn Sheet.page_count(self) -> Int {
+pub spec fn Sheet.page_count(self) -> Int {
   if @back is none { 1 } else { 2 }
 }
 
@@ -26,6 +26,11 @@ pub fn Layout.pages_before(self, index: Int) -> Int {
   min(if @is_two_sided { index * 2 } else { index }, @pages.count)
 }
 
+pub fn Layout.pages_on(self, index: Int) -> Int { @pages_before(index + 1) - @pages_before(index) }
+
+// How many pages are on this sheet and those after it.
+pub fn Layout.pages_from(self, index: Int) -> Int { @pages.count - @pages_before(index) }
+
 pub fn Layout.sheet(self, index: Int) -> Sheet {
   require 0 <= index < @sheet_count()
   spec wanted = listed(@pages.ranges)
@@ -38,7 +43,7 @@ pub fn Layout.sheet(self, index: Int) -> Sheet {
   }
 
   // No page is skipped or repeated between this sheet and the next.
-  claim @pages_before(index + 1) == @pages_before(index) + result.page_count()
+  claim result.page_count() == @pages_on(index)
 
   position = @pages_before(index)
   has_back = @is_two_sided and position + 1 < @pages.count

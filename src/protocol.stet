@@ -10,6 +10,7 @@ pub type Incoming =
   | credit(Credit)
   | print(Print)
   | status(Status)
+  | cancel(OwnJob)
   // From printers
   | hello(Hello)
   | printed(Printed)
@@ -22,6 +23,7 @@ pub Incoming is Json { tag = :member("type") }
 
 pub data Credit { member: Name, credits: Credits }
 pub data Status { member: Name }
+pub data OwnJob { member: Name, job: JobNumber }
 
 pub data Print {
   member: Name,
@@ -67,10 +69,11 @@ pub data JobReport {
   finished_copies: Int,
   charged: Int,
   reserved: Int,
+  returned: Int,
   trays: List<Pile>,
 }
 
-pub type JobState = waiting | printing | done
+pub type JobState = waiting | printing | done | canceling | canceled
 
 pub data Pile { printer: Text, tray: Text, sheets: Int }
 
@@ -98,6 +101,7 @@ pub type Reason =
   | bad_pages
   | no_suitable_printer
   | unknown_member
+  | unknown_job
   | too_little_credit
   | too_much_credit
   | unknown_printer

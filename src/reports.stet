@@ -40,10 +40,15 @@ pub fn of_job(books: Books, number: JobNumber) -> JobReport {
     finished_copies: job.finished,
     charged: job.charged,
     reserved: job.reserved,
+    returned: job.returned(),
     trays: job.piles.map((place, sheets) => Pile { printer: place.0, tray: place.1, sheets }),
   }
 }
 
 fn state_of(job: Job) -> JobState {
+  if job.is_canceled {
+    return if job.has_ended() { :canceled } else { :canceling }
+  }
+
   if job.has_ended() { :done } else if job.printing.is_empty() { :waiting } else { :printing }
 }

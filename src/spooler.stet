@@ -4,7 +4,7 @@ part feeding
 
 import json
 import ./books { Books, Entry, JobNumber }
-import ./job { Feed, OutOfStep, Step, Ticket }
+import ./job { Feed, Job, OutOfStep, Step, Ticket }
 import ./layout { Layout }
 import ./orders { Name, Order }
 import ./pages
@@ -56,9 +56,14 @@ fn Spooler.handle(edit self, from: Connection, message: Incoming) {
     }
     :print(request) => {
       number = @accept(request)
-      @send(from, :job(reports.of_job(@books, number)))
+      @send_job(from, number)
     }
     :status(status) => @send_account(from, status.member)
+    :cancel(request) => {
+      job = @own_job(request)
+      if not job.is_canceled and not job.has_ended() { @take_step(request.job, :cancel) }
+      @send_job(from, request.job)
+    }
     :hello(hello) => @greet(from, hello)
     :printed(report) => @hear_printed(from, report.ticket)
     :jammed(report) => @hear_jam(from, report.ticket)
@@ -92,6 +97,17 @@ fn order_from(request: protocol.Print) -> Order {
     paper: request.paper,
     is_color: request.color,
   }
+}
+
+fn Spooler.own_job(self, request: protocol.OwnJob) -> read Job {
+  claim if succeeds { result.order.member == request.member }
+
+  if @books.jobs.get(request.job) is some(job) and job.order.member == request.member { return job }
+  fail Refused { reason: :unknown_job, message: "that member has no job {request.job}" }
+}
+
+fn Spooler.send_job(edit self, to: Connection, number: JobNumber) {
+  @send(to, :job(reports.of_job(@books, number)))
 }
 
 fn Spooler.send_account(edit self, to: Connection, member: Str) {

@@ -33,7 +33,7 @@ fn print_line(member: Str, options: Str) -> Text {
 test "a job reserves its cost, and shows in its member's status alone" {
   var spooler = funded()
   job = `"job":1,"document":"d.pdf","state":"waiting","copies":2,"finished_copies":0,`
-    + `"charged":0,"reserved":24,"trays":[]`
+    + `"charged":0,"reserved":24,"returned":0,"trays":[]`
   expect spooler.say(
     kiosk,
     print_line("ann", `"paper":"a4","pages":"2,5-","copies":2,"color":true`),
@@ -153,4 +153,49 @@ test "a printer has to match the config, and say hello once" {
     == :unknown_tray
   expect spooler.refusal(desk, `{"type":"empty","tray":"7","ticket":1}`) == :unknown_tray
   expect spooler.refusal(desk, desk_hello) == :out_of_order
+}
+
+const cancel_first = `{"type":"cancel","member":"ann","job":1}`
+
+// The first job's state, and what it has charged, reserved and returned.
+fn Spooler.first_job(self) -> (protocol.JobState, Int, Int, Int) {
+  report = reports.of_job(@books, 1)
+  (report.state, report.charged, report.reserved, report.returned)
+}
+
+test "a cancel returns all but the sheet that's on its way, which is paid for if it comes out" {
+  var spooler = under_way()
+  for _ in 0..2 { expect spooler.sheets_after(kiosk, cancel_first) == "" }
+  expect spooler.first_job() == (:canceling, 0, 2, 8)
+
+  if each(true, false) {
+    expect spooler.sheets_after(desk, printed(1)) == ""
+    expect spooler.first_job() == (:canceled, 2, 0, 8)
+    expect spooler.books.accounts["ann"].available() == 98
+  } else {
+    _ = spooler.say(desk, `{"type":"jammed","ticket":1}`)
+    expect spooler.sheets_after(desk, `{"type":"cleared"}`) == ""
+    expect spooler.first_job() == (:canceled, 0, 0, 10)
+    expect spooler.books.accounts["ann"].available() == 100
+  }
+}
+
+test "canceling a copy that's waiting for paper frees its printer" {
+  var spooler = funded()
+  _ = spooler.say(hall, `{"type":"hello","printer":"hall"}`)
+  _ = spooler.say(kiosk, print_line("ann", `"paper":"a3"`))
+  _ = spooler.say(hall, printed(1))
+  _ = spooler.say(hall, `{"type":"empty","tray":"2","ticket":2}`)
+  expect spooler.sheets_after(kiosk, print_line("bo", `"paper":"a4"`)) == ""
+  expect spooler.sheets_after(kiosk, cancel_first) == "3: #3 job 2 1/-"
+  expect spooler.first_job() == (:canceled, 2, 0, 10)
+}
+
+test "a member can cancel only their own job, and a finished one stays finished" {
+  var spooler = under_way()
+  expect spooler.refusal(kiosk, `{"type":"cancel","member":"bo","job":1}`) == :unknown_job
+  expect spooler.refusal(kiosk, `{"type":"cancel","member":"ann","job":2}`) == :unknown_job
+  for ticket in 1..=6 { _ = spooler.say(desk, printed(ticket)) }
+  _ = spooler.say(kiosk, cancel_first)
+  expect spooler.first_job() == (:done, 10, 0, 0)
 }
