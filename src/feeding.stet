@@ -19,14 +19,24 @@ fn Spooler.greet(edit self, from: Connection, hello: protocol.Hello) {
   for tray in hello.empty_trays { @check_tray(hello.printer, tray) }
 
   // A printer that restarts can be back before its old connection is seen to be dead.
-  if @links.get(hello.printer) is some(stale) { @effects.hang_ups.push(stale.connection) }
+  if @links.get(hello.printer) is some(other) {
+    if other.connection > from {
+      fail Refused { reason: :out_of_order, message: "this printer has a newer connection" }
+    }
+
+    @effects.hang_ups.push(other.connection)
+  }
 
   condition = Condition { is_jammed: hello.jammed, empty_trays: Set.of(hello.empty_trays) }
   @links[hello.printer] = Link { connection: from, condition }
   @send(from, :welcome)
 
-  // Only the printer knows whether an unanswered sheet came out, so it's asked by the same ticket.
-  if @unanswered(hello.printer) is not none { @send_sheet(hello.printer) }
+  // Only the printer knows whether a sheet that it never answered for came out.
+  sent = @unanswered(hello.printer) else return
+  @take_step(
+    @books.holders[hello.printer],
+    if sent.ticket == hello.last_printed { :confirm(hello.printer) } else { :spoil(hello.printer) },
+  )
 }
 
 fn Spooler.hear_printed(edit self, from: Connection, ticket: Ticket) {

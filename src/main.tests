@@ -36,9 +36,10 @@ fn Peer.ask(edit self, line: Str) -> Outgoing? {
   @hear()
 }
 
-fn connect_printer(name: Str) -> Peer {
+fn connect_printer(name: Str, last_printed: Int = 0) -> Peer {
   var printer = connect()
-  expect printer.ask(json.object().put("type", "hello").put("printer", name).finish()) == :welcome
+  hello = json.object().put("type", "hello").put("printer", name).put("last_printed", last_printed)
+  expect printer.ask(hello.finish()) == :welcome
   printer
 }
 
@@ -117,8 +118,7 @@ test "the worker won't start with a bad config, or beside another" with scenario
   })
 }
 
-test "after a power cut, the unanswered sheet is asked about again and charged once"
-    with scenarios {
+test "after a power cut, a sheet that came out meanwhile is charged once" with scenarios {
   with_site(() => {
     _ = start_worker()
     var kiosk = connect(), desk = connect_printer("desk")
@@ -130,10 +130,9 @@ test "after a power cut, the unanswered sheet is asked about again and charged o
     scenarios.power_loss()
     scenarios.write_file("site.json", samples.config.replace(`"mono": 1`, `"mono": 7`))
     _ = start_worker()
-    desk = connect_printer("desk")
-    expect desk.next_sheet() == unanswered
-    desk.report("printed", unanswered)
-    expect desk.next_sheet().ticket == unanswered.ticket + 1
+    desk = connect_printer("desk", last_printed: unanswered.ticket)
+    next = desk.next_sheet()
+    expect (next.ticket, next.copy_number, next.sheet) == (unanswered.ticket + 1, 2, 1)
 
     // The job keeps the price that it was accepted at.
     some(:account(account)) = connect().ask(status_ann) else panic("expected an account")

@@ -36,7 +36,13 @@ pub data Print {
   two_sided: Bool = false,
 }
 
-pub data Hello { printer: Name, jammed: Bool = false, empty_trays: List<Text> = [] }
+pub data Hello {
+  printer: Name,
+  last_printed: Ticket,  // 0 if it has never printed a sheet
+  jammed: Bool = false,
+  empty_trays: List<Text> = [],
+}
+
 pub data Printed { ticket: Ticket }
 pub data Refilled { tray: Name }
 

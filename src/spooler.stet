@@ -13,7 +13,7 @@ import ./reports
 import ./schedule
 import ./site { Condition, Site }
 
-// Identifies one client's connection. A number is never used twice.
+// Identifies one client's connection. A later one has a higher number.
 pub type Connection = Int
 
 pub data Effects {

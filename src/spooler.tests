@@ -86,7 +86,7 @@ fn Spooler.sheets_after(edit self, from: Connection, line: Str) -> Text {
 
 fn printed(ticket: Ticket) -> Text { `{"type":"printed","ticket":` + "{ticket}}" }
 
-const desk_hello = `{"type":"hello","printer":"desk"}`
+const desk_hello = `{"type":"hello","printer":"desk","last_printed":0}`
 
 // The desk printer has been sent the first sheet of Ann's two copies of pages 1 to 5.
 fn under_way() -> Spooler {
@@ -131,26 +131,40 @@ test "trouble with no ticket leaves the sheet that's on its way to be answered" 
 
 test "a repeated or borrowed ticket counts for nothing" {
   var spooler = under_way()
-  expect spooler.sheets_after(hall, `{"type":"hello","printer":"hall"}`) == "3: #2 job 1 1/2"
+  expect spooler.sheets_after(hall, `{"type":"hello","printer":"hall","last_printed":0}`)
+    == "3: #2 job 1 1/2"
   _ = spooler.say(desk, printed(1))
   expect spooler.refusal(desk, printed(each(1, 2, 99))) == :wrong_ticket
   expect spooler.refusal(desk, `{"type":"jammed","ticket":1}`) == :wrong_ticket
   expect spooler.sheets_after(desk, printed(3)) == "2: #4 job 1 5/-"
 }
 
-test "a printer that comes back is asked about its sheet by the same ticket" {
+test "a printer that comes back says whether its unanswered sheet came out" {
   var spooler = under_way()
   if each(true, false) { spooler.disconnect(desk) }
-  expect spooler.sheets_after(9, desk_hello) == "9: #1 job 1 1/2"
+  expect spooler.sheets_after(8, desk_hello) == "8: #2 job 1 1/2"
+  expect spooler.books.accounts["ann"].spent == 0
   expect spooler.refusal(desk, printed(1)) == :out_of_order
-  expect spooler.sheets_after(9, printed(1)) == "9: #2 job 1 3/4"
+
+  hello = `{"type":"hello","printer":"desk","last_printed":2}`
+  expect spooler.sheets_after(9, hello) == "9: #3 job 1 3/4"
+  expect spooler.books.accounts["ann"].spent == 2
+}
+
+test "a late hello on an old connection doesn't spoil the new one's sheet" {
+  var spooler = under_way()
+  _ = spooler.say(9, desk_hello)
+  expect spooler.refusal(8, desk_hello) == :out_of_order
 }
 
 test "a printer has to match the config, and say hello once" {
   var spooler = under_way()
-  expect spooler.refusal(9, `{"type":"hello","printer":"cellar"}`) == :unknown_printer
-  expect spooler.refusal(9, `{"type":"hello","printer":"desk","empty_trays":["7"]}`)
-    == :unknown_tray
+  expect spooler.refusal(9, `{"type":"hello","printer":"cellar","last_printed":0}`)
+    == :unknown_printer
+  expect spooler.refusal(
+    9,
+    `{"type":"hello","printer":"desk","last_printed":0,"empty_trays":["7"]}`,
+  ) == :unknown_tray
   expect spooler.refusal(desk, `{"type":"empty","tray":"7","ticket":1}`) == :unknown_tray
   expect spooler.refusal(desk, desk_hello) == :out_of_order
 }
@@ -182,7 +196,7 @@ test "a cancel returns all but the sheet that's on its way, which is paid for if
 
 test "canceling a copy that's waiting for paper frees its printer" {
   var spooler = funded()
-  _ = spooler.say(hall, `{"type":"hello","printer":"hall"}`)
+  _ = spooler.say(hall, `{"type":"hello","printer":"hall","last_printed":0}`)
   _ = spooler.say(kiosk, print_line("ann", `"paper":"a3"`))
   _ = spooler.say(hall, printed(1))
   _ = spooler.say(hall, `{"type":"empty","tray":"2","ticket":2}`)
