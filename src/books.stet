@@ -107,6 +107,7 @@ fn Books.step(edit self, number: JobNumber, step: Step) {
     @turns.record(printer, job.order.member, number)
   }
 
+  if step is :hand_back(printer) { @turns.give_back(printer, job.order.member, number) }
   if job.has_waiting_copy() { @waiting.add(number) } else { @waiting.swap_remove(number) }
   prove every printer, _ in job.printing { @holders.get(printer) == number }
   spec held = @holders

@@ -108,9 +108,30 @@ fn Spooler.job_of_ticket(self, name: Str, ticket: Ticket) -> JobNumber {
 
 // Printers that are free at the same moment are offered work in the config's order.
 fn Spooler.feed_printers(edit self) {
+  for name in @books.holders.keys() { @hand_back_if_stuck(name) }
   for name in @site.printers.keys() {
     if @links.has(name) and @unanswered(name) is none { @feed(name) }
   }
+}
+
+// A copy that has sheets out waits for its printer, unless the config says that it would wait
+// forever.
+fn Spooler.hand_back_if_stuck(edit self, name: Name) {
+  number = @books.holders[name]
+  if not @site.printers.has(name) and @unanswered(name) is not none {
+    @take_step(number, :spoil(name))  // Nobody will ever confirm that sheet.
+  }
+
+  progress = @books.progress_at(name) else return
+  if progress.sent is not none { return }
+
+  order = @books.job(number).order
+  if @site.printers.get(name) is some(printer) and printer.suits(order) {
+    is_ready = @links.get(name) is some(link) and printer.can_print_now(order, link.condition)
+    if is_ready or progress.confirmed > 0 { return }
+  }
+
+  @take_step(number, :hand_back(name))
 }
 
 fn Spooler.feed(edit self, name: Name) {

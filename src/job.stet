@@ -22,6 +22,8 @@ pub type Job {
   pub readonly finished: Size = 0,
   // The copy that each printer is working on.
   pub readonly printing: Map<Text, Progress> = Map(),
+  // Copies that a printer began and gave up.
+  pub readonly handed_back: List<Progress> = [],
   // How many of the job's sheets are in each printer's output trays.
   pub readonly piles: Map<(Text, Text), Size> = Map(),
   pub readonly is_canceled: Bool = false,
@@ -30,6 +32,9 @@ pub type Job {
 }
   claim @begun <= @order.copies
   claim every _, progress in @printing { progress.confirmed < @order.layout.sheet_count() }
+  claim every progress in @handed_back {
+    progress.confirmed < @order.layout.sheet_count() and progress.sent is none
+  }
 
   // Exactly the pages that may still come out are reserved. After a cancel, those are the pages of
   // the sheets that had already been sent.
@@ -37,7 +42,7 @@ pub type Job {
     @reserved
       == @price * (
         (@order.copies - @begun) * @order.layout.pages.count
-          + @printing.values().sum(progress => @order.layout.pages_from(progress.confirmed))
+          + pages_left(@order, @printing.values()) + pages_left(@order, @handed_back)
       )
   }
   claim if @is_canceled {
@@ -52,12 +57,17 @@ pub type Job {
   claim @charged + @reserved <= @order.quote(@price)
   claim @is_canceled or @charged + @reserved == @order.quote(@price)
 
+spec fn pages_left(order: Order, copies: [Progress]) -> Int {
+  copies.sum(progress => order.layout.pages_from(progress.confirmed))
+}
+
 // Everything that can happen to a job. A name is that of the printer where it happens.
 pub type Step =
   | begin(Name)       // it takes the next copy
   | feed(Name, Feed)  // it's sent its copy's next sheet
   | confirm(Name)     // that sheet came out
   | spoil(Name)       // that sheet didn't come out, and has to be sent again
+  | hand_back(Name)   // it gives up its copy, for any printer to go on with
   | cancel            // no more sheets are to be sent
 
 // The step makes no sense for the job as it stands.
@@ -68,7 +78,9 @@ pub fn Job.new(take order: Order, price: PagePrice) -> Job {
   Job { order, price, reserved }
 }
 
-pub fn Job.has_waiting_copy(self) -> Bool { not @is_canceled and @begun < @order.copies }
+pub fn Job.has_waiting_copy(self) -> Bool {
+  not @is_canceled and (@begun < @order.copies or not @handed_back.is_empty())
+}
 
 pub fn Job.has_ended(self) -> Bool {
   claim if result { @reserved == 0 }
@@ -102,6 +114,20 @@ pub fn Job.apply(edit self, step: Step) {
     (old @printing).has(printer) or (step is :begin(taker) and taker == printer)
   }
 
+  // A copy moves on by one sheet at each confirmation, and never otherwise. It stays at its printer
+  // until it's finished, canceled or handed back.
+  claim if succeeds {
+    every printer, was in old @printing {
+      out = was.confirmed + if step is :confirm(at) and at == printer { 1 } else { 0 }
+      match @printing.get(printer) {
+        some(now) => now.number == was.number and now.confirmed == out
+        none => out == @order.layout.sheet_count()
+          or @is_canceled
+          or (step is :hand_back(at) and at == printer)
+      }
+    }
+  }
+
   // Only a confirmation costs anything, and it costs the pages on the sheet that was sent.
   claim if succeeds {
     if step is :confirm(printer) {
@@ -125,14 +151,19 @@ pub fn Job.apply(edit self, step: Step) {
     :feed(printer, feed) => @feed(printer, feed)
     :confirm(printer) => @confirm(printer)
     :spoil(printer) => @spoil(printer)
+    :hand_back(printer) => @hand_back(printer)
     :cancel => @cancel()
   }
 }
 
 fn Job.begin(edit self, printer: Str) {
   if @printing.has(printer) or not @has_waiting_copy() { fail OutOfStep {} }
-  @begun += 1
-  @printing[printer] = Progress { number: @begun }
+  if @handed_back.pop() is some(progress) {
+    @printing[printer] = progress
+  } else {
+    @begun += 1
+    @printing[printer] = Progress { number: @begun }
+  }
 }
 
 fn Job.feed(edit self, printer: Str, feed: Feed) {
@@ -169,6 +200,20 @@ fn Job.spoil(edit self, printer: Str) {
   } else {
     @printing[printer] = Progress { ..progress, sent: none }
   }
+}
+
+fn Job.hand_back(edit self, printer: Str) {
+  progress = @printing.get(printer) else fail OutOfStep {}
+  if progress.sent is not none { fail OutOfStep {} }
+  spec before = self
+  spec moved = progress
+  @handed_back.push(progress)
+  _ = @printing.swap_remove(printer)
+  prove not @is_canceled
+  prove pages_left(@order, @handed_back)
+    == pages_left(@order, before.handed_back) + @order.layout.pages_from(moved.confirmed)
+  prove pages_left(@order, @printing.values())
+    == pages_left(@order, before.printing.values()) - @order.layout.pages_from(moved.confirmed)
 }
 
 // A sheet that was already sent may yet come out, so its credit is held until its printer answers.

@@ -29,7 +29,12 @@ pub type Spooler {
   effects: Effects = Effects {},
 }
 
-pub fn Spooler.new(take site: Site, take books: Books) -> Spooler { Spooler { site, books } }
+// This has effects if the books have copies at printers that the site no longer has.
+pub fn Spooler.new(take site: Site, take books: Books) -> Spooler {
+  var spooler = Spooler { site, books }
+  spooler.feed_printers()
+  spooler
+}
 
 // Returns all that has to be done for the calls since the last time.
 pub fn Spooler.take_effects(edit self) -> Effects { replace(edit @effects, Effects {}) }

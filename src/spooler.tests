@@ -213,3 +213,45 @@ test "a member can cancel only their own job, and a finished one stays finished"
   _ = spooler.say(kiosk, cancel_first)
   expect spooler.first_job() == (:done, 10, 0, 0)
 }
+
+const hall_hello = `{"type":"hello","printer":"hall","last_printed":0}`
+
+test "a copy with no sheets out moves from a jammed printer, and one with some stays" {
+  var spooler = funded()
+  _ = spooler.say(desk, desk_hello)
+  _ = spooler.say(hall, hall_hello)
+  expect spooler.sheets_after(kiosk, print_line("ann", `"paper":"a4"`)) == "2: #1 job 1 1/-"
+  expect spooler.sheets_after(desk, `{"type":"jammed","ticket":1}`) == "3: #2 job 1 1/-"
+  _ = spooler.say(desk, `{"type":"cleared"}`)
+  _ = spooler.say(hall, printed(2))
+  expect spooler.sheets_after(hall, `{"type":"jammed","ticket":3}`) == ""
+}
+
+test "a jam on a copy's first sheet doesn't cost its member the turn" {
+  var spooler = under_way()
+  _ = spooler.say(kiosk, print_line("bo", `"paper":"a4"`))
+  _ = spooler.say(desk, `{"type":"jammed","ticket":1}`)
+  expect spooler.sheets_after(desk, `{"type":"cleared"}`) == "2: #2 job 1 1/2"
+}
+
+test "an empty tray between copies holds up only the jobs that need its paper" {
+  var spooler = funded()
+  _ = spooler.say(hall, hall_hello)
+  _ = spooler.say(kiosk, print_line("ann", `"paper":"a3"`))
+  _ = spooler.say(kiosk, print_line("bo", `"paper":"a4","pages":"6"`))
+  expect spooler.sheets_after(hall, `{"type":"empty","tray":"2","ticket":1}`) == "3: #2 job 2 6/-"
+  expect spooler.sheets_after(hall, printed(2)) == ""
+  expect spooler.sheets_after(hall, `{"type":"refilled","tray":"2"}`) == "3: #3 job 1 1/-"
+}
+
+test "a printer that's taken out of the config leaves the rest of its copy to another" {
+  var before = under_way(), smaller = samples.three_printers()
+  _ = before.say(desk, printed(1))
+  _ = smaller.printers.swap_remove("desk")
+
+  var spooler = Spooler.new(smaller, before.books)
+  expect spooler.sheets_after(hall, hall_hello) == "3: #3 job 1 3/4"
+  for ticket in 3..=7 { _ = spooler.say(hall, printed(ticket)) }
+  expect spooler.first_job() == (:done, 10, 0, 0)
+  expect reports.of_job(spooler.books, 1).trays.map(pile => pile.sheets) == [1, 5]
+}

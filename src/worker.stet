@@ -29,6 +29,7 @@ type Worker {
 // Fails if the journal can't be written, since the books in memory are then ahead of those on disk.
 pub fn run(take spooler: Spooler, take journal: Journal, listener: net.Conn) {
   var worker = Worker { spooler, journal }
+  worker.carry_out()
   while not tasks.is_canceled() {
     worker.sockets.wait_and_accept([listener.id()])
     while worker.sockets.next() is some(event) { worker.handle(event) }
