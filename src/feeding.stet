@@ -30,6 +30,9 @@ fn Spooler.greet(edit self, from: Connection, hello: protocol.Hello) {
   condition = Condition { is_jammed: hello.jammed, empty_trays: Set.of(hello.empty_trays) }
   @links[hello.printer] = Link { connection: from, condition }
   @send(from, :welcome)
+  @effects.notices.push("printer {hello.printer} is online")
+  if hello.jammed { @notice_jam(hello.printer) }
+  for tray in hello.empty_trays { @notice_empty(hello.printer, tray) }
 
   // Only the printer knows whether a sheet that it never answered for came out.
   sent = @unanswered(hello.printer) else return
@@ -48,6 +51,7 @@ fn Spooler.hear_jam(edit self, from: Connection, ticket: Ticket?) {
   name = @sender(from)
   @spoil(name, ticket)
   @condition_of(name).is_jammed = true
+  @notice_jam(name)
 }
 
 fn Spooler.hear_cleared(edit self, from: Connection) {
@@ -60,12 +64,20 @@ fn Spooler.hear_empty(edit self, from: Connection, tray: Str, ticket: Ticket?) {
   @check_tray(name, tray)
   @spoil(name, ticket)
   @condition_of(name).empty_trays.add(tray)
+  @notice_empty(name, tray)
 }
 
 fn Spooler.hear_refilled(edit self, from: Connection, tray: Str) {
   name = @sender(from)
   @check_tray(name, tray)
   @condition_of(name).empty_trays.swap_remove(tray)
+}
+
+fn Spooler.notice_jam(edit self, name: Str) { @effects.notices.push("printer {name} is jammed") }
+
+fn Spooler.notice_empty(edit self, name: Str, tray: Str) {
+  paper = @site.printers[name].paper_trays[tray]
+  @effects.notices.push("printer {name} needs {paper} in tray {tray}")
 }
 
 // Trouble that's reported with no ticket says nothing about a sheet, which may be on its way.
@@ -104,6 +116,17 @@ fn Spooler.job_of_ticket(self, name: Str, ticket: Ticket) -> JobNumber {
   }
 
   @books.holders[name]
+}
+
+fn Spooler.holdups(self) -> List<Holdup> {
+  @books.holders.filter_map((name, _) => Holdup { printer: name, trouble: try @trouble_at(name) })
+}
+
+// Why a printer that has a copy isn't printing it.
+fn Spooler.trouble_at(self, name: Str) -> protocol.Trouble? {
+  link = @links.get(name) else return :offline
+  if link.condition.is_jammed { return :jammed }
+  if @unanswered(name) is none { :out_of_paper } else { none }
 }
 
 // Printers that are free at the same moment are offered work in the config's order.

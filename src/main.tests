@@ -60,7 +60,7 @@ const print_ann = `{"type":"print","member":"ann","document":"d.pdf","document_p
 
 test "two printers share a job, and one's jam doesn't stop the other" with scenarios {
   with_site(() => {
-    _ = start_worker()
+    process = start_worker()
     var kiosk = connect(), desk = connect_printer("desk"), hall = connect_printer("hall")
     _ = kiosk.ask(credit_ann)
     _ = kiosk.ask(print_ann)
@@ -73,7 +73,9 @@ test "two printers share a job, and one's jam doesn't stop the other" with scena
     expect last.front == 3 and last.back is none
     desk.report("printed", last)
 
-    scenarios.wait(1s)
+    expect kiosk.ask(`{"type":"wait","member":"ann","job":1}`) is some(:job(job))
+      and job.state is :done
+    expect process.stderr().contains("printer desk is jammed")
     some(:account(account)) = kiosk.ask(status_ann) else panic("expected an account")
     expect (account.available, account.reserved, account.spent) == (94, 0, 6)
     expect account.jobs[0].trays

@@ -11,6 +11,7 @@ pub type Incoming =
   | print(Print)
   | status(Status)
   | cancel(OwnJob)
+  | wait(OwnJob)
   // From printers
   | hello(Hello)
   | printed(Printed)
@@ -77,11 +78,17 @@ pub data JobReport {
   reserved: Int,
   returned: Int,
   trays: List<Pile>,
+  holdups: List<Holdup>,
 }
 
 pub type JobState = waiting | printing | done | canceling | canceled
 
 pub data Pile { printer: Text, tray: Text, sheets: Int }
+
+// A printer that has one of the job's copies, and can't go on with it.
+pub data Holdup { printer: Text, trouble: Trouble }
+
+pub type Trouble = jammed | out_of_paper | offline
 
 pub data Sheet {
   ticket: Ticket,

@@ -8,7 +8,7 @@ import ./job { Feed, Job, OutOfStep, Step, Ticket }
 import ./layout { Layout }
 import ./orders { Name, Order }
 import ./pages
-import ./protocol { Incoming, Outgoing, Refused }
+import ./protocol { Holdup, Incoming, Outgoing, Refused }
 import ./reports
 import ./schedule
 import ./site { Condition, Site }
@@ -20,12 +20,15 @@ pub data Effects {
   entries: List<Entry> = [],
   messages: List<(Connection, Outgoing)> = [],
   hang_ups: List<Connection> = [],
+  notices: List<LogLine> = [],  // for whoever looks after the printers
 }
 
 pub type Spooler {
   site: Site,
   pub readonly books: Books,
   links: Map<Name, Link> = Map(),
+  // The members who are waiting to hear that a job has ended.
+  waiters: List<(Connection, JobNumber)> = [],
   effects: Effects = Effects {},
 }
 
@@ -42,11 +45,15 @@ pub fn Spooler.take_effects(edit self) -> Effects { replace(edit @effects, Effec
 pub fn Spooler.receive(edit self, from: Connection, line: [u8]) {
   @handle(from, decode(line)) catch Refused(refused) { @send(from, :refused(refused)) }
   @feed_printers()
+  @tell_waiters()
 }
 
 // A printer that goes away keeps its copy, and goes on with it when it's back.
 pub fn Spooler.disconnect(edit self, connection: Connection) {
-  @links.retain((_, link) => link.connection != connection)
+  @waiters.retain(((waiter, _)) => waiter != connection)
+  name = @printer_at(connection) else return
+  _ = @links.swap_remove(name)
+  @effects.notices.push("printer {name} is offline")
 }
 
 fn decode(line: [u8]) -> Incoming {
@@ -68,6 +75,10 @@ fn Spooler.handle(edit self, from: Connection, message: Incoming) {
       job = @own_job(request)
       if not job.is_canceled and not job.has_ended() { @take_step(request.job, :cancel) }
       @send_job(from, request.job)
+    }
+    :wait(request) => {
+      _ = @own_job(request)
+      @waiters.push((from, request.job))
     }
     :hello(hello) => @greet(from, hello)
     :printed(report) => @hear_printed(from, report.ticket)
@@ -111,12 +122,22 @@ fn Spooler.own_job(self, request: protocol.OwnJob) -> read Job {
   fail Refused { reason: :unknown_job, message: "that member has no job {request.job}" }
 }
 
+fn Spooler.tell_waiters(edit self) {
+  for (connection, number) in replace(edit @waiters, []) {
+    if @books.job(number).has_ended() {
+      @send_job(connection, number)
+    } else {
+      @waiters.push((connection, number))
+    }
+  }
+}
+
 fn Spooler.send_job(edit self, to: Connection, number: JobNumber) {
-  @send(to, :job(reports.of_job(@books, number)))
+  @send(to, :job(reports.of_job(@books, number, @holdups())))
 }
 
 fn Spooler.send_account(edit self, to: Connection, member: Str) {
-  report = reports.of_account(@books, member) else fail explain(:unknown_member)
+  report = reports.of_account(@books, member, @holdups()) else fail explain(:unknown_member)
   @send(to, :account(report))
 }
 

@@ -33,7 +33,7 @@ fn print_line(member: Str, options: Str) -> Text {
 test "a job reserves its cost, and shows in its member's status alone" {
   var spooler = funded()
   job = `"job":1,"document":"d.pdf","state":"waiting","copies":2,"finished_copies":0,`
-    + `"charged":0,"reserved":24,"returned":0,"trays":[]`
+    + `"charged":0,"reserved":24,"returned":0,"trays":[],"holdups":[]`
   expect spooler.say(
     kiosk,
     print_line("ann", `"paper":"a4","pages":"2,5-","copies":2,"color":true`),
@@ -173,7 +173,7 @@ const cancel_first = `{"type":"cancel","member":"ann","job":1}`
 
 // The first job's state, and what it has charged, reserved and returned.
 fn Spooler.first_job(self) -> (protocol.JobState, Int, Int, Int) {
-  report = reports.of_job(@books, 1)
+  report = reports.of_job(@books, 1, [])
   (report.state, report.charged, report.reserved, report.returned)
 }
 
@@ -253,5 +253,50 @@ test "a printer that's taken out of the config leaves the rest of its copy to an
   expect spooler.sheets_after(hall, hall_hello) == "3: #3 job 1 3/4"
   for ticket in 3..=7 { _ = spooler.say(hall, printed(ticket)) }
   expect spooler.first_job() == (:done, 10, 0, 0)
-  expect reports.of_job(spooler.books, 1).trays.map(pile => pile.sheets) == [1, 5]
+  expect reports.of_job(spooler.books, 1, []).trays.map(pile => pile.sheets) == [1, 5]
+}
+
+const wait_first = `{"type":"wait","member":"ann","job":1}`
+
+test "a member who waits is told the trays and the cost when the job ends, or at once if it has" {
+  var spooler = under_way()
+  expect spooler.refusal(7, `{"type":"wait","member":"bo","job":1}`) == :unknown_job
+  expect spooler.say(7, wait_first) == "" and spooler.say(8, wait_first) == ""
+  spooler.disconnect(8)
+  for ticket in 1..=5 { _ = spooler.say(desk, printed(ticket)) }
+
+  receipt = `7 {"type":"job","job":1,"document":"d.pdf","state":"done","copies":2,`
+    + `"finished_copies":2,"charged":10,"reserved":0,"returned":0,`
+    + `"trays":[{"printer":"desk","tray":"top","sheets":6}],"holdups":[]}`
+  expect spooler.say(desk, printed(6)) == receipt
+  expect spooler.say(7, wait_first) == receipt
+}
+
+fn Spooler.shows_holdup(edit self, trouble: Str) -> Bool {
+  status = @say(kiosk, `{"type":"status","member":"ann"}`)
+  status.contains(`"holdups":[{"printer":"desk","trouble":"` + trouble + `"}]`)
+}
+
+test "a member's status says what's holding a copy up" {
+  var spooler = under_way()
+  expect spooler.holdups().is_empty()
+  _ = spooler.say(desk, printed(1))
+  _ = spooler.say(desk, `{"type":"jammed","ticket":2}`)
+  expect spooler.shows_holdup("jammed")
+
+  spooler.disconnect(desk)
+  expect spooler.shows_holdup("offline")
+  _ = spooler.say(9, `{"type":"hello","printer":"desk","last_printed":1,"empty_trays":["1","2"]}`)
+  expect spooler.shows_holdup("out_of_paper")
+}
+
+test "a status has every open job, and the latest of the others" {
+  var spooler = under_way()
+  for number in 2..=30 {
+    _ = spooler.say(kiosk, print_line("ann", `"paper":"a4"`))
+    _ = spooler.say(kiosk, `{"type":"cancel","member":"ann","job":` + "{number}}")
+  }
+
+  report = reports.of_account(spooler.books, "ann", []) else panic("Ann has an account")
+  expect report.jobs.map(job => job.job) == [1] + List.filled_by(20, at => at + 11)
 }

@@ -32,7 +32,10 @@ pub fn run(take spooler: Spooler, take journal: Journal, listener: net.Conn) {
   worker.carry_out()
   while not tasks.is_canceled() {
     worker.sockets.wait_and_accept([listener.id()])
-    while worker.sockets.next() is some(event) { worker.handle(event) }
+    while worker.sockets.next() is some(event) {
+      worker.handle(event)
+      worker.carry_out()
+    }
   }
 }
 
@@ -74,6 +77,7 @@ fn Worker.carry_out(edit self) {
 
   effects = @spooler.take_effects()
   @journal.save(effects.entries)
+  for notice in effects.notices { Log.line("{notice}") }
   for connection in effects.hang_ups { @hang_up(connection) }
   for (connection, message) in effects.messages { @send(connection, message) }
 }
