@@ -1,6 +1,6 @@
 // Every account and job. They change only by entries, so the entries alone can rebuild them.
 import ./job { Job, OutOfStep, Progress, Step, Ticket }
-import ./orders { Credits, Name, Order, PagePrice }
+import ./orders { Credits, Name, Order, PagePrice, RequestKey }
 import ./turns { Turns }
 
 // Jobs are numbered from 1, in the order that they were accepted.
@@ -9,6 +9,9 @@ pub type JobNumber = Int
 pub data Account { granted: Credits = 0, spent: Credits = 0, reserved: Credits = 0 }
 
 pub fn Account.available(self) -> Int { @granted - @spent - @reserved }
+
+// What was done for a request that had a key.
+pub type Outcome = granted(Credits) | accepted(JobNumber)
 
 pub type Books {
   pub readonly accounts: Map<Text, Account> = Map(),
@@ -19,6 +22,8 @@ pub type Books {
   pub readonly waiting: Set<JobNumber> = Set(),
   pub readonly turns: Turns = Turns.new(),
   pub readonly last_ticket: Ticket = 0,
+  // By member and key.
+  pub readonly outcomes: Map<(Text, Text), Outcome> = Map(),
 }
   claim every number, job in @jobs { number <= @jobs.size and @accounts.has(job.order.member) }
   claim every number in @waiting { @jobs.has(number) }
@@ -40,7 +45,11 @@ pub type Books {
     every printer, _ in job.printing { @holders.get(printer) == number }
   }
 
-pub type Entry = grant(Name, Credits) | accept(Order, PagePrice) | step(JobNumber, Step)
+pub type Entry =
+  | grant(Name, Credits)
+  | accept(Order, PagePrice)
+  | step(JobNumber, Step)
+  | remember(Name, RequestKey, Outcome)
 
 pub type Refusal = unknown_member | too_little_credit(needed: Int, available: Int) | too_much_credit
 
@@ -62,6 +71,7 @@ pub fn Books.apply(edit self, entry: Entry) {
     :grant(member, credits) => @grant(member, credits)
     :accept(order, price) => @accept(order, price)
     :step(number, step) => @step(number, step)
+    :remember(member, key, outcome) => @outcomes[(member, key)] = outcome
   }
 }
 

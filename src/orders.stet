@@ -19,6 +19,9 @@ pub type Name = Text
 // What the printers know a document by, such as a path or a URL.
 pub type Document = Text where 1 <= it.size <= 4096, "must be 1 to 4,096 bytes"
 
+// A member's own label for a request, which makes it safe to send again.
+pub type RequestKey = Text where 1 <= it.size <= 200, "must be 1 to 200 bytes"
+
 pub data Order {
   member: Name,
   document: Document,

@@ -2,7 +2,7 @@
 import json { Json }
 import ./books { JobNumber }
 import ./job { Ticket }
-import ./orders { Copies, Credits, Document, Name }
+import ./orders { Copies, Credits, Document, Name, RequestKey }
 import ./pages { Page }
 
 pub type Incoming =
@@ -22,7 +22,7 @@ pub type Incoming =
 
 pub Incoming is Json { tag = :member("type") }
 
-pub data Credit { member: Name, credits: Credits }
+pub data Credit { member: Name, credits: Credits, key: RequestKey? }
 pub data Status { member: Name }
 pub data OwnJob { member: Name, job: JobNumber }
 
@@ -35,6 +35,7 @@ pub data Print {
   paper: Name,
   color: Bool = false,
   two_sided: Bool = false,
+  key: RequestKey?,
 }
 
 pub data Hello {
@@ -117,6 +118,7 @@ pub type Reason =
   | unknown_job
   | too_little_credit
   | too_much_credit
+  | key_reused
   | unknown_printer
   | unknown_tray
   | out_of_order

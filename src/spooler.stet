@@ -3,10 +3,10 @@
 part feeding
 
 import json
-import ./books { Books, Entry, JobNumber }
+import ./books { Books, Entry, JobNumber, Outcome }
 import ./job { Feed, Job, OutOfStep, Step, Ticket }
 import ./layout { Layout }
-import ./orders { Name, Order }
+import ./orders { Name, Order, RequestKey }
 import ./pages
 import ./protocol { Holdup, Incoming, Outgoing, Refused }
 import ./reports
@@ -63,7 +63,7 @@ fn decode(line: [u8]) -> Incoming {
 fn Spooler.handle(edit self, from: Connection, message: Incoming) {
   match message {
     :credit(credit) => {
-      @enter(:grant(credit.member, credit.credits))
+      @grant(credit)
       @send_account(from, credit.member)
     }
     :print(request) => {
@@ -89,15 +89,42 @@ fn Spooler.handle(edit self, from: Connection, message: Incoming) {
   }
 }
 
+fn Spooler.grant(edit self, request: protocol.Credit) {
+  if @earlier_outcome(request.member, request.key) is some(outcome) {
+    if outcome != :granted(request.credits) { fail key_reused() }
+    return
+  }
+
+  @enter(:grant(request.member, request.credits))
+  if request.key is some(key) {
+    @enter(:remember(request.member, key, :granted(request.credits)))
+  }
+}
+
 fn Spooler.accept(edit self, request: protocol.Print) -> JobNumber {
   order = order_from(request)
+  if @earlier_outcome(request.member, request.key) is some(outcome) {
+    if outcome is :accepted(number) and @books.job(number).order == order { return number }
+    fail key_reused()
+  }
+
   price = @site.price_of(order) else fail Refused {
     reason: :no_suitable_printer,
     message: "no printer here has that paper, color and number of sides",
   }
 
   @enter(:accept(order, price))
-  @books.jobs.size
+  number = @books.jobs.size
+  if request.key is some(key) { @enter(:remember(request.member, key, :accepted(number))) }
+  number
+}
+
+fn Spooler.earlier_outcome(self, member: Text, key: RequestKey?) -> Outcome? {
+  @books.outcomes.get((member, try key))
+}
+
+fn key_reused() -> Refused {
+  Refused { reason: :key_reused, message: "that key was already used for a different request" }
 }
 
 fn order_from(request: protocol.Print) -> Order {

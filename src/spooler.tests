@@ -300,3 +300,28 @@ test "a status has every open job, and the latest of the others" {
   report = reports.of_account(spooler.books, "ann", []) else panic("Ann has an account")
   expect report.jobs.map(job => job.job) == [1] + List.filled_by(20, at => at + 11)
 }
+
+test "a request that's repeated with its key is done once" {
+  var spooler = funded()
+  for _ in 0..2 {
+    _ = spooler.say(kiosk, `{"type":"credit","member":"ann","credits":5,"key":"top-up"}`)
+    expect spooler.say(kiosk, print_line("ann", `"paper":"a4","key":"k"`)).contains(`"job":1,`)
+    expect spooler.say(kiosk, print_line("bo", `"paper":"a4","key":"k"`)).contains(`"job":2,`)
+  }
+
+  expect spooler.books.accounts["ann"].available() == 99
+  other: Text = each(
+    print_line("ann", `"paper":"a4","key":"k","copies":2`),
+    print_line("ann", `"paper":"a4","key":"top-up"`),
+    `{"type":"credit","member":"ann","credits":6,"key":"top-up"}`,
+  )
+  expect spooler.refusal(kiosk, other) == :key_reused
+}
+
+test "a refused request doesn't use up its key" {
+  var spooler = funded()
+  line = print_line("ann", `"paper":"a4","copies":17,"key":"k"`)
+  expect spooler.refusal(kiosk, line) == :too_little_credit
+  _ = spooler.say(kiosk, `{"type":"credit","member":"ann","credits":2}`)
+  expect spooler.say(kiosk, line).contains(`"reserved":102`)
+}
