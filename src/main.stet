@@ -3,7 +3,13 @@ import cli
 import io
 import net
 import settings
+import system
+import ./books { JobNumber }
+import ./client
 import ./journal
+import ./orders { Copies, Credits, Document, Name, RequestKey }
+import ./pages { Page }
+import ./protocol
 import ./site { Site }
 import ./spooler { Spooler }
 import ./worker
@@ -16,6 +22,25 @@ data Options {
 
 type Command =
   | serve(Serve)  // run the worker
+  | credit(member: Name, credits: Credits, CreditOptions)  // add to a member's credits
+  | print(member: Name, document: Document, PrintOptions)  // queue a job, and reserve its cost
+  | status(member: Name)  // show a member's credits and jobs
+  | wait(member: Name, job: JobNumber)  // wait for a job to end, and show its trays and cost
+  | cancel(member: Name, job: JobNumber)  // stop a job, and return its unused credits
+
+data CreditOptions {
+  key: RequestKey?,  // makes the command safe to repeat
+}
+
+data PrintOptions {
+  document_pages: Page,  // how many pages the document has
+  paper: Name,           // the paper size, as the config names it
+  pages: Text = "1-",    // which pages to print, such as 1-3,7,9-
+  copies: Copies = 1,    // how many copies
+  color: Bool,           // print in color
+  two_sided: Bool,       // print on both sides
+  key: RequestKey?,      // makes the command safe to repeat
+}
 
 data Serve {
   config: cli.File,  // the printers and the prices, as JSON
@@ -26,19 +51,45 @@ Options is cli.Cli { dir as "-d --dir FOLDER", command as "COMMAND" }
 fn serve(folder: Path, config: Path) {
   site = settings.json_file<Site>(config)
   io.make_private_folders(folder)
-  (log, books) = journal.open(folder)
+  (log, restored) = journal.open(folder)
   listener = net.listen_at("{folder}/socket")
   Log.line("ready")
-  worker.run(Spooler.new(site, books), log, listener)
+  worker.run(Spooler.new(site, restored), log, listener)
+}
+
+fn print_request(member: Name, document: Document, options: PrintOptions) -> protocol.Print {
+  PrintOptions { document_pages, paper, pages, copies, color, two_sided, key } = options
+  protocol.Print { member, document, document_pages, pages, copies, paper, color, two_sided, key }
+}
+
+fn ask(folder: Path, request: protocol.Incoming) -> u8 {
+  answer = client.ask(folder, request) catch failure {
+    return match failure {
+      :refused(message) => io.report(1, "printq: {system.unquoted_line(message)}")
+      :unreachable(reason) =>
+        io.report(2, "printq: can't reach the worker: {system.unquoted_line(reason)}")
+      :unanswered => io.report(3, "printq: the worker didn't answer, but may have done it")
+    }
+  }
+
+  Console.print(answer.trim_end())
+  0
 }
 
 fn main() -> u8 {
   options = cli.read<Options>("printq") catch e { return cli.report(e) }
-  match options.command {
-    :serve(serving) => serve(options.dir.path(), serving.config.path()) catch e {
-      return io.report(2, "printq: {e}")
+  folder = options.dir.path()
+  request: protocol.Incoming = match options.command {
+    :serve(serving) => {
+      serve(folder, serving.config.path()) catch e { return io.report(2, "printq: {e}") }
+      return 0
     }
+    :credit(member, credits, more) => :credit(protocol.Credit { member, credits, key: more.key })
+    :print(member, document, more) => :print(print_request(member, document, more))
+    :status(member) => :status(protocol.Status { member })
+    :wait(member, job) => :wait(protocol.OwnJob { member, job })
+    :cancel(member, job) => :cancel(protocol.OwnJob { member, job })
   }
 
-  0
+  ask(folder, request)
 }

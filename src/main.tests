@@ -3,7 +3,7 @@ import json
 import net
 import streams { LineReader }
 import tasks
-import server/scenarios { HostProcess, becomes_true, run_command, start_command }
+import server/scenarios { CommandResult, HostProcess, becomes_true, run_command, start_command }
 import ./protocol { Outgoing }
 import ./samples
 
@@ -153,5 +153,55 @@ test "a worker that can't save stops without answering" with scenarios {
     scenarios.set_disk_fault(:ok)
     _ = start_worker()
     expect connect().ask(status_ann) is some(:refused(_))
+  })
+}
+
+fn printq(arguments: Str) -> CommandResult { run_command("-d queue {arguments}") }
+
+test "a member's commands, from credit to receipt" with scenarios {
+  with_site(() => {
+    _ = start_worker()
+    expect printq("credit ann 50")
+      == CommandResult { stdout: "ann: 50 available, 0 reserved, 0 spent\n" }
+    expect printq(
+      "print ann menu.pdf --document-pages 9 --pages 2,8- --paper a3 --color --two-sided --copies 2"
+    ).stdout
+      == "job 1, menu.pdf: waiting, 0 of 2 copies\n  credits: 0 charged, 48 reserved, 0 returned\n"
+
+    waiting = start_command("-d queue wait ann 1")
+    var hall = connect_printer("hall")
+    sheet = hall.next_sheet()
+    expect (sheet.front, sheet.back, sheet.color, sheet.paper_tray) == (2, 8, true, "2")
+    expect printq("cancel ann 1").stdout.contains("canceling")
+    expect waiting.wait_for_exit(5m) is none
+
+    hall.report("printed", sheet)
+    receipt = "job 1, menu.pdf: canceled, 0 of 2 copies\n"
+      + "  credits: 16 charged, 0 reserved, 32 returned\n  hall, tray left: 1 sheet\n"
+    expect waiting.wait_for_exit(1m) == 0 and waiting.stdout() == receipt
+    expect printq("status ann").stdout == "ann: 34 available, 0 reserved, 16 spent\n{receipt}"
+  })
+}
+
+test "the exit code tells a refusal, no worker and no answer apart" with scenarios {
+  with_site(() => {
+    expect printq("status ann").exit_code == 2
+    _ = start_worker()
+    expect printq("status ann")
+      == CommandResult { exit_code: 1, stderr: "printq: that member has no account\n" }
+    scenarios.set_disk_fault(:full)
+    expect printq("credit ann 5").exit_code == 3
+  })
+}
+
+test "jobs that are sent at the same time can't overdraw an account" with scenarios {
+  with_site(() => {
+    _ = start_worker()
+    _ = printq("credit ann 10")
+    codes = simulate(
+      only: [],
+      () => tasks.map_index(4, _ => printq("print ann d --document-pages 4 --paper a4").exit_code),
+    )
+    expect codes.sorted() == [0, 0, 1, 1]
   })
 }
