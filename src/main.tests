@@ -205,3 +205,52 @@ test "jobs that are sent at the same time can't overdraw an account" with scenar
     expect codes.sorted() == [0, 0, 1, 1]
   })
 }
+
+// Prints whatever the worker sends, until the worker goes quiet or away. The second sheet jams
+// once.
+fn run_desk(edit output: List<protocol.Sheet>, edit has_jammed: Bool) {
+  var desk = connect()
+  last_printed = output.last()?.ticket else 0
+  desk.say(json.encode(protocol.Incoming.hello(protocol.Hello { printer: "desk", last_printed })))
+  while desk.hear() is some(message) {
+    :sheet(sheet) = message else continue
+    if output.size == 1 and not replace(edit has_jammed, true) {
+      desk.report("jammed", sheet)
+      desk.say(`{"type":"cleared"}`)
+    } else {
+      output.push(sheet)
+      desk.report("printed", sheet)
+    }
+  }
+}
+
+test "whenever the worker or its disk fails, each sheet is printed and paid for once"
+    with scenarios {
+  set_time_limit(120s)
+  with_site(() => {
+    var process = start_worker(), output = List<protocol.Sheet>(), has_jammed = false
+    credit = "credit ann 100 --key c"
+    print = "print ann d --document-pages 3 --paper a4 --two-sided --copies 2 --key p"
+    simulate(() => {
+      _ = printq(credit)
+      _ = printq(print)
+      run_desk(edit output, edit has_jammed) catch _ {}
+    })
+
+    // Nobody knows how far that got, so they all try again.
+    process.signal(:kill)
+    _ = process.wait_for_exit(1m)
+    process = start_worker()
+    expect printq(credit).exit_code == 0 and printq(print).exit_code == 0
+    run_desk(edit output, edit has_jammed) catch _ {}
+
+    expect output.map(sheet => (sheet.copy_number, sheet.sheet)) == [(1, 1), (1, 2), (2, 1), (2, 2)]
+    expect printq("status ann").stdout == """
+      ann: 94 available, 0 reserved, 6 spent
+      job 1, d: done, 2 of 2 copies
+        credits: 6 charged, 0 reserved, 0 returned
+        desk, tray top: 4 sheets
+
+      """
+  })
+}
