@@ -1,7 +1,64 @@
 #!/bin/sh
-# Tests the built program, $PROGRAM. It runs in an empty folder.
+# Runs the built program, $PROGRAM, with pretend printers that jam, and kills it in the middle of
+# five hundred brochures. It runs in an empty folder.
 set -eu
 
-"$PROGRAM" --help | grep -q serve
-if "$PROGRAM" -d queue serve --config missing.json 2> err; then exit 1; fi
-grep -q missing.json err
+examples=$(dirname "$0")/../examples
+printq() { "$PROGRAM" -d queue "$@"; }
+
+# wait_for TEST...: waits up to thirty seconds for the test to pass.
+wait_for() {
+  for _ in $(seq 300); do
+    if "$@"; then return; fi
+    sleep 0.1
+  done
+  echo "still not true: $*"
+  exit 1
+}
+
+start_worker() {
+  : > log
+  "$PROGRAM" -d queue serve --config "$examples/site.json" 2> log &
+  worker=$!
+  wait_for grep -q ready log
+}
+
+worker='' desk='' hall=''
+trap 'kill $worker $desk $hall 2> /dev/null || true' EXIT
+start_worker
+printq credit ann 2000
+printq credit bo 10
+printq print ann brochure --document-pages 3 --paper a4 --two-sided --copies 500
+
+python3 "$examples/printer.py" queue desk 7 > desk.out &
+desk=$!
+python3 "$examples/printer.py" queue hall 11 > hall.out &
+hall=$!
+wait_for grep -q brochure hall.out
+
+# The boarding pass is done while the brochures still have copies to go.
+printq print bo pass --document-pages 1 --paper a4 --color
+printq wait bo 2 | grep -q 'hall, tray right: 1 sheet$'
+printq status ann | grep -q ': printing,'
+
+kill -KILL $worker
+wait $worker || true
+start_worker
+
+printq wait ann 1 > receipt
+grep -q 'done, 500 of 500 copies' receipt
+printq status ann | grep -q '^ann: 500 available, 0 reserved, 1500 spent$'
+
+for printer in desk hall; do
+  grep -q "$printer, tray .*: $(grep -c brochure $printer.out) sheets" receipt
+
+  # Each brochure's first sheet is followed at once by its second.
+  awk '
+    open { if ($0 != "brochure copy " open " pages 3/-") exit 1; open = ""; next }
+    /^brochure/ { if ($5 != "1/2") exit 1; open = $3 }
+    END { if (open) exit 1 }
+  ' $printer.out
+done
+
+test "$(cat desk.out hall.out | wc -l)" -eq 1001
+test "$(sort -u desk.out hall.out | wc -l)" -eq 1001

@@ -1,0 +1,99 @@
+#!/usr/bin/env python3
+"""Tries the built program, $PROGRAM, on the largest job, a long queue and a client that won't read."""
+import json
+import os
+import socket
+import subprocess
+import time
+
+MILLION = 1_000_000
+QUEUED_JOBS = int(os.environ.get("QUEUED_JOBS", 2000))
+
+printer = {"two_sided": True, "paper_trays": {"1": "a4"}, "output_trays": ["top"]}
+with open("site.json", "w") as config:
+    json.dump({"prices": {"a4": {"mono": 1000, "color": 1000}}, "printers": {"desk": printer}}, config)
+
+
+class Client:
+    def __init__(self):
+        self.socket = socket.socket(socket.AF_UNIX)
+        self.socket.settimeout(60)
+        self.socket.connect("queue/socket")
+        self.lines = self.socket.makefile()
+
+    def say(self, kind, **fields):
+        self.socket.sendall(json.dumps({"type": kind, **fields}).encode() + b"\n")
+
+    def hear(self):
+        return json.loads(self.lines.readline())
+
+    def ask(self, kind, **fields):
+        self.say(kind, **fields)
+        return self.hear()
+
+    def print(self, member, **fields):
+        return self.ask("print", member=member, document="d", paper="a4", **fields)
+
+
+def start_worker():
+    command = [os.environ["PROGRAM"], "-d", "queue", "serve", "--config", "site.json"]
+    process = subprocess.Popen(command, stderr=subprocess.PIPE, text=True)
+    assert "ready\n" in process.stderr
+    return process
+
+
+def timed(what, work):
+    start = time.monotonic()
+    result = work()
+    print(f"{what}: {time.monotonic() - start:.2f} s")
+    return result
+
+
+def largest_jobs():
+    kiosk.ask("credit", member="ann", credits=10**15)
+    assert kiosk.print("ann", document_pages=MILLION, copies=MILLION)["reserved"] == 10**15
+    assert kiosk.ask("cancel", member="ann", job=1)["returned"] == 10**15
+
+    # This list of pages nearly fills a line.
+    pages = range(1, 300_000, 2)
+    job = kiosk.print("ann", document_pages=MILLION, pages=",".join(map(str, pages)))
+    assert job["reserved"] == len(pages) * 1000
+    kiosk.ask("cancel", member="ann", job=2)
+
+
+def fill_queue():
+    for number in range(QUEUED_JOBS):
+        assert kiosk.print("ann", document_pages=1)["job"] == number + 3
+
+
+def flood_without_reading():
+    flood = Client()
+    flood.socket.sendall(b'{"type":"status","member":"ann"}\n' * 1000)
+    assert len(kiosk.ask("status", member="ann")["jobs"]) == QUEUED_JOBS
+    return flood
+
+
+def drain_queue():
+    desk = Client()
+    desk.ask("hello", printer="desk", last_printed=0)
+    for _ in range(QUEUED_JOBS):
+        desk.say("printed", ticket=desk.hear()["ticket"])
+    assert kiosk.ask("wait", member="ann", job=QUEUED_JOBS + 2)["state"] == "done"
+
+
+worker = start_worker()
+try:
+    kiosk = Client()
+    timed("the largest jobs", largest_jobs)
+    timed("filling the queue", fill_queue)
+    flood = timed("an answer beside a flood", flood_without_reading)
+    timed("draining the queue", drain_queue)
+
+    worker.kill()
+    worker.wait()
+    worker = timed("restarting", start_worker)
+    account = Client().ask("status", member="ann")
+    assert (account["spent"], account["reserved"]) == (QUEUED_JOBS * 1000, 0)
+finally:
+    worker.kill()
+    worker.wait()
