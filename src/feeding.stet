@@ -168,16 +168,15 @@ fn Spooler.feed(edit self, name: Name) {
   number = @books.holders[name]
   paper_tray = printer.tray_for(@books.job(number).order, condition) else return
   output_tray = printer.output_tray_for(number)
-  @take_step(number, :feed(name, Feed { ticket: @books.last_ticket + 1, paper_tray, output_tray }))
-  @send_sheet(name)
+  sent = Feed { ticket: @books.last_ticket + 1, paper_tray, output_tray }
+  @take_step(number, :feed(name, sent))
+  @send_sheet(name, number, sent)
 }
 
-fn Spooler.send_sheet(edit self, name: Str) {
-  number = @books.holders[name]
+fn Spooler.send_sheet(edit self, name: Str, number: JobNumber, sent: Feed) {
   job = @books.job(number)
   progress = job.printing[name]
-  sent = progress.sent else panic("a sheet is entered before it's sent")
-  sheet = job.order.layout.sheet(progress.confirmed)
+  sheet = job.next_sheet(name) else panic("the printer has a copy of this job")
   message = protocol.Sheet {
     ticket: sent.ticket,
     job: number,
