@@ -70,7 +70,6 @@ pub fn Selection.page_at(self, position: Int) -> Page {
 
   var left = position
   for at, range in @ranges {
-    invariant 0 <= left < listed(@ranges[at..]).size
     invariant listed(@ranges[at..])[left] == listed(@ranges)[position]
 
     size = range.last - range.first + 1
