@@ -119,6 +119,8 @@ fn Books.step(edit self, number: JobNumber, step: Step) {
 
   if step is :hand_back(printer) { @turns.give_back(printer, job.order.member, number) }
   if job.has_waiting_copy() { @waiting.add(number) } else { @waiting.swap_remove(number) }
+
+  // This frees the printers whose copies just ended, and leaves other jobs' printers alone.
   prove every printer, _ in job.printing { @holders.get(printer) == number }
   spec held = @holders
   @holders.retain((printer, holder) => holder != number or job.printing.has(printer))

@@ -59,7 +59,7 @@ fn Spooler.hear_cleared(edit self, from: Connection) {
   @condition_of(name).is_jammed = false
 }
 
-fn Spooler.hear_empty(edit self, from: Connection, tray: Str, ticket: Ticket?) {
+fn Spooler.hear_empty(edit self, from: Connection, tray: Name, ticket: Ticket?) {
   name = @sender(from)
   @check_tray(name, tray)
   @spoil(name, ticket)
@@ -67,7 +67,7 @@ fn Spooler.hear_empty(edit self, from: Connection, tray: Str, ticket: Ticket?) {
   @notice_empty(name, tray)
 }
 
-fn Spooler.hear_refilled(edit self, from: Connection, tray: Str) {
+fn Spooler.hear_refilled(edit self, from: Connection, tray: Name) {
   name = @sender(from)
   @check_tray(name, tray)
   @condition_of(name).empty_trays.swap_remove(tray)
@@ -75,7 +75,7 @@ fn Spooler.hear_refilled(edit self, from: Connection, tray: Str) {
 
 fn Spooler.notice_jam(edit self, name: Str) { @effects.notices.push("printer {name} is jammed") }
 
-fn Spooler.notice_empty(edit self, name: Str, tray: Str) {
+fn Spooler.notice_empty(edit self, name: Name, tray: Name) {
   paper = @site.printers[name].paper_trays[tray]
   @effects.notices.push("printer {name} needs {paper} in tray {tray}")
 }
@@ -100,7 +100,7 @@ fn Spooler.sender(self, from: Connection) -> Name {
 
 fn Spooler.condition_of(self, name: Str) -> edit Condition { @links[name].condition }
 
-fn Spooler.check_tray(self, name: Str, tray: Str) {
+fn Spooler.check_tray(self, name: Name, tray: Str) {
   if not @site.printers[name].paper_trays.has(tray) {
     fail Refused { reason: :unknown_tray, message: "this printer has no paper tray {tray}" }
   }
@@ -173,7 +173,7 @@ fn Spooler.feed(edit self, name: Name) {
   @send_sheet(name, number, sent)
 }
 
-fn Spooler.send_sheet(edit self, name: Str, number: JobNumber, sent: Feed) {
+fn Spooler.send_sheet(edit self, name: Name, number: JobNumber, sent: Feed) {
   job = @books.job(number)
   progress = job.printing[name]
   sheet = job.next_sheet(name) else panic("the printer has a copy of this job")

@@ -3,6 +3,7 @@
 import json
 import random
 import ./books { Books, Entry }
+import ./orders { Name }
 import ./protocol { Incoming, Sheet }
 import ./reports
 import ./samples
@@ -50,7 +51,7 @@ data Machine {
   model: Model,
   connection: Int? = none,
   is_jammed: Bool = false,
-  empty_trays: List<Text> = [],
+  empty_trays: List<Name> = [],
   holding: Sheet? = none,
   output: List<Sheet> = [],
   // Each pair is a member who's waiting here, and one who has had a turn meanwhile.
@@ -179,7 +180,7 @@ fn Office.jam(edit self, model: Model) {
 }
 
 fn Office.run_out(edit self, model: Model) {
-  tray: Text = @machines[Int(model)].holding?.paper_tray else "1"
+  tray: Name = @machines[Int(model)].holding?.paper_tray else "1"
   @machines[Int(model)].empty_trays.push_unique(tray)
   ticket = @lose_sheet(model)
   @report(model, :empty(protocol.Empty { tray, ticket }))

@@ -42,7 +42,7 @@ pub data Hello {
   printer: Name,
   last_printed: Ticket,  // 0 if it has never printed a sheet
   jammed: Bool = false,
-  empty_trays: List<Text> = [],
+  empty_trays: List<Name> = [],
 }
 
 pub data Printed { ticket: Ticket }
