@@ -16,3 +16,19 @@ SPEC.md is a short brief, so these were decided here. The owner may want them ot
 5. A long job doesn't hold me up: at a printer that can do my job, each other member gets at most one turn before mine.
 6. My job only goes to a printer that has its paper, its color and its two sides.
 7. I'm told every tray that holds my work, and what it cost.
+
+## Other rules
+- Page ranges have to go upward without overlapping. Selected pages are paired in order, even across a gap, and each copy starts on a new sheet.
+- A job is refused unless some printer in the config could do it, and its member can pay for all of it. It keeps the price that it was accepted at.
+- A member's first `credit` opens their account. Names are 1 to 100 of a-z, 0-9, `-`, `_`, `.` and `@`.
+- Each printer keeps its own order of members, and a member's own jobs take turns too. Printers that are free at the same moment are offered work in the config's order, so list the plain ones first.
+- A job's copies may be spread over several printers. It keeps to one output tray at each, and consecutive jobs go round a printer's trays.
+- When a tray runs out, printing goes on from another with the same paper.
+- If a jam or an empty tray stops a copy before its first sheet is out, any suitable printer may take it, and its member keeps their turn.
+- A sheet that a printer hasn't answered for stays with that printer, however long it's silent or offline. The member can cancel and send the job again.
+- A cancel can stop a copy partway. A sheet that was already sent stays reserved, and the job is `canceling`, until its printer answers or says hello again.
+- To retire a printer, take it out of the config and restart. Its unanswered sheet is free, and another printer goes on from that sheet. A job that no remaining printer suits waits until it's canceled.
+- A key belongs to one member, and is kept for good. Using it for a different request is refused, and a refused request doesn't use it up.
+- `status` lists a member's open jobs and their latest 20. `wait` gives the receipt of any job.
+- The journal keeps every entry for good, and all of it is read at startup.
+- The sizes are generous: a million pages, a million copies, 1,000 credits a side, 10^15 credits ever given to an account, 1 MiB in a line and 4,096 connections. A client that leaves 16 MiB of answers unread, or reads none for a minute, is dropped.
