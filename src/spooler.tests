@@ -88,6 +88,10 @@ fn printed(ticket: Ticket) -> Text { `{"type":"printed","ticket":` + "{ticket}}"
 
 const desk_hello = `{"type":"hello","printer":"desk","last_printed":0}`
 
+fn desk_hello_after(last_printed: Ticket) -> Text {
+  `{"type":"hello","printer":"desk","last_printed":` + "{last_printed}}"
+}
+
 // The desk printer has been sent the first sheet of Ann's two copies of pages 1 to 5.
 fn under_way() -> Spooler {
   var spooler = funded()
@@ -146,8 +150,15 @@ test "a printer that comes back says whether its unanswered sheet came out" {
   expect spooler.books.accounts["ann"].spent == 0
   expect spooler.refusal(desk, printed(1)) == :out_of_order
 
-  hello = `{"type":"hello","printer":"desk","last_printed":2}`
-  expect spooler.sheets_after(9, hello) == "9: #3 job 1 3/4"
+  expect spooler.sheets_after(9, desk_hello_after(2)) == "9: #3 job 1 3/4"
+  expect spooler.books.accounts["ann"].spent == 2
+}
+
+test "a printer that remembers some other ticket hasn't printed its unanswered sheet" {
+  var spooler = under_way()
+  _ = spooler.say(desk, printed(1))
+  last_printed = each(-2, 0, 1, 3, Int.max_value())
+  expect spooler.sheets_after(8, desk_hello_after(last_printed)).ends_with("job 1 3/4")
   expect spooler.books.accounts["ann"].spent == 2
 }
 
@@ -256,6 +267,40 @@ test "a printer that's taken out of the config leaves the rest of its copy to an
   expect reports.of_job(spooler.books, 1, []).trays.map(pile => pile.sheets) == [1, 5]
 }
 
+type Loss = color | two_sides | paper
+
+// The sample config, except that the hall printer has lost an ability and the desk one has them
+// all.
+fn with_lesser_hall(loss: Loss) -> Site {
+  var changed = samples.three_printers()
+  changed.printers["desk"] = changed.printers["hall"]
+  match loss {
+    :color => changed.printers["hall"].color = false
+    :two_sides => changed.printers["hall"].two_sided = false
+    :paper => changed.printers["hall"].paper_trays["2"] = "a4"
+  }
+
+  changed
+}
+
+const hall_hello_after_first = `{"type":"hello","printer":"hall","last_printed":1}`
+
+// Ann's first job needs all of the hall printer's abilities, and one of its sheets is out.
+fn half_printed_in_color() -> Spooler {
+  var spooler = funded()
+  _ = spooler.say(hall, hall_hello)
+  _ = spooler.say(kiosk, print_line("ann", `"paper":"a3","color":true,"two_sided":true`))
+  expect spooler.sheets_after(hall, printed(1)) == "3: #2 job 1 3/4"
+  spooler
+}
+
+test "a printer that no longer suits its half-printed copy leaves the rest to another" {
+  var spooler = Spooler.new(with_lesser_hall(each(Loss.all)), half_printed_in_color().books)
+  expect spooler.sheets_after(desk, desk_hello) == ""  // The second sheet may have come out.
+  expect spooler.sheets_after(hall, hall_hello_after_first) == "2: #3 job 1 3/4"
+  expect spooler.sheets_after(kiosk, print_line("bo", `"paper":"a4"`)) == "3: #4 job 2 1/-"
+}
+
 const wait_first = `{"type":"wait","member":"ann","job":1}`
 
 test "a member who waits is told the trays and the cost when the job ends, or at once if it has" {
@@ -288,6 +333,19 @@ test "a member's status says what's holding a copy up" {
   expect spooler.shows_holdup("offline")
   _ = spooler.say(9, `{"type":"hello","printer":"desk","last_printed":1,"empty_trays":["1","2"]}`)
   expect spooler.shows_holdup("out_of_paper")
+}
+
+test "a member isn't told of trouble at a printer that has none of their work" {
+  var spooler = under_way()
+  _ = spooler.say(kiosk, print_line("bo", `"paper":"a4","color":true`))
+  for ticket in 1..=3 { _ = spooler.say(desk, printed(ticket)) }  // Ann's second copy is begun.
+  expect spooler.sheets_after(hall, hall_hello) == "3: #5 job 2 1/-"
+  _ = spooler.say(desk, printed(4))
+  _ = spooler.say(desk, `{"type":"jammed","ticket":6}`)
+
+  expect spooler.shows_holdup("jammed")
+  status = spooler.say(kiosk, `{"type":"status","member":"bo"}`)
+  expect status.contains(`"state":"printing"`) and status.contains(`"holdups":[]`)
 }
 
 test "a status has every open job, and the latest of the others" {
