@@ -26,6 +26,7 @@ SPEC.md is a short brief, so these were decided here. The owner may want them ot
 - When a tray runs out, printing goes on from another with the same paper.
 - If a jam or an empty tray stops a copy before its first sheet is out, any suitable printer may take it, and its member keeps their turn.
 - A sheet that a printer hasn't answered for stays with that printer, however long it's silent or offline. The member can cancel and send the job again.
+- Tickets go upward, and skip the one that a printer's hello named. So a printer that was used with an earlier folder needn't be reset.
 - A cancel can stop a copy partway. A sheet that was already sent stays reserved, and the job is `canceling`, until its printer answers or says hello again.
 - To retire a printer, take it out of the config and restart. Its unanswered sheet is free, and another printer goes on from that sheet. A job that no remaining printer suits waits until it's canceled.
 - A key belongs to one member, and is kept for good. Using it for a different request is refused, and a refused request doesn't use it up.

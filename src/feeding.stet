@@ -5,7 +5,11 @@
 part of spooler
 
 // A printer that's connected.
-data Link { connection: Connection, condition: Condition }
+data Link {
+  connection: Connection,
+  condition: Condition,
+  remembered: Ticket,  // the last ticket that it had printed when it said hello
+}
 
 fn Spooler.greet(edit self, from: Connection, hello: protocol.Hello) {
   if not @site.printers.has(hello.printer) {
@@ -28,7 +32,7 @@ fn Spooler.greet(edit self, from: Connection, hello: protocol.Hello) {
   }
 
   condition = Condition { is_jammed: hello.jammed, empty_trays: Set.of(hello.empty_trays) }
-  @links[hello.printer] = Link { connection: from, condition }
+  @links[hello.printer] = Link { connection: from, condition, remembered: hello.last_printed }
   @send(from, :welcome)
   @effects.notices.push("printer {hello.printer} is online")
   if hello.jammed { @notice_jam(hello.printer) }
@@ -168,9 +172,16 @@ fn Spooler.feed(edit self, name: Name) {
   number = @books.holders[name]
   paper_tray = printer.tray_for(@books.job(number).order, condition) else return
   output_tray = printer.output_tray_for(number)
-  sent = Feed { ticket: @books.last_ticket + 1, paper_tray, output_tray }
+  sent = Feed { ticket: @next_ticket(name), paper_tray, output_tray }
   @take_step(number, :feed(name, sent))
   @send_sheet(name, number, sent)
+}
+
+// A printer may remember a ticket from an earlier folder. If that number were used again and the
+// sheet lost, its next hello would seem to confirm the sheet.
+fn Spooler.next_ticket(self, name: Str) -> Ticket {
+  ticket = @books.last_ticket + 1
+  if ticket == @links[name].remembered { ticket + 1 } else { ticket }
 }
 
 fn Spooler.send_sheet(edit self, name: Name, number: JobNumber, sent: Feed) {

@@ -162,6 +162,18 @@ test "a printer that remembers some other ticket hasn't printed its unanswered s
   expect spooler.books.accounts["ann"].spent == 2
 }
 
+test "a ticket from an earlier folder can't be mistaken for a sheet that was lost" {
+  var spooler = funded()
+  hello = desk_hello_after(each(1, 2))
+  _ = spooler.say(desk, hello)
+  _ = spooler.say(kiosk, print_line("ann", `"paper":"a4"`))
+  for connection in 8..=10 {
+    expect spooler.sheets_after(connection, hello).ends_with("job 1 1/-")
+  }
+
+  expect spooler.books.accounts["ann"].spent == 0
+}
+
 test "a late hello on an old connection doesn't spoil the new one's sheet" {
   var spooler = under_way()
   _ = spooler.say(9, desk_hello)
