@@ -4,8 +4,7 @@ import json
 import random
 import ./books { Books, Entry }
 import ./orders { Name }
-import ./protocol { Incoming, Sheet }
-import ./reports
+import ./protocol { Holdup, Incoming, JobReport, Outgoing, Pile, Sheet }
 import ./samples
 import ./spooler { Spooler }
 
@@ -47,15 +46,25 @@ fn pages_on(sheet: Sheet) -> List<Int> {
   if sheet.back is some(back) { [sheet.front, back] } else { [sheet.front] }
 }
 
+// One copy of one job.
+data Task { job: Int, copy_number: Int }
+
+// Each pair is a member who's waiting at a printer, and one who has had a turn there meanwhile.
+type Overtaken = Set<(Member, Member)>
+
 data Machine {
   model: Model,
   connection: Int? = none,
   is_jammed: Bool = false,
   empty_trays: List<Name> = [],
-  holding: Sheet? = none,
+  last_printed: Int = 0,
+  task: Task? = none,
+  holding: Sheet? = none,  // sent, and neither printed nor lost
+  unheard: Sheet? = none,  // printed, which the worker doesn't know yet
+  owes_answer: Bool = false,
   output: List<Sheet> = [],
-  // Each pair is a member who's waiting here, and one who has had a turn meanwhile.
-  overtaken: Set<(Member, Member)> = Set(),
+  overtaken: Overtaken = Set(),
+  overtaken_before_task: Overtaken = Set(),
 }
 
 fn Machine.can_do(self, wish: Wish) -> Bool {
@@ -64,7 +73,23 @@ fn Machine.can_do(self, wish: Wish) -> Bool {
     and ["1", "2"].any(tray => @model.paper_in(tray) == wish.paper and not @empty_trays.has(tray))
 }
 
-data Accepted { wish: Wish, copies_begun: Int = 0, is_canceled: Bool = false }
+fn Machine.is_ready_for(self, wish: Wish) -> Bool {
+  @connection is not none and not @is_jammed and @can_do(wish)
+}
+
+fn Machine.trouble(self) -> protocol.Trouble? {
+  if @connection is none { return :offline }
+  if @is_jammed { return :jammed }
+  if @holding is none { :out_of_paper } else { none }
+}
+
+data Accepted {
+  wish: Wish,
+  sheets_out: List<Int>,  // of each copy
+  is_canceled: Bool = false,
+}
+
+fn Accepted.finished(self) -> Int { @sheets_out.count(out => out == @wish.sheets().size) }
 
 const kiosk = 0
 const allowance = 300
@@ -77,76 +102,134 @@ type Office {
   last_connection: Int = kiosk,
 }
 
-fn Office.tell(edit self, from: Int, message: Incoming) {
+fn Office.job_of(self, task: Task) -> read Accepted { @jobs[task.job - 1] }
+
+fn Office.sheets_out(self, task: Task) -> Int { @job_of(task).sheets_out[task.copy_number - 1] }
+
+// The members who have a copy that no printer has, and that this one could print now.
+fn Office.waiting_at(self, machine: Machine) -> List<Member> {
+  var waiting = List<Member>()
+  for at, job in @jobs {
+    if job.is_canceled or not machine.is_ready_for(job.wish) { continue }
+    taken = @machines.count(other => other.task?.job == at + 1)
+    if job.finished() + taken < job.wish.copies { waiting.push(job.wish.member) }
+  }
+
+  waiting
+}
+
+// Returns the answer, if the message came from the kiosk.
+fn Office.tell(edit self, from: Int, message: Incoming) -> Outgoing? {
+  for model in Model.all { @release_if_due(model) }
   @spooler.receive(from, json.encode(message))
   effects = @spooler.take_effects()
   @saved.extend(effects.entries)
+
+  var reply: Outgoing? = none
   for (to, answer) in effects.messages {
-    if answer is :refused(refused) { expect to == kiosk and refused.reason is :too_little_credit }
-    if answer is :sheet(sheet) {
+    if to == kiosk {
+      expect replace(edit reply, answer) is none
+    } else if answer is :sheet(sheet) {
       @deliver(
         @machines.find_where(machine => machine.connection == to) else panic("who's that?"),
         sheet,
       )
+    } else {
+      expect answer is :welcome and message is :hello(_)
     }
+  }
+
+  // No printer stands idle beside work that it could do.
+  for machine in @machines {
+    if machine.holding is not none { continue }
+    if machine.task is some(task) {
+      expect not machine.is_ready_for(@job_of(task).wish)
+    } else {
+      expect @waiting_at(machine).is_empty()
+    }
+  }
+
+  reply
+}
+
+// These are the only ways for a copy to leave its printer.
+fn Office.release_if_due(edit self, model: Model) {
+  machine = @machines[Int(model)]
+  task = machine.task else return
+  if machine.owes_answer { return }
+
+  job = @job_of(task)
+  out = @sheets_out(task)
+  if job.is_canceled or out == job.wish.sheets().size {
+    @machines[Int(model)].task = none
+  } else if out == 0 and not machine.is_ready_for(job.wish) {
+    // A turn that put nothing on paper doesn't count.
+    @machines[Int(model)].overtaken = machine.overtaken_before_task
+    @machines[Int(model)].task = none
   }
 }
 
 fn Office.deliver(edit self, at: Int, sheet: Sheet) {
+  task = Task { job: sheet.job, copy_number: sheet.copy_number }
+  if @machines[at].task is none { @begin(at, task) }
+
+  // A copy goes on from its next sheet, whatever has happened since.
+  expect @machines[at].task == task and sheet.sheet == @sheets_out(task) + 1
+
+  job = @job_of(task)
   edit machine = @machines[at]
-  job = @jobs[sheet.job - 1]
-  expect machine.holding is none and not machine.is_jammed and not job.is_canceled
+  expect not machine.owes_answer and not machine.is_jammed and not job.is_canceled
   expect machine.can_do(job.wish) and sheet.color == job.wish.color
   expect machine.model.paper_in(sheet.paper_tray) == job.wish.paper
   expect not machine.empty_trays.has(sheet.paper_tray)
   expect pages_on(sheet) == job.wish.sheets()[sheet.sheet - 1]
+  expect sheet.sheets == job.wish.sheets().size
   machine.holding = sheet
+  machine.owes_answer = true
+}
 
-  // A copy that has sheets out goes on from the next one, whatever has happened since.
-  if machine.output.last() is some(last)
-      and last.sheet < last.sheets
-      and not @jobs[last.job - 1].is_canceled {
-    expect (sheet.job, sheet.copy_number, sheet.sheet)
-      == (last.job, last.copy_number, last.sheet + 1)
-    return
-  }
+fn Office.begin(edit self, at: Int, task: Task) {
+  expect @machines.all(other => other.task != task)
+  waiting = @waiting_at(@machines[at])
+  served = @job_of(task).wish.member
 
-  expect sheet.sheet == 1
-  waiting = @jobs
-    .filter(
-      other => not other.is_canceled
-        and other.copies_begun < other.wish.copies
-        and machine.can_do(other.wish)
-    )
-    .map(other => other.wish.member)
-  served = job.wish.member
-  machine.overtaken.retain(((member, _)) => member != served and waiting.has(member))
+  edit machine = @machines[at]
+  machine.task = task
+  machine.overtaken.retain(((member, _)) => waiting.has(member))
+  machine.overtaken_before_task = machine.overtaken
+  machine.overtaken.retain(((member, _)) => member != served)
   for member in Member.all {
     if member != served and waiting.has(member) { expect machine.overtaken.add((member, served)) }
   }
-
-  @jobs[sheet.job - 1].copies_begun = max(job.copies_begun, sheet.copy_number)
 }
 
-// Throws away the sheet that the printer was sent. A turn that put nothing on paper doesn't count.
+// Throws away the sheet that the printer was sent.
 fn Office.lose_sheet(edit self, model: Model) -> Int? {
-  edit machine = @machines[Int(model)]
-  sheet = try machine.holding.take()
-  member = @jobs[sheet.job - 1].wish.member
-  if sheet.sheet == 1 { machine.overtaken.retain(((_, served)) => served != member) }
-  sheet.ticket
+  @machines[Int(model)].holding.take()?.ticket
 }
 
+// The first message after a sheet is printed or lost is the one that answers for it.
 fn Office.report(edit self, model: Model, message: Incoming) {
-  if @machines[Int(model)].connection is some(connection) { @tell(connection, message) }
+  edit machine = @machines[Int(model)]
+  connection = machine.connection else return
+  machine.owes_answer = machine.holding is not none
+  if machine.unheard.take() is some(sheet) {
+    @jobs[sheet.job - 1].sheets_out[sheet.copy_number - 1] += 1
+    machine.output.push(sheet)
+  }
+
+  _ = @tell(connection, message)
 }
 
 fn Office.submit(edit self, wish: Wish) {
   if wish.page_list().is_empty() { return }
   cost = wish.page_list().size * wish.copies * wish.price()
-  can_pay = cost <= @spooler.books.accounts[wish.member.name].available()
-  if can_pay { @jobs.push(Accepted { wish }) }
-  @tell(kiosk, :print(protocol.Print {
+  can_pay = cost <= @expected_account(wish.member).available
+  if can_pay {
+    @jobs.push(Accepted { wish, sheets_out: List.filled(wish.copies, 0) })
+  }
+
+  answer = @tell(kiosk, :print(protocol.Print {
     member: wish.member.name,
     document: "d",
     document_pages: 6,
@@ -158,17 +241,27 @@ fn Office.submit(edit self, wish: Wish) {
     key: none,
   }))
 
+  if can_pay {
+    expect answer is some(:job(job)) and job.job == @jobs.size and job.reserved == cost
+  } else {
+    expect answer is some(:refused(refused)) and refused.reason is :too_little_credit
+  }
+
   expect @spooler.books.jobs.size == @jobs.size
 }
 
 fn Office.cancel(edit self, number: Int) {
-  @jobs[number - 1].is_canceled = true
-  @tell(kiosk, :cancel(protocol.OwnJob { member: @jobs[number - 1].wish.member.name, job: number }))
+  edit job = @jobs[number - 1]
+  if job.finished() < job.wish.copies { job.is_canceled = true }
+  request = protocol.OwnJob { member: job.wish.member.name, job: number }
+  expect @tell(kiosk, :cancel(request)) is some(:job(_))
 }
 
 fn Office.print(edit self, model: Model, is_heard: Bool = true) {
-  sheet = @machines[Int(model)].holding.take() else return
-  @machines[Int(model)].output.push(sheet)
+  edit machine = @machines[Int(model)]
+  sheet = machine.holding.take() else return
+  machine.unheard = sheet
+  machine.last_printed = sheet.ticket
   if not is_heard { @unplug(model) }
   @report(model, :printed(protocol.Printed { ticket: sheet.ticket }))
 }
@@ -198,7 +291,7 @@ fn Office.plug_in(edit self, model: Model) {
   machine.connection = @last_connection
   hello = protocol.Hello {
     printer: model.name,
-    last_printed: machine.output.last()?.ticket else 0,
+    last_printed: machine.last_printed,
     jammed: machine.is_jammed,
     empty_trays: machine.empty_trays,
   }
@@ -222,30 +315,76 @@ fn Office.restart(edit self) {
   @spooler = Spooler.new(samples.three_printers(), restored)
 }
 
-fn Office.check_job(self, number: Int) -> Int {
+fn Office.expected_job(self, number: Int) -> JobReport {
   job = @jobs[number - 1]
-  report = reports.of_job(@spooler.books, number, [])
-  var page_count = 0, piles = Map<Text, Int>(), copies = Map<Int, List<List<Int>>>()
+  var pages_out = 0, pages_owed = 0, is_at_printer = false
+  var piles = Map<(Text, Text), Int>(), holdups = List<Holdup>()
   for machine in @machines {
-    for sheet in machine.output.filter(each => each.job == number) {
-      page_count += pages_on(sheet).size
-      piles.increment("{machine.model.name} {sheet.output_tray}")
-      copies.get_or_insert(sheet.copy_number, []).push(pages_on(sheet))
+    for sheet in machine.output {
+      if sheet.job != number { continue }
+      pages_out += pages_on(sheet).size
+      piles.increment((machine.model.name, sheet.output_tray))
+    }
+
+    if machine.task is some(task) and task.job == number {
+      is_at_printer = true
+      pages_owed += job.wish.sheets()[@sheets_out(task)].size
+      if machine.trouble() is some(trouble) {
+        holdups.push(Holdup { printer: machine.model.name, trouble })
+      }
     }
   }
 
-  expect report.finished_copies == copies.count((_, sheets) => sheets == job.wish.sheets())
-  if not job.is_canceled {
-    expect report.state is :done
-      and copies.size == job.wish.copies
-      and report.finished_copies == copies.size
+  pages_left = job.wish.page_list().size * job.wish.copies - pages_out
+  pages_reserved = if job.is_canceled { pages_owed } else { pages_left }
+  in_order(JobReport {
+    job: number,
+    document: "d",
+    state: expected_state(job.is_canceled, is_at_printer, is_whole: pages_left == 0),
+    copies: job.wish.copies,
+    finished_copies: job.finished(),
+    charged: pages_out * job.wish.price(),
+    reserved: pages_reserved * job.wish.price(),
+    returned: (pages_left - pages_reserved) * job.wish.price(),
+    trays: piles.map((place, sheets) => Pile { printer: place.0, tray: place.1, sheets }),
+    holdups,
+  })
+}
+
+table expected_state(is_canceled: Bool, is_at_printer: Bool, is_whole: Bool) -> protocol.JobState {
+  true  | true  | _     => :canceling
+  true  | false | _     => :canceled
+  false | true  | _     => :printing
+  false | false | true  => :done
+  false | false | false => :waiting
+}
+
+// Nothing says what order the trays and holdups are listed in.
+fn in_order(take report: JobReport) -> JobReport {
+  report.trays.sort_by(pile => (pile.printer[..], pile.tray[..]))
+  report.holdups.sort_by(holdup => holdup.printer[..])
+  report
+}
+
+fn Office.expected_account(self, member: Member) -> protocol.AccountReport {
+  var jobs = List<JobReport>()
+  for at, job in @jobs {
+    if job.wish.member == member { jobs.push(@expected_job(at + 1)) }
   }
 
-  expect Map.of(report.trays, pile => ("{pile.printer} {pile.tray}", pile.sheets)) == piles
-  expect report.charged == page_count * job.wish.price() and report.reserved == 0
-  expect report.charged + report.returned
-    == job.wish.page_list().size * job.wish.copies * job.wish.price()
-  report.charged
+  reserved = jobs.sum(job => job.reserved)
+  spent = jobs.sum(job => job.charged)
+  latest = jobs.last_items(20).map(job => job.job)
+  jobs.retain(job => latest.has(job.job) or job.state is not :done | :canceled)
+  available = allowance - reserved - spent
+  protocol.AccountReport { member: member.name, available, reserved, spent, jobs }
+}
+
+fn Office.check_status(edit self, member: Member) {
+  answer = @tell(kiosk, :status(protocol.Status { member: member.name }))
+  some(:account(told)) = answer else panic("expected an account")
+  expect protocol.AccountReport { ..told, jobs: told.jobs.map(job => in_order(job)) }
+    == @expected_account(member)
 }
 
 // Mends every printer and lets the work finish. Then the books have to match the paper.
@@ -255,15 +394,8 @@ fn Office.close(edit self) {
     for model in Model.all { @print(model) }
   }
 
-  var spent = Map<Text, Int>()
-  for at, job in @jobs {
-    spent.get_or_insert(job.wish.member.name, 0) += @check_job(at + 1)
-  }
-
-  for member in Member.all {
-    expect @spooler.books.accounts[member.name].available()
-      == allowance - (spent.get(member.name) else 0)
-  }
+  for member in Member.all { @check_status(member) }
+  for number in 1..=@jobs.size { expect @expected_job(number).state is :done | :canceled }
 }
 
 fn random_wish(edit rng: random.Rng) -> Wish {
@@ -285,7 +417,7 @@ test "whatever happens, copies are whole, turns are fair and the books match the
 ) {
   var rng = random.new(seed), office = Office {}
   for member in Member.all {
-    office.tell(kiosk, :credit(protocol.Credit {
+    _ = office.tell(kiosk, :credit(protocol.Credit {
       member: member.name,
       credits: allowance,
       key: none,
@@ -306,6 +438,8 @@ test "whatever happens, copies are whole, turns are fair and the books match the
       35..=46 => office.mend(model)
       else => office.print(model)
     }
+
+    if rng.below(8) == 0 { office.check_status(Member.all[rng.below(3)]) }
   }
 
   office.close()
