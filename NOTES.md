@@ -6,7 +6,7 @@ SPEC.md is a short brief, so these were decided here. The owner may want them ot
 - **Who may act for a member?** The brief has no sign-in. The worker listens on a socket in a private folder, and trusts whoever can open it to name the member, add credit or be a printer. Members are meant to reach it through a kiosk or a portal that knows who they are.
 - **How do printers talk?** The brief names no protocol, so README.md defines a small one, and each real printer needs an adapter. The worker never opens a document. It passes on the document's name, and takes the member's word for its length.
 - **What does a sheet cost?** One page's price for each printed side, by paper size and by whether the job is in color. A blank back is free. A job is all color or all black and white.
-- **May a half-printed copy move to another printer?** Not for a jam or an empty tray: it waits, so that it ends up in one piece. It moves only if the operator takes its printer out of service.
+- **May a half-printed copy move to another printer?** Not for a jam or an empty tray: it waits, so that it ends up in one piece. It moves only if the operator takes its printer out of service, or takes away an ability that it needs.
 
 ## Rules that must always hold
 1. I pay for each sheet that a printer confirmed, once, and for nothing else, even if the worker or the printer restarts.
@@ -29,6 +29,7 @@ SPEC.md is a short brief, so these were decided here. The owner may want them ot
 - Tickets go upward, and skip the one that a printer's hello named. So a printer that was used with an earlier folder needn't be reset.
 - A cancel can stop a copy partway. A sheet that was already sent stays reserved, and the job is `canceling`, until its printer answers or says hello again.
 - To retire a printer, take it out of the config and restart. Its unanswered sheet is free, and another printer goes on from that sheet. A job that no remaining printer suits waits until it's canceled.
+- If a new config leaves a printer without the paper, color or sides for its copy, the copy moves on once that printer has answered for its sheet. If any of it is out, that counts as its member's turn there.
 - A key belongs to one member, and is kept for good. Using it for a different request is refused, and a refused request doesn't use it up.
 - `status` lists a member's open jobs and their latest 20. `wait` gives the receipt of any job.
 - The journal keeps every entry for good, and all of it is read at startup.

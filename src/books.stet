@@ -105,6 +105,7 @@ fn Books.step(edit self, number: JobNumber, step: Step) {
   if step is :begin(printer) and @holders.has(printer) { fail OutOfStep {} }
 
   (was_charged, was_reserved) = (job.charged, job.reserved)
+  is_turn_unused = step is :hand_back(printer) and job.printing.get(printer)?.confirmed == 0
   job.apply(step)
 
   edit account = @accounts.get(job.order.member) else panic("every job has an account")
@@ -117,7 +118,10 @@ fn Books.step(edit self, number: JobNumber, step: Step) {
     @turns.record(printer, job.order.member, number)
   }
 
-  if step is :hand_back(printer) { @turns.give_back(printer, job.order.member, number) }
+  if is_turn_unused and step is :hand_back(printer) {
+    @turns.give_back(printer, job.order.member, number)
+  }
+
   if job.has_waiting_copy() { @waiting.add(number) } else { @waiting.swap_remove(number) }
 
   // This frees the printers whose copies just ended, and leaves other jobs' printers alone.

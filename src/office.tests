@@ -6,20 +6,40 @@ import ./books { Books, Entry }
 import ./orders { Name }
 import ./protocol { Holdup, Incoming, JobReport, Outgoing, Pile, Sheet }
 import ./samples
+import ./site { PaperPrices, Site }
 import ./spooler { Spooler }
 
 type Member = ann | bo | cy
 type Paper = a4 | a3
 
 // The printers of the sample config.
-table Model | has_color: Bool | has_two_sides: Bool | tray_1: Paper | tray_2: Paper? {
-  desk      | false           | true                | :a4           | :a4
-  attic     | false           | false               | :a3           | none
-  hall      | true            | true                | :a4           | :a3
+type Model = desk | attic | hall
+
+// What the config says of one printer.
+data Setup {
+  is_retired: Bool = false,
+  has_color: Bool = false,
+  has_two_sides: Bool = false,
+  trays: Map<Name, Paper>,
 }
 
-fn Model.paper_in(self, tray: Str) -> Paper? {
-  if tray == "1" { @tray_1 } else { @tray_2 }
+fn Model.usual_setup(self) -> Setup {
+  match self {
+    :desk => Setup { has_two_sides: true, trays: Map.of_pairs([("1", :a4), ("2", :a4)]) }
+    :attic => Setup { trays: Map.of_pairs([("1", :a3)]) }
+    :hall => Setup {
+      has_color: true,
+      has_two_sides: true,
+      trays: Map.of_pairs([("1", :a4), ("2", :a3)]),
+    }
+  }
+}
+
+fn Setup.suits(self, wish: Wish) -> Bool {
+  not @is_retired
+    and (@has_color or not wish.color)
+    and (@has_two_sides or not wish.two_sided)
+    and @trays.values().has(wish.paper)
 }
 
 data Wish {
@@ -33,7 +53,7 @@ data Wish {
 
 fn Wish.page_list(self) -> List<Int> { [1, 2, 3, 4, 5, 6].filter(page => @pages[page - 1]) }
 
-fn Wish.price(self) -> Int {
+fn Wish.usual_price(self) -> Int {
   (if @color { 4 } else { 1 }) * (if @paper is :a3 { 2 } else { 1 })
 }
 
@@ -54,6 +74,7 @@ type Overtaken = Set<(Member, Member)>
 
 data Machine {
   model: Model,
+  setup: Setup,
   connection: Int? = none,
   is_jammed: Bool = false,
   empty_trays: List<Name> = [],
@@ -67,14 +88,11 @@ data Machine {
   overtaken_before_task: Overtaken = Set(),
 }
 
-fn Machine.can_do(self, wish: Wish) -> Bool {
-  (@model.has_color or not wish.color)
-    and (@model.has_two_sides or not wish.two_sided)
-    and ["1", "2"].any(tray => @model.paper_in(tray) == wish.paper and not @empty_trays.has(tray))
-}
-
 fn Machine.is_ready_for(self, wish: Wish) -> Bool {
-  @connection is not none and not @is_jammed and @can_do(wish)
+  @connection is not none
+    and not @is_jammed
+    and @setup.suits(wish)
+    and @setup.trays.any((tray, paper) => paper == wish.paper and not @empty_trays.has(tray))
 }
 
 fn Machine.trouble(self) -> protocol.Trouble? {
@@ -85,6 +103,7 @@ fn Machine.trouble(self) -> protocol.Trouble? {
 
 data Accepted {
   wish: Wish,
+  price: Int,
   sheets_out: List<Int>,  // of each copy
   is_canceled: Bool = false,
 }
@@ -97,7 +116,8 @@ const allowance = 300
 type Office {
   spooler: Spooler = Spooler.new(samples.three_printers(), Books.new()),
   saved: List<Entry> = [],
-  machines: List<Machine> = Model.all.map(model => Machine { model }),
+  machines: List<Machine> = Model.all.map(model => Machine { model, setup: model.usual_setup() }),
+  markup: Int = 1,  // times the usual prices
   jobs: List<Accepted> = [],
   last_connection: Int = kiosk,
 }
@@ -160,7 +180,9 @@ fn Office.release_if_due(edit self, model: Model) {
 
   job = @job_of(task)
   out = @sheets_out(task)
-  if job.is_canceled or out == job.wish.sheets().size {
+  if job.is_canceled
+      or out == job.wish.sheets().size
+      or (out > 0 and not machine.setup.suits(job.wish)) {
     @machines[Int(model)].task = none
   } else if out == 0 and not machine.is_ready_for(job.wish) {
     // A turn that put nothing on paper doesn't count.
@@ -178,9 +200,9 @@ fn Office.deliver(edit self, at: Int, sheet: Sheet) {
 
   job = @job_of(task)
   edit machine = @machines[at]
-  expect not machine.owes_answer and not machine.is_jammed and not job.is_canceled
-  expect machine.can_do(job.wish) and sheet.color == job.wish.color
-  expect machine.model.paper_in(sheet.paper_tray) == job.wish.paper
+  expect not machine.owes_answer and not job.is_canceled
+  expect machine.is_ready_for(job.wish) and sheet.color == job.wish.color
+  expect machine.setup.trays.get(sheet.paper_tray) == job.wish.paper
   expect not machine.empty_trays.has(sheet.paper_tray)
   expect pages_on(sheet) == job.wish.sheets()[sheet.sheet - 1]
   expect sheet.sheets == job.wish.sheets().size
@@ -223,10 +245,18 @@ fn Office.report(edit self, model: Model, message: Incoming) {
 
 fn Office.submit(edit self, wish: Wish) {
   if wish.page_list().is_empty() { return }
-  cost = wish.page_list().size * wish.copies * wish.price()
-  can_pay = cost <= @expected_account(wish.member).available
-  if can_pay {
-    @jobs.push(Accepted { wish, sheets_out: List.filled(wish.copies, 0) })
+  price = wish.usual_price() * @markup
+  cost = wish.page_list().size * wish.copies * price
+  refusal: protocol.Reason? = if not @machines.any(machine => machine.setup.suits(wish)) {
+    :no_suitable_printer
+  } else if cost > @expected_account(wish.member).available {
+    :too_little_credit
+  } else {
+    none
+  }
+
+  if refusal is none {
+    @jobs.push(Accepted { wish, price, sheets_out: List.filled(wish.copies, 0) })
   }
 
   answer = @tell(kiosk, :print(protocol.Print {
@@ -241,10 +271,10 @@ fn Office.submit(edit self, wish: Wish) {
     key: none,
   }))
 
-  if can_pay {
+  if refusal is none {
     expect answer is some(:job(job)) and job.job == @jobs.size and job.reserved == cost
   } else {
-    expect answer is some(:refused(refused)) and refused.reason is :too_little_credit
+    expect answer is some(:refused(refused)) and refused.reason == refusal
   }
 
   expect @spooler.books.jobs.size == @jobs.size
@@ -286,7 +316,7 @@ fn Office.unplug(edit self, model: Model) {
 
 fn Office.plug_in(edit self, model: Model) {
   edit machine = @machines[Int(model)]
-  if machine.connection is not none { return }
+  if machine.connection is not none or machine.setup.is_retired { return }
   @last_connection += 1
   machine.connection = @last_connection
   hello = protocol.Hello {
@@ -308,11 +338,66 @@ fn Office.mend(edit self, model: Model) {
   }
 }
 
+// The printer is used with another folder for a while, where it prints some ticket that this one
+// has used or may yet use.
+fn Office.lend(edit self, model: Model, offset: Int) {
+  if @machines[Int(model)].owes_answer { return }
+  @unplug(model)
+  @machines[Int(model)].last_printed = @spooler.books.last_ticket + offset
+  @plug_in(model)
+}
+
+fn Office.config(self) -> Site {
+  var config = samples.three_printers()
+  for _, edit prices in config.prices {
+    prices = PaperPrices { mono: prices.mono * @markup, color: prices.color * @markup }
+  }
+
+  for machine in @machines {
+    edit printer = config.printers[machine.model.name]
+    printer.color = machine.setup.has_color
+    printer.two_sided = machine.setup.has_two_sides
+    for tray, paper in machine.setup.trays { printer.paper_trays[tray] = paper.name }
+    if machine.setup.is_retired { _ = config.printers.swap_remove(machine.model.name) }
+  }
+
+  config
+}
+
 fn Office.restart(edit self) {
-  for model in Model.all { @unplug(model) }
+  for model in Model.all {
+    @unplug(model)
+    edit machine = @machines[Int(model)]
+    if machine.setup.is_retired {
+      // Its unanswered sheet is free, even if it came out.
+      machine.owes_answer = false
+      machine.unheard = none
+    }
+
+    @release_if_due(model)
+  }
+
   var restored = Books.new()
   for entry in @saved { restored.apply(entry) }
-  @spooler = Spooler.new(samples.three_printers(), restored)
+  @spooler = Spooler.new(@config(), restored)
+  @saved.extend(@spooler.take_effects().entries)
+}
+
+fn Office.change_config(edit self, model: Model, edit rng: random.Rng) {
+  edit setup = @machines[Int(model)].setup
+  match rng.below(6) {
+    0 => setup.is_retired = true
+    1 => setup.has_color = not setup.has_color
+    2 => setup.has_two_sides = not setup.has_two_sides
+    3 => for _, edit paper in setup.trays { paper = Paper.all[rng.below(2)] }
+    4 => @markup = rng.below(3)
+    else => setup = model.usual_setup()
+  }
+
+  @restart()
+  for each_model in Model.all {
+    if rng.below(4) > 0 { @plug_in(each_model) }
+  }
 }
 
 fn Office.expected_job(self, number: Int) -> JobReport {
@@ -343,9 +428,9 @@ fn Office.expected_job(self, number: Int) -> JobReport {
     state: expected_state(job.is_canceled, is_at_printer, is_whole: pages_left == 0),
     copies: job.wish.copies,
     finished_copies: job.finished(),
-    charged: pages_out * job.wish.price(),
-    reserved: pages_reserved * job.wish.price(),
-    returned: (pages_left - pages_reserved) * job.wish.price(),
+    charged: pages_out * job.price,
+    reserved: pages_reserved * job.price,
+    returned: (pages_left - pages_reserved) * job.price,
     trays: piles.map((place, sheets) => Pile { printer: place.0, tray: place.1, sheets }),
     holdups,
   })
@@ -389,6 +474,11 @@ fn Office.check_status(edit self, member: Member) {
 
 // Mends every printer and lets the work finish. Then the books have to match the paper.
 fn Office.close(edit self) {
+  if @machines.any(machine => machine.setup != machine.model.usual_setup()) {
+    for edit machine in @machines { machine.setup = machine.model.usual_setup() }
+    @restart()
+  }
+
   for model in Model.all { @mend(model) }
   while @machines.any(machine => machine.holding is not none) {
     for model in Model.all { @print(model) }
@@ -414,6 +504,7 @@ fn random_wish(edit rng: random.Rng) -> Wish {
 // The events are weighted, so that most days have a queue and some work gets done between troubles.
 test "whatever happens, copies are whole, turns are fair and the books match the paper" (
   seed: u32,
+  does_config_change: Bool,
 ) {
   var rng = random.new(seed), office = Office {}
   for member in Member.all {
@@ -436,6 +527,8 @@ test "whatever happens, copies are whole, turns are fair and the books match the
       26 => office.restart()
       27..=34 => office.plug_in(model)
       35..=46 => office.mend(model)
+      47..=48 => office.lend(model, offset: [-1, 1, 2, 1000][rng.below(4)])
+      49..=52 if does_config_change => office.change_config(model, edit rng)
       else => office.print(model)
     }
 

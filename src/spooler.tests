@@ -313,6 +313,15 @@ test "a printer that no longer suits its half-printed copy leaves the rest to an
   expect spooler.sheets_after(kiosk, print_line("bo", `"paper":"a4"`)) == "3: #4 job 2 1/-"
 }
 
+test "a copy that leaves its printer with sheets out has used its member's turn there" {
+  var before = half_printed_in_color()
+  _ = before.say(kiosk, print_line("ann", `"paper":"a4"`))
+  _ = before.say(kiosk, print_line("bo", `"paper":"a4"`))
+
+  var spooler = Spooler.new(with_lesser_hall(:color), before.books)
+  expect spooler.sheets_after(hall, hall_hello_after_first) == "3: #3 job 3 1/-"
+}
+
 const wait_first = `{"type":"wait","member":"ann","job":1}`
 
 test "a member who waits is told the trays and the cost when the job ends, or at once if it has" {

@@ -37,7 +37,7 @@ pub fn Turns.record(edit self, printer: Text, member: Text, job_number: Int) {
   @by_job[job_number] = @taken
 }
 
-// The printer couldn't do the member's copy after all, so they go back to the front there.
+// The printer couldn't do any of the member's copy after all, so they go back to the front there.
 pub fn Turns.give_back(edit self, printer: Text, member: Text, job_number: Int) {
   _ = @by_printer_and_member.swap_remove((printer, member))
   _ = @by_job.swap_remove(job_number)
