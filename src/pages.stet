@@ -30,6 +30,13 @@ pub spec fn listed(ranges: [Range]) -> [Int] {
 
 // A range with no end, such as "9-", runs to the document's last page.
 pub fn parse(text: Str, document_pages: Page) -> Selection {
+  // No page is outside the document, out of order or selected twice.
+  claim if succeeds {
+    every at, range in result.ranges {
+      range.last <= document_pages and (at == 0 or result.ranges[at - 1].last < range.first)
+    }
+  }
+
   var ranges = List<Range>()
   for part in text.split(',') {
     range = parse_range(part.trim(), document_pages)

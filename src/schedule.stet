@@ -21,13 +21,13 @@ pub fn next_job(books: Books, name: Text, printer: Printer, condition: Condition
   claim if result is some(chosen) {
     books.jobs.get(chosen) is some(job)
       and job.has_waiting_copy()
-      and printer.can_print_now(job.order, condition)
+      and printer.is_ready_for(job.order, condition)
   }
 
   // The printer never stands idle beside a copy that it could print, and nobody is passed over for
   // a member whom it served more recently.
   claim every _, job in books.jobs {
-    if job.has_waiting_copy() and printer.can_print_now(job.order, condition) {
+    if job.has_waiting_copy() and printer.is_ready_for(job.order, condition) {
       result is some(chosen)
         and books.turns.last_of_member(name, books.job(chosen).order.member)
           <= books.turns.last_of_member(name, job.order.member)
@@ -39,11 +39,11 @@ pub fn next_job(books: Books, name: Text, printer: Printer, condition: Condition
     invariant if first is some(best) {
       books.waiting.has(best.number)
         and best == place_of(books, name, best.number)
-        and printer.can_print_now(books.job(best.number).order, condition)
+        and printer.is_ready_for(books.job(best.number).order, condition)
     }
 
     invariant every seen in books.waiting {
-      if not _rest.has(seen) and printer.can_print_now(books.job(seen).order, condition) {
+      if not _rest.has(seen) and printer.is_ready_for(books.job(seen).order, condition) {
         first is some(best) and best.member_turn <= place_of(books, name, seen).member_turn
       }
     }

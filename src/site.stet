@@ -23,14 +23,40 @@ pub Site is Json
 // What a printer last said about itself.
 pub data Condition { is_jammed: Bool = false, empty_trays: Set<Text> = Set() }
 
+// The claims use these three in place of `suits` and `can_print_now`, so that a slip in those can't
+// excuse itself.
+pub spec fn Printer.is_equipped_for(self, order: Order) -> Bool {
+  (if order.is_color { @color })
+    and (if order.layout.is_two_sided { @two_sided })
+    and any _, paper in @paper_trays { paper == order.paper }
+}
+
+pub spec fn Printer.can_draw_from(self, tray: Text, order: Order, condition: Condition) -> Bool {
+  @paper_trays.get(tray) == order.paper and not condition.empty_trays.has(tray)
+}
+
+pub spec fn Printer.is_ready_for(self, order: Order, condition: Condition) -> Bool {
+  @is_equipped_for(order)
+    and not condition.is_jammed
+    and any tray, _ in @paper_trays { @can_draw_from(tray, order, condition) }
+}
+
 // None if no printer here could ever do the order.
 pub fn Site.price_of(self, order: Order) -> PagePrice? {
+  claim (result is not none) == any _, printer in @printers { printer.is_equipped_for(order) }
+  claim if result is some(price) {
+    @prices.get(order.paper) is some(listed)
+      and price == if order.is_color { listed.color } else { listed.mono }
+  }
+
   if not @printers.any((_, printer) => printer.suits(order)) { return none }
   prices = @prices.get(order.paper) else panic("every paper size in a tray has a price")
   if order.is_color { prices.color } else { prices.mono }
 }
 
 pub fn Printer.suits(self, order: Order) -> Bool {
+  claim result == @is_equipped_for(order)
+
   (@color or not order.is_color)
     and (@two_sided or not order.layout.is_two_sided)
     and @paper_trays.any((_, paper) => paper == order.paper)
@@ -39,10 +65,14 @@ pub fn Printer.suits(self, order: Order) -> Bool {
 // A job keeps to one tray at each printer, and consecutive jobs get different trays if there are
 // any.
 pub fn Printer.output_tray_for(self, job_number: Int) -> Name {
+  claim @output_trays.has(result)
+
   @output_trays[(job_number - 1).floor_mod(@output_trays.size)]
 }
 
 pub fn Printer.can_print_now(self, order: Order, condition: Condition) -> Bool {
+  claim result == @is_ready_for(order, condition)
+
   not condition.is_jammed
     and @suits(order)
     and @paper_trays.any(
@@ -52,7 +82,7 @@ pub fn Printer.can_print_now(self, order: Order, condition: Condition) -> Bool {
 
 // The tray to take the order's next sheet from, or none if this printer can't print it now.
 pub fn Printer.tray_for(self, order: Order, condition: Condition) -> Name? {
-  claim (result is not none) == @can_print_now(order, condition)
+  claim (result is not none) == @is_ready_for(order, condition)
   claim if result is some(tray) {
     not condition.is_jammed
       and not condition.empty_trays.has(tray)
