@@ -36,6 +36,17 @@ pub type Job {
     progress.confirmed < @order.layout.sheet_count() and progress.sent is none
   }
 
+  // Until a cancel, each copy that was begun is finished, at a printer or handed back.
+  claim @finished + @printing.size + @handed_back.size <= @begun
+  claim @is_canceled or @finished + @printing.size + @handed_back.size == @begun
+
+  // No two unfinished copies have the same number.
+  claim every number: Int {
+    @printing.values().count(progress => progress.number == number)
+        + @handed_back.count(progress => progress.number == number)
+      <= if 1 <= number <= @begun { 1 } else { 0 }
+  }
+
   // Exactly the pages that may still come out are reserved. After a cancel, those are the pages of
   // the sheets that had already been sent.
   claim if not @is_canceled {
@@ -74,16 +85,22 @@ pub type Step =
 pub data OutOfStep {}
 
 pub fn Job.new(take order: Order, price: PagePrice) -> Job {
+  claim result.order == order and result.price == price and not result.is_canceled
+  claim result.begun == 0 and result.charged == 0 and result.piles.is_empty()
+
   reserved = order.quote(price)
   Job { order, price, reserved }
 }
 
 pub fn Job.has_waiting_copy(self) -> Bool {
+  claim result == (not @is_canceled and @finished + @printing.size < @order.copies)
+
   not @is_canceled and (@begun < @order.copies or not @handed_back.is_empty())
 }
 
 pub fn Job.has_ended(self) -> Bool {
   claim if result { @reserved == 0 }
+  claim result == if @is_canceled { @printing.is_empty() } else { @finished == @order.copies }
 
   not @has_waiting_copy() and @printing.is_empty()
 }
@@ -93,8 +110,17 @@ pub fn Job.returned(self) -> Int { @order.quote(@price) - @charged - @reserved }
 
 // The first unconfirmed sheet of the printer's copy.
 pub fn Job.next_sheet(self, printer: Str) -> Sheet? {
+  claim result == @printing.get(printer).map(progress => @order.layout.sheet(progress.confirmed))
+
   progress = try @printing.get(printer)
   @order.layout.sheet(progress.confirmed)
+}
+
+// The sheet that the printer hasn't answered for.
+pub spec fn Job.sent_to(self, printer: Text) -> Feed? { @printing.get(printer)?.sent }
+
+spec fn Job.is_finished_by(self, step: Step) -> Bool {
+  step is :confirm(printer) and @printing.get(printer)?.confirmed == @order.layout.sheet_count() - 1
 }
 
 spec fn Job.sheets_in(self, place: (Text, Text)) -> Int { @piles.get(place) else 0 }
@@ -124,6 +150,43 @@ pub fn Job.apply(edit self, step: Step) {
         none => out == @order.layout.sheet_count()
           or @is_canceled
           or (step is :hand_back(at) and at == printer)
+      }
+    }
+  }
+
+  // A copy that's handed back keeps its number and its place. A new one gets the next number, and
+  // starts at its first sheet.
+  claim if succeeds {
+    match step {
+      :hand_back(printer) => @handed_back == old @handed_back + [(old @printing)[printer]]
+        and not @printing.has(printer)
+        and @begun == old @begun
+      :begin(printer) => @printing.get(printer) is some(taken)
+        and if (old @handed_back).is_empty() {
+          taken.number == @begun and taken.confirmed == 0 and @begun == old @begun + 1
+        } else {
+          old @handed_back == @handed_back + [taken] and @begun == old @begun
+        }
+      else => @handed_back == old @handed_back and @begun == old @begun
+    }
+  }
+
+  // A copy counts as finished when its last sheet is confirmed, and at no other time.
+  claim if succeeds {
+    @finished == old @finished + if (old self).is_finished_by(step) { 1 } else { 0 }
+  }
+
+  claim if succeeds { @is_canceled == (old @is_canceled or step is :cancel) }
+
+  // A sheet that's sent is answered for once, and no other is sent to its printer meanwhile.
+  claim if succeeds {
+    every printer: Text {
+      was = (old self).sent_to(printer)
+      now = @sent_to(printer)
+      match step {
+        :feed(at, feed) if at == printer => was is none and now == feed
+        :confirm(at) | :spoil(at) if at == printer => was is not none and now is none
+        else => now == was
       }
     }
   }
@@ -158,11 +221,28 @@ pub fn Job.apply(edit self, step: Step) {
 
 fn Job.begin(edit self, printer: Str) {
   if @printing.has(printer) or not @has_waiting_copy() { fail OutOfStep {} }
+  spec before = self
   if @handed_back.pop() is some(progress) {
+    spec resumed = progress
     @printing[printer] = progress
+    prove before.handed_back == @handed_back + [resumed]
+    prove pages_left(@order, @handed_back)
+      == pages_left(@order, before.handed_back) - @order.layout.pages_from(resumed.confirmed)
+    prove pages_left(@order, @printing.values())
+      == pages_left(@order, before.printing.values()) + @order.layout.pages_from(resumed.confirmed)
   } else {
     @begun += 1
     @printing[printer] = Progress { number: @begun }
+    prove @printing.size == before.printing.size + 1
+    prove @printing.values() == before.printing.values() + [Progress { number: @begun }]
+    prove every number: Int {
+      @printing.values().count(progress => progress.number == number)
+        == before.printing.values().count(progress => progress.number == number)
+          + if number == @begun { 1 } else { 0 }
+    }
+
+    prove pages_left(@order, @printing.values())
+      == pages_left(@order, before.printing.values()) + @order.layout.pages.count
   }
 }
 
