@@ -1,5 +1,5 @@
 // Every account and job. They change only by entries, so the entries alone can rebuild them.
-import ./job { Job, OutOfStep, Progress, Step, Ticket }
+import ./job { Feed, Job, OutOfStep, Progress, Step, Ticket }
 import ./orders { Credits, Name, Order, PagePrice, RequestKey }
 import ./turns { Turns }
 
@@ -40,9 +40,12 @@ pub type Books {
   }
   claim every _, account in @accounts { account.spent + account.reserved <= account.granted }
 
-  // No printer has copies of two jobs at once.
+  // No printer has copies of two jobs at once, and one that has no copy is free.
   claim every number, job in @jobs {
     every printer, _ in job.printing { @holders.get(printer) == number }
+  }
+  claim every printer, number in @holders {
+    @jobs.get(number) is some(job) and job.printing.has(printer)
   }
 
 pub type Entry =
@@ -64,8 +67,96 @@ pub fn Books.progress_at(self, printer: Str) -> read Progress? {
   @job(try @holders.get(printer)).printing.get(printer)
 }
 
+// The sheet that the printer hasn't answered for.
+pub spec fn Books.sent_to(self, printer: Text) -> Feed? {
+  job = try @jobs.get(try @holders.get(printer))
+  job.sent_to(printer)
+}
+
+pub spec fn Books.account_of(self, member: Text) -> Account {
+  @accounts.get(member) else Account {}
+}
+
+// What the member owes if the printer confirms its sheet.
+pub spec fn Books.owed_at(self, printer: Text, member: Text) -> Int {
+  number = @holders.get(printer) else return 0
+  job = @jobs.get(number) else return 0
+  sheet = job.next_sheet(printer) else return 0
+  if job.order.member == member { sheet.page_count() * job.price } else { 0 }
+}
+
+// The entry's step, if it's a step of one of this member's jobs.
+spec fn Books.step_for(self, member: Text, entry: Entry) -> Step? {
+  if entry is :step(number, step) and @jobs.get(number)?.order.member == member {
+    step
+  } else {
+    none
+  }
+}
+
 pub fn Books.apply(edit self, entry: Entry) {
   claim if fails { identical(self, old self) }
+
+  // A member's spending moves only when a sheet of theirs is confirmed, and their credit only by a
+  // grant.
+  claim if succeeds {
+    every member: Text {
+      @account_of(member).spent
+        == (old self).account_of(member).spent
+          + if entry is :step(_, :confirm(printer)) {
+            (old self).owed_at(printer, member)
+          } else {
+            0
+          }
+    }
+  }
+
+  claim if succeeds {
+    every member: Text {
+      @account_of(member).granted
+        == (old self).account_of(member).granted
+          + if entry is :grant(to, credits) and to == member { credits } else { 0 }
+    }
+  }
+
+  // A job changes only by its own steps, and a new one is just what was ordered.
+  claim every number, was in old @jobs {
+    @jobs.get(number) is some(now)
+      and (identical(now, was) or (entry is :step(stepped, _) and stepped == number))
+  }
+
+  claim if succeeds {
+    if entry is :accept(order, price) {
+      @jobs.size == (old @jobs).size + 1
+        and @jobs.get(@jobs.size) is some(job)
+        and job.order == order
+        and job.price == price
+    } else {
+      @jobs.size == (old @jobs).size
+    }
+  }
+
+  claim if succeeds {
+    @last_ticket == if entry is :step(_, :feed(_, feed)) { feed.ticket } else { old @last_ticket }
+  }
+
+  // Beginning a copy sends its member behind everyone else at that printer. They go to the front if
+  // it's handed back with no sheet out, and nothing else moves anyone.
+  claim if succeeds {
+    every printer: Text {
+      every member: Text {
+        turn = @turns.last_of_member(printer, member)
+        match (old self).step_for(member, entry) {
+          some(:begin(at)) if at == printer => every other: Text {
+            other == member or @turns.last_of_member(printer, other) < turn
+          }
+          some(:hand_back(at))
+            if at == printer and (old self).progress_at(printer)?.confirmed == 0 => turn == 0
+          else => turn == (old @turns).last_of_member(printer, member)
+        }
+      }
+    }
+  }
 
   match entry {
     :grant(member, credits) => @grant(member, credits)

@@ -39,6 +39,17 @@ pub fn Turns.record(edit self, printer: Text, member: Text, job_number: Int) {
 
 // The printer couldn't do any of the member's copy after all, so they go back to the front there.
 pub fn Turns.give_back(edit self, printer: Text, member: Text, job_number: Int) {
+  claim every place: Text {
+    every other: Text {
+      @last_of_member(place, other)
+        == if place == printer and other == member {
+          0
+        } else {
+          (old self).last_of_member(place, other)
+        }
+    }
+  }
+
   _ = @by_printer_and_member.swap_remove((printer, member))
   _ = @by_job.swap_remove(job_number)
 }
