@@ -6,8 +6,64 @@ import ./protocol { AccountReport, Holdup, JobReport, JobState, Pile }
 // Besides all those that haven't ended, an account's report has this many of the latest jobs.
 const recent_jobs = 20
 
+pub spec fn is_true_of_job(books: Books, report: JobReport) -> Bool {
+  opaque
+  job = books.jobs.get(report.job) else return false
+  report.document == job.order.document
+    and is_state_of(job, report.state)
+    and report.copies == job.order.copies
+    and report.finished_copies == job.finished
+    and report.charged == job.charged
+    and report.reserved == job.reserved
+    and report.charged + report.reserved + report.returned == job.order.quote(job.price)
+    and are_trays_of(job, report.trays)
+    and every holdup in report.holdups { job.printing.has(holdup.printer) }
+}
+
+spec fn is_state_of(job: Job, state: JobState) -> Bool {
+  is_whole = job.finished == job.order.copies
+  is_at_printer = not job.printing.is_empty()
+  match state {
+    :waiting => not job.is_canceled and not is_at_printer and not is_whole
+    :printing => not job.is_canceled and is_at_printer
+    :done => not job.is_canceled and is_whole and job.charged == job.order.quote(job.price)
+    :canceling => job.is_canceled and is_at_printer
+    :canceled => job.is_canceled and not is_at_printer and job.reserved == 0
+  }
+}
+
+// Each tray that holds any of the job is listed once, with its count.
+spec fn are_trays_of(job: Job, trays: [Pile]) -> Bool {
+  trays.size == job.piles.size and every place, sheets in job.piles {
+    any pile in trays {
+      pile.printer == place.0 and pile.tray == place.1 and pile.sheets == sheets
+    }
+  }
+}
+
+// It has the member's balance and every job of theirs that hasn't ended, and nobody else's job.
+pub spec fn is_true_of_account(books: Books, report: AccountReport) -> Bool {
+  account = books.accounts.get(report.member) else return false
+  report.spent == account.spent
+    and report.reserved == account.reserved
+    and report.available + report.reserved + report.spent == account.granted
+    and every listed in report.jobs {
+      is_true_of_job(books, listed) and books.jobs.get(listed.job)?.order.member == report.member
+    }
+    and every number, job in books.jobs {
+      if job.order.member == report.member and not job.has_ended() {
+        any listed in report.jobs { listed.job == number }
+      }
+    }
+}
+
 // None if there's no such member.
 pub fn of_account(books: Books, member: Str, holdups: [Holdup]) -> AccountReport? {
+  claim match result {
+    some(report) => report.member == member and is_true_of_account(books, report)
+    none => not books.accounts.has(member)
+  }
+
   account = try books.accounts.get(member)
   own = books.jobs.filter_map((number, job) => if job.order.member == member {
     number
@@ -15,8 +71,21 @@ pub fn of_account(books: Books, member: Str, holdups: [Holdup]) -> AccountReport
     none
   })
 
+  prove every number, job in books.jobs {
+    if job.order.member == member { own.has(number) }
+  }
+
+  prove every number in own { books.jobs.get(number)?.order.member == member }
   var jobs = List<JobReport>()
   for at, number in own {
+    invariant every listed in jobs {
+      is_true_of_job(books, listed) and books.jobs.get(listed.job)?.order.member == member
+    }
+
+    invariant every seen in own[..at] {
+      books.job(seen).has_ended() or any listed in jobs { listed.job == seen }
+    }
+
     is_recent = at >= own.size - recent_jobs
     if is_recent or not books.job(number).has_ended() { jobs.push(of_job(books, number, holdups)) }
   }
@@ -32,6 +101,12 @@ pub fn of_account(books: Books, member: Str, holdups: [Holdup]) -> AccountReport
 
 // `holdups` are those of all jobs.
 pub fn of_job(books: Books, number: JobNumber, holdups: [Holdup]) -> JobReport {
+  claim result.job == number and is_true_of_job(books, result)
+  claim every holdup in result.holdups { holdups.has(holdup) }
+  claim every holdup in holdups {
+    if books.job(number).printing.has(holdup.printer) { result.holdups.has(holdup) }
+  }
+
   job = books.job(number)
   JobReport {
     job: number,
