@@ -14,6 +14,10 @@ import ./site { Site }
 import ./spooler { Spooler }
 import ./worker
 
+// The spooler's claims cover every change to the books, apart from replaying the journal.
+claim never uses books.Books.apply except [Spooler.enter, journal.open]
+claim never uses Spooler.enter except [Spooler.new, Spooler.receive]
+
 // Shares printers among members, and charges them for each sheet that comes out.
 data Options {
   dir: cli.File,  // the worker's folder

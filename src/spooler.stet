@@ -1,6 +1,6 @@
 // Turns each message from a client into entries for the books and messages to send. It uses no
 // ports, so all waiting, saving and sending is left to its caller.
-part feeding
+part feeding, rules
 
 import json
 import ./books { Books, Entry, JobNumber, Outcome }
@@ -34,6 +34,8 @@ pub type Spooler {
 
 // This has effects if the books have copies at printers that the site no longer has.
 pub fn Spooler.new(take site: Site, take books: Books) -> Spooler {
+  claim before Spooler.enter(now, entry) { now.is_due(entry) }
+
   var spooler = Spooler { site, books }
   spooler.feed_printers()
   spooler
@@ -43,6 +45,13 @@ pub fn Spooler.new(take site: Site, take books: Books) -> Spooler {
 pub fn Spooler.take_effects(edit self) -> Effects { replace(edit @effects, Effects {}) }
 
 pub fn Spooler.receive(edit self, from: Connection, line: [u8]) {
+  // Nothing is charged, granted, ordered or canceled unless this very line calls for it.
+  claim before Spooler.enter(now, entry) {
+    now.is_due(entry) or any decode(read_line) returned message {
+      read_line == line and now.is_asked_for(entry, from, message)
+    }
+  }
+
   @handle(from, decode(line)) catch Refused(refused) { @send(from, :refused(refused)) }
   @feed_printers()
   @tell_waiters()
@@ -174,6 +183,9 @@ fn Spooler.send(edit self, to: Connection, take message: Outgoing) {
 
 // Every change to the books goes through here, so that it's also saved.
 fn Spooler.enter(edit self, take entry: Entry) {
+  claim if succeeds { @effects.entries == old @effects.entries + [old entry] }
+  claim if fails { identical(self, old self) }
+
   @books.apply(entry) catch e {
     match e {
       books.Refusal(refusal) => fail explain(refusal)

@@ -1,0 +1,107 @@
+// What the spooler may enter in the books. Only claims use this, and it calls none of the code that
+// makes those decisions.
+part of spooler
+
+// What a printer says of the sheet that it was sent.
+spec type Answer = came_out | was_lost
+
+// None unless the message is this printer's own answer for the sheet that it has now.
+spec fn Spooler.answer_of(self, name: Text, from: Connection, message: Incoming) -> Answer? {
+  sent = try @books.sent_to(name)
+  if @links.get(name)?.connection != from { return none }
+  match message {
+    :printed(report) if report.ticket == sent.ticket => :came_out
+    :jammed(report) if report.ticket == sent.ticket => :was_lost
+    :empty(report) if report.ticket == sent.ticket => :was_lost
+    :hello(hello) if hello.printer == name => if hello.last_printed == sent.ticket {
+      :came_out
+    } else {
+      :was_lost
+    }
+    else => none
+  }
+}
+
+// The entries that need a client's word.
+spec fn Spooler.is_asked_for(self, entry: Entry, from: Connection, message: Incoming) -> Bool {
+  match entry {
+    :grant(member, credits) => message is :credit(request)
+      and request.member == member
+      and request.credits == credits
+      and @is_unused(member, request.key)
+    :accept(order, price) => message is :print(request)
+      and is_order_of(request, order)
+      and @site.price_of(order) == price
+      and @is_unused(order.member, request.key)
+    :remember(member, key, _) => @is_unused(member, key) and match message {
+      :credit(request) => request.member == member and request.key == key
+      :print(request) => request.member == member and request.key == key
+      else => false
+    }
+    :step(number, :cancel) => message is :cancel(request)
+      and request.job == number
+      and @books.jobs.get(number)?.order.member == request.member
+    :step(_, :confirm(name)) => @answer_of(name, from, message) is some(:came_out)
+    :step(_, :spoil(name)) => @answer_of(name, from, message) is some(:was_lost)
+    :step(_, :begin(_) | :feed(_, _) | :hand_back(_)) => false
+  }
+}
+
+spec fn Spooler.is_unused(self, member: Text, key: RequestKey?) -> Bool {
+  if key is some(given) { not @books.outcomes.has((member, given)) }
+}
+
+spec fn is_order_of(request: protocol.Print, order: Order) -> Bool {
+  order.member == request.member
+    and order.document == request.document
+    and order.copies == request.copies
+    and order.paper == request.paper
+    and order.is_color == request.color
+    and order.layout.is_two_sided == request.two_sided
+    and pages.parse(request.pages, request.document_pages) returns selection
+    and order.layout.pages == selection
+}
+
+// The entries that the spooler makes of its own accord. None of them costs anything.
+spec fn Spooler.is_due(self, entry: Entry) -> Bool {
+  :step(number, step) = entry else return false
+  job = @books.jobs.get(number) else return false
+  match step {
+    :begin(name) => @is_ready_for(name, job.order) and @has_turn(name, job.order.member)
+    :feed(name, feed) => @is_ready_for(name, job.order) and @is_fit(name, job.order, feed)
+    :spoil(name) => not @site.printers.has(name)
+    :hand_back(name) => not @is_equipped_for(name, job.order)
+      or (job.printing.get(name)?.confirmed == 0 and not @is_ready_for(name, job.order))
+    :confirm(_) | :cancel => false
+  }
+}
+
+spec fn Spooler.is_equipped_for(self, name: Text, order: Order) -> Bool {
+  @site.printers.get(name) is some(printer) and printer.is_equipped_for(order)
+}
+
+spec fn Spooler.is_ready_for(self, name: Text, order: Order) -> Bool {
+  @site.printers.get(name) is some(printer)
+    and @links.get(name) is some(link)
+    and printer.is_ready_for(order, link.condition)
+}
+
+// Nobody who has a copy that this printer could do now was served by it longer ago.
+spec fn Spooler.has_turn(self, name: Text, member: Text) -> Bool {
+  every _, job in @books.jobs {
+    if job.has_waiting_copy() and @is_ready_for(name, job.order) {
+      @books.turns.last_of_member(name, member)
+        <= @books.turns.last_of_member(name, job.order.member)
+    }
+  }
+}
+
+// The trays are right, and no earlier sheet's answer could be taken for this one's.
+spec fn Spooler.is_fit(self, name: Text, order: Order, feed: Feed) -> Bool {
+  @site.printers.get(name) is some(printer)
+    and @links.get(name) is some(link)
+    and printer.can_draw_from(feed.paper_tray, order, link.condition)
+    and printer.output_trays.has(feed.output_tray)
+    and feed.ticket > @books.last_ticket
+    and feed.ticket != link.remembered
+}
