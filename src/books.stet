@@ -140,6 +140,18 @@ pub fn Books.apply(edit self, entry: Entry) {
     @last_ticket == if entry is :step(_, :feed(_, feed)) { feed.ticket } else { old @last_ticket }
   }
 
+  // A sheet waits from when it's fed until it's confirmed or spoiled, whatever else happens.
+  claim if succeeds {
+    every printer: Text {
+      match entry {
+        :step(number, :feed(at, feed)) if at == printer =>
+          @sent_to(printer) == feed and @holders.get(printer) == number
+        :step(_, :confirm(at) | :spoil(at)) if at == printer => @sent_to(printer) is none
+        else => @sent_to(printer) == (old self).sent_to(printer)
+      }
+    }
+  }
+
   // Beginning a copy sends its member behind everyone else at that printer. They go to the front if
   // it's handed back with no sheet out, and nothing else moves anyone.
   claim if succeeds {

@@ -162,6 +162,19 @@ fn Spooler.hand_back_if_stuck(edit self, name: Name) {
 }
 
 fn Spooler.feed(edit self, name: Name) {
+  proved require @books.sent_to(name) is none
+
+  // The printer gets one message if a sheet was entered for it, and none otherwise.
+  claim if @books.sent_to(name) is none {
+    @effects.messages == old @effects.messages
+  } else {
+    @effects.messages.last() is some(last)
+      and last.1 is :sheet(sheet)
+      and last.0 == @links[name].connection
+      and @is_sheet_at(name, sheet)
+      and @effects.messages == old @effects.messages + [last]
+  }
+
   printer = @site.printers[name]
   condition = @links[name].condition
   if not @books.holders.has(name) {
@@ -185,6 +198,8 @@ fn Spooler.next_ticket(self, name: Str) -> Ticket {
 }
 
 fn Spooler.send_sheet(edit self, name: Name, number: JobNumber, sent: Feed) {
+  proved require @books.jobs.get(number)?.printing.get(name)?.sent == sent
+
   job = @books.job(number)
   progress = job.printing[name]
   sheet = job.next_sheet(name) else panic("the printer has a copy of this job")

@@ -1,5 +1,5 @@
-// What the spooler may enter in the books. Only claims use this, and it calls none of the code that
-// makes those decisions.
+// What the spooler may enter in the books, and what it may send. Only claims use this, and it calls
+// none of the spooler's code that makes those decisions.
 part of spooler
 
 // What a printer says of the sheet that it was sent.
@@ -104,4 +104,44 @@ spec fn Spooler.is_fit(self, name: Text, order: Order, feed: Feed) -> Bool {
     and printer.output_trays.has(feed.output_tray)
     and feed.ticket > @books.last_ticket
     and feed.ticket != link.remembered
+}
+
+spec fn Spooler.may_send(self, to: Connection, message: Outgoing) -> Bool {
+  match message {
+    :sheet(sheet) => any name, link in @links {
+      link.connection == to and @is_sheet_at(name, sheet)
+    }
+    :job(report) => reports.is_true_of_job(@books, report)
+    :account(report) => reports.is_true_of_account(@books, report)
+    :welcome | :refused(_) => true
+  }
+}
+
+// The message describes the very sheet that this printer's confirmation would be charged for.
+spec fn Spooler.is_sheet_at(self, name: Text, message: protocol.Sheet) -> Bool {
+  job = @books.jobs.get(message.job) else return false
+  progress = job.printing.get(name) else return false
+  sent = progress.sent else return false
+  sheet = job.next_sheet(name) else return false
+  message.ticket == sent.ticket
+    and message.paper_tray == sent.paper_tray
+    and message.output_tray == sent.output_tray
+    and message.document == job.order.document
+    and message.color == job.order.is_color
+    and message.copy_number == progress.number
+    and message.sheet == progress.confirmed + 1
+    and message.sheets == job.order.layout.sheet_count()
+    and message.front == sheet.front
+    and message.back == sheet.back
+}
+
+// The member that a request is made for.
+spec fn member_in(request: Incoming) -> Name? {
+  match request {
+    :credit(credit) => credit.member
+    :print(print) => print.member
+    :status(status) => status.member
+    :cancel(own) | :wait(own) => own.member
+    else => none
+  }
 }

@@ -70,6 +70,19 @@ fn decode(line: [u8]) -> Incoming {
 }
 
 fn Spooler.handle(edit self, from: Connection, message: Incoming) {
+  claim if fails { identical(self, old self) }
+
+  // An answer goes to whoever asked, and is about the member that they named.
+  claim before Spooler.send(now, to, answer) {
+    to == from and match answer {
+      :account(report) => member_in(message) == report.member
+      :job(report) =>
+        now.books.jobs.get(report.job) is some(job) and member_in(message) == job.order.member
+      :welcome => message is :hello(_)
+      :sheet(_) | :refused(_) => false
+    }
+  }
+
   match message {
     :credit(credit) => {
       @grant(credit)
@@ -178,6 +191,8 @@ fn Spooler.send_account(edit self, to: Connection, member: Str) {
 }
 
 fn Spooler.send(edit self, to: Connection, take message: Outgoing) {
+  proved require @may_send(to, message)
+
   @effects.messages.push((to, message))
 }
 
