@@ -12,6 +12,10 @@ data Link {
 }
 
 fn Spooler.greet(edit self, from: Connection, hello: protocol.Hello) {
+  claim if succeeds and (old @books).sent_to(hello.printer) is some(sent) {
+    is_settled(old @books, @books, hello.printer, came_out: sent.ticket == hello.last_printed)
+  }
+
   if not @site.printers.has(hello.printer) {
     fail Refused { reason: :unknown_printer, message: "the config has no such printer" }
   }
@@ -47,6 +51,13 @@ fn Spooler.greet(edit self, from: Connection, hello: protocol.Hello) {
 }
 
 fn Spooler.hear_printed(edit self, from: Connection, ticket: Ticket) {
+  // A printer's report of its waiting ticket is never turned away.
+  claim every name, link in old @links {
+    if link.connection == from and (old @books).sent_to(name)?.ticket == ticket {
+      succeeds and is_settled(old @books, @books, name, came_out: true)
+    }
+  }
+
   name = @sender(from)
   @take_step(@job_of_ticket(name, ticket), :confirm(name))
 }
@@ -144,6 +155,8 @@ fn Spooler.feed_printers(edit self) {
 // A copy that has sheets out waits for its printer, unless the config says that it would wait
 // forever.
 fn Spooler.hand_back_if_stuck(edit self, name: Name) {
+  claim not @strands_copy(name)
+
   number = @books.holders[name]
   if not @site.printers.has(name) and @unanswered(name) is not none {
     @take_step(number, :spoil(name))  // Nobody will ever confirm that sheet.
@@ -163,6 +176,7 @@ fn Spooler.hand_back_if_stuck(edit self, name: Name) {
 
 fn Spooler.feed(edit self, name: Name) {
   proved require @books.sent_to(name) is none
+  claim not @idles(name)
 
   // The printer gets one message if a sheet was entered for it, and none otherwise.
   claim if @books.sent_to(name) is none {

@@ -106,6 +106,32 @@ spec fn Spooler.is_fit(self, name: Text, order: Order, feed: Feed) -> Bool {
     and feed.ticket != link.remembered
 }
 
+// The printer's sheet no longer waits, and its member has paid for it just if it came out.
+spec fn is_settled(was: Books, now: Books, name: Text, came_out: Bool) -> Bool {
+  now.sent_to(name) is none and every member: Text {
+    now.account_of(member).spent
+      == was.account_of(member).spent + if came_out { was.owed_at(name, member) } else { 0 }
+  }
+}
+
+// The printer has a copy that the config doesn't let it go on with, and that nothing keeps there.
+spec fn Spooler.strands_copy(self, name: Text) -> Bool {
+  number = @books.holders.get(name) else return false
+  job = @books.jobs.get(number) else return false
+  not @site.printers.has(name)
+    or (job.sent_to(name) is none and not @is_equipped_for(name, job.order))
+}
+
+// The printer has no sheet, though there's one that it could print.
+spec fn Spooler.idles(self, name: Text) -> Bool {
+  @books.sent_to(name) is none and any number, job in @books.jobs {
+    @is_ready_for(name, job.order) and match @books.holders.get(name) {
+      some(held) => held == number
+      none => job.has_waiting_copy()
+    }
+  }
+}
+
 spec fn Spooler.may_send(self, to: Connection, message: Outgoing) -> Bool {
   match message {
     :sheet(sheet) => any name, link in @links {

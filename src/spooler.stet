@@ -31,6 +31,10 @@ pub type Spooler {
   waiters: List<(Connection, JobNumber)> = [],
   effects: Effects = Effects {},
 }
+  // A connection speaks for one printer at most.
+  claim every name, link in @links {
+    every other_name, other in @links { other.connection != link.connection or other_name == name }
+  }
 
 // This has effects if the books have copies at printers that the site no longer has.
 pub fn Spooler.new(take site: Site, take books: Books) -> Spooler {
@@ -172,6 +176,13 @@ fn Spooler.own_job(self, request: protocol.OwnJob) -> read Job {
 }
 
 fn Spooler.tell_waiters(edit self) {
+  // Nobody is told too soon, or left waiting for a job that has ended.
+  claim before Spooler.send_job(now, to, number) {
+    (old @waiters).has((to, number)) and now.books.job(number).has_ended()
+  }
+
+  claim every waiter in @waiters { not @books.job(waiter.1).has_ended() }
+
   for (connection, number) in replace(edit @waiters, []) {
     if @books.job(number).has_ended() {
       @send_job(connection, number)
