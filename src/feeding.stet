@@ -146,9 +146,34 @@ fn Spooler.trouble_at(self, name: Str) -> protocol.Trouble? {
 
 // Printers that are free at the same moment are offered work in the config's order.
 fn Spooler.feed_printers(edit self) {
-  for name in @books.holders.keys() { @hand_back_if_stuck(name) }
-  for name in @site.printers.keys() {
+  claim @is_caught_up()
+
+  busy = @books.holders.keys()
+  for at, name in busy {
+    invariant every other: Text {
+      if @strands_copy(other) { busy[at..].has(other) }
+    }
+
+    @hand_back_if_stuck(name)
+  }
+
+  names = @site.printers.keys()
+  for at, name in names {
+    invariant every other: Text { not @strands_copy(other) }
+    invariant every other: Text {
+      if @idles(other) { names[at..].has(other) }
+    }
+
+    spec was = self
     if @links.has(name) and @unanswered(name) is none { @feed(name) }
+    prove every other: Text {
+      if other != name {
+        (if @idles(other) { was.idles(other) })
+          and (if @strands_copy(other) { was.strands_copy(other) })
+      }
+    } by {
+      if other != name { others_stay_caught_up(was, self, name, other) }
+    }
   }
 }
 
@@ -156,6 +181,9 @@ fn Spooler.feed_printers(edit self) {
 // forever.
 fn Spooler.hand_back_if_stuck(edit self, name: Name) {
   claim not @strands_copy(name)
+  claim every other: Text {
+    if @strands_copy(other) { (old self).strands_copy(other) }
+  }
 
   number = @books.holders[name]
   if not @site.printers.has(name) and @unanswered(name) is not none {
@@ -176,7 +204,8 @@ fn Spooler.hand_back_if_stuck(edit self, name: Name) {
 
 fn Spooler.feed(edit self, name: Name) {
   proved require @books.sent_to(name) is none
-  claim not @idles(name)
+  claim not @idles(name) and leaves_others(old @books, @books, name)
+  claim if @strands_copy(name) { (old self).strands_copy(name) }
 
   // The printer gets one message if a sheet was entered for it, and none otherwise.
   claim if @books.sent_to(name) is none {

@@ -114,6 +114,10 @@ spec fn is_settled(was: Books, now: Books, name: Text, came_out: Bool) -> Bool {
   }
 }
 
+spec fn Spooler.is_caught_up(self) -> Bool {
+  every name: Text { not @strands_copy(name) and not @idles(name) }
+}
+
 // The printer has a copy that the config doesn't let it go on with, and that nothing keeps there.
 spec fn Spooler.strands_copy(self, name: Text) -> Bool {
   number = @books.holders.get(name) else return false
@@ -130,6 +134,28 @@ spec fn Spooler.idles(self, name: Text) -> Bool {
       none => job.has_waiting_copy()
     }
   }
+}
+
+// No other printer has gained or lost a copy or a sheet, and there's no new work for one.
+spec fn leaves_others(was: Books, now: Books, name: Text) -> Bool {
+  (every other: Text {
+    other == name
+      or (now.holders.get(other) == was.holders.get(other)
+        and now.sent_to(other) == was.sent_to(other))
+  })
+    and every number, job in now.jobs {
+      was.jobs.get(number) is some(earlier)
+        and job.order == earlier.order
+        and (if job.has_waiting_copy() { earlier.has_waiting_copy() })
+    }
+}
+
+// Feeding one printer can't undo what was done for another.
+proof fn others_stay_caught_up(was: Spooler, now: Spooler, name: Text, other: Text) {
+  require identical(now.site, was.site), identical(now.links, was.links)
+  require leaves_others(was.books, now.books, name), other != name
+  claim if now.idles(other) { was.idles(other) }
+  claim if now.strands_copy(other) { was.strands_copy(other) }
 }
 
 spec fn Spooler.may_send(self, to: Connection, message: Outgoing) -> Bool {

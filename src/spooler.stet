@@ -39,6 +39,7 @@ pub type Spooler {
 // This has effects if the books have copies at printers that the site no longer has.
 pub fn Spooler.new(take site: Site, take books: Books) -> Spooler {
   claim before Spooler.enter(now, entry) { now.is_due(entry) }
+  claim result.is_caught_up()
 
   var spooler = Spooler { site, books }
   spooler.feed_printers()
@@ -55,6 +56,8 @@ pub fn Spooler.receive(edit self, from: Connection, line: [u8]) {
       read_line == line and now.is_asked_for(entry, from, message)
     }
   }
+
+  claim @is_caught_up()
 
   @handle(from, decode(line)) catch Refused(refused) { @send(from, :refused(refused)) }
   @feed_printers()
@@ -223,6 +226,8 @@ fn Spooler.enter(edit self, take entry: Entry) {
 }
 
 fn Spooler.take_step(edit self, number: JobNumber, take step: Step) {
+  claim if old step is :begin(name) | :feed(name, _) { leaves_others(old @books, @books, name) }
+
   @enter(:step(number, step)) catch _ { panic("only grants and new jobs can be refused") }
 }
 
