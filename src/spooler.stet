@@ -47,7 +47,11 @@ pub fn Spooler.new(take site: Site, take books: Books) -> Spooler {
 }
 
 // Returns all that has to be done for the calls since the last time.
-pub fn Spooler.take_effects(edit self) -> Effects { replace(edit @effects, Effects {}) }
+pub fn Spooler.take_effects(edit self) -> Effects {
+  claim result == old @effects and @effects == Effects {}
+
+  replace(edit @effects, Effects {})
+}
 
 pub fn Spooler.receive(edit self, from: Connection, line: [u8]) {
   // Nothing is charged, granted, ordered or canceled unless this very line calls for it.

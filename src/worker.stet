@@ -74,6 +74,9 @@ fn Worker.read_lines(edit self, connection: Connection, take bytes: List<u8>) {
 fn Worker.carry_out(edit self) {
   // Nobody is told of anything, and no sheet is sent, that a crash could make the worker forget.
   claim before Worker.send(_, _, _) { Journal.save returned _ }
+  claim before Journal.save(_, entries) {
+    last Spooler.take_effects returned taken and entries == taken.entries
+  }
 
   effects = @spooler.take_effects()
   @journal.save(effects.entries)
