@@ -183,6 +183,21 @@ test "a member's commands, from credit to receipt" with scenarios {
   })
 }
 
+test "a member sees that their printer is jammed, and then that it has gone away" with scenarios {
+  with_site(() => {
+    _ = start_worker()
+    _ = printq("credit ann 50")
+    _ = printq("print ann d --document-pages 2 --paper a4")
+    var desk = connect_printer("desk")
+    desk.report("printed", desk.next_sheet())
+    desk.report("jammed", desk.next_sheet())
+    expect becomes_true(10s, () => printq("status ann").stdout.ends_with("  desk is jammed\n"))
+
+    _ = take desk
+    expect becomes_true(10s, () => printq("status ann").stdout.ends_with("  desk is offline\n"))
+  })
+}
+
 test "the exit code tells a refusal, no worker and no answer apart" with scenarios {
   with_site(() => {
     expect printq("status ann").exit_code == 2

@@ -206,6 +206,7 @@ fn Office.deliver(edit self, at: Int, sheet: Sheet) {
   expect not machine.empty_trays.has(sheet.paper_tray)
   expect pages_on(sheet) == job.wish.sheets()[sheet.sheet - 1]
   expect sheet.sheets == job.wish.sheets().size
+  expect machine.output.all(out => out.job != sheet.job or out.output_tray == sheet.output_tray)
   machine.holding = sheet
   machine.owes_answer = true
 }

@@ -55,6 +55,11 @@ test "a job that can't be printed or paid for is refused" {
   expect spooler.refusal(kiosk, `{"type":"status","member":"cy"}`) == :unknown_member
 }
 
+test "credit that an account can't hold is refused" {
+  line = `{"type":"credit","member":"ann","credits":` + "{orders.max_credits}}"
+  expect funded().refusal(kiosk, line) == :too_much_credit
+}
+
 test "a malformed message is refused" {
   var spooler = funded()
   line: Text = each(
@@ -338,6 +343,24 @@ test "a member who waits is told the trays and the cost when the job ends, or at
   expect spooler.say(7, wait_first) == receipt
 }
 
+test "everyone who waits is told of their own job, in whatever order the jobs end" {
+  var spooler = under_way()
+  _ = spooler.say(kiosk, print_line("bo", `"paper":"a4"`))
+  _ = spooler.say(7, wait_first)
+  for connection in 8..=9 {
+    _ = spooler.say(connection, `{"type":"wait","member":"bo","job":2}`)
+  }
+
+  spooler.receive(kiosk, `{"type":"cancel","member":"bo","job":2}`)
+  for ticket in 1..=6 { spooler.receive(desk, printed(ticket)) }
+  told = spooler.take_effects().messages.filter_map(((to, message)) => {
+    :job(report) = message else return none
+    (to, report.job)
+  })
+
+  expect told == [(kiosk, 2), (8, 2), (9, 2), (7, 1)]
+}
+
 fn Spooler.shows_holdup(edit self, trouble: Str) -> Bool {
   status = @say(kiosk, `{"type":"status","member":"ann"}`)
   status.contains(`"holdups":[{"printer":"desk","trouble":"` + trouble + `"}]`)
@@ -367,6 +390,23 @@ test "a member isn't told of trouble at a printer that has none of their work" {
   expect spooler.shows_holdup("jammed")
   status = spooler.say(kiosk, `{"type":"status","member":"bo"}`)
   expect status.contains(`"state":"printing"`) and status.contains(`"holdups":[]`)
+}
+
+test "the operator is told of each jam and empty tray, even those that a hello reports" {
+  var spooler = funded()
+  spooler.receive(
+    hall,
+    `{"type":"hello","printer":"hall","last_printed":0,"jammed":true,"empty_trays":["1"]}`,
+  )
+  spooler.receive(hall, `{"type":"empty","tray":"2"}`)
+  spooler.disconnect(hall)
+  expect spooler.take_effects().notices.map(notice => "{notice}") == [
+    "printer hall is online",
+    "printer hall is jammed",
+    "printer hall needs a4 in tray 1",
+    "printer hall needs a3 in tray 2",
+    "printer hall is offline",
+  ]
 }
 
 test "a status has every open job, and the latest of the others" {

@@ -25,7 +25,12 @@ start_worker() {
 
 worker='' desk='' hall=''
 trap 'kill $worker $desk $hall 2> /dev/null || true' EXIT
+umask 022
 start_worker
+
+# There's no sign-in, so nobody else may open the folder.
+ls -ld queue | grep -q '^drwx------'
+
 printq credit ann 2000
 printq credit bo 10
 printq print ann brochure --document-pages 3 --paper a4 --two-sided --copies 500
