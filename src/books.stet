@@ -119,6 +119,11 @@ pub fn Books.apply(edit self, entry: Entry) {
     }
   }
 
+  // A job takes just the step that was entered, so the claims about its steps hold of the books.
+  claim before Job.apply(_, taken) {
+    entry is :step(_, step) and taken == step and not Job.apply called
+  }
+
   // A job changes only by its own steps, and a new one is just what was ordered.
   claim every number, was in old @jobs {
     @jobs.get(number) is some(now)

@@ -12,6 +12,12 @@ data Link {
 }
 
 fn Spooler.greet(edit self, from: Connection, hello: protocol.Hello) {
+  claim if succeeds {
+    @links.get(hello.printer) is some(link)
+      and link.connection == from
+      and link.remembered == hello.last_printed
+  }
+
   claim if succeeds and (old @books).sent_to(hello.printer) is some(sent) {
     is_settled(old @books, @books, hello.printer, came_out: sent.ticket == hello.last_printed)
   }
