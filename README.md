@@ -56,14 +56,40 @@ A printer is sent one `sheet` at a time, with a `ticket`, the `document`, the `f
 | `refilled` | `tray` | That tray has paper again |
 
 ## What's proved
-- Each sheet has the right pages of the selected ranges on its front and back, and a copy has no sheet too many or too few.
+**Pages and copies**
+- Each sheet has the right pages of the selected ranges on its front and back, and a copy has no sheet too many or too few. The ranges go upward, and stay inside the document.
 - While a copy is at a printer, it moves on by one sheet at each confirmation and never otherwise. No printer has copies of two jobs at once.
-- A job is charged only at a confirmation, for the pages on that sheet, and the sheet is counted in the tray that it was sent to. A job never costs more than its quote, and one that ends uncanceled costs exactly that.
-- A job that has ended holds no credit. An account's spent and reserved credits are the totals of its own jobs', and are never more than it was given.
-- The job that's picked for a free printer is one that it can print now. One is picked whenever there is one, and no member is passed over for another whose last recorded turn there was later.
-- The tray that's picked for a sheet has the job's paper and isn't known to be empty, and its printer has the job's color and sides.
+- Short of a cancel, an unfinished copy leaves its printer only if the config no longer lets that printer do it, or if none of it is out and the printer can't go on. It keeps its number and its place, and no two of a job's unfinished copies have the same number.
+- A copy counts as finished when its last sheet is confirmed, and a job is done when all its copies are.
+
+**Money**
+- A member is charged only when a printer names the ticket that it has yet to answer for, in a `printed` on its own connection or in a `hello`. The charge is for the pages on that sheet, and the sheet then waits no longer. Such a `printed` is never refused.
+- The message that a printer is sent has the very sheet that its confirmation is charged for. Its ticket is higher than all before it, and isn't the one that the printer's hello named.
+- A sheet is written off only if its printer says that it didn't come out, or has been retired.
+- Credit is added, and a job is queued or canceled, only as a request for that member says. A job gets the config's price for its paper and color. A refused request changes nothing.
+- A job never costs more than its quote, and one that ends uncanceled costs exactly that. A job that has ended holds no credit. An account's spent and reserved credits are the totals of its own jobs', and are never more than it was given.
+
+**Printers and turns**
+- A sheet goes only to a printer that has its job's color and sides and isn't known to be jammed, from a tray that has its paper and isn't known to be empty.
+- A printer never begins a member's copy while it could do one for somebody whom it served longer ago. Beginning a copy sends its member to the back at that printer. They return to the front only if it's handed back with no sheet out.
+- After each message and at startup, no connected printer is without a sheet that it could print. No copy stays at a printer that has been retired, or at one that no longer suits it and has answered for its sheet.
+
+**What a member is told**
+- An answer goes to whoever asked, and is about the member that they named. A `wait` is never given its receipt before the job has ended.
+- A job's report has its true state, copies and credits, and each tray that holds its sheets, with their count. It names no holdup at a printer that has none of its copies.
+- An account's report has its true balance and all its open jobs, and nobody else's.
+
+The proofs begin once a line has been decoded, and end at the messages and entries that are handed to the worker's loop. Of that loop, it's proved just that it saves those entries before it sends those messages. src/rules.stet says what may be entered and sent.
+
+They don't rule out a panic. That a job is ready for each step that the spooler takes is checked on every call, and the worker stops if it isn't.
 
 ## What's only tested
-Reading page ranges, looking up prices, matching a printer's reports to tickets, recording turns, sending what was picked, deciding when a copy may leave its printer, keys, the wording of messages and receipts, and restoring the books after a crash. The tests play random days of jams, empty trays, lost connections, cancels and restarts, and compare the books with the paper that came out. They also kill the worker, cut its power and fail its disk as it writes.
+- Reading the text of page ranges, the JSON and sockets, and the wording of messages and receipts.
+- Keeping track of each printer's jams, empty trays and lost connections, and so which trouble a holdup names.
+- That a valid request is accepted, that a key is remembered, and that everyone who waits is answered.
+- The order of a member's own jobs, the choice of an output tray, and a status's latest 20 jobs.
+- Restoring the books after a crash, refusing a damaged journal, and making the folder private.
+
+The tests play random days of jams, empty trays, lost connections, cancels and restarts. On some days printers are retired or change their abilities, and prices change. They compare each sheet, each turn and members' statuses with a model of the paper that comes out. They also kill the worker, cut its power and fail its disk as it writes.
 
 It all relies on each printer reporting truthfully, and remembering `last_printed`.
