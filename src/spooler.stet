@@ -61,6 +61,10 @@ pub fn Spooler.receive(edit self, from: Connection, line: [u8]) {
     }
   }
 
+  claim before Spooler.send(_, to, answer) {
+    if answer is :refused(_) { to == from }
+  }
+
   claim @is_caught_up()
 
   @handle(from, decode(line)) catch Refused(refused) { @send(from, :refused(refused)) }
@@ -87,11 +91,19 @@ fn Spooler.handle(edit self, from: Connection, message: Incoming) {
   claim before Spooler.send(now, to, answer) {
     to == from and match answer {
       :account(report) => member_in(message) == report.member
-      :job(report) =>
-        now.books.jobs.get(report.job) is some(job) and member_in(message) == job.order.member
+      :job(report) => message is not :wait(_)
+        and now.books.jobs.get(report.job) is some(job)
+        and member_in(message) == job.order.member
       :welcome => message is :hello(_)
       :sheet(_) | :refused(_) => false
     }
+  }
+
+  claim every waiter in @waiters {
+    (old @waiters).has(waiter)
+      or (message is :wait(request)
+        and waiter == (from, request.job)
+        and @books.jobs.get(request.job)?.order.member == request.member)
   }
 
   match message {
