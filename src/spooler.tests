@@ -327,6 +327,13 @@ test "a copy that leaves its printer with sheets out has used its member's turn 
   expect spooler.sheets_after(hall, hall_hello_after_first) == "3: #3 job 3 1/-"
 }
 
+test "a copy stays in its output tray when the config adds or reorders trays" {
+  var changed = samples.three_printers()
+  changed.printers["hall"].output_trays = each(["right", "left"], ["top", "left", "right"])
+  var spooler = Spooler.new(changed, half_printed_in_color().books)
+  expect spooler.say(hall, hall_hello_after_first).contains(`"output_tray":"left"`)
+}
+
 const wait_first = `{"type":"wait","member":"ann","job":1}`
 
 test "a member who waits is told the trays and the cost when the job ends, or at once if it has" {
