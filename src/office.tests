@@ -21,6 +21,7 @@ data Setup {
   has_color: Bool = false,
   has_two_sides: Bool = false,
   trays: Map<Name, Paper>,
+  output_trays: List<Name> = ["top"],
 }
 
 fn Model.usual_setup(self) -> Setup {
@@ -31,6 +32,7 @@ fn Model.usual_setup(self) -> Setup {
       has_color: true,
       has_two_sides: true,
       trays: Map.of_pairs([("1", :a4), ("2", :a3)]),
+      output_trays: ["left", "right"],
     }
   }
 }
@@ -206,7 +208,14 @@ fn Office.deliver(edit self, at: Int, sheet: Sheet) {
   expect not machine.empty_trays.has(sheet.paper_tray)
   expect pages_on(sheet) == job.wish.sheets()[sheet.sheet - 1]
   expect sheet.sheets == job.wish.sheets().size
-  expect machine.output.all(out => out.job != sheet.job or out.output_tray == sheet.output_tray)
+
+  // A job keeps to its output tray for as long as the printer has that tray.
+  expect machine.setup.output_trays.has(sheet.output_tray)
+  if machine.output.last_where(out => out.job == sheet.job) is some(last) {
+    expect sheet.output_tray == last.output_tray
+      or not machine.setup.output_trays.has(last.output_tray)
+  }
+
   machine.holding = sheet
   machine.owes_answer = true
 }
@@ -359,6 +368,7 @@ fn Office.config(self) -> Site {
     printer.color = machine.setup.has_color
     printer.two_sided = machine.setup.has_two_sides
     for tray, paper in machine.setup.trays { printer.paper_trays[tray] = paper.name }
+    printer.output_trays = machine.setup.output_trays
     if machine.setup.is_retired { _ = config.printers.swap_remove(machine.model.name) }
   }
 
@@ -386,12 +396,17 @@ fn Office.restart(edit self) {
 
 fn Office.change_config(edit self, model: Model, edit rng: random.Rng) {
   edit setup = @machines[Int(model)].setup
-  match rng.below(6) {
+  match rng.below(7) {
     0 => setup.is_retired = true
     1 => setup.has_color = not setup.has_color
     2 => setup.has_two_sides = not setup.has_two_sides
     3 => for _, edit paper in setup.trays { paper = Paper.all[rng.below(2)] }
     4 => @markup = rng.below(3)
+    5 => {
+      setup.output_trays = ["top", "left", "right"]
+      rng.shuffle(edit setup.output_trays)
+      setup.output_trays.truncate(1 + rng.below(3))
+    }
     else => setup = model.usual_setup()
   }
 
