@@ -22,7 +22,7 @@ SPEC.md is a short brief, so these were decided here. The owner may want them ot
 - A job is refused unless some printer in the config could do it, and its member can pay for all of it. It keeps the price that it was accepted at.
 - A member's first `credit` opens their account. Names are 1 to 100 of a-z, 0-9, `-`, `_`, `.` and `@`.
 - Each printer keeps its own order of members, and a member's own jobs take turns too. Printers that are free at the same moment are offered work in the config's order, so list the plain ones first.
-- A job's copies may be spread over several printers. It keeps to one output tray at each, and consecutive jobs go round a printer's trays.
+- A job's copies may be spread over several printers. It keeps to one output tray at each, unless a new config takes that tray away. Consecutive jobs go round a printer's trays.
 - When a tray runs out, printing goes on from another with the same paper.
 - If a jam or an empty tray stops a copy before its first sheet is out, any suitable printer may take it, and its member keeps their turn.
 - A sheet that a printer hasn't answered for stays with that printer, however long it's silent or offline. The member can cancel and send the job again.

@@ -60,6 +60,7 @@ A printer is sent one `sheet` at a time, with a `ticket`, the `document`, the `f
 - Each sheet has the right pages of the selected ranges on its front and back, and a copy has no sheet too many or too few. The ranges go upward, and stay inside the document.
 - While a copy is at a printer, it moves on by one sheet at each confirmation and never otherwise. No printer has copies of two jobs at once.
 - Short of a cancel, an unfinished copy leaves its printer only if the config no longer lets that printer do it, or if none of it is out and the printer can't go on. It keeps its number and its place, and no two of a job's unfinished copies have the same number.
+- At each printer, a job's sheets go to the output tray of its last one there, as long as the config has that tray.
 - A copy counts as finished when its last sheet is confirmed, and a job is done when all its copies are.
 
 **Money**
@@ -87,7 +88,7 @@ They don't rule out a panic. That a job is ready for each step that the spooler 
 - Reading the text of page ranges, the JSON and sockets, and the wording of messages and receipts.
 - Keeping track of each printer's jams, empty trays and lost connections, and so which trouble a holdup names.
 - That a valid request is accepted, that a key is remembered, and that everyone who waits is answered.
-- The order of a member's own jobs, the choice of an output tray, and a status's latest 20 jobs.
+- The order of a member's own jobs, the choice of a job's first output tray, and a status's latest 20 jobs.
 - Restoring the books after a crash, refusing a damaged journal, and making the folder private.
 
 The tests play random days of jams, empty trays, lost connections, cancels and restarts. On some days printers are retired or change their abilities, and prices change. They compare each sheet, each turn and members' statuses with a model of the paper that comes out. They also kill the worker, cut its power and fail its disk as it writes.

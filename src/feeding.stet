@@ -233,7 +233,7 @@ fn Spooler.feed(edit self, name: Name) {
 
   number = @books.holders[name]
   paper_tray = printer.tray_for(@books.job(number).order, condition) else return
-  output_tray = printer.output_tray_for(number)
+  output_tray = printer.output_tray_for(number, @books.job(number).last_trays.get(name))
   sent = Feed { ticket: @next_ticket(name), paper_tray, output_tray }
   @take_step(number, :feed(name, sent))
   @send_sheet(name, number, sent)

@@ -26,6 +26,8 @@ pub type Job {
   pub readonly handed_back: List<Progress> = [],
   // How many of the job's sheets are in each printer's output trays.
   pub readonly piles: Map<(Text, Text), Size> = Map(),
+  // The output tray of the job's latest sheet at each printer.
+  pub readonly last_trays: Map<Text, Name> = Map(),
   pub readonly is_canceled: Bool = false,
   pub readonly charged: Credits = 0,
   pub readonly reserved: Credits,
@@ -209,6 +211,17 @@ pub fn Job.apply(edit self, step: Step) {
     }
   }
 
+  claim if succeeds {
+    every printer: Text {
+      @last_trays.get(printer)
+        == if step is :confirm(at) and at == printer {
+          (old self).sent_to(printer)?.output_tray
+        } else {
+          (old @last_trays).get(printer)
+        }
+    }
+  }
+
   match step {
     :begin(printer) => @begin(printer)
     :feed(printer, feed) => @feed(printer, feed)
@@ -256,6 +269,7 @@ fn Job.confirm(edit self, printer: Text) {
   progress = @printing.get(printer) else fail OutOfStep {}
   sent = progress.sent else fail OutOfStep {}
   @piles.get_or_insert((printer, sent.output_tray), 0) += 1
+  @last_trays[printer] = sent.output_tray
 
   cost = @order.layout.pages_on(progress.confirmed) * @price
   @reserved -= cost

@@ -68,7 +68,7 @@ spec fn Spooler.is_due(self, entry: Entry) -> Bool {
   job = @books.jobs.get(number) else return false
   match step {
     :begin(name) => @is_ready_for(name, job.order) and @has_turn(name, job.order.member)
-    :feed(name, feed) => @is_ready_for(name, job.order) and @is_fit(name, job.order, feed)
+    :feed(name, feed) => @is_ready_for(name, job.order) and @is_fit(name, job, feed)
     :spoil(name) => not @site.printers.has(name)
     :hand_back(name) => not @is_equipped_for(name, job.order)
       or (job.printing.get(name)?.confirmed == 0 and not @is_ready_for(name, job.order))
@@ -97,11 +97,14 @@ spec fn Spooler.has_turn(self, name: Text, member: Text) -> Bool {
 }
 
 // The trays are right, and no earlier sheet's answer could be taken for this one's.
-spec fn Spooler.is_fit(self, name: Text, order: Order, feed: Feed) -> Bool {
+spec fn Spooler.is_fit(self, name: Text, job: Job, feed: Feed) -> Bool {
   @site.printers.get(name) is some(printer)
     and @links.get(name) is some(link)
-    and printer.can_draw_from(feed.paper_tray, order, link.condition)
+    and printer.can_draw_from(feed.paper_tray, job.order, link.condition)
     and printer.output_trays.has(feed.output_tray)
+    and (if job.last_trays.get(name) is some(last) and printer.output_trays.has(last) {
+      feed.output_tray == last
+    })
     and feed.ticket > @books.last_ticket
     and feed.ticket != link.remembered
 }

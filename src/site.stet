@@ -62,11 +62,12 @@ pub fn Printer.suits(self, order: Order) -> Bool {
     and @paper_trays.any((_, paper) => paper == order.paper)
 }
 
-// A job keeps to one tray at each printer, and consecutive jobs get different trays if there are
-// any.
-pub fn Printer.output_tray_for(self, job_number: Int) -> Name {
+// A job keeps to the tray that it last used here, unless that's gone. Otherwise consecutive jobs
+// get different trays if there are any.
+pub fn Printer.output_tray_for(self, job_number: Int, last_used: Name?) -> Name {
   claim @output_trays.has(result)
 
+  if last_used is some(tray) and @output_trays.has(tray) { return tray }
   @output_trays[(job_number - 1).floor_mod(@output_trays.size)]
 }
 

@@ -45,5 +45,5 @@ test "a config with a gap is refused" {
 
 test "jobs go round a printer's output trays" {
   hall = samples.three_printers().printers["hall"]
-  expect [1, 2, 3].map(number => hall.output_tray_for(number)).join(" ") == "left right left"
+  expect [1, 2, 3].map(number => hall.output_tray_for(number, none)).join(" ") == "left right left"
 }
