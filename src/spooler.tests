@@ -334,6 +334,43 @@ test "a copy stays in its output tray when the config adds or reorders trays" {
   expect spooler.say(hall, hall_hello_after_first).contains(`"output_tray":"left"`)
 }
 
+// The worker is started once with no printers, and then with the sample config again.
+fn retired_and_put_back(take books: Books) -> Spooler {
+  retired = Spooler.new(Site { ..samples.three_printers(), printers: Map() }, books)
+  Spooler.new(samples.three_printers(), retired.books)
+}
+
+test "a printer that's put back in the config finishes its copy before anyone else's" {
+  var before = half_printed_in_color()
+  _ = before.say(kiosk, print_line("bo", `"paper":"a4","color":true`))
+
+  var spooler = retired_and_put_back(before.books)
+  expect spooler.sheets_after(hall, hall_hello_after_first) == "3: #3 job 1 3/4"
+}
+
+test "printers that are put back in the config each get their own copy again" {
+  var before = under_way()
+  _ = before.say(hall, hall_hello)
+  _ = before.say(desk, printed(1))
+  for ticket in [2, 4] { _ = before.say(hall, printed(ticket)) }
+
+  var spooler = retired_and_put_back(before.books)
+  expect spooler.sheets_after(desk, desk_hello_after(1)) == "2: #6 job 1 3/4"
+  expect spooler.sheets_after(desk, printed(6)) == "2: #7 job 1 5/-"
+  expect spooler.sheets_after(desk, printed(7)) == ""
+  hello = `{"type":"hello","printer":"hall","last_printed":4}`
+  expect spooler.sheets_after(hall, hello) == "3: #8 job 1 5/-"
+}
+
+test "a printer that gets an ability back finishes its copy before anyone else's" {
+  var lesser = Spooler.new(with_lesser_hall(each(Loss.all)), half_printed_in_color().books)
+  expect lesser.sheets_after(hall, hall_hello_after_first) == ""
+
+  var spooler = Spooler.new(samples.three_printers(), lesser.books)
+  _ = spooler.say(kiosk, print_line("bo", `"paper":"a4"`))
+  expect spooler.sheets_after(hall, hall_hello_after_first) == "3: #3 job 1 3/4"
+}
+
 const wait_first = `{"type":"wait","member":"ann","job":1}`
 
 test "a member who waits is told the trays and the cost when the job ends, or at once if it has" {
