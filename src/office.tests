@@ -142,7 +142,7 @@ fn Office.waiting_at(self, machine: Machine) -> List<Member> {
 
 // Returns the answer, if the message came from the kiosk.
 fn Office.tell(edit self, from: Int, message: Incoming) -> Outgoing? {
-  for model in Model.all { @release_if_due(model) }
+  @update_tasks()
   @spooler.receive(from, json.encode(message))
   effects = @spooler.take_effects()
   @saved.extend(effects.entries)
@@ -172,6 +172,24 @@ fn Office.tell(edit self, from: Int, message: Incoming) -> Outgoing? {
   }
 
   reply
+}
+
+fn Office.update_tasks(edit self) {
+  for model in Model.all { @release_if_due(model) }
+  for model in Model.all { @reclaim_if_due(model) }
+}
+
+// A printer whose latest sheet is part of an unfinished copy has to go on with that copy if it can.
+// Anything else would land in the middle of it.
+fn Office.reclaim_if_due(edit self, model: Model) {
+  machine = @machines[Int(model)]
+  top = machine.output.last() else return
+  task = Task { job: top.job, copy_number: top.copy_number }
+  job = @job_of(task)
+  if job.is_canceled or top.sheet == top.sheets or not machine.setup.suits(job.wish) { return }
+
+  has_moved = @sheets_out(task) > top.sheet or @machines.any(other => other.task == task)
+  if machine.task is none and not has_moved { @machines[Int(model)].task = task }
 }
 
 // These are the only ways for a copy to leave its printer.
@@ -384,10 +402,9 @@ fn Office.restart(edit self) {
       machine.owes_answer = false
       machine.unheard = none
     }
-
-    @release_if_due(model)
   }
 
+  @update_tasks()
   var restored = Books.new()
   for entry in @saved { restored.apply(entry) }
   @spooler = Spooler.new(@config(), restored)
@@ -414,6 +431,18 @@ fn Office.change_config(edit self, model: Model, edit rng: random.Rng) {
   for each_model in Model.all {
     if rng.below(4) > 0 { @plug_in(each_model) }
   }
+}
+
+// The worker is started with some printers left out by mistake, and then as it was before.
+fn Office.mistype_config(edit self, edit rng: random.Rng) {
+  setups = @machines.map(machine => machine.setup)
+  for edit machine in @machines {
+    if rng.below(2) == 0 { machine.setup.is_retired = true }
+  }
+
+  @restart()
+  for at, edit machine in @machines { machine.setup = setups[at] }
+  @restart()
 }
 
 fn Office.expected_job(self, number: Int) -> JobReport {
@@ -545,6 +574,7 @@ test "whatever happens, copies are whole, turns are fair and the books match the
       35..=46 => office.mend(model)
       47..=48 => office.lend(model, offset: [-1, 1, 2, 1000][rng.below(4)])
       49..=52 if does_config_change => office.change_config(model, edit rng)
+      53 if does_config_change => office.mistype_config(edit rng)
       else => office.print(model)
     }
 
