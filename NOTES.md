@@ -3,6 +3,7 @@
 ## Open questions
 SPEC.md is a short brief, so these were decided here. The owner may want them otherwise.
 
+- **Should a printer stand idle for a copy that it can no longer finish?** SPEC.md says that another job never interrupts a copy. But if a new config takes away the color, sides or paper of a half-printed copy, its printer goes on to other work, even when no other printer could finish the copy. If the ability comes back later, the rest of the copy may land on top of those other sheets. The alternatives are to hold the printer until the job is canceled, or to print that copy again from its first sheet.
 - **Who may act for a member?** The brief has no sign-in. The worker listens on a socket in a private folder, and trusts whoever can open it to name the member, add credit or be a printer. Members are meant to reach it through a kiosk or a portal that knows who they are.
 - **How do printers talk?** The brief names no protocol, so README.md defines a small one, and each real printer needs an adapter. The worker never opens a document. It passes on the document's name, and takes the member's word for its length.
 - **What does a sheet cost?** One page's price for each printed side, by paper size and by whether the job is in color. A blank back is free. A job is all color or all black and white.
@@ -12,7 +13,7 @@ SPEC.md is a short brief, so these were decided here. The owner may want them ot
 1. I pay for each sheet that a printer confirmed, once, and for nothing else, even if the worker or the printer restarts.
 2. Credit that was reserved and not used comes back to me, and I can never spend more than I was given.
 3. Every copy has the pages that I asked for, in order, with the right back on each front. After a jam it goes on from the first sheet that wasn't confirmed.
-4. Nobody else's sheets land in the middle of my copy.
+4. Nobody else's sheets land in the middle of my copy, as long as the config lets its printer finish it.
 5. A long job doesn't hold me up: at a printer that can do my job, each other member gets at most one turn before mine.
 6. My job only goes to a printer that has its paper, its color and its two sides.
 7. I'm told every tray that holds my work, and what it cost.
@@ -28,8 +29,9 @@ SPEC.md is a short brief, so these were decided here. The owner may want them ot
 - A sheet that a printer hasn't answered for stays with that printer, however long it's silent or offline. The member can cancel and send the job again.
 - Tickets go upward, and skip the one that a printer's hello named. So a printer that was used with an earlier folder needn't be reset.
 - A cancel can stop a copy partway. A sheet that was already sent stays reserved, and the job is `canceling`, until its printer answers or says hello again.
-- To retire a printer, take it out of the config and restart. Its unanswered sheet is free, and another printer goes on from that sheet. A job that no remaining printer suits waits until it's canceled.
+- To retire a printer, take it out of the config and restart. Its unanswered sheet is free, and another printer goes on from that sheet. A job that no remaining printer suits waits until one does, or until it's canceled.
 - If a new config leaves a printer without the paper, color or sides for its copy, the copy moves on once that printer has answered for its sheet. If any of it is out, that counts as its member's turn there.
+- If a printer is put back in the config, or gets the ability back, its half-printed copy is its own again and goes on first, unless another printer has taken it or this one has gone on to other work. A sheet that was written off is printed again, even if it had come out.
 - A key belongs to one member, and is kept for good. Using it for a different request is refused, and a refused request doesn't use it up.
 - `status` lists a member's open jobs and their latest 20. `wait` gives the receipt of any job.
 - The journal keeps every entry for good, and all of it is read at startup.

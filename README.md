@@ -60,6 +60,7 @@ A printer is sent one `sheet` at a time, with a `ticket`, the `document`, the `f
 - Each sheet has the right pages of the selected ranges on its front and back, and a copy has no sheet too many or too few. The ranges go upward, and stay inside the document.
 - While a copy is at a printer, it moves on by one sheet at each confirmation and never otherwise. No printer has copies of two jobs at once.
 - Short of a cancel, an unfinished copy leaves its printer only if the config no longer lets that printer do it, or if none of it is out and the printer can't go on. It keeps its number and its place, and no two of a job's unfinished copies have the same number.
+- If a half-printed copy is waiting, and is the last thing that a free printer printed, that printer gets it back before any copy is begun anywhere, as long as the config lets it finish it.
 - At each printer, a job's sheets go to the output tray of its last one there, as long as the config has that tray.
 - A copy counts as finished when its last sheet is confirmed, and a job is done when all its copies are.
 

@@ -13,11 +13,16 @@ pub fn Account.available(self) -> Int { @granted - @spent - @reserved }
 // What was done for a request that had a key.
 pub type Outcome = granted(Credits) | accepted(JobNumber)
 
+// A copy, and how many of its sheets were out at some moment.
+pub data PartCopy { job: JobNumber, copy_number: Int, confirmed: Size }
+
 pub type Books {
   pub readonly accounts: Map<Text, Account> = Map(),
   pub readonly jobs: Map<JobNumber, Job> = Map(),
   // The job that each busy printer has a copy of.
   pub readonly holders: Map<Text, JobNumber> = Map(),
+  // The copy that each printer's latest sheet belongs to, as that sheet left it.
+  pub readonly last_out: Map<Text, PartCopy> = Map(),
   // The jobs that have a copy waiting for a printer.
   pub readonly waiting: Set<JobNumber> = Set(),
   pub readonly turns: Turns = Turns.new(),
@@ -65,6 +70,16 @@ pub fn Books.job(self, number: JobNumber) -> read Job {
 // The copy that the printer is working on.
 pub fn Books.progress_at(self, printer: Str) -> read Progress? {
   @job(try @holders.get(printer)).printing.get(printer)
+}
+
+// The unfinished copy on top of a free printer's output, if no other printer has gone on with it.
+pub fn Books.left_behind_at(self, printer: Str) -> PartCopy? {
+  if @holders.has(printer) { return none }
+  part = try @last_out.get(printer)
+  job = try @jobs.get(part.job)
+  is_waiting = not job.is_canceled
+    and job.handed_back.has(Progress { number: part.copy_number, confirmed: part.confirmed })
+  if is_waiting { part } else { none }
 }
 
 // The sheet that the printer hasn't answered for.
@@ -157,6 +172,19 @@ pub fn Books.apply(edit self, entry: Entry) {
     }
   }
 
+  // A printer's latest sheet is the last one that it confirmed.
+  claim if succeeds {
+    every printer: Text {
+      if entry is :step(number, :confirm(at)) and at == printer {
+        (old @jobs).get(number)?.printing.get(printer) is some(was)
+          and @last_out.get(printer)
+            == PartCopy { job: number, copy_number: was.number, confirmed: was.confirmed + 1 }
+      } else {
+        @last_out.get(printer) == (old @last_out).get(printer)
+      }
+    }
+  }
+
   // Beginning a copy sends its member behind everyone else at that printer. They go to the front if
   // it's handed back with no sheet out, and nothing else moves anyone.
   claim if succeeds {
@@ -210,10 +238,13 @@ fn Books.accept(edit self, order: Order, price: PagePrice) {
 
 fn Books.step(edit self, number: JobNumber, step: Step) {
   edit job = @jobs.get(number) else fail OutOfStep {}
-  if step is :begin(printer) and @holders.has(printer) { fail OutOfStep {} }
+  if step is :begin(printer) | :take_back(printer, _) and @holders.has(printer) {
+    fail OutOfStep {}
+  }
 
   (was_charged, was_reserved) = (job.charged, job.reserved)
   is_turn_unused = step is :hand_back(printer) and job.printing.get(printer)?.confirmed == 0
+  answered = if step is :confirm(printer) { job.printing.get(printer) } else { none }
   job.apply(step)
 
   edit account = @accounts.get(job.order.member) else panic("every job has an account")
@@ -221,10 +252,16 @@ fn Books.step(edit self, number: JobNumber, step: Step) {
   account.spent += job.charged - was_charged
 
   if step is :feed(_, feed) { @last_ticket = feed.ticket }
-  if step is :begin(printer) {
-    @holders[printer] = number
-    @turns.record(printer, job.order.member, number)
+  if step is :confirm(printer) and answered is some(was) {
+    @last_out[printer] = PartCopy {
+      job: number,
+      copy_number: was.number,
+      confirmed: was.confirmed + 1,
+    }
   }
+
+  if step is :begin(printer) | :take_back(printer, _) { @holders[printer] = number }
+  if step is :begin(printer) { @turns.record(printer, job.order.member, number) }
 
   if is_turn_unused and step is :hand_back(printer) {
     @turns.give_back(printer, job.order.member, number)

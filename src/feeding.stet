@@ -167,6 +167,16 @@ fn Spooler.feed_printers(edit self) {
   for at, name in names {
     invariant every other: Text { not @strands_copy(other) }
     invariant every other: Text {
+      if @lacks_own_copy(other) { names[at..].has(other) }
+    }
+
+    @take_back_if_able(name)
+  }
+
+  for at, name in names {
+    invariant every other: Text { not @strands_copy(other) }
+    invariant every other: Text { not @lacks_own_copy(other) }
+    invariant every other: Text {
       if @idles(other) { names[at..].has(other) }
     }
 
@@ -208,8 +218,29 @@ fn Spooler.hand_back_if_stuck(edit self, name: Name) {
   @take_step(number, :hand_back(name))
 }
 
+// If the config lets a printer finish the copy that it left after all, the copy is that printer's
+// again, connected or not. So nothing else lands on it, and it isn't finished somewhere else.
+fn Spooler.take_back_if_able(edit self, name: Name) {
+  claim every other: Text {
+    if @lacks_own_copy(other) { other != name and (old self).lacks_own_copy(other) }
+  }
+
+  claim every other: Text {
+    if @strands_copy(other) { (old self).strands_copy(other) }
+  }
+
+  part = @books.left_behind_at(name) else return
+  if @site.printers[name].suits(@books.job(part.job).order) {
+    @take_step(part.job, :take_back(name, part.copy_number))
+  }
+}
+
 fn Spooler.feed(edit self, name: Name) {
   proved require @books.sent_to(name) is none
+  claim every other: Text {
+    if @lacks_own_copy(other) { (old self).lacks_own_copy(other) }
+  }
+
   claim not @idles(name) and leaves_others(old @books, @books, name)
   claim if @strands_copy(name) { (old self).strands_copy(name) }
 

@@ -76,12 +76,13 @@ spec fn pages_left(order: Order, copies: [Progress]) -> Int {
 
 // Everything that can happen to a job. A name is that of the printer where it happens.
 pub type Step =
-  | begin(Name)       // it takes the next copy
-  | feed(Name, Feed)  // it's sent its copy's next sheet
-  | confirm(Name)     // that sheet came out
-  | spoil(Name)       // that sheet didn't come out, and has to be sent again
-  | hand_back(Name)   // it gives up its copy, for any printer to go on with
-  | cancel            // no more sheets are to be sent
+  | begin(Name)                        // it takes the next copy
+  | feed(Name, Feed)                   // it's sent its copy's next sheet
+  | confirm(Name)                      // that sheet came out
+  | spoil(Name)                        // that sheet didn't come out, and has to be sent again
+  | hand_back(Name)                    // it gives up its copy, for any printer to go on with
+  | cancel                             // no more sheets are to be sent
+  | take_back(Name, copy_number: Int)  // it goes on with a copy that it had given up
 
 // The step makes no sense for the job as it stands.
 pub data OutOfStep {}
@@ -139,7 +140,8 @@ pub fn Job.apply(edit self, step: Step) {
   claim @order == old @order and @price == old @price
   claim @charged + @reserved <= old @charged + old @reserved
   claim every printer, _ in @printing {
-    (old @printing).has(printer) or (step is :begin(taker) and taker == printer)
+    (old @printing).has(printer)
+      or (step is :begin(taker) | :take_back(taker, _) and taker == printer)
   }
 
   // A copy moves on by one sheet at each confirmation, and never otherwise. It stays at its printer
@@ -169,6 +171,11 @@ pub fn Job.apply(edit self, step: Step) {
         } else {
           old @handed_back == @handed_back + [taken] and @begun == old @begun
         }
+      :take_back(printer, copy_number) => @printing.get(printer) is some(taken)
+        and taken.number == copy_number
+        and (old @handed_back).has(taken)
+        and (every progress in @handed_back { (old @handed_back).has(progress) })
+        and @begun == old @begun
       else => @handed_back == old @handed_back and @begun == old @begun
     }
   }
@@ -229,6 +236,7 @@ pub fn Job.apply(edit self, step: Step) {
     :spoil(printer) => @spoil(printer)
     :hand_back(printer) => @hand_back(printer)
     :cancel => @cancel()
+    :take_back(printer, copy_number) => @take_back(printer, copy_number)
   }
 }
 
@@ -308,6 +316,31 @@ fn Job.hand_back(edit self, printer: Str) {
     == pages_left(@order, before.handed_back) + @order.layout.pages_from(moved.confirmed)
   prove pages_left(@order, @printing.values())
     == pages_left(@order, before.printing.values()) - @order.layout.pages_from(moved.confirmed)
+}
+
+fn Job.take_back(edit self, printer: Str, copy_number: Int) {
+  if @printing.has(printer) or @is_canceled { fail OutOfStep {} }
+  at = @handed_back.find_where(progress => progress.number == copy_number) else fail OutOfStep {}
+  spec before = self
+  spec resumed = @handed_back[at]
+  @printing[printer] = @handed_back.remove(at)
+  prove @handed_back == before.handed_back.without(at)
+  prove @printing.values() == before.printing.values() + [resumed]
+  prove pages_left(@order, @handed_back)
+    == pages_left(@order, before.handed_back) - @order.layout.pages_from(resumed.confirmed)
+  prove pages_left(@order, @printing.values())
+    == pages_left(@order, before.printing.values()) + @order.layout.pages_from(resumed.confirmed)
+  prove every number: Int {
+    @handed_back.count(progress => progress.number == number)
+      == before.handed_back.count(progress => progress.number == number)
+        - if number == copy_number { 1 } else { 0 }
+  }
+
+  prove every number: Int {
+    @printing.values().count(progress => progress.number == number)
+      == before.printing.values().count(progress => progress.number == number)
+        + if number == copy_number { 1 } else { 0 }
+  }
 }
 
 // A sheet that was already sent may yet come out, so its credit is held until its printer answers.

@@ -43,7 +43,7 @@ spec fn Spooler.is_asked_for(self, entry: Entry, from: Connection, message: Inco
       and @books.jobs.get(number)?.order.member == request.member
     :step(_, :confirm(name)) => @answer_of(name, from, message) is some(:came_out)
     :step(_, :spoil(name)) => @answer_of(name, from, message) is some(:was_lost)
-    :step(_, :begin(_) | :feed(_, _) | :hand_back(_)) => false
+    :step(_, :begin(_) | :feed(_, _) | :hand_back(_) | :take_back(_, _)) => false
   }
 }
 
@@ -67,11 +67,17 @@ spec fn Spooler.is_due(self, entry: Entry) -> Bool {
   :step(number, step) = entry else return false
   job = @books.jobs.get(number) else return false
   match step {
-    :begin(name) => @is_ready_for(name, job.order) and @has_turn(name, job.order.member)
+    :begin(name) => @is_ready_for(name, job.order)
+      and @has_turn(name, job.order.member)
+      and every other: Text { not @lacks_own_copy(other) }
     :feed(name, feed) => @is_ready_for(name, job.order) and @is_fit(name, job, feed)
     :spoil(name) => not @site.printers.has(name)
     :hand_back(name) => not @is_equipped_for(name, job.order)
       or (job.printing.get(name)?.confirmed == 0 and not @is_ready_for(name, job.order))
+    :take_back(name, copy_number) => @lacks_own_copy(name)
+      and @books.last_out.get(name) is some(part)
+      and part.job == number
+      and part.copy_number == copy_number
     :confirm(_) | :cancel => false
   }
 }
@@ -127,6 +133,19 @@ spec fn Spooler.strands_copy(self, name: Text) -> Bool {
   job = @books.jobs.get(number) else return false
   not @site.printers.has(name)
     or (job.sent_to(name) is none and not @is_equipped_for(name, job.order))
+}
+
+// The printer could finish the copy on top of its output, but doesn't have it. If any copy were
+// begun now, it might land on that one, or take it elsewhere.
+spec fn Spooler.lacks_own_copy(self, name: Text) -> Bool {
+  part = @books.last_out.get(name) else return false
+  job = @books.jobs.get(part.job) else return false
+  @is_equipped_for(name, job.order)
+    and not @books.holders.has(name)
+    and not job.is_canceled
+    and any progress in job.handed_back {
+      progress.number == part.copy_number and progress.confirmed == part.confirmed
+    }
 }
 
 // The printer has no sheet, though there's one that it could print.

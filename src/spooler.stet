@@ -244,6 +244,12 @@ fn Spooler.enter(edit self, take entry: Entry) {
 fn Spooler.take_step(edit self, number: JobNumber, take step: Step) {
   claim if old step is :begin(name) | :feed(name, _) { leaves_others(old @books, @books, name) }
 
+  claim if old step is :begin(_) | :feed(_, _) | :take_back(_, _) {
+    every other: Text {
+      if @lacks_own_copy(other) { (old self).lacks_own_copy(other) }
+    }
+  }
+
   @enter(:step(number, step)) catch _ { panic("only grants and new jobs can be refused") }
 }
 
