@@ -33,6 +33,13 @@ ls -ld queue | grep -q '^drwx------'
 
 printq credit ann 2000
 printq credit bo 10
+
+# No printer could be sent this name, which is in Latin-1, so it isn't queued under another.
+code=0
+printq print bo "$(printf 'caf\351.pdf')" --document-pages 1 --paper a4 2> refusal || code=$?
+test $code -eq 2
+grep -q UTF-8 refusal
+
 printq print ann brochure --document-pages 3 --paper a4 --two-sided --copies 500
 
 python3 "$examples/printer.py" queue desk 7 > desk.out &
