@@ -21,7 +21,7 @@ SPEC.md is a short brief, so these were decided here. The owner may want them ot
 ## Other rules
 - Page ranges have to go upward without overlapping. Selected pages are paired in order, even across a gap, and each copy starts on a new sheet.
 - A job is refused unless some printer in the config could do it, and its member can pay for all of it. It keeps the price that it was accepted at.
-- A member's first `credit` opens their account. Names are 1 to 100 of a-z, 0-9, `-`, `_`, `.` and `@`.
+- A member's first `credit` opens their account. Names are 1 to 100 of a-z, 0-9, `-`, `_`, `.` and `@`. A document's name is 1 to 4,096 bytes of UTF-8.
 - Each printer keeps its own order of members, and a member's own jobs take turns too. Printers that are free at the same moment are offered work in the config's order, so list the plain ones first.
 - A job's copies may be spread over several printers. It keeps to one output tray at each, unless a new config takes that tray away. Consecutive jobs go round a printer's trays.
 - When a tray runs out, printing goes on from another with the same paper.

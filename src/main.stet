@@ -89,7 +89,13 @@ fn main() -> u8 {
       return 0
     }
     :credit(member, credits, more) => :credit(protocol.Credit { member, credits, key: more.key })
-    :print(member, document, more) => :print(print_request(member, document, more))
+    :print(member, argument, more) => {
+      // An argument's stray bytes come escaped, in a form that no printer would know.
+      typed = system.raw_name_bytes(argument)
+      document =
+        typed.utf8() else return cli.report(cli.invalid("printq", "DOCUMENT: must be UTF-8"))
+      :print(print_request(member, document, more))
+    }
     :status(member) => :status(protocol.Status { member })
     :wait(member, job) => :wait(protocol.OwnJob { member, job })
     :cancel(member, job) => :cancel(protocol.OwnJob { member, job })
