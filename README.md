@@ -68,7 +68,7 @@ A printer is sent one `sheet` at a time, with a `ticket`, the `document`, the `f
 - A member is charged only when a printer names the ticket that it has yet to answer for, in a `printed` on its own connection or in a `hello`. The charge is for the pages on that sheet, and the sheet then waits no longer. Such a `printed` is never refused.
 - The message that a printer is sent has the very sheet that its confirmation is charged for. Its ticket is higher than all before it, and isn't the one that the printer's hello named.
 - A sheet is written off only if its printer says that it didn't come out, or has been retired.
-- Credit is added, and a job is queued or canceled, only as a request for that member says. A job gets the config's price for its paper and color. A refused request changes nothing.
+- Credit is added, and a job is queued or canceled, only as a request for that member says, and one message does so at most once. A job gets the config's price for its paper and color. A refused request changes nothing.
 - A job never costs more than its quote, and one that ends uncanceled costs exactly that. A job that has ended holds no credit. An account's spent and reserved credits are the totals of its own jobs', and are never more than it was given.
 
 **Printers and turns**

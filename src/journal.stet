@@ -31,6 +31,9 @@ pub fn open(folder: Path) -> (Journal, Books) {
 // Returns once the entries would survive a power cut.
 pub fn Journal.save(edit self, entries: [Entry]) {
   claim if succeeds and not entries.is_empty() { wal.BlockingLog.append returned _ }
+  claim before wal.BlockingLog.append(_, record) {
+    record == bytes.encode(Record { entries: copy entries })
+  }
 
   if not entries.is_empty() { @log.append(bytes.encode(Record { entries: copy entries })) }
 }

@@ -87,6 +87,13 @@ fn decode(line: [u8]) -> Incoming {
 fn Spooler.handle(edit self, from: Connection, message: Incoming) {
   claim if fails { identical(self, old self) }
 
+  // No request is carried out twice over.
+  claim @books.jobs.size <= (old @books).jobs.size + 1
+  claim every member: Text {
+    added = @books.account_of(member).granted - (old @books).account_of(member).granted
+    added == 0 or (message is :credit(request) and added == request.credits)
+  }
+
   // An answer goes to whoever asked, and is about the member that they named.
   claim before Spooler.send(now, to, answer) {
     to == from and match answer {
