@@ -4,7 +4,11 @@
 SPEC.md is a short brief, so these were decided here. The owner may want them otherwise.
 
 - **Should a printer stand idle for a copy that it can no longer finish?** SPEC.md says that another job never interrupts a copy. But if a new config takes away the color, sides or paper of a half-printed copy, its printer goes on to other work, even when no other printer could finish the copy. If the ability comes back later, the rest of the copy may land on top of those other sheets. The alternatives are to hold the printer until the job is canceled, or to print that copy again from its first sheet.
-- **Who may act for a member?** The brief has no sign-in. The worker listens on a socket in a private folder, and trusts whoever can open it to name the member, add credit or be a printer. Members are meant to reach it through a kiosk or a portal that knows who they are.
+- **What should happen to a document that can't be printed?** If its name or length is wrong, a printer has no way to say so but a jam. That sheet is sent again after every `cleared`, ahead of everyone else, so it blocks the printer until the job is canceled. The alternatives are a report that ends the job, or a limit on tries.
+- **How long should a sheet wait for a printer that has gone away?** For good, so that it's never printed twice. So even a one-page job stays there while other printers are idle, and a cancel holds that sheet's credit until the printer is back or retired. The alternative is to write it off after a time.
+- **Should a member be told why a job is still `waiting`?** A status names only the trouble at a printer that has one of their copies. If the only suitable printer jams on the first sheet, or is offline, it gives no reason.
+- **Should some connections be kept for printers?** Each `wait` holds one. Once they're all taken (4,096, or fewer under `ulimit -n`), no printer or command can connect until one is closed, even if that's what the waits are waiting for.
+- **Who may act for a member?** The brief has no sign-in. The worker listens on a socket in a private folder, and trusts whoever can open it to name the member, add credit or be a printer. Members are meant to reach it through a kiosk or a portal that knows who they are. If the folder already exists and is open to others, the worker logs a warning and starts.
 - **How do printers talk?** The brief names no protocol, so README.md defines a small one, and each real printer needs an adapter. The worker never opens a document. It passes on the document's name, and takes the member's word for its length.
 - **What does a sheet cost?** One page's price for each printed side, by paper size and by whether the job is in color. A blank back is free. A job is all color or all black and white.
 - **May a half-printed copy move to another printer?** Not for a jam or an empty tray: it waits, so that it ends up in one piece. It moves only if the operator takes its printer out of service, or takes away an ability that it needs.
@@ -28,11 +32,11 @@ SPEC.md is a short brief, so these were decided here. The owner may want them ot
 - If a jam or an empty tray stops a copy before its first sheet is out, any suitable printer may take it, and its member keeps their turn.
 - A sheet that a printer hasn't answered for stays with that printer, however long it's silent or offline. The member can cancel and send the job again.
 - Tickets go upward, and skip the one that a printer's hello named. So a printer that was used with an earlier folder needn't be reset.
-- A cancel can stop a copy partway. A sheet that was already sent stays reserved, and the job is `canceling`, until its printer answers or says hello again.
+- A cancel can stop a copy partway. A sheet that was already sent stays reserved, and the job is `canceling`, until its printer answers or says hello again. It ends as `canceled` even if that sheet was its last.
 - To retire a printer, take it out of the config and restart. Its unanswered sheet is free, and another printer goes on from that sheet. A job that no remaining printer suits waits until one does, or until it's canceled.
 - If a new config leaves a printer without the paper, color or sides for its copy, the copy moves on once that printer has answered for its sheet. If any of it is out, that counts as its member's turn there.
 - If a printer is put back in the config, or gets the ability back, its half-printed copy is its own again and goes on first, unless another printer has taken it or this one has gone on to other work. A sheet that was written off is printed again, even if it had come out.
 - A key belongs to one member, and is kept for good. Using it for a different request is refused, and a refused request doesn't use it up.
 - `status` lists a member's open jobs and their latest 20. `wait` gives the receipt of any job.
-- The journal keeps every entry for good, and all of it is read at startup.
+- The journal keeps every entry for good, and all of it is read at startup. If it's cut short or its last record is damaged, that looks like a crash, so the worker logs it and goes on from the last whole record. Damage before that stops it from starting.
 - The sizes are generous: a million pages, a million copies, 1,000 credits a side, 10^15 credits ever given to an account, 1 MiB in a line and 4,096 connections. A client that leaves 16 MiB of answers unread, or reads none for a minute, is dropped.

@@ -83,7 +83,9 @@ A printer is sent one `sheet` at a time, with a `ticket`, the `document`, the `f
 
 The proofs begin once a line has been decoded, and end at the messages and entries that are handed to the worker's loop. Of that loop, it's proved just that it saves those entries before it sends those messages. src/rules.stet says what may be entered and sent.
 
-They don't rule out a panic. That a job is ready for each step that the spooler takes is checked on every call, and the worker stops if it isn't.
+A copy can still be interrupted if a new config stops its printer from finishing it, which NOTES.md asks about.
+
+The proofs don't rule out a panic. That a job is ready for each step that the spooler takes is checked on every call, and the worker stops if it isn't.
 
 ## What's only tested
 - Reading the text of page ranges, the JSON and sockets, and the wording of messages and receipts.
@@ -92,6 +94,6 @@ They don't rule out a panic. That a job is ready for each step that the spooler 
 - The order of a member's own jobs, the choice of a job's first output tray, and a status's latest 20 jobs.
 - Restoring the books after a crash, refusing a damaged journal, and making the folder private.
 
-The tests play random days of jams, empty trays, lost connections, cancels and restarts. On some days printers are retired or change their abilities, and prices change. They compare each sheet, each turn and members' statuses with a model of the paper that comes out. They also kill the worker, cut its power and fail its disk as it writes.
+The tests play random days of jams, empty trays, lost connections, cancels and restarts. On some days printers are retired and put back, or change their abilities or output trays, and prices change. They compare each sheet, each turn and members' statuses with a model of the paper that comes out. They also kill the worker, cut its power and fail its disk as it writes.
 
 It all relies on each printer reporting truthfully, and remembering `last_printed`.
