@@ -4,14 +4,7 @@
 SPEC.md is a short brief, so these were decided here. The owner may want them otherwise.
 
 - **Should a printer stand idle for a copy that it can no longer finish?** SPEC.md says that another job never interrupts a copy. But if a new config takes away the color, sides or paper of a half-printed copy, its printer goes on to other work, even when no other printer could finish the copy. If the ability comes back later, the rest of the copy may land on top of those other sheets. The alternatives are to hold the printer until the job is canceled, or to print that copy again from its first sheet.
-- **What should happen to a document that can't be printed?** If its name or length is wrong, a printer has no way to say so but a jam. That sheet is sent again after every `cleared`, ahead of everyone else, so it blocks the printer until the job is canceled. The alternatives are a report that ends the job, or a limit on tries.
-- **How long should a sheet wait for a printer that has gone away?** For good, so that it's never printed twice. So even a one-page job stays there while other printers are idle, and a cancel holds that sheet's credit until the printer is back or retired. The alternative is to write it off after a time.
-- **Should a member be told why a job is still `waiting`?** A status names only the trouble at a printer that has one of their copies. If the only suitable printer jams on the first sheet, or is offline, it gives no reason.
 - **Should some connections be kept for printers?** Each `wait` holds one. Once they're all taken (4,096, or fewer under `ulimit -n`), no printer or command can connect until one is closed, even if that's what the waits are waiting for.
-- **Who may act for a member?** The brief has no sign-in. The worker listens on a socket in a private folder, and trusts whoever can open it to name the member, add credit or be a printer. Members are meant to reach it through a kiosk or a portal that knows who they are. If the folder already exists and is open to others, the worker logs a warning and starts.
-- **How do printers talk?** The brief names no protocol, so README.md defines a small one, and each real printer needs an adapter. The worker never opens a document. It passes on the document's name, and takes the member's word for its length.
-- **What does a sheet cost?** One page's price for each printed side, by paper size and by whether the job is in color. A blank back is free. A job is all color or all black and white.
-- **May a half-printed copy move to another printer?** Not for a jam or an empty tray: it waits, so that it ends up in one piece. It moves only if the operator takes its printer out of service, or takes away an ability that it needs.
 
 ## Rules that must always hold
 1. I pay for each sheet that a printer confirmed, once, and for nothing else, even if the worker or the printer restarts.
@@ -21,8 +14,12 @@ SPEC.md is a short brief, so these were decided here. The owner may want them ot
 5. A long job doesn't hold me up: at a printer that can do my job, each other member gets at most one turn before mine.
 6. My job only goes to a printer that has its paper, its color and its two sides.
 7. I'm told every tray that holds my work, and what it cost.
+8. If my job fails, I pay only for confirmed sheets, the rest comes back, and no more of it is sent.
 
 ## Other rules
+- There's no sign-in. Members are meant to reach the worker through a kiosk or a portal that knows who they are. If its folder already exists and is open to others, the worker logs a warning and starts.
+- Each real printer needs an adapter for README.md's protocol. The worker never opens a document. It passes on the document's name, and takes the member's word for its length.
+- A sheet costs one page's price for each printed side, by paper size and by whether the job is in color. A blank back is free. A job is all color or all black and white.
 - Page ranges have to go upward without overlapping. Selected pages are paired in order, even across a gap, and each copy starts on a new sheet.
 - A job is refused unless some printer in the config could do it, and its member can pay for all of it. It keeps the price that it was accepted at.
 - A member's first `credit` opens their account. Names are 1 to 100 of a-z, 0-9, `-`, `_`, `.` and `@`. A document's name is 1 to 4,096 bytes of UTF-8.
@@ -30,9 +27,13 @@ SPEC.md is a short brief, so these were decided here. The owner may want them ot
 - A job's copies may be spread over several printers. It keeps to one output tray at each, unless a new config takes that tray away. Consecutive jobs go round a printer's trays.
 - When a tray runs out, printing goes on from another with the same paper.
 - If a jam or an empty tray stops a copy before its first sheet is out, any suitable printer may take it, and its member keeps their turn.
-- A sheet that a printer hasn't answered for stays with that printer, however long it's silent or offline. The member can cancel and send the job again.
+- A half-printed copy waits out a jam or an empty tray, so that it ends up in one piece. It moves only if the config retires its printer, or takes away an ability that it needs.
+- A sheet that a printer hasn't answered for stays with that printer, however long it's silent or offline, so that it's never printed twice. The member can cancel and send the job again.
 - Tickets go upward, and skip the one that a printer's hello named. So a printer that was used with an earlier folder needn't be reset.
 - A cancel can stop a copy partway. A sheet that was already sent stays reserved, and the job is `canceling`, until its printer answers or says hello again. It ends as `canceled` even if that sheet was its last.
+- A sheet that's `unprintable` is free, and its printer goes on to other work at once. Its job stops at every printer just as on a cancel, but is `failing` and then `failed`, and its report has the printer and the reason. The first cancel or failure stands.
+- A `waiting` job's holdups are about the printers in the config that suit it or are held for it. If all of those have trouble, it names them all in the config's order, and otherwise none. Being busy is no trouble. A job in any other state names the trouble at the printers that have its copies.
+- For a `waiting` job, a printer's trouble is the first that applies of `offline`, `jammed`, `held` and `out_of_paper`. The last means that every tray with this job's paper is empty, or that it has stopped partway through another copy for lack of paper.
 - To retire a printer, take it out of the config and restart. Its unanswered sheet is free, and another printer goes on from that sheet. A job that no remaining printer suits waits until one does, or until it's canceled.
 - If a new config leaves a printer without the paper, color or sides for its copy, the copy moves on once that printer has answered for its sheet. If any of it is out, that counts as its member's turn there.
 - If a printer is put back in the config, or gets the ability back, its half-printed copy is its own again and goes on first, unless another printer has taken it or this one has gone on to other work. A sheet that was written off is printed again, even if it had come out.
