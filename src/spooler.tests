@@ -371,6 +371,90 @@ test "a printer that gets an ability back finishes its copy before anyone else's
   expect spooler.sheets_after(hall, hall_hello_after_first) == "3: #3 job 1 3/4"
 }
 
+// A request to print the whole of a document on A4, with these further JSON members.
+fn print_whole(member: Str, page_count: Int, options: Str = "") -> Text {
+  `{"type":"print","document":"d.pdf","paper":"a4","member":"`
+    + "{member}\",\"document_pages\":{page_count}{options}}"
+}
+
+fn with_one_sided_desk() -> Site {
+  var changed = samples.three_printers()
+  changed.printers["desk"].two_sided = false
+  changed
+}
+
+// Desk has confirmed two of Ann's four two-sided sheets, and has been sent the third.
+fn half_printed_at_desk() -> Books {
+  var spooler = funded()
+  _ = spooler.say(kiosk, print_whole("ann", 8, `,"two_sided":true`))
+  _ = spooler.say(desk, desk_hello)
+  _ = spooler.say(desk, printed(1))
+  expect spooler.sheets_after(desk, printed(2)) == "2: #3 job 1 5/6"
+  spooler.books
+}
+
+// After that, desk has come back without its two sides.
+fn with_desk_held() -> Spooler {
+  var spooler = Spooler.new(with_one_sided_desk(), half_printed_at_desk())
+  expect spooler.sheets_after(desk, desk_hello_after(2)) == ""
+  spooler
+}
+
+test "a printer that can't finish its copy does nothing else until it can" {
+  var held = with_desk_held()
+  expect held.sheets_after(kiosk, print_whole("bo", 1)) == ""
+
+  var spooler = Spooler.new(samples.three_printers(), held.books)
+  expect spooler.sheets_after(desk, desk_hello_after(2)) == "2: #4 job 1 5/6"
+  expect spooler.sheets_after(desk, printed(4)) == "2: #5 job 1 7/8"
+  expect spooler.sheets_after(desk, printed(5)) == "2: #6 job 2 1/-"
+  _ = spooler.say(desk, printed(6))
+  expect spooler.books.accounts["ann"].spent == 8 and spooler.books.accounts["bo"].spent == 1
+}
+
+test "a held printer is free once another has confirmed its copy's next sheet" {
+  var spooler = with_desk_held()
+  expect spooler.sheets_after(hall, hall_hello) == "3: #4 job 1 5/6"
+  expect spooler.sheets_after(kiosk, print_whole("bo", 1)) == ""
+  expect spooler.sheets_after(hall, printed(4)) == "2: #5 job 2 1/-, 3: #6 job 1 7/8"
+  _ = spooler.say(hall, printed(6))
+  expect spooler.first_job() == (:done, 8, 0, 0)
+  expect spooler.books.job(1).piles == Map.of_pairs([(("desk", "top"), 2), (("hall", "left"), 2)])
+}
+
+test "a held printer is free once its copy's job is canceled" {
+  var spooler = with_desk_held()
+  expect spooler.sheets_after(kiosk, print_whole("bo", 1)) == ""
+  expect spooler.sheets_after(kiosk, cancel_first) == "2: #4 job 2 1/-"
+  expect spooler.first_job() == (:canceled, 4, 0, 4)
+}
+
+test "a printer that's put back is held while its copy is at another, which may yet give it up" {
+  var smaller = samples.three_printers()
+  _ = smaller.printers.swap_remove("desk")
+  var retired = Spooler.new(smaller, half_printed_at_desk())
+  expect retired.sheets_after(hall, hall_hello) == "3: #4 job 1 5/6"
+  _ = retired.say(kiosk, print_whole("bo", 1))
+
+  var held = Spooler.new(samples.three_printers(), retired.books)
+  expect held.sheets_after(desk, desk_hello_after(2)) == ""
+
+  var spooler = retired_and_put_back(held.books)
+  expect spooler.sheets_after(desk, desk_hello_after(2)) == "2: #5 job 1 5/6"
+}
+
+// Earlier releases gave such a printer other work, and their journals still have to open.
+test "a held printer gives up other work that it was sent and hasn't printed" {
+  var books = with_desk_held().books
+  books.apply(:accept(samples.order("bo", page_count: 1, copies: 1), 1))
+  books.apply(:step(2, :begin("desk")))
+  books.apply(:step(2, :feed("desk", samples.feed(4))))
+
+  var spooler = Spooler.new(samples.three_printers(), books)
+  expect spooler.sheets_after(desk, desk_hello_after(2)) == "2: #5 job 1 5/6"
+  expect spooler.sheets_after(hall, hall_hello) == "3: #6 job 2 1/-"
+}
+
 const wait_first = `{"type":"wait","member":"ann","job":1}`
 
 test "a member who waits is told the trays and the cost when the job ends, or at once if it has" {
