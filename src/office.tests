@@ -128,6 +128,14 @@ fn Office.job_of(self, task: Task) -> read Accepted { @jobs[task.job - 1] }
 
 fn Office.sheets_out(self, task: Task) -> Int { @job_of(task).sheets_out[task.copy_number - 1] }
 
+// The copy that would be interrupted if this printer did anything else.
+fn Office.open_copy(self, machine: Machine) -> Task? {
+  top = try machine.output.last()
+  task = Task { job: top.job, copy_number: top.copy_number }
+  is_over = @job_of(task).is_canceled or top.sheet == top.sheets or @sheets_out(task) > top.sheet
+  if is_over { none } else { task }
+}
+
 // The members who have a copy that no printer has, and that this one could print now.
 fn Office.waiting_at(self, machine: Machine) -> List<Member> {
   var waiting = List<Member>()
@@ -166,7 +174,7 @@ fn Office.tell(edit self, from: Int, message: Incoming) -> Outgoing? {
     if machine.holding is not none { continue }
     if machine.task is some(task) {
       expect not machine.is_ready_for(@job_of(task).wish)
-    } else {
+    } else if @open_copy(machine) is none {
       expect @waiting_at(machine).is_empty()
     }
   }
@@ -183,12 +191,10 @@ fn Office.update_tasks(edit self) {
 // Anything else would land in the middle of it.
 fn Office.reclaim_if_due(edit self, model: Model) {
   machine = @machines[Int(model)]
-  top = machine.output.last() else return
-  task = Task { job: top.job, copy_number: top.copy_number }
-  job = @job_of(task)
-  if job.is_canceled or top.sheet == top.sheets or not machine.setup.suits(job.wish) { return }
+  task = @open_copy(machine) else return
+  if not machine.setup.suits(@job_of(task).wish) { return }
 
-  has_moved = @sheets_out(task) > top.sheet or @machines.any(other => other.task == task)
+  has_moved = @machines.any(other => other.task == task)
   if machine.task is none and not has_moved { @machines[Int(model)].task = task }
 }
 
@@ -213,6 +219,7 @@ fn Office.release_if_due(edit self, model: Model) {
 
 fn Office.deliver(edit self, at: Int, sheet: Sheet) {
   task = Task { job: sheet.job, copy_number: sheet.copy_number }
+  if @open_copy(@machines[at]) is some(open) { expect task == open }
   if @machines[at].task is none { @begin(at, task) }
 
   // A copy goes on from its next sheet, whatever has happened since.
@@ -531,6 +538,20 @@ fn Office.close(edit self) {
 
   for member in Member.all { @check_status(member) }
   for number in 1..=@jobs.size { expect @expected_job(number).state is :done | :canceled }
+  for machine in @machines { expect is_uninterrupted(machine.output) }
+}
+
+// Wherever a sheet and the next of its copy are both in this output, nothing is between them.
+fn is_uninterrupted(output: [Sheet]) -> Bool {
+  var places = Map<(Int, Int, Int), Int>()
+  for at, out in output {
+    places[(out.job, out.copy_number, out.sheet)] = at
+    if places.get((out.job, out.copy_number, out.sheet - 1)) is some(before) and before != at - 1 {
+      return false
+    }
+  }
+
+  true
 }
 
 fn random_wish(edit rng: random.Rng) -> Wish {
