@@ -3,14 +3,15 @@
 ## Open questions
 SPEC.md is a short brief, so these were decided here. The owner may want them otherwise.
 
-- **Should a printer stand idle for a copy that it can no longer finish?** SPEC.md says that another job never interrupts a copy. But if a new config takes away the color, sides or paper of a half-printed copy, its printer goes on to other work, even when no other printer could finish the copy. If the ability comes back later, the rest of the copy may land on top of those other sheets. The alternatives are to hold the printer until the job is canceled, or to print that copy again from its first sheet.
+- **May a copy return to a printer that has gone on to other work?** If desk prints sheets 1 and 2, hall prints 3, and hall is then retired, desk may print 4 on top of other jobs. Nothing came between one sheet and the next, and copies move as they always did, so it's allowed. But that tray then has two parts of the copy. The alternative is to keep the copy from desk, though no other printer may suit it.
+- **May a held printer finish another's copy?** No, since it gets no other work. So if a config swaps two printers' abilities in mid-copy, both stay held until the config changes again or a job is canceled.
 - **Should some connections be kept for printers?** Each `wait` holds one. Once they're all taken (4,096, or fewer under `ulimit -n`), no printer or command can connect until one is closed, even if that's what the waits are waiting for.
 
 ## Rules that must always hold
 1. I pay for each sheet that a printer confirmed, once, and for nothing else, even if the worker or the printer restarts.
 2. Credit that was reserved and not used comes back to me, and I can never spend more than I was given.
 3. Every copy has the pages that I asked for, in order, with the right back on each front. After a jam it goes on from the first sheet that wasn't confirmed.
-4. Nobody else's sheets land in the middle of my copy, as long as the config lets its printer finish it.
+4. Nobody else's sheets land in the middle of my copy: none comes between one of its sheets and the next at a printer, whatever happens to the config.
 5. A long job doesn't hold me up: at a printer that can do my job, each other member gets at most one turn before mine.
 6. My job only goes to a printer that has its paper, its color and its two sides.
 7. I'm told every tray that holds my work, and what it cost.
@@ -36,7 +37,9 @@ SPEC.md is a short brief, so these were decided here. The owner may want them ot
 - For a `waiting` job, a printer's trouble is the first that applies of `offline`, `jammed`, `held` and `out_of_paper`. The last means that every tray with this job's paper is empty, or that it has stopped partway through another copy for lack of paper.
 - To retire a printer, take it out of the config and restart. Its unanswered sheet is free, and another printer goes on from that sheet. A job that no remaining printer suits waits until one does, or until it's canceled.
 - If a new config leaves a printer without the paper, color or sides for its copy, the copy moves on once that printer has answered for its sheet. If any of it is out, that counts as its member's turn there.
-- If a printer is put back in the config, or gets the ability back, its half-printed copy is its own again and goes on first, unless another printer has taken it or this one has gone on to other work. A sheet that was written off is printed again, even if it had come out.
+- A printer whose latest confirmed sheet belongs to an unfinished copy gets no other work until that copy is finished there, a later sheet of it is confirmed at another printer, or its job is canceled or fails. That lasts through restarts and retirement. If it no longer has the copy, it's *held*, and the log names the printer, job and member, once in each run of the worker.
+- If an earlier release gave a held printer other work, it gives that up once it has answered for its sheet, unless that sheet came out.
+- If a printer is put back in the config, or gets the ability back, its half-printed copy is its own again and goes on first, unless another printer has it or has printed more of it. A sheet that was written off is printed again, even if it had come out.
 - A key belongs to one member, and is kept for good. Using it for a different request is refused, and a refused request doesn't use it up.
 - `status` lists a member's open jobs and their latest 20. `wait` gives the receipt of any job.
 - The journal keeps every entry for good, and all of it is read at startup. If it's cut short or its last record is damaged, that looks like a crash, so the worker logs it and goes on from the last whole record. Damage before that stops it from starting.

@@ -29,7 +29,7 @@ job 2, pass.pdf: done, 1 of 1 copy
   hall, tray right: 1 sheet
 ```
 
-The config, such as examples/site.json, lists each printer's abilities and trays, and the price of a printed side. It's read at startup. The worker keeps its journal and its socket in `--dir`, logs jams and empty trays to standard error, and can be stopped at any moment by any signal. **Whoever can open that folder can act for any member or printer.**
+The config, such as examples/site.json, lists each printer's abilities and trays, and the price of a printed side. It's read at startup. The worker keeps its journal and its socket in `--dir`, logs jams, empty trays and held printers to standard error, and can be stopped at any moment by any signal. **Whoever can open that folder can act for any member or printer.**
 
 A command exits with 1 if the worker refused it, 2 if it's mistyped or there's no worker, and 3 if no answer came. Give `credit` and `print` a `--key` of your choosing, and they're safe to repeat after a 3. The worker exits with 2 if it can't start or can't save.
 
@@ -82,8 +82,6 @@ A printer is sent one `sheet` at a time, with a `ticket`, the `document`, the `f
 - An account's report has its true balance and all its open jobs, and nobody else's.
 
 The proofs begin once a line has been decoded, and end at the messages and entries that are handed to the worker's loop. Of that loop, it's proved just that it saves those entries before it sends those messages. src/rules.stet says what may be entered and sent.
-
-A copy can still be interrupted if a new config stops its printer from finishing it, which NOTES.md asks about.
 
 The proofs don't rule out a panic. That a job is ready for each step that the spooler takes is checked on every call, and the worker stops if it isn't.
 

@@ -13,16 +13,16 @@ pub fn Account.available(self) -> Int { @granted - @spent - @reserved }
 // What was done for a request that had a key.
 pub type Outcome = granted(Credits) | accepted(JobNumber)
 
-// A copy, and how many of its sheets were out at some moment.
-pub data PartCopy { job: JobNumber, copy_number: Int, confirmed: Size }
+pub data CopyId { job: JobNumber, copy_number: Int }
 
 pub type Books {
   pub readonly accounts: Map<Text, Account> = Map(),
   pub readonly jobs: Map<JobNumber, Job> = Map(),
   // The job that each busy printer has a copy of.
   pub readonly holders: Map<Text, JobNumber> = Map(),
-  // The copy that each printer's latest sheet belongs to, as that sheet left it.
-  pub readonly last_out: Map<Text, PartCopy> = Map(),
+  // The copy that each printer's latest sheet belongs to, while that copy's next is still to come.
+  // Anything else that the printer did would land in the middle of it.
+  pub readonly open_copies: Map<Text, CopyId> = Map(),
   // The jobs that have a copy waiting for a printer.
   pub readonly waiting: Set<JobNumber> = Set(),
   pub readonly turns: Turns = Turns.new(),
@@ -72,14 +72,19 @@ pub fn Books.progress_at(self, printer: Str) -> read Progress? {
   @job(try @holders.get(printer)).printing.get(printer)
 }
 
-// The unfinished copy on top of a free printer's output, if no other printer has gone on with it.
-pub fn Books.left_behind_at(self, printer: Str) -> PartCopy? {
+// The printer's open copy, if it no longer has it.
+pub fn Books.held_for(self, printer: Str) -> CopyId? {
+  open = try @open_copies.get(printer)
+  has_it = @holders.get(printer) == open.job and @progress_at(printer)?.number == open.copy_number
+  if has_it { none } else { open }
+}
+
+// A free printer's open copy, if no other printer has it.
+pub fn Books.left_behind_at(self, printer: Str) -> CopyId? {
   if @holders.has(printer) { return none }
-  part = try @last_out.get(printer)
-  job = try @jobs.get(part.job)
-  is_waiting = not job.is_canceled
-    and job.handed_back.has(Progress { number: part.copy_number, confirmed: part.confirmed })
-  if is_waiting { part } else { none }
+  open = try @open_copies.get(printer)
+  job = try @jobs.get(open.job)
+  if job.handed_back.any(progress => progress.number == open.copy_number) { open } else { none }
 }
 
 // The sheet that the printer hasn't answered for.
@@ -106,6 +111,24 @@ spec fn Books.step_for(self, member: Text, entry: Entry) -> Step? {
     step
   } else {
     none
+  }
+}
+
+// A copy is open at a printer from when a sheet of it is confirmed there, until it's finished, a
+// later sheet is confirmed elsewhere, or its job is canceled.
+spec fn Books.open_copy_after(self, printer: Text, entry: Entry) -> CopyId? {
+  open = @open_copies.get(printer)
+  match entry {
+    :step(number, :confirm(at)) => {
+      job = try @jobs.get(number)
+      progress = try job.printing.get(at)
+      confirmed = CopyId { job: number, copy_number: progress.number }
+      goes_on = progress.confirmed + 1 < job.order.layout.sheet_count() and not job.is_canceled
+      if at == printer and goes_on { return confirmed }
+      if at == printer or open == confirmed { none } else { open }
+    }
+    :step(number, :cancel) if open?.job == number => none
+    else => open
   }
 }
 
@@ -172,16 +195,9 @@ pub fn Books.apply(edit self, entry: Entry) {
     }
   }
 
-  // A printer's latest sheet is the last one that it confirmed.
   claim if succeeds {
     every printer: Text {
-      if entry is :step(number, :confirm(at)) and at == printer {
-        (old @jobs).get(number)?.printing.get(printer) is some(was)
-          and @last_out.get(printer)
-            == PartCopy { job: number, copy_number: was.number, confirmed: was.confirmed + 1 }
-      } else {
-        @last_out.get(printer) == (old @last_out).get(printer)
-      }
+      @open_copies.get(printer) == (old self).open_copy_after(printer, entry)
     }
   }
 
@@ -253,12 +269,12 @@ fn Books.step(edit self, number: JobNumber, step: Step) {
 
   if step is :feed(_, feed) { @last_ticket = feed.ticket }
   if step is :confirm(printer) and answered is some(was) {
-    @last_out[printer] = PartCopy {
-      job: number,
-      copy_number: was.number,
-      confirmed: was.confirmed + 1,
-    }
+    confirmed = CopyId { job: number, copy_number: was.number }
+    @open_copies.retain((at, open) => at != printer and open != confirmed)
+    if job.printing.has(printer) { @open_copies[printer] = confirmed }
   }
+
+  if step is :cancel { @open_copies.retain((_, open) => open.job != number) }
 
   if step is :begin(printer) | :take_back(printer, _) { @holders[printer] = number }
   if step is :begin(printer) { @turns.record(printer, job.order.member, number) }

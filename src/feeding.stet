@@ -101,6 +101,15 @@ fn Spooler.notice_empty(edit self, name: Name, tray: Name) {
   @effects.notices.push("printer {name} needs {paper} in tray {tray}")
 }
 
+fn Spooler.notice_if_held(edit self, name: Name) {
+  open = @books.held_for(name) else return
+  if not @noticed_holds.add(open) { return }
+  member = @books.job(open.job).order.member
+  @effects.notices.push(
+    "printer {name} is held for an unfinished copy of job {open.job} by {member}"
+  )
+}
+
 // Trouble that's reported with no ticket says nothing about a sheet, which may be on its way.
 fn Spooler.spoil(edit self, name: Name, ticket: Ticket?) {
   if ticket is some(lost) { @take_step(@job_of_ticket(name, lost), :spoil(name)) }
@@ -191,6 +200,8 @@ fn Spooler.feed_printers(edit self) {
       if other != name { others_stay_caught_up(was, self, name, other) }
     }
   }
+
+  for name in names { @notice_if_held(name) }
 }
 
 // A copy that has sheets out waits for its printer, unless the config says that it would wait
@@ -209,8 +220,10 @@ fn Spooler.hand_back_if_stuck(edit self, name: Name) {
   progress = @books.progress_at(name) else return
   if progress.sent is not none { return }
 
+  // In an earlier release's journal, a held printer may have been given other work.
+  is_held = @books.held_for(name) is not none
   order = @books.job(number).order
-  if @site.printers.get(name) is some(printer) and printer.suits(order) {
+  if not is_held and @site.printers.get(name) is some(printer) and printer.suits(order) {
     is_ready = @links.get(name) is some(link) and printer.can_print_now(order, link.condition)
     if is_ready or progress.confirmed > 0 { return }
   }
@@ -229,9 +242,9 @@ fn Spooler.take_back_if_able(edit self, name: Name) {
     if @strands_copy(other) { (old self).strands_copy(other) }
   }
 
-  part = @books.left_behind_at(name) else return
-  if @site.printers[name].suits(@books.job(part.job).order) {
-    @take_step(part.job, :take_back(name, part.copy_number))
+  open = @books.left_behind_at(name) else return
+  if @site.printers[name].suits(@books.job(open.job).order) {
+    @take_step(open.job, :take_back(name, open.copy_number))
   }
 }
 
@@ -255,6 +268,7 @@ fn Spooler.feed(edit self, name: Name) {
       and @effects.messages == old @effects.messages + [last]
   }
 
+  if @books.held_for(name) is not none { return }
   printer = @site.printers[name]
   condition = @links[name].condition
   if not @books.holders.has(name) {

@@ -68,18 +68,25 @@ spec fn Spooler.is_due(self, entry: Entry) -> Bool {
   job = @books.jobs.get(number) else return false
   match step {
     :begin(name) => @is_ready_for(name, job.order)
+      and not @books.open_copies.has(name)
       and @has_turn(name, job.order.member)
       and every other: Text { not @lacks_own_copy(other) }
-    :feed(name, feed) => @is_ready_for(name, job.order) and @is_fit(name, job, feed)
+    :feed(name, feed) =>
+      @is_ready_for(name, job.order) and @is_fit(name, job, feed) and not @interrupts(name, number)
     :spoil(name) => not @site.printers.has(name)
     :hand_back(name) => not @is_equipped_for(name, job.order)
+      or @interrupts(name, number)
       or (job.printing.get(name)?.confirmed == 0 and not @is_ready_for(name, job.order))
     :take_back(name, copy_number) => @lacks_own_copy(name)
-      and @books.last_out.get(name) is some(part)
-      and part.job == number
-      and part.copy_number == copy_number
+      and @books.open_copies.get(name) == CopyId { job: number, copy_number }
     :confirm(_) | :cancel => false
   }
+}
+
+// A sheet of this job at this printer would land in the middle of some other copy.
+spec fn Spooler.interrupts(self, name: Text, number: JobNumber) -> Bool {
+  open = @books.open_copies.get(name) else return false
+  open.job != number or @books.jobs.get(number)?.printing.get(name)?.number != open.copy_number
 }
 
 spec fn Spooler.is_equipped_for(self, name: Text, order: Order) -> Bool {
@@ -127,33 +134,31 @@ spec fn Spooler.is_caught_up(self) -> Bool {
   every name: Text { not @strands_copy(name) and not @idles(name) }
 }
 
-// The printer has a copy that the config doesn't let it go on with, and that nothing keeps there.
+// The printer has a copy that it may not go on with, and that nothing keeps there.
 spec fn Spooler.strands_copy(self, name: Text) -> Bool {
   number = @books.holders.get(name) else return false
   job = @books.jobs.get(number) else return false
   not @site.printers.has(name)
-    or (job.sent_to(name) is none and not @is_equipped_for(name, job.order))
+    or (job.sent_to(name) is none
+      and (not @is_equipped_for(name, job.order) or @interrupts(name, number)))
 }
 
 // The printer could finish the copy on top of its output, but doesn't have it. If any copy were
 // begun now, it might land on that one, or take it elsewhere.
 spec fn Spooler.lacks_own_copy(self, name: Text) -> Bool {
-  part = @books.last_out.get(name) else return false
-  job = @books.jobs.get(part.job) else return false
+  open = @books.open_copies.get(name) else return false
+  job = @books.jobs.get(open.job) else return false
   @is_equipped_for(name, job.order)
     and not @books.holders.has(name)
-    and not job.is_canceled
-    and any progress in job.handed_back {
-      progress.number == part.copy_number and progress.confirmed == part.confirmed
-    }
+    and any progress in job.handed_back { progress.number == open.copy_number }
 }
 
 // The printer has no sheet, though there's one that it could print.
 spec fn Spooler.idles(self, name: Text) -> Bool {
   @books.sent_to(name) is none and any number, job in @books.jobs {
     @is_ready_for(name, job.order) and match @books.holders.get(name) {
-      some(held) => held == number
-      none => job.has_waiting_copy()
+      some(own) => own == number and not @interrupts(name, number)
+      none => job.has_waiting_copy() and not @books.open_copies.has(name)
     }
   }
 }
@@ -163,7 +168,9 @@ spec fn leaves_others(was: Books, now: Books, name: Text) -> Bool {
   (every other: Text {
     other == name
       or (now.holders.get(other) == was.holders.get(other)
-        and now.sent_to(other) == was.sent_to(other))
+        and now.sent_to(other) == was.sent_to(other)
+        and now.open_copies.get(other) == was.open_copies.get(other)
+        and now.progress_at(other)?.number == was.progress_at(other)?.number)
   })
     and every number, job in now.jobs {
       was.jobs.get(number) is some(earlier)

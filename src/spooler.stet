@@ -3,7 +3,7 @@
 part feeding, rules
 
 import json
-import ./books { Books, Entry, JobNumber, Outcome }
+import ./books { Books, CopyId, Entry, JobNumber, Outcome }
 import ./job { Feed, Job, OutOfStep, Step, Ticket }
 import ./layout { Layout }
 import ./orders { Name, Order, RequestKey }
@@ -29,6 +29,8 @@ pub type Spooler {
   links: Map<Name, Link> = Map(),
   // The members who are waiting to hear that a job has ended.
   waiters: List<(Connection, JobNumber)> = [],
+  // The copies that the log has said a printer is held for.
+  noticed_holds: Set<CopyId> = Set(),
   effects: Effects = Effects {},
 }
   // A connection speaks for one printer at most.

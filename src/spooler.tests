@@ -315,7 +315,8 @@ test "a printer that no longer suits its half-printed copy leaves the rest to an
   var spooler = Spooler.new(with_lesser_hall(each(Loss.all)), half_printed_in_color().books)
   expect spooler.sheets_after(desk, desk_hello) == ""  // The second sheet may have come out.
   expect spooler.sheets_after(hall, hall_hello_after_first) == "2: #3 job 1 3/4"
-  expect spooler.sheets_after(kiosk, print_line("bo", `"paper":"a4"`)) == "3: #4 job 2 1/-"
+  expect spooler.sheets_after(kiosk, print_line("bo", `"paper":"a4"`)) == ""
+  expect spooler.sheets_after(desk, printed(3)) == "2: #4 job 1 5/6, 3: #5 job 2 1/-"
 }
 
 test "a copy that leaves its printer with sheets out has used its member's turn there" {
@@ -324,7 +325,8 @@ test "a copy that leaves its printer with sheets out has used its member's turn 
   _ = before.say(kiosk, print_line("bo", `"paper":"a4"`))
 
   var spooler = Spooler.new(with_lesser_hall(:color), before.books)
-  expect spooler.sheets_after(hall, hall_hello_after_first) == "3: #3 job 3 1/-"
+  expect spooler.sheets_after(hall, hall_hello_after_first) == ""
+  expect spooler.sheets_after(kiosk, cancel_first) == "3: #3 job 3 1/-"
 }
 
 test "a copy stays in its output tray when the config adds or reorders trays" {
@@ -443,6 +445,20 @@ test "a printer that's put back is held while its copy is at another, which may 
   expect spooler.sheets_after(desk, desk_hello_after(2)) == "2: #5 job 1 5/6"
 }
 
+fn Spooler.notices(edit self) -> List<Text> { @take_effects().notices.map(notice => "{notice}") }
+
+test "staff are told once that a printer is held, and again after a restart" {
+  notice = "printer desk is held for an unfinished copy of job 1 by ann"
+  var spooler = Spooler.new(with_one_sided_desk(), half_printed_at_desk())
+  expect spooler.notices().is_empty()  // Desk has yet to answer for its sheet.
+  spooler.receive(desk, desk_hello_after(2))
+  spooler.receive(kiosk, print_whole("bo", 1))
+  expect spooler.notices() == ["printer desk is online", notice]
+
+  expect Spooler.new(with_one_sided_desk(), spooler.books).notices() == [notice]
+  expect Spooler.new(samples.three_printers(), spooler.books).notices().is_empty()
+}
+
 // Earlier releases gave such a printer other work, and their journals still have to open.
 test "a held printer gives up other work that it was sent and hasn't printed" {
   var books = with_desk_held().books
@@ -528,7 +544,7 @@ test "the operator is told of each jam and empty tray, even those that a hello r
   )
   spooler.receive(hall, `{"type":"empty","tray":"2"}`)
   spooler.disconnect(hall)
-  expect spooler.take_effects().notices.map(notice => "{notice}") == [
+  expect spooler.notices() == [
     "printer hall is online",
     "printer hall is jammed",
     "printer hall needs a4 in tray 1",
