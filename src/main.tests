@@ -54,6 +54,7 @@ fn Peer.report(self, kind: Str, sheet: protocol.Sheet) {
 
 const credit_ann = `{"type":"credit","member":"ann","credits":100}`
 const status_ann = `{"type":"status","member":"ann"}`
+const wait_ann = `{"type":"wait","member":"ann","job":1}`
 
 const print_ann = `{"type":"print","member":"ann","document":"d.pdf","document_pages":3,`
   + `"paper":"a4","two_sided":true,"copies":2}`
@@ -73,8 +74,7 @@ test "two printers share a job, and one's jam doesn't stop the other" with scena
     expect last.front == 3 and last.back is none
     desk.report("printed", last)
 
-    expect kiosk.ask(`{"type":"wait","member":"ann","job":1}`) is some(:job(job))
-      and job.state is :done
+    expect kiosk.ask(wait_ann) is some(:job(job)) and job.state is :done
     expect process.stderr().contains("printer desk is jammed")
     some(:account(account)) = kiosk.ask(status_ann) else panic("expected an account")
     expect (account.available, account.reserved, account.spent) == (94, 0, 6)
@@ -218,6 +218,43 @@ test "jobs that are sent at the same time can't overdraw an account" with scenar
       () => tasks.map_index(4, _ => printq("print ann d --document-pages 4 --paper a4").exit_code),
     )
     expect codes.sorted() == [0, 0, 1, 1]
+  })
+}
+
+// A wait that's accepted gets no answer yet, so the next one is the status's.
+fn Peer.start_waiting(edit self) {
+  @say(wait_ann)
+  expect @ask(status_ann) is some(:account(_))
+}
+
+fn connect_waiter() -> Peer {
+  var waiter = connect()
+  waiter.start_waiting()
+  waiter
+}
+
+test "only 500 connections may wait, and a printer still gets in to end their job" with scenarios {
+  with_site(() => {
+    _ = start_worker()
+    _ = printq("credit ann 100")
+    _ = printq("print ann d --document-pages 1 --paper a4")
+    var waiters = List<Peer>()
+    for _ in 0..500 { waiters.push(connect_waiter()) }
+    waiters[0].start_waiting()
+
+    expect start_command("-d queue wait ann 1").wait_for_exit(1m) == 1
+    expect printq("status ann").exit_code == 0
+    _ = waiters.pop()
+    _ = tasks.sleep(1s)
+    waiters.push(connect_waiter())
+
+    var desk = connect_printer("desk")
+    desk.report("printed", desk.next_sheet())
+    for edit waiter in waiters {
+      expect waiter.hear() is some(:job(job)) and job.state is :done
+    }
+
+    expect waiters[0].hear() is some(:job(job)) and job.state is :done
   })
 }
 
