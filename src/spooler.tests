@@ -1,3 +1,4 @@
+import random
 import ./samples
 
 const kiosk = 1
@@ -503,6 +504,60 @@ test "everyone who waits is told of their own job, in whatever order the jobs en
   })
 
   expect told == [(kiosk, 2), (8, 2), (9, 2), (7, 1)]
+}
+
+fn own_job_line(kind: Str, number: JobNumber) -> Text {
+  json.object().put("type", kind).put("member", "ann").put("job", number).finish()
+}
+
+// The job reports that are sent because of the line, as connections and job numbers.
+fn Spooler.reports_after(edit self, from: Connection, line: Str) -> List<(Connection, JobNumber)> {
+  @receive(from, line)
+  @take_effects().messages.map(((to, message)) => {
+    :job(report) = message else panic("expected only job reports")
+    (to, report.job)
+  })
+}
+
+test "however waits come and go, up to 500 connections have one, and each is answered once" (
+  seed: u32,
+) {
+  var rng = random.new(seed), spooler = funded()
+  var open = List<(Connection, JobNumber)>(), ended = Set<JobNumber>()
+  for _ in 1..=9 { _ = spooler.say(kiosk, print_line("ann", `"paper":"a4"`)) }
+
+  // Connections up to 509 come and go, and the others wait for the first job throughout.
+  for connection in 510..1005 {
+    expect spooler.say(connection, wait_first) == ""
+    open.push((connection, 1))
+  }
+
+  for _ in 0..60 {
+    (connection, number) = (500 + rng.below(10), 2 + rng.below(8))
+    match rng.below(10) {
+      0 => {
+        spooler.disconnect(connection)
+        open.retain(wait => wait.0 != connection)
+      }
+      1 => {
+        told = spooler.reports_after(kiosk, own_job_line("cancel", number))
+        expect told.sorted() == [(kiosk, number)] + open.filter(wait => wait.1 == number).sorted()
+        open.retain(wait => wait.1 != number)
+        ended.add(number)
+      }
+      else => {
+        line = own_job_line("wait", number)
+        if ended.has(number) {
+          expect spooler.reports_after(connection, line) == [(connection, number)]
+        } else if Set.of(open.map(wait => wait.0) + [connection]).size > 500 {
+          expect spooler.say(connection, line).contains(`"reason":"too_many_waits"`)
+        } else {
+          expect spooler.say(connection, line) == ""
+          open.push((connection, number))
+        }
+      }
+    }
+  }
 }
 
 fn Spooler.shows_holdup(edit self, trouble: Str) -> Bool {

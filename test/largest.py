@@ -1,5 +1,5 @@
 #!/usr/bin/env python3
-"""Tries the built program, $PROGRAM, on the largest job, a long queue and a client that won't read."""
+"""Tries the built program, $PROGRAM, on the largest job, a long queue and clients that crowd it."""
 import json
 import os
 import socket
@@ -26,6 +26,10 @@ class Client:
 
     def hear(self):
         return json.loads(self.lines.readline())
+
+    def close(self):
+        self.lines.close()
+        self.socket.close()
 
     def ask(self, kind, **fields):
         self.say(kind, **fields)
@@ -73,6 +77,22 @@ def flood_without_reading():
     return flood
 
 
+def crowd_with_waits():
+    """More members wait than the worker has connections. Like a command, one who's refused leaves."""
+    waiters = []
+    for tried in range(5000):
+        member = Client()
+        member.say("wait", member="ann", job=3)
+        answer = member.ask("wait", member="ann", job=1)  # This job has ended.
+        if tried < 500:
+            assert answer["type"] == "job"
+            waiters.append(member)
+        else:
+            assert answer.get("reason") == "too_many_waits"
+            member.close()
+    return waiters
+
+
 def drain_queue():
     desk = Client()
     desk.ask("hello", printer="desk", last_printed=0)
@@ -87,7 +107,9 @@ try:
     timed("the largest jobs", largest_jobs)
     timed("filling the queue", fill_queue)
     flood = timed("an answer beside a flood", flood_without_reading)
+    waiters = timed("a crowd of waits", crowd_with_waits)
     timed("draining the queue", drain_queue)
+    assert all(waiter.hear()["state"] == "done" for waiter in waiters)
 
     worker.kill()
     worker.wait()
