@@ -5,7 +5,7 @@ SPEC.md is a short brief, so these were decided here. The owner may want them ot
 
 - **May a copy return to a printer that has gone on to other work?** If desk prints sheets 1 and 2, hall prints 3, and hall is then retired, desk may print 4 on top of other jobs. Nothing came between one sheet and the next, and copies move as they always did, so it's allowed. But that tray then has two parts of the copy. The alternative is to keep the copy from desk, though no other printer may suit it.
 - **May a held printer finish another's copy?** No, since it gets no other work. So if a config swaps two printers' abilities in mid-copy, both stay held until the config changes again or a job is canceled.
-- **Should some connections be kept for printers?** Each `wait` holds one. Once they're all taken (4,096, or fewer under `ulimit -n`), no printer or command can connect until one is closed, even if that's what the waits are waiting for.
+- **Should a refused `wait` lose its connection?** It keeps it, as after any refusal, since a kiosk may use it for other requests. The `wait` command leaves at once. But clients that stay connected without waiting still count toward the worker's 4,096 connections, or fewer under `ulimit -n`, and could take them all. The alternative is to close idle connections that aren't printers'.
 
 ## Rules that must always hold
 1. I pay for each sheet that a printer confirmed, once, and for nothing else, even if the worker or the printer restarts.
@@ -16,6 +16,7 @@ SPEC.md is a short brief, so these were decided here. The owner may want them ot
 6. My job only goes to a printer that has its paper, its color and its two sides.
 7. I'm told every tray that holds my work, and what it cost.
 8. If my job fails, I pay only for confirmed sheets, the rest comes back, and no more of it is sent.
+9. Members who wait never keep a printer from connecting.
 
 ## Other rules
 - There's no sign-in. Members are meant to reach the worker through a kiosk or a portal that knows who they are. If its folder already exists and is open to others, the worker logs a warning and starts.

@@ -44,6 +44,8 @@ Clients connect to the Unix socket `DIR/socket`, and send one JSON object on eac
 | `cancel` | `member`, `job` | `job` |
 | `wait` | `member`, `job` | `job`, once it has ended. Keep the connection open both ways until then |
 
+At most 500 connections may have a `wait` open, however many each has, which leaves room for printers. A `wait` on a further connection is refused as `too_many_waits`, unless its job has already ended. A connection stops counting once it's closed or all its waits are answered.
+
 A printer is sent one `sheet` at a time, with a `ticket`, the `document`, the `front` page, any `back` page, `color`, a `paper_tray` and an `output_tray`. It has to answer each once, by its ticket, on the same connection. examples/printer.py is a small adapter.
 
 | A printer sends | With | To say |

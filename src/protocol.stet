@@ -123,3 +123,4 @@ pub type Reason =
   | unknown_tray
   | out_of_order
   | wrong_ticket
+  | too_many_waits

@@ -12,6 +12,7 @@ import ./protocol { Holdup, Incoming, Outgoing, Refused }
 import ./reports
 import ./schedule
 import ./site { Condition, Site }
+import ./waiters { Waiters, max_waiting_connections }
 
 // Identifies one client's connection. A later one has a higher number.
 pub type Connection = Int
@@ -27,8 +28,7 @@ pub type Spooler {
   site: Site,
   pub readonly books: Books,
   links: Map<Name, Link> = Map(),
-  // The members who are waiting to hear that a job has ended.
-  waiters: List<(Connection, JobNumber)> = [],
+  waiters: Waiters = Waiters.new(),
   // The copies that the log has said a printer is held for.
   noticed_holds: Set<CopyId> = Set(),
   effects: Effects = Effects {},
@@ -76,7 +76,7 @@ pub fn Spooler.receive(edit self, from: Connection, line: [u8]) {
 
 // A printer that goes away keeps its copy, and goes on with it when it's back.
 pub fn Spooler.disconnect(edit self, connection: Connection) {
-  @waiters.retain(((waiter, _)) => waiter != connection)
+  @waiters.forget(connection)
   name = @printer_at(connection) else return
   _ = @links.swap_remove(name)
   @effects.notices.push("printer {name} is offline")
@@ -100,19 +100,22 @@ fn Spooler.handle(edit self, from: Connection, message: Incoming) {
   claim before Spooler.send(now, to, answer) {
     to == from and match answer {
       :account(report) => member_in(message) == report.member
-      :job(report) => message is not :wait(_)
-        and now.books.jobs.get(report.job) is some(job)
+      :job(report) => now.books.jobs.get(report.job) is some(job)
         and member_in(message) == job.order.member
+        and if message is :wait(request) { report.job == request.job and job.has_ended() }
       :welcome => message is :hello(_)
       :sheet(_) | :refused(_) => false
     }
   }
 
-  claim every waiter in @waiters {
-    (old @waiters).has(waiter)
-      or (message is :wait(request)
-        and waiter == (from, request.job)
-        and @books.jobs.get(request.job)?.order.member == request.member)
+  claim every connection: Connection {
+    every number: JobNumber {
+      if @waiters.has(connection, number) and not (old @waiters).has(connection, number) {
+        message is :wait(request)
+          and (connection, number) == (from, request.job)
+          and @books.jobs.get(number)?.order.member == request.member
+      }
+    }
   }
 
   match message {
@@ -130,10 +133,7 @@ fn Spooler.handle(edit self, from: Connection, message: Incoming) {
       if not job.is_canceled and not job.has_ended() { @take_step(request.job, :cancel) }
       @send_job(from, request.job)
     }
-    :wait(request) => {
-      _ = @own_job(request)
-      @waiters.push((from, request.job))
-    }
+    :wait(request) => @wait(from, request)
     :hello(hello) => @greet(from, hello)
     :printed(report) => @hear_printed(from, report.ticket)
     :jammed(report) => @hear_jam(from, report.ticket)
@@ -203,21 +203,29 @@ fn Spooler.own_job(self, request: protocol.OwnJob) -> read Job {
   fail Refused { reason: :unknown_job, message: "that member has no job {request.job}" }
 }
 
+fn Spooler.wait(edit self, from: Connection, request: protocol.OwnJob) {
+  if @own_job(request).has_ended() { return @send_job(from, request.job) }
+  @waiters.add(from, request.job) catch _ {
+    fail Refused {
+      reason: :too_many_waits,
+      message: "{max_waiting_connections} connections are already waiting, so ask for a status",
+    }
+  }
+}
+
 fn Spooler.tell_waiters(edit self) {
   // Nobody is told too soon, or left waiting for a job that has ended.
   claim before Spooler.send_job(now, to, number) {
-    (old @waiters).has((to, number)) and now.books.job(number).has_ended()
+    (old @waiters).has(to, number) and now.books.job(number).has_ended()
   }
 
-  claim every waiter in @waiters { not @books.job(waiter.1).has_ended() }
-
-  for (connection, number) in replace(edit @waiters, []) {
-    if @books.job(number).has_ended() {
-      @send_job(connection, number)
-    } else {
-      @waiters.push((connection, number))
+  claim every connection: Connection {
+    every number, job in @books.jobs {
+      if @waiters.has(connection, number) { not job.has_ended() }
     }
   }
+
+  for (connection, number) in @waiters.take_ended(@books) { @send_job(connection, number) }
 }
 
 fn Spooler.send_job(edit self, to: Connection, number: JobNumber) {
