@@ -29,6 +29,8 @@ job 2, pass.pdf: done, 1 of 1 copy
   hall, tray right: 1 sheet
 ```
 
+If a printer can't print a document at all, its job stops as on a cancel. It's `failing` while another printer has a sheet of it to answer for, and then `failed`. Its report has `"failure":{"printer":…,"reason":…}`, and its last line is like `desk can't print it: it has only 1 page`.
+
 The config, such as examples/site.json, lists each printer's abilities and trays, and the price of a printed side. It's read at startup. The worker keeps its journal and its socket in `--dir`, logs jams, empty trays and held printers to standard error, and can be stopped at any moment by any signal. **Whoever can open that folder can act for any member or printer.**
 
 A command exits with 1 if the worker refused it, 2 if it's mistyped or there's no worker, and 3 if no answer came. Give `credit` and `print` a `--key` of your choosing, and they're safe to repeat after a 3. The worker exits with 2 if it can't start or can't save.
@@ -52,6 +54,7 @@ A printer is sent one `sheet` at a time, with a `ticket`, the `document`, the `f
 |-|-|-|
 | `hello` | `printer`, `last_printed`, and optionally `jammed`, `empty_trays` | It's here, with no sheet in motion, and this is the ticket of the last one that came out, or 0. It gets `welcome` |
 | `printed` | `ticket` | That sheet is in its output tray |
+| `unprintable` | `ticket`, and a `reason` of 1 to 200 bytes | That sheet didn't come out and never could, so its job fails |
 | `jammed` | optionally `ticket` | It's jammed, and that sheet didn't come out |
 | `empty` | `tray`, and optionally `ticket` | That paper tray is empty, and that sheet didn't come out |
 | `cleared` | | The jam is cleared |

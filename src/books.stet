@@ -115,7 +115,7 @@ spec fn Books.step_for(self, member: Text, entry: Entry) -> Step? {
 }
 
 // A copy is open at a printer from when a sheet of it is confirmed there, until it's finished, a
-// later sheet is confirmed elsewhere, or its job is canceled.
+// later sheet is confirmed elsewhere, or its job is canceled or fails.
 spec fn Books.open_copy_after(self, printer: Text, entry: Entry) -> CopyId? {
   open = @open_copies.get(printer)
   match entry {
@@ -123,11 +123,11 @@ spec fn Books.open_copy_after(self, printer: Text, entry: Entry) -> CopyId? {
       job = try @jobs.get(number)
       progress = try job.printing.get(at)
       confirmed = CopyId { job: number, copy_number: progress.number }
-      goes_on = progress.confirmed + 1 < job.order.layout.sheet_count() and not job.is_canceled
+      goes_on = progress.confirmed + 1 < job.order.layout.sheet_count() and not job.is_stopped()
       if at == printer and goes_on { return confirmed }
       if at == printer or open == confirmed { none } else { open }
     }
-    :step(number, :cancel) if open?.job == number => none
+    :step(number, :cancel | :abandon(_)) if open?.job == number => none
     else => open
   }
 }
@@ -274,7 +274,7 @@ fn Books.step(edit self, number: JobNumber, step: Step) {
     if job.printing.has(printer) { @open_copies[printer] = confirmed }
   }
 
-  if step is :cancel { @open_copies.retain((_, open) => open.job != number) }
+  if job.is_stopped() { @open_copies.retain((_, open) => open.job != number) }
 
   if step is :begin(printer) | :take_back(printer, _) { @holders[printer] = number }
   if step is :begin(printer) { @turns.record(printer, job.order.member, number) }

@@ -51,6 +51,10 @@ fn describe_job(job: JobReport) -> Text {
     text.add("  {holdup.printer} is {in_words(holdup.trouble)}\n")
   }
 
+  if job.failure is some(failure) {
+    text.add("  {failure.printer} can't print it: {printf.replace_control_chars(failure.reason)}\n")
+  }
+
   text
 }
 
@@ -72,6 +76,7 @@ test "a job's description has its trays and holdups, and no control characters" 
     returned: 0,
     trays: [protocol.Pile { printer: "desk", tray: "top", sheets: 1 }],
     holdups: [protocol.Holdup { printer: "desk", trouble: :out_of_paper }],
+    failure: none,
   }
 
   expect describe_job(job) == """

@@ -68,6 +68,26 @@ fn Spooler.hear_printed(edit self, from: Connection, ticket: Ticket) {
   @take_step(@job_of_ticket(name, ticket), :confirm(name))
 }
 
+fn Spooler.hear_unprintable(edit self, from: Connection, report: protocol.Unprintable) {
+  // That sheet is free, and its job is stopped.
+  claim every name, link in old @links {
+    if link.connection == from and (old @books).sent_to(name)?.ticket == report.ticket {
+      succeeds
+        and is_settled(old @books, @books, name, came_out: false)
+        and (old @books).holders.get(name) is some(number)
+        and @books.jobs.get(number)?.stop is not none
+    }
+  }
+
+  name = @sender(from)
+  number = @job_of_ticket(name, report.ticket)
+  if not @books.job(number).is_stopped() {
+    @take_step(number, :abandon(Failure { printer: name, reason: report.reason }))
+  }
+
+  @take_step(number, :spoil(name))
+}
+
 fn Spooler.hear_jam(edit self, from: Connection, ticket: Ticket?) {
   name = @sender(from)
   @spoil(name, ticket)

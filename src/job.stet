@@ -15,6 +15,14 @@ pub data Progress {
   sent: Feed? = none,   // the next sheet, while the printer hasn't answered for it
 }
 
+// A printer's word that it can never print one of a job's sheets.
+pub data Failure { printer: Name, reason: FailureReason }
+
+pub type FailureReason = Text where 1 <= it.size <= 200, "must be 1 to 200 bytes"
+
+// Why no more of a job's sheets are to be sent.
+pub type Stop = canceled | failed(Failure)
+
 pub type Job {
   pub readonly order: Order,
   pub readonly price: PagePrice,
@@ -28,7 +36,7 @@ pub type Job {
   pub readonly piles: Map<(Text, Text), Size> = Map(),
   // The output tray of the job's latest sheet at each printer.
   pub readonly last_trays: Map<Text, Name> = Map(),
-  pub readonly is_canceled: Bool = false,
+  pub readonly stop: Stop? = none,
   pub readonly charged: Credits = 0,
   pub readonly reserved: Credits,
 }
@@ -38,9 +46,9 @@ pub type Job {
     progress.confirmed < @order.layout.sheet_count() and progress.sent is none
   }
 
-  // Until a cancel, each copy that was begun is finished, at a printer or handed back.
+  // Until it's stopped, each copy that was begun is finished, at a printer or handed back.
   claim @finished + @printing.size + @handed_back.size <= @begun
-  claim @is_canceled or @finished + @printing.size + @handed_back.size == @begun
+  claim @is_stopped() or @finished + @printing.size + @handed_back.size == @begun
 
   // No two unfinished copies have the same number.
   claim every number: Int {
@@ -49,26 +57,26 @@ pub type Job {
       <= if 1 <= number <= @begun { 1 } else { 0 }
   }
 
-  // Exactly the pages that may still come out are reserved. After a cancel, those are the pages of
+  // Exactly the pages that may still come out are reserved. After a stop, those are the pages of
   // the sheets that had already been sent.
-  claim if not @is_canceled {
+  claim if not @is_stopped() {
     @reserved
       == @price * (
         (@order.copies - @begun) * @order.layout.pages.count
           + pages_left(@order, @printing.values()) + pages_left(@order, @handed_back)
       )
   }
-  claim if @is_canceled {
+  claim if @is_stopped() {
     @reserved
       == @price * @printing.values().sum(progress => @order.layout.pages_on(progress.confirmed))
   }
-  claim if @is_canceled {
+  claim if @is_stopped() {
     every _, progress in @printing { progress.sent is not none }
   }
 
   // However often it jams, a job never costs more than its quote, and a whole one costs just that.
   claim @charged + @reserved <= @order.quote(@price)
-  claim @is_canceled or @charged + @reserved == @order.quote(@price)
+  claim @is_stopped() or @charged + @reserved == @order.quote(@price)
 
 spec fn pages_left(order: Order, copies: [Progress]) -> Int {
   copies.sum(progress => order.layout.pages_from(progress.confirmed))
@@ -83,27 +91,30 @@ pub type Step =
   | hand_back(Name)                    // it gives up its copy, for any printer to go on with
   | cancel                             // no more sheets are to be sent
   | take_back(Name, copy_number: Int)  // it goes on with a copy that it had given up
+  | abandon(Failure)                   // like a cancel, but because a sheet can't be printed
 
 // The step makes no sense for the job as it stands.
 pub data OutOfStep {}
 
 pub fn Job.new(take order: Order, price: PagePrice) -> Job {
-  claim result.order == order and result.price == price and not result.is_canceled
+  claim result.order == order and result.price == price and not result.is_stopped()
   claim result.begun == 0 and result.charged == 0 and result.piles.is_empty()
 
   reserved = order.quote(price)
   Job { order, price, reserved }
 }
 
-pub fn Job.has_waiting_copy(self) -> Bool {
-  claim result == (not @is_canceled and @finished + @printing.size < @order.copies)
+pub fn Job.is_stopped(self) -> Bool { @stop is not none }
 
-  not @is_canceled and (@begun < @order.copies or not @handed_back.is_empty())
+pub fn Job.has_waiting_copy(self) -> Bool {
+  claim result == (not @is_stopped() and @finished + @printing.size < @order.copies)
+
+  not @is_stopped() and (@begun < @order.copies or not @handed_back.is_empty())
 }
 
 pub fn Job.has_ended(self) -> Bool {
   claim if result { @reserved == 0 }
-  claim result == if @is_canceled { @printing.is_empty() } else { @finished == @order.copies }
+  claim result == if @is_stopped() { @printing.is_empty() } else { @finished == @order.copies }
 
   not @has_waiting_copy() and @printing.is_empty()
 }
@@ -145,14 +156,14 @@ pub fn Job.apply(edit self, step: Step) {
   }
 
   // A copy moves on by one sheet at each confirmation, and never otherwise. It stays at its printer
-  // until it's finished, canceled or handed back.
+  // until it's finished, stopped or handed back.
   claim if succeeds {
     every printer, was in old @printing {
       out = was.confirmed + if step is :confirm(at) and at == printer { 1 } else { 0 }
       match @printing.get(printer) {
         some(now) => now.number == was.number and now.confirmed == out
         none => out == @order.layout.sheet_count()
-          or @is_canceled
+          or @is_stopped()
           or (step is :hand_back(at) and at == printer)
       }
     }
@@ -185,7 +196,15 @@ pub fn Job.apply(edit self, step: Step) {
     @finished == old @finished + if (old self).is_finished_by(step) { 1 } else { 0 }
   }
 
-  claim if succeeds { @is_canceled == (old @is_canceled or step is :cancel) }
+  // The first cancel or failure stands, and no sheet is sent after it.
+  claim if succeeds {
+    match step {
+      :cancel => old @stop is none and @stop is some(:canceled)
+      :abandon(failure) => old @stop is none and @stop is some(:failed(kept)) and kept == failure
+      :feed(_, _) => old @stop is none and @stop is none
+      else => @stop == old @stop
+    }
+  }
 
   // A sheet that's sent is answered for once, and no other is sent to its printer meanwhile.
   claim if succeeds {
@@ -235,7 +254,8 @@ pub fn Job.apply(edit self, step: Step) {
     :confirm(printer) => @confirm(printer)
     :spoil(printer) => @spoil(printer)
     :hand_back(printer) => @hand_back(printer)
-    :cancel => @cancel()
+    :cancel => @stop_early(:canceled)
+    :abandon(failure) => @stop_early(:failed(failure))
     :take_back(printer, copy_number) => @take_back(printer, copy_number)
   }
 }
@@ -286,7 +306,7 @@ fn Job.confirm(edit self, printer: Text) {
   confirmed = progress.confirmed + 1
   is_finished = confirmed == @order.layout.sheet_count()
   if is_finished { @finished += 1 }
-  if is_finished or @is_canceled {
+  if is_finished or @is_stopped() {
     _ = @printing.swap_remove(printer)
   } else {
     @printing[printer] = Progress { ..progress, confirmed, sent: none }
@@ -296,7 +316,7 @@ fn Job.confirm(edit self, printer: Text) {
 fn Job.spoil(edit self, printer: Str) {
   progress = @printing.get(printer) else fail OutOfStep {}
   if progress.sent is none { fail OutOfStep {} }
-  if @is_canceled {
+  if @is_stopped() {
     @reserved -= @order.layout.pages_on(progress.confirmed) * @price
     _ = @printing.swap_remove(printer)
   } else {
@@ -311,7 +331,7 @@ fn Job.hand_back(edit self, printer: Str) {
   spec moved = progress
   @handed_back.push(progress)
   _ = @printing.swap_remove(printer)
-  prove not @is_canceled
+  prove not @is_stopped()
   prove pages_left(@order, @handed_back)
     == pages_left(@order, before.handed_back) + @order.layout.pages_from(moved.confirmed)
   prove pages_left(@order, @printing.values())
@@ -319,7 +339,7 @@ fn Job.hand_back(edit self, printer: Str) {
 }
 
 fn Job.take_back(edit self, printer: Str, copy_number: Int) {
-  if @printing.has(printer) or @is_canceled { fail OutOfStep {} }
+  if @printing.has(printer) or @is_stopped() { fail OutOfStep {} }
   at = @handed_back.find_where(progress => progress.number == copy_number) else fail OutOfStep {}
   spec before = self
   spec resumed = @handed_back[at]
@@ -344,9 +364,9 @@ fn Job.take_back(edit self, printer: Str, copy_number: Int) {
 }
 
 // A sheet that was already sent may yet come out, so its credit is held until its printer answers.
-fn Job.cancel(edit self) {
-  if @is_canceled or @has_ended() { fail OutOfStep {} }
-  @is_canceled = true
+fn Job.stop_early(edit self, take why: Stop) {
+  if @is_stopped() or @has_ended() { fail OutOfStep {} }
+  @stop = why
   @printing.retain((_, progress) => progress.sent is not none)
   @reserved =
     @price * @printing.values().sum(progress => @order.layout.pages_on(progress.confirmed))

@@ -76,7 +76,7 @@ fn ask(folder: Path, request: protocol.Incoming) -> u8 {
     }
   }
 
-  Console.print(answer.trim_end())
+  Console.print(answer.trim_suffix("\n"))
   0
 }
 

@@ -198,6 +198,51 @@ test "a member sees that their printer is jammed, and then that it has gone away
   })
 }
 
+fn Peer.report_unprintable(self, sheet: protocol.Sheet, reason: Str) {
+  report = json.object().put("type", "unprintable").put("ticket", sheet.ticket)
+  @say(report.put("reason", reason).finish())
+}
+
+test "a job that can't be printed makes way, and its receipt says why for good" with scenarios {
+  with_site(() => {
+    _ = start_worker()
+    for member in ["ann", "bo"] { _ = printq("credit {member} 100") }
+    _ = printq("print ann typo.pdf --document-pages 3 --paper a4")
+    _ = printq("print bo d --document-pages 1 --paper a4")
+    waiting = start_command("-d queue wait ann 1")
+    var desk = connect_printer("desk")
+    desk.report("printed", desk.next_sheet())
+    desk.report_unprintable(desk.next_sheet(), "it has only 1 page")
+    expect desk.next_sheet().job == 2
+
+    receipt = """
+      job 1, typo.pdf: failed, 0 of 1 copy
+        credits: 1 charged, 0 reserved, 2 returned
+        desk, tray top: 1 sheet
+        desk can't print it: it has only 1 page
+
+      """
+    expect waiting.wait_for_exit(1m) == 0 and waiting.stdout() == receipt
+    scenarios.power_loss()
+    _ = start_worker()
+    expect printq("wait ann 1") == CommandResult { stdout: receipt }
+  })
+}
+
+test "a failure is a job's last line, whole, and has no control characters" with scenarios {
+  with_site(() => {
+    _ = start_worker()
+    _ = printq("credit ann 100")
+    _ = printq("print ann d --document-pages 1 --paper a4 --copies 2")
+    var desk = connect_printer("desk"), hall = connect_printer("hall")
+    _ = hall.next_sheet()
+    _ = take hall
+    desk.report_unprintable(desk.next_sheet(), "a\nb\u{1B}[2J ")
+    ending = "  hall is offline\n  desk can't print it: a\u{FFFD}b\u{FFFD}[2J \n"
+    expect becomes_true(10s, () => printq("status ann").stdout.ends_with(ending))
+  })
+}
+
 test "the exit code tells a refusal, no worker and no answer apart" with scenarios {
   with_site(() => {
     expect printq("status ann").exit_code == 2

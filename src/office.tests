@@ -3,6 +3,7 @@
 import json
 import random
 import ./books { Books, Entry }
+import ./job { Failure }
 import ./orders { Name }
 import ./protocol { Holdup, Incoming, JobReport, Outgoing, Pile, Sheet }
 import ./samples
@@ -107,7 +108,8 @@ data Accepted {
   wish: Wish,
   price: Int,
   sheets_out: List<Int>,  // of each copy
-  is_canceled: Bool = false,
+  is_stopped: Bool = false,
+  failure: Failure? = none,
 }
 
 fn Accepted.finished(self) -> Int { @sheets_out.count(out => out == @wish.sheets().size) }
@@ -132,7 +134,7 @@ fn Office.sheets_out(self, task: Task) -> Int { @job_of(task).sheets_out[task.co
 fn Office.open_copy(self, machine: Machine) -> Task? {
   top = try machine.output.last()
   task = Task { job: top.job, copy_number: top.copy_number }
-  is_over = @job_of(task).is_canceled or top.sheet == top.sheets or @sheets_out(task) > top.sheet
+  is_over = @job_of(task).is_stopped or top.sheet == top.sheets or @sheets_out(task) > top.sheet
   if is_over { none } else { task }
 }
 
@@ -140,7 +142,7 @@ fn Office.open_copy(self, machine: Machine) -> Task? {
 fn Office.waiting_at(self, machine: Machine) -> List<Member> {
   var waiting = List<Member>()
   for at, job in @jobs {
-    if job.is_canceled or not machine.is_ready_for(job.wish) { continue }
+    if job.is_stopped or not machine.is_ready_for(job.wish) { continue }
     taken = @machines.count(other => other.task?.job == at + 1)
     if job.finished() + taken < job.wish.copies { waiting.push(job.wish.member) }
   }
@@ -206,7 +208,7 @@ fn Office.release_if_due(edit self, model: Model) {
 
   job = @job_of(task)
   out = @sheets_out(task)
-  if job.is_canceled
+  if job.is_stopped
       or out == job.wish.sheets().size
       or (out > 0 and not machine.setup.suits(job.wish)) {
     @machines[Int(model)].task = none
@@ -227,7 +229,7 @@ fn Office.deliver(edit self, at: Int, sheet: Sheet) {
 
   job = @job_of(task)
   edit machine = @machines[at]
-  expect not machine.owes_answer and not job.is_canceled
+  expect not machine.owes_answer and not job.is_stopped
   expect machine.is_ready_for(job.wish) and sheet.color == job.wish.color
   expect machine.setup.trays.get(sheet.paper_tray) == job.wish.paper
   expect not machine.empty_trays.has(sheet.paper_tray)
@@ -317,7 +319,7 @@ fn Office.submit(edit self, wish: Wish) {
 
 fn Office.cancel(edit self, number: Int) {
   edit job = @jobs[number - 1]
-  if job.finished() < job.wish.copies { job.is_canceled = true }
+  if job.finished() < job.wish.copies { job.is_stopped = true }
   request = protocol.OwnJob { member: job.wish.member.name, job: number }
   expect @tell(kiosk, :cancel(request)) is some(:job(_))
 }
@@ -335,6 +337,17 @@ fn Office.jam(edit self, model: Model) {
   @machines[Int(model)].is_jammed = true
   ticket = @lose_sheet(model)
   @report(model, :jammed(protocol.Jammed { ticket }))
+}
+
+fn Office.give_up(edit self, model: Model) {
+  sheet = @machines[Int(model)].holding.take() else return
+  reason = "ticket {sheet.ticket} is unreadable"
+  edit job = @jobs[sheet.job - 1]
+  if not replace(edit job.is_stopped, true) {
+    job.failure = Failure { printer: model.name, reason }
+  }
+
+  @report(model, :unprintable(protocol.Unprintable { ticket: sheet.ticket, reason }))
 }
 
 fn Office.run_out(edit self, model: Model) {
@@ -473,11 +486,11 @@ fn Office.expected_job(self, number: Int) -> JobReport {
   }
 
   pages_left = job.wish.page_list().size * job.wish.copies - pages_out
-  pages_reserved = if job.is_canceled { pages_owed } else { pages_left }
+  pages_reserved = if job.is_stopped { pages_owed } else { pages_left }
   in_order(JobReport {
     job: number,
     document: "d",
-    state: expected_state(job.is_canceled, is_at_printer, is_whole: pages_left == 0),
+    state: expected_state(job.failure is not none, job.is_stopped, is_at_printer, pages_left == 0),
     copies: job.wish.copies,
     finished_copies: job.finished(),
     charged: pages_out * job.price,
@@ -485,15 +498,23 @@ fn Office.expected_job(self, number: Int) -> JobReport {
     returned: (pages_left - pages_reserved) * job.price,
     trays: piles.map((place, sheets) => Pile { printer: place.0, tray: place.1, sheets }),
     holdups,
+    failure: job.failure,
   })
 }
 
-table expected_state(is_canceled: Bool, is_at_printer: Bool, is_whole: Bool) -> protocol.JobState {
-  true  | true  | _     => :canceling
-  true  | false | _     => :canceled
-  false | true  | _     => :printing
-  false | false | true  => :done
-  false | false | false => :waiting
+table expected_state(
+  has_failed: Bool,
+  is_stopped: Bool,
+  is_at_printer: Bool,
+  is_whole: Bool,
+) -> protocol.JobState {
+  true  | _     | true  | _     => :failing
+  true  | _     | false | _     => :failed
+  false | true  | true  | _     => :canceling
+  false | true  | false | _     => :canceled
+  false | false | true  | _     => :printing
+  false | false | false | true  => :done
+  false | false | false | false => :waiting
 }
 
 // Nothing says what order the trays and holdups are listed in.
@@ -512,7 +533,7 @@ fn Office.expected_account(self, member: Member) -> protocol.AccountReport {
   reserved = jobs.sum(job => job.reserved)
   spent = jobs.sum(job => job.charged)
   latest = jobs.last_items(20).map(job => job.job)
-  jobs.retain(job => latest.has(job.job) or job.state is not :done | :canceled)
+  jobs.retain(job => latest.has(job.job) or job.state is not :done | :canceled | :failed)
   available = allowance - reserved - spent
   protocol.AccountReport { member: member.name, available, reserved, spent, jobs }
 }
@@ -537,7 +558,10 @@ fn Office.close(edit self) {
   }
 
   for member in Member.all { @check_status(member) }
-  for number in 1..=@jobs.size { expect @expected_job(number).state is :done | :canceled }
+  for number in 1..=@jobs.size {
+    expect @expected_job(number).state is :done | :canceled | :failed
+  }
+
   for machine in @machines { expect is_uninterrupted(machine.output) }
 }
 
@@ -596,6 +620,7 @@ test "whatever happens, copies are whole, turns are fair and the books match the
       47..=48 => office.lend(model, offset: [-1, 1, 2, 1000][rng.below(4)])
       49..=52 if does_config_change => office.change_config(model, edit rng)
       53 if does_config_change => office.mistype_config(edit rng)
+      54..=55 => office.give_up(model)
       else => office.print(model)
     }
 

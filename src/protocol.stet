@@ -1,7 +1,7 @@
 // The messages that pass between the worker and its clients, as one JSON object on each line.
 import json { Json }
 import ./books { JobNumber }
-import ./job { Ticket }
+import ./job { Failure, FailureReason, Ticket }
 import ./orders { Copies, Credits, Document, Name, RequestKey }
 import ./pages { Page }
 
@@ -15,6 +15,7 @@ pub type Incoming =
   // From printers
   | hello(Hello)
   | printed(Printed)
+  | unprintable(Unprintable)
   | jammed(Jammed)
   | cleared
   | empty(Empty)
@@ -46,6 +47,7 @@ pub data Hello {
 }
 
 pub data Printed { ticket: Ticket }
+pub data Unprintable { ticket: Ticket, reason: FailureReason }
 pub data Refilled { tray: Name }
 
 // With a ticket, these also say that its sheet didn't come out.
@@ -80,9 +82,10 @@ pub data JobReport {
   returned: Int,
   trays: List<Pile>,
   holdups: List<Holdup>,
+  failure: Failure?,  // only if it's failing or has failed
 }
 
-pub type JobState = waiting | printing | done | canceling | canceled
+pub type JobState = waiting | printing | done | canceling | canceled | failing | failed
 
 pub data Pile { printer: Text, tray: Text, sheets: Int }
 

@@ -11,6 +11,7 @@ pub spec fn is_true_of_job(books: Books, report: JobReport) -> Bool {
   job = books.jobs.get(report.job) else return false
   report.document == job.order.document
     and is_state_of(job, report.state)
+    and report.failure == (if job.stop is some(:failed(failure)) { failure } else { none })
     and report.copies == job.order.copies
     and report.finished_copies == job.finished
     and report.charged == job.charged
@@ -24,11 +25,13 @@ spec fn is_state_of(job: Job, state: JobState) -> Bool {
   is_whole = job.finished == job.order.copies
   is_at_printer = not job.printing.is_empty()
   match state {
-    :waiting => not job.is_canceled and not is_at_printer and not is_whole
-    :printing => not job.is_canceled and is_at_printer
-    :done => not job.is_canceled and is_whole and job.charged == job.order.quote(job.price)
-    :canceling => job.is_canceled and is_at_printer
-    :canceled => job.is_canceled and not is_at_printer and job.reserved == 0
+    :waiting => not job.is_stopped() and not is_at_printer and not is_whole
+    :printing => not job.is_stopped() and is_at_printer
+    :done => not job.is_stopped() and is_whole and job.charged == job.order.quote(job.price)
+    :canceling => job.stop is some(:canceled) and is_at_printer
+    :canceled => job.stop is some(:canceled) and not is_at_printer and job.reserved == 0
+    :failing => job.stop is some(:failed(_)) and is_at_printer
+    :failed => job.stop is some(:failed(_)) and not is_at_printer and job.reserved == 0
   }
 }
 
@@ -119,13 +122,15 @@ pub fn of_job(books: Books, number: JobNumber, holdups: [Holdup]) -> JobReport {
     returned: job.returned(),
     trays: job.piles.map((place, sheets) => Pile { printer: place.0, tray: place.1, sheets }),
     holdups: holdups.filter(holdup => job.printing.has(holdup.printer)),
+    failure: if job.stop is some(:failed(failure)) { failure } else { none },
   }
 }
 
 fn state_of(job: Job) -> JobState {
-  if job.is_canceled {
-    return if job.has_ended() { :canceled } else { :canceling }
+  match job.stop {
+    some(:canceled) => if job.has_ended() { :canceled } else { :canceling }
+    some(:failed(_)) => if job.has_ended() { :failed } else { :failing }
+    none if job.has_ended() => :done
+    none => if job.printing.is_empty() { :waiting } else { :printing }
   }
-
-  if job.has_ended() { :done } else if job.printing.is_empty() { :waiting } else { :printing }
 }

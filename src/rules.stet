@@ -11,6 +11,7 @@ spec fn Spooler.answer_of(self, name: Text, from: Connection, message: Incoming)
   if @links.get(name)?.connection != from { return none }
   match message {
     :printed(report) if report.ticket == sent.ticket => :came_out
+    :unprintable(report) if report.ticket == sent.ticket => :was_lost
     :jammed(report) if report.ticket == sent.ticket => :was_lost
     :empty(report) if report.ticket == sent.ticket => :was_lost
     :hello(hello) if hello.printer == name => if hello.last_printed == sent.ticket {
@@ -41,6 +42,10 @@ spec fn Spooler.is_asked_for(self, entry: Entry, from: Connection, message: Inco
     :step(number, :cancel) => message is :cancel(request)
       and request.job == number
       and @books.jobs.get(number)?.order.member == request.member
+    :step(number, :abandon(failure)) => message is :unprintable(report)
+      and failure.reason == report.reason
+      and @answer_of(failure.printer, from, message) is not none
+      and @books.holders.get(failure.printer) == number
     :step(_, :confirm(name)) => @answer_of(name, from, message) is some(:came_out)
     :step(_, :spoil(name)) => @answer_of(name, from, message) is some(:was_lost)
     :step(_, :begin(_) | :feed(_, _) | :hand_back(_) | :take_back(_, _)) => false
@@ -79,7 +84,7 @@ spec fn Spooler.is_due(self, entry: Entry) -> Bool {
       or (job.printing.get(name)?.confirmed == 0 and not @is_ready_for(name, job.order))
     :take_back(name, copy_number) => @lacks_own_copy(name)
       and @books.open_copies.get(name) == CopyId { job: number, copy_number }
-    :confirm(_) | :cancel => false
+    :confirm(_) | :cancel | :abandon(_) => false
   }
 }
 

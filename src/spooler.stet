@@ -4,7 +4,7 @@ part feeding, rules
 
 import json
 import ./books { Books, CopyId, Entry, JobNumber, Outcome }
-import ./job { Feed, Job, OutOfStep, Step, Ticket }
+import ./job { Failure, Feed, Job, OutOfStep, Step, Ticket }
 import ./layout { Layout }
 import ./orders { Name, Order, RequestKey }
 import ./pages
@@ -56,7 +56,7 @@ pub fn Spooler.take_effects(edit self) -> Effects {
 }
 
 pub fn Spooler.receive(edit self, from: Connection, line: [u8]) {
-  // Nothing is charged, granted, ordered or canceled unless this very line calls for it.
+  // Nothing is charged, granted, ordered or stopped unless this very line calls for it.
   claim before Spooler.enter(now, entry) {
     now.is_due(entry) or any decode(read_line) returned message {
       read_line == line and now.is_asked_for(entry, from, message)
@@ -130,12 +130,13 @@ fn Spooler.handle(edit self, from: Connection, message: Incoming) {
     :status(status) => @send_account(from, status.member)
     :cancel(request) => {
       job = @own_job(request)
-      if not job.is_canceled and not job.has_ended() { @take_step(request.job, :cancel) }
+      if not job.is_stopped() and not job.has_ended() { @take_step(request.job, :cancel) }
       @send_job(from, request.job)
     }
     :wait(request) => @wait(from, request)
     :hello(hello) => @greet(from, hello)
     :printed(report) => @hear_printed(from, report.ticket)
+    :unprintable(report) => @hear_unprintable(from, report)
     :jammed(report) => @hear_jam(from, report.ticket)
     :cleared => @hear_cleared(from)
     :empty(report) => @hear_empty(from, report.tray, report.ticket)

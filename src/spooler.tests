@@ -472,6 +472,70 @@ test "a held printer gives up other work that it was sent and hasn't printed" {
   expect spooler.sheets_after(hall, hall_hello) == "3: #6 job 2 1/-"
 }
 
+fn unprintable(ticket: Ticket, reason: Str) -> Text {
+  json.object().put("type", "unprintable").put("ticket", ticket).put("reason", reason).finish()
+}
+
+fn Spooler.first_failure(self) -> Failure? { reports.of_job(@books, 1, []).failure }
+
+// Desk and hall have each been sent the first sheet of one of Ann's three copies.
+fn at_two_printers() -> Spooler {
+  var spooler = funded()
+  _ = spooler.say(kiosk, print_whole("ann", 2, `,"copies":3`))
+  expect spooler.sheets_after(desk, desk_hello) == "2: #1 job 1 1/-"
+  expect spooler.sheets_after(hall, hall_hello) == "3: #2 job 1 1/-"
+  spooler
+}
+
+test "an unprintable sheet stops its job at every printer, and a cancel leaves it failing" {
+  var spooler = at_two_printers()
+  expect spooler.refusal(desk, unprintable(2, "no such file")) == :wrong_ticket
+  expect spooler.refusal(desk, unprintable(1, "")) == :malformed
+  expect spooler.sheets_after(desk, unprintable(1, "no such file")) == ""
+  expect spooler.first_job() == (:failing, 0, 1, 5)
+  expect spooler.say(kiosk, cancel_first)
+    .ends_with(`"holdups":[],"failure":{"printer":"desk","reason":"no such file"}}`)
+  expect spooler.first_job() == (:failing, 0, 1, 5)
+
+  expect spooler.sheets_after(hall, printed(2)) == ""
+  expect spooler.first_job() == (:failed, 1, 0, 5)
+  expect spooler.books.accounts["ann"].available() == 99
+}
+
+test "only a printer can say unprintable, once, and with at most 200 bytes" {
+  var spooler = at_two_printers()
+  expect spooler.refusal(kiosk, unprintable(1, "x")) == :out_of_order
+  expect spooler.refusal(desk, unprintable(1, "é".repeat(100) + "x")) == :malformed
+  expect spooler.say(desk, unprintable(1, "é".repeat(100))) == ""
+  expect spooler.refusal(desk, each(unprintable(1, "x"), printed(1))) == :wrong_ticket
+}
+
+test "a second failure leaves the first one's reason" {
+  var spooler = at_two_printers()
+  _ = spooler.say(hall, unprintable(2, "first"))
+  _ = spooler.say(desk, unprintable(1, "second"))
+  expect spooler.first_job() == (:failed, 0, 0, 6)
+  expect spooler.first_failure() == Failure { printer: "hall", reason: "first" }
+}
+
+test "a job that was canceled first doesn't fail" {
+  var spooler = funded()
+  _ = spooler.say(kiosk, print_whole("ann", 2))
+  _ = spooler.say(desk, desk_hello)
+  _ = spooler.say(kiosk, cancel_first)
+  expect spooler.say(desk, unprintable(1, "no such file")) == ""
+  expect spooler.first_job() == (:canceled, 0, 0, 2)
+  expect not spooler.say(kiosk, cancel_first).contains("failure")
+}
+
+test "a held printer is free once its copy's job fails at another" {
+  var spooler = with_desk_held()
+  _ = spooler.say(hall, hall_hello)
+  expect spooler.sheets_after(kiosk, print_whole("bo", 1, `,"copies":2`)) == ""
+  expect spooler.sheets_after(hall, unprintable(4, "torn")) == "2: #5 job 2 1/-, 3: #6 job 2 1/-"
+  expect spooler.first_job() == (:failed, 4, 0, 4)
+}
+
 const wait_first = `{"type":"wait","member":"ann","job":1}`
 
 test "a member who waits is told the trays and the cost when the job ends, or at once if it has" {
