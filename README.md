@@ -29,6 +29,8 @@ job 2, pass.pdf: done, 1 of 1 copy
   hall, tray right: 1 sheet
 ```
 
+A job's report names its `holdups`, each a printer that's `offline`, `jammed`, `held` or `out_of_paper`. A `waiting` job has them only if every printer that it could go to has trouble. A printer is held if a change of config took a half-printed copy from it. It does nothing else until that copy comes back, goes on at another printer, or is canceled or fails.
+
 If a printer can't print a document at all, its job stops as on a cancel. It's `failing` while another printer has a sheet of it to answer for, and then `failed`. Its report has `"failure":{"printer":…,"reason":…}`, and its last line is like `desk can't print it: it has only 1 page`.
 
 The config, such as examples/site.json, lists each printer's abilities and trays, and the price of a printed side. It's read at startup. The worker keeps its journal and its socket in `--dir`, logs jams, empty trays and held printers to standard error, and can be stopped at any moment by any signal. **Whoever can open that folder can act for any member or printer.**

@@ -62,6 +62,7 @@ table in_words(trouble: protocol.Trouble) -> Str {
   :jammed       => "jammed"
   :out_of_paper => "out of paper"
   :offline      => "offline"
+  :held         => "held for an unfinished copy"
 }
 
 test "a job's description has its trays and holdups, and no control characters" {

@@ -168,15 +168,10 @@ fn Spooler.job_of_ticket(self, name: Str, ticket: Ticket) -> JobNumber {
   @books.holders[name]
 }
 
-fn Spooler.holdups(self) -> List<Holdup> {
-  @books.holders.filter_map((name, _) => Holdup { printer: name, trouble: try @trouble_at(name) })
-}
-
-// Why a printer that has a copy isn't printing it.
-fn Spooler.trouble_at(self, name: Str) -> protocol.Trouble? {
-  link = @links.get(name) else return :offline
-  if link.condition.is_jammed { return :jammed }
-  if @unanswered(name) is none { :out_of_paper } else { none }
+fn Spooler.fleet(self) -> Fleet {
+  var conditions = Map<Name, Condition>()
+  for name, link in @links { conditions[name] = link.condition }
+  Fleet { site: @site, conditions }
 }
 
 // Printers that are free at the same moment are offered work in the config's order.

@@ -112,6 +112,9 @@ pub fn Job.has_waiting_copy(self) -> Bool {
   not @is_stopped() and (@begun < @order.copies or not @handed_back.is_empty())
 }
 
+// It has copies to go, and no printer has any of them.
+pub fn Job.is_waiting(self) -> Bool { @has_waiting_copy() and @printing.is_empty() }
+
 pub fn Job.has_ended(self) -> Bool {
   claim if result { @reserved == 0 }
   claim result == if @is_stopped() { @printing.is_empty() } else { @finished == @order.copies }

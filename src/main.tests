@@ -167,6 +167,7 @@ test "a member's commands, from credit to receipt" with scenarios {
       "print ann menu.pdf --document-pages 9 --pages 2,8- --paper a3 --color --two-sided --copies 2"
     ).stdout
       == "job 1, menu.pdf: waiting, 0 of 2 copies\n  credits: 0 charged, 48 reserved, 0 returned\n"
+        + "  hall is offline\n"
 
     waiting = start_command("-d queue wait ann 1")
     var hall = connect_printer("hall")
@@ -195,6 +196,45 @@ test "a member sees that their printer is jammed, and then that it has gone away
 
     _ = take desk
     expect becomes_true(10s, () => printq("status ann").stdout.ends_with("  desk is offline\n"))
+  })
+}
+
+test "members and staff are told that a printer is held, until its config is restored"
+    with scenarios {
+  with_site(() => {
+    _ = start_worker()
+    for member in ["ann", "bo"] { _ = printq("credit {member} 100") }
+    _ = printq("print ann d --document-pages 8 --paper a4 --two-sided")
+    var desk = connect_printer("desk")
+    for _ in 0..2 { desk.report("printed", desk.next_sheet()) }
+    _ = desk.next_sheet()
+
+    scenarios.power_loss()
+    var lesser = samples.three_printers()
+    lesser.printers["desk"].two_sided = false
+    scenarios.write_file("site.json", json.encode(lesser))
+    process = start_worker()
+    desk = connect_printer("desk", last_printed: 2)
+    _ = printq("print bo d --document-pages 1 --paper a4")
+    for member in ["ann", "bo"] {
+      expect printq("status {member}").stdout
+        .ends_with("  desk is held for an unfinished copy\n  hall is offline\n")
+    }
+
+    expect process.stderr().contains("printer desk is held for an unfinished copy of job 1 by ann")
+
+    scenarios.power_loss()
+    scenarios.write_file("site.json", samples.config)
+    _ = start_worker()
+    desk = connect_printer("desk", last_printed: 2)
+    for expected in [(1, 5), (1, 7), (2, 1)] {
+      sheet = desk.next_sheet()
+      expect (sheet.job, sheet.front) == expected
+      desk.report("printed", sheet)
+    }
+
+    expect printq("wait ann 1").stdout.contains("8 charged")
+    expect printq("wait bo 2").stdout.contains("1 charged")
   })
 }
 

@@ -91,11 +91,12 @@ data Machine {
   overtaken_before_task: Overtaken = Set(),
 }
 
+fn Machine.has_paper_for(self, wish: Wish) -> Bool {
+  @setup.trays.any((tray, paper) => paper == wish.paper and not @empty_trays.has(tray))
+}
+
 fn Machine.is_ready_for(self, wish: Wish) -> Bool {
-  @connection is not none
-    and not @is_jammed
-    and @setup.suits(wish)
-    and @setup.trays.any((tray, paper) => paper == wish.paper and not @empty_trays.has(tray))
+  @connection is not none and not @is_jammed and @setup.suits(wish) and @has_paper_for(wish)
 }
 
 fn Machine.trouble(self) -> protocol.Trouble? {
@@ -465,6 +466,32 @@ fn Office.mistype_config(edit self, edit rng: random.Rng) {
   @restart()
 }
 
+fn Office.held_for(self, machine: Machine) -> Task? {
+  if machine.task is none { @open_copy(machine) } else { none }
+}
+
+fn Office.trouble_for(self, wish: Wish, machine: Machine) -> protocol.Trouble? {
+  if machine.connection is none { return :offline }
+  if machine.is_jammed { return :jammed }
+  if @held_for(machine) is not none { return :held }
+  has_stopped = machine.task is not none and machine.holding is none
+  if has_stopped or not machine.has_paper_for(wish) { :out_of_paper } else { none }
+}
+
+fn Office.holdups_while_waiting(self, number: Int) -> List<Holdup> {
+  wish = @jobs[number - 1].wish
+  considered = @config().printers
+    .keys()
+    .filter_map(name => @machines.first_where(machine => machine.model.name == name))
+    .filter(machine => machine.setup.suits(wish) or @held_for(machine)?.job == number)
+  holdups = considered.filter_map(machine => Holdup {
+    printer: machine.model.name,
+    trouble: try @trouble_for(wish, machine),
+  })
+
+  if holdups.size == considered.size { holdups } else { [] }
+}
+
 fn Office.expected_job(self, number: Int) -> JobReport {
   job = @jobs[number - 1]
   var pages_out = 0, pages_owed = 0, is_at_printer = false
@@ -487,17 +514,18 @@ fn Office.expected_job(self, number: Int) -> JobReport {
 
   pages_left = job.wish.page_list().size * job.wish.copies - pages_out
   pages_reserved = if job.is_stopped { pages_owed } else { pages_left }
+  state = expected_state(job.failure is not none, job.is_stopped, is_at_printer, pages_left == 0)
   in_order(JobReport {
     job: number,
     document: "d",
-    state: expected_state(job.failure is not none, job.is_stopped, is_at_printer, pages_left == 0),
+    state,
     copies: job.wish.copies,
     finished_copies: job.finished(),
     charged: pages_out * job.price,
     reserved: pages_reserved * job.price,
     returned: (pages_left - pages_reserved) * job.price,
     trays: piles.map((place, sheets) => Pile { printer: place.0, tray: place.1, sheets }),
-    holdups,
+    holdups: if state is :waiting { @holdups_while_waiting(number) } else { holdups },
     failure: job.failure,
   })
 }
@@ -517,10 +545,10 @@ table expected_state(
   false | false | false | false => :waiting
 }
 
-// Nothing says what order the trays and holdups are listed in.
+// Nothing says what order the trays are listed in, or the holdups of a job that isn't waiting.
 fn in_order(take report: JobReport) -> JobReport {
   report.trays.sort_by(pile => (pile.printer[..], pile.tray[..]))
-  report.holdups.sort_by(holdup => holdup.printer[..])
+  if report.state is not :waiting { report.holdups.sort_by(holdup => holdup.printer[..]) }
   report
 }
 

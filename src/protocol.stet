@@ -89,10 +89,10 @@ pub type JobState = waiting | printing | done | canceling | canceled | failing |
 
 pub data Pile { printer: Text, tray: Text, sheets: Int }
 
-// A printer that has one of the job's copies, and can't go on with it.
+// A printer that can't go on with one of the job's copies, or can't take a job that's waiting.
 pub data Holdup { printer: Text, trouble: Trouble }
 
-pub type Trouble = jammed | out_of_paper | offline
+pub type Trouble = jammed | out_of_paper | offline | held
 
 pub data Sheet {
   ticket: Ticket,

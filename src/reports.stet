@@ -1,7 +1,8 @@
 // What members are told about their jobs and their credit.
 import ./books { Books, JobNumber }
+import ./holdups { Fleet }
 import ./job { Job }
-import ./protocol { AccountReport, Holdup, JobReport, JobState, Pile }
+import ./protocol { AccountReport, JobReport, JobState, Pile }
 
 // Besides all those that haven't ended, an account's report has this many of the latest jobs.
 const recent_jobs = 20
@@ -18,7 +19,8 @@ pub spec fn is_true_of_job(books: Books, report: JobReport) -> Bool {
     and report.reserved == job.reserved
     and report.charged + report.reserved + report.returned == job.order.quote(job.price)
     and are_trays_of(job, report.trays)
-    and every holdup in report.holdups { job.printing.has(holdup.printer) }
+    and (report.state is :waiting
+      or every holdup in report.holdups { job.printing.has(holdup.printer) })
 }
 
 spec fn is_state_of(job: Job, state: JobState) -> Bool {
@@ -61,7 +63,7 @@ pub spec fn is_true_of_account(books: Books, report: AccountReport) -> Bool {
 }
 
 // None if there's no such member.
-pub fn of_account(books: Books, member: Str, holdups: [Holdup]) -> AccountReport? {
+pub fn of_account(books: Books, member: Str, fleet: Fleet) -> AccountReport? {
   claim match result {
     some(report) => report.member == member and is_true_of_account(books, report)
     none => not books.accounts.has(member)
@@ -90,7 +92,7 @@ pub fn of_account(books: Books, member: Str, holdups: [Holdup]) -> AccountReport
     }
 
     is_recent = at >= own.size - recent_jobs
-    if is_recent or not books.job(number).has_ended() { jobs.push(of_job(books, number, holdups)) }
+    if is_recent or not books.job(number).has_ended() { jobs.push(of_job(books, number, fleet)) }
   }
 
   AccountReport {
@@ -102,13 +104,9 @@ pub fn of_account(books: Books, member: Str, holdups: [Holdup]) -> AccountReport
   }
 }
 
-// `holdups` are those of all jobs.
-pub fn of_job(books: Books, number: JobNumber, holdups: [Holdup]) -> JobReport {
+pub fn of_job(books: Books, number: JobNumber, fleet: Fleet) -> JobReport {
   claim result.job == number and is_true_of_job(books, result)
-  claim every holdup in result.holdups { holdups.has(holdup) }
-  claim every holdup in holdups {
-    if books.job(number).printing.has(holdup.printer) { result.holdups.has(holdup) }
-  }
+  claim result.holdups == holdups.of_job(books, number, fleet)
 
   job = books.job(number)
   JobReport {
@@ -121,7 +119,7 @@ pub fn of_job(books: Books, number: JobNumber, holdups: [Holdup]) -> JobReport {
     reserved: job.reserved,
     returned: job.returned(),
     trays: job.piles.map((place, sheets) => Pile { printer: place.0, tray: place.1, sheets }),
-    holdups: holdups.filter(holdup => job.printing.has(holdup.printer)),
+    holdups: holdups.of_job(books, number, fleet),
     failure: if job.stop is some(:failed(failure)) { failure } else { none },
   }
 }

@@ -4,11 +4,12 @@ part feeding, rules
 
 import json
 import ./books { Books, CopyId, Entry, JobNumber, Outcome }
+import ./holdups { Fleet }
 import ./job { Failure, Feed, Job, OutOfStep, Step, Ticket }
 import ./layout { Layout }
 import ./orders { Name, Order, RequestKey }
 import ./pages
-import ./protocol { Holdup, Incoming, Outgoing, Refused }
+import ./protocol { Incoming, Outgoing, Refused }
 import ./reports
 import ./schedule
 import ./site { Condition, Site }
@@ -230,11 +231,11 @@ fn Spooler.tell_waiters(edit self) {
 }
 
 fn Spooler.send_job(edit self, to: Connection, number: JobNumber) {
-  @send(to, :job(reports.of_job(@books, number, @holdups())))
+  @send(to, :job(reports.of_job(@books, number, @fleet())))
 }
 
 fn Spooler.send_account(edit self, to: Connection, member: Str) {
-  report = reports.of_account(@books, member, @holdups()) else fail explain(:unknown_member)
+  report = reports.of_account(@books, member, @fleet()) else fail explain(:unknown_member)
   @send(to, :account(report))
 }
 

@@ -34,7 +34,8 @@ fn print_line(member: Str, options: Str) -> Text {
 test "a job reserves its cost, and shows in its member's status alone" {
   var spooler = funded()
   job = `"job":1,"document":"d.pdf","state":"waiting","copies":2,"finished_copies":0,`
-    + `"charged":0,"reserved":24,"returned":0,"trays":[],"holdups":[]`
+    + `"charged":0,"reserved":24,"returned":0,"trays":[],`
+    + `"holdups":[{"printer":"hall","trouble":"offline"}]`
   expect spooler.say(
     kiosk,
     print_line("ann", `"paper":"a4","pages":"2,5-","copies":2,"color":true`),
@@ -202,7 +203,7 @@ const cancel_first = `{"type":"cancel","member":"ann","job":1}`
 
 // The first job's state, and what it has charged, reserved and returned.
 fn Spooler.first_job(self) -> (protocol.JobState, Int, Int, Int) {
-  report = reports.of_job(@books, 1, [])
+  report = reports.of_job(@books, 1, @fleet())
   (report.state, report.charged, report.reserved, report.returned)
 }
 
@@ -241,6 +242,13 @@ test "a member can cancel only their own job, and a finished one stays finished"
   for ticket in 1..=6 { _ = spooler.say(desk, printed(ticket)) }
   _ = spooler.say(kiosk, cancel_first)
   expect spooler.first_job() == (:done, 10, 0, 0)
+}
+
+// The job's state, and then each holdup's printer and trouble.
+fn Spooler.holdups_of(self, number: JobNumber) -> Text {
+  report = reports.of_job(@books, number, @fleet())
+  "{report.state.name}: "
+    + report.holdups.map(holdup => "{holdup.printer} {holdup.trouble.name}").join(", ")
 }
 
 const hall_hello = `{"type":"hello","printer":"hall","last_printed":0}`
@@ -282,7 +290,7 @@ test "a printer that's taken out of the config leaves the rest of its copy to an
   expect spooler.sheets_after(hall, hall_hello) == "3: #3 job 1 3/4"
   for ticket in 3..=7 { _ = spooler.say(hall, printed(ticket)) }
   expect spooler.first_job() == (:done, 10, 0, 0)
-  expect reports.of_job(spooler.books, 1, []).trays.map(pile => pile.sheets) == [1, 5]
+  expect reports.of_job(spooler.books, 1, spooler.fleet()).trays.map(pile => pile.sheets) == [1, 5]
 }
 
 type Loss = color | two_sides | paper
@@ -406,6 +414,9 @@ fn with_desk_held() -> Spooler {
 test "a printer that can't finish its copy does nothing else until it can" {
   var held = with_desk_held()
   expect held.sheets_after(kiosk, print_whole("bo", 1)) == ""
+  for number in 1..=2 {
+    expect held.holdups_of(number) == "waiting: desk held, hall offline"
+  }
 
   var spooler = Spooler.new(samples.three_printers(), held.books)
   expect spooler.sheets_after(desk, desk_hello_after(2)) == "2: #4 job 1 5/6"
@@ -419,6 +430,7 @@ test "a held printer is free once another has confirmed its copy's next sheet" {
   var spooler = with_desk_held()
   expect spooler.sheets_after(hall, hall_hello) == "3: #4 job 1 5/6"
   expect spooler.sheets_after(kiosk, print_whole("bo", 1)) == ""
+  expect spooler.holdups_of(2) == "waiting: "
   expect spooler.sheets_after(hall, printed(4)) == "2: #5 job 2 1/-, 3: #6 job 1 7/8"
   _ = spooler.say(hall, printed(6))
   expect spooler.first_job() == (:done, 8, 0, 0)
@@ -476,7 +488,7 @@ fn unprintable(ticket: Ticket, reason: Str) -> Text {
   json.object().put("type", "unprintable").put("ticket", ticket).put("reason", reason).finish()
 }
 
-fn Spooler.first_failure(self) -> Failure? { reports.of_job(@books, 1, []).failure }
+fn Spooler.first_failure(self) -> Failure? { reports.of_job(@books, 1, @fleet()).failure }
 
 // Desk and hall have each been sent the first sheet of one of Ann's three copies.
 fn at_two_printers() -> Spooler {
@@ -631,7 +643,7 @@ fn Spooler.shows_holdup(edit self, trouble: Str) -> Bool {
 
 test "a member's status says what's holding a copy up" {
   var spooler = under_way()
-  expect spooler.holdups().is_empty()
+  expect spooler.holdups_of(1) == "printing: "
   _ = spooler.say(desk, printed(1))
   _ = spooler.say(desk, `{"type":"jammed","ticket":2}`)
   expect spooler.shows_holdup("jammed")
@@ -653,6 +665,48 @@ test "a member isn't told of trouble at a printer that has none of their work" {
   expect spooler.shows_holdup("jammed")
   status = spooler.say(kiosk, `{"type":"status","member":"bo"}`)
   expect status.contains(`"state":"printing"`) and status.contains(`"holdups":[]`)
+}
+
+test "a waiting job is told of the trouble at the only printer that suits it" {
+  var spooler = funded()
+  _ = spooler.say(kiosk, print_whole("bo", 1, `,"color":true`))
+  expect spooler.holdups_of(1) == "waiting: hall offline"
+  _ = spooler.say(hall, `{"type":"hello","printer":"hall","last_printed":0,"empty_trays":["1"]}`)
+  expect spooler.holdups_of(1) == "waiting: hall out_of_paper"
+  _ = spooler.say(hall, `{"type":"jammed"}`)
+  expect spooler.holdups_of(1) == "waiting: hall jammed"
+
+  _ = spooler.say(hall, `{"type":"cleared"}`)
+  _ = spooler.say(kiosk, print_line("ann", `"paper":"a3","pages":"1-2"`))
+  _ = spooler.say(hall, printed(1))
+  expect spooler.holdups_of(1) == "waiting: hall out_of_paper"  // It's busy too.
+  _ = spooler.say(hall, `{"type":"refilled","tray":"1"}`)
+  expect spooler.holdups_of(1) == "waiting: "
+  _ = spooler.say(hall, `{"type":"empty","tray":"2","ticket":2}`)
+  expect spooler.holdups_of(1) == "waiting: hall out_of_paper"
+}
+
+test "a held printer's first trouble counts, and holdups are in the config's order" {
+  var reordered = with_one_sided_desk()
+  desk_printer = reordered.printers.swap_remove("desk") else panic("desk is in the config")
+  reordered.printers["desk"] = desk_printer
+  var spooler = Spooler.new(reordered, with_desk_held().books)
+  _ = spooler.say(kiosk, print_whole("bo", 1))
+  expect spooler.holdups_of(1) == "waiting: hall offline, desk offline"
+  _ = spooler.say(
+    desk,
+    `{"type":"hello","printer":"desk","last_printed":2,"jammed":true,"empty_trays":["1","2"]}`,
+  )
+  expect spooler.holdups_of(1) == "waiting: hall offline, desk jammed"
+  _ = spooler.say(desk, `{"type":"cleared"}`)
+  expect spooler.holdups_of(2) == "waiting: hall offline, desk held"
+}
+
+test "a printing job isn't told of an empty tray while its sheet is on its way" {
+  var spooler = under_way()
+  _ = spooler.say(desk, `{"type":"empty","tray":"1"}`)
+  _ = spooler.say(desk, `{"type":"empty","tray":"2"}`)
+  expect spooler.holdups_of(1) == "printing: "
 }
 
 test "the operator is told of each jam and empty tray, even those that a hello reports" {
@@ -679,7 +733,8 @@ test "a status has every open job, and the latest of the others" {
     _ = spooler.say(kiosk, `{"type":"cancel","member":"ann","job":` + "{number}}")
   }
 
-  report = reports.of_account(spooler.books, "ann", []) else panic("Ann has an account")
+  report =
+    reports.of_account(spooler.books, "ann", spooler.fleet()) else panic("Ann has an account")
   expect report.jobs.map(job => job.job) == [1] + List.filled_by(20, at => at + 11)
 }
 

@@ -1,0 +1,58 @@
+// Why a job isn't moving.
+import ./books { Books, JobNumber }
+import ./orders { Name }
+import ./protocol { Holdup, Trouble }
+import ./site { Condition, Site }
+
+// The printers in the config, and the condition of those that are connected.
+pub data Fleet { site: read Site, conditions: Map<Name, Condition> }
+
+pub fn of_job(books: Books, number: JobNumber, fleet: Fleet) -> List<Holdup> {
+  // Unless the job is waiting, it's told of all the trouble at its own printers, and of no other.
+  claim if not books.job(number).is_waiting() {
+    every holdup in result { books.job(number).printing.has(holdup.printer) }
+  }
+
+  claim if not books.job(number).is_waiting() {
+    every name, _ in books.job(number).printing {
+      if trouble_at(books, name, fleet) is some(trouble) {
+        any holdup in result { holdup.printer == name and holdup.trouble == trouble }
+      }
+    }
+  }
+
+  if books.job(number).is_waiting() { return of_waiting_job(books, number, fleet) }
+  books.holders.filter_map((name, holder) => {
+    if holder != number { return none }
+    Holdup { printer: name, trouble: try trouble_at(books, name, fleet) }
+  })
+}
+
+// If one printer that the job could go to has no trouble, the job is only waiting for its turn.
+fn of_waiting_job(books: Books, number: JobNumber, fleet: Fleet) -> List<Holdup> {
+  order = books.job(number).order
+  var holdups = List<Holdup>()
+  for name, printer in fleet.site.printers {
+    if not printer.suits(order) and books.held_for(name)?.job != number { continue }
+    if trouble_at(books, name, fleet) is some(trouble) {
+      holdups.push(Holdup { printer: name, trouble })
+    } else if printer.can_print_now(order, fleet.conditions[name]) {
+      return []
+    } else {
+      holdups.push(Holdup { printer: name, trouble: :out_of_paper })
+    }
+  }
+
+  holdups
+}
+
+// What keeps the printer from any job, whatever paper that needs.
+fn trouble_at(books: Books, name: Str, fleet: Fleet) -> Trouble? {
+  condition = fleet.conditions.get(name) else return :offline
+  if condition.is_jammed { return :jammed }
+  if books.held_for(name) is not none { return :held }
+
+  // Nothing else leaves a printer with a copy and no sheet.
+  progress = try books.progress_at(name)
+  if progress.sent is none { :out_of_paper } else { none }
+}
