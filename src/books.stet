@@ -274,7 +274,7 @@ fn Books.step(edit self, number: JobNumber, step: Step) {
     if job.printing.has(printer) { @open_copies[printer] = confirmed }
   }
 
-  if job.is_stopped() { @open_copies.retain((_, open) => open.job != number) }
+  if step is :cancel | :abandon(_) { @open_copies.retain((_, open) => open.job != number) }
 
   if step is :begin(printer) | :take_back(printer, _) { @holders[printer] = number }
   if step is :begin(printer) { @turns.record(printer, job.order.member, number) }

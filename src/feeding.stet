@@ -265,10 +265,8 @@ fn Spooler.take_back_if_able(edit self, name: Name) {
 
 fn Spooler.feed(edit self, name: Name) {
   proved require @books.sent_to(name) is none
-  claim every other: Text {
-    if @lacks_own_copy(other) { (old self).lacks_own_copy(other) }
-  }
-
+  proved require every other: Text { not @lacks_own_copy(other) }
+  claim every other: Text { not @lacks_own_copy(other) }
   claim not @idles(name) and leaves_others(old @books, @books, name)
   claim if @strands_copy(name) { (old self).strands_copy(name) }
 

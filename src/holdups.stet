@@ -7,6 +7,23 @@ import ./site { Condition, Site }
 // The printers in the config, and the condition of those that are connected.
 pub data Fleet { site: read Site, conditions: Map<Name, Condition> }
 
+// The job could go to this printer, or may come back to it.
+spec fn concerns(books: Books, number: JobNumber, fleet: Fleet, name: Text) -> Bool {
+  fleet.site.printers.get(name) is some(printer)
+    and books.jobs.get(number) is some(job)
+    and (printer.is_equipped_for(job.order) or books.held_for(name)?.job == number)
+}
+
+// The printer could begin the job now, or is only busy with another sheet.
+spec fn is_working(books: Books, number: JobNumber, fleet: Fleet, name: Text) -> Bool {
+  fleet.site.printers.get(name) is some(printer)
+    and fleet.conditions.get(name) is some(condition)
+    and books.jobs.get(number) is some(job)
+    and printer.is_ready_for(job.order, condition)
+    and books.held_for(name) is none
+    and (not books.holders.has(name) or books.sent_to(name) is not none)
+}
+
 pub fn of_job(books: Books, number: JobNumber, fleet: Fleet) -> List<Holdup> {
   // Unless the job is waiting, it's told of all the trouble at its own printers, and of no other.
   claim if not books.job(number).is_waiting() {
@@ -17,6 +34,24 @@ pub fn of_job(books: Books, number: JobNumber, fleet: Fleet) -> List<Holdup> {
     every name, _ in books.job(number).printing {
       if trouble_at(books, name, fleet) is some(trouble) {
         any holdup in result { holdup.printer == name and holdup.trouble == trouble }
+      }
+    }
+  }
+
+  // A waiting job is never called stuck while a printer is working for it, and otherwise it's told
+  // of just the printers that concern it.
+  claim if books.job(number).is_waiting() {
+    every holdup in result { concerns(books, number, fleet, holdup.printer) }
+  }
+
+  claim if books.job(number).is_waiting() {
+    if any name, _ in fleet.site.printers { is_working(books, number, fleet, name) } {
+      result.is_empty()
+    } else {
+      every name, _ in fleet.site.printers {
+        if concerns(books, number, fleet, name) {
+          any holdup in result { holdup.printer == name }
+        }
       }
     }
   }

@@ -309,7 +309,7 @@ fn Job.confirm(edit self, printer: Text) {
   confirmed = progress.confirmed + 1
   is_finished = confirmed == @order.layout.sheet_count()
   if is_finished { @finished += 1 }
-  if is_finished or @is_stopped() {
+  if is_finished or @stop is not none {
     _ = @printing.swap_remove(printer)
   } else {
     @printing[printer] = Progress { ..progress, confirmed, sent: none }
@@ -369,8 +369,12 @@ fn Job.take_back(edit self, printer: Str, copy_number: Int) {
 // A sheet that was already sent may yet come out, so its credit is held until its printer answers.
 fn Job.stop_early(edit self, take why: Stop) {
   if @is_stopped() or @has_ended() { fail OutOfStep {} }
+  spec before = self
   @stop = why
   @printing.retain((_, progress) => progress.sent is not none)
+  prove @printing.values().sum(progress => @order.layout.pages_on(progress.confirmed))
+    <= pages_left(@order, before.printing.values())
+  prove pages_left(@order, @handed_back) >= 0
   @reserved =
     @price * @printing.values().sum(progress => @order.layout.pages_on(progress.confirmed))
 }

@@ -31,18 +31,41 @@ pub fn Waiters.forget(edit self, connection: Connection) {
 
 // Removes and returns the waits whose jobs have ended.
 pub fn Waiters.take_ended(edit self, books: Books) -> List<(Connection, JobNumber)> {
-  var ended = List<(Connection, JobNumber)>()
-  for connection, numbers in @by_connection {
-    for number in numbers {
-      if books.job(number).has_ended() { ended.push((connection, number)) }
+  claim every wait in result {
+    (old self).has(wait.0, wait.1) and books.job(wait.1).has_ended()
+  }
+
+  claim every connection: Connection {
+    every number, job in books.jobs {
+      @has(connection, number) == ((old self).has(connection, number) and not job.has_ended())
     }
   }
 
-  if ended.is_empty() { return ended }
-  for _, edit numbers in @by_connection {
-    numbers.retain(number => not books.job(number).has_ended())
+  var ended = List<(Connection, JobNumber)>(), open = Map<Connection, List<JobNumber>>()
+  for connection, numbers in @by_connection {
+    invariant every seen: Connection {
+      every number, job in books.jobs {
+        (open.get(seen) is some(kept) and kept.has(number))
+          == (not _rest.has(seen) and @has(seen, number) and not job.has_ended())
+      }
+    }
+
+    var left = List<JobNumber>()
+    for at, number in numbers {
+      invariant every seen, job in books.jobs {
+        left.has(seen) == (numbers[..at].has(seen) and not job.has_ended())
+      }
+
+      if books.job(number).has_ended() {
+        ended.push((connection, number))
+      } else {
+        left.push(number)
+      }
+    }
+
+    if not left.is_empty() { open[connection] = left }
   }
 
-  @by_connection.retain((_, numbers) => not numbers.is_empty())
+  @by_connection = open
   ended
 }
