@@ -74,6 +74,12 @@ pub fn Books.progress_at(self, printer: Str) -> read Progress? {
 
 // The printer's open copy, if it no longer has it.
 pub fn Books.held_for(self, printer: Str) -> CopyId? {
+  claim match @open_copies.get(printer) {
+    some(kept) if @jobs.get(kept.job)?.printing.get(printer)?.number != kept.copy_number =>
+      result == kept
+    else => result is none
+  }
+
   open = try @open_copies.get(printer)
   has_it = @holders.get(printer) == open.job and @progress_at(printer)?.number == open.copy_number
   if has_it { none } else { open }

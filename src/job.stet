@@ -113,7 +113,11 @@ pub fn Job.has_waiting_copy(self) -> Bool {
 }
 
 // It has copies to go, and no printer has any of them.
-pub fn Job.is_waiting(self) -> Bool { @has_waiting_copy() and @printing.is_empty() }
+pub fn Job.is_waiting(self) -> Bool {
+  claim result == (@stop is none and @printing.is_empty() and @finished < @order.copies)
+
+  @has_waiting_copy() and @printing.is_empty()
+}
 
 pub fn Job.has_ended(self) -> Bool {
   claim if result { @reserved == 0 }
