@@ -39,7 +39,7 @@ SPEC.md is a short brief, so these were decided here. The owner may want them ot
 - To retire a printer, take it out of the config and restart. Its unanswered sheet is free, and another printer goes on from that sheet. A job that no remaining printer suits waits until one does, or until it's canceled.
 - If a new config leaves a printer without the paper, color or sides for its copy, the copy moves on once that printer has answered for its sheet. If any of it is out, that counts as its member's turn there.
 - A printer whose latest confirmed sheet belongs to an unfinished copy gets no other work until that copy is finished there, a later sheet of it is confirmed at another printer, or its job is canceled or fails. That lasts through restarts and retirement. If it no longer has the copy, it's *held*, and the log names the printer, job and member, once in each run of the worker.
-- If an earlier release gave a held printer other work, it gives that up once it has answered for its sheet, unless that sheet came out.
+- If an earlier release gave a held printer other work, it gives that up once it has answered for its sheet. But if any of that work came out, the copy was already interrupted, and the printer isn't held for it.
 - If a printer is put back in the config, or gets the ability back, its half-printed copy is its own again and goes on first, unless another printer has it or has printed more of it. A sheet that was written off is printed again, even if it had come out.
 - A key belongs to one member, and is kept for good. Using it for a different request is refused, and a refused request doesn't use it up.
 - `status` lists a member's open jobs and their latest 20. `wait` gives the receipt of any job.

@@ -66,7 +66,8 @@ A printer is sent one `sheet` at a time, with a `ticket`, the `document`, the `f
 **Pages and copies**
 - Each sheet has the right pages of the selected ranges on its front and back, and a copy has no sheet too many or too few. The ranges go upward, and stay inside the document.
 - While a copy is at a printer, it moves on by one sheet at each confirmation and never otherwise. No printer has copies of two jobs at once.
-- Short of a cancel, an unfinished copy leaves its printer only if the config no longer lets that printer do it, or if none of it is out and the printer can't go on. It keeps its number and its place, and no two of a job's unfinished copies have the same number.
+- Once a printer has confirmed a sheet of a copy, it's sent no sheet of any other until that copy is finished, goes on at another printer, or is canceled or fails. That holds for any config.
+- Short of a cancel or a failure, an unfinished copy leaves its printer only if the config no longer lets that printer do it, if none of it is out and the printer can't go on, or if the printer is held for another copy. It keeps its number and its place, and no two of a job's unfinished copies have the same number.
 - If a half-printed copy is waiting, and is the last thing that a free printer printed, that printer gets it back before any copy is begun anywhere, as long as the config lets it finish it.
 - At each printer, a job's sheets go to the output tray of its last one there, as long as the config has that tray.
 - A copy counts as finished when its last sheet is confirmed, and a job is done when all its copies are.
@@ -76,16 +77,19 @@ A printer is sent one `sheet` at a time, with a `ticket`, the `document`, the `f
 - The message that a printer is sent has the very sheet that its confirmation is charged for. Its ticket is higher than all before it, and isn't the one that the printer's hello named.
 - A sheet is written off only if its printer says that it didn't come out, or has been retired.
 - Credit is added, and a job is queued or canceled, only as a request for that member says, and one message does so at most once. A job gets the config's price for its paper and color. A refused request changes nothing.
-- A job never costs more than its quote, and one that ends uncanceled costs exactly that. A job that has ended holds no credit. An account's spent and reserved credits are the totals of its own jobs', and are never more than it was given.
+- A job fails only when a printer says `unprintable` of the sheet of it that it has yet to answer for, and it keeps that printer and reason. That sheet is free, and the job is stopped. The first cancel or failure stands, and no sheet of the job is sent after it.
+- A job never costs more than its quote, and one that's done costs exactly that. A job that has ended holds no credit. An account's spent and reserved credits are the totals of its own jobs', and are never more than it was given.
 
 **Printers and turns**
 - A sheet goes only to a printer that has its job's color and sides and isn't known to be jammed, from a tray that has its paper and isn't known to be empty.
 - A printer never begins a member's copy while it could do one for somebody whom it served longer ago. Beginning a copy sends its member to the back at that printer. They return to the front only if it's handed back with no sheet out.
-- After each message and at startup, no connected printer is without a sheet that it could print. No copy stays at a printer that has been retired, or at one that no longer suits it and has answered for its sheet.
+- After each message and at startup, no connected printer is without a sheet that it could print, unless it's held. No copy stays at a printer that has been retired, or at one that has answered for its sheet and no longer suits it or is held.
+- At most 500 connections have a `wait` open.
 
 **What a member is told**
 - An answer goes to whoever asked, and is about the member that they named. A `wait` is never given its receipt before the job has ended.
-- A job's report has its true state, copies and credits, and each tray that holds its sheets, with their count. It names no holdup at a printer that has none of its copies.
+- A job's report has its true state, copies, credits and failure, and each tray that holds its sheets, with their count. Unless it's `waiting`, it names no holdup at a printer that has none of its copies.
+- A `waiting` job has no holdups while some printer could begin it, or could but for being busy. Otherwise they name just the printers that suit it or are held for it.
 - An account's report has its true balance and all its open jobs, and nobody else's.
 
 The proofs begin once a line has been decoded, and end at the messages and entries that are handed to the worker's loop. Of that loop, it's proved just that it saves those entries before it sends those messages. src/rules.stet says what may be entered and sent.
@@ -94,11 +98,11 @@ The proofs don't rule out a panic. That a job is ready for each step that the sp
 
 ## What's only tested
 - Reading the text of page ranges, the JSON and sockets, and the wording of messages and receipts.
-- Keeping track of each printer's jams, empty trays and lost connections, and so which trouble a holdup names.
-- That a valid request is accepted, that a key is remembered, and that everyone who waits is answered.
+- Keeping track of each printer's jams, empty trays and lost connections, and so which trouble a holdup names. The order of holdups, and what's logged.
+- That a valid request is accepted, that a key is remembered, that everyone who waits is answered, and that a printer can still connect beside 500 waits.
 - The order of a member's own jobs, the choice of a job's first output tray, and a status's latest 20 jobs.
 - Restoring the books after a crash, refusing a damaged journal, and making the folder private.
 
-The tests play random days of jams, empty trays, lost connections, cancels and restarts. On some days printers are retired and put back, or change their abilities or output trays, and prices change. They compare each sheet, each turn and members' statuses with a model of the paper that comes out. They also kill the worker, cut its power and fail its disk as it writes.
+The tests play random days of jams, empty trays, lost connections, cancels, unprintable sheets and restarts. On some days printers are retired and put back, or change their abilities or output trays, and prices change. They compare each sheet, each turn and members' statuses with a model of the paper that comes out. They also kill the worker, cut its power and fail its disk as it writes.
 
 It all relies on each printer reporting truthfully, and remembering `last_printed`.
