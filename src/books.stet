@@ -1,6 +1,6 @@
 // Every account and job. They change only by entries, so the entries alone can rebuild them.
 import ./job { Feed, Job, OutOfStep, Progress, Step, Ticket }
-import ./orders { Credits, Name, Order, PagePrice, RequestKey }
+import ./orders { Credits, Name, Order, Prices, RequestKey }
 import ./turns { Turns }
 
 // Jobs are numbered from 1, in the order that they were accepted.
@@ -55,7 +55,7 @@ pub type Books {
 
 pub type Entry =
   | grant(Name, Credits)
-  | accept(Order, PagePrice)
+  | accept(Order, Prices)
   | step(JobNumber, Step)
   | remember(Name, RequestKey, Outcome)
 
@@ -107,8 +107,8 @@ pub spec fn Books.account_of(self, member: Text) -> Account {
 pub spec fn Books.owed_at(self, printer: Text, member: Text) -> Int {
   number = @holders.get(printer) else return 0
   job = @jobs.get(number) else return 0
-  sheet = job.next_sheet(printer) else return 0
-  if job.order.member == member { sheet.page_count() * job.price } else { 0 }
+  progress = job.printing.get(printer) else return 0
+  if job.order.member == member { job.order.sheet_cost(progress.confirmed, job.prices) } else { 0 }
 }
 
 // The entry's step, if it's a step of one of this member's jobs.
@@ -175,11 +175,11 @@ pub fn Books.apply(edit self, entry: Entry) {
   }
 
   claim if succeeds {
-    if entry is :accept(order, price) {
+    if entry is :accept(order, prices) {
       @jobs.size == (old @jobs).size + 1
         and @jobs.get(@jobs.size) is some(job)
         and job.order == order
-        and job.price == price
+        and job.prices == prices
     } else {
       @jobs.size == (old @jobs).size
     }
@@ -227,7 +227,7 @@ pub fn Books.apply(edit self, entry: Entry) {
 
   match entry {
     :grant(member, credits) => @grant(member, credits)
-    :accept(order, price) => @accept(order, price)
+    :accept(order, prices) => @accept(order, prices)
     :step(number, step) => @step(number, step)
     :remember(member, key, outcome) => @outcomes[(member, key)] = outcome
   }
@@ -240,14 +240,14 @@ fn Books.grant(edit self, member: Str, credits: Credits) {
   @accounts[member] = Account { ..account, granted }
 }
 
-fn Books.accept(edit self, order: Order, price: PagePrice) {
+fn Books.accept(edit self, order: Order, prices: Prices) {
   // An order is accepted whenever its member can pay for all of it.
   claim succeeds
     == ((old @accounts).get(order.member) is some(account)
-      and order.quote(price) <= account.available())
+      and order.quote(prices) <= account.available())
 
   edit account = @accounts.get(order.member) else fail Refusal.unknown_member
-  job = Job.new(order, price)
+  job = Job.new(order, prices)
   if job.reserved > account.available() {
     fail Refusal.too_little_credit(job.reserved, account.available())
   }

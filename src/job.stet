@@ -1,6 +1,6 @@
 // One job's progress and its money, from when it's accepted until its last sheet.
 import ./layout { Sheet }
-import ./orders { Credits, Name, Order, PagePrice }
+import ./orders { Credits, Name, Order, Prices }
 
 // Identifies one attempt to print one sheet.
 pub type Ticket = Int
@@ -25,7 +25,7 @@ pub type Stop = canceled | failed(Failure)
 
 pub type Job {
   pub readonly order: Order,
-  pub readonly price: PagePrice,
+  pub readonly prices: Prices,
   pub readonly begun: Size = 0,
   pub readonly finished: Size = 0,
   // The copy that each printer is working on.
@@ -57,29 +57,27 @@ pub type Job {
       <= if 1 <= number <= @begun { 1 } else { 0 }
   }
 
-  // Exactly the pages that may still come out are reserved. After a stop, those are the pages of
-  // the sheets that had already been sent.
+  // Exactly the sheets that may still come out are reserved. After a stop, those are the sheets
+  // that had already been sent.
   claim if not @is_stopped() {
     @reserved
-      == @price * (
-        (@order.copies - @begun) * @order.layout.pages.count
-          + pages_left(@order, @printing.values()) + pages_left(@order, @handed_back)
-      )
+      == (@order.copies - @begun) * @order.cost_from(0, @prices)
+        + cost_left(@order, @prices, @printing.values())
+        + cost_left(@order, @prices, @handed_back)
   }
   claim if @is_stopped() {
-    @reserved
-      == @price * @printing.values().sum(progress => @order.layout.pages_on(progress.confirmed))
+    @reserved == @printing.values().sum(progress => @order.sheet_cost(progress.confirmed, @prices))
   }
   claim if @is_stopped() {
     every _, progress in @printing { progress.sent is not none }
   }
 
   // However often it jams, a job never costs more than its quote, and a whole one costs just that.
-  claim @charged + @reserved <= @order.quote(@price)
-  claim @is_stopped() or @charged + @reserved == @order.quote(@price)
+  claim @charged + @reserved <= @order.quote(@prices)
+  claim @is_stopped() or @charged + @reserved == @order.quote(@prices)
 
-spec fn pages_left(order: Order, copies: [Progress]) -> Int {
-  copies.sum(progress => order.layout.pages_from(progress.confirmed))
+spec fn cost_left(order: Order, prices: Prices, copies: [Progress]) -> Int {
+  copies.sum(progress => order.cost_from(progress.confirmed, prices))
 }
 
 // Everything that can happen to a job. A name is that of the printer where it happens.
@@ -96,12 +94,12 @@ pub type Step =
 // The step makes no sense for the job as it stands.
 pub data OutOfStep {}
 
-pub fn Job.new(take order: Order, price: PagePrice) -> Job {
-  claim result.order == order and result.price == price and not result.is_stopped()
+pub fn Job.new(take order: Order, prices: Prices) -> Job {
+  claim result.order == order and result.prices == prices and not result.is_stopped()
   claim result.begun == 0 and result.charged == 0 and result.piles.is_empty()
 
-  reserved = order.quote(price)
-  Job { order, price, reserved }
+  reserved = order.quote(prices)
+  Job { order, prices, reserved }
 }
 
 pub fn Job.is_stopped(self) -> Bool { @stop is not none }
@@ -127,7 +125,7 @@ pub fn Job.has_ended(self) -> Bool {
 }
 
 // The credit that was reserved for this job and has gone back to its member.
-pub fn Job.returned(self) -> Int { @order.quote(@price) - @charged - @reserved }
+pub fn Job.returned(self) -> Int { @order.quote(@prices) - @charged - @reserved }
 
 // The first unconfirmed sheet of the printer's copy.
 pub fn Job.next_sheet(self, printer: Str) -> Sheet? {
@@ -155,7 +153,7 @@ spec fn Job.lands_in(self, step: Step, place: (Text, Text)) -> Bool {
 
 pub fn Job.apply(edit self, step: Step) {
   claim if fails { identical(self, old self) }
-  claim @order == old @order and @price == old @price
+  claim @order == old @order and @prices == old @prices
   claim @charged + @reserved <= old @charged + old @reserved
   claim every printer, _ in @printing {
     (old @printing).has(printer)
@@ -226,11 +224,11 @@ pub fn Job.apply(edit self, step: Step) {
     }
   }
 
-  // Only a confirmation costs anything, and it costs the pages on the sheet that was sent.
+  // Only a confirmation costs anything, and it costs the sheet that was sent.
   claim if succeeds {
     if step is :confirm(printer) {
-      (old self).next_sheet(printer) is some(sheet)
-        and @charged == old @charged + sheet.page_count() * @price
+      (old @printing).get(printer) is some(progress)
+        and @charged == old @charged + @order.sheet_cost(progress.confirmed, @prices)
     } else {
       @charged == old @charged
     }
@@ -274,10 +272,12 @@ fn Job.begin(edit self, printer: Str) {
     spec resumed = progress
     @printing[printer] = progress
     prove before.handed_back == @handed_back + [resumed]
-    prove pages_left(@order, @handed_back)
-      == pages_left(@order, before.handed_back) - @order.layout.pages_from(resumed.confirmed)
-    prove pages_left(@order, @printing.values())
-      == pages_left(@order, before.printing.values()) + @order.layout.pages_from(resumed.confirmed)
+    prove cost_left(@order, @prices, @handed_back)
+      == cost_left(@order, @prices, before.handed_back)
+        - @order.cost_from(resumed.confirmed, @prices)
+    prove cost_left(@order, @prices, @printing.values())
+      == cost_left(@order, @prices, before.printing.values())
+        + @order.cost_from(resumed.confirmed, @prices)
   } else {
     @begun += 1
     @printing[printer] = Progress { number: @begun }
@@ -289,8 +289,8 @@ fn Job.begin(edit self, printer: Str) {
           + if number == @begun { 1 } else { 0 }
     }
 
-    prove pages_left(@order, @printing.values())
-      == pages_left(@order, before.printing.values()) + @order.layout.pages.count
+    prove cost_left(@order, @prices, @printing.values())
+      == cost_left(@order, @prices, before.printing.values()) + @order.cost_from(0, @prices)
   }
 }
 
@@ -306,7 +306,7 @@ fn Job.confirm(edit self, printer: Text) {
   @piles.get_or_insert((printer, sent.output_tray), 0) += 1
   @last_trays[printer] = sent.output_tray
 
-  cost = @order.layout.pages_on(progress.confirmed) * @price
+  cost = @order.sheet_cost(progress.confirmed, @prices)
   @reserved -= cost
   @charged += cost
 
@@ -324,7 +324,7 @@ fn Job.spoil(edit self, printer: Str) {
   progress = @printing.get(printer) else fail OutOfStep {}
   if progress.sent is none { fail OutOfStep {} }
   if @is_stopped() {
-    @reserved -= @order.layout.pages_on(progress.confirmed) * @price
+    @reserved -= @order.sheet_cost(progress.confirmed, @prices)
     _ = @printing.swap_remove(printer)
   } else {
     @printing[printer] = Progress { ..progress, sent: none }
@@ -339,10 +339,11 @@ fn Job.hand_back(edit self, printer: Str) {
   @handed_back.push(progress)
   _ = @printing.swap_remove(printer)
   prove not @is_stopped()
-  prove pages_left(@order, @handed_back)
-    == pages_left(@order, before.handed_back) + @order.layout.pages_from(moved.confirmed)
-  prove pages_left(@order, @printing.values())
-    == pages_left(@order, before.printing.values()) - @order.layout.pages_from(moved.confirmed)
+  prove cost_left(@order, @prices, @handed_back)
+    == cost_left(@order, @prices, before.handed_back) + @order.cost_from(moved.confirmed, @prices)
+  prove cost_left(@order, @prices, @printing.values())
+    == cost_left(@order, @prices, before.printing.values())
+      - @order.cost_from(moved.confirmed, @prices)
 }
 
 fn Job.take_back(edit self, printer: Str, copy_number: Int) {
@@ -353,10 +354,11 @@ fn Job.take_back(edit self, printer: Str, copy_number: Int) {
   @printing[printer] = @handed_back.remove(at)
   prove @handed_back == before.handed_back.without(at)
   prove @printing.values() == before.printing.values() + [resumed]
-  prove pages_left(@order, @handed_back)
-    == pages_left(@order, before.handed_back) - @order.layout.pages_from(resumed.confirmed)
-  prove pages_left(@order, @printing.values())
-    == pages_left(@order, before.printing.values()) + @order.layout.pages_from(resumed.confirmed)
+  prove cost_left(@order, @prices, @handed_back)
+    == cost_left(@order, @prices, before.handed_back) - @order.cost_from(resumed.confirmed, @prices)
+  prove cost_left(@order, @prices, @printing.values())
+    == cost_left(@order, @prices, before.printing.values())
+      + @order.cost_from(resumed.confirmed, @prices)
   prove every number: Int {
     @handed_back.count(progress => progress.number == number)
       == before.handed_back.count(progress => progress.number == number)
@@ -376,9 +378,8 @@ fn Job.stop_early(edit self, take why: Stop) {
   spec before = self
   @stop = why
   @printing.retain((_, progress) => progress.sent is not none)
-  prove @printing.values().sum(progress => @order.layout.pages_on(progress.confirmed))
-    <= pages_left(@order, before.printing.values())
-  prove pages_left(@order, @handed_back) >= 0
-  @reserved =
-    @price * @printing.values().sum(progress => @order.layout.pages_on(progress.confirmed))
+  prove @printing.values().sum(progress => @order.sheet_cost(progress.confirmed, @prices))
+    <= cost_left(@order, @prices, before.printing.values())
+  prove cost_left(@order, @prices, @handed_back) >= 0
+  @reserved = @printing.values().sum(progress => @order.sheet_cost(progress.confirmed, @prices))
 }

@@ -6,7 +6,7 @@ fn Job.print_sheet(edit self, printer: Name) {
 }
 
 test "each confirmed sheet turns its pages from reserved to charged" {
-  var job = Job.new(samples.order("ann", page_count: 3, copies: 2), price: 5)
+  var job = Job.new(samples.order("ann", page_count: 3, copies: 2), samples.prices(5))
   expect (job.charged, job.reserved) == (0, 30)
 
   job.apply(:begin("desk"))
@@ -22,7 +22,7 @@ test "each confirmed sheet turns its pages from reserved to charged" {
 }
 
 test "a spoiled sheet is free, and is the next one again" {
-  var job = Job.new(samples.order("ann", page_count: 6, copies: 1), price: 1)
+  var job = Job.new(samples.order("ann", page_count: 6, copies: 1), samples.prices(1))
   job.apply(:begin("desk"))
   job.print_sheet("desk")
   job.apply(:feed("desk", samples.feed(2)))
@@ -31,7 +31,7 @@ test "a spoiled sheet is free, and is the next one again" {
 }
 
 test "two printers each work on a copy of their own" {
-  var job = Job.new(samples.order("ann", page_count: 4, copies: 2), price: 1)
+  var job = Job.new(samples.order("ann", page_count: 4, copies: 2), samples.prices(1))
   job.apply(:begin("desk"))
   job.apply(:begin("hall"))
   job.print_sheet("hall")
@@ -40,7 +40,7 @@ test "two printers each work on a copy of their own" {
 }
 
 test "a sheet can't be confirmed before it's sent, or twice" {
-  var job = Job.new(samples.order("ann", page_count: 4, copies: 1), price: 1)
+  var job = Job.new(samples.order("ann", page_count: 4, copies: 1), samples.prices(1))
   job.apply(:begin("desk"))
   expect job.apply(:confirm("desk")) fails OutOfStep {}
   job.print_sheet("desk")
@@ -48,7 +48,7 @@ test "a sheet can't be confirmed before it's sent, or twice" {
 }
 
 test "confirmed sheets are counted in the trays that they went to" {
-  var job = Job.new(samples.order("ann", page_count: 4, copies: 2), price: 1)
+  var job = Job.new(samples.order("ann", page_count: 4, copies: 2), samples.prices(1))
   job.apply(:begin("desk"))
   job.apply(:begin("hall"))
   for _ in 0..2 { job.print_sheet("desk") }

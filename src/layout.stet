@@ -28,9 +28,6 @@ pub fn Layout.pages_before(self, index: Int) -> Int {
 
 pub fn Layout.pages_on(self, index: Int) -> Int { @pages_before(index + 1) - @pages_before(index) }
 
-// How many pages are on this sheet and those after it.
-pub fn Layout.pages_from(self, index: Int) -> Int { @pages.count - @pages_before(index) }
-
 pub fn Layout.sheet(self, index: Int) -> Sheet {
   require 0 <= index < @sheet_count()
   spec wanted = listed(@pages.ranges)

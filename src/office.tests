@@ -4,10 +4,10 @@ import json
 import random
 import ./books { Books, Entry }
 import ./job { Failure }
-import ./orders { Name }
+import ./orders { Name, Prices }
 import ./protocol { Holdup, Incoming, JobReport, Outgoing, Pile, Sheet }
 import ./samples
-import ./site { PaperPrices, Site }
+import ./site { Site }
 import ./spooler { Spooler }
 
 type Member = ann | bo | cy
@@ -399,7 +399,7 @@ fn Office.lend(edit self, model: Model, offset: Int) {
 fn Office.config(self) -> Site {
   var config = samples.three_printers()
   for _, edit prices in config.prices {
-    prices = PaperPrices { mono: prices.mono * @markup, color: prices.color * @markup }
+    prices = Prices { mono: prices.mono * @markup, color: prices.color * @markup }
   }
 
   for machine in @machines {

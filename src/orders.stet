@@ -9,6 +9,16 @@ pub type Credits = Int where 0 <= it <= max_credits
 pub type Copies = Int where 1 <= it <= 1_000_000
 pub type PagePrice = Int where 0 <= it <= 1000
 
+// The price of one printed side of some paper.
+pub data Prices { mono: PagePrice, color: PagePrice }
+
+pub Prices is Bytes {
+  version = 2
+
+  // Earlier releases saved one price for a job, since its sides were all alike.
+  fn upgrade(take old: PagePrice) -> Prices { Prices { mono: old, color: old } }
+}
+
 // The name of a member, a printer, a tray or a paper size. There are no capitals, so that "Ann" and
 // "ann" can't become two accounts.
 pub type Name = Text
@@ -33,5 +43,23 @@ pub data Order {
 
 pub Order is Bytes
 
-// What the order costs if every sheet is printed. A blank back is free.
-pub fn Order.quote(self, price: PagePrice) -> Credits { @copies * @layout.pages.count * price }
+fn Order.side_price(self, prices: Prices) -> PagePrice {
+  if @is_color { prices.color } else { prices.mono }
+}
+
+// What this sheet of a copy costs. A blank back is free.
+pub fn Order.sheet_cost(self, index: Int, prices: Prices) -> Int {
+  @layout.pages_on(index) * @side_price(prices)
+}
+
+// What this sheet of a copy and those after it cost.
+pub spec fn Order.cost_from(self, index: Int, prices: Prices) -> Int {
+  range_list(index, @layout.sheet_count()).sum(at => @sheet_cost(at, prices))
+}
+
+// What the order costs if every sheet is printed.
+pub fn Order.quote(self, prices: Prices) -> Credits {
+  claim result == @copies * @cost_from(0, prices)
+
+  @copies * @layout.pages.count * @side_price(prices)
+}

@@ -17,7 +17,7 @@ pub spec fn is_true_of_job(books: Books, report: JobReport) -> Bool {
     and report.finished_copies == job.finished
     and report.charged == job.charged
     and report.reserved == job.reserved
-    and report.charged + report.reserved + report.returned == job.order.quote(job.price)
+    and report.charged + report.reserved + report.returned == job.order.quote(job.prices)
     and are_trays_of(job, report.trays)
     and (report.state is :waiting
       or every holdup in report.holdups { job.printing.has(holdup.printer) })
@@ -29,7 +29,7 @@ spec fn is_state_of(job: Job, state: JobState) -> Bool {
   match state {
     :waiting => not job.is_stopped() and not is_at_printer and not is_whole
     :printing => not job.is_stopped() and is_at_printer
-    :done => not job.is_stopped() and is_whole and job.charged == job.order.quote(job.price)
+    :done => not job.is_stopped() and is_whole and job.charged == job.order.quote(job.prices)
     :canceling => job.stop is some(:canceled) and is_at_printer
     :canceled => job.stop is some(:canceled) and not is_at_printer and job.reserved == 0
     :failing => job.stop is some(:failed(_)) and is_at_printer

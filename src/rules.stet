@@ -30,9 +30,9 @@ spec fn Spooler.is_asked_for(self, entry: Entry, from: Connection, message: Inco
       and request.member == member
       and request.credits == credits
       and @is_unused(member, request.key)
-    :accept(order, price) => message is :print(request)
+    :accept(order, prices) => message is :print(request)
       and is_order_of(request, order)
-      and @site.price_of(order) == price
+      and @site.prices_for(order) == prices
       and @is_unused(order.member, request.key)
     :remember(member, key, _) => @is_unused(member, key) and match message {
       :credit(request) => request.member == member and request.key == key

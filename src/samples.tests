@@ -2,7 +2,7 @@
 import json
 import ./job { Feed, Ticket }
 import ./layout { Layout }
-import ./orders { Copies, Name, Order }
+import ./orders { Copies, Name, Order, PagePrice, Prices }
 import ./pages { Page }
 import ./site { Site }
 
@@ -12,6 +12,9 @@ pub fn order(member: Name, page_count: Page, copies: Copies) -> Order {
   layout = Layout { pages: selection, is_two_sided: true }
   Order { member, document: "{member}.pdf", layout, copies, paper: "a4", is_color: false }
 }
+
+// Color costs four times as much.
+pub fn prices(mono: PagePrice) -> Prices { Prices { mono, color: 4 * mono } }
 
 pub fn feed(ticket: Ticket) -> Feed { Feed { ticket, paper_tray: "1", output_tray: "top" } }
 

@@ -9,8 +9,8 @@ fn with_orders(orders: [Order]) -> Books {
 }
 
 fn add_order(edit books: Books, order: Order) {
-  books.apply(:grant(order.member, order.quote(1)))
-  books.apply(:accept(order, 1))
+  books.apply(:grant(order.member, order.quote(samples.prices(1))))
+  books.apply(:accept(order, samples.prices(1)))
 }
 
 fn leaflets(member: Name, copies: Copies) -> Order { samples.order(member, page_count: 1, copies) }

@@ -1,13 +1,10 @@
 // The operator's config: the printers, what each can do, and the prices.
 import json { Json }
-import ./orders { Name, Order, PagePrice }
+import ./orders { Name, Order, Prices }
 
-pub data Site { prices: Map<Name, PaperPrices>, printers: Map<Name, Printer> }
+pub data Site { prices: Map<Name, Prices>, printers: Map<Name, Printer> }
   where printers.all((_, printer) => printer.paper_trays.all((_, paper) => prices.has(paper))),
     "every paper size in a tray needs a price"
-
-// The price of one printed side.
-pub data PaperPrices { mono: PagePrice, color: PagePrice }
 
 pub data Printer {
   color: Bool = false,
@@ -42,16 +39,12 @@ pub spec fn Printer.is_ready_for(self, order: Order, condition: Condition) -> Bo
 }
 
 // None if no printer here could ever do the order.
-pub fn Site.price_of(self, order: Order) -> PagePrice? {
+pub fn Site.prices_for(self, order: Order) -> Prices? {
   claim (result is not none) == any _, printer in @printers { printer.is_equipped_for(order) }
-  claim if result is some(price) {
-    @prices.get(order.paper) is some(listed)
-      and price == if order.is_color { listed.color } else { listed.mono }
-  }
+  claim if result is not none { result == @prices.get(order.paper) }
 
   if not @printers.any((_, printer) => printer.suits(order)) { return none }
-  prices = @prices.get(order.paper) else panic("every paper size in a tray has a price")
-  if order.is_color { prices.color } else { prices.mono }
+  @prices.get(order.paper) else panic("every paper size in a tray has a price")
 }
 
 pub fn Printer.suits(self, order: Order) -> Bool {

@@ -21,10 +21,10 @@ test "a printer needs the order's paper, color and sides" {
 test "the price follows the paper and the color" {
   site = samples.three_printers()
   plain = samples.order("ann", page_count: 2, copies: 1)
-  expect site.price_of(plain) == 1
-  expect site.price_of(Order { ..plain, is_color: true }) == 4
-  expect site.price_of(Order { ..plain, paper: "a3" }) == 2
-  expect site.price_of(Order { ..plain, paper: "letter" }) is none
+  a4 = site.prices_for(plain) else panic("desk has A4")
+  expect plain.sheet_cost(0, a4) == 2 and Order { ..plain, is_color: true }.sheet_cost(0, a4) == 8
+  expect site.prices_for(Order { ..plain, paper: "a3" }) == Prices { mono: 2, color: 8 }
+  expect site.prices_for(Order { ..plain, paper: "letter" }) is none
 }
 
 test "another tray with the same paper stands in for an empty one" {

@@ -164,12 +164,12 @@ fn Spooler.accept(edit self, request: protocol.Print) -> JobNumber {
     fail key_reused()
   }
 
-  price = @site.price_of(order) else fail Refused {
+  prices = @site.prices_for(order) else fail Refused {
     reason: :no_suitable_printer,
     message: "no printer here has that paper, color and number of sides",
   }
 
-  @enter(:accept(order, price))
+  @enter(:accept(order, prices))
   number = @books.jobs.size
   if request.key is some(key) { @enter(:remember(request.member, key, :accepted(number))) }
   number

@@ -475,7 +475,7 @@ test "staff are told once that a printer is held, and again after a restart" {
 // Earlier releases gave such a printer other work, and their journals still have to open.
 test "a held printer gives up other work that it was sent and hasn't printed" {
   var books = with_desk_held().books
-  books.apply(:accept(samples.order("bo", page_count: 1, copies: 1), 1))
+  books.apply(:accept(samples.order("bo", page_count: 1, copies: 1), samples.prices(1)))
   books.apply(:step(2, :begin("desk")))
   books.apply(:step(2, :feed("desk", samples.feed(4))))
 
