@@ -16,6 +16,14 @@ last_printed = 0
 attempts = 0
 
 
+def describe(sheet):
+    if "layout" in sheet:
+        pages = f"{sheet['front_pages']}/{sheet.get('back_pages', '-')} as {sheet['layout']}"
+    else:
+        pages = f"{sheet['front']}/{sheet.get('back', '-')}"
+    return f"{sheet['document']} copy {sheet['copy']} pages {pages}"
+
+
 def serve(worker):
     global last_printed, attempts
 
@@ -39,8 +47,7 @@ def serve(worker):
             say("cleared")
             continue
 
-        sides = f"{message['front']}/{message.get('back', '-')}"
-        print(f"{message['document']} copy {message['copy']} pages {sides}", flush=True)
+        print(describe(message), flush=True)
         last_printed = message["ticket"]
         say("printed", ticket=last_printed)
 

@@ -6,6 +6,7 @@
   "printers": {
     "desk": {
       "two_sided": true,
+      "layouts": true,
       "paper_trays": {"1": "a4", "2": "a4"},
       "output_trays": ["top"]
     },
@@ -16,6 +17,7 @@
     "hall": {
       "color": true,
       "two_sided": true,
+      "layouts": true,
       "paper_trays": {"1": "a4", "2": "a3"},
       "output_trays": ["left", "right"]
     }

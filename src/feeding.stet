@@ -310,18 +310,25 @@ fn Spooler.send_sheet(edit self, name: Name, number: JobNumber, sent: Feed) {
   job = @books.job(number)
   progress = job.printing[name]
   sheet = job.next_sheet(name) else panic("the printer has a copy of this job")
-  message = protocol.Sheet {
+  var message = protocol.Sheet {
     ticket: sent.ticket,
     job: number,
     document: job.order.document,
     copy_number: progress.number,
     sheet: progress.confirmed + 1,
     sheets: job.order.layout.sheet_count(),
-    front: sheet.front,
-    back: sheet.back,
     color: job.order.is_color,
     paper_tray: sent.paper_tray,
     output_tray: sent.output_tray,
+  }
+
+  if job.order.layout.style is :one_up {
+    message.front = sheet.front[0]
+    message.back = sheet.back.map(places => Page(places[0]))
+  } else {
+    message.layout = job.order.layout.style
+    message.front_pages = sheet.front
+    message.back_pages = sheet.back
   }
 
   @send(@links[name].connection, :sheet(message))

@@ -27,7 +27,7 @@ test "a spoiled sheet is free, and is the next one again" {
   job.print_sheet("desk")
   job.apply(:feed("desk", samples.feed(2)))
   job.apply(:spoil("desk"))
-  expect job.charged == 2 and job.next_sheet("desk") == Sheet { front: 3, back: 4 }
+  expect job.charged == 2 and job.next_sheet("desk") == Sheet { front: [3], back: [4] }
 }
 
 test "two printers each work on a copy of their own" {
@@ -35,7 +35,7 @@ test "two printers each work on a copy of their own" {
   job.apply(:begin("desk"))
   job.apply(:begin("hall"))
   job.print_sheet("hall")
-  expect job.next_sheet("desk")?.front == 1 and job.next_sheet("hall")?.front == 3
+  expect job.next_sheet("desk")?.front == [1] and job.next_sheet("hall")?.front == [3]
   expect job.apply(:begin("attic")) fails OutOfStep {}
 }
 

@@ -2,50 +2,125 @@
 //
 // A sheet is worked out from its index alone. So wherever printing resumes, fronts and backs are
 // paired as they would have been without the break.
+//
+// A copy's printed sides are numbered from 1, in the order that they're printed. Positions among
+// the selected pages count from 1 too, and the places on a side from 0.
 import bytes { Bytes }
-import ./pages { Page, Selection, listed }
+import cli
+import json { Json }
+import ./pages { Page, Selection, listed, max_pages }
 
-pub data Layout { pages: Selection, is_two_sided: Bool }
+// What members call a layout, and how many places for pages it has on each side.
+pub table Style | places: Int {
+  one_up        | 1
+  two_up        | 2
+  four_up       | 4
+  booklet       | 2
+}
+
+pub Style is Json, cli.Cli {
+  one_up as "1up"
+  two_up as "2up"
+  four_up as "4up"
+}
+
+pub data Layout { pages: Selection, is_two_sided: Bool, style: Style = :one_up }
 pub Layout is Bytes
 
-pub data Sheet { front: Page, back: Page? }
+// The document's page that's in a place, or 0 if it's empty.
+pub type Place = Int where 0 <= it <= max_pages
 
-pub spec fn Sheet.page_count(self) -> Int {
-  if @back is none { 1 } else { 2 }
+// Each side's places go from left to right, and then downward. A blank back is left out.
+pub data Sheet { front: List<Place>, back: List<Place>? }
+
+// The selected page at this position, or 0 past the last.
+spec fn Layout.selected(self, position: Int) -> Int {
+  if 1 <= position <= @pages.count { listed(@pages.ranges)[position - 1] } else { 0 }
+}
+
+// A booklet's length, with the empty places at its end.
+fn Layout.padded_count(self) -> Int {
+  claim result % 4 == 0 and @pages.count <= result < @pages.count + 4
+
+  (@pages.count + 3) / 4 * 4
+}
+
+pub fn Layout.side_count(self) -> Page {
+  match @style {
+    :one_up => @pages.count
+    :two_up => (@pages.count + 1) / 2
+    :four_up => (@pages.count + 3) / 4
+    :booklet => if @pages.count == 1 { 1 } else { @padded_count() / 2 }
+  }
 }
 
 pub fn Layout.sheet_count(self) -> Page {
-  // There's room for every page, and no sheet is blank.
-  claim @pages_before(result) == @pages.count and @pages_before(result - 1) < @pages.count
+  // There's room for every side, and no sheet is blank.
+  claim @sides_before(result) == @side_count() and @sides_before(result - 1) < @side_count()
 
-  if @is_two_sided { (@pages.count + 1) / 2 } else { @pages.count }
+  if @is_two_sided { (@side_count() + 1) / 2 } else { @side_count() }
 }
 
-// How many pages are on the sheets before this one.
-pub fn Layout.pages_before(self, index: Int) -> Int {
-  min(if @is_two_sided { index * 2 } else { index }, @pages.count)
+// How many sides are printed on the sheets before this one.
+pub fn Layout.sides_before(self, index: Int) -> Int {
+  min(if @is_two_sided { index * 2 } else { index }, @side_count())
 }
 
-pub fn Layout.pages_on(self, index: Int) -> Int { @pages_before(index + 1) - @pages_before(index) }
+// The numbers of a sheet's front, and of its back if that's printed.
+pub fn Layout.sides_of(self, index: Int) -> (Int, Int?) {
+  front = @sides_before(index) + 1
+  (front, if front < @sides_before(index + 1) { front + 1 } else { none })
+}
+
+// Which of the selected pages goes in a place. It's past the last if the place is empty.
+fn Layout.position_of(self, side: Int, place: Int) -> Int {
+  match @style {
+    :one_up => side
+    :two_up => 2 * (side - 1) + place + 1
+    :four_up => 4 * (side - 1) + place + 1
+    // The first half is on the right of each front and the left of each back.
+    :booklet => if place == side % 2 { side } else { @padded_count() + 1 - side }
+  }
+}
+
+fn Layout.pages_on(self, side: Int) -> List<Place> {
+  List.filled_by(@style.places, place => {
+    position = @position_of(side, place)
+    if position <= @pages.count { Place(@pages.page_at(position - 1)) } else { 0 }
+  })
+}
+
+// The places hold the selected pages in order, starting after this many.
+spec fn Layout.runs_on_from(self, skipped: Int, places: [Place]) -> Bool {
+  places.size == @style.places and every at, page in places { page == @selected(skipped + at + 1) }
+}
+
+spec fn Layout.is_pair(self, places: [Place], left: Int, right: Int) -> Bool {
+  places.size == 2 and places[0] == @selected(left) and places[1] == @selected(right)
+}
 
 pub fn Layout.sheet(self, index: Int) -> Sheet {
   require 0 <= index < @sheet_count()
-  spec wanted = listed(@pages.ranges)
-  claim if not @is_two_sided { result.front == wanted[index] and result.back is none }
-  claim if @is_two_sided {
-    result.front == wanted[2 * index] and match result.back {
-      some(back) => 2 * index + 1 < wanted.size and back == wanted[2 * index + 1]
-      none => 2 * index + 1 == wanted.size
+  claim if @style is not :booklet and not @is_two_sided {
+    @runs_on_from(index * @style.places, result.front) and result.back is none
+  }
+
+  claim if @style is not :booklet and @is_two_sided {
+    before_back = (2 * index + 1) * @style.places
+    @runs_on_from(2 * index * @style.places, result.front) and match result.back {
+      some(back) => before_back < @pages.count and @runs_on_from(before_back, back)
+      none => before_back >= @pages.count
     }
   }
 
-  // No page is skipped or repeated between this sheet and the next.
-  claim result.page_count() == @pages_on(index)
-
-  position = @pages_before(index)
-  has_back = @is_two_sided and position + 1 < @pages.count
-  Sheet {
-    front: @pages.page_at(position),
-    back: if has_back { @pages.page_at(position + 1) } else { none },
+  claim if @style is :booklet and @is_two_sided {
+    (n, k) = (@padded_count(), index + 1)
+    @is_pair(result.front, n - 2 * k + 2, 2 * k - 1) and match result.back {
+      some(back) => 2 * k <= @pages.count and @is_pair(back, 2 * k, n - 2 * k + 1)
+      none => 2 * k > @pages.count and n - 2 * k + 1 > @pages.count
+    }
   }
+
+  (front, back) = @sides_of(index)
+  Sheet { front: @pages_on(front), back: back.map(side => @pages_on(side)) }
 }

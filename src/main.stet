@@ -7,6 +7,7 @@ import system
 import ./books { JobNumber }
 import ./client
 import ./journal
+import ./layout { Style }
 import ./orders { Copies, Credits, Document, Name, RequestKey }
 import ./pages { Page }
 import ./protocol
@@ -37,19 +38,21 @@ data CreditOptions {
 }
 
 data PrintOptions {
-  document_pages: Page,  // how many pages the document has
-  paper: Name,           // the paper size, as the config names it
-  pages: Text = "1-",    // which pages to print, such as 1-3,7,9-
-  copies: Copies = 1,    // how many copies
-  color: Bool,           // print in color
-  two_sided: Bool,       // print on both sides
-  key: RequestKey?,      // makes the command safe to repeat
+  document_pages: Page,     // how many pages the document has
+  paper: Name,              // the paper size, as the config names it
+  pages: Text = "1-",       // which pages to print, such as 1-3,7,9-
+  copies: Copies = 1,       // how many copies
+  color: Bool,              // print in color
+  two_sided: Bool,          // print on both sides
+  layout: Style = :one_up,  // how the pages go on the sheets
+  key: RequestKey?,         // makes the command safe to repeat
 }
 
 data Serve {
   config: cli.File,  // the printers and the prices, as JSON
 }
 
+PrintOptions is cli.Cli { layout as "--layout" }
 Options is cli.Cli { dir as "-d --dir FOLDER", command as "COMMAND" }
 
 fn serve(folder: Path, config: Path) {
@@ -62,8 +65,19 @@ fn serve(folder: Path, config: Path) {
 }
 
 fn print_request(member: Name, document: Document, options: PrintOptions) -> protocol.Print {
-  PrintOptions { document_pages, paper, pages, copies, color, two_sided, key } = options
-  protocol.Print { member, document, document_pages, pages, copies, paper, color, two_sided, key }
+  PrintOptions { document_pages, paper, pages, copies, color, two_sided, layout, key } = options
+  protocol.Print {
+    member,
+    document,
+    document_pages,
+    pages,
+    copies,
+    paper,
+    color,
+    two_sided,
+    layout,
+    key,
+  }
 }
 
 fn ask(folder: Path, request: protocol.Incoming) -> u8 {

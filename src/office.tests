@@ -66,7 +66,7 @@ fn Wish.sheets(self) -> List<List<Int>> {
 }
 
 fn pages_on(sheet: Sheet) -> List<Int> {
-  if sheet.back is some(back) { [sheet.front, back] } else { [sheet.front] }
+  [sheet.front, sheet.back].filter_map(page => Int(try page))
 }
 
 // One copy of one job.

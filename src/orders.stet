@@ -49,7 +49,7 @@ fn Order.side_price(self, prices: Prices) -> PagePrice {
 
 // What this sheet of a copy costs. A blank back is free.
 pub fn Order.sheet_cost(self, index: Int, prices: Prices) -> Int {
-  @layout.pages_on(index) * @side_price(prices)
+  (@layout.sides_before(index + 1) - @layout.sides_before(index)) * @side_price(prices)
 }
 
 // What this sheet of a copy and those after it cost.
@@ -61,5 +61,5 @@ pub spec fn Order.cost_from(self, index: Int, prices: Prices) -> Int {
 pub fn Order.quote(self, prices: Prices) -> Credits {
   claim result == @copies * @cost_from(0, prices)
 
-  @copies * @layout.pages.count * @side_price(prices)
+  @copies * @layout.side_count() * @side_price(prices)
 }

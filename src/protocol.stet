@@ -2,6 +2,7 @@
 import json { Json }
 import ./books { JobNumber }
 import ./job { Failure, FailureReason, Ticket }
+import ./layout { Place, Style }
 import ./orders { Copies, Credits, Document, Name, RequestKey }
 import ./pages { Page }
 
@@ -36,6 +37,7 @@ pub data Print {
   paper: Name,
   color: Bool = false,
   two_sided: Bool = false,
+  layout: Style = :one_up,
   key: RequestKey?,
 }
 
@@ -101,8 +103,12 @@ pub data Sheet {
   copy_number: Int,
   sheet: Int,  // counting from 1 in each copy
   sheets: Int,
-  front: Page,
-  back: Page?,
+  // A sheet has either a page for each printed side, or a layout and each one's places.
+  front: Page? = none,
+  back: Page? = none,
+  layout: Style? = none,
+  front_pages: List<Place>? = none,
+  back_pages: List<Place>? = none,
   color: Bool,
   paper_tray: Text,
   output_tray: Text,

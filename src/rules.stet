@@ -62,7 +62,8 @@ spec fn is_order_of(request: protocol.Print, order: Order) -> Bool {
     and order.copies == request.copies
     and order.paper == request.paper
     and order.is_color == request.color
-    and order.layout.is_two_sided == request.two_sided
+    and order.layout.is_two_sided == (request.two_sided or request.layout is :booklet)
+    and order.layout.style == request.layout
     and pages.parse(request.pages, request.document_pages) returns selection
     and order.layout.pages == selection
 }
@@ -217,8 +218,24 @@ spec fn Spooler.is_sheet_at(self, name: Text, message: protocol.Sheet) -> Bool {
     and message.copy_number == progress.number
     and message.sheet == progress.confirmed + 1
     and message.sheets == job.order.layout.sheet_count()
-    and message.front == sheet.front
-    and message.back == sheet.back
+    and has_pages_of(sheet, job.order.layout.style, message)
+}
+
+// Older adapters know only `front` and `back`.
+spec fn has_pages_of(sheet: layout.Sheet, style: layout.Style, message: protocol.Sheet) -> Bool {
+  if style is :one_up {
+    message.front == sheet.front.first()
+      and message.back == sheet.back?.first()
+      and message.layout is none
+      and message.front_pages is none
+      and message.back_pages is none
+  } else {
+    message.layout == style
+      and message.front_pages == sheet.front
+      and message.back_pages == sheet.back
+      and message.front is none
+      and message.back is none
+  }
 }
 
 // The member that a request is made for.

@@ -9,6 +9,7 @@ pub data Site { prices: Map<Name, Prices>, printers: Map<Name, Printer> }
 pub data Printer {
   color: Bool = false,
   two_sided: Bool = false,
+  layouts: Bool = false,         // its adapter can draw several pages on a side
   paper_trays: Map<Name, Name>,  // the paper size in each tray
   output_trays: OutputTrays,
 }
@@ -25,6 +26,7 @@ pub data Condition { is_jammed: Bool = false, empty_trays: Set<Text> = Set() }
 pub spec fn Printer.is_equipped_for(self, order: Order) -> Bool {
   (if order.is_color { @color })
     and (if order.layout.is_two_sided { @two_sided })
+    and (if order.layout.style is not :one_up { @layouts })
     and any _, paper in @paper_trays { paper == order.paper }
 }
 
@@ -52,6 +54,7 @@ pub fn Printer.suits(self, order: Order) -> Bool {
 
   (@color or not order.is_color)
     and (@two_sided or not order.layout.is_two_sided)
+    and (@layouts or order.layout.style is :one_up)
     and @paper_trays.any((_, paper) => paper == order.paper)
 }
 
@@ -83,6 +86,7 @@ pub fn Printer.tray_for(self, order: Order, condition: Condition) -> Name? {
       and @paper_trays.get(tray) == order.paper
       and (if order.is_color { @color })
       and (if order.layout.is_two_sided { @two_sided })
+      and (if order.layout.style is not :one_up { @layouts })
   }
 
   if condition.is_jammed or not @suits(order) { return none }

@@ -18,6 +18,13 @@ test "a printer needs the order's paper, color and sides" {
   expect suitable(large) == "attic hall"
 }
 
+test "a layout needs a printer that can draw it, which isn't the default" {
+  var order = Order { ..samples.order("ann", page_count: 2, copies: 1), paper: "a3" }
+  order.layout.is_two_sided = false
+  order.layout.style = each(:two_up, :four_up)
+  expect suitable(order) == "hall"
+}
+
 test "the price follows the paper and the color" {
   site = samples.three_printers()
   plain = samples.order("ann", page_count: 2, copies: 1)

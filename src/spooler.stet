@@ -8,7 +8,7 @@ import ./holdups { Fleet }
 import ./job { Failure, Feed, Job, OutOfStep, Step, Ticket }
 import ./layout { Layout }
 import ./orders { Name, Order, RequestKey }
-import ./pages
+import ./pages { Page }
 import ./protocol { Incoming, Outgoing, Refused }
 import ./reports
 import ./schedule
@@ -164,15 +164,18 @@ fn Spooler.accept(edit self, request: protocol.Print) -> JobNumber {
     fail key_reused()
   }
 
-  prices = @site.prices_for(order) else fail Refused {
-    reason: :no_suitable_printer,
-    message: "no printer here has that paper, color and number of sides",
-  }
-
-  @enter(:accept(order, prices))
+  @enter(:accept(order, @prices_for(order)))
   number = @books.jobs.size
   if request.key is some(key) { @enter(:remember(request.member, key, :accepted(number))) }
   number
+}
+
+fn Spooler.prices_for(self, order: Order) -> orders.Prices {
+  needs = if order.layout.style is :one_up { "paper, color" } else { "paper, color, layout" }
+  @site.prices_for(order) else fail Refused {
+    reason: :no_suitable_printer,
+    message: "no printer here has that {needs} and number of sides",
+  }
 }
 
 fn Spooler.earlier_outcome(self, member: Text, key: RequestKey?) -> Outcome? {
@@ -188,10 +191,11 @@ fn order_from(request: protocol.Print) -> Order {
     fail Refused { reason: :bad_pages, message: problem.message }
   }
 
+  is_two_sided = request.two_sided or request.layout is :booklet
   Order {
     member: request.member,
     document: request.document,
-    layout: Layout { pages: selection, is_two_sided: request.two_sided },
+    layout: Layout { pages: selection, is_two_sided, style: request.layout },
     copies: request.copies,
     paper: request.paper,
     is_color: request.color,

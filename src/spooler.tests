@@ -71,6 +71,8 @@ test "a malformed message is refused" {
     `{"type":"credit","member":"ann","credits":-1}`,
     print_line("ann", `"paper":"a4","copies":0`),
     print_line("ann", `"paper":"a4","colour":true`),
+    print_line("ann", `"paper":"a4","layout":"3up"`),
+    print_line("ann", `"paper":"a4","layout":"two_up"`),
   )
   expect spooler.refusal(kiosk, line) == :malformed
 }
@@ -85,10 +87,18 @@ fn Spooler.sheets_after(edit self, from: Connection, line: Str) -> Text {
   @take_effects().messages
     .filter_map(((to, message)) => {
       :sheet(sheet) = message else return none
-      back = if sheet.back is some(page) { "{page}" } else { "-" }
-      "{to}: #{sheet.ticket} job {sheet.job} {sheet.front}/{back}"
+      "{to}: #{sheet.ticket} job {sheet.job} {pages_of(sheet)}"
     })
     .join(", ")
+}
+
+// Such as "1/2" and "3/-", or with a layout "[8,1]/[2,7]" and "[0,1]".
+fn pages_of(sheet: protocol.Sheet) -> Text {
+  if sheet.front is some(front) {
+    return if sheet.back is some(back) { "{front}/{back}" } else { "{front}/-" }
+  }
+
+  [sheet.front_pages, sheet.back_pages].filter_map(places => json.encode(try places)).join("/")
 }
 
 fn printed(ticket: Ticket) -> Text { `{"type":"printed","ticket":` + "{ticket}}" }
@@ -761,4 +771,47 @@ test "a refused request doesn't use up its key" {
   expect spooler.refusal(kiosk, line) == :too_little_credit
   _ = spooler.say(kiosk, `{"type":"credit","member":"ann","credits":2}`)
   expect spooler.say(kiosk, line).contains(`"reserved":102`)
+}
+
+test "a sheet with a layout lists its places instead of a front and a back" {
+  var spooler = funded()
+  _ = spooler.say(kiosk, print_whole("ann", 5, `,"layout":"2up","two_sided":true`))
+  expect spooler.say(desk, desk_hello).ends_with(
+    `"sheet":1,"sheets":2,"layout":"2up","front_pages":[1,2],"back_pages":[3,4],"color":false,`
+      + `"paper_tray":"1","output_tray":"top"}`
+  )
+  expect spooler.say(desk, printed(1)).contains(`"layout":"2up","front_pages":[5,0],"color":false`)
+}
+
+test "a printer that loses its layouts is held for its booklet, which goes on at another" {
+  var before = funded(), changed = samples.three_printers()
+  _ = before.say(kiosk, print_whole("ann", 8, `,"layout":"booklet"`))
+  expect before.sheets_after(desk, desk_hello) == "2: #1 job 1 [8,1]/[2,7]"
+  _ = before.say(desk, printed(1))
+  changed.printers["desk"].layouts = false
+
+  var spooler = Spooler.new(changed, before.books)
+  expect spooler.sheets_after(desk, desk_hello_after(1)) == ""
+  expect spooler.holdups_of(1) == "waiting: desk held, hall offline"
+  _ = spooler.say(kiosk, print_line("bo", `"paper":"a3","pages":"1-2","layout":"2up"`))
+  expect spooler.holdups_of(2) == "waiting: hall offline"
+  expect spooler.say(4, `{"type":"hello","printer":"attic","last_printed":0}`)
+    == `4 {"type":"welcome"}`
+  _ = spooler.say(kiosk, `{"type":"cancel","member":"bo","job":2}`)
+
+  expect spooler.sheets_after(hall, hall_hello) == "3: #3 job 1 [6,3]/[4,5]"
+  _ = spooler.say(hall, printed(3))
+  expect spooler.first_job() == (:done, 4, 0, 0)
+}
+
+test "to a key, a booklet is the same whatever two_sided says, and 1up is the default" {
+  var spooler = funded()
+  for options in [`"booklet"`, `"booklet","two_sided":true`] {
+    line = print_whole("ann", 4, `,"key":"k","layout":` + options)
+    expect spooler.say(kiosk, line).contains(`"job":1,`)
+  }
+
+  for options in [`,"key":"j"`, `,"key":"j","layout":"1up"`] {
+    expect spooler.say(kiosk, print_whole("ann", 4, options)).contains(`"job":2,`)
+  }
 }

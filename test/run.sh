@@ -74,3 +74,8 @@ done
 
 test "$(cat desk.out hall.out | wc -l)" -eq 1001
 test "$(sort -u desk.out hall.out | wc -l)" -eq 1001
+
+# The example adapter shows a layout's places.
+printq print bo menu --document-pages 3 --paper a4 --layout booklet
+printq wait bo 3 | grep -q '2 charged'
+grep -qxF 'menu copy 1 pages [0, 1]/[2, 3] as booklet' desk.out hall.out
