@@ -310,6 +310,9 @@ fn Spooler.send_sheet(edit self, name: Name, number: JobNumber, sent: Feed) {
   job = @books.job(number)
   progress = job.printing[name]
   sheet = job.next_sheet(name) else panic("the printer has a copy of this job")
+  (front, back) = job.order.layout.sides_of(progress.confirmed)
+  is_front_color = job.order.is_color_side(front)
+  is_back_color = back.map(side => job.order.is_color_side(side))
   var message = protocol.Sheet {
     ticket: sent.ticket,
     job: number,
@@ -317,7 +320,8 @@ fn Spooler.send_sheet(edit self, name: Name, number: JobNumber, sent: Feed) {
     copy_number: progress.number,
     sheet: progress.confirmed + 1,
     sheets: job.order.layout.sheet_count(),
-    color: job.order.is_color,
+    color: is_front_color or is_back_color == true,
+    color_side: lone_color_side(is_front_color, is_back_color),
     paper_tray: sent.paper_tray,
     output_tray: sent.output_tray,
   }
@@ -332,4 +336,10 @@ fn Spooler.send_sheet(edit self, name: Name, number: JobNumber, sent: Feed) {
   }
 
   @send(@links[name].connection, :sheet(message))
+}
+
+table lone_color_side(is_front_color: Bool, is_back_color: Bool?) -> protocol.Face? {
+  true  | some(false) => :front
+  false | some(true)  => :back
+  _     | _           => none
 }

@@ -8,7 +8,7 @@
 import bytes { Bytes }
 import cli
 import json { Json }
-import ./pages { Page, Selection, listed, max_pages }
+import ./pages { Page, Selection, covers, listed, max_pages }
 
 // What members call a layout, and how many places for pages it has on each side.
 pub table Style | places: Int {
@@ -81,6 +81,34 @@ fn Layout.position_of(self, side: Int, place: Int) -> Int {
     // The first half is on the right of each front and the left of each back.
     :booklet => if place == side % 2 { side } else { @padded_count() + 1 - side }
   }
+}
+
+// One of these pages is printed on the side.
+pub spec fn Layout.shows_any(self, side: Int, wanted: Selection) -> Bool {
+  any place in 0..@style.places { covers(wanted.ranges, @selected(@position_of(side, place))) }
+}
+
+// The sides that have any of these pages on them, or none if no side has.
+pub fn Layout.sides_with(self, wanted: Selection) -> Selection? {
+  claim every side: Int {
+    (result is some(sides) and covers(sides.ranges, side))
+      == (1 <= side <= @side_count() and @shows_any(side, wanted))
+  }
+
+  selected = @pages.list()
+  var flags = List<Bool>()
+  for side in 1..@side_count() + 1 { flags.push(@has_any_on(side, selected, wanted)) }
+  pages.marked(flags)
+}
+
+fn Layout.has_any_on(self, side: Int, selected: [Int], wanted: Selection) -> Bool {
+  for place in 0..@style.places {
+    if selected.get(@position_of(side, place) - 1) is some(page) and wanted.has(page) {
+      return true
+    }
+  }
+
+  false
 }
 
 fn Layout.pages_on(self, side: Int) -> List<Place> {

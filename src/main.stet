@@ -43,6 +43,7 @@ data PrintOptions {
   pages: Text = "1-",       // which pages to print, such as 1-3,7,9-
   copies: Copies = 1,       // how many copies
   color: Bool,              // print in color
+  color_pages: Text?,       // print only the sides that have these pages in color
   two_sided: Bool,          // print on both sides
   layout: Style = :one_up,  // how the pages go on the sheets
   key: RequestKey?,         // makes the command safe to repeat
@@ -65,18 +66,18 @@ fn serve(folder: Path, config: Path) {
 }
 
 fn print_request(member: Name, document: Document, options: PrintOptions) -> protocol.Print {
-  PrintOptions { document_pages, paper, pages, copies, color, two_sided, layout, key } = options
   protocol.Print {
     member,
     document,
-    document_pages,
-    pages,
-    copies,
-    paper,
-    color,
-    two_sided,
-    layout,
-    key,
+    document_pages: options.document_pages,
+    pages: options.pages,
+    copies: options.copies,
+    paper: options.paper,
+    color: options.color,
+    color_pages: options.color_pages,
+    two_sided: options.two_sided,
+    layout: options.layout,
+    key: options.key,
   }
 }
 

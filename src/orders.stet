@@ -1,6 +1,7 @@
 // What a member asks to have printed, and the words and units that the whole program shares.
 import bytes { Bytes }
 import ./layout { Layout }
+import ./pages { Selection }
 
 // These limits are far above any real order. They keep every amount below 2^53, so that any JSON
 // reader gets it exactly.
@@ -38,18 +39,44 @@ pub data Order {
   layout: Layout,
   copies: Copies,
   paper: Name,
-  is_color: Bool,
+  is_color: Bool,                  // on every side
+  color_pages: Selection? = none,  // as they were asked for
+  // The sides of a copy that those fall on. Finding them takes a pass over the pages, so it's done
+  // once and saved.
+  color_sides: Selection? = none,
 }
+  where if color_sides is some(sides) {
+    sides.ranges.all(range => range.last <= layout.side_count())
+  }
 
 pub Order is Bytes
 
-fn Order.side_price(self, prices: Prices) -> PagePrice {
-  if @is_color { prices.color } else { prices.mono }
+pub fn Order.is_color_side(self, side: Int) -> Bool {
+  @is_color or (@color_sides is some(sides) and sides.has(side))
+}
+
+// How many sides of one copy are in color.
+pub fn Order.color_side_count(self) -> Int {
+  claim result == range_list(1, @layout.side_count() + 1).count(side => @is_color_side(side))
+
+  if @is_color { @layout.side_count() } else { @color_sides?.count else 0 }
+}
+
+pub fn Order.needs_color(self) -> Bool {
+  claim result == any side in 1..=@layout.side_count() { @is_color_side(side) }
+
+  @is_color or @color_sides is not none
+}
+
+fn Order.side_price(self, side: Int, prices: Prices) -> PagePrice {
+  if @is_color_side(side) { prices.color } else { prices.mono }
 }
 
 // What this sheet of a copy costs. A blank back is free.
 pub fn Order.sheet_cost(self, index: Int, prices: Prices) -> Int {
-  (@layout.sides_before(index + 1) - @layout.sides_before(index)) * @side_price(prices)
+  (front, back) = @layout.sides_of(index)
+  back_cost = if back is some(side) { @side_price(side, prices) } else { 0 }
+  @side_price(front, prices) + back_cost
 }
 
 // What this sheet of a copy and those after it cost.
@@ -61,5 +88,6 @@ pub spec fn Order.cost_from(self, index: Int, prices: Prices) -> Int {
 pub fn Order.quote(self, prices: Prices) -> Credits {
   claim result == @copies * @cost_from(0, prices)
 
-  @copies * @layout.side_count() * @side_price(prices)
+  in_color = @color_side_count()
+  @copies * (in_color * prices.color + (@layout.side_count() - in_color) * prices.mono)
 }

@@ -8,9 +8,11 @@ pub type Page = Int where 1 <= it <= max_pages
 
 pub data Range { first: Page, last: Page } where first <= last
 
-// The pages to print. They're kept as ranges, so that a long document takes no more room.
+// Some of a document's pages, or of a copy's sides. They're kept as ranges, so that a long document
+// takes no more room.
 pub type Selection { pub readonly ranges: List<Range>, pub readonly count: Page }
   claim @count == @ranges.sum(range => range.last - range.first + 1)
+  claim every at in 1..@ranges.size { @ranges[at - 1].last < @ranges[at].first }
 
 pub Selection is Bytes
 
@@ -26,6 +28,10 @@ pub spec fn listed(ranges: [Range]) -> [Int] {
 
   range = ranges.first() else return []
   range_list(range.first, range.last + 1) + listed(ranges[1..])
+}
+
+pub spec fn covers(ranges: [Range], number: Int) -> Bool {
+  any range in ranges { range.first <= number <= range.last }
 }
 
 // A range with no end, such as "9-", runs to the document's last page.
@@ -85,4 +91,44 @@ pub fn Selection.page_at(self, position: Int) -> Page {
   }
 
   panic("the ranges hold `count` pages")
+}
+
+// The numbers whose flags are set, counting from 1, or none if no flag is.
+pub fn marked(flags: [Bool]) -> Selection? {
+  require flags.size <= max_pages
+  claim match result {
+    some(selection) => every number: Int {
+      covers(selection.ranges, number) == (1 <= number <= flags.size and flags[number - 1])
+    }
+    none => every flag in flags { not flag }
+  }
+
+  var ranges = List<Range>()
+  for at, is_set in flags {
+    if not is_set { continue }
+    first = if ranges.last()?.last == at { ranges.remove(ranges.size - 1).first } else { at + 1 }
+    ranges.push(Range { first, last: at + 1 })
+  }
+
+  if ranges.is_empty() { return none }
+  count = ranges.sum(range => range.last - range.first + 1)
+  Selection { ranges, count }
+}
+
+pub fn Selection.has(self, number: Int) -> Bool {
+  claim result == covers(@ranges, number)
+
+  at = @ranges.partition_point(range => range.last < number)
+  @ranges.get(at) is some(range) and range.first <= number
+}
+
+pub fn Selection.list(self) -> List<Int> {
+  claim result == listed(@ranges)
+
+  var all = List<Int>()
+  for range in @ranges {
+    for page in range.first..range.last + 1 { all.push(page) }
+  }
+
+  all
 }

@@ -40,3 +40,14 @@ test "no text makes the parser panic" (text: Text, document_pages: Page) {
   selection = parse(text, document_pages) catch _ { return }
   expect selection.page_at(selection.count - 1) <= document_pages
 }
+
+test "marked numbers are found again, and no others" (flags: [Bool; 12]) {
+  wanted = List.filled_by(12, at => at + 1).filter(number => flags[number - 1])
+  selection = marked(flags) else {
+    expect wanted.is_empty()
+    return
+  }
+
+  expect selection.list() == wanted and selection.count == wanted.size
+  for number in -1..=14 { expect selection.has(number) == wanted.has(number) }
+}

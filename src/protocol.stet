@@ -36,6 +36,7 @@ pub data Print {
   copies: Copies = 1,
   paper: Name,
   color: Bool = false,
+  color_pages: Text? = none,
   two_sided: Bool = false,
   layout: Style = :one_up,
   key: RequestKey?,
@@ -110,9 +111,12 @@ pub data Sheet {
   front_pages: List<Place>? = none,
   back_pages: List<Place>? = none,
   color: Bool,
+  color_side: Face? = none,  // only if the other side is printed in black and white
   paper_tray: Text,
   output_tray: Text,
 }
+
+pub type Face = front | back
 
 pub Sheet is Json { copy_number as "copy" }
 
@@ -122,6 +126,7 @@ pub data Refused { reason: Reason, message: Text }
 pub type Reason =
   | malformed
   | bad_pages
+  | color_conflict
   | no_suitable_printer
   | unknown_member
   | unknown_job

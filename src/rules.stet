@@ -66,6 +66,17 @@ spec fn is_order_of(request: protocol.Print, order: Order) -> Bool {
     and order.layout.style == request.layout
     and pages.parse(request.pages, request.document_pages) returns selection
     and order.layout.pages == selection
+    and has_color_pages_of(request, order)
+}
+
+spec fn has_color_pages_of(request: protocol.Print, order: Order) -> Bool {
+  match request.color_pages {
+    some(text) => not request.color
+      and pages.parse(text, request.document_pages) returns wanted
+      and order.color_pages == wanted
+      and order.color_sides == order.layout.sides_with(wanted)
+    none => order.color_pages is none and order.color_sides is none
+  }
 }
 
 // The entries that the spooler makes of its own accord. None of them costs anything.
@@ -214,11 +225,29 @@ spec fn Spooler.is_sheet_at(self, name: Text, message: protocol.Sheet) -> Bool {
     and message.paper_tray == sent.paper_tray
     and message.output_tray == sent.output_tray
     and message.document == job.order.document
-    and message.color == job.order.is_color
+    and has_colors_of(job.order, progress.confirmed, message)
+    and price_as_sent(message, job.prices) == job.order.sheet_cost(progress.confirmed, job.prices)
     and message.copy_number == progress.number
     and message.sheet == progress.confirmed + 1
     and message.sheets == job.order.layout.sheet_count()
     and has_pages_of(sheet, job.order.layout.style, message)
+}
+
+spec fn has_colors_of(order: Order, index: Int, message: protocol.Sheet) -> Bool {
+  (front, back) = order.layout.sides_of(index)
+  is_front_color = order.is_color_side(front)
+  match back {
+    some(side) if order.is_color_side(side) != is_front_color =>
+      message.color and message.color_side is some(face) and (face is :front) == is_front_color
+    else => message.color == is_front_color and message.color_side is none
+  }
+}
+
+// What a sheet should cost, going by nothing but what its printer was told.
+spec fn price_as_sent(message: protocol.Sheet, prices: orders.Prices) -> Int {
+  sides = if message.back is none and message.back_pages is none { 1 } else { 2 }
+  in_color = if not message.color { 0 } else if message.color_side is none { sides } else { 1 }
+  in_color * prices.color + (sides - in_color) * prices.mono
 }
 
 // Older adapters know only `front` and `back`.

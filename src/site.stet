@@ -24,7 +24,7 @@ pub data Condition { is_jammed: Bool = false, empty_trays: Set<Text> = Set() }
 // The claims use these three in place of `suits` and `can_print_now`, so that a slip in those can't
 // excuse itself.
 pub spec fn Printer.is_equipped_for(self, order: Order) -> Bool {
-  (if order.is_color { @color })
+  (if order.needs_color() { @color })
     and (if order.layout.is_two_sided { @two_sided })
     and (if order.layout.style is not :one_up { @layouts })
     and any _, paper in @paper_trays { paper == order.paper }
@@ -52,7 +52,7 @@ pub fn Site.prices_for(self, order: Order) -> Prices? {
 pub fn Printer.suits(self, order: Order) -> Bool {
   claim result == @is_equipped_for(order)
 
-  (@color or not order.is_color)
+  (@color or not order.needs_color())
     and (@two_sided or not order.layout.is_two_sided)
     and (@layouts or order.layout.style is :one_up)
     and @paper_trays.any((_, paper) => paper == order.paper)
@@ -84,7 +84,7 @@ pub fn Printer.tray_for(self, order: Order, condition: Condition) -> Name? {
     not condition.is_jammed
       and not condition.empty_trays.has(tray)
       and @paper_trays.get(tray) == order.paper
-      and (if order.is_color { @color })
+      and (if order.needs_color() { @color })
       and (if order.layout.is_two_sided { @two_sided })
       and (if order.layout.style is not :one_up { @layouts })
   }

@@ -191,14 +191,30 @@ fn order_from(request: protocol.Print) -> Order {
     fail Refused { reason: :bad_pages, message: problem.message }
   }
 
+  color_pages = color_pages_of(request)
   is_two_sided = request.two_sided or request.layout is :booklet
+  layout = Layout { pages: selection, is_two_sided, style: request.layout }
+  color_sides = if color_pages is some(wanted) { layout.sides_with(wanted) } else { none }
   Order {
     member: request.member,
     document: request.document,
-    layout: Layout { pages: selection, is_two_sided, style: request.layout },
+    layout,
     copies: request.copies,
     paper: request.paper,
     is_color: request.color,
+    color_pages,
+    color_sides,
+  }
+}
+
+fn color_pages_of(request: protocol.Print) -> pages.Selection? {
+  text = try request.color_pages
+  if request.color {
+    fail Refused { reason: :color_conflict, message: "ask for color or for color pages, not both" }
+  }
+
+  pages.parse(text, request.document_pages) catch problem {
+    fail Refused { reason: :bad_pages, message: "in the color pages, {problem.message}" }
   }
 }
 

@@ -815,3 +815,137 @@ test "to a key, a booklet is the same whatever two_sided says, and 1up is the de
     expect spooler.say(kiosk, print_whole("ann", 4, options)).contains(`"job":2,`)
   }
 }
+
+// The one sheet that's sent because of the line.
+fn Spooler.sheet_after(edit self, from: Connection, line: Str) -> protocol.Sheet {
+  @receive(from, line)
+  sheets = @take_effects().messages.filter_map(((_, message)) => {
+    :sheet(sheet) = message else return none
+    sheet
+  })
+
+  [sheet] = sheets else panic("expected one sheet")
+  sheet
+}
+
+// Its pages, and then "color", "color front" or "color back" unless it's black and white.
+fn look_of(sheet: protocol.Sheet) -> Text {
+  var look = pages_of(sheet)
+  if sheet.color { look.add(" color") }
+  if sheet.color_side is some(face) { look.add(" {face.name}") }
+  look
+}
+
+// The printer says the line, and then confirms this many sheets, which are all that it's sent.
+fn Spooler.print_sheets(edit self, at: Connection, line: Str, count: Int) -> List<protocol.Sheet> {
+  var sheets: List<protocol.Sheet> = [@sheet_after(at, line)]
+  for done in 0..count - 1 { sheets.push(@sheet_after(at, printed(sheets[done].ticket))) }
+  expect @sheets_after(at, printed(sheets[count - 1].ticket)) == ""
+  sheets
+}
+
+test "a report with two color charts pays for two color sides, and all goes to a color printer" {
+  var spooler = funded()
+  _ = spooler.say(kiosk, print_whole("ann", 40, `,"two_sided":true,"color_pages":"3,18"`))
+  expect spooler.first_job() == (:waiting, 0, 46, 0)
+  expect spooler.sheets_after(desk, desk_hello) == ""
+
+  var expected = List.filled_by(20, at => "{2 * at + 1}/{2 * at + 2}")
+  expected[1] = "3/4 color front"
+  expected[8] = "17/18 color back"
+  sheets = spooler.print_sheets(hall, hall_hello, 20)
+  expect sheets.map(sheet => look_of(sheet)) == expected
+  expect sheets.all(sheet => sheet.layout is none and sheet.front_pages is none)
+  expect spooler.first_job() == (:done, 46, 0, 0)
+}
+
+test "a booklet's color sheet is sent again after a jam, and its copy is finished first" {
+  var spooler = funded()
+  _ = spooler.say(
+    kiosk,
+    `{"type":"print","member":"ann","document":"d","document_pages":12,"pages":"1-4,9-10",`
+      + `"copies":2,"paper":"a3","layout":"booklet","color_pages":"1,7,10"}`,
+  )
+  expect spooler.first_job() == (:waiting, 0, 40, 0)
+  (outer, inner) = ("[0,1]/[2,0] color front", "[10,3]/[4,9] color front")
+  sent = [spooler.sheet_after(hall, hall_hello), spooler.sheet_after(hall, printed(1))]
+  expect sent.map(sheet => look_of(sheet)) == [outer, inner]
+  expect sent.all(sheet => sheet.layout == :booklet)
+
+  _ = spooler.say(hall, `{"type":"jammed","ticket":2}`)
+  _ = spooler.say(kiosk, print_whole("bo", 1))
+  expect spooler.print_sheets(hall, `{"type":"cleared"}`, 4).map(sheet => look_of(sheet))
+    == [inner, "1/-", outer, inner]
+  expect spooler.first_job() == (:done, 40, 0, 0)
+  expect spooler.books.job(1).piles == Map.of_pairs([(("hall", "left"), 4)])
+}
+
+test "a job whose color pages aren't selected is black and white, and a side is paid for once" {
+  var spooler = funded()
+  options = `,"pages":"2-10","two_sided":true,"layout":"4up","color_pages":"1,11"`
+  _ = spooler.say(kiosk, print_whole("ann", 11, options))
+  _ = spooler.say(kiosk, print_whole("ann", 3, `,"layout":"2up"`))
+  _ = spooler.say(kiosk, print_whole("ann", 1, `,"layout":"booklet"`))
+  expect spooler.print_sheets(desk, desk_hello, 5).map(sheet => look_of(sheet))
+    == ["[2,3,4,5]/[6,7,8,9]", "[10,0,0,0]", "[1,2]", "[3,0]", "[0,1]"]
+  expect spooler.books.jobs.map((_, job) => job.charged) == [3, 2, 1]
+}
+
+test "a cancel or a failure returns each sheet's own cost" {
+  var spooler = funded()
+  _ = spooler.say(kiosk, print_whole("ann", 6, `,"two_sided":true,"color_pages":"3-4"`))
+  expect spooler.first_job() == (:waiting, 0, 12, 0)
+  expect look_of(spooler.sheet_after(hall, hall_hello)) == "1/2"
+  expect look_of(spooler.sheet_after(hall, printed(1))) == "3/4 color"
+
+  if each(true, false) {
+    _ = spooler.say(kiosk, cancel_first)
+    expect spooler.first_job() == (:canceling, 2, 8, 2)
+    _ = spooler.say(hall, printed(2))
+    expect spooler.first_job() == (:canceled, 10, 0, 2)
+  } else {
+    _ = spooler.say(hall, unprintable(2, "torn"))
+    expect spooler.first_job() == (:failed, 2, 0, 10)
+  }
+}
+
+test "a job needs a color printer even once its color sheets are out" {
+  var before = funded(), changed = samples.three_printers()
+  _ = before.say(kiosk, print_whole("ann", 2, `,"color_pages":"1"`))
+  expect look_of(before.sheet_after(hall, hall_hello)) == "1/- color"
+  _ = before.say(hall, printed(1))
+  changed.printers["hall"].color = false
+
+  var spooler = Spooler.new(changed, before.books)
+  expect spooler.sheets_after(hall, hall_hello_after_first) == ""
+  expect spooler.sheets_after(desk, desk_hello) == ""
+  expect spooler.holdups_of(1) == "waiting: hall held"
+}
+
+test "color pages are checked like pages, and can't go with color" {
+  var spooler = funded()
+  expect spooler.refusal(kiosk, print_whole("ann", 4, `,"color":true,"color_pages":"1"`))
+    == :color_conflict
+  wrong = each(`"5"`, `"3,2"`, `""`)
+  expect spooler.refusal(kiosk, print_whole("ann", 4, `,"color_pages":` + wrong)) == :bad_pages
+}
+
+test "to a key, another layout or other color pages make another request" {
+  var spooler = funded()
+  for _ in 0..2 {
+    line = print_whole("ann", 4, `,"key":"k","layout":"2up"`)
+    expect spooler.say(kiosk, line).contains(`"job":1,`)
+  }
+
+  for other in [`"4up"`, `"2up","color_pages":"1"`] {
+    line = print_whole("ann", 4, `,"key":"k","layout":` + other)
+    expect spooler.refusal(kiosk, line) == :key_reused
+  }
+
+  expect spooler.books.accounts["ann"].reserved == 2
+
+  // These two would come out the same.
+  options = `,"key":"j","layout":"2up","color_pages":`
+  _ = spooler.say(kiosk, print_whole("ann", 4, options + `"1"`))
+  expect spooler.refusal(kiosk, print_whole("ann", 4, options + `"2"`)) == :key_reused
+}
