@@ -5,7 +5,7 @@ import printf
 import streams { LineReader }
 import system
 import tasks
-import ./protocol { AccountReport, Incoming, JobReport, Outgoing }
+import ./protocol { AccountReport, Incoming, JobReport, Outgoing, QuoteReport }
 
 const answer_limit = 1m
 
@@ -21,6 +21,7 @@ pub fn ask(folder: Path, request: Incoming) -> Text {
   match answer {
     some(:account(account)) => describe_account(account)
     some(:job(job)) => describe_job(job)
+    some(:quote(quote)) => describe_quote(quote)
     some(:refused(refused)) => fail Failure.refused(refused.message)
     some(:welcome | :sheet(_)) | none => fail Failure.unanswered
   }
@@ -56,6 +57,12 @@ fn describe_job(job: JobReport) -> Text {
   }
 
   text
+}
+
+fn describe_quote(quote: QuoteReport) -> Text {
+  credits = quote.credits.with_noun("credit", "credits")
+  "{credits} for {quote.sheets.with_noun("sheet", "sheets")}\n"
+    + "  sides: {quote.mono_sides} black and white, {quote.color_sides} color\n"
 }
 
 table in_words(trouble: protocol.Trouble) -> Str {

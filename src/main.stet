@@ -26,14 +26,16 @@ data Options {
 }
 
 type Command =
-  | serve(Serve)  // run the worker
-  | credit(member: Name, credits: Credits, CreditOptions)  // add to a member's credits
-  | print(member: Name, document: Document, PrintOptions)  // queue a job, and reserve its cost
-  | status(member: Name)  // show a member's credits and jobs
-  | wait(member: Name, job: JobNumber)  // wait for a job to end, and show its trays and cost
+  | serve(Serve)                                       // run the worker
+  | credit(member: Name, credits: Credits, KeyOption)  // add to a member's credits
+  // queue a job, and reserve its cost
+  | print(member: Name, document: Document, PrintOptions, KeyOption)
+  | quote(PrintOptions)                   // say what a job would cost
+  | status(member: Name)                  // show a member's credits and jobs
+  | wait(member: Name, job: JobNumber)    // wait for a job to end, and show its trays and cost
   | cancel(member: Name, job: JobNumber)  // stop a job, and return its unused credits
 
-data CreditOptions {
+data KeyOption {
   key: RequestKey?,  // makes the command safe to repeat
 }
 
@@ -46,7 +48,6 @@ data PrintOptions {
   color_pages: Text?,       // print only the sides that have these pages in color
   two_sided: Bool,          // print on both sides
   layout: Style = :one_up,  // how the pages go on the sheets
-  key: RequestKey?,         // makes the command safe to repeat
 }
 
 data Serve {
@@ -65,20 +66,10 @@ fn serve(folder: Path, config: Path) {
   worker.run(Spooler.new(site, restored), log, listener)
 }
 
-fn print_request(member: Name, document: Document, options: PrintOptions) -> protocol.Print {
-  protocol.Print {
-    member,
-    document,
-    document_pages: options.document_pages,
-    pages: options.pages,
-    copies: options.copies,
-    paper: options.paper,
-    color: options.color,
-    color_pages: options.color_pages,
-    two_sided: options.two_sided,
-    layout: options.layout,
-    key: options.key,
-  }
+fn PrintOptions.to_quote(self) -> protocol.Quote {
+  PrintOptions { document_pages, paper, pages, copies, color, color_pages, two_sided, layout } =
+    self
+  protocol.Quote { document_pages, paper, pages, copies, color, color_pages, two_sided, layout }
 }
 
 fn ask(folder: Path, request: protocol.Incoming) -> u8 {
@@ -104,13 +95,14 @@ fn main() -> u8 {
       return 0
     }
     :credit(member, credits, more) => :credit(protocol.Credit { member, credits, key: more.key })
-    :print(member, argument, more) => {
+    :print(member, argument, work, more) => {
       // An argument's stray bytes come escaped, in a form that no printer would know.
       typed = system.raw_name_bytes(argument)
       document =
         typed.utf8() else return cli.report(cli.invalid("printq", "DOCUMENT: must be UTF-8"))
-      :print(print_request(member, document, more))
+      :print(work.to_quote().to_print(member, document, more.key))
     }
+    :quote(work) => :quote(work.to_quote())
     :status(member) => :status(protocol.Status { member })
     :wait(member, job) => :wait(protocol.OwnJob { member, job })
     :cancel(member, job) => :cancel(protocol.OwnJob { member, job })

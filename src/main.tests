@@ -184,6 +184,48 @@ test "a member's commands, from credit to receipt" with scenarios {
   })
 }
 
+test "a quote's command shows the credits, the sheets and the sides" with scenarios {
+  with_site(() => {
+    _ = start_worker()
+    expect printq("quote --document-pages 40 --paper a4 --two-sided --color-pages 3,18")
+      == CommandResult {
+        stdout: "46 credits for 20 sheets\n  sides: 38 black and white, 2 color\n",
+      }
+
+    expect printq("quote --document-pages 4 --paper a4 --layout 4up").stdout
+      == "1 credit for 1 sheet\n  sides: 1 black and white, 0 color\n"
+    expect printq("quote --document-pages 4 --paper a4 --color --color-pages 1").exit_code == 1
+    expect printq("quote --document-pages 4 --paper a4 --layout 3up").exit_code == 2
+  })
+}
+
+test "a booklet keeps both its prices through a restart, and a quote has the new ones"
+    with scenarios {
+  with_site(() => {
+    _ = start_worker()
+    _ = printq("credit ann 100")
+    options = "--document-pages 8 --paper a4 --layout booklet --color-pages 4-5"
+    expect printq("print ann d {options}").stdout.contains(" 7 reserved")
+    var hall = connect_printer("hall")
+    outer = hall.next_sheet()
+    expect outer.front_pages == [8, 1] and outer.back_pages == [2, 7] and not outer.color
+    hall.report("printed", outer)
+    _ = hall.next_sheet()
+
+    scenarios.power_loss()
+    dearer = samples.config.replace(`"mono": 1, "color": 4`, `"mono": 2, "color": 10`)
+    scenarios.write_file("site.json", dearer)
+    _ = start_worker()
+    hall = connect_printer("hall", last_printed: outer.ticket)
+    inner = hall.next_sheet()
+    expect inner.front_pages == [6, 3] and inner.back_pages == [4, 5] and inner.color_side == :back
+    hall.report("printed", inner)
+    expect printq("wait ann 1").stdout.contains(" 7 charged, 0 reserved, 0 returned")
+    expect printq("quote {options}").stdout
+      == "16 credits for 2 sheets\n  sides: 3 black and white, 1 color\n"
+  })
+}
+
 test "a member sees that their printer is jammed, and then that it has gone away" with scenarios {
   with_site(() => {
     _ = start_worker()

@@ -10,6 +10,7 @@ pub type Incoming =
   // From members
   | credit(Credit)
   | print(Print)
+  | quote(Quote)
   | status(Status)
   | cancel(OwnJob)
   | wait(OwnJob)
@@ -42,6 +43,35 @@ pub data Print {
   key: RequestKey?,
 }
 
+// What a Print says about the work, and nothing about whose it is.
+pub data Quote {
+  document_pages: Page,
+  pages: Text = "1-",
+  copies: Copies = 1,
+  paper: Name,
+  color: Bool = false,
+  color_pages: Text? = none,
+  two_sided: Bool = false,
+  layout: Style = :one_up,
+}
+
+pub fn Quote.to_print(self, member: Name, document: Document, key: RequestKey?) -> Print {
+  Quote { document_pages, pages, copies, paper, color, color_pages, two_sided, layout } = self
+  Print {
+    member,
+    document,
+    document_pages,
+    pages,
+    copies,
+    paper,
+    color,
+    color_pages,
+    two_sided,
+    layout,
+    key,
+  }
+}
+
 pub data Hello {
   printer: Name,
   last_printed: Ticket,  // 0 if it has never printed a sheet
@@ -60,6 +90,7 @@ pub data Empty { tray: Name, ticket: Ticket? }
 pub type Outgoing =
   | account(AccountReport)
   | job(JobReport)
+  | quote(QuoteReport)
   | welcome
   | sheet(Sheet)
   | refused(Refused)
@@ -87,6 +118,9 @@ pub data JobReport {
   holdups: List<Holdup>,
   failure: Failure?,  // only if it's failing or has failed
 }
+
+// Each of these is for all the copies together.
+pub data QuoteReport { sheets: Int, mono_sides: Int, color_sides: Int, credits: Int }
 
 pub type JobState = waiting | printing | done | canceling | canceled | failing | failed
 

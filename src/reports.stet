@@ -2,7 +2,8 @@
 import ./books { Books, JobNumber }
 import ./holdups { Fleet }
 import ./job { Job }
-import ./protocol { AccountReport, JobReport, JobState, Pile }
+import ./orders { Order, Prices }
+import ./protocol { AccountReport, JobReport, JobState, Pile, QuoteReport }
 
 // Besides all those that haven't ended, an account's report has this many of the latest jobs.
 const recent_jobs = 20
@@ -130,5 +131,25 @@ fn state_of(job: Job) -> JobState {
     some(:failed(_)) => if job.has_ended() { :failed } else { :failing }
     none if job.has_ended() => :done
     none => if job.printing.is_empty() { :waiting } else { :printing }
+  }
+}
+
+pub spec fn is_true_of_order(order: Order, prices: Prices, report: QuoteReport) -> Bool {
+  report.sheets == order.copies * order.layout.sheet_count()
+    and report.color_sides == order.copies * order.color_side_count()
+    and report.mono_sides + report.color_sides == order.copies * order.layout.side_count()
+    and report.credits == order.quote(prices)
+}
+
+pub fn of_order(order: Order, prices: Prices) -> QuoteReport {
+  claim is_true_of_order(order, prices, result)
+  claim result.credits == result.mono_sides * prices.mono + result.color_sides * prices.color
+
+  in_color = order.color_side_count()
+  QuoteReport {
+    sheets: order.copies * order.layout.sheet_count(),
+    mono_sides: order.copies * (order.layout.side_count() - in_color),
+    color_sides: order.copies * in_color,
+    credits: order.quote(prices),
   }
 }

@@ -79,6 +79,28 @@ spec fn has_color_pages_of(request: protocol.Print, order: Order) -> Bool {
   }
 }
 
+// It's true of any job that would be accepted now with the same options, whoever sent it.
+spec fn Spooler.is_quote_for(self, request: protocol.Quote, report: protocol.QuoteReport) -> Bool {
+  every print: protocol.Print {
+    every order: Order {
+      if has_options_of(request, print) and is_order_of(print, order) {
+        @site.prices_for(order) is some(prices) and reports.is_true_of_order(order, prices, report)
+      }
+    }
+  }
+}
+
+spec fn has_options_of(request: protocol.Quote, print: protocol.Print) -> Bool {
+  print.document_pages == request.document_pages
+    and print.pages == request.pages
+    and print.copies == request.copies
+    and print.paper == request.paper
+    and print.color == request.color
+    and print.color_pages == request.color_pages
+    and print.two_sided == request.two_sided
+    and print.layout == request.layout
+}
+
 // The entries that the spooler makes of its own accord. None of them costs anything.
 spec fn Spooler.is_due(self, entry: Entry) -> Bool {
   :step(number, step) = entry else return false
@@ -211,7 +233,7 @@ spec fn Spooler.may_send(self, to: Connection, message: Outgoing) -> Bool {
     }
     :job(report) => reports.is_true_of_job(@books, report)
     :account(report) => reports.is_true_of_account(@books, report)
-    :welcome | :refused(_) => true
+    :quote(_) | :welcome | :refused(_) => true
   }
 }
 

@@ -104,6 +104,7 @@ fn Spooler.handle(edit self, from: Connection, message: Incoming) {
       :job(report) => now.books.jobs.get(report.job) is some(job)
         and member_in(message) == job.order.member
         and if message is :wait(request) { report.job == request.job and job.has_ended() }
+      :quote(report) => message is :quote(request) and now.is_quote_for(request, report)
       :welcome => message is :hello(_)
       :sheet(_) | :refused(_) => false
     }
@@ -128,6 +129,7 @@ fn Spooler.handle(edit self, from: Connection, message: Incoming) {
       number = @accept(request)
       @send_job(from, number)
     }
+    :quote(request) => @send(from, :quote(@quote(request)))
     :status(status) => @send_account(from, status.member)
     :cancel(request) => {
       job = @own_job(request)
@@ -168,6 +170,14 @@ fn Spooler.accept(edit self, request: protocol.Print) -> JobNumber {
   number = @books.jobs.size
   if request.key is some(key) { @enter(:remember(request.member, key, :accepted(number))) }
   number
+}
+
+// It's worked out from the very order that a print would make. Names make no difference to that.
+fn Spooler.quote(self, request: protocol.Quote) -> protocol.QuoteReport {
+  claim if succeeds { @is_quote_for(request, result) }
+
+  order = order_from(request.to_print("anyone", "any document", key: none))
+  reports.of_order(order, @prices_for(order))
 }
 
 fn Spooler.prices_for(self, order: Order) -> orders.Prices {

@@ -949,3 +949,41 @@ test "to a key, another layout or other color pages make another request" {
   _ = spooler.say(kiosk, print_whole("ann", 4, options + `"1"`))
   expect spooler.refusal(kiosk, print_whole("ann", 4, options + `"2"`)) == :key_reused
 }
+
+// A request for a quote on A4, with these further JSON members.
+fn quote_line(page_count: Int, options: Str = "") -> Text {
+  `{"type":"quote","paper":"a4","document_pages":` + "{page_count}{options}}"
+}
+
+test "a quote is for all the copies, needs no account and changes nothing" {
+  var spooler = Spooler.new(samples.three_printers(), Books.new())
+  spooler.receive(kiosk, quote_line(40, `,"two_sided":true,"color_pages":"3,18","copies":3`))
+  effects = spooler.take_effects()
+  expect effects.entries.is_empty()
+  expect effects.messages.map(((to, message)) => "{to} {json.encode(message)}")
+    == [`1 {"type":"quote","sheets":60,"mono_sides":114,"color_sides":6,"credits":138}`]
+}
+
+test "a quote is refused as a print would be, and takes no member, document or key" {
+  var spooler = funded()
+  expect spooler.refusal(kiosk, quote_line(4, `,"color":true,"color_pages":"1"`)) == :color_conflict
+  for wrong in [`,"color_pages":"5"`, `,"color_pages":"3,2"`, `,"pages":"5"`] {
+    expect spooler.refusal(kiosk, quote_line(4, wrong)) == :bad_pages
+  }
+
+  for wrong in [`,"layout":"3up"`, `,"member":"ann"`, `,"document":"d"`, `,"key":"k"`] {
+    expect spooler.refusal(kiosk, quote_line(4, wrong)) == :malformed
+  }
+}
+
+test "with no printer that has layouts, only a job that was already accepted may have one" {
+  var before = funded(), plain = samples.three_printers()
+  keyed = print_whole("ann", 4, `,"layout":"2up","key":"k"`)
+  _ = before.say(kiosk, keyed)
+  for _, edit printer in plain.printers { printer.layouts = false }
+
+  var spooler = Spooler.new(plain, before.books)
+  expect spooler.refusal(kiosk, quote_line(4, `,"layout":"2up"`)) == :no_suitable_printer
+  expect spooler.refusal(kiosk, print_whole("ann", 4, `,"layout":"2up"`)) == :no_suitable_printer
+  expect spooler.say(kiosk, keyed).contains(`"job":1,`)
+}

@@ -10,8 +10,10 @@ MILLION = 1_000_000
 QUEUED_JOBS = int(os.environ.get("QUEUED_JOBS", 2000))
 
 printer = {"two_sided": True, "paper_trays": {"1": "a4"}, "output_trays": ["top"]}
+press = {**printer, "color": True, "layouts": True, "paper_trays": {"1": "a3"}}
+prices = {"a4": {"mono": 1000, "color": 1000}, "a3": {"mono": 1, "color": 4}}
 with open("site.json", "w") as config:
-    json.dump({"prices": {"a4": {"mono": 1000, "color": 1000}}, "printers": {"desk": printer}}, config)
+    json.dump({"prices": prices, "printers": {"desk": printer, "press": press}}, config)
 
 
 class Client:
@@ -101,6 +103,37 @@ def drain_queue():
     assert kiosk.ask("wait", member="ann", job=QUEUED_JOBS + 2)["state"] == "done"
 
 
+def within_a_second(kind, **fields):
+    start = time.monotonic()
+    answer = kiosk.ask(kind, document_pages=MILLION, paper="a3", **fields)
+    assert time.monotonic() - start < 1
+    return answer
+
+
+def largest_quotes():
+    starts = range(1, MILLION, 100)
+    booklets = {
+        "layout": "booklet",
+        "copies": 1000,
+        "pages": ",".join(f"{start}-{start + 98}" for start in starts),
+        "color_pages": ",".join(map(str, starts)),
+    }
+    assert within_a_second("quote", **booklets) == {
+        "type": "quote",
+        "sheets": 247_500_000,
+        "mono_sides": 485_000_000,
+        "color_sides": 10_000_000,
+        "credits": 525_000_000,
+    }
+
+    # This list of color pages nearly fills a line.
+    speckled = {"copies": MILLION, "color_pages": ",".join(map(str, range(1, MILLION, 7)))}
+    kiosk.ask("credit", member="bo", credits=10**15)
+    for options in [booklets, speckled, {**speckled, "layout": "booklet"}]:
+        job = within_a_second("print", member="bo", document="d", **options)
+        assert job["reserved"] == within_a_second("quote", **options)["credits"]
+
+
 worker = start_worker()
 try:
     kiosk = Client()
@@ -110,6 +143,7 @@ try:
     waiters = timed("a crowd of waits", crowd_with_waits)
     timed("draining the queue", drain_queue)
     assert all(waiter.hear()["state"] == "done" for waiter in waiters)
+    timed("the largest quotes", largest_quotes)
 
     worker.kill()
     worker.wait()
