@@ -4,6 +4,7 @@ import json
 import random
 import ./books { Books, Entry }
 import ./job { Failure }
+import ./layout { Style }
 import ./orders { Name, Prices }
 import ./protocol { Holdup, Incoming, JobReport, Outgoing, Pile, Sheet }
 import ./samples
@@ -21,17 +22,23 @@ data Setup {
   is_retired: Bool = false,
   has_color: Bool = false,
   has_two_sides: Bool = false,
+  has_layouts: Bool = false,
   trays: Map<Name, Paper>,
   output_trays: List<Name> = ["top"],
 }
 
 fn Model.usual_setup(self) -> Setup {
   match self {
-    :desk => Setup { has_two_sides: true, trays: Map.of_pairs([("1", :a4), ("2", :a4)]) }
+    :desk => Setup {
+      has_two_sides: true,
+      has_layouts: true,
+      trays: Map.of_pairs([("1", :a4), ("2", :a4)]),
+    }
     :attic => Setup { trays: Map.of_pairs([("1", :a3)]) }
     :hall => Setup {
       has_color: true,
       has_two_sides: true,
+      has_layouts: true,
       trays: Map.of_pairs([("1", :a4), ("2", :a3)]),
       output_trays: ["left", "right"],
     }
@@ -40,33 +47,90 @@ fn Model.usual_setup(self) -> Setup {
 
 fn Setup.suits(self, wish: Wish) -> Bool {
   not @is_retired
-    and (@has_color or not wish.color)
-    and (@has_two_sides or not wish.two_sided)
+    and (@has_color or wish.color_sides() == 0)
+    and (@has_two_sides or not (wish.two_sided or wish.layout is :booklet))
+    and (@has_layouts or wish.layout is :one_up)
     and @trays.values().has(wish.paper)
 }
 
+const document_pages = 10
+
 data Wish {
   member: Member,
-  pages: [Bool; 6],
+  pages: List<Int>,
   copies: Int,
   paper: Paper,
   color: Bool,
+  color_pages: List<Int>,
   two_sided: Bool,
+  layout: Style,
 }
 
-fn Wish.page_list(self) -> List<Int> { [1, 2, 3, 4, 5, 6].filter(page => @pages[page - 1]) }
+data Side { places: List<Int>, is_color: Bool }
 
-fn Wish.usual_price(self) -> Int {
-  (if @color { 4 } else { 1 }) * (if @paper is :a3 { 2 } else { 1 })
+// The printed sides of each sheet of one copy.
+fn Wish.sheets(self) -> List<List<Side>> {
+  sides = if @layout is :booklet { booklet_sides(@pages) } else { handout_sides(@pages, @layout) }
+  sides
+    .map(places => Side { places, is_color: @color or places.any(page => @color_pages.has(page)) })
+    .chunks(if @two_sided or @layout is :booklet { 2 } else { 1 })
+    .map(sheet => sheet.filter(side => side.places.any(page => page != 0)))
 }
 
-// The pages on each sheet of one copy.
-fn Wish.sheets(self) -> List<List<Int>> {
-  @page_list().chunks(if @two_sided { 2 } else { 1 }).map(chunk => copy chunk)
+fn padded(pages: [Int], multiple: Int) -> List<Int> {
+  var all = copy pages
+  while all.size % multiple != 0 { all.push(0) }
+  all
 }
 
-fn pages_on(sheet: Sheet) -> List<Int> {
-  [sheet.front, sheet.back].filter_map(page => Int(try page))
+fn handout_sides(pages: [Int], style: Style) -> List<List<Int>> {
+  places = if style is :four_up { 4 } else if style is :two_up { 2 } else { 1 }
+  padded(pages, places).chunks(places).map(side => copy side)
+}
+
+// Each sheet takes the first two and the last two of the pages that are left.
+fn booklet_sides(pages: [Int]) -> List<List<Int>> {
+  var left = padded(pages, 4), sides = List<List<Int>>()
+  while not left.is_empty() {
+    sides.push([left[left.size - 1], left[0]])
+    sides.push([left[1], left[left.size - 2]])
+    left = copy left[2..left.size - 2]
+  }
+
+  sides
+}
+
+fn Wish.color_sides(self) -> Int { @sheets().sum(sheet => sheet.count(side => side.is_color)) }
+
+fn Wish.cost_of(self, sheet: [Side], markup: Int) -> Int {
+  sheet.sum(side => if side.is_color { 4 } else { 1 }) * (if @paper is :a3 { 2 } else { 1 })
+    * markup
+}
+
+fn Wish.quote(self, markup: Int) -> protocol.QuoteReport {
+  sheets = @sheets()
+  protocol.QuoteReport {
+    sheets: @copies * sheets.size,
+    mono_sides: @copies * sheets.sum(sheet => sheet.count(side => not side.is_color)),
+    color_sides: @copies * @color_sides(),
+    credits: @copies * sheets.sum(sheet => @cost_of(sheet, markup)),
+  }
+}
+
+// What an adapter would print for the message.
+fn sides_of(sheet: Sheet) -> List<Side> {
+  var sides = List<Side>()
+  for face in protocol.Face.all {
+    page = if face is :front { sheet.front } else { sheet.back }
+    listed = if face is :front { sheet.front_pages } else { sheet.back_pages }
+    is_color = sheet.color and (sheet.color_side else face) == face
+    if page is some(only) { sides.push(Side { places: [only], is_color }) }
+    if listed is some(places) {
+      sides.push(Side { places: places.map(place => Int(place)), is_color })
+    }
+  }
+
+  sides
 }
 
 // One copy of one job.
@@ -107,7 +171,7 @@ fn Machine.trouble(self) -> protocol.Trouble? {
 
 data Accepted {
   wish: Wish,
-  price: Int,
+  markup: Int,
   sheets_out: List<Int>,  // of each copy
   is_stopped: Bool = false,
   failure: Failure? = none,
@@ -116,7 +180,7 @@ data Accepted {
 fn Accepted.finished(self) -> Int { @sheets_out.count(out => out == @wish.sheets().size) }
 
 const kiosk = 0
-const allowance = 300
+const allowance = 500
 
 type Office {
   spooler: Spooler = Spooler.new(samples.three_printers(), Books.new()),
@@ -231,10 +295,14 @@ fn Office.deliver(edit self, at: Int, sheet: Sheet) {
   job = @job_of(task)
   edit machine = @machines[at]
   expect not machine.owes_answer and not job.is_stopped
-  expect machine.is_ready_for(job.wish) and sheet.color == job.wish.color
+  expect machine.is_ready_for(job.wish)
   expect machine.setup.trays.get(sheet.paper_tray) == job.wish.paper
   expect not machine.empty_trays.has(sheet.paper_tray)
-  expect pages_on(sheet) == job.wish.sheets()[sheet.sheet - 1]
+  sides = job.wish.sheets()[sheet.sheet - 1]
+  expect sides_of(sheet) == sides and sheet.color == sides.any(side => side.is_color)
+  expect (sheet.color_side is none) == sides.all(side => side.is_color == sheet.color)
+  expect sheet.layout == if job.wish.layout is :one_up { none } else { job.wish.layout }
+  expect (sheet.front is none) != (sheet.layout is none)
   expect sheet.sheets == job.wish.sheets().size
 
   // A job keeps to its output tray for as long as the printer has that tray.
@@ -281,10 +349,15 @@ fn Office.report(edit self, model: Model, message: Incoming) {
   _ = @tell(connection, message)
 }
 
+fn as_ranges(pages: [Int]) -> Text {
+  firsts = pages.filter(page => not pages.has(page - 1))
+  lasts = pages.filter(page => not pages.has(page + 1))
+  List.filled_by(firsts.size, at => "{firsts[at]}-{lasts[at]}").join(",")
+}
+
 fn Office.submit(edit self, wish: Wish) {
-  if wish.page_list().is_empty() { return }
-  price = wish.usual_price() * @markup
-  cost = wish.page_list().size * wish.copies * price
+  if wish.pages.is_empty() { return }
+  cost = wish.quote(@markup).credits
   refusal: protocol.Reason? = if not @machines.any(machine => machine.setup.suits(wish)) {
     :no_suitable_printer
   } else if cost > @expected_account(wish.member).available {
@@ -293,22 +366,29 @@ fn Office.submit(edit self, wish: Wish) {
     none
   }
 
-  if refusal is none {
-    @jobs.push(Accepted { wish, price, sheets_out: List.filled(wish.copies, 0) })
-  }
-
-  answer = @tell(kiosk, :print(protocol.Print {
-    member: wish.member.name,
-    document: "d",
-    document_pages: 6,
-    pages: wish.page_list().map(page => "{page}").join(","),
+  options = protocol.Quote {
+    document_pages,
+    pages: as_ranges(wish.pages),
     copies: wish.copies,
     paper: wish.paper.name,
     color: wish.color,
+    color_pages: if wish.color_pages.is_empty() { none } else { as_ranges(wish.color_pages) },
     two_sided: wish.two_sided,
-    key: none,
-  }))
+    layout: wish.layout,
+  }
 
+  quoted = @tell(kiosk, :quote(options))
+  if refusal is some(:no_suitable_printer) {
+    expect quoted is some(:refused(refused)) and refused.reason == refusal
+  } else {
+    expect quoted == :quote(wish.quote(@markup))
+  }
+
+  if refusal is none {
+    @jobs.push(Accepted { wish, markup: @markup, sheets_out: List.filled(wish.copies, 0) })
+  }
+
+  answer = @tell(kiosk, :print(options.to_print(wish.member.name, "d", key: none)))
   if refusal is none {
     expect answer is some(:job(job)) and job.job == @jobs.size and job.reserved == cost
   } else {
@@ -406,6 +486,7 @@ fn Office.config(self) -> Site {
     edit printer = config.printers[machine.model.name]
     printer.color = machine.setup.has_color
     printer.two_sided = machine.setup.has_two_sides
+    printer.layouts = machine.setup.has_layouts
     for tray, paper in machine.setup.trays { printer.paper_trays[tray] = paper.name }
     printer.output_trays = machine.setup.output_trays
     if machine.setup.is_retired { _ = config.printers.swap_remove(machine.model.name) }
@@ -434,7 +515,7 @@ fn Office.restart(edit self) {
 
 fn Office.change_config(edit self, model: Model, edit rng: random.Rng) {
   edit setup = @machines[Int(model)].setup
-  match rng.below(7) {
+  match rng.below(8) {
     0 => setup.is_retired = true
     1 => setup.has_color = not setup.has_color
     2 => setup.has_two_sides = not setup.has_two_sides
@@ -445,6 +526,7 @@ fn Office.change_config(edit self, model: Model, edit rng: random.Rng) {
       rng.shuffle(edit setup.output_trays)
       setup.output_trays.truncate(1 + rng.below(3))
     }
+    6 => setup.has_layouts = not setup.has_layouts
     else => setup = model.usual_setup()
   }
 
@@ -494,36 +576,37 @@ fn Office.holdups_while_waiting(self, number: Int) -> List<Holdup> {
 
 fn Office.expected_job(self, number: Int) -> JobReport {
   job = @jobs[number - 1]
-  var pages_out = 0, pages_owed = 0, is_at_printer = false
+  var charged = 0, owed = 0, is_at_printer = false
   var piles = Map<(Text, Text), Int>(), holdups = List<Holdup>()
   for machine in @machines {
     for sheet in machine.output {
       if sheet.job != number { continue }
-      pages_out += pages_on(sheet).size
+      charged += job.wish.cost_of(sides_of(sheet), job.markup)
       piles.increment((machine.model.name, sheet.output_tray))
     }
 
     if machine.task is some(task) and task.job == number {
       is_at_printer = true
-      pages_owed += job.wish.sheets()[@sheets_out(task)].size
+      owed += job.wish.cost_of(job.wish.sheets()[@sheets_out(task)], job.markup)
       if machine.trouble() is some(trouble) {
         holdups.push(Holdup { printer: machine.model.name, trouble })
       }
     }
   }
 
-  pages_left = job.wish.page_list().size * job.wish.copies - pages_out
-  pages_reserved = if job.is_stopped { pages_owed } else { pages_left }
-  state = expected_state(job.failure is not none, job.is_stopped, is_at_printer, pages_left == 0)
+  unspent = job.wish.quote(job.markup).credits - charged
+  reserved = if job.is_stopped { owed } else { unspent }
+  is_whole = job.finished() == job.wish.copies
+  state = expected_state(job.failure is not none, job.is_stopped, is_at_printer, is_whole)
   in_order(JobReport {
     job: number,
     document: "d",
     state,
     copies: job.wish.copies,
     finished_copies: job.finished(),
-    charged: pages_out * job.price,
-    reserved: pages_reserved * job.price,
-    returned: (pages_left - pages_reserved) * job.price,
+    charged,
+    reserved,
+    returned: unspent - reserved,
     trays: piles.map((place, sheets) => Pile { printer: place.0, tray: place.1, sheets }),
     holdups: if state is :waiting { @holdups_while_waiting(number) } else { holdups },
     failure: job.failure,
@@ -607,15 +690,23 @@ fn is_uninterrupted(output: [Sheet]) -> Bool {
 }
 
 fn random_wish(edit rng: random.Rng) -> Wish {
-  var pages = [false; 6]
-  for edit is_wanted in pages { is_wanted = rng.below(3) > 0 }
+  var pages = List<Int>(), color_pages = List<Int>()
+  color = rng.below(8) == 0
+  (has_color_pages, eighths_wanted) = (not color and rng.below(3) == 0, 2 + rng.below(7))
+  for page in 1..=document_pages {
+    if rng.below(8) < eighths_wanted { pages.push(page) }
+    if has_color_pages and rng.below(4) == 0 { color_pages.push(page) }
+  }
+
   Wish {
     member: Member.all[rng.below(3)],
     pages,
     copies: 1 + rng.below(4),
     paper: if rng.below(4) == 0 { :a3 } else { :a4 },
-    color: rng.below(4) == 0,
+    color,
+    color_pages,
     two_sided: rng.below(2) == 0,
+    layout: if rng.below(3) == 0 { :one_up } else { Style.all[rng.below(4)] },
   }
 }
 
