@@ -108,7 +108,7 @@ pub spec fn Books.owed_at(self, printer: Text, member: Text) -> Int {
   number = @holders.get(printer) else return 0
   job = @jobs.get(number) else return 0
   progress = job.printing.get(printer) else return 0
-  if job.order.member == member { job.order.sheet_cost(progress.confirmed, job.prices) } else { 0 }
+  if job.order.member == member { job.order.cost_of(progress.confirmed, job.prices) } else { 0 }
 }
 
 // The entry's step, if it's a step of one of this member's jobs.

@@ -66,7 +66,7 @@ pub type Job {
         + cost_left(@order, @prices, @handed_back)
   }
   claim if @is_stopped() {
-    @reserved == @printing.values().sum(progress => @order.sheet_cost(progress.confirmed, @prices))
+    @reserved == @printing.values().sum(progress => @order.cost_of(progress.confirmed, @prices))
   }
   claim if @is_stopped() {
     every _, progress in @printing { progress.sent is not none }
@@ -228,7 +228,7 @@ pub fn Job.apply(edit self, step: Step) {
   claim if succeeds {
     if step is :confirm(printer) {
       (old @printing).get(printer) is some(progress)
-        and @charged == old @charged + @order.sheet_cost(progress.confirmed, @prices)
+        and @charged == old @charged + @order.cost_of(progress.confirmed, @prices)
     } else {
       @charged == old @charged
     }
@@ -378,7 +378,7 @@ fn Job.stop_early(edit self, take why: Stop) {
   spec before = self
   @stop = why
   @printing.retain((_, progress) => progress.sent is not none)
-  prove @printing.values().sum(progress => @order.sheet_cost(progress.confirmed, @prices))
+  prove @printing.values().sum(progress => @order.cost_of(progress.confirmed, @prices))
     <= cost_left(@order, @prices, before.printing.values())
   prove cost_left(@order, @prices, @handed_back) >= 0
   @reserved = @printing.values().sum(progress => @order.sheet_cost(progress.confirmed, @prices))

@@ -57,6 +57,7 @@ pub fn Layout.side_count(self) -> Page {
 pub fn Layout.sheet_count(self) -> Page {
   // There's room for every side, and no sheet is blank.
   claim @sides_before(result) == @side_count() and @sides_before(result - 1) < @side_count()
+  claim if @style is :booklet and @is_two_sided { 4 * result == @padded_count() }
 
   if @is_two_sided { (@side_count() + 1) / 2 } else { @side_count() }
 }
@@ -83,9 +84,11 @@ fn Layout.position_of(self, side: Int, place: Int) -> Int {
   }
 }
 
+spec fn Layout.page_in(self, side: Int, place: Int) -> Int { @selected(@position_of(side, place)) }
+
 // One of these pages is printed on the side.
 pub spec fn Layout.shows_any(self, side: Int, wanted: Selection) -> Bool {
-  any place in 0..@style.places { covers(wanted.ranges, @selected(@position_of(side, place))) }
+  any place in 0..@style.places { covers(wanted.ranges, @page_in(side, place)) }
 }
 
 // The sides that have any of these pages on them, or none if no side has.
@@ -97,12 +100,23 @@ pub fn Layout.sides_with(self, wanted: Selection) -> Selection? {
 
   selected = @pages.list()
   var flags = List<Bool>()
-  for side in 1..@side_count() + 1 { flags.push(@has_any_on(side, selected, wanted)) }
+  for side in 1..@side_count() + 1 {
+    invariant flags.size == side - 1
+    invariant every at, flag in flags { flag == @shows_any(at + 1, wanted) }
+
+    flags.push(@has_any_on(side, selected, wanted))
+  }
+
   pages.marked(flags)
 }
 
 fn Layout.has_any_on(self, side: Int, selected: [Int], wanted: Selection) -> Bool {
+  proved require selected == listed(@pages.ranges), 1 <= side <= @side_count()
+  claim result == @shows_any(side, wanted)
+
   for place in 0..@style.places {
+    invariant every seen in 0..place { not covers(wanted.ranges, @page_in(side, seen)) }
+
     if selected.get(@position_of(side, place) - 1) is some(page) and wanted.has(page) {
       return true
     }
@@ -121,6 +135,10 @@ fn Layout.pages_on(self, side: Int) -> List<Place> {
 // The places hold the selected pages in order, starting after this many.
 spec fn Layout.runs_on_from(self, skipped: Int, places: [Place]) -> Bool {
   places.size == @style.places and every at, page in places { page == @selected(skipped + at + 1) }
+}
+
+spec fn Layout.is_side(self, side: Int, places: [Place]) -> Bool {
+  places.size == @style.places and every at, page in places { page == @page_in(side, at) }
 }
 
 spec fn Layout.is_pair(self, places: [Place], left: Int, right: Int) -> Bool {
@@ -149,6 +167,35 @@ pub fn Layout.sheet(self, index: Int) -> Sheet {
     }
   }
 
+  // These are the very sides that are colored and charged for.
+  claim @is_side(@sides_of(index).0, result.front)
+  claim match @sides_of(index).1 {
+    some(side) => result.back is some(places) and @is_side(side, places)
+    none => result.back is none
+  }
+
   (front, back) = @sides_of(index)
   Sheet { front: @pages_on(front), back: back.map(side => @pages_on(side)) }
+}
+
+// No selected page is left out of a copy, or is on it twice.
+pub proof fn each_page_has_one_place(layout: Layout, position: Int) {
+  require 1 <= position <= layout.pages.count
+
+  (own_side, own_place) = (layout.home_of(position).0, layout.home_of(position).1)
+  claim 1 <= own_side <= layout.side_count() and 0 <= own_place < layout.style.places
+  claim every side in 1..=layout.side_count() {
+    every place in 0..layout.style.places {
+      (layout.position_of(side, place) == position) == (side == own_side and place == own_place)
+    }
+  }
+}
+
+// The side and the place that a selected page is in.
+spec fn Layout.home_of(self, position: Int) -> (Int, Int) {
+  if @style is :booklet {
+    (min(position, @padded_count() + 1 - position), position % 2)
+  } else {
+    ((position - 1) / @style.places + 1, (position - 1) % @style.places)
+  }
 }

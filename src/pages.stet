@@ -126,9 +126,34 @@ pub fn Selection.list(self) -> List<Int> {
   claim result == listed(@ranges)
 
   var all = List<Int>()
-  for range in @ranges {
-    for page in range.first..range.last + 1 { all.push(page) }
+  for at, range in @ranges {
+    invariant all + listed(@ranges[at..]) == listed(@ranges)
+
+    all.extend(List.filled_by(range.last - range.first + 1, offset => range.first + offset))
   }
 
   all
+}
+
+// Ranges that go upward cover as many numbers as their sizes add up to.
+pub proof fn covered_count(ranges: [Range], limit: Int) {
+  require every at in 1..ranges.size { ranges[at - 1].last < ranges[at].first }
+  require limit >= 0, if ranges.last() is some(top) { top.last <= limit }
+  claim range_list(1, limit + 1).count(number => covers(ranges, number))
+    == ranges.sum(range => range.last - range.first + 1)
+
+  top = ranges.last() else return
+  rest = ranges[..ranges.size - 1]
+  prove every range in rest { range.last < top.first }
+  covered_count(rest, top.first - 1)
+  range_list_join(1, top.first, limit + 1)
+  range_list_join(top.first, top.last + 1, limit + 1)
+  count_same(
+    range_list(1, top.first),
+    number => covers(ranges, number),
+    number => covers(rest, number),
+  )
+  prove range_list(top.first, top.last + 1).count(number => covers(ranges, number))
+    == top.last - top.first + 1
+  prove range_list(top.last + 1, limit + 1).count(number => covers(ranges, number)) == 0
 }

@@ -248,7 +248,7 @@ spec fn Spooler.is_sheet_at(self, name: Text, message: protocol.Sheet) -> Bool {
     and message.output_tray == sent.output_tray
     and message.document == job.order.document
     and has_colors_of(job.order, progress.confirmed, message)
-    and price_as_sent(message, job.prices) == job.order.sheet_cost(progress.confirmed, job.prices)
+    and price_as_sent(message, job.prices) == job.order.cost_of(progress.confirmed, job.prices)
     and message.copy_number == progress.number
     and message.sheet == progress.confirmed + 1
     and message.sheets == job.order.layout.sheet_count()
@@ -257,9 +257,9 @@ spec fn Spooler.is_sheet_at(self, name: Text, message: protocol.Sheet) -> Bool {
 
 spec fn has_colors_of(order: Order, index: Int, message: protocol.Sheet) -> Bool {
   (front, back) = order.layout.sides_of(index)
-  is_front_color = order.is_color_side(front)
+  is_front_color = order.has_color_on(front)
   match back {
-    some(side) if order.is_color_side(side) != is_front_color =>
+    some(side) if order.has_color_on(side) != is_front_color =>
       message.color and message.color_side is some(face) and (face is :front) == is_front_color
     else => message.color == is_front_color and message.color_side is none
   }
