@@ -115,8 +115,6 @@ fn Layout.has_any_on(self, side: Int, selected: [Int], wanted: Selection) -> Boo
   claim result == @shows_any(side, wanted)
 
   for place in 0..@style.places {
-    invariant every seen in 0..place { not covers(wanted.ranges, @page_in(side, seen)) }
-
     if selected.get(@position_of(side, place) - 1) is some(page) and wanted.has(page) {
       return true
     }

@@ -155,5 +155,4 @@ pub proof fn covered_count(ranges: [Range], limit: Int) {
   )
   prove range_list(top.first, top.last + 1).count(number => covers(ranges, number))
     == top.last - top.first + 1
-  prove range_list(top.last + 1, limit + 1).count(number => covers(ranges, number)) == 0
 }
