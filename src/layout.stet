@@ -165,6 +165,9 @@ pub fn Layout.sheet(self, index: Int) -> Sheet {
     }
   }
 
+  // No sheet is blank.
+  claim any page in result.front { page != 0 }
+
   // These are the very sides that are colored and charged for.
   claim @is_side(@sides_of(index).0, result.front)
   claim match @sides_of(index).1 {
