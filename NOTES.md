@@ -25,6 +25,7 @@ None.
 - Page ranges have to go upward without overlapping. Selected pages fill their places in order, even across a gap, and each copy starts on a new sheet.
 - A job is refused unless some printer in the config could do it, and its member can pay for all of it. It keeps both prices that it was accepted at.
 - A quote is refused as a `print` would be for its pages, its options or lack of a suitable printer. It doesn't hold the price for a later `print`.
+- A command exits with 2 for an unknown `--layout`, as for any mistyped option. In a message it's `malformed`.
 - With a true `color`, any `color_pages` are a `color_conflict`, even if they're badly written.
 - A member's first `credit` opens their account. Names are 1 to 100 of a-z, 0-9, `-`, `_`, `.` and `@`. A document's name is 1 to 4,096 bytes of UTF-8.
 - Each printer keeps its own order of members, and a member's own jobs take turns too. Printers that are free at the same moment are offered work in the config's order, so list the plain ones first.
@@ -48,5 +49,5 @@ None.
 - A key belongs to one member, and is kept for good. Using it for a different request is refused, and a refused request doesn't use it up. Another layout or other color pages make a different request, even if those pages aren't selected. Both lists of pages are compared range by range, so `1-2` isn't `1,2`. A booklet's `two_sided` makes no difference.
 - A refused `wait` keeps its connection, as after any refusal. Idle connections count toward the worker's 4,096, or fewer under `ulimit -n`.
 - `status` lists a member's open jobs and their latest 20. `wait` gives the receipt of any job.
-- The journal keeps every entry for good, and all of it is read at startup. If it's cut short or its last record is damaged, that looks like a crash, so the worker logs it and goes on from the last whole record. Damage before that stops it from starting.
+- The journal keeps every entry for good, and all of it is read at startup. If it's cut short or its last record is damaged, that looks like a crash, so the worker logs it and goes on from the last whole record. Damage before that stops it from starting. An earlier release's journal opens, but once this release has accepted a job, an earlier one refuses the folder.
 - The sizes are generous: a million pages, a million copies, 1,000 credits a side, 10^15 credits ever given to an account, 1 MiB in a line and 4,096 connections. A client that leaves 16 MiB of answers unread, or reads none for a minute, is dropped.

@@ -29,11 +29,24 @@ job 2, pass.pdf: done, 1 of 1 copy
   hall, tray right: 1 sheet
 ```
 
+### Layouts, color pages and quotes
+`--layout` is `1up`, which is the default, `2up`, `4up` or `booklet`. A booklet is always two-sided, is padded at its end to a multiple of four pages, and reads in order once it's folded. Any layout but `1up` needs a printer with `"layouts": true` in the config.
+
+`--color` prints every side in color, and `--color-pages` only the sides that have one of those pages. They're written like `--pages`, by the document's own numbers. A printed side costs its paper's color or mono price once, however many pages it holds.
+
+`quote` takes the options of `print`, apart from `--key`, and changes nothing. `$printq quote --document-pages 40 --paper a4 --two-sided --color-pages 3,18` prints:
+
+```text
+46 credits for 20 sheets
+  sides: 38 black and white, 2 color
+```
+
+### Trouble, the config and exit codes
 A job's report names its `holdups`, each a printer that's `offline`, `jammed`, `held` or `out_of_paper`. A `waiting` job has them only if every printer that it could go to has trouble. A printer is held if a change of config took a half-printed copy from it. It does nothing else until that copy comes back, goes on at another printer, or is canceled or fails.
 
 If a printer can't print a document at all, its job stops as on a cancel. It's `failing` while another printer has a sheet of it to answer for, and then `failed`. Its report has `"failure":{"printer":…,"reason":…}`, and its last line is like `desk can't print it: it has only 1 page`.
 
-The config, such as examples/site.json, lists each printer's abilities and trays, and the price of a printed side. It's read at startup. The worker keeps its journal and its socket in `--dir`, logs jams, empty trays and held printers to standard error, and can be stopped at any moment by any signal. **Whoever can open that folder can act for any member or printer.**
+The config, such as examples/site.json, lists each printer's abilities and trays, and the mono and color prices of a printed side. It's read at startup. The worker keeps its journal and its socket in `--dir`, logs jams, empty trays and held printers to standard error, and can be stopped at any moment by any signal. **Whoever can open that folder can act for any member or printer.**
 
 A command exits with 1 if the worker refused it, 2 if it's mistyped or there's no worker, and 3 if no answer came. Give `credit` and `print` a `--key` of your choosing, and they're safe to repeat after a 3. The worker exits with 2 if it can't start or can't save.
 
@@ -43,7 +56,8 @@ Clients connect to the Unix socket `DIR/socket`, and send one JSON object on eac
 | A kiosk sends | With | And gets |
 |-|-|-|
 | `credit` | `member`, `credits`, and optionally `key` | `account` |
-| `print` | `member`, `document`, `document_pages`, `paper`, and optionally `pages`, `copies`, `color`, `two_sided`, `key` | `job` |
+| `print` | `member`, `document`, `document_pages`, `paper`, and optionally `pages`, `copies`, `color` or `color_pages`, `two_sided`, `layout`, `key` | `job` |
+| `quote` | The same, without `member`, `document` and `key` | `quote`, with `sheets`, `mono_sides`, `color_sides` and `credits` for all the copies |
 | `status` | `member` | `account` |
 | `cancel` | `member`, `job` | `job` |
 | `wait` | `member`, `job` | `job`, once it has ended. Keep the connection open both ways until then |
@@ -51,6 +65,8 @@ Clients connect to the Unix socket `DIR/socket`, and send one JSON object on eac
 At most 500 connections may have a `wait` open, however many each has, which leaves room for printers. A `wait` on a further connection is refused as `too_many_waits`, unless its job has already ended. A connection stops counting once it's closed or all its waits are answered.
 
 A printer is sent one `sheet` at a time, with a `ticket`, the `document`, the `front` page, any `back` page, `color`, a `paper_tray` and an `output_tray`. It has to answer each once, by its ticket, on the same connection. examples/printer.py is a small adapter.
+- With any layout but `1up`, a sheet has `layout`, `front_pages` and `back_pages` instead of `front` and `back`. They list the page in each place, left to right and then downward, with 0 for an empty one. A back with no page is left out.
+- `color` is true if either side is in color. If the other side is printed in black and white, `color_side` says whether the `front` or the `back` is the color one.
 
 | A printer sends | With | To say |
 |-|-|-|
@@ -64,7 +80,8 @@ A printer is sent one `sheet` at a time, with a `ticket`, the `document`, the `f
 
 ## What's proved
 **Pages and copies**
-- Each sheet has the right pages of the selected ranges on its front and back, and a copy has no sheet too many or too few. The ranges go upward, and stay inside the document.
+- In every layout, each sheet has the right pages of the selected ranges in each place on its front and back. Each selected page has exactly one place in a copy, and no sheet is blank. The ranges go upward, and stay inside the document.
+- A side is sent as color just if its job has `color`, or one of its job's color pages is on it.
 - While a copy is at a printer, it moves on by one sheet at each confirmation and never otherwise. No printer has copies of two jobs at once.
 - Once a printer has confirmed a sheet of a copy, it's sent no sheet of any other until that copy is finished, goes on at another printer, or is canceled or fails. That holds for any config.
 - Short of a cancel or a failure, an unfinished copy leaves its printer only if the config no longer lets that printer do it, if none of it is out and the printer can't go on, or if the printer is held for another copy. It keeps its number and its place, and no two of a job's unfinished copies have the same number.
@@ -73,15 +90,16 @@ A printer is sent one `sheet` at a time, with a `ticket`, the `document`, the `f
 - A copy counts as finished when its last sheet is confirmed, and a job is done when all its copies are.
 
 **Money**
-- A member is charged only when a printer names the ticket that it has yet to answer for, in a `printed` on its own connection or in a `hello`. The charge is for the pages on that sheet, and the sheet then waits no longer. Such a `printed` is never refused.
+- A member is charged only when a printer names the ticket that it has yet to answer for, in a `printed` on its own connection or in a `hello`. The charge is the color price for each of that sheet's sides that was sent as color, and the mono price for any other printed one. The sheet then waits no longer. Such a `printed` is never refused.
 - The message that a printer is sent has the very sheet that its confirmation is charged for. Its ticket is higher than all before it, and isn't the one that the printer's hello named.
 - A sheet is written off only if its printer says that it didn't come out, or has been retired.
-- Credit is added, and a job is queued or canceled, only as a request for that member says, and one message does so at most once. A job gets the config's price for its paper and color. A refused request changes nothing.
+- Credit is added, and a job is queued or canceled, only as a request for that member says, and one message does so at most once. A job gets the config's two prices for its paper, and keeps them. A refused request changes nothing.
 - A job fails only when a printer says `unprintable` of the sheet of it that it has yet to answer for, and it keeps that printer and reason. That sheet is free, and the job is stopped. The first cancel or failure stands, and no sheet of the job is sent after it.
+- A `quote` changes nothing. Its sheets, sides and credits are those of any job that would be accepted at that moment with the same options.
 - A job never costs more than its quote, and one that's done costs exactly that. A job that has ended holds no credit. An account's spent and reserved credits are the totals of its own jobs', and are never more than it was given.
 
 **Printers and turns**
-- A sheet goes only to a printer that has its job's color and sides and isn't known to be jammed, from a tray that has its paper and isn't known to be empty.
+- A sheet goes only to a printer that has its job's sides and layout, has color if any side of the job does, and isn't known to be jammed, from a tray that has its paper and isn't known to be empty.
 - A printer never begins a member's copy while it could do one for somebody whom it served longer ago. Beginning a copy sends its member to the back at that printer. They return to the front only if it's handed back with no sheet out.
 - After each message and at startup, no connected printer is without a sheet that it could print, unless it's held. No copy stays at a printer that has been retired, or at one that has answered for its sheet and no longer suits it or is held.
 - At most 500 connections have a `wait` open.
@@ -97,12 +115,14 @@ The proofs begin once a line has been decoded, and end at the messages and entri
 The proofs don't rule out a panic. That a job is ready for each step that the spooler takes is checked on every call, and the worker stops if it isn't.
 
 ## What's only tested
-- Reading the text of page ranges, the JSON and sockets, and the wording of messages and receipts.
+- Reading the text of page ranges, the command line, the JSON and sockets, and the wording of messages and receipts.
+- That a booklet's places read in order once its sheets are folded.
+- That a million pages are quoted or accepted within a second.
 - Keeping track of each printer's jams, empty trays and lost connections, and so which trouble a holdup names. The order of holdups, and what's logged.
-- That a valid request is accepted, that a key is remembered, that everyone who waits is answered, and that a printer can still connect beside 500 waits.
+- That a valid request is accepted or quoted, the reason that any other is refused for, that a key is remembered, that everyone who waits is answered, and that a printer can still connect beside 500 waits.
 - The order of a member's own jobs, the choice of a job's first output tray, and a status's latest 20 jobs.
-- Restoring the books after a crash, refusing a damaged journal, and making the folder private.
+- Restoring the books after a crash or from an earlier release's journal, refusing a damaged journal, and making the folder private.
 
-The tests play random days of jams, empty trays, lost connections, cancels, unprintable sheets and restarts. On some days printers are retired and put back, or change their abilities or output trays, and prices change. They compare each sheet, each turn and members' statuses with a model of the paper that comes out. They also kill the worker, cut its power and fail its disk as it writes.
+The tests play random days of jobs in every layout, with jams, empty trays, lost connections, cancels, unprintable sheets and restarts. On some days printers are retired and put back, or change their abilities or output trays, and prices change. They compare each quote, each sheet, each turn and members' statuses with a model of the paper that comes out. They also kill the worker, cut its power and fail its disk as it writes.
 
 It all relies on each printer reporting truthfully, and remembering `last_printed`.
