@@ -1,7 +1,8 @@
 # Notes
 
 ## Open questions
-None.
+- **Should a pause be able to stop a copy partway?** The ticket has a pause stop the job and free its printers, but their next work would then land in the middle of the copy, against rule 4. Keeping them idle instead would let one member stop them for good. So a printer first finishes a copy that has any sheet out, and those sheets are charged. A job that's one long copy can therefore be stopped partway only by a cancel.
+- **Should a pause free a printer that's held for the job?** It doesn't, again for rule 4, and rule 13 keeps the copy from going on. So that printer does nothing until the job is resumed or canceled, even if the config is put right. It takes a change of config in mid-copy to get there.
 
 ## Rules that must always hold
 1. I pay for each sheet that a printer confirmed, once, and for nothing else, even if the worker or the printer restarts.
@@ -15,6 +16,8 @@ None.
 9. Members who wait never keep a printer from connecting.
 10. I pay the color price for just the confirmed sides that were sent as color, and the mono price for the other printed ones.
 11. A finished job costs just what it would have been quoted when it was accepted.
+12. Pausing and resuming never change which pages I get, or what they cost.
+13. Once my job is `paused`, none of it is sent to a printer until I resume it.
 
 ## Other rules
 - There's no sign-in. Members are meant to reach the worker through a kiosk or a portal that knows who they are. If its folder already exists and is open to others, the worker logs a warning and starts.
@@ -36,6 +39,8 @@ None.
 - A sheet that a printer hasn't answered for stays with that printer, however long it's silent or offline, so that it's never printed twice. The member can cancel and send the job again.
 - Tickets go upward, and skip the one that a printer's hello named. So a printer that was used with an earlier folder needn't be reset.
 - A cancel can stop a copy partway. A sheet that was already sent stays reserved, and the job is `canceling`, until its printer answers or says hello again. It ends as `canceled` even if that sheet was its last.
+- A job with a pause begins no copy. It's `pausing` while any printer has a copy of it, even a printer that's jammed, out of paper or offline. If a copy's first sheet doesn't come out, it isn't sent again until the job is resumed, and its member keeps their turn.
+- If the config takes a half-printed copy from its printer, no printer takes it up while its job has a pause.
 - A sheet that's `unprintable` is free, and its printer goes on to other work at once. Its job stops at every printer just as on a cancel, but is `failing` and then `failed`, and its report has the printer and the reason. The first cancel or failure stands.
 - A `waiting` job's holdups are about the printers in the config that suit it or are held for it. If all of those have trouble, it names them all in the config's order, and otherwise none. Being busy is no trouble. A job in any other state names the trouble at the printers that have its copies.
 - For a `waiting` job, a printer's trouble is the first that applies of `offline`, `jammed`, `held` and `out_of_paper`. The last means that every tray with this job's paper is empty, or that it has stopped partway through another copy for lack of paper.
@@ -45,9 +50,9 @@ None.
 - A held printer doesn't finish another's copy either. So if a config swaps two printers' abilities in mid-copy, both stay held until the config changes again or a job is canceled.
 - A copy may return to a printer that has gone on to other work, if a sheet of it came out elsewhere meanwhile. That tray then has two parts of the copy.
 - If an earlier release gave a held printer other work, it gives that up once it has answered for its sheet. But if any of that work came out, the copy was already interrupted, and the printer isn't held for it.
-- If a printer is put back in the config, or gets the ability back, its half-printed copy is its own again and goes on first, unless another printer has it or has printed more of it. A sheet that was written off is printed again, even if it had come out.
+- If a printer is put back in the config, or gets the ability back, its half-printed copy is its own again and goes on first, unless another printer has it or has printed more of it. If its job has a pause, the printer stays held until the resume. A sheet that was written off is printed again, even if it had come out.
 - A key belongs to one member, and is kept for good. Using it for a different request is refused, and a refused request doesn't use it up. Another layout or other color pages make a different request, even if those pages aren't selected. Both lists of pages are compared range by range, so `1-2` isn't `1,2`. A booklet's `two_sided` makes no difference.
 - A refused `wait` keeps its connection, as after any refusal. Idle connections count toward the worker's 4,096, or fewer under `ulimit -n`.
 - `status` lists a member's open jobs and their latest 20. `wait` gives the receipt of any job.
-- The journal keeps every entry for good, and all of it is read at startup. If it's cut short or its last record is damaged, that looks like a crash, so the worker logs it and goes on from the last whole record. Damage before that stops it from starting. An earlier release's journal opens, but once this release has accepted a job, an earlier one refuses the folder.
+- The journal keeps every entry for good, and all of it is read at startup. If it's cut short or its last record is damaged, that looks like a crash, so the worker logs it and goes on from the last whole record. Damage before that stops it from starting. An earlier release's journal opens, but once a job has been paused, every earlier release refuses the folder. Those from before layouts refuse it once this one has accepted a job.
 - The sizes are generous: a million pages, a million copies, 1,000 credits a side, 10^15 credits ever given to an account, 1 MiB in a line and 4,096 connections. A client that leaves 16 MiB of answers unread, or reads none for a minute, is dropped.
