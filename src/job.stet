@@ -37,6 +37,8 @@ pub type Job {
   // The output tray of the job's latest sheet at each printer.
   pub readonly last_trays: Map<Text, Name> = Map(),
   pub readonly stop: Stop? = none,
+  // From a pause until a resume. It makes no difference once the job is stopped or done.
+  pub readonly has_pause: Bool = false,
   pub readonly charged: Credits = 0,
   pub readonly reserved: Credits,
 }
@@ -90,6 +92,8 @@ pub type Step =
   | cancel                             // no more sheets are to be sent
   | take_back(Name, copy_number: Int)  // it goes on with a copy that it had given up
   | abandon(Failure)                   // like a cancel, but because a sheet can't be printed
+  | pause                              // no printer is to take a copy, or to start on one
+  | resume                             // the pause is over
 
 // The step makes no sense for the job as it stands.
 pub data OutOfStep {}
@@ -97,6 +101,7 @@ pub data OutOfStep {}
 pub fn Job.new(take order: Order, prices: Prices) -> Job {
   claim result.order == order and result.prices == prices and not result.is_stopped()
   claim result.begun == 0 and result.charged == 0 and result.piles.is_empty()
+  claim not result.has_pause
 
   reserved = order.quote(prices)
   Job { order, prices, reserved }
@@ -104,15 +109,22 @@ pub fn Job.new(take order: Order, prices: Prices) -> Job {
 
 pub fn Job.is_stopped(self) -> Bool { @stop is not none }
 
-pub fn Job.has_waiting_copy(self) -> Bool {
-  claim result == (not @is_stopped() and @finished + @printing.size < @order.copies)
-
+// Some copy that's still wanted is neither finished nor at a printer.
+fn Job.has_copy_left(self) -> Bool {
   not @is_stopped() and (@begun < @order.copies or not @handed_back.is_empty())
 }
 
-// It has copies to go, and no printer has any of them.
+pub fn Job.has_waiting_copy(self) -> Bool {
+  claim result
+    == (not @is_stopped() and not @has_pause and @finished + @printing.size < @order.copies)
+
+  @has_copy_left() and not @has_pause
+}
+
+// It has copies to go and no pause, and no printer has any of them.
 pub fn Job.is_waiting(self) -> Bool {
-  claim result == (@stop is none and @printing.is_empty() and @finished < @order.copies)
+  claim result
+    == (@stop is none and not @has_pause and @printing.is_empty() and @finished < @order.copies)
 
   @has_waiting_copy() and @printing.is_empty()
 }
@@ -121,7 +133,7 @@ pub fn Job.has_ended(self) -> Bool {
   claim if result { @reserved == 0 }
   claim result == if @is_stopped() { @printing.is_empty() } else { @finished == @order.copies }
 
-  not @has_waiting_copy() and @printing.is_empty()
+  not @has_copy_left() and @printing.is_empty()
 }
 
 // The credit that was reserved for this job and has gone back to its member.
@@ -262,7 +274,18 @@ pub fn Job.apply(edit self, step: Step) {
     :cancel => @stop_early(:canceled)
     :abandon(failure) => @stop_early(:failed(failure))
     :take_back(printer, copy_number) => @take_back(printer, copy_number)
+    :pause => @set_pause(true)
+    :resume => @set_pause(false)
   }
+}
+
+pub fn Job.can_set_pause(self, has_pause: Bool) -> Bool {
+  @has_pause != has_pause and not @is_stopped() and not @has_ended()
+}
+
+fn Job.set_pause(edit self, has_pause: Bool) {
+  if not @can_set_pause(has_pause) { fail OutOfStep {} }
+  @has_pause = has_pause
 }
 
 fn Job.begin(edit self, printer: Str) {
@@ -294,9 +317,11 @@ fn Job.begin(edit self, printer: Str) {
   }
 }
 
+// A copy that has sheets out goes on through a pause, since its printer may do nothing else until
+// it's whole.
 fn Job.feed(edit self, printer: Str, feed: Feed) {
   edit progress = @printing.get(printer) else fail OutOfStep {}
-  if progress.sent is not none { fail OutOfStep {} }
+  if progress.sent is not none or (@has_pause and progress.confirmed == 0) { fail OutOfStep {} }
   progress.sent = feed
 }
 
@@ -347,7 +372,7 @@ fn Job.hand_back(edit self, printer: Str) {
 }
 
 fn Job.take_back(edit self, printer: Str, copy_number: Int) {
-  if @printing.has(printer) or @is_stopped() { fail OutOfStep {} }
+  if @printing.has(printer) or @is_stopped() or @has_pause { fail OutOfStep {} }
   at = @handed_back.find_where(progress => progress.number == copy_number) else fail OutOfStep {}
   spec before = self
   spec resumed = @handed_back[at]

@@ -57,3 +57,29 @@ test "confirmed sheets are counted in the trays that they went to" {
   job.apply(:confirm("hall"))
   expect job.piles[("desk", "top")] == 2 and job.piles[("hall", "left")] == 1
 }
+
+test "a job with a pause stays open and keeps its credit, and no copy is begun until the resume" {
+  var job = Job.new(samples.order("ann", page_count: 2, copies: 2), samples.prices(1))
+  job.apply(:pause)
+  expect job.reserved == 4 and not job.has_ended() and not job.is_waiting()
+  expect job.apply(:begin("desk")) fails OutOfStep {}
+
+  job.apply(:resume)
+  expect job.is_waiting()
+  job.apply(:begin("desk"))
+}
+
+test "through a pause, a copy goes on only if some of it is out" {
+  var job = Job.new(samples.order("ann", page_count: 4, copies: 2), samples.prices(1))
+  job.apply(:begin("desk"))
+  job.apply(:begin("hall"))
+  job.print_sheet("desk")
+  job.apply(:pause)
+
+  job.print_sheet("desk")
+  expect job.finished == 1
+  expect job.apply(:feed("hall", samples.feed(3))) fails OutOfStep {}
+  job.apply(:hand_back("hall"))
+  expect job.apply(:take_back("hall", 2)) fails OutOfStep {}
+  expect (job.charged, job.reserved) == (4, 4) and not job.has_ended()
+}

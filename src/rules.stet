@@ -48,7 +48,7 @@ spec fn Spooler.is_asked_for(self, entry: Entry, from: Connection, message: Inco
       and @books.holders.get(failure.printer) == number
     :step(_, :confirm(name)) => @answer_of(name, from, message) is some(:came_out)
     :step(_, :spoil(name)) => @answer_of(name, from, message) is some(:was_lost)
-    :step(_, :begin(_) | :feed(_, _) | :hand_back(_) | :take_back(_, _)) => false
+    :step(_, :begin(_) | :feed(_, _) | :hand_back(_) | :take_back(_, _) | :pause | :resume) => false
   }
 }
 
@@ -118,7 +118,7 @@ spec fn Spooler.is_due(self, entry: Entry) -> Bool {
       or (job.printing.get(name)?.confirmed == 0 and not @is_ready_for(name, job.order))
     :take_back(name, copy_number) => @lacks_own_copy(name)
       and @books.open_copies.get(name) == CopyId { job: number, copy_number }
-    :confirm(_) | :cancel | :abandon(_) => false
+    :confirm(_) | :cancel | :abandon(_) | :pause | :resume => false
   }
 }
 
