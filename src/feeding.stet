@@ -220,7 +220,7 @@ fn Spooler.feed_printers(edit self) {
 }
 
 // A copy that has sheets out waits for its printer, unless the config says that it would wait
-// forever.
+// forever. One that has none out leaves if its printer can't go on, or its job has a pause.
 fn Spooler.hand_back_if_stuck(edit self, name: Name) {
   claim not @strands_copy(name)
   claim every other: Text {
@@ -237,10 +237,10 @@ fn Spooler.hand_back_if_stuck(edit self, name: Name) {
 
   // In an earlier release's journal, a held printer may have been given other work.
   is_held = @books.held_for(name) is not none
-  order = @books.job(number).order
-  if not is_held and @site.printers.get(name) is some(printer) and printer.suits(order) {
-    is_ready = @links.get(name) is some(link) and printer.can_print_now(order, link.condition)
-    if is_ready or progress.confirmed > 0 { return }
+  job = @books.job(number)
+  if not is_held and @site.printers.get(name) is some(printer) and printer.suits(job.order) {
+    is_ready = @links.get(name) is some(link) and printer.can_print_now(job.order, link.condition)
+    if (is_ready and not job.has_pause) or progress.confirmed > 0 { return }
   }
 
   @take_step(number, :hand_back(name))
@@ -248,6 +248,7 @@ fn Spooler.hand_back_if_stuck(edit self, name: Name) {
 
 // If the config lets a printer finish the copy that it left after all, the copy is that printer's
 // again, connected or not. So nothing else lands on it, and it isn't finished somewhere else.
+// If its job has a pause, nothing of it may be sent, so the printer stays held.
 fn Spooler.take_back_if_able(edit self, name: Name) {
   claim every other: Text {
     if @lacks_own_copy(other) { other != name and (old self).lacks_own_copy(other) }
@@ -258,7 +259,8 @@ fn Spooler.take_back_if_able(edit self, name: Name) {
   }
 
   open = @books.left_behind_at(name) else return
-  if @site.printers[name].suits(@books.job(open.job).order) {
+  job = @books.job(open.job)
+  if not job.has_pause and @site.printers[name].suits(job.order) {
     @take_step(open.job, :take_back(name, open.copy_number))
   }
 }

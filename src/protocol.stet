@@ -13,6 +13,8 @@ pub type Incoming =
   | quote(Quote)
   | status(Status)
   | cancel(OwnJob)
+  | pause(OwnJob)
+  | resume(OwnJob)
   | wait(OwnJob)
   // From printers
   | hello(Hello)
@@ -122,7 +124,16 @@ pub data JobReport {
 // Each of these is for all the copies together.
 pub data QuoteReport { sheets: Int, mono_sides: Int, color_sides: Int, credits: Int }
 
-pub type JobState = waiting | printing | done | canceling | canceled | failing | failed
+pub type JobState =
+  | waiting
+  | printing
+  | pausing
+  | paused
+  | done
+  | canceling
+  | canceled
+  | failing
+  | failed
 
 pub data Pile { printer: Text, tray: Text, sheets: Int }
 

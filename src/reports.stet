@@ -28,8 +28,10 @@ spec fn is_state_of(job: Job, state: JobState) -> Bool {
   is_whole = job.finished == job.order.copies
   is_at_printer = not job.printing.is_empty()
   match state {
-    :waiting => not job.is_stopped() and not is_at_printer and not is_whole
-    :printing => not job.is_stopped() and is_at_printer
+    :waiting => not job.is_stopped() and not job.has_pause and not is_at_printer and not is_whole
+    :printing => not job.is_stopped() and not job.has_pause and is_at_printer
+    :pausing => not job.is_stopped() and job.has_pause and is_at_printer
+    :paused => not job.is_stopped() and job.has_pause and not is_at_printer and not is_whole
     :done => not job.is_stopped() and is_whole and job.charged == job.order.quote(job.prices)
     :canceling => job.stop is some(:canceled) and is_at_printer
     :canceled => job.stop is some(:canceled) and not is_at_printer and job.reserved == 0
@@ -130,6 +132,7 @@ fn state_of(job: Job) -> JobState {
     some(:canceled) => if job.has_ended() { :canceled } else { :canceling }
     some(:failed(_)) => if job.has_ended() { :failed } else { :failing }
     none if job.has_ended() => :done
+    none if job.has_pause => if job.printing.is_empty() { :paused } else { :pausing }
     none => if job.printing.is_empty() { :waiting } else { :printing }
   }
 }

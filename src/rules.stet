@@ -39,17 +39,21 @@ spec fn Spooler.is_asked_for(self, entry: Entry, from: Connection, message: Inco
       :print(request) => request.member == member and request.key == key
       else => false
     }
-    :step(number, :cancel) => message is :cancel(request)
-      and request.job == number
-      and @books.jobs.get(number)?.order.member == request.member
+    :step(number, :cancel) => message is :cancel(request) and @is_for_own_job(request, number)
+    :step(number, :pause) => message is :pause(request) and @is_for_own_job(request, number)
+    :step(number, :resume) => message is :resume(request) and @is_for_own_job(request, number)
     :step(number, :abandon(failure)) => message is :unprintable(report)
       and failure.reason == report.reason
       and @answer_of(failure.printer, from, message) is not none
       and @books.holders.get(failure.printer) == number
     :step(_, :confirm(name)) => @answer_of(name, from, message) is some(:came_out)
     :step(_, :spoil(name)) => @answer_of(name, from, message) is some(:was_lost)
-    :step(_, :begin(_) | :feed(_, _) | :hand_back(_) | :take_back(_, _) | :pause | :resume) => false
+    :step(_, :begin(_) | :feed(_, _) | :hand_back(_) | :take_back(_, _)) => false
   }
+}
+
+spec fn Spooler.is_for_own_job(self, request: protocol.OwnJob, number: JobNumber) -> Bool {
+  request.job == number and @books.jobs.get(number)?.order.member == request.member
 }
 
 spec fn Spooler.is_unused(self, member: Text, key: RequestKey?) -> Bool {
@@ -115,7 +119,8 @@ spec fn Spooler.is_due(self, entry: Entry) -> Bool {
     :spoil(name) => not @site.printers.has(name)
     :hand_back(name) => not @is_equipped_for(name, job.order)
       or @interrupts(name, number)
-      or (job.printing.get(name)?.confirmed == 0 and not @is_ready_for(name, job.order))
+      or (job.printing.get(name)?.confirmed == 0
+        and (job.has_pause or not @is_ready_for(name, job.order)))
     :take_back(name, copy_number) => @lacks_own_copy(name)
       and @books.open_copies.get(name) == CopyId { job: number, copy_number }
     :confirm(_) | :cancel | :abandon(_) | :pause | :resume => false
@@ -179,7 +184,9 @@ spec fn Spooler.strands_copy(self, name: Text) -> Bool {
   job = @books.jobs.get(number) else return false
   not @site.printers.has(name)
     or (job.sent_to(name) is none
-      and (not @is_equipped_for(name, job.order) or @interrupts(name, number)))
+      and (not @is_equipped_for(name, job.order)
+        or @interrupts(name, number)
+        or (job.has_pause and job.printing.get(name)?.confirmed == 0)))
 }
 
 // The printer could finish the copy on top of its output, but doesn't have it. If any copy were
@@ -188,6 +195,7 @@ spec fn Spooler.lacks_own_copy(self, name: Text) -> Bool {
   open = @books.open_copies.get(name) else return false
   job = @books.jobs.get(open.job) else return false
   @is_equipped_for(name, job.order)
+    and not job.has_pause
     and not @books.holders.has(name)
     and any progress in job.handed_back { progress.number == open.copy_number }
 }
@@ -295,7 +303,7 @@ spec fn member_in(request: Incoming) -> Name? {
     :credit(credit) => credit.member
     :print(print) => print.member
     :status(status) => status.member
-    :cancel(own) | :wait(own) => own.member
+    :cancel(own) | :pause(own) | :resume(own) | :wait(own) => own.member
     else => none
   }
 }

@@ -57,7 +57,7 @@ pub fn Spooler.take_effects(edit self) -> Effects {
 }
 
 pub fn Spooler.receive(edit self, from: Connection, line: [u8]) {
-  // Nothing is charged, granted, ordered or stopped unless this very line calls for it.
+  // Nothing is charged, granted, ordered, stopped, paused or resumed unless this line calls for it.
   claim before Spooler.enter(now, entry) {
     now.is_due(entry) or any decode(read_line) returned message {
       read_line == line and now.is_asked_for(entry, from, message)
@@ -134,6 +134,14 @@ fn Spooler.handle(edit self, from: Connection, message: Incoming) {
     :cancel(request) => {
       job = @own_job(request)
       if not job.is_stopped() and not job.has_ended() { @take_step(request.job, :cancel) }
+      @send_job(from, request.job)
+    }
+    :pause(request) => {
+      @set_pause(request, true)
+      @send_job(from, request.job)
+    }
+    :resume(request) => {
+      @set_pause(request, false)
       @send_job(from, request.job)
     }
     :wait(request) => @wait(from, request)
@@ -233,6 +241,12 @@ fn Spooler.own_job(self, request: protocol.OwnJob) -> read Job {
 
   if @books.jobs.get(request.job) is some(job) and job.order.member == request.member { return job }
   fail Refused { reason: :unknown_job, message: "that member has no job {request.job}" }
+}
+
+fn Spooler.set_pause(edit self, request: protocol.OwnJob, has_pause: Bool) {
+  if @own_job(request).can_set_pause(has_pause) {
+    @take_step(request.job, if has_pause { :pause } else { :resume })
+  }
 }
 
 fn Spooler.wait(edit self, from: Connection, request: protocol.OwnJob) {

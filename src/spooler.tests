@@ -987,3 +987,171 @@ test "with no printer that has layouts, only a job that was already accepted may
   expect spooler.refusal(kiosk, print_whole("ann", 4, `,"layout":"2up"`)) == :no_suitable_printer
   expect spooler.say(kiosk, keyed).contains(`"job":1,`)
 }
+
+const pause_first = `{"type":"pause","member":"ann","job":1}`
+const resume_first = `{"type":"resume","member":"ann","job":1}`
+
+// The state in the job report that answers the line, which has to be all that's sent.
+fn Spooler.state_after(edit self, line: Str) -> protocol.JobState {
+  @receive(kiosk, line)
+  [(to, :job(report))] = @take_effects().messages else panic("expected just a job report")
+  expect to == kiosk
+  report.state
+}
+
+// Such as "job 1 copy 2 1/-".
+fn copy_of(sheet: protocol.Sheet) -> Text {
+  "job {sheet.job} copy {sheet.copy_number} {pages_of(sheet)}"
+}
+
+test "a paused job makes way for others, and goes on from its next copy" {
+  var spooler = funded()
+  _ = spooler.say(kiosk, print_whole("ann", 1, `,"copies":3`))
+  _ = spooler.say(kiosk, print_whole("bo", 1, `,"copies":2`))
+  expect copy_of(spooler.sheet_after(desk, desk_hello)) == "job 1 copy 1 1/-"
+  expect spooler.state_after(pause_first) == :pausing
+  expect spooler.first_job() == (:pausing, 0, 3, 0)
+
+  expect spooler.print_sheets(desk, printed(1), 2).map(sheet => sheet.job) == [2, 2]
+  expect spooler.first_job() == (:paused, 1, 2, 0) and spooler.books.job(1).finished == 1
+
+  expect copy_of(spooler.sheet_after(kiosk, resume_first)) == "job 1 copy 2 1/-"
+  expect spooler.print_sheets(desk, printed(4), 1).map(sheet => sheet.copy_number) == [3]
+  expect spooler.first_job() == (:done, 3, 0, 0)
+}
+
+test "a job is pausing until every printer has answered, and then names no holdups" {
+  var spooler = funded()
+  _ = spooler.say(kiosk, print_whole("ann", 1, `,"copies":3`))
+  _ = spooler.say(desk, desk_hello)
+  _ = spooler.say(hall, hall_hello)
+  _ = spooler.say(kiosk, pause_first)
+  expect spooler.say(desk, printed(1)) == "" and spooler.holdups_of(1) == "pausing: "
+  expect spooler.say(hall, `{"type":"jammed","ticket":2}`) == ""
+  expect spooler.first_job() == (:paused, 1, 2, 0) and spooler.holdups_of(1) == "paused: "
+  expect spooler.say(hall, `{"type":"cleared"}`) == ""
+
+  spooler.receive(kiosk, resume_first)
+  sent = spooler.take_effects().messages.filter_map(((to, message)) => {
+    :sheet(sheet) = message else return none
+    (to, sheet.copy_number)
+  })
+
+  expect sent == [(desk, 2), (hall, 3)]
+}
+
+test "a paused job is open until it's canceled, and its member's other jobs carry on" {
+  var spooler = funded()
+  _ = spooler.say(kiosk, print_whole("ann", 2))
+  expect spooler.state_after(pause_first) == :paused
+  expect spooler.say(7, wait_first) == ""
+  _ = spooler.say(kiosk, print_whole("ann", 1))
+  expect spooler.sheets_after(desk, desk_hello) == "2: #1 job 2 1/-"
+  expect spooler.say(desk, printed(1)) == ""
+
+  expect spooler.reports_after(kiosk, cancel_first) == [(kiosk, 1), (7, 1)]
+  expect spooler.first_job() == (:canceled, 0, 0, 2)
+  expect spooler.state_after(resume_first) == :canceled
+}
+
+// Says the line, which has to change nothing.
+fn Spooler.state_despite(edit self, line: Str) -> protocol.JobState {
+  expect @effects.entries.is_empty()
+  @receive(kiosk, line)
+  effects = @take_effects()
+  [(_, :job(report))] = effects.messages else panic("expected just a job report")
+  expect effects.entries.is_empty()
+  report.state
+}
+
+test "a job whose last sheet is answered for while it's pausing is done, or has failed" {
+  var spooler = funded()
+  _ = spooler.say(kiosk, print_whole("ann", 1))
+  _ = spooler.say(desk, desk_hello)
+  expect spooler.state_after(pause_first) == :pausing
+  expect spooler.state_despite(pause_first) == :pausing
+
+  comes_out = each(true, false)
+  _ = spooler.say(desk, if comes_out { printed(1) } else { unprintable(1, "torn") })
+  ending: protocol.JobState = if comes_out { :done } else { :failed }
+  expect spooler.first_job() == if comes_out { (ending, 1, 0, 0) } else { (ending, 0, 0, 1) }
+  for line in [pause_first, resume_first] { expect spooler.state_despite(line) == ending }
+}
+
+test "a resume with no pause changes nothing, and nor does either once a job is stopped" {
+  var spooler = at_two_printers()
+  expect spooler.state_despite(resume_first) == :printing
+  if each(true, false) { _ = spooler.say(kiosk, pause_first) }
+
+  fails_first = each(true, false)
+  _ = spooler.say(desk, if fails_first { unprintable(1, "torn") } else { cancel_first })
+  for line in [pause_first, resume_first] {
+    expect spooler.state_despite(line) == if fails_first { :failing } else { :canceling }
+  }
+}
+
+test "a pause and a resume neither repeat a sheet nor win a turn, and only their member may ask" {
+  var spooler = funded()
+  _ = spooler.say(kiosk, print_whole("ann", 1, `,"copies":2`))
+  _ = spooler.say(kiosk, print_whole("bo", 1))
+  _ = spooler.say(desk, desk_hello)
+  expect spooler.state_after(pause_first) == :pausing
+  expect spooler.refusal(kiosk, `{"type":"resume","member":"bo","job":1}`) == :unknown_job
+  expect spooler.state_after(resume_first) == :printing
+  expect spooler.print_sheets(desk, printed(1), 2).map(sheet => copy_of(sheet))
+    == ["job 2 copy 1 1/-", "job 1 copy 2 1/-"]
+
+  expect spooler.refusal(kiosk, `{"type":"pause","member":"bo","job":1}`) == :unknown_job
+  expect spooler.refusal(kiosk, own_job_line("resume", 9)) == :unknown_job
+}
+
+test "a pause lets a half-printed copy finish, even through a jam, so nothing lands inside it" {
+  var spooler = under_way()
+  _ = spooler.say(kiosk, print_whole("bo", 1))
+  expect spooler.state_after(pause_first) == :pausing
+  expect spooler.sheets_after(desk, printed(1)) == "2: #2 job 1 3/4"
+  expect spooler.say(desk, `{"type":"jammed","ticket":2}`) == ""
+  expect spooler.holdups_of(1) == "pausing: desk jammed"
+  expect spooler.print_sheets(desk, `{"type":"cleared"}`, 3).map(sheet => copy_of(sheet))
+    == ["job 1 copy 1 3/4", "job 1 copy 1 5/-", "job 2 copy 1 1/-"]
+  expect spooler.first_job() == (:paused, 5, 5, 0)
+}
+
+test "a pausing job's first sheet isn't sent again, even to a printer that could print it" {
+  var spooler = under_way()
+  _ = spooler.say(kiosk, print_whole("bo", 1))
+  _ = spooler.say(kiosk, pause_first)
+  if each(true, false) {
+    expect spooler.sheets_after(desk, `{"type":"empty","tray":"1","ticket":1}`) == "2: #2 job 2 1/-"
+  } else {
+    spooler.disconnect(desk)
+    expect spooler.holdups_of(1) == "pausing: desk offline"
+    expect spooler.sheets_after(8, desk_hello) == "8: #2 job 2 1/-"
+  }
+
+  expect spooler.first_job() == (:paused, 0, 10, 0)
+}
+
+test "a printer that's held for a paused job's copy stays held, and gets it back on the resume" {
+  var held = with_desk_held()
+  _ = held.say(kiosk, print_whole("bo", 1))
+  expect held.state_after(pause_first) == :paused and held.holdups_of(1) == "paused: "
+
+  var spooler = Spooler.new(samples.three_printers(), held.books)
+  expect spooler.sheets_after(desk, desk_hello_after(2)) == ""
+  expect spooler.holdups_of(2) == "waiting: desk held, hall offline"
+  expect spooler.sheets_after(hall, hall_hello) == "3: #4 job 2 1/-"
+  expect spooler.say(hall, printed(4)) == "" and spooler.first_job() == (:paused, 4, 4, 0)
+  expect spooler.sheets_after(kiosk, resume_first) == "2: #5 job 1 5/6"
+}
+
+test "a pausing job whose printer is retired is paused, and goes on at another when it's resumed" {
+  var before = under_way(), smaller = samples.three_printers()
+  _ = before.say(desk, printed(1))
+  _ = before.say(kiosk, pause_first)
+  _ = smaller.printers.swap_remove("desk")
+
+  var spooler = Spooler.new(smaller, before.books)
+  expect spooler.sheets_after(hall, hall_hello) == "" and spooler.first_job() == (:paused, 2, 8, 0)
+  expect spooler.sheets_after(kiosk, resume_first) == "3: #3 job 1 3/4"
+}
