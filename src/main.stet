@@ -34,6 +34,8 @@ type Command =
   | status(member: Name)                  // show a member's credits and jobs
   | wait(member: Name, job: JobNumber)    // wait for a job to end, and show its trays and cost
   | cancel(member: Name, job: JobNumber)  // stop a job, and return its unused credits
+  | pause(member: Name, job: JobNumber)   // hold a job, once any half-printed copy is finished
+  | resume(member: Name, job: JobNumber)  // let a paused job go on
 
 data KeyOption {
   key: RequestKey?,  // makes the command safe to repeat
@@ -106,6 +108,8 @@ fn main() -> u8 {
     :status(member) => :status(protocol.Status { member })
     :wait(member, job) => :wait(protocol.OwnJob { member, job })
     :cancel(member, job) => :cancel(protocol.OwnJob { member, job })
+    :pause(member, job) => :pause(protocol.OwnJob { member, job })
+    :resume(member, job) => :resume(protocol.OwnJob { member, job })
   }
 
   ask(folder, request)

@@ -325,6 +325,77 @@ test "a failure is a job's last line, whole, and has no control characters" with
   })
 }
 
+// Fails unless the worker has nothing to send before its answer to a status.
+fn Peer.expect_no_sheet(edit self) { expect @ask(status_ann) is some(:account(_)) }
+
+test "a member pauses a job, and nothing is printed until they resume it" with scenarios {
+  with_site(() => {
+    _ = start_worker()
+    _ = printq("credit ann 100")
+    _ = printq("print ann a.pdf --document-pages 3 --paper a4")
+    report = "job 1, a.pdf: paused, 0 of 1 copy\n  credits: 0 charged, 3 reserved, 0 returned\n"
+    expect printq("pause ann 1") == CommandResult { stdout: report }
+    expect printq("status ann").stdout == "ann: 97 available, 3 reserved, 0 spent\n{report}"
+    expect printq("pause bo 1").exit_code == 1 and printq("resume ann 9").exit_code == 1
+
+    var desk = connect_printer("desk")
+    desk.expect_no_sheet()
+    expect printq("resume ann 1").exit_code == 0
+    for page in 1..=3 {
+      sheet = desk.next_sheet()
+      expect sheet.front == page
+      desk.report("printed", sheet)
+    }
+
+    expect printq("wait ann 1").stdout.contains(" 3 charged, 0 reserved, 0 returned")
+  })
+}
+
+test "a pause lasts through a restart, and its job keeps its prices" with scenarios {
+  with_site(() => {
+    _ = start_worker()
+    _ = printq("credit ann 100")
+    options = "--document-pages 4 --paper a4 --layout booklet --color-pages 1 --copies 2"
+    expect printq("print ann d {options}").stdout.contains(" 10 reserved")
+    _ = printq("pause ann 1")
+
+    scenarios.power_loss()
+    dearer = samples.config.replace(`"mono": 1, "color": 4`, `"mono": 2, "color": 10`)
+    scenarios.write_file("site.json", dearer)
+    _ = start_worker()
+    var hall = connect_printer("hall")
+    hall.expect_no_sheet()
+    expect printq("status ann").stdout
+      .ends_with("paused, 0 of 2 copies\n  credits: 0 charged, 10 reserved, 0 returned\n")
+
+    _ = printq("resume ann 1")
+    for _ in 0..2 { hall.report("printed", hall.next_sheet()) }
+    expect printq("wait ann 1").stdout.contains("done, 2 of 2 copies\n  credits: 10 charged,")
+  })
+}
+
+test "pauses and resumes that race with a printer don't change what comes out" with scenarios {
+  with_site(() => {
+    _ = start_worker()
+    _ = printq("credit ann 100")
+    _ = connect().ask(print_ann)
+    outputs = simulate(only: [], () => tasks.map_index(3, task => {
+      var output = List<protocol.Sheet>(), has_jammed = false
+      if task == 0 {
+        run_desk(edit output, edit has_jammed) catch _ {}
+      } else {
+        for kind in ["pause", "resume"] { expect printq("{kind} ann 1").exit_code == 0 }
+      }
+
+      output
+    }))
+
+    expect outputs[0].map(sheet => (sheet.copy_number, sheet.sheet))
+      == [(1, 1), (1, 2), (2, 1), (2, 2)]
+    expect printq("wait ann 1").stdout.contains(" 6 charged, 0 reserved, 0 returned")
+  })
+}
+
 test "the exit code tells a refusal, no worker and no answer apart" with scenarios {
   with_site(() => {
     expect printq("status ann").exit_code == 2

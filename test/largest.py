@@ -58,6 +58,8 @@ def timed(what, work):
 def largest_jobs():
     kiosk.ask("credit", member="ann", credits=10**15)
     assert kiosk.print("ann", document_pages=MILLION, copies=MILLION)["reserved"] == 10**15
+    assert kiosk.ask("pause", member="ann", job=1)["state"] == "paused"
+    assert kiosk.ask("resume", member="ann", job=1)["reserved"] == 10**15
     assert kiosk.ask("cancel", member="ann", job=1)["returned"] == 10**15
 
     # This list of pages nearly fills a line.
@@ -70,6 +72,11 @@ def largest_jobs():
 def fill_queue():
     for number in range(QUEUED_JOBS):
         assert kiosk.print("ann", document_pages=1)["job"] == number + 3
+
+
+def ask_of_queue(kind, state):
+    for number in range(QUEUED_JOBS):
+        assert kiosk.ask(kind, member="ann", job=number + 3)["state"] == state
 
 
 def flood_without_reading():
@@ -139,8 +146,10 @@ try:
     kiosk = Client()
     timed("the largest jobs", largest_jobs)
     timed("filling the queue", fill_queue)
+    timed("pausing the queue", lambda: ask_of_queue("pause", "paused"))
     flood = timed("an answer beside a flood", flood_without_reading)
     waiters = timed("a crowd of waits", crowd_with_waits)
+    timed("resuming the queue", lambda: ask_of_queue("resume", "waiting"))
     timed("draining the queue", drain_queue)
     assert all(waiter.hear()["state"] == "done" for waiter in waiters)
     timed("the largest quotes", largest_quotes)
