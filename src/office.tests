@@ -174,6 +174,8 @@ data Accepted {
   markup: Int,
   sheets_out: List<Int>,  // of each copy
   is_stopped: Bool = false,
+  has_pause: Bool = false,
+  was_told_paused: Bool = false,  // since its latest resume
   failure: Failure? = none,
 }
 
@@ -207,7 +209,7 @@ fn Office.open_copy(self, machine: Machine) -> Task? {
 fn Office.waiting_at(self, machine: Machine) -> List<Member> {
   var waiting = List<Member>()
   for at, job in @jobs {
-    if job.is_stopped or not machine.is_ready_for(job.wish) { continue }
+    if job.is_stopped or job.has_pause or not machine.is_ready_for(job.wish) { continue }
     taken = @machines.count(other => other.task?.job == at + 1)
     if job.finished() + taken < job.wish.copies { waiting.push(job.wish.member) }
   }
@@ -259,7 +261,7 @@ fn Office.update_tasks(edit self) {
 fn Office.reclaim_if_due(edit self, model: Model) {
   machine = @machines[Int(model)]
   task = @open_copy(machine) else return
-  if not machine.setup.suits(@job_of(task).wish) { return }
+  if @job_of(task).has_pause or not machine.setup.suits(@job_of(task).wish) { return }
 
   has_moved = @machines.any(other => other.task == task)
   if machine.task is none and not has_moved { @machines[Int(model)].task = task }
@@ -277,7 +279,7 @@ fn Office.release_if_due(edit self, model: Model) {
       or out == job.wish.sheets().size
       or (out > 0 and not machine.setup.suits(job.wish)) {
     @machines[Int(model)].task = none
-  } else if out == 0 and not machine.is_ready_for(job.wish) {
+  } else if out == 0 and (job.has_pause or not machine.is_ready_for(job.wish)) {
     // A turn that put nothing on paper doesn't count.
     @machines[Int(model)].overtaken = machine.overtaken_before_task
     @machines[Int(model)].task = none
@@ -294,7 +296,8 @@ fn Office.deliver(edit self, at: Int, sheet: Sheet) {
 
   job = @job_of(task)
   edit machine = @machines[at]
-  expect not machine.owes_answer and not job.is_stopped
+  expect not machine.owes_answer and not job.is_stopped and not job.was_told_paused
+  expect not job.has_pause or sheet.sheet > 1
   expect machine.is_ready_for(job.wish)
   expect machine.setup.trays.get(sheet.paper_tray) == job.wish.paper
   expect not machine.empty_trays.has(sheet.paper_tray)
@@ -317,7 +320,7 @@ fn Office.deliver(edit self, at: Int, sheet: Sheet) {
 }
 
 fn Office.begin(edit self, at: Int, task: Task) {
-  expect @machines.all(other => other.task != task)
+  expect @machines.all(other => other.task != task) and not @job_of(task).has_pause
   waiting = @waiting_at(@machines[at])
   served = @job_of(task).wish.member
 
@@ -403,6 +406,41 @@ fn Office.cancel(edit self, number: Int) {
   if job.finished() < job.wish.copies { job.is_stopped = true }
   request = protocol.OwnJob { member: job.wish.member.name, job: number }
   expect @tell(kiosk, :cancel(request)) is some(:job(_))
+}
+
+fn Office.pause(edit self, number: Int) {
+  edit job = @jobs[number - 1]
+  job.has_pause = true
+  request = protocol.OwnJob { member: job.wish.member.name, job: number }
+  some(:job(told)) = @tell(kiosk, :pause(request)) else panic("expected a job")
+  expect in_order(told) == @expected_job(number)
+  @note_if_paused(told)
+}
+
+fn Office.note_if_paused(edit self, told: JobReport) {
+  if told.state is :paused { @jobs[told.job - 1].was_told_paused = true }
+}
+
+fn Office.resume(edit self, number: Int) {
+  edit job = @jobs[number - 1]
+  job.has_pause = false
+  job.was_told_paused = false
+  request = protocol.OwnJob { member: job.wish.member.name, job: number }
+  expect @tell(kiosk, :resume(request)) is some(:job(told)) and told.state is not :pausing | :paused
+}
+
+// Most pauses are for a job that's at a printer or holds one, and most resumes follow a pause.
+fn Office.pause_or_resume(edit self, model: Model, edit rng: random.Rng) {
+  if @jobs.is_empty() { return }
+  any_job = 1 + rng.below(@jobs.size)
+  machine = @machines[Int(model)]
+  paused = @jobs.find_where(job => job.has_pause).map(at => at + 1)
+  match rng.below(8) {
+    0 => @pause(any_job)
+    1..=3 => @pause((machine.task else @open_copy(machine))?.job else any_job)
+    4 => @resume(any_job)
+    else => @resume(paused else any_job)
+  }
 }
 
 fn Office.print(edit self, model: Model, is_heard: Bool = true) {
@@ -597,7 +635,8 @@ fn Office.expected_job(self, number: Int) -> JobReport {
   unspent = job.wish.quote(job.markup).credits - charged
   reserved = if job.is_stopped { owed } else { unspent }
   is_whole = job.finished() == job.wish.copies
-  state = expected_state(job.failure is not none, job.is_stopped, is_at_printer, is_whole)
+  state =
+    expected_state(job.failure is not none, job.is_stopped, job.has_pause, is_at_printer, is_whole)
   in_order(JobReport {
     job: number,
     document: "d",
@@ -616,16 +655,19 @@ fn Office.expected_job(self, number: Int) -> JobReport {
 table expected_state(
   has_failed: Bool,
   is_stopped: Bool,
+  has_pause: Bool,
   is_at_printer: Bool,
   is_whole: Bool,
 ) -> protocol.JobState {
-  true  | _     | true  | _     => :failing
-  true  | _     | false | _     => :failed
-  false | true  | true  | _     => :canceling
-  false | true  | false | _     => :canceled
-  false | false | true  | _     => :printing
-  false | false | false | true  => :done
-  false | false | false | false => :waiting
+  true  | _     | _     | true  | _     => :failing
+  true  | _     | _     | false | _     => :failed
+  false | true  | _     | true  | _     => :canceling
+  false | true  | _     | false | _     => :canceled
+  false | false | true  | true  | _     => :pausing
+  false | false | false | true  | _     => :printing
+  false | false | _     | false | true  => :done
+  false | false | true  | false | false => :paused
+  false | false | false | false | false => :waiting
 }
 
 // Nothing says what order the trays are listed in, or the holdups of a job that isn't waiting.
@@ -654,9 +696,11 @@ fn Office.check_status(edit self, member: Member) {
   some(:account(told)) = answer else panic("expected an account")
   expect protocol.AccountReport { ..told, jobs: told.jobs.map(job => in_order(job)) }
     == @expected_account(member)
+  for job in told.jobs { @note_if_paused(job) }
 }
 
-// Mends every printer and lets the work finish. Then the books have to match the paper.
+// Mends every printer, resumes every job and lets the work finish. Then the books have to match the
+// paper.
 fn Office.close(edit self) {
   if @machines.any(machine => machine.setup != machine.model.usual_setup()) {
     for edit machine in @machines { machine.setup = machine.model.usual_setup() }
@@ -664,6 +708,10 @@ fn Office.close(edit self) {
   }
 
   for model in Model.all { @mend(model) }
+  for number in 1..=@jobs.size {
+    if @jobs[number - 1].has_pause { @resume(number) }
+  }
+
   while @machines.any(machine => machine.holding is not none) {
     for model in Model.all { @print(model) }
   }
@@ -740,6 +788,7 @@ test "whatever happens, copies are whole, turns are fair and the books match the
       49..=52 if does_config_change => office.change_config(model, edit rng)
       53 if does_config_change => office.mistype_config(edit rng)
       54..=55 => office.give_up(model)
+      56..=62 => office.pause_or_resume(model, edit rng)
       else => office.print(model)
     }
 
