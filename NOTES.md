@@ -42,7 +42,8 @@
 - A job with a pause begins no copy. It's `pausing` while any printer has a copy of it, even a printer that's jammed, out of paper or offline. If a copy's first sheet doesn't come out, it isn't sent again until the job is resumed, and its member keeps their turn.
 - If the config takes a half-printed copy from its printer, no printer takes it up while its job has a pause.
 - A sheet that's `unprintable` is free, and its printer goes on to other work at once. Its job stops at every printer just as on a cancel, but is `failing` and then `failed`, and its report has the printer and the reason. The first cancel or failure stands.
-- A `waiting` job's holdups are about the printers in the config that suit it or are held for it. If all of those have trouble, it names them all in the config's order, and otherwise none. Being busy is no trouble. A job in any other state names the trouble at the printers that have its copies.
+- A `resume`, like a `print`, is answered before any printer takes the job up, so its answer may say `waiting` beside a free printer.
+- A `waiting` job's holdups are about the printers in the config that suit it or are held for it. If all of those have trouble, it names them all in the config's order, and otherwise none. Being busy is no trouble, and nor is being held for this job if the printer can go on with it at once, as after a resume. A job in any other state names the trouble at the printers that have its copies.
 - For a `waiting` job, a printer's trouble is the first that applies of `offline`, `jammed`, `held` and `out_of_paper`. The last means that every tray with this job's paper is empty, or that it has stopped partway through another copy for lack of paper.
 - To retire a printer, take it out of the config and restart. Its unanswered sheet is free, and another printer goes on from that sheet. A job that no remaining printer suits waits until one does, or until it's canceled.
 - If a new config leaves a printer without the paper, color, sides or layouts for its copy, the copy moves on once that printer has answered for its sheet. If any of it is out, that counts as its member's turn there.

@@ -14,14 +14,16 @@ spec fn concerns(books: Books, number: JobNumber, fleet: Fleet, name: Text) -> B
     and (printer.is_equipped_for(job.order) or books.held_for(name)?.job == number)
 }
 
-// The printer could begin the job now, or is only busy with another sheet.
+// The printer could begin the job or take its copy back now, or is only busy with another sheet.
 spec fn is_working(books: Books, number: JobNumber, fleet: Fleet, name: Text) -> Bool {
   fleet.site.printers.get(name) is some(printer)
     and fleet.conditions.get(name) is some(condition)
     and books.jobs.get(number) is some(job)
     and printer.is_ready_for(job.order, condition)
-    and books.held_for(name) is none
-    and (not books.holders.has(name) or books.sent_to(name) is not none)
+    and match books.held_for(name) {
+      some(open) => open.job == number and not books.holders.has(name)
+      none => not books.holders.has(name) or books.sent_to(name) is not none
+    }
 }
 
 pub fn of_job(books: Books, number: JobNumber, fleet: Fleet) -> List<Holdup> {
@@ -70,6 +72,10 @@ fn of_waiting_job(books: Books, number: JobNumber, fleet: Fleet) -> List<Holdup>
   for name, printer in fleet.site.printers {
     if not printer.suits(order) and books.held_for(name)?.job != number { continue }
     if trouble_at(books, name, fleet) is some(trouble) {
+      // A resume is answered just before a printer that was held for the job gets its copy back.
+      is_kept_free =
+        trouble is :held and books.held_for(name)?.job == number and not books.holders.has(name)
+      if is_kept_free and printer.can_print_now(order, fleet.conditions[name]) { return [] }
       holdups.push(Holdup { printer: name, trouble })
     } else if printer.can_print_now(order, fleet.conditions[name]) {
       return []

@@ -426,7 +426,13 @@ fn Office.resume(edit self, number: Int) {
   job.has_pause = false
   job.was_told_paused = false
   request = protocol.OwnJob { member: job.wish.member.name, job: number }
-  expect @tell(kiosk, :resume(request)) is some(:job(told)) and told.state is not :pausing | :paused
+  some(:job(told)) = @tell(kiosk, :resume(request)) else panic("expected a job")
+  expect told.state is not :pausing | :paused
+
+  // The answer comes before any sheet, and mustn't call a job stuck that goes on at once.
+  if told.state is :waiting and @machines.any(machine => machine.holding?.job == number) {
+    expect told.holdups.is_empty()
+  }
 }
 
 // Most pauses are for a job that's at a printer or holds one, and most resumes follow a pause.

@@ -1145,6 +1145,18 @@ test "a printer that's held for a paused job's copy stays held, and gets it back
   expect spooler.sheets_after(kiosk, resume_first) == "2: #5 job 1 5/6"
 }
 
+test "a resume's answer doesn't call a printer held that's about to go on with the job" {
+  var held = with_desk_held()
+  _ = held.say(kiosk, pause_first)
+  is_restored = each(true, false)
+  config = if is_restored { samples.three_printers() } else { with_one_sided_desk() }
+  var spooler = Spooler.new(config, held.books)
+  _ = spooler.say(desk, desk_hello_after(2))
+  answer = spooler.say(kiosk, resume_first)
+  expect answer.contains(`"holdups":[]`) == is_restored
+  expect answer.contains(`"type":"sheet"`) == is_restored
+}
+
 test "a pausing job whose printer is retired is paused, and goes on at another when it's resumed" {
   var before = under_way(), smaller = samples.three_printers()
   _ = before.say(desk, printed(1))
