@@ -189,6 +189,11 @@ pub fn Books.apply(edit self, entry: Entry) {
     @last_ticket == if entry is :step(_, :feed(_, feed)) { feed.ticket } else { old @last_ticket }
   }
 
+  claim if succeeds and entry is :step(number, step) {
+    @jobs.get(number)?.has_pause
+      == if step is :pause | :resume { step is :pause } else { (old @jobs).get(number)?.has_pause }
+  }
+
   // A sheet waits from when it's fed until it's confirmed or spoiled, whatever else happens.
   claim if succeeds {
     every printer: Text {

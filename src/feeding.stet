@@ -266,11 +266,12 @@ fn Spooler.take_back_if_able(edit self, name: Name) {
 }
 
 fn Spooler.feed(edit self, name: Name) {
-  proved require @books.sent_to(name) is none
+  proved require @books.sent_to(name) is none and not @strands_copy(name)
   proved require every other: Text { not @lacks_own_copy(other) }
   claim every other: Text { not @lacks_own_copy(other) }
   claim not @idles(name) and leaves_others(old @books, @books, name)
-  claim if @strands_copy(name) { (old self).strands_copy(name) }
+  claim not @strands_copy(name)
+  claim before Spooler.enter(now, entry) { now.is_due(entry) }
 
   // The printer gets one message if a sheet was entered for it, and none otherwise.
   claim if @books.sent_to(name) is none {
@@ -295,6 +296,7 @@ fn Spooler.feed(edit self, name: Name) {
   paper_tray = printer.tray_for(@books.job(number).order, condition) else return
   output_tray = printer.output_tray_for(number, @books.job(number).last_trays.get(name))
   sent = Feed { ticket: @next_ticket(name), paper_tray, output_tray }
+  prove not is_paused_at(@books.job(number), name)
   @take_step(number, :feed(name, sent))
   @send_sheet(name, number, sent)
 }

@@ -223,6 +223,29 @@ pub fn Job.apply(edit self, step: Step) {
     }
   }
 
+  // A pause or a resume changes nothing else, and no other step begins or ends a pause.
+  claim if succeeds {
+    if step is :pause | :resume {
+      identical(self, Job { ..old self, has_pause: step is :pause })
+    } else {
+      @has_pause == old @has_pause
+    }
+  }
+
+  // With a pause, the only sheets that are sent are the rest of a half-printed copy.
+  claim if succeeds and old @has_pause {
+    match step {
+      :begin(_) | :take_back(_, _) => false
+      :feed(printer, _) => @printing.get(printer) is some(progress) and progress.confirmed > 0
+      else => true
+    }
+  }
+
+  // Once a job is paused, no printer gets any of it and it costs nothing more.
+  claim if old @has_pause and (old @printing).is_empty() {
+    @printing.is_empty() and @charged == old @charged
+  }
+
   // A sheet that's sent is answered for once, and no other is sent to its printer meanwhile.
   claim if succeeds {
     every printer: Text {

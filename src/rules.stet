@@ -114,17 +114,24 @@ spec fn Spooler.is_due(self, entry: Entry) -> Bool {
       and not @books.open_copies.has(name)
       and @has_turn(name, job.order.member)
       and every other: Text { not @lacks_own_copy(other) }
-    :feed(name, feed) =>
-      @is_ready_for(name, job.order) and @is_fit(name, job, feed) and not @interrupts(name, number)
+    :feed(name, feed) => @is_ready_for(name, job.order)
+      and @is_fit(name, job, feed)
+      and not @interrupts(name, number)
+      and not is_paused_at(job, name)
     :spoil(name) => not @site.printers.has(name)
     :hand_back(name) => not @is_equipped_for(name, job.order)
       or @interrupts(name, number)
-      or (job.printing.get(name)?.confirmed == 0
-        and (job.has_pause or not @is_ready_for(name, job.order)))
+      or is_paused_at(job, name)
+      or (job.printing.get(name)?.confirmed == 0 and not @is_ready_for(name, job.order))
     :take_back(name, copy_number) => @lacks_own_copy(name)
       and @books.open_copies.get(name) == CopyId { job: number, copy_number }
     :confirm(_) | :cancel | :abandon(_) | :pause | :resume => false
   }
+}
+
+// The job has a pause, and none of this printer's copy is out.
+spec fn is_paused_at(job: Job, name: Text) -> Bool {
+  job.has_pause and job.printing.get(name)?.confirmed == 0
 }
 
 // A sheet of this job at this printer would land in the middle of some other copy.
@@ -186,7 +193,7 @@ spec fn Spooler.strands_copy(self, name: Text) -> Bool {
     or (job.sent_to(name) is none
       and (not @is_equipped_for(name, job.order)
         or @interrupts(name, number)
-        or (job.has_pause and job.printing.get(name)?.confirmed == 0)))
+        or is_paused_at(job, name)))
 }
 
 // The printer could finish the copy on top of its output, but doesn't have it. If any copy were
@@ -217,11 +224,13 @@ spec fn leaves_others(was: Books, now: Books, name: Text) -> Bool {
       or (now.holders.get(other) == was.holders.get(other)
         and now.sent_to(other) == was.sent_to(other)
         and now.open_copies.get(other) == was.open_copies.get(other)
-        and now.progress_at(other)?.number == was.progress_at(other)?.number)
+        and now.progress_at(other)?.number == was.progress_at(other)?.number
+        and now.progress_at(other)?.confirmed == was.progress_at(other)?.confirmed)
   })
     and every number, job in now.jobs {
       was.jobs.get(number) is some(earlier)
         and job.order == earlier.order
+        and job.has_pause == earlier.has_pause
         and (if job.has_waiting_copy() { earlier.has_waiting_copy() })
     }
 }

@@ -89,6 +89,7 @@ fn decode(line: [u8]) -> Incoming {
 
 fn Spooler.handle(edit self, from: Connection, message: Incoming) {
   claim if fails { identical(self, old self) }
+  claim before Spooler.enter(now, entry) { now.is_asked_for(entry, from, message) }
 
   // No request is carried out twice over.
   claim @books.jobs.size <= (old @books).jobs.size + 1
@@ -104,6 +105,12 @@ fn Spooler.handle(edit self, from: Connection, message: Incoming) {
       :job(report) => now.books.jobs.get(report.job) is some(job)
         and member_in(message) == job.order.member
         and if message is :wait(request) { report.job == request.job and job.has_ended() }
+        and if message is :pause(request) {
+          report.job == request.job and report.state is not :waiting | :printing
+        }
+        and if message is :resume(request) {
+          report.job == request.job and report.state is not :pausing | :paused
+        }
       :quote(report) => message is :quote(request) and now.is_quote_for(request, report)
       :welcome => message is :hello(_)
       :sheet(_) | :refused(_) => false
