@@ -41,8 +41,13 @@ job 2, pass.pdf: done, 1 of 1 copy
   sides: 38 black and white, 2 color
 ```
 
+### Pausing
+`pause ann 1` stops a job so that its printers go on to other work, and `resume ann 1` lets it go on from where it stopped. The job is `pausing` while a printer still has a copy of it, and then `paused`, or `done` if nothing is left. It stays open for as long as it's paused, through restarts too, and keeps its prices and its reserved credit.
+
+**A pause takes effect between copies.** A printer first finishes a copy that has any sheet out, and those sheets are charged, since nothing else may land in the middle of it. Only `cancel` stops a copy partway.
+
 ### Trouble, the config and exit codes
-A job's report names its `holdups`, each a printer that's `offline`, `jammed`, `held` or `out_of_paper`. A `waiting` job has them only if every printer that it could go to has trouble. A printer is held if a change of config took a half-printed copy from it. It does nothing else until that copy comes back, goes on at another printer, or is canceled or fails.
+A job's report names its `holdups`, each a printer that's `offline`, `jammed`, `held` or `out_of_paper`. A `waiting` job has them only if every printer that it could go to has trouble. A printer is held if a change of config took a half-printed copy from it. It does nothing else until that copy comes back, goes on at another printer, or is canceled or fails. A pause doesn't free it, and the copy then waits for the resume.
 
 If a printer can't print a document at all, its job stops as on a cancel. It's `failing` while another printer has a sheet of it to answer for, and then `failed`. Its report has `"failure":{"printer":…,"reason":…}`, and its last line is like `desk can't print it: it has only 1 page`.
 
@@ -59,7 +64,7 @@ Clients connect to the Unix socket `DIR/socket`, and send one JSON object on eac
 | `print` | `member`, `document`, `document_pages`, `paper`, and optionally `pages`, `copies`, `color` or `color_pages`, `two_sided`, `layout`, `key` | `job` |
 | `quote` | The same, without `member`, `document` and `key` | `quote`, with `sheets`, `mono_sides`, `color_sides` and `credits` for all the copies |
 | `status` | `member` | `account` |
-| `cancel` | `member`, `job` | `job` |
+| `cancel`, `pause`, `resume` | `member`, `job` | `job` |
 | `wait` | `member`, `job` | `job`, once it has ended. Keep the connection open both ways until then |
 
 At most 500 connections may have a `wait` open, however many each has, which leaves room for printers. A `wait` on a further connection is refused as `too_many_waits`, unless its job has already ended. A connection stops counting once it's closed or all its waits are answered.
@@ -84,8 +89,8 @@ A printer is sent one `sheet` at a time, with a `ticket`, the `document`, the `f
 - A side is sent as color just if its job has `color`, or one of its job's color pages is on it.
 - While a copy is at a printer, it moves on by one sheet at each confirmation and never otherwise. No printer has copies of two jobs at once.
 - Once a printer has confirmed a sheet of a copy, it's sent no sheet of any other until that copy is finished, goes on at another printer, or is canceled or fails. That holds for any config.
-- Short of a cancel or a failure, an unfinished copy leaves its printer only if the config no longer lets that printer do it, if none of it is out and the printer can't go on, or if the printer is held for another copy. It keeps its number and its place, and no two of a job's unfinished copies have the same number.
-- If a half-printed copy is waiting, and is the last thing that a free printer printed, that printer gets it back before any copy is begun anywhere, as long as the config lets it finish it.
+- Short of a cancel or a failure, an unfinished copy leaves its printer only if the config no longer lets that printer do it, if none of it is out and either the printer can't go on or its job has a pause, or if the printer is held for another copy. It keeps its number and its place, and no two of a job's unfinished copies have the same number.
+- If a half-printed copy is waiting, and is the last thing that a free printer printed, that printer gets it back before any copy is begun anywhere, as long as the config lets it finish it and its job has no pause.
 - At each printer, a job's sheets go to the output tray of its last one there, as long as the config has that tray.
 - A copy counts as finished when its last sheet is confirmed, and a job is done when all its copies are.
 
@@ -98,16 +103,22 @@ A printer is sent one `sheet` at a time, with a `ticket`, the `document`, the `f
 - A `quote` changes nothing. Its sheets, sides and credits are those of any job that would be accepted at that moment with the same options.
 - A job never costs more than its quote, and one that's done costs exactly that. A job that has ended holds no credit. An account's spent and reserved credits are the totals of its own jobs', and are never more than it was given.
 
+**Pauses**
+- A pause begins and ends only when the job's own member asks. Neither changes anything else about the job, so all of the above holds through them.
+- The answer to a `pause` is never `waiting` or `printing`, and the answer to a `resume` is never `pausing` or `paused`.
+- While a job has a pause, no printer takes a copy of it, and the only sheets of it that are sent are the rest of a half-printed copy.
+- Once a job is `paused`, none of it is sent or charged for until it's resumed. It names no holdups, and hasn't ended.
+
 **Printers and turns**
 - A sheet goes only to a printer that has its job's sides and layout, has color if any side of the job does, and isn't known to be jammed, from a tray that has its paper and isn't known to be empty.
-- A printer never begins a member's copy while it could do one for somebody whom it served longer ago. Beginning a copy sends its member to the back at that printer. They return to the front only if it's handed back with no sheet out.
-- After each message and at startup, no connected printer is without a sheet that it could print, unless it's held. No copy stays at a printer that has been retired, or at one that has answered for its sheet and no longer suits it or is held.
+- A printer never begins a member's copy while it could do one, of a job with no pause, for somebody whom it served longer ago. Beginning a copy sends its member to the back at that printer. They return to the front only if it's handed back with no sheet out.
+- After each message and at startup, no connected printer is without a sheet that it could print and that no pause keeps back, unless it's held. No copy stays at a printer that has been retired. Nor does it stay at one that has answered for its sheet, if that printer no longer suits it or is held, or if its job has a pause and none of it is out.
 - At most 500 connections have a `wait` open.
 
 **What a member is told**
 - An answer goes to whoever asked, and is about the member that they named. A `wait` is never given its receipt before the job has ended.
 - A job's report has its true state, copies, credits and failure, and each tray that holds its sheets, with their count. Unless it's `waiting`, it names no holdup at a printer that has none of its copies.
-- A `waiting` job has no holdups while some printer could begin it, or could but for being busy. Otherwise they name just the printers that suit it or are held for it.
+- A `waiting` job has no holdups while some printer could begin it or take its copy back, or could begin it but for being busy. Otherwise they name just the printers that suit it or are held for it.
 - An account's report has its true balance and all its open jobs, and nobody else's.
 
 The proofs begin once a line has been decoded, and end at the messages and entries that are handed to the worker's loop. Of that loop, it's proved just that it saves those entries before it sends those messages. src/rules.stet says what may be entered and sent.
@@ -119,10 +130,10 @@ The proofs don't rule out a panic. That a job is ready for each step that the sp
 - That a booklet's places read in order once its sheets are folded.
 - That a million pages are quoted or accepted within a second.
 - Keeping track of each printer's jams, empty trays and lost connections, and so which trouble a holdup names. The order of holdups, and what's logged.
-- That a valid request is accepted or quoted, the reason that any other is refused for, that a key is remembered, that everyone who waits is answered, and that a printer can still connect beside 500 waits.
+- That a valid request is carried out or quoted, the reason that any other is refused for, that a key is remembered, that everyone who waits is answered, and that a printer can still connect beside 500 waits.
 - The order of a member's own jobs, the choice of a job's first output tray, and a status's latest 20 jobs.
-- Restoring the books after a crash or from an earlier release's journal, refusing a damaged journal, and making the folder private.
+- Restoring the books, with their pauses, after a crash or from an earlier release's journal, refusing a damaged journal, and making the folder private.
 
-The tests play random days of jobs in every layout, with jams, empty trays, lost connections, cancels, unprintable sheets and restarts. On some days printers are retired and put back, or change their abilities or output trays, and prices change. They compare each quote, each sheet, each turn and members' statuses with a model of the paper that comes out. They also kill the worker, cut its power and fail its disk as it writes.
+The tests play random days of jobs in every layout, with jams, empty trays, lost connections, cancels, pauses, unprintable sheets and restarts. On some days printers are retired and put back, or change their abilities or output trays, and prices change. They compare each quote, each sheet, each turn and members' statuses with a model of the paper that comes out. They also kill the worker, cut its power and fail its disk as it writes.
 
 It all relies on each printer reporting truthfully, and remembering `last_printed`.

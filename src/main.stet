@@ -34,7 +34,7 @@ type Command =
   | status(member: Name)                  // show a member's credits and jobs
   | wait(member: Name, job: JobNumber)    // wait for a job to end, and show its trays and cost
   | cancel(member: Name, job: JobNumber)  // stop a job, and return its unused credits
-  | pause(member: Name, job: JobNumber)   // hold a job, once any half-printed copy is finished
+  | pause(member: Name, job: JobNumber)   // pause a job, once any half-printed copy is finished
   | resume(member: Name, job: JobNumber)  // let a paused job go on
 
 data KeyOption {
