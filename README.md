@@ -85,54 +85,65 @@ A printer is sent one `sheet` at a time, with a `ticket`, the `document`, the `f
 
 ## What's proved
 **Pages and copies**
-- In every layout, each sheet has the right pages of the selected ranges in each place on its front and back. Each selected page has exactly one place in a copy, and no sheet is blank. The ranges go upward, and stay inside the document.
-- A side is sent as color just if its job has `color`, or one of its job's color pages is on it.
-- While a copy is at a printer, it moves on by one sheet at each confirmation and never otherwise. No printer has copies of two jobs at once.
-- Once a printer has confirmed a sheet of a copy, it's sent no sheet of any other until that copy is finished, goes on at another printer, or is canceled or fails. That holds for any config.
-- Short of a cancel or a failure, an unfinished copy leaves its printer only if the config no longer lets that printer do it, if none of it is out and either the printer can't go on or its job has a pause, or if the printer is held for another copy. It keeps its number and its place, and no two of a job's unfinished copies have the same number.
-- If a half-printed copy is waiting, and is the last thing that a free printer printed, that printer gets it back before any copy is begun anywhere, as long as the config lets it finish it and its job has no pause.
-- At each printer, a job's sheets go to the output tray of its last one there, as long as the config has that tray.
-- A copy counts as finished when its last sheet is confirmed, and a job is done when all its copies are.
+- In every layout, each sheet has the right pages in the right places on its front and back. Each selected page has exactly one place in a copy, and no sheet is blank. The ranges go upward, and stay inside the document.
+- A side is sent as color just when its job has `color`, or one of the job's color pages is on it.
+- A copy moves on by one sheet at each confirmation, and never otherwise. It's finished when its last sheet is confirmed, and a job is done when all its copies are.
+- No printer has copies of two jobs at once. Once it has confirmed a sheet of a copy, it's sent no other work until that copy is finished, goes on at another printer, or is canceled or fails. That holds for any config.
+- Apart from a cancel or a failure, an unfinished copy leaves its printer for only three reasons:
+  - The config no longer lets that printer do it.
+  - The printer is held for another copy.
+  - None of the copy is out, and either the printer can't go on or the job has a pause.
+- A copy that moves keeps its number, and goes on from the same sheet. No two of a job's unfinished copies have the same number.
+- A held printer gets its half-printed copy back before any copy is begun anywhere. That's provided the printer is free, the config lets it finish the copy, no other printer has that copy, and the job has no pause.
+- At each printer, a job keeps to one output tray, as long as the config has that tray.
 
 **Money**
-- A member is charged only when a printer names the ticket that it has yet to answer for, in a `printed` on its own connection or in a `hello`. The charge is the color price for each of that sheet's sides that was sent as color, and the mono price for any other printed one. The sheet then waits no longer. Such a `printed` is never refused.
-- The message that a printer is sent has the very sheet that its confirmation is charged for. Its ticket is higher than all before it, and isn't the one that the printer's hello named.
-- A sheet is written off only if its printer says that it didn't come out, or has been retired.
-- Credit is added, and a job is queued or canceled, only as a request for that member says, and one message does so at most once. A job gets the config's two prices for its paper, and keeps them. A refused request changes nothing.
-- A job fails only when a printer says `unprintable` of the sheet of it that it has yet to answer for, and it keeps that printer and reason. That sheet is free, and the job is stopped. The first cancel or failure stands, and no sheet of the job is sent after it.
-- A `quote` changes nothing. Its sheets, sides and credits are those of any job that would be accepted at that moment with the same options.
-- A job never costs more than its quote, and one that's done costs exactly that. A job that has ended holds no credit. An account's spent and reserved credits are the totals of its own jobs', and are never more than it was given.
+- A member is charged only when a printer confirms the sheet that it was sent, by naming its ticket in a `printed` on its own connection or in a `hello`. Confirming it again costs nothing.
+- The charge is for the very sheet that was sent: the color price for each side that was sent as color, and the mono price for any other printed side.
+- Each sheet's ticket is higher than all before it, and isn't the one that the printer's hello named.
+- The worker gives up on a sheet that it sent only if the printer says that it didn't come out, or has been retired.
+- Credit is added, and a job is queued or canceled, only as a request for that member says, and at most once for each message. A refused request changes nothing, and nor does a `quote`.
+- A job fails only when a printer answers one of its sheets with `unprintable`. That sheet is free, and the job records the printer and the reason. The first cancel or failure stands, and no sheet of the job is sent after it.
+- A quote's sheets, sides and credits are those of a job that's accepted at that moment with the same options.
+- A job keeps the prices that the config had when it was accepted. It never costs more than it would have been quoted then, and one that's done costs exactly that.
+- A job that has ended holds no credit. An account's spent and reserved credits are the totals of its own jobs', and together are never more than it was given.
 
 **Pauses**
-- A pause begins and ends only when the job's own member asks. Neither changes anything else about the job, so all of the above holds through them.
+
+A job *has a pause* from a `pause` until a `resume`.
+- Only a request that names the job's own member begins or ends a pause. Neither changes anything else about the job, so all of the above holds through them.
 - The answer to a `pause` is never `waiting` or `printing`, and the answer to a `resume` is never `pausing` or `paused`.
-- While a job has a pause, no printer takes a copy of it, and the only sheets of it that are sent are the rest of a half-printed copy.
+- While a job has a pause, no printer takes a copy of it. Only the rest of a half-printed copy is still sent.
 - Once a job is `paused`, none of it is sent or charged for until it's resumed. It names no holdups, and hasn't ended.
 
 **Printers and turns**
-- A sheet goes only to a printer that has its job's sides and layout, has color if any side of the job does, and isn't known to be jammed, from a tray that has its paper and isn't known to be empty.
-- A printer never begins a member's copy while it could do one, of a job with no pause, for somebody whom it served longer ago. Beginning a copy sends its member to the back at that printer. They return to the front only if it's handed back with no sheet out.
-- After each message and at startup, no connected printer is without a sheet that it could print and that no pause keeps back, unless it's held. No copy stays at a printer that has been retired. Nor does it stay at one that has answered for its sheet, if that printer no longer suits it or is held, or if its job has a pause and none of it is out.
+- A sheet goes only to a printer that has the sides, layout and color that its job needs, and isn't known to be jammed. It's drawn from a tray that has its paper, and isn't known to be empty.
+- Of the members with a copy that a printer could begin now, it takes the one whom it served longest ago. That member then goes to the back at that printer. They return to the front only if the copy leaves it with no sheet out.
+- After each message and at startup, a connected printer that has a copy and can go on with it has been sent a sheet. So has one with no copy, if it isn't held and could begin one. A printer that's stopped partway through a copy stands idle, even if it has paper for other jobs.
+- No copy stays at a retired printer. Once its sheet is answered for, a copy also leaves a printer that no longer suits it or is held. So does a copy with no sheet out, if its job has a pause.
 - At most 500 connections have a `wait` open.
 
 **What a member is told**
 - An answer goes to whoever asked, and is about the member that they named. A `wait` is never given its receipt before the job has ended.
-- A job's report has its true state, copies, credits and failure, and each tray that holds its sheets, with their count. Unless it's `waiting`, it names no holdup at a printer that has none of its copies.
-- A `waiting` job has no holdups while some printer could begin it or take its copy back, or could begin it but for being busy. Otherwise they name just the printers that suit it or are held for it.
+- A job's report has its true state, copies, credits and failure, and each tray that holds its confirmed sheets, with their count. Unless it's `waiting`, its holdups name only printers that have its copies.
 - An account's report has its true balance and all its open jobs, and nobody else's.
 
-The proofs begin once a line has been decoded, and end at the messages and entries that are handed to the worker's loop. Of that loop, it's proved just that it saves those entries before it sends those messages. src/rules.stet says what may be entered and sent.
+The proofs cover what the worker decides, from a decoded message to the entries that it saves and the messages that it sends. It's also proved that those entries are saved before those messages are sent. src/rules.stet says what may be saved and sent.
 
-The proofs don't rule out a panic. That a job is ready for each step that the spooler takes is checked on every call, and the worker stops if it isn't.
+The proofs don't rule out a panic. That a job is ready for each of its steps is checked on every call, and the worker stops if it isn't.
 
 ## What's only tested
-- Reading the text of page ranges, the command line, the JSON and sockets, and the wording of messages and receipts.
-- That a booklet's places read in order once its sheets are folded.
+- That a valid message is acted on and answered, whether it's a member's request or a printer's confirmation. The reason that any other is refused for, and that a key is remembered.
+- That a `print` or a `cancel` is answered with the right one of its member's jobs.
+- That a copy with no sheet out leaves a jammed or empty printer, so that another can take it.
+- Keeping track of each printer's jams, empty trays and lost connections.
+- That a report names the right holdups. The rule that picks a `waiting` job's printers is proved, but not that it's given their true condition, or that its answer reaches the report.
+- That everyone who waits is answered, and that a printer can still connect beside 500 waits.
+- Restoring the accounts, jobs and pauses after a crash or from an earlier release's journal, refusing a damaged journal, and making the folder private.
+- Reading the text of page ranges, the command line, the JSON and sockets. The wording of messages and receipts, and what's logged.
+- That a booklet reads in order once its sheets are folded.
 - That a million pages are quoted or accepted within a second.
-- Keeping track of each printer's jams, empty trays and lost connections, and so which trouble a holdup names. The order of holdups, and what's logged.
-- That a valid request is carried out or quoted, the reason that any other is refused for, that a key is remembered, that everyone who waits is answered, and that a printer can still connect beside 500 waits.
 - The order of a member's own jobs, the choice of a job's first output tray, and a status's latest 20 jobs.
-- Restoring the books, with their pauses, after a crash or from an earlier release's journal, refusing a damaged journal, and making the folder private.
 
 The tests play random days of jobs in every layout, with jams, empty trays, lost connections, cancels, pauses, unprintable sheets and restarts. On some days printers are retired and put back, or change their abilities or output trays, and prices change. They compare each quote, each sheet, each turn and members' statuses with a model of the paper that comes out. They also kill the worker, cut its power and fail its disk as it writes.
 
