@@ -48,3 +48,24 @@ In a scratch copy, `stet prove` passed with these four slips at once. I didn't r
 - Holdups are worked out as if a connected printer were offline.
 - A right `printed` is refused before it reaches the code that's proved to accept it.
 - A `print` is answered with another of that member's jobs.
+
+## 2027-01-07, second review, at 6cdf129
+No new bug. The code is the same as in the review above, so its bug is still open. I looked where that one didn't: turns, holdups, every earlier release, slow clients and faulty adapters.
+
+### For the owner to decide
+I saw each of these, with the example config. They follow from NOTES.md or README.md, but could hurt somebody. The worst come first.
+- **A job that always jams keeps its printer from everyone.** Desk jammed on Ann's first sheet and was cleared, 1,000 times. She kept her turn each time, and Bo's page was never sent. It's the same if her document makes the adapter crash and reconnect. Only a request in her name ends it, and the log doesn't say whose job it is.
+- **One broken adapter can fail the whole queue.** Desk answered every sheet with `unprintable`, as it might if it couldn't reach the documents. While hall worked on one job, the other 99 failed within a second. Nothing was charged, but all have to be ordered again, and no failure is logged.
+- **Renaming a printer can break rule 4,** since the worker takes it for a new one. Desk had confirmed page 1 of Ann's 3, and printed page 2 without answering. After a restart with desk renamed to `front`, it was sent Bo's page, and then Ann's page 2 again. Her receipt lists the one tray under both names.
+- **A printer's refused answer stalls it without a sign.** Desk said `unprintable` with a reason of 201 bytes, which is `malformed`. Its sheet stayed unanswered, and it got no more work. Ann's job was `printing` and Bo's `waiting`, both with no holdups, and nothing was logged.
+- **Two adapters with one name split a copy between them.** Two of examples/printer.py, both named desk, kept replacing each other. Each printed 110 sheets of one copy of 200 pages. The receipt says that 200 are in desk's tray, and the log says only `online` and `offline`.
+- **A repeated option silently replaces the first.** `--pages 1-3 --pages 7` orders only page 7.
+- **A command can do its work and exit with 101,** which README.md doesn't list. That happens if its output can't be written, as on a full disk. A script that retries a `credit` with no key then adds it twice.
+
+### What I tried
+- **2,100 random days through the built worker,** about 210,000 sheets and 128,000 turns, against a model of my own. It predicted whose copy each printer takes, when a printer stands idle, holdups, statuses, and the answers to waits and repeated keys. The days had jams, empty trays, reconnections, pauses, cancels, failures, kills and changes of config. All matched, and nobody got two turns ahead of a member whom that printer could serve.
+- **1,500 upgrades from all five earlier releases,** through up to three of them in a row, with unanswered sheets and held printers. Balances, keys and pages carried over, and this release interrupted no copy. Going back is refused just when NOTES.md says, and does the folder no harm.
+- **Everything at once:** 12 members running commands with keys, three example adapters that jam, and 157 stops by four signals. All 4,148 sheets came out once, in whole copies, and the balances were right.
+- **Real time:** a `wait` and a printer that were silent for over two minutes, a 4 MB status read at 1 KB a second or after a half-close, readers that stall for 50 and 70 s, and a frozen worker. Each did as the documents say.
+- **The command line:** README.md's example, unusual characters in documents' names, values that look like options, and odd folders. The worker won't start in a relative `--dir` that begins with `@` or has about 100 bytes or more, though the absolute path works.
+- **Size:** each message costs time for every waiting job at every idle printer. Queuing and printing 20,000 jobs took 14 s, 32 s with a `wait` on each, and 126 s beside ten idle printers that didn't suit them. That's still about 3 ms a message, and 5,000 jobs took 7 s, so I don't count it as a bug.
