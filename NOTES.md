@@ -1,8 +1,7 @@
 # Notes
 
 ## Open questions
-- **Should a pause be able to stop a copy partway?** The ticket has a pause stop the job and free its printers, but their next work would then land in the middle of the copy, against rule 4. Keeping them idle instead would let one member stop them for good. So a printer first finishes a copy that has any sheet out, and those sheets are charged. A job that's one long copy can therefore be stopped partway only by a cancel.
-- **Should a pause free a printer that's held for the job?** It doesn't, again for rule 4, and rule 13 keeps the copy from going on. So that printer does nothing until the job is resumed or canceled, even if the config is put right. It takes a change of config in mid-copy to get there.
+None.
 
 ## Rules that must always hold
 1. I pay for each sheet that a printer confirmed, once, and for nothing else, even if the worker or the printer restarts.
