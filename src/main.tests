@@ -280,6 +280,55 @@ test "members and staff are told that a printer is held, until its config is res
   })
 }
 
+// Ann has ordered three pages, and then Bo one.
+fn queue_ann_and_bo() {
+  for member in ["ann", "bo"] { _ = printq("credit {member} 100") }
+  _ = printq("print ann a.pdf --document-pages 3 --paper a4")
+  _ = printq("print bo b.pdf --document-pages 1 --paper a4")
+}
+
+// Confirms the next sheets, which have to be these pages of these jobs.
+fn Peer.expect_to_print(edit self, pages: [(Int, Int)]) {
+  for (job, page) in pages {
+    sheet = @next_sheet()
+    expect sheet.job == job and sheet.front == page
+    @report("printed", sheet)
+  }
+}
+
+test "a job that jams three times is logged and makes way, even after a restart" with scenarios {
+  with_site(() => {
+    process = start_worker()
+    queue_ann_and_bo()
+    var desk = connect_printer("desk")
+    for jams in 1..=3 {
+      sheet = desk.next_sheet()
+      expect (sheet.job, sheet.front) == (1, 1)
+      desk.report("jammed", sheet)
+      desk.expect_no_sheet()
+      expect process.stderr().contains("job 1 by ann") == (jams == 3)
+      if jams < 3 { desk.say(`{"type":"cleared"}`) }
+    }
+
+    expect process.stderr()
+      .contains("printer desk lost 3 sheets in a row, the last of job 1 by ann")
+    expect printq("status ann").stdout
+      .contains("waiting, 0 of 1 copy\n  credits: 0 charged, 3 reserved")
+
+    if each(true, false) {
+      desk.say(`{"type":"cleared"}`)
+    } else {
+      scenarios.power_loss()
+      _ = start_worker()
+      desk = connect_printer("desk")
+    }
+
+    desk.expect_to_print([(2, 1), (1, 1), (1, 2), (1, 3)])
+    expect printq("wait ann 1").stdout.contains(" 3 charged")
+    expect printq("wait bo 2").stdout.contains(" 1 charged")
+  })
+}
+
 fn Peer.report_unprintable(self, sheet: protocol.Sheet, reason: Str) {
   report = json.object().put("type", "unprintable").put("ticket", sheet.ticket)
   @say(report.put("reason", reason).finish())

@@ -494,6 +494,43 @@ test "a held printer gives up other work that it was sent and hasn't printed" {
   expect spooler.sheets_after(hall, hall_hello) == "3: #6 job 2 1/-"
 }
 
+// Ann has ordered three pages, and then Bo one.
+fn with_ann_and_bo_queued() -> Spooler {
+  var spooler = funded()
+  _ = spooler.say(kiosk, print_whole("ann", 3))
+  _ = spooler.say(kiosk, print_whole("bo", 1))
+  spooler
+}
+
+test "a job that keeps crashing its adapter makes way on the fourth connection" {
+  var spooler = with_ann_and_bo_queued()
+  expect List.filled_by(4, at => spooler.sheets_after(5 + at, desk_hello))
+    == ["5: #1 job 1 1/-", "6: #2 job 1 1/-", "7: #3 job 1 1/-", "8: #4 job 2 1/-"]
+}
+
+fn jammed(ticket: Ticket) -> Text { `{"type":"jammed","ticket":` + "{ticket}}" }
+
+test "empty trays don't cost a turn, and a half-printed copy that keeps jamming is only logged" {
+  var spooler = with_ann_and_bo_queued(), log = List<Text>()
+  _ = spooler.say(desk, desk_hello)
+  for ticket in 1..=5 {
+    empty = `{"type":"empty","tray":"` + "{2 - ticket % 2}\",\"ticket\":{ticket}}"
+    expect spooler.sheets_after(desk, empty) == "2: #{ticket + 1} job 1 1/-"
+    _ = spooler.say(desk, `{"type":"refilled","tray":"` + "{2 - ticket % 2}\"}")
+  }
+
+  expect spooler.sheets_after(desk, printed(6)) == "2: #7 job 1 2/-"
+  for ticket in 7..=9 {
+    spooler.receive(desk, jammed(ticket))
+    log += spooler.notices().filter(notice => notice != "printer desk is jammed")
+    expect spooler.sheets_after(desk, `{"type":"cleared"}`) == "2: #{ticket + 1} job 1 2/-"
+  }
+
+  expect log == ["printer desk lost 3 sheets in a row, the last of job 1 by ann"]
+  expect spooler.sheets_after(desk, printed(10)) == "2: #11 job 1 3/-"
+  expect spooler.sheets_after(desk, printed(11)) == "2: #12 job 2 1/-"
+}
+
 fn unprintable(ticket: Ticket, reason: Str) -> Text {
   json.object().put("type", "unprintable").put("ticket", ticket).put("reason", reason).finish()
 }
