@@ -153,6 +153,7 @@ data Machine {
   output: List<Sheet> = [],
   overtaken: Overtaken = Set(),
   overtaken_before_task: Overtaken = Set(),
+  losses: List<Member> = [],  // whose sheets it has lost since its count last began
 }
 
 fn Machine.has_paper_for(self, wish: Wish) -> Bool {
@@ -191,6 +192,8 @@ type Office {
   markup: Int = 1,  // times the usual prices
   jobs: List<Accepted> = [],
   last_connection: Int = kiosk,
+  // The lines about jobs that the log is still to have.
+  news: List<Text> = [],
 }
 
 fn Office.job_of(self, task: Task) -> read Accepted { @jobs[task.job - 1] }
@@ -223,6 +226,7 @@ fn Office.tell(edit self, from: Int, message: Incoming) -> Outgoing? {
   @spooler.receive(from, json.encode(message))
   effects = @spooler.take_effects()
   @saved.extend(effects.entries)
+  @check_log(effects.notices)
 
   var reply: Outgoing? = none
   for (to, answer) in effects.messages {
@@ -249,6 +253,11 @@ fn Office.tell(edit self, from: Int, message: Incoming) -> Outgoing? {
   }
 
   reply
+}
+
+fn Office.check_log(edit self, notices: [LogLine]) {
+  logged = notices.map(notice => "{notice}").filter(line => line.contains(" lost "))
+  expect logged == replace(edit @news, [])
 }
 
 fn Office.update_tasks(edit self) {
@@ -315,6 +324,8 @@ fn Office.deliver(edit self, at: Int, sheet: Sheet) {
       or not machine.setup.output_trays.has(last.output_tray)
   }
 
+  served = job.wish.member
+  machine.losses.retain(member => member == served)
   machine.holding = sheet
   machine.owes_answer = true
 }
@@ -343,13 +354,32 @@ fn Office.lose_sheet(edit self, model: Model) -> Int? {
 fn Office.report(edit self, model: Model, message: Incoming) {
   edit machine = @machines[Int(model)]
   connection = machine.connection else return
+  is_answer = machine.owes_answer and machine.holding is none
   machine.owes_answer = machine.holding is not none
   if machine.unheard.take() is some(sheet) {
     @jobs[sheet.job - 1].sheets_out[sheet.copy_number - 1] += 1
     machine.output.push(sheet)
+    machine.losses.clear()
+  } else if is_answer and message is :jammed(_) | :hello(_) {
+    @count_loss(model)
   }
 
   _ = @tell(connection, message)
+}
+
+// The third in a row is logged, and ends a turn that has put nothing on paper.
+fn Office.count_loss(edit self, model: Model) {
+  task = @machines[Int(model)].task else panic("the printer was sent a sheet")
+  (member, out) = (@job_of(task).wish.member, @sheets_out(task))
+  edit machine = @machines[Int(model)]
+  machine.losses.push(member)
+  if machine.losses.size < 3 { return }
+
+  machine.losses.clear()
+  if out == 0 { machine.task = none }
+  @news.push(
+    "printer {model.name} lost 3 sheets in a row, the last of job {task.job} by {member.name}"
+  )
 }
 
 fn as_ranges(pages: [Int]) -> Text {
@@ -511,6 +541,18 @@ fn Office.mend(edit self, model: Model) {
   }
 }
 
+// The printer jams or its adapter crashes, and it's put right at once.
+fn Office.choke(edit self, model: Model, edit rng: random.Rng) {
+  if rng.below(2) == 0 { @jam(model) } else { @unplug(model) }
+  @mend(model)
+}
+
+fn Office.have_bad_spell(edit self, model: Model, edit rng: random.Rng) {
+  for _ in 0..2 + rng.below(4) {
+    if rng.below(4) == 0 { @run_out(model) } else { @choke(model, edit rng) }
+  }
+}
+
 // The printer is used with another folder for a while, where it prints some ticket that this one
 // has used or may yet use.
 fn Office.lend(edit self, model: Model, offset: Int) {
@@ -543,6 +585,7 @@ fn Office.restart(edit self) {
   for model in Model.all {
     @unplug(model)
     edit machine = @machines[Int(model)]
+    machine.losses.clear()
     if machine.setup.is_retired {
       // Its unanswered sheet is free, even if it came out.
       machine.owes_answer = false
@@ -705,9 +748,28 @@ fn Office.check_status(edit self, member: Member) {
   for job in told.jobs { @note_if_paused(job) }
 }
 
+// None of this member's first sheets comes out, and everyone else's work has to get done anyway.
+fn Office.work_around(edit self, unlucky: Member, edit rng: random.Rng) {
+  others = @jobs.filter(job => job.wish.member != unlucky)
+  for _ in 0..10 * (1 + others.sum(job => job.wish.quote(1).sheets)) {
+    if @is_all_done_but(unlucky) { return }
+    for model in Model.all {
+      sheet = @machines[Int(model)].holding else continue
+      is_doomed = sheet.sheet == 1 and @jobs[sheet.job - 1].wish.member == unlucky
+      if is_doomed { @choke(model, edit rng) } else { @print(model) }
+    }
+  }
+
+  expect @is_all_done_but(unlucky)
+}
+
+fn Office.is_all_done_but(self, member: Member) -> Bool {
+  @jobs.all(job => job.wish.member == member or job.is_stopped or job.finished() == job.wish.copies)
+}
+
 // Mends every printer, resumes every job and lets the work finish. Then the books have to match the
 // paper.
-fn Office.close(edit self) {
+fn Office.close(edit self, edit rng: random.Rng) {
   if @machines.any(machine => machine.setup != machine.model.usual_setup()) {
     for edit machine in @machines { machine.setup = machine.model.usual_setup() }
     @restart()
@@ -718,6 +780,7 @@ fn Office.close(edit self) {
     if @jobs[number - 1].has_pause { @resume(number) }
   }
 
+  @work_around(Member.all[rng.below(3)], edit rng)
   while @machines.any(machine => machine.holding is not none) {
     for model in Model.all { @print(model) }
   }
@@ -795,11 +858,12 @@ test "whatever happens, copies are whole, turns are fair and the books match the
       53 if does_config_change => office.mistype_config(edit rng)
       54..=55 => office.give_up(model)
       56..=62 => office.pause_or_resume(model, edit rng)
+      63..=65 => office.have_bad_spell(model, edit rng)
       else => office.print(model)
     }
 
     if rng.below(8) == 0 { office.check_status(Member.all[rng.below(3)]) }
   }
 
-  office.close()
+  office.close(edit rng)
 }
