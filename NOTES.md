@@ -1,7 +1,7 @@
 # Notes
 
 ## Open questions
-None.
+- **Should a printer count each member's lost sheets separately?** Its count begins again at another member's sheet. So if two members' jobs both always jam, and two printers keep swapping them because they're cleared in alternating order, neither count reaches three, and the others wait until a printer gets the same member three times. One member's jobs can't do that.
 
 ## Rules that must always hold
 1. I pay for each sheet that a printer confirmed, once, and for nothing else, even if the worker or the printer restarts.
@@ -17,6 +17,7 @@ None.
 11. A finished job costs just what it would have been quoted when it was accepted.
 12. Pausing and resuming never change which pages I get, or what they cost.
 13. Once my job is `paused`, none of it is sent to a printer until I resume it.
+14. A job whose first sheet never comes out doesn't keep me from my turn.
 
 ## Other rules
 - There's no sign-in. Members are meant to reach the worker through a kiosk or a portal that knows who they are. If its folder already exists and is open to others, the worker logs a warning and starts.
@@ -33,12 +34,13 @@ None.
 - Each printer keeps its own order of members, and a member's own jobs take turns too. Printers that are free at the same moment are offered work in the config's order, so list the plain ones first.
 - A job's copies may be spread over several printers. It keeps to one output tray at each, unless a new config takes that tray away. Consecutive jobs go round a printer's trays.
 - When a tray runs out, printing goes on from another with the same paper.
-- If a jam or an empty tray stops a copy before its first sheet is out, any suitable printer may take it, and its member keeps their turn.
+- If a jam or an empty tray stops a copy before its first sheet is out, any suitable printer may take it, and its member keeps their turn, unless that was the third lost sheet in a row.
+- A printer's count of lost sheets is for a member, so it goes on from one of their jobs to the next, and the log names the last. Another member's sheet ends it just by being sent. An `unprintable`, or a `jammed` with no ticket, leaves it as it is.
 - A half-printed copy waits out a jam or an empty tray, so that it ends up in one piece. It moves only if the config retires its printer, or takes away an ability that it needs.
 - A sheet that a printer hasn't answered for stays with that printer, however long it's silent or offline, so that it's never printed twice. The member can cancel and send the job again.
 - Tickets go upward, and skip the one that a printer's hello named. So a printer that was used with an earlier folder needn't be reset.
 - A cancel can stop a copy partway. A sheet that was already sent stays reserved, and the job is `canceling`, until its printer answers or says hello again. It ends as `canceled` even if that sheet was its last.
-- A job with a pause begins no copy. It's `pausing` while any printer has a copy of it, even a printer that's jammed, out of paper or offline. If a copy's first sheet doesn't come out, it isn't sent again until the job is resumed, and its member keeps their turn.
+- A job with a pause begins no copy. It's `pausing` while any printer has a copy of it, even a printer that's jammed, out of paper or offline. If a copy's first sheet doesn't come out, it isn't sent again until the job is resumed, and its member keeps their turn as after a jam.
 - If the config takes a half-printed copy from its printer, no printer takes it up while its job has a pause.
 - A sheet that's `unprintable` is free, and its printer goes on to other work at once. Its job stops at every printer just as on a cancel, but is `failing` and then `failed`, and its report has the printer and the reason. The first cancel or failure stands.
 - A `resume`, like a `print`, is answered before any printer takes the job up, so its answer may say `waiting` beside a free printer.
@@ -54,5 +56,5 @@ None.
 - A key belongs to one member, and is kept for good. Using it for a different request is refused, and a refused request doesn't use it up. Another layout or other color pages make a different request, even if those pages aren't selected. Both lists of pages are compared range by range, so `1-2` isn't `1,2`. A booklet's `two_sided` makes no difference.
 - A refused `wait` keeps its connection, as after any refusal. Idle connections count toward the worker's 4,096, or fewer under `ulimit -n`.
 - `status` lists a member's open jobs and their latest 20. `wait` gives the receipt of any job.
-- The journal keeps every entry for good, and all of it is read at startup. If it's cut short or its last record is damaged, that looks like a crash, so the worker logs it and goes on from the last whole record. Damage before that stops it from starting. An earlier release's journal opens, but once a job has been paused, every earlier release refuses the folder. Those from before layouts refuse it once this one has accepted a job.
+- The journal keeps every entry for good, and all of it is read at startup. If it's cut short or its last record is damaged, that looks like a crash, so the worker logs it and goes on from the last whole record. Damage before that stops it from starting. An earlier release's journal opens, but once lost sheets have cost a member a turn, every earlier release refuses the folder. Those from before pauses refuse it once a job has been paused, and those from before layouts once this one has accepted a job.
 - The sizes are generous: a million pages, a million copies, 1,000 credits a side, 10^15 credits ever given to an account, 1 MiB in a line and 4,096 connections. A client that leaves 16 MiB of answers unread, or reads none for a minute, is dropped.

@@ -49,9 +49,11 @@ job 2, pass.pdf: done, 1 of 1 copy
 ### Trouble, the config and exit codes
 A job's report names its `holdups`, each a printer that's `offline`, `jammed`, `held` or `out_of_paper`. A `waiting` job has them only if every printer that it could go to has trouble. A printer is held if a change of config took a half-printed copy from it. It does nothing else until that copy comes back, goes on at another printer, or is canceled or fails. A pause doesn't free it, and the copy then waits for the resume.
 
+A sheet is *lost* when its printer says, by `jammed` or `hello`, that it didn't come out. When a printer loses three of one member's sheets in a row, the log names the printer, job and member. If none of that copy is out, it also leaves the printer, and counts as the member's turn there. Its job stays open. A half-printed copy stays where it is. The count begins again after the third, after a confirmed sheet or another member's sheet at that printer, and when the worker starts. An `empty` leaves it as it is.
+
 If a printer can't print a document at all, its job stops as on a cancel. It's `failing` while another printer has a sheet of it to answer for, and then `failed`. Its report has `"failure":{"printer":…,"reason":…}`, and its last line is like `desk can't print it: it has only 1 page`.
 
-The config, such as examples/site.json, lists each printer's abilities and trays, and the mono and color prices of a printed side. It's read at startup. The worker keeps its journal and its socket in `--dir`, logs jams, empty trays and held printers to standard error, and can be stopped at any moment by any signal. **Whoever can open that folder can act for any member or printer.**
+The config, such as examples/site.json, lists each printer's abilities and trays, and the mono and color prices of a printed side. It's read at startup. The worker keeps its journal and its socket in `--dir`, logs jams, empty trays, runs of lost sheets and held printers to standard error, and can be stopped at any moment by any signal. **Whoever can open that folder can act for any member or printer.**
 
 A command exits with 1 if the worker refused it, 2 if it's mistyped or there's no worker, and 3 if no answer came. Give `credit` and `print` a `--key` of your choosing, and they're safe to repeat after a 3. The worker exits with 2 if it can't start or can't save.
 

@@ -213,7 +213,7 @@ pub fn Books.apply(edit self, entry: Entry) {
   }
 
   // Beginning a copy sends its member behind everyone else at that printer. They go to the front if
-  // it's handed back with no sheet out, and nothing else moves anyone.
+  // it's handed back with no sheet out. Nothing else moves anyone, so a forfeit uses up the turn.
   claim if succeeds {
     every printer: Text {
       every member: Text {

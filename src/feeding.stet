@@ -50,10 +50,12 @@ fn Spooler.greet(edit self, from: Connection, hello: protocol.Hello) {
 
   // Only the printer knows whether a sheet that it never answered for came out.
   sent = @unanswered(hello.printer) else return
-  @take_step(
-    @books.holders[hello.printer],
-    if sent.ticket == hello.last_printed { :confirm(hello.printer) } else { :spoil(hello.printer) },
-  )
+  number = @books.holders[hello.printer]
+  if sent.ticket == hello.last_printed {
+    @confirm_sheet(hello.printer, number)
+  } else {
+    @lose_sheet(hello.printer, number)
+  }
 }
 
 fn Spooler.hear_printed(edit self, from: Connection, ticket: Ticket) {
@@ -65,7 +67,7 @@ fn Spooler.hear_printed(edit self, from: Connection, ticket: Ticket) {
   }
 
   name = @sender(from)
-  @take_step(@job_of_ticket(name, ticket), :confirm(name))
+  @confirm_sheet(name, @job_of_ticket(name, ticket))
 }
 
 fn Spooler.hear_unprintable(edit self, from: Connection, report: protocol.Unprintable) {
@@ -88,9 +90,10 @@ fn Spooler.hear_unprintable(edit self, from: Connection, report: protocol.Unprin
   @take_step(number, :spoil(name))
 }
 
+// Trouble that's reported with no ticket says nothing about a sheet, which may be on its way.
 fn Spooler.hear_jam(edit self, from: Connection, ticket: Ticket?) {
   name = @sender(from)
-  @spoil(name, ticket)
+  if ticket is some(lost) { @lose_sheet(name, @job_of_ticket(name, lost)) }
   @condition_of(name).is_jammed = true
   @notice_jam(name)
 }
@@ -103,7 +106,7 @@ fn Spooler.hear_cleared(edit self, from: Connection) {
 fn Spooler.hear_empty(edit self, from: Connection, tray: Name, ticket: Ticket?) {
   name = @sender(from)
   @check_tray(name, tray)
-  @spoil(name, ticket)
+  if ticket is some(unfed) { @take_step(@job_of_ticket(name, unfed), :spoil(name)) }
   @condition_of(name).empty_trays.add(tray)
   @notice_empty(name, tray)
 }
@@ -130,9 +133,24 @@ fn Spooler.notice_if_held(edit self, name: Name) {
   )
 }
 
-// Trouble that's reported with no ticket says nothing about a sheet, which may be on its way.
-fn Spooler.spoil(edit self, name: Name, ticket: Ticket?) {
-  if ticket is some(lost) { @take_step(@job_of_ticket(name, lost), :spoil(name)) }
+fn Spooler.confirm_sheet(edit self, name: Name, number: JobNumber) {
+  @take_step(number, :confirm(name))
+  @losses.reset(name)
+}
+
+// A lost sheet doesn't cost its member the turn at first. But if it never did, a document that
+// always jams would keep its printer for ever.
+fn Spooler.lose_sheet(edit self, name: Name, number: JobNumber) {
+  @take_step(number, :spoil(name))
+  member = @books.job(number).order.member
+  @losses.add(name, member)
+  if @losses.count(name, member) < max_losses { return }
+
+  if @books.progress_at(name)?.confirmed == 0 { @take_step(number, :forfeit(name)) }
+  @losses.reset(name)
+  @effects.notices.push(
+    "printer {name} lost {max_losses} sheets in a row, the last of job {number} by {member}"
+  )
 }
 
 fn Spooler.printer_at(self, connection: Connection) -> Name? {
@@ -298,6 +316,7 @@ fn Spooler.feed(edit self, name: Name) {
   sent = Feed { ticket: @next_ticket(name), paper_tray, output_tray }
   prove not is_paused_at(@books.job(number), name)
   @take_step(number, :feed(name, sent))
+  @losses.note_sent(name, @books.job(number).order.member)
   @send_sheet(name, number, sent)
 }
 

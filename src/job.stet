@@ -94,6 +94,7 @@ pub type Step =
   | abandon(Failure)                   // like a cancel, but because a sheet can't be printed
   | pause                              // no printer is to take a copy, or to start on one
   | resume                             // the pause is over
+  | forfeit(Name)                      // it gives up a copy whose first sheet it keeps losing
 
 // The step makes no sense for the job as it stands.
 pub data OutOfStep {}
@@ -181,7 +182,7 @@ pub fn Job.apply(edit self, step: Step) {
         some(now) => now.number == was.number and now.confirmed == out
         none => out == @order.layout.sheet_count()
           or @is_stopped()
-          or (step is :hand_back(at) and at == printer)
+          or (step is :hand_back(at) | :forfeit(at) and at == printer)
       }
     }
   }
@@ -190,7 +191,8 @@ pub fn Job.apply(edit self, step: Step) {
   // starts at its first sheet.
   claim if succeeds {
     match step {
-      :hand_back(printer) => @handed_back == old @handed_back + [(old @printing)[printer]]
+      :hand_back(printer) | :forfeit(printer) => @handed_back
+          == old @handed_back + [(old @printing)[printer]]
         and not @printing.has(printer)
         and @begun == old @begun
       :begin(printer) => @printing.get(printer) is some(taken)
@@ -293,7 +295,7 @@ pub fn Job.apply(edit self, step: Step) {
     :feed(printer, feed) => @feed(printer, feed)
     :confirm(printer) => @confirm(printer)
     :spoil(printer) => @spoil(printer)
-    :hand_back(printer) => @hand_back(printer)
+    :hand_back(printer) | :forfeit(printer) => @hand_back(printer)
     :cancel => @stop_early(:canceled)
     :abandon(failure) => @stop_early(:failed(failure))
     :take_back(printer, copy_number) => @take_back(printer, copy_number)

@@ -48,8 +48,16 @@ spec fn Spooler.is_asked_for(self, entry: Entry, from: Connection, message: Inco
       and @books.holders.get(failure.printer) == number
     :step(_, :confirm(name)) => @answer_of(name, from, message) is some(:came_out)
     :step(_, :spoil(name)) => @answer_of(name, from, message) is some(:was_lost)
+    :step(number, :forfeit(name)) => message is :jammed(_) | :hello(_)
+      and @links.get(name)?.connection == from
+      and @keeps_losing_first_sheet(name, number)
     :step(_, :begin(_) | :feed(_, _) | :hand_back(_) | :take_back(_, _)) => false
   }
+}
+
+spec fn Spooler.keeps_losing_first_sheet(self, name: Text, number: JobNumber) -> Bool {
+  job = @books.jobs.get(number) else return false
+  job.printing.get(name)?.confirmed == 0 and @losses.count(name, job.order.member) >= 3
 }
 
 spec fn Spooler.is_for_own_job(self, request: protocol.OwnJob, number: JobNumber) -> Bool {
@@ -125,7 +133,7 @@ spec fn Spooler.is_due(self, entry: Entry) -> Bool {
       or (job.printing.get(name)?.confirmed == 0 and not @is_ready_for(name, job.order))
     :take_back(name, copy_number) => @lacks_own_copy(name)
       and @books.open_copies.get(name) == CopyId { job: number, copy_number }
-    :confirm(_) | :cancel | :abandon(_) | :pause | :resume => false
+    :confirm(_) | :cancel | :abandon(_) | :pause | :resume | :forfeit(_) => false
   }
 }
 

@@ -7,6 +7,7 @@ import ./books { Books, CopyId, Entry, JobNumber, Outcome }
 import ./holdups { Fleet }
 import ./job { Failure, Feed, Job, OutOfStep, Step, Ticket }
 import ./layout { Layout }
+import ./losses { Losses, max_losses }
 import ./orders { Name, Order, RequestKey }
 import ./pages { Page }
 import ./protocol { Incoming, Outgoing, Refused }
@@ -29,6 +30,7 @@ pub type Spooler {
   site: Site,
   pub readonly books: Books,
   links: Map<Name, Link> = Map(),
+  losses: Losses = Losses.new(),
   waiters: Waiters = Waiters.new(),
   // The copies that the log has said a printer is held for.
   noticed_holds: Set<CopyId> = Set(),
