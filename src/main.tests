@@ -329,6 +329,29 @@ test "a job that jams three times is logged and makes way, even after a restart"
   })
 }
 
+test "a printer that's renamed in mid-copy finishes that copy first" with scenarios {
+  with_site(() => {
+    _ = start_worker()
+    queue_ann_and_bo()
+    var desk = connect_printer("desk")
+    desk.expect_to_print([(1, 1)])
+    expect desk.next_sheet().ticket == 2
+
+    scenarios.power_loss()
+    scenarios.write_file("site.json", samples.config.replace(`"desk"`, `"front"`))
+    _ = start_worker()
+    var front = connect_printer("front", last_printed: 2)
+    front.expect_to_print([(1, 2), (1, 3), (2, 1)])
+    _ = printq("wait bo 2")
+
+    scenarios.power_loss()
+    _ = start_worker()
+    expect printq("wait ann 1").stdout.ends_with(
+      " 3 charged, 0 reserved, 0 returned\n  desk, tray top: 1 sheet\n  front, tray top: 2 sheets\n"
+    )
+  })
+}
+
 fn Peer.report_unprintable(self, sheet: protocol.Sheet, reason: Str) {
   report = json.object().put("type", "unprintable").put("ticket", sheet.ticket)
   @say(report.put("reason", reason).finish())

@@ -1204,3 +1204,76 @@ test "a pausing job whose printer is retired is paused, and goes on at another w
   expect spooler.sheets_after(hall, hall_hello) == "" and spooler.first_job() == (:paused, 2, 8, 0)
   expect spooler.sheets_after(kiosk, resume_first) == "3: #3 job 1 3/4"
 }
+
+// The sample config without these printers, and with a new one, front, that's just like desk.
+fn with_front_instead_of(retired: [Str]) -> Site {
+  var changed = samples.three_printers()
+  changed.printers["front"] = changed.printers["desk"]
+  for name in retired { _ = changed.printers.swap_remove(name) }
+  changed
+}
+
+const newcomer = 4
+const front_hello = `{"type":"hello","printer":"front","last_printed":0}`
+
+test "a printer that has confirmed a sheet before leaves a retired one's copy until its turn" {
+  var before = funded()
+  _ = before.say(kiosk, print_whole("ann", 1, `,"color":true`))
+  _ = before.print_sheets(hall, hall_hello, 1)
+  before.disconnect(hall)
+  _ = before.say(kiosk, print_whole("ann", 3))
+  _ = before.say(kiosk, print_whole("bo", 1))
+  _ = before.say(desk, desk_hello)
+  _ = before.say(desk, printed(2))
+
+  var spooler = Spooler.new(with_front_instead_of(["desk"]), before.books)
+  expect spooler.print_sheets(hall, hall_hello_after_first, 3).map(sheet => copy_of(sheet))
+    == ["job 3 copy 1 1/-", "job 2 copy 1 2/-", "job 2 copy 1 3/-"]
+}
+
+test "a new printer takes the half-printed copy, and not another that its job had handed back" {
+  var before = at_two_printers()
+  _ = before.say(kiosk, print_whole("bo", 1))
+  _ = before.say(desk, printed(1))
+
+  var spooler = Spooler.new(with_front_instead_of(["desk", "hall"]), before.books)
+  expect copy_of(spooler.sheet_after(newcomer, front_hello)) == "job 1 copy 1 2/-"
+  expect copy_of(spooler.sheet_after(newcomer, printed(4))) == "job 2 copy 1 1/-"
+}
+
+// Desk and hall were retired with a page out of Ann's jobs 1 and 2. Bo's job 3 is waiting.
+fn with_two_copies_left() -> Spooler {
+  var before = funded()
+  for _ in 0..2 { _ = before.say(kiosk, print_whole("ann", 2)) }
+  _ = before.say(desk, desk_hello)
+  _ = before.say(hall, hall_hello)
+  _ = before.say(kiosk, print_whole("bo", 1))
+  _ = before.say(hall, printed(2))
+  _ = before.say(desk, printed(1))
+  Spooler.new(with_front_instead_of(["desk", "hall"]), before.books)
+}
+
+test "a new printer takes the lowest-numbered job's copy that it can, as its member's turn" {
+  var spooler = with_two_copies_left()
+  if each(true, false) {
+    expect spooler.print_sheets(newcomer, front_hello, 3).map(sheet => sheet.job) == [1, 3, 2]
+  } else {
+    _ = spooler.say(kiosk, pause_first)
+    expect spooler.print_sheets(newcomer, front_hello, 2).map(sheet => sheet.job) == [2, 3]
+  }
+}
+
+test "a member doesn't get two turns in a row at a new printer, even if the first printed nothing" {
+  var spooler = with_two_copies_left()
+  expect spooler.sheets_after(newcomer, front_hello) == "4: #5 job 1 2/-"
+  expect spooler.sheets_after(newcomer, unprintable(5, "torn")) == "4: #6 job 3 1/-"
+}
+
+test "a new printer that's left out of the config for a while takes the same copy again" {
+  var before = with_two_copies_left()
+  _ = before.say(newcomer, front_hello)
+  retired = Spooler.new(with_front_instead_of(["desk", "hall", "front"]), before.books)
+
+  var spooler = Spooler.new(before.site, retired.books)
+  expect spooler.sheets_after(newcomer, front_hello) == "4: #6 job 1 2/-"
+}
