@@ -139,8 +139,10 @@ data Task { job: Int, copy_number: Int }
 // Each pair is a member who's waiting at a printer, and one who has had a turn there meanwhile.
 type Overtaken = Set<(Member, Member)>
 
+// A printer under one name.
 data Machine {
   model: Model,
+  name: Name,
   setup: Setup,
   connection: Int? = none,
   is_jammed: Bool = false,
@@ -153,7 +155,9 @@ data Machine {
   output: List<Sheet> = [],
   overtaken: Overtaken = Set(),
   overtaken_before_task: Overtaken = Set(),
-  losses: List<Member> = [],  // whose sheets it has lost since its count last began
+  served: Set<Member> = Set(),  // who has had a turn here
+  taken_over: Task? = none,     // its latest turn, if that was a copy that a retired printer left
+  losses: List<Member> = [],    // whose sheets it has lost since its count last began
 }
 
 fn Machine.has_paper_for(self, wish: Wish) -> Bool {
@@ -188,8 +192,10 @@ const allowance = 500
 type Office {
   spooler: Spooler = Spooler.new(samples.three_printers(), Books.new()),
   saved: List<Entry> = [],
-  machines: List<Machine> = Model.all.map(model => Machine { model, setup: model.usual_setup() }),
-  markup: Int = 1,  // times the usual prices
+  machines: List<Machine> =
+    Model.all.map(model => Machine { model, name: model.name, setup: model.usual_setup() }),
+  former: List<Machine> = [],  // the same printers, under names that they no longer have
+  markup: Int = 1,             // times the usual prices
   jobs: List<Accepted> = [],
   last_connection: Int = kiosk,
   // The lines about jobs that the log is still to have.
@@ -218,6 +224,18 @@ fn Office.waiting_at(self, machine: Machine) -> List<Member> {
   }
 
   waiting
+}
+
+// The half-printed copies of retired printers that this one could take now, if it's new.
+fn Office.left_for(self, machine: Machine) -> List<Task> {
+  if not machine.output.is_empty() { return [] }
+  (@machines + @former).filter_map(other => {
+    if not other.setup.is_retired { return none }
+    task = try @open_copy(other)
+    job = @job_of(task)
+    is_free = not job.has_pause and @machines.all(any_other => any_other.task != task)
+    if is_free and machine.is_ready_for(job.wish) { task } else { none }
+  })
 }
 
 // Returns the answer, if the message came from the kiosk.
@@ -290,7 +308,9 @@ fn Office.release_if_due(edit self, model: Model) {
     @machines[Int(model)].task = none
   } else if out == 0 and (job.has_pause or not machine.is_ready_for(job.wish)) {
     // A turn that put nothing on paper doesn't count.
+    member = job.wish.member
     @machines[Int(model)].overtaken = machine.overtaken_before_task
+    @machines[Int(model)].served.swap_remove(member)
     @machines[Int(model)].task = none
   }
 }
@@ -335,8 +355,23 @@ fn Office.begin(edit self, at: Int, task: Task) {
   waiting = @waiting_at(@machines[at])
   served = @job_of(task).wish.member
 
+  // A new printer may be a renamed one, with any of these on top of its output. Only a member who
+  // has had a turn there on another copy can be made to wait.
+  left = @left_for(@machines[at])
+  for copy_left in left {
+    has_had_turn = @machines[at].served.has(@job_of(copy_left).wish.member)
+    if not has_had_turn or @machines[at].taken_over == copy_left {
+      expect left.has(task) and task.job <= copy_left.job
+    }
+  }
+
   edit machine = @machines[at]
   machine.task = task
+  is_same_turn = machine.taken_over == task
+  machine.taken_over = if left.has(task) { task } else { none }
+  if is_same_turn { return }
+
+  machine.served.add(served)
   machine.overtaken.retain(((member, _)) => waiting.has(member))
   machine.overtaken_before_task = machine.overtaken
   machine.overtaken.retain(((member, _)) => member != served)
@@ -378,7 +413,7 @@ fn Office.count_loss(edit self, model: Model) {
   machine.losses.clear()
   if out == 0 { machine.task = none }
   @news.push(
-    "printer {model.name} lost 3 sheets in a row, the last of job {task.job} by {member.name}"
+    "printer {machine.name} lost 3 sheets in a row, the last of job {task.job} by {member.name}"
   )
 }
 
@@ -499,7 +534,7 @@ fn Office.give_up(edit self, model: Model) {
   reason = "ticket {sheet.ticket} is unreadable"
   edit job = @jobs[sheet.job - 1]
   if not replace(edit job.is_stopped, true) {
-    job.failure = Failure { printer: model.name, reason }
+    job.failure = Failure { printer: @machines[Int(model)].name, reason }
   }
 
   @report(model, :unprintable(protocol.Unprintable { ticket: sheet.ticket, reason }))
@@ -523,7 +558,7 @@ fn Office.plug_in(edit self, model: Model) {
   @last_connection += 1
   machine.connection = @last_connection
   hello = protocol.Hello {
-    printer: model.name,
+    printer: machine.name,
     last_printed: machine.last_printed,
     jammed: machine.is_jammed,
     empty_trays: machine.empty_trays,
@@ -569,13 +604,13 @@ fn Office.config(self) -> Site {
   }
 
   for machine in @machines {
-    edit printer = config.printers[machine.model.name]
+    var printer = config.printers.swap_remove(machine.model.name) else panic("it's in the sample")
     printer.color = machine.setup.has_color
     printer.two_sided = machine.setup.has_two_sides
     printer.layouts = machine.setup.has_layouts
     for tray, paper in machine.setup.trays { printer.paper_trays[tray] = paper.name }
     printer.output_trays = machine.setup.output_trays
-    if machine.setup.is_retired { _ = config.printers.swap_remove(machine.model.name) }
+    if not machine.setup.is_retired { config.printers[machine.name] = printer }
   }
 
   config
@@ -617,9 +652,28 @@ fn Office.change_config(edit self, model: Model, edit rng: random.Rng) {
     else => setup = model.usual_setup()
   }
 
+  @restart_with_most_printers(edit rng)
+}
+
+// Staff give the printer a new name, and sometimes the others too.
+fn Office.rename(edit self, model: Model, edit rng: random.Rng) {
+  for renamed in Model.all {
+    if renamed != model and rng.below(3) > 0 { continue }
+    @unplug(renamed)
+    Machine { setup, is_jammed, empty_trays, last_printed, .. } = @machines[Int(renamed)]
+    name: Name = "{renamed.name}-{@former.size}"
+    fresh = Machine { model: renamed, name, setup, is_jammed, empty_trays, last_printed }
+    was = replace(edit @machines[Int(renamed)], fresh)
+    @former.push(Machine { ..was, setup: Setup { ..was.setup, is_retired: true }, task: none })
+  }
+
+  @restart_with_most_printers(edit rng)
+}
+
+fn Office.restart_with_most_printers(edit self, edit rng: random.Rng) {
   @restart()
-  for each_model in Model.all {
-    if rng.below(4) > 0 { @plug_in(each_model) }
+  for model in Model.all {
+    if rng.below(4) > 0 { @plug_in(model) }
   }
 }
 
@@ -651,10 +705,10 @@ fn Office.holdups_while_waiting(self, number: Int) -> List<Holdup> {
   wish = @jobs[number - 1].wish
   considered = @config().printers
     .keys()
-    .filter_map(name => @machines.first_where(machine => machine.model.name == name))
+    .filter_map(name => @machines.first_where(machine => machine.name == name))
     .filter(machine => machine.setup.suits(wish) or @held_for(machine)?.job == number)
   holdups = considered.filter_map(machine => Holdup {
-    printer: machine.model.name,
+    printer: machine.name,
     trouble: try @trouble_for(wish, machine),
   })
 
@@ -665,18 +719,18 @@ fn Office.expected_job(self, number: Int) -> JobReport {
   job = @jobs[number - 1]
   var charged = 0, owed = 0, is_at_printer = false
   var piles = Map<(Text, Text), Int>(), holdups = List<Holdup>()
-  for machine in @machines {
+  for machine in @machines + @former {
     for sheet in machine.output {
       if sheet.job != number { continue }
       charged += job.wish.cost_of(sides_of(sheet), job.markup)
-      piles.increment((machine.model.name, sheet.output_tray))
+      piles.increment((machine.name, sheet.output_tray))
     }
 
     if machine.task is some(task) and task.job == number {
       is_at_printer = true
       owed += job.wish.cost_of(job.wish.sheets()[@sheets_out(task)], job.markup)
       if machine.trouble() is some(trouble) {
-        holdups.push(Holdup { printer: machine.model.name, trouble })
+        holdups.push(Holdup { printer: machine.name, trouble })
       }
     }
   }
@@ -790,7 +844,7 @@ fn Office.close(edit self, edit rng: random.Rng) {
     expect @expected_job(number).state is :done | :canceled | :failed
   }
 
-  for machine in @machines { expect is_uninterrupted(machine.output) }
+  for machine in @machines + @former { expect is_uninterrupted(machine.output) }
 }
 
 // Wherever a sheet and the next of its copy are both in this output, nothing is between them.
@@ -859,6 +913,7 @@ test "whatever happens, copies are whole, turns are fair and the books match the
       54..=55 => office.give_up(model)
       56..=62 => office.pause_or_resume(model, edit rng)
       63..=65 => office.have_bad_spell(model, edit rng)
+      66..=67 if does_config_change => office.rename(model, edit rng)
       else => office.print(model)
     }
 
