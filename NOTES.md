@@ -2,12 +2,13 @@
 
 ## Open questions
 - **Should a printer count each member's lost sheets separately?** Its count begins again at another member's sheet. So if two members' jobs both always jam, and two printers keep swapping them because they're cleared in alternating order, neither count reaches three, and the others wait until a printer gets the same member three times. One member's jobs can't do that.
+- **May a new printer give one member two turns in a row, to take over two copies?** It doesn't, for rule 5. Say that retired printers left two of Ann's copies, and the one that the new printer takes is canceled or fails before a sheet is confirmed. Then Bo goes before her other copy, even if that's the one on top of this machine's output.
 
 ## Rules that must always hold
 1. I pay for each sheet that a printer confirmed, once, and for nothing else, even if the worker or the printer restarts.
 2. Credit that was reserved and not used comes back to me, and I can never spend more than I was given.
 3. Every copy has each page that I asked for exactly once, in order, with the right back on each front, and a folded booklet reads in order. After a jam or a restart it goes on from the first sheet that wasn't confirmed.
-4. Nobody else's sheets land in the middle of my copy: none comes between one of its sheets and the next at a printer, whatever happens to the config.
+4. Nobody else's sheets land in the middle of my copy: none comes between one of its sheets and the next at a printer, whatever happens to the config. But a printer is known only by its name, so each needs its own, and renaming is sure to be safe only between copies.
 5. A long job doesn't hold me up: at a printer that can do my job, each other member gets at most one turn before mine.
 6. My job only goes to a printer that has its paper, its color, its two sides and its layout.
 7. I'm told every tray that holds my work, and what it cost.
@@ -47,6 +48,7 @@
 - A `waiting` job's holdups are about the printers in the config that suit it or are held for it. If all of those have trouble, it names them all in the config's order, and otherwise none. Being busy is no trouble, and nor is being held for this job if the printer can go on with it at once, as after a resume. A job in any other state names the trouble at the printers that have its copies.
 - For a `waiting` job, a printer's trouble is the first that applies of `offline`, `jammed`, `held` and `out_of_paper`. The last means that every tray with this job's paper is empty, or that it has stopped partway through another copy for lack of paper.
 - To retire a printer, take it out of the config and restart. Its unanswered sheet is free, and another printer goes on from that sheet. A job that no remaining printer suits waits until one does, or until it's canceled.
+- A retired printer has *left* a copy if it confirmed that copy's latest sheet. A new printer that can't take the copy when it's free, as when the job has a pause, chooses as any other does. Of one job's copies it takes the lowest-numbered. It doesn't take one for a member who has had a turn there on another copy, while someone else is ahead of them.
 - If a new config leaves a printer without the paper, color, sides or layouts for its copy, the copy moves on once that printer has answered for its sheet. If any of it is out, that counts as its member's turn there.
 - A printer whose latest confirmed sheet belongs to an unfinished copy gets no other work until that copy is finished there, a later sheet of it is confirmed at another printer, or its job is canceled or fails. That lasts through restarts and retirement. If it no longer has the copy, it's *held*, and the log names the printer, job and member, once in each run of the worker.
 - A held printer doesn't finish another's copy either. So if a config swaps two printers' abilities in mid-copy, both stay held until the config changes again or a job is canceled.
@@ -56,5 +58,5 @@
 - A key belongs to one member, and is kept for good. Using it for a different request is refused, and a refused request doesn't use it up. Another layout or other color pages make a different request, even if those pages aren't selected. Both lists of pages are compared range by range, so `1-2` isn't `1,2`. A booklet's `two_sided` makes no difference.
 - A refused `wait` keeps its connection, as after any refusal. Idle connections count toward the worker's 4,096, or fewer under `ulimit -n`.
 - `status` lists a member's open jobs and their latest 20. `wait` gives the receipt of any job.
-- The journal keeps every entry for good, and all of it is read at startup. If it's cut short or its last record is damaged, that looks like a crash, so the worker logs it and goes on from the last whole record. Damage before that stops it from starting. An earlier release's journal opens, but once lost sheets have cost a member a turn, every earlier release refuses the folder. Those from before pauses refuse it once a job has been paused, and those from before layouts once this one has accepted a job.
+- The journal keeps every entry for good, and all of it is read at startup. If it's cut short or its last record is damaged, that looks like a crash, so the worker logs it and goes on from the last whole record. Damage before that stops it from starting. An earlier release's journal opens, but once lost sheets have cost a member a turn, or a new printer has taken a copy over, every earlier release refuses the folder. Those from before pauses refuse it once a job has been paused, and those from before layouts once this one has accepted a job.
 - The sizes are generous: a million pages, a million copies, 1,000 credits a side, 10^15 credits ever given to an account, 1 MiB in a line and 4,096 connections. A client that leaves 16 MiB of answers unread, or reads none for a minute, is dropped.

@@ -15,6 +15,8 @@ pub type Outcome = granted(Credits) | accepted(JobNumber)
 
 pub data CopyId { job: JobNumber, copy_number: Int }
 
+pub CopyId is Ordered
+
 pub type Books {
   pub readonly accounts: Map<Text, Account> = Map(),
   pub readonly jobs: Map<JobNumber, Job> = Map(),
@@ -23,6 +25,10 @@ pub type Books {
   // The copy that each printer's latest sheet belongs to, while that copy's next is still to come.
   // Anything else that the printer did would land in the middle of it.
   pub readonly open_copies: Map<Text, CopyId> = Map(),
+  // The printers that have ever confirmed a sheet. Any other may be an old one with a new name.
+  pub readonly known_printers: Set<Text> = Set(),
+  // The copy that a printer took over, if that was its latest turn.
+  pub readonly taken_over: Map<Text, CopyId> = Map(),
   // The jobs that have a copy waiting for a printer.
   pub readonly waiting: Set<JobNumber> = Set(),
   pub readonly turns: Turns = Turns.new(),
@@ -89,8 +95,12 @@ pub fn Books.held_for(self, printer: Str) -> CopyId? {
 pub fn Books.left_behind_at(self, printer: Str) -> CopyId? {
   if @holders.has(printer) { return none }
   open = try @open_copies.get(printer)
-  job = try @jobs.get(open.job)
-  if job.handed_back.any(progress => progress.number == open.copy_number) { open } else { none }
+  if @is_handed_back(open) { open } else { none }
+}
+
+pub fn Books.is_handed_back(self, id: CopyId) -> Bool {
+  @jobs.get(id.job) is some(job)
+    and job.handed_back.any(progress => progress.number == id.copy_number)
 }
 
 // The sheet that the printer hasn't answered for.
@@ -212,14 +222,34 @@ pub fn Books.apply(edit self, entry: Entry) {
     }
   }
 
-  // Beginning a copy sends its member behind everyone else at that printer. They go to the front if
-  // it's handed back with no sheet out. Nothing else moves anyone, so a forfeit uses up the turn.
+  claim if succeeds {
+    every printer: Text {
+      @known_printers.has(printer)
+        == ((old @known_printers).has(printer)
+          or (entry is :step(_, :confirm(at)) and at == printer))
+    }
+  }
+
+  claim if succeeds {
+    every printer: Text {
+      match entry {
+        :step(job, :take_over(at, copy_number)) if at == printer => @taken_over.get(printer)
+          == CopyId { job, copy_number }
+        :step(_, :begin(at)) if at == printer => not @taken_over.has(printer)
+        else => @taken_over.get(printer) == (old @taken_over).get(printer)
+      }
+    }
+  }
+
+  // Beginning a copy or taking one over sends its member behind everyone else at that printer. They
+  // go to the front if it's handed back with no sheet out. Nothing else moves anyone, so a forfeit
+  // uses up the turn.
   claim if succeeds {
     every printer: Text {
       every member: Text {
         turn = @turns.last_of_member(printer, member)
         match (old self).step_for(member, entry) {
-          some(:begin(at)) if at == printer => every other: Text {
+          some(:begin(at) | :take_over(at, _)) if at == printer => every other: Text {
             other == member or @turns.last_of_member(printer, other) < turn
           }
           some(:hand_back(at))
@@ -265,9 +295,13 @@ fn Books.accept(edit self, order: Order, prices: Prices) {
 
 fn Books.step(edit self, number: JobNumber, step: Step) {
   edit job = @jobs.get(number) else fail OutOfStep {}
-  if step is :begin(printer) | :take_back(printer, _) and @holders.has(printer) {
-    fail OutOfStep {}
+  taker = if step is :begin(printer) | :take_back(printer, _) | :take_over(printer, _) {
+    printer
+  } else {
+    none
   }
+
+  if taker is some(printer) and @holders.has(printer) { fail OutOfStep {} }
 
   (was_charged, was_reserved) = (job.charged, job.reserved)
   is_turn_unused = step is :hand_back(printer) and job.printing.get(printer)?.confirmed == 0
@@ -283,12 +317,20 @@ fn Books.step(edit self, number: JobNumber, step: Step) {
     confirmed = CopyId { job: number, copy_number: was.number }
     @open_copies.retain((at, open) => at != printer and open != confirmed)
     if job.printing.has(printer) { @open_copies[printer] = confirmed }
+    @known_printers.add(printer)
   }
 
   if step is :cancel | :abandon(_) { @open_copies.retain((_, open) => open.job != number) }
 
-  if step is :begin(printer) | :take_back(printer, _) { @holders[printer] = number }
-  if step is :begin(printer) { @turns.record(printer, job.order.member, number) }
+  if taker is some(printer) { @holders[printer] = number }
+  if step is :begin(printer) | :take_over(printer, _) {
+    @turns.record(printer, job.order.member, number)
+  }
+
+  if step is :begin(printer) { _ = @taken_over.swap_remove(printer) }
+  if step is :take_over(printer, copy_number) {
+    @taken_over[printer] = CopyId { job: number, copy_number }
+  }
 
   if is_turn_unused and step is :hand_back(printer) {
     @turns.give_back(printer, job.order.member, number)

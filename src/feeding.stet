@@ -307,7 +307,10 @@ fn Spooler.feed(edit self, name: Name) {
   condition = @links[name].condition
   if not @books.holders.has(name) {
     next = schedule.next_job(@books, name, printer, condition) else return
-    @take_step(next, :begin(name))
+    match schedule.copy_to_take_over(@books, @site, name, condition, next) {
+      some(left) => @take_step(left.job, :take_over(name, left.copy_number))
+      none => @take_step(next, :begin(name))
+    }
   }
 
   number = @books.holders[name]

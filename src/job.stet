@@ -95,6 +95,7 @@ pub type Step =
   | pause                              // no printer is to take a copy, or to start on one
   | resume                             // the pause is over
   | forfeit(Name)                      // it gives up a copy whose first sheet it keeps losing
+  | take_over(Name, copy_number: Int)  // it goes on with a copy that a retired printer left
 
 // The step makes no sense for the job as it stands.
 pub data OutOfStep {}
@@ -170,7 +171,7 @@ pub fn Job.apply(edit self, step: Step) {
   claim @charged + @reserved <= old @charged + old @reserved
   claim every printer, _ in @printing {
     (old @printing).has(printer)
-      or (step is :begin(taker) | :take_back(taker, _) and taker == printer)
+      or (step is :begin(taker) | :take_back(taker, _) | :take_over(taker, _) and taker == printer)
   }
 
   // A copy moves on by one sheet at each confirmation, and never otherwise. It stays at its printer
@@ -201,7 +202,8 @@ pub fn Job.apply(edit self, step: Step) {
         } else {
           old @handed_back == @handed_back + [taken] and @begun == old @begun
         }
-      :take_back(printer, copy_number) => @printing.get(printer) is some(taken)
+      :take_back(printer, copy_number) | :take_over(printer, copy_number) => @printing.get(printer)
+          is some(taken)
         and taken.number == copy_number
         and (old @handed_back).has(taken)
         and (every progress in @handed_back { (old @handed_back).has(progress) })
@@ -237,7 +239,7 @@ pub fn Job.apply(edit self, step: Step) {
   // With a pause, the only sheets that are sent are the rest of a half-printed copy.
   claim if succeeds and old @has_pause {
     match step {
-      :begin(_) | :take_back(_, _) => false
+      :begin(_) | :take_back(_, _) | :take_over(_, _) => false
       :feed(printer, _) => @printing.get(printer) is some(progress) and progress.confirmed > 0
       else => true
     }
@@ -298,7 +300,8 @@ pub fn Job.apply(edit self, step: Step) {
     :hand_back(printer) | :forfeit(printer) => @hand_back(printer)
     :cancel => @stop_early(:canceled)
     :abandon(failure) => @stop_early(:failed(failure))
-    :take_back(printer, copy_number) => @take_back(printer, copy_number)
+    :take_back(printer, copy_number) | :take_over(printer, copy_number) =>
+      @take_up(printer, copy_number)
     :pause => @set_pause(true)
     :resume => @set_pause(false)
   }
@@ -396,7 +399,7 @@ fn Job.hand_back(edit self, printer: Str) {
       - @order.cost_from(moved.confirmed, @prices)
 }
 
-fn Job.take_back(edit self, printer: Str, copy_number: Int) {
+fn Job.take_up(edit self, printer: Str, copy_number: Int) {
   if @printing.has(printer) or @is_stopped() or @has_pause { fail OutOfStep {} }
   at = @handed_back.find_where(progress => progress.number == copy_number) else fail OutOfStep {}
   spec before = self

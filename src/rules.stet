@@ -51,7 +51,7 @@ spec fn Spooler.is_asked_for(self, entry: Entry, from: Connection, message: Inco
     :step(number, :forfeit(name)) => message is :jammed(_) | :hello(_)
       and @links.get(name)?.connection == from
       and @keeps_losing_first_sheet(name, number)
-    :step(_, :begin(_) | :feed(_, _) | :hand_back(_) | :take_back(_, _)) => false
+    :step(_, :begin(_) | :feed(_, _) | :hand_back(_) | :take_back(_, _) | :take_over(_, _)) => false
   }
 }
 
@@ -121,6 +121,13 @@ spec fn Spooler.is_due(self, entry: Entry) -> Bool {
     :begin(name) => @is_ready_for(name, job.order)
       and not @books.open_copies.has(name)
       and @has_turn(name, job.order.member)
+      and (every left: CopyId { not @is_left_for(name, left) })
+      and every other: Text { not @lacks_own_copy(other) }
+    :take_over(name, copy_number) => @is_left_for(name, CopyId { job: number, copy_number })
+      and not @books.open_copies.has(name)
+      and (every left: CopyId {
+        if @is_left_for(name, left) { number <= left.job }
+      })
       and every other: Text { not @lacks_own_copy(other) }
     :feed(name, feed) => @is_ready_for(name, job.order)
       and @is_fit(name, job, feed)
@@ -166,6 +173,18 @@ spec fn Spooler.has_turn(self, name: Text, member: Text) -> Bool {
         <= @books.turns.last_of_member(name, job.order.member)
     }
   }
+}
+
+// The printer is new, and could take this copy now, whose latest sheet came out at a retired one.
+// Its member may have a turn here, or else this very copy was the printer's latest turn.
+spec fn Spooler.is_left_for(self, name: Text, left: CopyId) -> Bool {
+  job = @books.jobs.get(left.job) else return false
+  not @books.known_printers.has(name)
+    and (any other, open in @books.open_copies { open == left and not @site.printers.has(other) })
+    and (any progress in job.handed_back { progress.number == left.copy_number })
+    and job.has_waiting_copy()
+    and @is_ready_for(name, job.order)
+    and (@has_turn(name, job.order.member) or @books.taken_over.get(name) == left)
 }
 
 // The trays are right, and no earlier sheet's answer could be taken for this one's.

@@ -1,6 +1,6 @@
 // Decides which job a free printer takes its next copy from.
-import ./books { Books, JobNumber }
-import ./site { Condition, Printer }
+import ./books { Books, CopyId, JobNumber }
+import ./site { Condition, Printer, Site }
 
 // A job's place in line at one printer. The lowest goes first, and the fields count in this order.
 data Place { member_turn: Size, job_turn: Size, number: JobNumber }
@@ -55,4 +55,34 @@ pub fn next_job(books: Books, name: Text, printer: Printer, condition: Condition
   }
 
   first?.number
+}
+
+// A printer that has never confirmed a sheet may be a retired one under a new name, with that one's
+// half-printed copy on top of its output. So such a copy goes ahead of `next`, which is the job
+// that it would begin otherwise.
+pub fn copy_to_take_over(
+  books: Books,
+  site: Site,
+  name: Text,
+  condition: Condition,
+  next: JobNumber,
+) -> CopyId? {
+  if books.known_printers.has(name) { return none }
+  var first: CopyId? = none
+  for left_at, left in books.open_copies {
+    if site.printers.has(left_at) or not books.is_handed_back(left) { continue }
+    job = books.job(left.job)
+    if not job.has_waiting_copy() or not site.printers[name].can_print_now(job.order, condition) {
+      continue
+    }
+
+    // Everyone starts level at a new printer, so this only stops a second turn ahead of the others.
+    is_behind =
+      place_of(books, name, left.job).member_turn > place_of(books, name, next).member_turn
+    if is_behind and books.taken_over.get(name) != left { continue }
+    if first is some(best) and best < left { continue }
+    first = left
+  }
+
+  first
 }

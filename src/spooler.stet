@@ -314,9 +314,11 @@ fn Spooler.enter(edit self, take entry: Entry) {
 }
 
 fn Spooler.take_step(edit self, number: JobNumber, take step: Step) {
-  claim if old step is :begin(name) | :feed(name, _) { leaves_others(old @books, @books, name) }
+  claim if old step is :begin(name) | :take_over(name, _) | :feed(name, _) {
+    leaves_others(old @books, @books, name)
+  }
 
-  claim if old step is :begin(_) | :feed(_, _) | :take_back(_, _) {
+  claim if old step is :begin(_) | :feed(_, _) | :take_back(_, _) | :take_over(_, _) {
     every other: Text {
       if @lacks_own_copy(other) { (old self).lacks_own_copy(other) }
     }
