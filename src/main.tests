@@ -199,6 +199,35 @@ test "a quote's command shows the credits, the sheets and the sides" with scenar
   })
 }
 
+test "an option that's given twice is refused by name, and nothing is ordered" with scenarios {
+  with_site(() => {
+    _ = start_worker()
+    _ = printq("credit ann 100")
+    (option, line) = each(
+      ("--pages", "print ann a.pdf --document-pages 8 --paper a4 --pages 1-3 --pages 7"),
+      ("--color-pages", "quote --document-pages 8 --paper a4 --color-pages 1 --color-pages=8"),
+      ("--key", "credit ann 5 --key k --key k"),
+      ("--layout", "print ann a.pdf --document-pages 8 --paper a4 --layout 2up --layout 4up"),
+      ("--dir", "credit ann 5 --dir queue"),
+      ("--config", "serve --config site.json --config site.json"),
+    )
+    result = printq(line)
+    expect result.exit_code == 2 and result.stderr.contains(option) and result.stdout == ""
+    expect printq("status ann").stdout == "ann: 100 available, 0 reserved, 0 spent\n"
+    expect printq("quote --document-pages 8 --paper a4 --pages 1-3,7").stdout
+      .starts_with("4 credits for 4 sheets\n")
+  })
+}
+
+test "a flag may be given twice, since it has no value to lose" with scenarios {
+  with_site(() => {
+    _ = start_worker()
+    expect printq(
+      "quote --document-pages 2 --paper a4 --color --two-sided --color --two-sided"
+    ).stdout.starts_with("8 credits for 1 sheet\n")
+  })
+}
+
 test "a booklet keeps both its prices through a restart, and a quote has the new ones"
     with scenarios {
   with_site(() => {
