@@ -57,7 +57,7 @@ The config, such as examples/site.json, lists each printer's abilities and trays
 
 **A printer is known only by its name, so each needs its own, and renaming is sure to be safe only between copies.** To the worker, a renamed printer is one that's retired and one that's new. So a printer that has never confirmed a sheet in this folder first takes a half-printed copy that a retired printer left, if it could take that copy now. Of several, it takes one of the lowest-numbered job. That counts as the member's turn there. A sheet that the old name never answered for is printed again.
 
-A command exits with 1 if the worker refused it, 2 if it's mistyped or there's no worker, and 3 if no answer came. Give `credit` and `print` a `--key` of your choosing, and they're safe to repeat after a 3. The worker exits with 2 if it can't start or can't save.
+A command exits with 1 if the worker refused it, 2 if it's mistyped or there's no worker, and 3 if no answer came. An option that takes a value is mistyped if it's given twice, even with the same value. Give `credit` and `print` a `--key` of your choosing, and they're safe to repeat after a 3. The worker exits with 2 if it can't start or can't save.
 
 ## The protocol
 Clients connect to the Unix socket `DIR/socket`, and send one JSON object on each line, whose `type` says what it is. src/protocol.stet has every field. Any message may get `{"type":"refused","reason":…,"message":…}`, and then it has changed nothing.

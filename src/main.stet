@@ -89,7 +89,7 @@ fn ask(folder: Path, request: protocol.Incoming) -> u8 {
 }
 
 fn main() -> u8 {
-  options = cli.read<Options>("printq") catch e { return cli.report(e) }
+  options = cli.read<Options>("printq", reject_repeats: true) catch e { return cli.report(e) }
   folder = options.dir.path()
   request: protocol.Incoming = match options.command {
     :serve(serving) => {
