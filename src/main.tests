@@ -557,6 +557,33 @@ test "only 500 connections may wait, and a printer still gets in to end their jo
   })
 }
 
+test "a refused wait ends its connection after the answers so far, unless it's a printer's"
+    with scenarios {
+  with_site(() => {
+    _ = start_worker()
+    _ = printq("credit ann 100")
+    _ = printq("print ann d --document-pages 1 --paper a4")
+    var waiters = List<Peer>()
+    for _ in 0..500 { waiters.push(connect_waiter()) }
+
+    var late = connect()
+    late.say(
+      [`{"type":"wait","member":"ann","job":9}`, status_ann, wait_ann, credit_ann].join("\n")
+    )
+    expect late.hear() is some(:refused(refused)) and refused.reason is :unknown_job
+    expect late.hear() is some(:account(_))
+    expect late.hear() is some(:refused(refused)) and refused.reason is :too_many_waits
+    expect late.hear() is none
+
+    var desk = connect_printer("desk")
+    sheet = desk.next_sheet()
+    expect desk.ask(wait_ann) is some(:refused(refused)) and refused.reason is :too_many_waits
+    desk.report("printed", sheet)
+    expect waiters[0].hear() is some(:job(job)) and job.state is :done
+    expect printq("status ann").stdout.starts_with("ann: 99 available")
+  })
+}
+
 // Prints whatever the worker sends, until the worker goes quiet or away. The second sheet jams
 // once.
 fn run_desk(edit output: List<protocol.Sheet>, edit has_jammed: Bool) {

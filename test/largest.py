@@ -2,9 +2,11 @@
 """Tries the built program, $PROGRAM, on the largest job, a long queue and clients that crowd it."""
 import json
 import os
-import socket
-import subprocess
+import sys
 import time
+
+sys.dont_write_bytecode = True
+from harness import Client, start_worker
 
 MILLION = 1_000_000
 QUEUED_JOBS = int(os.environ.get("QUEUED_JOBS", 2000))
@@ -14,38 +16,6 @@ press = {**printer, "color": True, "layouts": True, "paper_trays": {"1": "a3"}}
 prices = {"a4": {"mono": 1000, "color": 1000}, "a3": {"mono": 1, "color": 4}}
 with open("site.json", "w") as config:
     json.dump({"prices": prices, "printers": {"desk": printer, "press": press}}, config)
-
-
-class Client:
-    def __init__(self):
-        self.socket = socket.socket(socket.AF_UNIX)
-        self.socket.settimeout(60)
-        self.socket.connect("queue/socket")
-        self.lines = self.socket.makefile()
-
-    def say(self, kind, **fields):
-        self.socket.sendall(json.dumps({"type": kind, **fields}).encode() + b"\n")
-
-    def hear(self):
-        return json.loads(self.lines.readline())
-
-    def close(self):
-        self.lines.close()
-        self.socket.close()
-
-    def ask(self, kind, **fields):
-        self.say(kind, **fields)
-        return self.hear()
-
-    def print(self, member, **fields):
-        return self.ask("print", member=member, document="d", paper="a4", **fields)
-
-
-def start_worker():
-    command = [os.environ["PROGRAM"], "-d", "queue", "serve", "--config", "site.json"]
-    process = subprocess.Popen(command, stderr=subprocess.PIPE, text=True)
-    assert "ready\n" in process.stderr
-    return process
 
 
 def timed(what, work):

@@ -1,0 +1,42 @@
+"""Starts the built program, $PROGRAM, as a worker in the folder queue, and talks to it."""
+import json
+import os
+import resource
+import socket
+import subprocess
+
+
+class Client:
+    def __init__(self, patience=60):
+        self.socket = socket.socket(socket.AF_UNIX)
+        self.socket.settimeout(patience)
+        self.socket.connect("queue/socket")
+        self.lines = self.socket.makefile()
+
+    def say(self, kind, **fields):
+        self.socket.sendall(json.dumps({"type": kind, **fields}).encode() + b"\n")
+
+    def hear(self):
+        return json.loads(self.lines.readline())
+
+    def close(self):
+        self.lines.close()
+        self.socket.close()
+
+    def ask(self, kind, **fields):
+        self.say(kind, **fields)
+        return self.hear()
+
+    def print(self, member, **fields):
+        return self.ask("print", member=member, document="d", paper="a4", **fields)
+
+
+def start_worker(config="site.json", max_files=None):
+    def limit_files():
+        if max_files:
+            resource.setrlimit(resource.RLIMIT_NOFILE, (max_files, max_files))
+
+    command = [os.environ["PROGRAM"], "-d", "queue", "serve", "--config", config]
+    process = subprocess.Popen(command, stderr=subprocess.PIPE, text=True, preexec_fn=limit_files)
+    assert "ready\n" in process.stderr
+    return process
