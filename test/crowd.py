@@ -29,8 +29,8 @@ def office(max_files):
         yield lambda: cleanup.enter_context(closing(Client(PATIENCE)))
 
 
-def expect_refusal(member):
-    assert member.hear()["reason"] == "too_many_waits"
+def expect_refusal(member, answer):
+    assert answer["reason"] == "too_many_waits"
     assert member.lines.readline() == ""
 
 
@@ -50,9 +50,34 @@ def one_after_another(max_files, clients, room):
                 assert member.ask("status", member="ann")["type"] == "account"
                 waiters.append(member)
             else:
-                expect_refusal(member)
+                expect_refusal(member, member.hear())
         print_for(waiters, connect())
+
+
+def all_at_once(max_files, clients, room):
+    """Nobody reads anything until the job is done, and some ask for a status before they wait."""
+    with office(max_files) as connect:
+        members = []
+        for tried in range(clients):
+            members.append(connect())
+            for _ in range(tried % 3):
+                members[-1].say("status", member="ann")
+            members[-1].say("wait", member="ann", job=1)
+
+        print_for([], connect())
+        receipts = 0
+        for tried, member in enumerate(members):
+            for _ in range(tried % 3):
+                assert member.hear()["type"] == "account"
+            answer = member.hear()
+            if answer["type"] == "job":
+                receipts += 1
+            else:
+                expect_refusal(member, answer)
+        assert receipts == room
 
 
 one_after_another(max_files=256, clients=300, room=128)
 one_after_another(max_files=None, clients=4100, room=500)
+for max_files, room in [(40, 20), (65, 32), (256, 128), (999, 499), (1000, 500), (1024, 500)]:
+    all_at_once(max_files, clients=2000, room=room)
