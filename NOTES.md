@@ -56,7 +56,7 @@
 - If an earlier release gave a held printer other work, it gives that up once it has answered for its sheet. But if any of that work came out, the copy was already interrupted, and the printer isn't held for it.
 - If a printer is put back in the config, or gets the ability back, its half-printed copy is its own again and goes on first, unless another printer has it or has printed more of it. If its job has a pause, the printer stays held until the resume. A sheet that was written off is printed again, even if it had come out.
 - A key belongs to one member, and is kept for good. Using it for a different request is refused, and a refused request doesn't use it up. Another layout or other color pages make a different request, even if those pages aren't selected. Both lists of pages are compared range by range, so `1-2` isn't `1,2`. A booklet's `two_sided` makes no difference.
-- A refused `wait` keeps its connection, as after any refusal. Idle connections count toward the worker's 4,096, or fewer under `ulimit -n`.
+- After a `too_many_waits`, the client's writes are ignored for up to two seconds, and then fail. In a crowd they fail sooner, since only an eighth of the worker's connections may linger like that.
 - `status` lists a member's open jobs and their latest 20. `wait` gives the receipt of any job.
 - The journal keeps every entry for good, and all of it is read at startup. If it's cut short or its last record is damaged, that looks like a crash, so the worker logs it and goes on from the last whole record. Damage before that stops it from starting. An earlier release's journal opens, but once lost sheets have cost a member a turn, or a new printer has taken a copy over, every earlier release refuses the folder. Those from before pauses refuse it once a job has been paused, and those from before layouts once this one has accepted a job.
 - The sizes are generous: a million pages, a million copies, 1,000 credits a side, 10^15 credits ever given to an account, 1 MiB in a line and 4,096 connections. A client that leaves 16 MiB of answers unread, or reads none for a minute, is dropped.

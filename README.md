@@ -71,7 +71,9 @@ Clients connect to the Unix socket `DIR/socket`, and send one JSON object on eac
 | `cancel`, `pause`, `resume` | `member`, `job` | `job` |
 | `wait` | `member`, `job` | `job`, once it has ended. Keep the connection open both ways until then |
 
-At most 500 connections may have a `wait` open, however many each has, which leaves room for printers. A `wait` on a further connection is refused as `too_many_waits`, unless its job has already ended. A connection stops counting once it's closed or all its waits are answered.
+The connections with a `wait` open may number 500, or half the worker's limit on open files (`ulimit -Hn`) if that's fewer, however many waits each has. That leaves room for printers. A connection stops counting once it's closed or all its waits are answered. A `wait` on a further connection is refused as `too_many_waits`, unless its job has already ended. The worker then closes that connection, unless it's a printer's. The client can still read the refusal and all earlier answers, and its later lines aren't acted on. Other refusals keep their connection.
+
+**Idle connections can still use up the rest,** and then no printer can connect. The worker has 4,096 connections in all, or fewer if its limit on open files is lower, and needs about a dozen files for itself.
 
 A printer is sent one `sheet` at a time, with a `ticket`, the `document`, the `front` page, any `back` page, `color`, a `paper_tray` and an `output_tray`. It has to answer each once, by its ticket, on the same connection. examples/printer.py is a small adapter.
 - With any layout but `1up`, a sheet has `layout`, `front_pages` and `back_pages` instead of `front` and `back`. They list the page in each place, left to right and then downward, with 0 for an empty one. A back with no page is left out.

@@ -1,9 +1,11 @@
 // printq: a worker that shares printers among members.
 import cli
+import error
 import io
 import net
 import settings
 import system
+import unix { Process }
 import ./books { JobNumber }
 import ./client
 import ./journal
@@ -64,8 +66,17 @@ fn serve(folder: Path, config: Path) {
   io.make_private_folders(folder)
   (log, restored) = journal.open(folder)
   listener = net.listen_at("{folder}/socket")
+  max_files = max_open_files()
   Log.line("ready")
-  worker.run(Spooler.new(site, restored), log, listener)
+  worker.run(Spooler.new(site, restored, max_files), log, listener, max_files)
+}
+
+// The soft limit is the one in force, and was raised to the hard one as the program started.
+fn max_open_files() -> Size {
+  match Process.resource_limit(:files) {
+    :ok(soft, _) => min(soft, system.no_limit)
+    :failed(reason) => fail error.other("can't read the limit on open files: {reason}")
+  }
 }
 
 fn PrintOptions.to_quote(self) -> protocol.Quote {

@@ -3,6 +3,7 @@
 part feeding, rules
 
 import json
+import system
 import ./books { Books, CopyId, Entry, JobNumber, Outcome }
 import ./holdups { Fleet }
 import ./job { Failure, Feed, Job, OutOfStep, Step, Ticket }
@@ -14,7 +15,7 @@ import ./protocol { Incoming, Outgoing, Refused }
 import ./reports
 import ./schedule
 import ./site { Condition, Site }
-import ./waiters { Waiters, max_waiting_connections }
+import ./waiters { Waiters }
 
 // Identifies one client's connection. A later one has a higher number.
 pub type Connection = Int
@@ -23,7 +24,8 @@ pub data Effects {
   entries: List<Entry> = [],
   messages: List<(Connection, Outgoing)> = [],
   hang_ups: List<Connection> = [],
-  notices: List<LogLine> = [],  // for whoever looks after the printers
+  dismissals: List<Connection> = [],  // to be closed once they've been sent their messages
+  notices: List<LogLine> = [],        // for whoever looks after the printers
 }
 
 pub type Spooler {
@@ -31,7 +33,7 @@ pub type Spooler {
   pub readonly books: Books,
   links: Map<Name, Link> = Map(),
   losses: Losses = Losses.new(),
-  waiters: Waiters = Waiters.new(),
+  waiters: Waiters,
   // The copies that the log has said a printer is held for.
   noticed_holds: Set<CopyId> = Set(),
   effects: Effects = Effects {},
@@ -42,11 +44,15 @@ pub type Spooler {
   }
 
 // This has effects if the books have copies at printers that the site no longer has.
-pub fn Spooler.new(take site: Site, take books: Books) -> Spooler {
+pub fn Spooler.new(
+  take site: Site,
+  take books: Books,
+  max_open_files: Size = system.no_limit,
+) -> Spooler {
   claim before Spooler.enter(now, entry) { now.is_due(entry) }
   claim result.is_caught_up()
 
-  var spooler = Spooler { site, books }
+  var spooler = Spooler { site, books, waiters: Waiters.new(max_open_files) }
   spooler.feed_printers()
   spooler
 }
@@ -72,7 +78,15 @@ pub fn Spooler.receive(edit self, from: Connection, line: [u8]) {
 
   claim @is_caught_up()
 
-  @handle(from, decode(line)) catch Refused(refused) { @send(from, :refused(refused)) }
+  @handle(from, decode(line)) catch Refused(refused) {
+    // A member who stayed connected would use up as much room as one who waits.
+    if refused.reason is :too_many_waits and @printer_at(from) is none {
+      @effects.dismissals.push(from)
+    }
+
+    @send(from, :refused(refused))
+  }
+
   @feed_printers()
   @tell_waiters()
 }
@@ -263,7 +277,7 @@ fn Spooler.wait(edit self, from: Connection, request: protocol.OwnJob) {
   @waiters.add(from, request.job) catch _ {
     fail Refused {
       reason: :too_many_waits,
-      message: "{max_waiting_connections} connections are already waiting, so ask for a status",
+      message: "{@waiters.room} connections are already waiting, so ask for a status",
     }
   }
 }

@@ -15,6 +15,7 @@ fn Spooler.refusal(edit self, from: Connection, line: Str) -> protocol.Reason {
   effects = @take_effects()
   [(to, :refused(refused))] = effects.messages else panic("it wasn't refused")
   expect to == from and effects.entries.is_empty()
+  expect effects.dismissals == if refused.reason is :too_many_waits { [from] } else { [] }
   refused.reason
 }
 
@@ -673,7 +674,7 @@ test "however waits come and go, up to 500 connections have one, and each is ans
         if ended.has(number) {
           expect spooler.reports_after(connection, line) == [(connection, number)]
         } else if Set.of(open.map(wait => wait.0) + [connection]).size > 500 {
-          expect spooler.say(connection, line).contains(`"reason":"too_many_waits"`)
+          expect spooler.refusal(connection, line) == :too_many_waits
         } else {
           expect spooler.say(connection, line) == ""
           open.push((connection, number))

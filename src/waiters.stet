@@ -3,24 +3,31 @@ import ./books { Books, JobNumber }
 import ./spooler { Connection }
 
 // A wait ties up its connection, so most of the worker's are kept for printers and commands.
-pub const max_waiting_connections = 500
+const max_waiting_connections = 500
 
-pub type Waiters { by_connection: Map<Connection, List<JobNumber>> = Map() }
-  claim @by_connection.size <= max_waiting_connections
+pub type Waiters {
+  pub readonly room: Size,  // how many connections may wait
+  by_connection: Map<Connection, List<JobNumber>> = Map(),
+}
+  claim @by_connection.size <= @room <= max_waiting_connections
   claim every _, numbers in @by_connection { not numbers.is_empty() }
 
 pub data TooManyWaits {}
 
-pub fn Waiters.new() -> Waiters { Waiters {} }
+// Each connection is an open file.
+pub fn Waiters.new(max_open_files: Size) -> Waiters {
+  claim result.room <= 500 and 2 * result.room <= max_open_files
+  claim result.room == 500 or 2 * (result.room + 1) > max_open_files
+
+  Waiters { room: min(max_waiting_connections, max_open_files / 2) }
+}
 
 pub spec fn Waiters.has(self, connection: Connection, number: JobNumber) -> Bool {
   @by_connection.get(connection) is some(numbers) and numbers.has(number)
 }
 
 pub fn Waiters.add(edit self, connection: Connection, number: JobNumber) {
-  if @by_connection.size == max_waiting_connections and not @by_connection.has(connection) {
-    fail TooManyWaits {}
-  }
+  if @by_connection.size == @room and not @by_connection.has(connection) { fail TooManyWaits {} }
 
   @by_connection.get_or_insert(connection, []).push(number)
 }

@@ -24,11 +24,16 @@ type Worker {
   // The connections that are still listened to, each with its unfinished line.
   readers: Map<Connection, LineReader> = Map(),
   last_connection: Connection = 0,
+  // The latest connections that were dismissed, oldest first, and how many of those may linger.
+  dismissed: Deque<Connection> = Deque(),
+  max_lingering: Size,
 }
 
 // Fails if the journal can't be written, since the books in memory are then ahead of those on disk.
-pub fn run(take spooler: Spooler, take journal: Journal, listener: net.Conn) {
-  var worker = Worker { spooler, journal }
+pub fn run(take spooler: Spooler, take journal: Journal, listener: net.Conn, max_open_files: Size) {
+  // Waits may take half of the connections, so this leaves most of the other half free.
+  max_lingering = min(max_open_files, limits.max_connections) / 8
+  var worker = Worker { spooler, journal, max_lingering }
   worker.carry_out()
   while not tasks.is_canceled() {
     worker.sockets.wait_and_accept([listener.id()])
@@ -36,6 +41,19 @@ pub fn run(take spooler: Spooler, take journal: Journal, listener: net.Conn) {
       worker.handle(event)
       worker.carry_out()
     }
+
+    worker.cut_off_lingerers()
+  }
+}
+
+// A connection that we close stays open for two more seconds, unless its client closes too. A crowd
+// of those would keep a printer out, so the oldest go at once. On a Unix socket, their clients can
+// still read whatever has been written.
+fn Worker.cut_off_lingerers(edit self) {
+  if @dismissed.size <= @max_lingering { return }
+  tasks.limit_waits(0s, () => @sockets.wait())  // This writes what it can.
+  while @dismissed.size > @max_lingering and @dismissed.pop_front() is some(connection) {
+    if @sockets.unsent_bytes(connection) == 0 { @sockets.abort(connection) }
   }
 }
 
@@ -48,10 +66,7 @@ fn Worker.handle(edit self, take event: conns.Event<Connection>) {
       }
     }
     :data(connection, bytes) => @read_lines(connection, bytes)
-    :read_closed(connection) => {
-      @forget(connection)
-      @sockets.close(connection)
-    }
+    :read_closed(connection) => @close(connection)
     :closed(connection, _) => @forget(connection)
     :writable(_) => {}
   }
@@ -83,11 +98,21 @@ fn Worker.carry_out(edit self) {
   for notice in effects.notices { Log.line("{notice}") }
   for connection in effects.hang_ups { @hang_up(connection) }
   for (connection, message) in effects.messages { @send(connection, message) }
+  for connection in effects.dismissals {
+    @close(connection)
+    @dismissed.push_back(connection)
+  }
 }
 
 // A client that has stopped reading is dropped, so that it holds nobody up.
 fn Worker.send(edit self, connection: Connection, message: protocol.Outgoing) {
   if @sockets.send(connection, "{json.encode(message)}\n") is :full { @hang_up(connection) }
+}
+
+// The client can still read all that it was sent.
+fn Worker.close(edit self, connection: Connection) {
+  @forget(connection)
+  @sockets.close(connection)
 }
 
 fn Worker.hang_up(edit self, connection: Connection) {

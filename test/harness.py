@@ -9,8 +9,8 @@ import subprocess
 class Client:
     def __init__(self, patience=60):
         self.socket = socket.socket(socket.AF_UNIX)
+        self.socket.connect("queue/socket")  # With a timeout, a full backlog would fail at once.
         self.socket.settimeout(patience)
-        self.socket.connect("queue/socket")
         self.lines = self.socket.makefile()
 
     def say(self, kind, **fields):
