@@ -483,6 +483,28 @@ test "staff are told once that a printer is held, and again after a restart" {
   expect Spooler.new(samples.three_printers(), spooler.books).notices().is_empty()
 }
 
+test "staff are told of each printer that's held for the same copy" {
+  var first = funded()
+  _ = first.say(kiosk, print_whole("ann", 8, `,"two_sided":true`))
+  _ = first.say(desk, desk_hello)
+  _ = first.say(desk, printed(1))
+
+  var second = Spooler.new(with_one_sided_desk(), first.books), lesser = with_one_sided_desk()
+  _ = second.say(desk, desk_hello_after(1))
+  expect second.sheets_after(hall, hall_hello) == "3: #3 job 1 3/4"
+  lesser.printers["hall"].two_sided = false
+
+  var spooler = Spooler.new(lesser, second.books)
+  spooler.receive(desk, desk_hello_after(1))
+  spooler.receive(hall, `{"type":"hello","printer":"hall","last_printed":3}`)
+  spooler.receive(kiosk, print_whole("bo", 1))
+  spooler.receive(hall, `{"type":"cleared"}`)
+  expect spooler.notices().filter(notice => notice.contains("held")) == [
+    "printer desk is held for an unfinished copy of job 1 by ann",
+    "printer hall is held for an unfinished copy of job 1 by ann",
+  ]
+}
+
 // Earlier releases gave such a printer other work, and their journals still have to open.
 test "a held printer gives up other work that it was sent and hasn't printed" {
   var books = with_desk_held().books
