@@ -200,6 +200,7 @@ type Office {
   last_connection: Int = kiosk,
   // The lines about jobs that the log is still to have.
   news: List<Text> = [],
+  logged_holds: Set<(Name, Task)> = Set(),
 }
 
 fn Office.job_of(self, task: Task) -> read Accepted { @jobs[task.job - 1] }
@@ -273,9 +274,17 @@ fn Office.tell(edit self, from: Int, message: Incoming) -> Outgoing? {
   reply
 }
 
+// Besides the runs of lost sheets, it has each hold once in each run of the worker.
 fn Office.check_log(edit self, notices: [LogLine]) {
-  logged = notices.map(notice => "{notice}").filter(line => line.contains(" lost "))
-  expect logged == replace(edit @news, [])
+  for machine in @machines {
+    task = @held_for(machine) else continue
+    if machine.setup.is_retired or not @logged_holds.add((machine.name, task)) { continue }
+    whose = "job {task.job} by {@job_of(task).wish.member.name}"
+    @news.push("printer {machine.name} is held for an unfinished copy of {whose}")
+  }
+
+  logged = notices.map(notice => "{notice}").filter(line => line.contains(" job "))
+  expect logged.sorted() == replace(edit @news, []).sorted()
 }
 
 fn Office.update_tasks(edit self) {
@@ -632,7 +641,10 @@ fn Office.restart(edit self) {
   var restored = Books.new()
   for entry in @saved { restored.apply(entry) }
   @spooler = Spooler.new(@config(), restored)
-  @saved.extend(@spooler.take_effects().entries)
+  effects = @spooler.take_effects()
+  @saved.extend(effects.entries)
+  @logged_holds = Set()
+  @check_log(effects.notices)
 }
 
 fn Office.change_config(edit self, model: Model, edit rng: random.Rng) {
@@ -881,12 +893,8 @@ fn random_wish(edit rng: random.Rng) -> Wish {
   }
 }
 
-// The events are weighted, so that most days have a queue and some work gets done between troubles.
-test "whatever happens, copies are whole, turns are fair and the books match the paper" (
-  seed: u32,
-  does_config_change: Bool,
-) {
-  var rng = random.new(seed), office = Office {}
+fn funded_office() -> Office {
+  var office = Office {}
   for member in Member.all {
     _ = office.tell(kiosk, :credit(protocol.Credit {
       member: member.name,
@@ -895,6 +903,15 @@ test "whatever happens, copies are whole, turns are fair and the books match the
     }))
   }
 
+  office
+}
+
+// The events are weighted, so that most days have a queue and some work gets done between troubles.
+test "whatever happens, copies are whole, turns are fair and the books match the paper" (
+  seed: u32,
+  does_config_change: Bool,
+) {
+  var rng = random.new(seed), office = funded_office()
   for _ in 0..200 {
     model = Model.all[rng.below(3)]
     match rng.below(100) {
@@ -918,6 +935,40 @@ test "whatever happens, copies are whole, turns are fair and the books match the
     }
 
     if rng.below(8) == 0 { office.check_status(Member.all[rng.below(3)]) }
+  }
+
+  office.close(edit rng)
+}
+
+// An ordinary day seldom moves one copy twice, or holds two printers.
+test "however printers lose and regain what their copies need, the log names each that's held" (
+  seed: u32,
+) {
+  var rng = random.new(seed), office = funded_office()
+  for _ in 0..60 {
+    model: Model = if rng.below(2) == 0 { :desk } else { :hall }
+    if office.jobs.all(job => job.finished() == 1) or rng.below(30) == 0 {
+      office.submit(Wish {
+        ..random_wish(edit rng),
+        copies: 1,
+        paper: :a4,
+        color: false,
+        color_pages: [],
+        two_sided: true,
+        layout: :one_up,
+      })
+    }
+
+    match rng.below(4) {
+      0 => office.plug_in(model)
+      1 => office.print(model)
+      else => {
+        if rng.below(2) == 0 { office.print(model, is_heard: false) }
+        edit setup = office.machines[Int(model)].setup
+        setup.has_two_sides = not setup.has_two_sides
+        office.restart_with_most_printers(edit rng)
+      }
+    }
   }
 
   office.close(edit rng)
