@@ -19,6 +19,7 @@
 12. Pausing and resuming never change which pages I get, or what they cost.
 13. Once my job is `paused`, none of it is sent to a printer until I resume it.
 14. A job whose first sheet never comes out doesn't keep me from my turn.
+15. The log names every printer that's held, and whose job it's held for.
 
 ## Other rules
 - There's no sign-in. Members are meant to reach the worker through a kiosk or a portal that knows who they are. If its folder already exists and is open to others, the worker logs a warning and starts.
@@ -50,7 +51,7 @@
 - To retire a printer, take it out of the config and restart. Its unanswered sheet is free, and another printer goes on from that sheet. A job that no remaining printer suits waits until one does, or until it's canceled.
 - A retired printer has *left* a copy if it confirmed that copy's latest sheet. A new printer that can't take the copy when it's free, as when the job has a pause, chooses as any other does. Of one job's copies it takes the lowest-numbered. It doesn't take one for a member who has had a turn there on another copy, while someone else is ahead of them.
 - If a new config leaves a printer without the paper, color, sides or layouts for its copy, the copy moves on once that printer has answered for its sheet. If any of it is out, that counts as its member's turn there.
-- A printer whose latest confirmed sheet belongs to an unfinished copy gets no other work until that copy is finished there, a later sheet of it is confirmed at another printer, or its job is canceled or fails. That lasts through restarts and retirement. If it no longer has the copy, it's *held*, and the log names the printer, job and member, once in each run of the worker.
+- A printer whose latest confirmed sheet belongs to an unfinished copy gets no other work until that copy is finished there, a later sheet of it is confirmed at another printer, or its job is canceled or fails. That lasts through restarts and retirement. If it no longer has the copy, it's *held*, and the log names the printer, job and member, once in each run of the worker for that printer and copy. A retired printer isn't logged.
 - A held printer doesn't finish another's copy either. So if a config swaps two printers' abilities in mid-copy, both stay held until the config changes again or a job is canceled.
 - A copy may return to a printer that has gone on to other work, if a sheet of it came out elsewhere meanwhile. That tray then has two parts of the copy.
 - If an earlier release gave a held printer other work, it gives that up once it has answered for its sheet. But if any of that work came out, the copy was already interrupted, and the printer isn't held for it.

@@ -126,7 +126,7 @@ fn Spooler.notice_empty(edit self, name: Name, tray: Name) {
 
 fn Spooler.notice_if_held(edit self, name: Name) {
   open = @books.held_for(name) else return
-  if not @noticed_holds.add(open) { return }
+  if not @noticed_holds.add((name, open)) { return }
   member = @books.job(open.job).order.member
   @effects.notices.push(
     "printer {name} is held for an unfinished copy of job {open.job} by {member}"

@@ -34,8 +34,8 @@ pub type Spooler {
   links: Map<Name, Link> = Map(),
   losses: Losses = Losses.new(),
   waiters: Waiters,
-  // The copies that the log has said a printer is held for.
-  noticed_holds: Set<CopyId> = Set(),
+  // Each printer that the log has said is held, with the copy that it's held for.
+  noticed_holds: Set<(Name, CopyId)> = Set(),
   effects: Effects = Effects {},
 }
   // A connection speaks for one printer at most.
