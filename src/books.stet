@@ -204,6 +204,22 @@ pub fn Books.apply(edit self, entry: Entry) {
       == if step is :pause | :resume { step is :pause } else { (old @jobs).get(number)?.has_pause }
   }
 
+  claim if succeeds and entry is :step(number, :begin(printer) | :take_over(printer, _)) {
+    @holders.get(printer) == number
+  }
+
+  claim if succeeds and entry is :step(_, :spoil(printer)) {
+    identical(@turns, old @turns)
+      and if @holders.has(printer) {
+        @holders.get(printer) == (old @holders).get(printer)
+          and @progress_at(printer)?.confirmed == (old self).progress_at(printer)?.confirmed
+      }
+  }
+
+  claim if succeeds and entry is :step(_, :forfeit(printer)) {
+    identical(@turns, old @turns) and not @holders.has(printer)
+  }
+
   // A sheet waits from when it's fed until it's confirmed or spoiled, whatever else happens.
   claim if succeeds {
     every printer: Text {

@@ -141,6 +141,16 @@ fn Spooler.confirm_sheet(edit self, name: Name, number: JobNumber) {
 // A lost sheet doesn't cost its member the turn at first. But if it never did, a document that
 // always jams would keep its printer for ever.
 fn Spooler.lose_sheet(edit self, name: Name, number: JobNumber) {
+  proved require @books.holders.get(name) == number
+
+  // At the third, a copy with nothing out leaves the printer, and nobody moves up the line.
+  claim if (old @losses).count(name, @books.job(number).order.member) >= 2
+      and (old @books).progress_at(name)?.confirmed == 0 {
+    not @books.holders.has(name)
+  }
+
+  claim identical(@books.turns, (old @books).turns)
+
   @take_step(number, :spoil(name))
   member = @books.job(number).order.member
   @losses.add(name, member)
@@ -290,6 +300,7 @@ fn Spooler.feed(edit self, name: Name) {
   claim not @idles(name) and leaves_others(old @books, @books, name)
   claim not @strands_copy(name)
   claim before Spooler.enter(now, entry) { now.is_due(entry) }
+  claim before Spooler.send(_, _, message) { message is :sheet(_) }
 
   // The printer gets one message if a sheet was entered for it, and none otherwise.
   claim if @books.sent_to(name) is none {
@@ -306,11 +317,10 @@ fn Spooler.feed(edit self, name: Name) {
   printer = @site.printers[name]
   condition = @links[name].condition
   if not @books.holders.has(name) {
-    next = schedule.next_job(@books, name, printer, condition) else return
-    match schedule.copy_to_take_over(@books, @site, name, condition, next) {
-      some(left) => @take_step(left.job, :take_over(name, left.copy_number))
-      none => @take_step(next, :begin(name))
-    }
+    (next, step) = @next_turn(name) else return
+    @take_step(next, step)
+    prove @books.holders.get(name) == next and @books.sent_to(name) is none
+    prove @is_ready_for(name, @books.job(next).order) and not @books.job(next).has_pause
   }
 
   number = @books.holders[name]
@@ -318,9 +328,33 @@ fn Spooler.feed(edit self, name: Name) {
   output_tray = printer.output_tray_for(number, @books.job(number).last_trays.get(name))
   sent = Feed { ticket: @next_ticket(name), paper_tray, output_tray }
   prove not is_paused_at(@books.job(number), name)
-  @take_step(number, :feed(name, sent))
   @losses.note_sent(name, @books.job(number).order.member)
+  @take_step(number, :feed(name, sent))
+  prove @books.holders.get(name) == number and @books.sent_to(name) == sent
   @send_sheet(name, number, sent)
+}
+
+// The job that a free printer is to take a copy of, and the step that takes it.
+fn Spooler.next_turn(self, name: Name) -> (JobNumber, Step)? {
+  proved require @links.has(name)
+    and not @books.holders.has(name)
+    and not @books.open_copies.has(name)
+  proved require every other: Text { not @lacks_own_copy(other) }
+  claim match result {
+    some((number, step)) => @is_due(:step(number, step))
+      and (step is :begin(at) | :take_over(at, _) and at == name)
+      and @books.jobs.get(number) is some(job)
+      and job.has_waiting_copy()
+      and @is_ready_for(name, job.order)
+    none => not @idles(name)
+  }
+
+  condition = @links[name].condition
+  next = try schedule.next_job(@books, name, @site.printers[name], condition)
+  match schedule.copy_to_take_over(@books, @site, name, condition, next) {
+    some(left) => (left.job, :take_over(name, left.copy_number))
+    none => (next, :begin(name))
+  }
 }
 
 // A printer may remember a ticket from an earlier folder. If that number were used again and the
@@ -332,6 +366,11 @@ fn Spooler.next_ticket(self, name: Str) -> Ticket {
 
 fn Spooler.send_sheet(edit self, name: Name, number: JobNumber, sent: Feed) {
   proved require @books.jobs.get(number)?.printing.get(name)?.sent == sent
+  claim @effects.messages.last() is some(last)
+    and last.1 is :sheet(sheet)
+    and last.0 == @links[name].connection
+    and @is_sheet_at(name, sheet)
+    and @effects.messages == old @effects.messages + [last]
 
   job = @books.job(number)
   progress = job.printing[name]

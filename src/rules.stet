@@ -175,15 +175,12 @@ spec fn Spooler.has_turn(self, name: Text, member: Text) -> Bool {
   }
 }
 
-// The printer is new, and could take this copy now, whose latest sheet came out at a retired one.
-// Its member may have a turn here, or else this very copy was the printer's latest turn.
+// A retired printer left the copy for this new one. Its member may have a turn here, or else this
+// very copy was the printer's latest turn.
 spec fn Spooler.is_left_for(self, name: Text, left: CopyId) -> Bool {
+  link = @links.get(name) else return false
   job = @books.jobs.get(left.job) else return false
-  not @books.known_printers.has(name)
-    and (any other, open in @books.open_copies { open == left and not @site.printers.has(other) })
-    and (any progress in job.handed_back { progress.number == left.copy_number })
-    and job.has_waiting_copy()
-    and @is_ready_for(name, job.order)
+  schedule.is_left_for(@books, @site, name, link.condition, left)
     and (@has_turn(name, job.order.member) or @books.taken_over.get(name) == left)
 }
 

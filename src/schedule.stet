@@ -57,9 +57,32 @@ pub fn next_job(books: Books, name: Text, printer: Printer, condition: Condition
   first?.number
 }
 
+// The printer is new, and could take this copy now, whose latest sheet came out at a retired one.
+pub spec fn is_left_for(
+  books: Books,
+  site: Site,
+  name: Text,
+  condition: Condition,
+  left: CopyId,
+) -> Bool {
+  job = books.jobs.get(left.job) else return false
+  printer = site.printers.get(name) else return false
+  not books.known_printers.has(name)
+    and (any other, open in books.open_copies { open == left and not site.printers.has(other) })
+    and (any progress in job.handed_back { progress.number == left.copy_number })
+    and job.has_waiting_copy()
+    and printer.is_ready_for(job.order, condition)
+}
+
+// Everyone starts level at a new printer, so this only stops a member's second turn from going
+// ahead of `next`. Picking up the copy that the printer last took over is no new turn.
+fn keeps_turns(books: Books, name: Text, left: CopyId, next: JobNumber) -> Bool {
+  place_of(books, name, left.job).member_turn <= place_of(books, name, next).member_turn
+    or books.taken_over.get(name) == left
+}
+
 // A printer that has never confirmed a sheet may be a retired one under a new name, with that one's
-// half-printed copy on top of its output. So such a copy goes ahead of `next`, which is the job
-// that it would begin otherwise.
+// half-printed copy on top of its output. So it takes such a copy instead of the job that's `next`.
 pub fn copy_to_take_over(
   books: Books,
   site: Site,
@@ -67,19 +90,37 @@ pub fn copy_to_take_over(
   condition: Condition,
   next: JobNumber,
 ) -> CopyId? {
+  proved require books.jobs.has(next)
+  claim if result is some(chosen) {
+    is_left_for(books, site, name, condition, chosen) and keeps_turns(books, name, chosen, next)
+  }
+
+  claim every left: CopyId {
+    if is_left_for(books, site, name, condition, left) and keeps_turns(books, name, left, next) {
+      result is some(chosen) and chosen.job <= left.job
+    }
+  }
+
   if books.known_printers.has(name) { return none }
   var first: CopyId? = none
   for left_at, left in books.open_copies {
-    if site.printers.has(left_at) or not books.is_handed_back(left) { continue }
-    job = books.job(left.job)
-    if not job.has_waiting_copy() or not site.printers[name].can_print_now(job.order, condition) {
-      continue
+    invariant if first is some(best) {
+      is_left_for(books, site, name, condition, best) and keeps_turns(books, name, best, next)
     }
 
-    // Everyone starts level at a new printer, so this only stops a second turn ahead of the others.
-    is_behind =
-      place_of(books, name, left.job).member_turn > place_of(books, name, next).member_turn
-    if is_behind and books.taken_over.get(name) != left { continue }
+    invariant every seen_at, seen in books.open_copies {
+      if not _rest.has(seen_at)
+          and not site.printers.has(seen_at)
+          and is_left_for(books, site, name, condition, seen)
+          and keeps_turns(books, name, seen, next) {
+        first is some(best) and best.job <= seen.job
+      }
+    }
+
+    if site.printers.has(left_at) or not books.is_handed_back(left) { continue }
+    job = books.job(left.job)
+    can_take = job.has_waiting_copy() and site.printers[name].can_print_now(job.order, condition)
+    if not can_take or not keeps_turns(books, name, left, next) { continue }
     if first is some(best) and best < left { continue }
     first = left
   }
