@@ -55,7 +55,7 @@ If a printer can't print a document at all, its job stops as on a cancel. It's `
 
 The config, such as examples/site.json, lists each printer's abilities and trays, and the mono and color prices of a printed side. It's read at startup. The worker keeps its journal and its socket in `--dir`, logs jams, empty trays, runs of lost sheets and held printers to standard error, and can be stopped at any moment by any signal. **Whoever can open that folder can act for any member or printer.**
 
-**A printer is known only by its name, so each needs its own, and renaming is sure to be safe only between copies.** To the worker, a renamed printer is one that's retired and one that's new. So a printer that has never confirmed a sheet in this folder first takes a half-printed copy that a retired printer left, if it could take that copy now. Of several, it takes one of the lowest-numbered job. That counts as the member's turn there. A sheet that the old name never answered for is printed again.
+**A printer is known only by its name, so each needs its own, and renaming is sure to be safe only between copies.** To the worker, a renamed printer is one that's retired and one that's new. So a printer that has never confirmed a sheet in this folder first takes a half-printed copy that a retired printer left, if it could take that copy now. Of several, it takes one of the lowest-numbered job. That counts as the member's turn there, and never gives them a second one ahead of somebody else. A sheet that the old name never answered for is printed again.
 
 A command exits with 1 if the worker refused it, 2 if it's mistyped or there's no worker, and 3 if no answer came. An option that takes a value is mistyped if it's given twice, even with the same value. Give `credit` and `print` a `--key` of your choosing, and they're safe to repeat after a 3. The worker exits with 2 if it can't start or can't save.
 
@@ -94,11 +94,11 @@ A printer is sent one `sheet` at a time, with a `ticket`, the `document`, the `f
 - In every layout, each sheet has the right pages in the right places on its front and back. Each selected page has exactly one place in a copy, and no sheet is blank. The ranges go upward, and stay inside the document.
 - A side is sent as color just when its job has `color`, or one of the job's color pages is on it.
 - A copy moves on by one sheet at each confirmation, and never otherwise. It's finished when its last sheet is confirmed, and a job is done when all its copies are.
-- No printer has copies of two jobs at once. Once it has confirmed a sheet of a copy, it's sent no other work until that copy is finished, goes on at another printer, or is canceled or fails. That holds for any config.
+- No printer has copies of two jobs at once. Once it has confirmed a sheet of a copy, it's sent no other work until that copy is finished, goes on at another printer, or is canceled or fails. That holds for any config, with each name taken as a separate printer.
 - Apart from a cancel or a failure, an unfinished copy leaves its printer for only three reasons:
   - The config no longer lets that printer do it.
   - The printer is held for another copy.
-  - None of the copy is out, and either the printer can't go on or the job has a pause.
+  - None of the copy is out, and the printer can't go on, the job has a pause, or the printer's count of that member's lost sheets has reached three.
 - A copy that moves keeps its number, and goes on from the same sheet. No two of a job's unfinished copies have the same number.
 - A held printer gets its half-printed copy back before any copy is begun anywhere. That's provided the printer is free, the config lets it finish the copy, no other printer has that copy, and the job has no pause.
 - At each printer, a job keeps to one output tray, as long as the config has that tray.
@@ -124,10 +124,12 @@ A job *has a pause* from a `pause` until a `resume`.
 
 **Printers and turns**
 - A sheet goes only to a printer that has the sides, layout and color that its job needs, and isn't known to be jammed. It's drawn from a tray that has its paper, and isn't known to be empty.
-- Of the members with a copy that a printer could begin now, it takes the one whom it served longest ago. That member then goes to the back at that printer. They return to the front only if the copy leaves it with no sheet out.
+- Of the members with a copy that a printer could begin now, it takes the one whom it served longest ago. That member then goes to the back at that printer. They return to the front only if the copy leaves it with no sheet out. The one exception to that order is that a new printer may pick up the very copy that it last took over.
+- When a printer's count of a member's lost sheets reaches three, a copy with no sheet out leaves it, and nobody moves up its line. Keeping that count is only tested.
+- A printer that has never confirmed a sheet begins nothing else while it could take over a copy that a retired printer left, for a member who is behind nobody there. It takes one of the lowest-numbered such job.
 - After each message and at startup, a connected printer that has a copy and can go on with it has been sent a sheet. So has one with no copy, if it isn't held and could begin one. A printer that's stopped partway through a copy stands idle, even if it has paper for other jobs.
 - No copy stays at a retired printer. Once its sheet is answered for, a copy also leaves a printer that no longer suits it or is held. So does a copy with no sheet out, if its job has a pause.
-- At most 500 connections have a `wait` open.
+- At most 500 connections have a `wait` open, and at most half the limit on open files. Reading that limit is only tested.
 
 **What a member is told**
 - An answer goes to whoever asked, and is about the member that they named. A `wait` is never given its receipt before the job has ended.
@@ -144,13 +146,14 @@ The proofs don't rule out a panic. That a job is ready for each of its steps is 
 - That a copy with no sheet out leaves a jammed or empty printer, so that another can take it.
 - Keeping track of each printer's jams, empty trays and lost connections.
 - That a report names the right holdups. The rule that picks a `waiting` job's printers is proved, but not that it's given their true condition, or that its answer reaches the report.
-- That everyone who waits is answered, and that a printer can still connect beside 500 waits.
+- That other members' jobs finish beside one whose first sheet never comes out.
+- That everyone who waits is answered, that a connection is closed after `too_many_waits`, and that a printer can still connect beside a crowd of waits, with as few as 40 open files.
 - Restoring the accounts, jobs and pauses after a crash or from an earlier release's journal, refusing a damaged journal, and making the folder private.
-- Reading the text of page ranges, the command line, the JSON and sockets. The wording of messages and receipts, and what's logged.
+- Reading the text of page ranges, the command line, the JSON and sockets. The wording of messages and receipts, and what's logged, which includes every held printer.
 - That a booklet reads in order once its sheets are folded.
 - That a million pages are quoted or accepted within a second.
 - The order of a member's own jobs, the choice of a job's first output tray, and a status's latest 20 jobs.
 
-The tests play random days of jobs in every layout, with jams, empty trays, lost connections, cancels, pauses, unprintable sheets and restarts. On some days printers are retired and put back, or change their abilities or output trays, and prices change. They compare each quote, each sheet, each turn and members' statuses with a model of the paper that comes out. They also kill the worker, cut its power and fail its disk as it writes.
+The tests play random days of jobs in every layout, with jams, empty trays, lost connections, runs of lost sheets, cancels, pauses, unprintable sheets and restarts. On some days printers are renamed, are retired and put back, or change their abilities or output trays, and prices change. They compare each quote, each sheet, each turn, members' statuses and the log's lines about jobs with a model of the paper that comes out. They also kill the worker, cut its power and fail its disk as it writes.
 
 It all relies on each printer reporting truthfully, and remembering `last_printed`.
