@@ -18,7 +18,7 @@ resource.setrlimit(resource.RLIMIT_NOFILE, (most_files, most_files))
 
 @contextmanager
 def office(max_files):
-    """A worker that has Ann's one page to print. Gives a way to connect clients that never leave."""
+    """A worker that has Ann's one page to print. Gives a way to connect clients that stay."""
     shutil.rmtree("queue", ignore_errors=True)
     with ExitStack() as cleanup:
         worker = cleanup.enter_context(start_worker(CONFIG, max_files))
