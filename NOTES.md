@@ -1,9 +1,5 @@
 # Notes
 
-## Open questions
-- **Should a printer count each member's lost sheets separately?** Its count begins again at another member's sheet. So if two members' jobs both always jam, and two printers keep swapping them because they're cleared in alternating order, neither count reaches three, and the others wait until a printer gets the same member three times. One member's jobs can't do that.
-- **May a new printer give one member two turns in a row, to take over two copies?** It doesn't, for rule 5. Say that retired printers left two of Ann's copies, and the one that the new printer takes is canceled or fails before a sheet is confirmed. Then Bo goes before her other copy, even if that's the one on top of this machine's output.
-
 ## Rules that must always hold
 1. I pay for each sheet that a printer confirmed, once, and for nothing else, even if the worker or the printer restarts.
 2. Credit that was reserved and not used comes back to me, and I can never spend more than I was given.
@@ -18,7 +14,7 @@
 11. A finished job costs just what it would have been quoted when it was accepted.
 12. Pausing and resuming never change which pages I get, or what they cost.
 13. Once my job is `paused`, none of it is sent to a printer until I resume it.
-14. A job whose first sheet never comes out doesn't keep me from my turn.
+14. A job whose first sheet never comes out doesn't keep me from my turn. But a printer keeps only one count of lost sheets, so two members' always-jamming jobs can keep me waiting for as long as two printers keep swapping them.
 15. The log names every printer that's held, and whose job it's held for.
 
 ## Other rules
@@ -49,7 +45,7 @@
 - A `waiting` job's holdups are about the printers in the config that suit it or are held for it. If all of those have trouble, it names them all in the config's order, and otherwise none. Being busy is no trouble, and nor is being held for this job if the printer can go on with it at once, as after a resume. A job in any other state names the trouble at the printers that have its copies.
 - For a `waiting` job, a printer's trouble is the first that applies of `offline`, `jammed`, `held` and `out_of_paper`. The last means that every tray with this job's paper is empty, or that it has stopped partway through another copy for lack of paper.
 - To retire a printer, take it out of the config and restart. Its unanswered sheet is free, and another printer goes on from that sheet. A job that no remaining printer suits waits until one does, or until it's canceled.
-- A retired printer has *left* a copy if it confirmed that copy's latest sheet. A new printer that can't take the copy when it's free, as when the job has a pause, chooses as any other does. Of one job's copies it takes the lowest-numbered. It doesn't take one for a member who has had a turn there on another copy, while someone else is ahead of them.
+- A retired printer has *left* a copy if it confirmed that copy's latest sheet. A new printer that can't take the copy when it's free, as when the job has a pause, chooses as any other does. Of one job's copies it takes the lowest-numbered. It gives nobody two turns in a row while someone else waits, even if the first turn printed nothing.
 - If a new config leaves a printer without the paper, color, sides or layouts for its copy, the copy moves on once that printer has answered for its sheet. If any of it is out, that counts as its member's turn there.
 - A printer whose latest confirmed sheet belongs to an unfinished copy gets no other work until that copy is finished there, a later sheet of it is confirmed at another printer, or its job is canceled or fails. That lasts through restarts and retirement. If it no longer has the copy, it's *held*, and the log names the printer, job and member, once in each run of the worker for that printer and copy. A retired printer isn't logged.
 - A held printer doesn't finish another's copy either. So if a config swaps two printers' abilities in mid-copy, both stay held until the config changes again or a job is canceled.
