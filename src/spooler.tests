@@ -1,4 +1,8 @@
 import random
+import ./lines {
+  about_job, cleared, credit, empty, hello, jammed, print, printed, quote, refilled, status,
+  unprintable,
+}
 import ./samples
 
 const kiosk = 1
@@ -22,14 +26,9 @@ fn Spooler.refusal(edit self, from: Connection, line: Str) -> protocol.Reason {
 // Ann and Bo have 100 credits each.
 fn funded() -> Spooler {
   var spooler = Spooler.new(samples.three_printers(), Books.new())
-  _ = spooler.say(kiosk, `{"type":"credit","member":"ann","credits":100}`)
-  _ = spooler.say(kiosk, `{"type":"credit","member":"bo","credits":100}`)
+  _ = spooler.say(kiosk, credit("ann", 100))
+  _ = spooler.say(kiosk, credit("bo", 100))
   spooler
-}
-
-// A request to print from a six-page document, with these further JSON members.
-fn print_line(member: Str, options: Str) -> Text {
-  `{"type":"print","document":"d.pdf","document_pages":6,"member":"` + "{member}\",{options}}"
 }
 
 test "a job reserves its cost, and shows in its member's status alone" {
@@ -37,30 +36,27 @@ test "a job reserves its cost, and shows in its member's status alone" {
   job = `"job":1,"document":"d.pdf","state":"waiting","copies":2,"finished_copies":0,`
     + `"charged":0,"reserved":24,"returned":0,"trays":[],`
     + `"holdups":[{"printer":"hall","trouble":"offline"}]`
-  expect spooler.say(
-    kiosk,
-    print_line("ann", `"paper":"a4","pages":"2,5-","copies":2,"color":true`),
-  ) == `1 {"type":"job",` + job + "}"
-  expect spooler.say(kiosk, `{"type":"status","member":"ann"}`)
+  expect spooler.say(kiosk, print("ann", 6, `"pages":"2,5-","copies":2,"color":true`))
+    == `1 {"type":"job",` + job + "}"
+  expect spooler.say(kiosk, status("ann"))
     == `1 {"type":"account","member":"ann","available":76,"reserved":24,"spent":0,"jobs":[{`
       + job
       + "}]}"
-  expect spooler.say(kiosk, `{"type":"status","member":"bo"}`)
+  expect spooler.say(kiosk, status("bo"))
     == `1 {"type":"account","member":"bo","available":100,"reserved":0,"spent":0,"jobs":[]}`
 }
 
 test "a job that can't be printed or paid for is refused" {
   var spooler = funded()
-  expect spooler.refusal(kiosk, print_line("ann", `"paper":"letter"`)) == :no_suitable_printer
-  expect spooler.refusal(kiosk, print_line("ann", `"paper":"a4","pages":"7"`)) == :bad_pages
-  expect spooler.refusal(kiosk, print_line("ann", `"paper":"a4","copies":17`)) == :too_little_credit
-  expect spooler.refusal(kiosk, print_line("cy", `"paper":"a4"`)) == :unknown_member
-  expect spooler.refusal(kiosk, `{"type":"status","member":"cy"}`) == :unknown_member
+  expect spooler.refusal(kiosk, print("ann", 6, paper: "letter")) == :no_suitable_printer
+  expect spooler.refusal(kiosk, print("ann", 6, `"pages":"7"`)) == :bad_pages
+  expect spooler.refusal(kiosk, print("ann", 6, `"copies":17`)) == :too_little_credit
+  expect spooler.refusal(kiosk, print("cy", 6)) == :unknown_member
+  expect spooler.refusal(kiosk, status("cy")) == :unknown_member
 }
 
 test "credit that an account can't hold is refused" {
-  line = `{"type":"credit","member":"ann","credits":` + "{orders.max_credits}}"
-  expect funded().refusal(kiosk, line) == :too_much_credit
+  expect funded().refusal(kiosk, credit("ann", orders.max_credits)) == :too_much_credit
 }
 
 test "a malformed message is refused" {
@@ -68,12 +64,12 @@ test "a malformed message is refused" {
   line: Text = each(
     "hello",
     `{"type":"dance"}`,
-    `{"type":"credit","member":"Ann","credits":1}`,
-    `{"type":"credit","member":"ann","credits":-1}`,
-    print_line("ann", `"paper":"a4","copies":0`),
-    print_line("ann", `"paper":"a4","colour":true`),
-    print_line("ann", `"paper":"a4","layout":"3up"`),
-    print_line("ann", `"paper":"a4","layout":"two_up"`),
+    credit("Ann", 1),
+    credit("ann", -1),
+    print("ann", 6, `"copies":0`),
+    print("ann", 6, `"colour":true`),
+    print("ann", 6, `"layout":"3up"`),
+    print("ann", 6, `"layout":"two_up"`),
   )
   expect spooler.refusal(kiosk, line) == :malformed
 }
@@ -102,19 +98,11 @@ fn pages_of(sheet: protocol.Sheet) -> Text {
   [sheet.front_pages, sheet.back_pages].filter_map(places => json.encode(try places)).join("/")
 }
 
-fn printed(ticket: Ticket) -> Text { `{"type":"printed","ticket":` + "{ticket}}" }
-
-const desk_hello = `{"type":"hello","printer":"desk","last_printed":0}`
-
-fn desk_hello_after(last_printed: Ticket) -> Text {
-  `{"type":"hello","printer":"desk","last_printed":` + "{last_printed}}"
-}
-
 // The desk printer has been sent the first sheet of Ann's two copies of pages 1 to 5.
 fn under_way() -> Spooler {
   var spooler = funded()
-  _ = spooler.say(desk, desk_hello)
-  line = print_line("ann", `"paper":"a4","pages":"1-5","two_sided":true,"copies":2`)
+  _ = spooler.say(desk, hello("desk"))
+  line = print("ann", 6, `"pages":"1-5","two_sided":true,"copies":2`)
   expect spooler.sheets_after(kiosk, line) == "2: #1 job 1 1/2"
   spooler
 }
@@ -128,9 +116,9 @@ test "a sheet says all that its printer needs" {
 test "a jam is free, and printing resumes at its sheet before anyone else's job" {
   var spooler = under_way()
   expect spooler.sheets_after(desk, printed(1)) == "2: #2 job 1 3/4"
-  expect spooler.sheets_after(desk, `{"type":"jammed","ticket":2}`) == ""
-  expect spooler.sheets_after(kiosk, print_line("bo", `"paper":"a4","pages":"6"`)) == ""
-  expect spooler.sheets_after(desk, `{"type":"cleared"}`) == "2: #3 job 1 3/4"
+  expect spooler.sheets_after(desk, jammed(2)) == ""
+  expect spooler.sheets_after(kiosk, print("bo", 6, `"pages":"6"`)) == ""
+  expect spooler.sheets_after(desk, cleared()) == "2: #3 job 1 3/4"
   expect spooler.sheets_after(desk, printed(3)) == "2: #4 job 1 5/-"
   expect spooler.sheets_after(desk, printed(4)) == "2: #5 job 2 6/-"
   expect spooler.books.accounts["ann"].spent == 5
@@ -139,36 +127,35 @@ test "a jam is free, and printing resumes at its sheet before anyone else's job"
 test "a copy goes on from another tray, or waits for paper" {
   var spooler = under_way()
   _ = spooler.say(desk, printed(1))
-  expect spooler.say(desk, `{"type":"empty","tray":"1","ticket":2}`).contains(`"paper_tray":"2"`)
-  expect spooler.sheets_after(desk, `{"type":"empty","tray":"2","ticket":3}`) == ""
-  expect spooler.sheets_after(desk, `{"type":"refilled","tray":"1"}`) == "2: #4 job 1 3/4"
+  expect spooler.say(desk, empty("1", 2)).contains(`"paper_tray":"2"`)
+  expect spooler.sheets_after(desk, empty("2", 3)) == ""
+  expect spooler.sheets_after(desk, refilled("1")) == "2: #4 job 1 3/4"
 }
 
 test "trouble with no ticket leaves the sheet that's on its way to be answered" {
   var spooler = under_way()
-  expect spooler.say(desk, `{"type":"jammed"}`) == ""
+  expect spooler.say(desk, jammed()) == ""
   expect spooler.say(desk, printed(1)) == ""
-  expect spooler.sheets_after(desk, `{"type":"cleared"}`) == "2: #2 job 1 3/4"
+  expect spooler.sheets_after(desk, cleared()) == "2: #2 job 1 3/4"
 }
 
 test "a repeated or borrowed ticket counts for nothing" {
   var spooler = under_way()
-  expect spooler.sheets_after(hall, `{"type":"hello","printer":"hall","last_printed":0}`)
-    == "3: #2 job 1 1/2"
+  expect spooler.sheets_after(hall, hello("hall")) == "3: #2 job 1 1/2"
   _ = spooler.say(desk, printed(1))
   expect spooler.refusal(desk, printed(each(1, 2, 99))) == :wrong_ticket
-  expect spooler.refusal(desk, `{"type":"jammed","ticket":1}`) == :wrong_ticket
+  expect spooler.refusal(desk, jammed(1)) == :wrong_ticket
   expect spooler.sheets_after(desk, printed(3)) == "2: #4 job 1 5/-"
 }
 
 test "a printer that comes back says whether its unanswered sheet came out" {
   var spooler = under_way()
   if each(true, false) { spooler.disconnect(desk) }
-  expect spooler.sheets_after(8, desk_hello) == "8: #2 job 1 1/2"
+  expect spooler.sheets_after(8, hello("desk")) == "8: #2 job 1 1/2"
   expect spooler.books.accounts["ann"].spent == 0
   expect spooler.refusal(desk, printed(1)) == :out_of_order
 
-  expect spooler.sheets_after(9, desk_hello_after(2)) == "9: #3 job 1 3/4"
+  expect spooler.sheets_after(9, hello("desk", 2)) == "9: #3 job 1 3/4"
   expect spooler.books.accounts["ann"].spent == 2
 }
 
@@ -176,17 +163,17 @@ test "a printer that remembers some other ticket hasn't printed its unanswered s
   var spooler = under_way()
   _ = spooler.say(desk, printed(1))
   last_printed = each(-2, 0, 1, 3, Int.max_value())
-  expect spooler.sheets_after(8, desk_hello_after(last_printed)).ends_with("job 1 3/4")
+  expect spooler.sheets_after(8, hello("desk", last_printed)).ends_with("job 1 3/4")
   expect spooler.books.accounts["ann"].spent == 2
 }
 
 test "a ticket from an earlier folder can't be mistaken for a sheet that was lost" {
   var spooler = funded()
-  hello = desk_hello_after(each(1, 2))
-  _ = spooler.say(desk, hello)
-  _ = spooler.say(kiosk, print_line("ann", `"paper":"a4"`))
+  line = hello("desk", each(1, 2))
+  _ = spooler.say(desk, line)
+  _ = spooler.say(kiosk, print("ann", 6))
   for connection in 8..=10 {
-    expect spooler.sheets_after(connection, hello).ends_with("job 1 1/-")
+    expect spooler.sheets_after(connection, line).ends_with("job 1 1/-")
   }
 
   expect spooler.books.accounts["ann"].spent == 0
@@ -194,23 +181,17 @@ test "a ticket from an earlier folder can't be mistaken for a sheet that was los
 
 test "a late hello on an old connection doesn't spoil the new one's sheet" {
   var spooler = under_way()
-  _ = spooler.say(9, desk_hello)
-  expect spooler.refusal(8, desk_hello) == :out_of_order
+  _ = spooler.say(9, hello("desk"))
+  expect spooler.refusal(8, hello("desk")) == :out_of_order
 }
 
 test "a printer has to match the config, and say hello once" {
   var spooler = under_way()
-  expect spooler.refusal(9, `{"type":"hello","printer":"cellar","last_printed":0}`)
-    == :unknown_printer
-  expect spooler.refusal(
-    9,
-    `{"type":"hello","printer":"desk","last_printed":0,"empty_trays":["7"]}`,
-  ) == :unknown_tray
-  expect spooler.refusal(desk, `{"type":"empty","tray":"7","ticket":1}`) == :unknown_tray
-  expect spooler.refusal(desk, desk_hello) == :out_of_order
+  expect spooler.refusal(9, hello("cellar")) == :unknown_printer
+  expect spooler.refusal(9, hello("desk", 0, `"empty_trays":["7"]`)) == :unknown_tray
+  expect spooler.refusal(desk, empty("7", 1)) == :unknown_tray
+  expect spooler.refusal(desk, hello("desk")) == :out_of_order
 }
-
-const cancel_first = `{"type":"cancel","member":"ann","job":1}`
 
 // The first job's state, and what it has charged, reserved and returned.
 fn Spooler.first_job(self) -> (protocol.JobState, Int, Int, Int) {
@@ -220,7 +201,10 @@ fn Spooler.first_job(self) -> (protocol.JobState, Int, Int, Int) {
 
 test "a cancel returns all but the sheet that's on its way, which is paid for if it comes out" {
   var spooler = under_way()
-  for _ in 0..2 { expect spooler.sheets_after(kiosk, cancel_first) == "" }
+  for _ in 0..2 {
+    expect spooler.sheets_after(kiosk, about_job("cancel", "ann", 1)) == ""
+  }
+
   expect spooler.first_job() == (:canceling, 0, 2, 8)
 
   if each(true, false) {
@@ -228,8 +212,8 @@ test "a cancel returns all but the sheet that's on its way, which is paid for if
     expect spooler.first_job() == (:canceled, 2, 0, 8)
     expect spooler.books.accounts["ann"].available() == 98
   } else {
-    _ = spooler.say(desk, `{"type":"jammed","ticket":1}`)
-    expect spooler.sheets_after(desk, `{"type":"cleared"}`) == ""
+    _ = spooler.say(desk, jammed(1))
+    expect spooler.sheets_after(desk, cleared()) == ""
     expect spooler.first_job() == (:canceled, 0, 0, 10)
     expect spooler.books.accounts["ann"].available() == 100
   }
@@ -237,21 +221,21 @@ test "a cancel returns all but the sheet that's on its way, which is paid for if
 
 test "canceling a copy that's waiting for paper frees its printer" {
   var spooler = funded()
-  _ = spooler.say(hall, `{"type":"hello","printer":"hall","last_printed":0}`)
-  _ = spooler.say(kiosk, print_line("ann", `"paper":"a3"`))
+  _ = spooler.say(hall, hello("hall"))
+  _ = spooler.say(kiosk, print("ann", 6, paper: "a3"))
   _ = spooler.say(hall, printed(1))
-  _ = spooler.say(hall, `{"type":"empty","tray":"2","ticket":2}`)
-  expect spooler.sheets_after(kiosk, print_line("bo", `"paper":"a4"`)) == ""
-  expect spooler.sheets_after(kiosk, cancel_first) == "3: #3 job 2 1/-"
+  _ = spooler.say(hall, empty("2", 2))
+  expect spooler.sheets_after(kiosk, print("bo", 6)) == ""
+  expect spooler.sheets_after(kiosk, about_job("cancel", "ann", 1)) == "3: #3 job 2 1/-"
   expect spooler.first_job() == (:canceled, 2, 0, 10)
 }
 
 test "a member can cancel only their own job, and a finished one stays finished" {
   var spooler = under_way()
-  expect spooler.refusal(kiosk, `{"type":"cancel","member":"bo","job":1}`) == :unknown_job
-  expect spooler.refusal(kiosk, `{"type":"cancel","member":"ann","job":2}`) == :unknown_job
+  expect spooler.refusal(kiosk, about_job("cancel", "bo", 1)) == :unknown_job
+  expect spooler.refusal(kiosk, about_job("cancel", "ann", 2)) == :unknown_job
   for ticket in 1..=6 { _ = spooler.say(desk, printed(ticket)) }
-  _ = spooler.say(kiosk, cancel_first)
+  _ = spooler.say(kiosk, about_job("cancel", "ann", 1))
   expect spooler.first_job() == (:done, 10, 0, 0)
 }
 
@@ -262,34 +246,32 @@ fn Spooler.holdups_of(self, number: JobNumber) -> Text {
     + report.holdups.map(holdup => "{holdup.printer} {holdup.trouble.name}").join(", ")
 }
 
-const hall_hello = `{"type":"hello","printer":"hall","last_printed":0}`
-
 test "a copy with no sheets out moves from a jammed printer, and one with some stays" {
   var spooler = funded()
-  _ = spooler.say(desk, desk_hello)
-  _ = spooler.say(hall, hall_hello)
-  expect spooler.sheets_after(kiosk, print_line("ann", `"paper":"a4"`)) == "2: #1 job 1 1/-"
-  expect spooler.sheets_after(desk, `{"type":"jammed","ticket":1}`) == "3: #2 job 1 1/-"
-  _ = spooler.say(desk, `{"type":"cleared"}`)
+  _ = spooler.say(desk, hello("desk"))
+  _ = spooler.say(hall, hello("hall"))
+  expect spooler.sheets_after(kiosk, print("ann", 6)) == "2: #1 job 1 1/-"
+  expect spooler.sheets_after(desk, jammed(1)) == "3: #2 job 1 1/-"
+  _ = spooler.say(desk, cleared())
   _ = spooler.say(hall, printed(2))
-  expect spooler.sheets_after(hall, `{"type":"jammed","ticket":3}`) == ""
+  expect spooler.sheets_after(hall, jammed(3)) == ""
 }
 
 test "a jam on a copy's first sheet doesn't cost its member the turn" {
   var spooler = under_way()
-  _ = spooler.say(kiosk, print_line("bo", `"paper":"a4"`))
-  _ = spooler.say(desk, `{"type":"jammed","ticket":1}`)
-  expect spooler.sheets_after(desk, `{"type":"cleared"}`) == "2: #2 job 1 1/2"
+  _ = spooler.say(kiosk, print("bo", 6))
+  _ = spooler.say(desk, jammed(1))
+  expect spooler.sheets_after(desk, cleared()) == "2: #2 job 1 1/2"
 }
 
 test "an empty tray between copies holds up only the jobs that need its paper" {
   var spooler = funded()
-  _ = spooler.say(hall, hall_hello)
-  _ = spooler.say(kiosk, print_line("ann", `"paper":"a3"`))
-  _ = spooler.say(kiosk, print_line("bo", `"paper":"a4","pages":"6"`))
-  expect spooler.sheets_after(hall, `{"type":"empty","tray":"2","ticket":1}`) == "3: #2 job 2 6/-"
+  _ = spooler.say(hall, hello("hall"))
+  _ = spooler.say(kiosk, print("ann", 6, paper: "a3"))
+  _ = spooler.say(kiosk, print("bo", 6, `"pages":"6"`))
+  expect spooler.sheets_after(hall, empty("2", 1)) == "3: #2 job 2 6/-"
   expect spooler.sheets_after(hall, printed(2)) == ""
-  expect spooler.sheets_after(hall, `{"type":"refilled","tray":"2"}`) == "3: #3 job 1 1/-"
+  expect spooler.sheets_after(hall, refilled("2")) == "3: #3 job 1 1/-"
 }
 
 test "a printer that's taken out of the config leaves the rest of its copy to another" {
@@ -298,7 +280,7 @@ test "a printer that's taken out of the config leaves the rest of its copy to an
   _ = smaller.printers.swap_remove("desk")
 
   var spooler = Spooler.new(smaller, before.books)
-  expect spooler.sheets_after(hall, hall_hello) == "3: #3 job 1 3/4"
+  expect spooler.sheets_after(hall, hello("hall")) == "3: #3 job 1 3/4"
   for ticket in 3..=7 { _ = spooler.say(hall, printed(ticket)) }
   expect spooler.first_job() == (:done, 10, 0, 0)
   expect reports.of_job(spooler.books, 1, spooler.fleet()).trays.map(pile => pile.sheets) == [1, 5]
@@ -320,40 +302,38 @@ fn with_lesser_hall(loss: Loss) -> Site {
   changed
 }
 
-const hall_hello_after_first = `{"type":"hello","printer":"hall","last_printed":1}`
-
 // Ann's first job needs all of the hall printer's abilities, and one of its sheets is out.
 fn half_printed_in_color() -> Spooler {
   var spooler = funded()
-  _ = spooler.say(hall, hall_hello)
-  _ = spooler.say(kiosk, print_line("ann", `"paper":"a3","color":true,"two_sided":true`))
+  _ = spooler.say(hall, hello("hall"))
+  _ = spooler.say(kiosk, print("ann", 6, `"color":true,"two_sided":true`, paper: "a3"))
   expect spooler.sheets_after(hall, printed(1)) == "3: #2 job 1 3/4"
   spooler
 }
 
 test "a printer that no longer suits its half-printed copy leaves the rest to another" {
   var spooler = Spooler.new(with_lesser_hall(each(Loss.all)), half_printed_in_color().books)
-  expect spooler.sheets_after(desk, desk_hello) == ""  // The second sheet may have come out.
-  expect spooler.sheets_after(hall, hall_hello_after_first) == "2: #3 job 1 3/4"
-  expect spooler.sheets_after(kiosk, print_line("bo", `"paper":"a4"`)) == ""
+  expect spooler.sheets_after(desk, hello("desk")) == ""  // The second sheet may have come out.
+  expect spooler.sheets_after(hall, hello("hall", 1)) == "2: #3 job 1 3/4"
+  expect spooler.sheets_after(kiosk, print("bo", 6)) == ""
   expect spooler.sheets_after(desk, printed(3)) == "2: #4 job 1 5/6, 3: #5 job 2 1/-"
 }
 
 test "a copy that leaves its printer with sheets out has used its member's turn there" {
   var before = half_printed_in_color()
-  _ = before.say(kiosk, print_line("ann", `"paper":"a4"`))
-  _ = before.say(kiosk, print_line("bo", `"paper":"a4"`))
+  _ = before.say(kiosk, print("ann", 6))
+  _ = before.say(kiosk, print("bo", 6))
 
   var spooler = Spooler.new(with_lesser_hall(:color), before.books)
-  expect spooler.sheets_after(hall, hall_hello_after_first) == ""
-  expect spooler.sheets_after(kiosk, cancel_first) == "3: #3 job 3 1/-"
+  expect spooler.sheets_after(hall, hello("hall", 1)) == ""
+  expect spooler.sheets_after(kiosk, about_job("cancel", "ann", 1)) == "3: #3 job 3 1/-"
 }
 
 test "a copy stays in its output tray when the config adds or reorders trays" {
   var changed = samples.three_printers()
   changed.printers["hall"].output_trays = each(["right", "left"], ["top", "left", "right"])
   var spooler = Spooler.new(changed, half_printed_in_color().books)
-  expect spooler.say(hall, hall_hello_after_first).contains(`"output_tray":"left"`)
+  expect spooler.say(hall, hello("hall", 1)).contains(`"output_tray":"left"`)
 }
 
 // The worker is started once with no printers, and then with the sample config again.
@@ -364,39 +344,32 @@ fn retired_and_put_back(take books: Books) -> Spooler {
 
 test "a printer that's put back in the config finishes its copy before anyone else's" {
   var before = half_printed_in_color()
-  _ = before.say(kiosk, print_line("bo", `"paper":"a4","color":true`))
+  _ = before.say(kiosk, print("bo", 6, `"color":true`))
 
   var spooler = retired_and_put_back(before.books)
-  expect spooler.sheets_after(hall, hall_hello_after_first) == "3: #3 job 1 3/4"
+  expect spooler.sheets_after(hall, hello("hall", 1)) == "3: #3 job 1 3/4"
 }
 
 test "printers that are put back in the config each get their own copy again" {
   var before = under_way()
-  _ = before.say(hall, hall_hello)
+  _ = before.say(hall, hello("hall"))
   _ = before.say(desk, printed(1))
   for ticket in [2, 4] { _ = before.say(hall, printed(ticket)) }
 
   var spooler = retired_and_put_back(before.books)
-  expect spooler.sheets_after(desk, desk_hello_after(1)) == "2: #6 job 1 3/4"
+  expect spooler.sheets_after(desk, hello("desk", 1)) == "2: #6 job 1 3/4"
   expect spooler.sheets_after(desk, printed(6)) == "2: #7 job 1 5/-"
   expect spooler.sheets_after(desk, printed(7)) == ""
-  hello = `{"type":"hello","printer":"hall","last_printed":4}`
-  expect spooler.sheets_after(hall, hello) == "3: #8 job 1 5/-"
+  expect spooler.sheets_after(hall, hello("hall", 4)) == "3: #8 job 1 5/-"
 }
 
 test "a printer that gets an ability back finishes its copy before anyone else's" {
   var lesser = Spooler.new(with_lesser_hall(each(Loss.all)), half_printed_in_color().books)
-  expect lesser.sheets_after(hall, hall_hello_after_first) == ""
+  expect lesser.sheets_after(hall, hello("hall", 1)) == ""
 
   var spooler = Spooler.new(samples.three_printers(), lesser.books)
-  _ = spooler.say(kiosk, print_line("bo", `"paper":"a4"`))
-  expect spooler.sheets_after(hall, hall_hello_after_first) == "3: #3 job 1 3/4"
-}
-
-// A request to print the whole of a document on A4, with these further JSON members.
-fn print_whole(member: Str, page_count: Int, options: Str = "") -> Text {
-  `{"type":"print","document":"d.pdf","paper":"a4","member":"`
-    + "{member}\",\"document_pages\":{page_count}{options}}"
+  _ = spooler.say(kiosk, print("bo", 6))
+  expect spooler.sheets_after(hall, hello("hall", 1)) == "3: #3 job 1 3/4"
 }
 
 fn with_one_sided_desk() -> Site {
@@ -408,8 +381,8 @@ fn with_one_sided_desk() -> Site {
 // Desk has confirmed two of Ann's four two-sided sheets, and has been sent the third.
 fn half_printed_at_desk() -> Books {
   var spooler = funded()
-  _ = spooler.say(kiosk, print_whole("ann", 8, `,"two_sided":true`))
-  _ = spooler.say(desk, desk_hello)
+  _ = spooler.say(kiosk, print("ann", 8, `"two_sided":true`))
+  _ = spooler.say(desk, hello("desk"))
   _ = spooler.say(desk, printed(1))
   expect spooler.sheets_after(desk, printed(2)) == "2: #3 job 1 5/6"
   spooler.books
@@ -418,19 +391,19 @@ fn half_printed_at_desk() -> Books {
 // After that, desk has come back without its two sides.
 fn with_desk_held() -> Spooler {
   var spooler = Spooler.new(with_one_sided_desk(), half_printed_at_desk())
-  expect spooler.sheets_after(desk, desk_hello_after(2)) == ""
+  expect spooler.sheets_after(desk, hello("desk", 2)) == ""
   spooler
 }
 
 test "a printer that can't finish its copy does nothing else until it can" {
   var held = with_desk_held()
-  expect held.sheets_after(kiosk, print_whole("bo", 1)) == ""
+  expect held.sheets_after(kiosk, print("bo", 1)) == ""
   for number in 1..=2 {
     expect held.holdups_of(number) == "waiting: desk held, hall offline"
   }
 
   var spooler = Spooler.new(samples.three_printers(), held.books)
-  expect spooler.sheets_after(desk, desk_hello_after(2)) == "2: #4 job 1 5/6"
+  expect spooler.sheets_after(desk, hello("desk", 2)) == "2: #4 job 1 5/6"
   expect spooler.sheets_after(desk, printed(4)) == "2: #5 job 1 7/8"
   expect spooler.sheets_after(desk, printed(5)) == "2: #6 job 2 1/-"
   _ = spooler.say(desk, printed(6))
@@ -439,8 +412,8 @@ test "a printer that can't finish its copy does nothing else until it can" {
 
 test "a held printer is free once another has confirmed its copy's next sheet" {
   var spooler = with_desk_held()
-  expect spooler.sheets_after(hall, hall_hello) == "3: #4 job 1 5/6"
-  expect spooler.sheets_after(kiosk, print_whole("bo", 1)) == ""
+  expect spooler.sheets_after(hall, hello("hall")) == "3: #4 job 1 5/6"
+  expect spooler.sheets_after(kiosk, print("bo", 1)) == ""
   expect spooler.holdups_of(2) == "waiting: "
   expect spooler.sheets_after(hall, printed(4)) == "2: #5 job 2 1/-, 3: #6 job 1 7/8"
   _ = spooler.say(hall, printed(6))
@@ -450,8 +423,8 @@ test "a held printer is free once another has confirmed its copy's next sheet" {
 
 test "a held printer is free once its copy's job is canceled" {
   var spooler = with_desk_held()
-  expect spooler.sheets_after(kiosk, print_whole("bo", 1)) == ""
-  expect spooler.sheets_after(kiosk, cancel_first) == "2: #4 job 2 1/-"
+  expect spooler.sheets_after(kiosk, print("bo", 1)) == ""
+  expect spooler.sheets_after(kiosk, about_job("cancel", "ann", 1)) == "2: #4 job 2 1/-"
   expect spooler.first_job() == (:canceled, 4, 0, 4)
 }
 
@@ -459,14 +432,14 @@ test "a printer that's put back is held while its copy is at another, which may 
   var smaller = samples.three_printers()
   _ = smaller.printers.swap_remove("desk")
   var retired = Spooler.new(smaller, half_printed_at_desk())
-  expect retired.sheets_after(hall, hall_hello) == "3: #4 job 1 5/6"
-  _ = retired.say(kiosk, print_whole("bo", 1))
+  expect retired.sheets_after(hall, hello("hall")) == "3: #4 job 1 5/6"
+  _ = retired.say(kiosk, print("bo", 1))
 
   var held = Spooler.new(samples.three_printers(), retired.books)
-  expect held.sheets_after(desk, desk_hello_after(2)) == ""
+  expect held.sheets_after(desk, hello("desk", 2)) == ""
 
   var spooler = retired_and_put_back(held.books)
-  expect spooler.sheets_after(desk, desk_hello_after(2)) == "2: #5 job 1 5/6"
+  expect spooler.sheets_after(desk, hello("desk", 2)) == "2: #5 job 1 5/6"
 }
 
 fn Spooler.notices(edit self) -> List<Text> { @take_effects().notices.map(notice => "{notice}") }
@@ -475,8 +448,8 @@ test "staff are told once that a printer is held, and again after a restart" {
   notice = "printer desk is held for an unfinished copy of job 1 by ann"
   var spooler = Spooler.new(with_one_sided_desk(), half_printed_at_desk())
   expect spooler.notices().is_empty()  // Desk has yet to answer for its sheet.
-  spooler.receive(desk, desk_hello_after(2))
-  spooler.receive(kiosk, print_whole("bo", 1))
+  spooler.receive(desk, hello("desk", 2))
+  spooler.receive(kiosk, print("bo", 1))
   expect spooler.notices() == ["printer desk is online", notice]
 
   expect Spooler.new(with_one_sided_desk(), spooler.books).notices() == [notice]
@@ -485,20 +458,20 @@ test "staff are told once that a printer is held, and again after a restart" {
 
 test "staff are told of each printer that's held for the same copy" {
   var first = funded()
-  _ = first.say(kiosk, print_whole("ann", 8, `,"two_sided":true`))
-  _ = first.say(desk, desk_hello)
+  _ = first.say(kiosk, print("ann", 8, `"two_sided":true`))
+  _ = first.say(desk, hello("desk"))
   _ = first.say(desk, printed(1))
 
   var second = Spooler.new(with_one_sided_desk(), first.books), lesser = with_one_sided_desk()
-  _ = second.say(desk, desk_hello_after(1))
-  expect second.sheets_after(hall, hall_hello) == "3: #3 job 1 3/4"
+  _ = second.say(desk, hello("desk", 1))
+  expect second.sheets_after(hall, hello("hall")) == "3: #3 job 1 3/4"
   lesser.printers["hall"].two_sided = false
 
   var spooler = Spooler.new(lesser, second.books)
-  spooler.receive(desk, desk_hello_after(1))
-  spooler.receive(hall, `{"type":"hello","printer":"hall","last_printed":3}`)
-  spooler.receive(kiosk, print_whole("bo", 1))
-  spooler.receive(hall, `{"type":"cleared"}`)
+  spooler.receive(desk, hello("desk", 1))
+  spooler.receive(hall, hello("hall", 3))
+  spooler.receive(kiosk, print("bo", 1))
+  spooler.receive(hall, cleared())
   expect spooler.notices().filter(notice => notice.contains("held")) == [
     "printer desk is held for an unfinished copy of job 1 by ann",
     "printer hall is held for an unfinished copy of job 1 by ann",
@@ -513,40 +486,38 @@ test "a held printer gives up other work that it was sent and hasn't printed" {
   books.apply(:step(2, :feed("desk", samples.feed(4))))
 
   var spooler = Spooler.new(samples.three_printers(), books)
-  expect spooler.sheets_after(desk, desk_hello_after(2)) == "2: #5 job 1 5/6"
-  expect spooler.sheets_after(hall, hall_hello) == "3: #6 job 2 1/-"
+  expect spooler.sheets_after(desk, hello("desk", 2)) == "2: #5 job 1 5/6"
+  expect spooler.sheets_after(hall, hello("hall")) == "3: #6 job 2 1/-"
 }
 
 // Ann has ordered three pages, and then Bo one.
 fn with_ann_and_bo_queued() -> Spooler {
   var spooler = funded()
-  _ = spooler.say(kiosk, print_whole("ann", 3))
-  _ = spooler.say(kiosk, print_whole("bo", 1))
+  _ = spooler.say(kiosk, print("ann", 3))
+  _ = spooler.say(kiosk, print("bo", 1))
   spooler
 }
 
 test "a job that keeps crashing its adapter makes way on the fourth connection" {
   var spooler = with_ann_and_bo_queued()
-  expect List.filled_by(4, at => spooler.sheets_after(5 + at, desk_hello))
+  expect List.filled_by(4, at => spooler.sheets_after(5 + at, hello("desk")))
     == ["5: #1 job 1 1/-", "6: #2 job 1 1/-", "7: #3 job 1 1/-", "8: #4 job 2 1/-"]
 }
 
-fn jammed(ticket: Ticket) -> Text { `{"type":"jammed","ticket":` + "{ticket}}" }
-
 test "empty trays don't cost a turn, and a half-printed copy that keeps jamming is only logged" {
   var spooler = with_ann_and_bo_queued(), log = List<Text>()
-  _ = spooler.say(desk, desk_hello)
+  _ = spooler.say(desk, hello("desk"))
   for ticket in 1..=5 {
-    empty = `{"type":"empty","tray":"` + "{2 - ticket % 2}\",\"ticket\":{ticket}}"
-    expect spooler.sheets_after(desk, empty) == "2: #{ticket + 1} job 1 1/-"
-    _ = spooler.say(desk, `{"type":"refilled","tray":"` + "{2 - ticket % 2}\"}")
+    tray = "{2 - ticket % 2}"
+    expect spooler.sheets_after(desk, empty(tray, ticket)) == "2: #{ticket + 1} job 1 1/-"
+    _ = spooler.say(desk, refilled(tray))
   }
 
   expect spooler.sheets_after(desk, printed(6)) == "2: #7 job 1 2/-"
   for ticket in 7..=9 {
     spooler.receive(desk, jammed(ticket))
     log += spooler.notices().filter(notice => notice != "printer desk is jammed")
-    expect spooler.sheets_after(desk, `{"type":"cleared"}`) == "2: #{ticket + 1} job 1 2/-"
+    expect spooler.sheets_after(desk, cleared()) == "2: #{ticket + 1} job 1 2/-"
   }
 
   expect log == ["printer desk lost 3 sheets in a row, the last of job 1 by ann"]
@@ -554,18 +525,14 @@ test "empty trays don't cost a turn, and a half-printed copy that keeps jamming 
   expect spooler.sheets_after(desk, printed(11)) == "2: #12 job 2 1/-"
 }
 
-fn unprintable(ticket: Ticket, reason: Str) -> Text {
-  json.object().put("type", "unprintable").put("ticket", ticket).put("reason", reason).finish()
-}
-
 fn Spooler.first_failure(self) -> Failure? { reports.of_job(@books, 1, @fleet()).failure }
 
 // Desk and hall have each been sent the first sheet of one of Ann's three copies.
 fn at_two_printers() -> Spooler {
   var spooler = funded()
-  _ = spooler.say(kiosk, print_whole("ann", 2, `,"copies":3`))
-  expect spooler.sheets_after(desk, desk_hello) == "2: #1 job 1 1/-"
-  expect spooler.sheets_after(hall, hall_hello) == "3: #2 job 1 1/-"
+  _ = spooler.say(kiosk, print("ann", 2, `"copies":3`))
+  expect spooler.sheets_after(desk, hello("desk")) == "2: #1 job 1 1/-"
+  expect spooler.sheets_after(hall, hello("hall")) == "3: #2 job 1 1/-"
   spooler
 }
 
@@ -575,7 +542,7 @@ test "an unprintable sheet stops its job at every printer, and a cancel leaves i
   expect spooler.refusal(desk, unprintable(1, "")) == :malformed
   expect spooler.sheets_after(desk, unprintable(1, "no such file")) == ""
   expect spooler.first_job() == (:failing, 0, 1, 5)
-  expect spooler.say(kiosk, cancel_first)
+  expect spooler.say(kiosk, about_job("cancel", "ann", 1))
     .ends_with(`"holdups":[],"failure":{"printer":"desk","reason":"no such file"}}`)
   expect spooler.first_job() == (:failing, 0, 1, 5)
 
@@ -602,28 +569,27 @@ test "a second failure leaves the first one's reason" {
 
 test "a job that was canceled first doesn't fail" {
   var spooler = funded()
-  _ = spooler.say(kiosk, print_whole("ann", 2))
-  _ = spooler.say(desk, desk_hello)
-  _ = spooler.say(kiosk, cancel_first)
+  _ = spooler.say(kiosk, print("ann", 2))
+  _ = spooler.say(desk, hello("desk"))
+  _ = spooler.say(kiosk, about_job("cancel", "ann", 1))
   expect spooler.say(desk, unprintable(1, "no such file")) == ""
   expect spooler.first_job() == (:canceled, 0, 0, 2)
-  expect not spooler.say(kiosk, cancel_first).contains("failure")
+  expect not spooler.say(kiosk, about_job("cancel", "ann", 1)).contains("failure")
 }
 
 test "a held printer is free once its copy's job fails at another" {
   var spooler = with_desk_held()
-  _ = spooler.say(hall, hall_hello)
-  expect spooler.sheets_after(kiosk, print_whole("bo", 1, `,"copies":2`)) == ""
+  _ = spooler.say(hall, hello("hall"))
+  expect spooler.sheets_after(kiosk, print("bo", 1, `"copies":2`)) == ""
   expect spooler.sheets_after(hall, unprintable(4, "torn")) == "2: #5 job 2 1/-, 3: #6 job 2 1/-"
   expect spooler.first_job() == (:failed, 4, 0, 4)
 }
 
-const wait_first = `{"type":"wait","member":"ann","job":1}`
-
 test "a member who waits is told the trays and the cost when the job ends, or at once if it has" {
   var spooler = under_way()
-  expect spooler.refusal(7, `{"type":"wait","member":"bo","job":1}`) == :unknown_job
-  expect spooler.say(7, wait_first) == "" and spooler.say(8, wait_first) == ""
+  expect spooler.refusal(7, about_job("wait", "bo", 1)) == :unknown_job
+  expect spooler.say(7, about_job("wait", "ann", 1)) == ""
+    and spooler.say(8, about_job("wait", "ann", 1)) == ""
   spooler.disconnect(8)
   for ticket in 1..=5 { _ = spooler.say(desk, printed(ticket)) }
 
@@ -631,18 +597,16 @@ test "a member who waits is told the trays and the cost when the job ends, or at
     + `"finished_copies":2,"charged":10,"reserved":0,"returned":0,`
     + `"trays":[{"printer":"desk","tray":"top","sheets":6}],"holdups":[]}`
   expect spooler.say(desk, printed(6)) == receipt
-  expect spooler.say(7, wait_first) == receipt
+  expect spooler.say(7, about_job("wait", "ann", 1)) == receipt
 }
 
 test "everyone who waits is told of their own job, in whatever order the jobs end" {
   var spooler = under_way()
-  _ = spooler.say(kiosk, print_line("bo", `"paper":"a4"`))
-  _ = spooler.say(7, wait_first)
-  for connection in 8..=9 {
-    _ = spooler.say(connection, `{"type":"wait","member":"bo","job":2}`)
-  }
+  _ = spooler.say(kiosk, print("bo", 6))
+  _ = spooler.say(7, about_job("wait", "ann", 1))
+  for connection in 8..=9 { _ = spooler.say(connection, about_job("wait", "bo", 2)) }
 
-  spooler.receive(kiosk, `{"type":"cancel","member":"bo","job":2}`)
+  spooler.receive(kiosk, about_job("cancel", "bo", 2))
   for ticket in 1..=6 { spooler.receive(desk, printed(ticket)) }
   told = spooler.take_effects().messages.filter_map(((to, message)) => {
     :job(report) = message else return none
@@ -650,10 +614,6 @@ test "everyone who waits is told of their own job, in whatever order the jobs en
   })
 
   expect told == [(kiosk, 2), (8, 2), (9, 2), (7, 1)]
-}
-
-fn own_job_line(kind: Str, number: JobNumber) -> Text {
-  json.object().put("type", kind).put("member", "ann").put("job", number).finish()
 }
 
 // The job reports that are sent because of the line, as connections and job numbers.
@@ -670,11 +630,11 @@ test "however waits come and go, up to 500 connections have one, and each is ans
 ) {
   var rng = random.new(seed), spooler = funded()
   var open = List<(Connection, JobNumber)>(), ended = Set<JobNumber>()
-  for _ in 1..=9 { _ = spooler.say(kiosk, print_line("ann", `"paper":"a4"`)) }
+  for _ in 1..=9 { _ = spooler.say(kiosk, print("ann", 6)) }
 
   // Connections up to 509 come and go, and the others wait for the first job throughout.
   for connection in 510..1005 {
-    expect spooler.say(connection, wait_first) == ""
+    expect spooler.say(connection, about_job("wait", "ann", 1)) == ""
     open.push((connection, 1))
   }
 
@@ -686,13 +646,13 @@ test "however waits come and go, up to 500 connections have one, and each is ans
         open.retain(wait => wait.0 != connection)
       }
       1 => {
-        told = spooler.reports_after(kiosk, own_job_line("cancel", number))
+        told = spooler.reports_after(kiosk, about_job("cancel", "ann", number))
         expect told.sorted() == [(kiosk, number)] + open.filter(wait => wait.1 == number).sorted()
         open.retain(wait => wait.1 != number)
         ended.add(number)
       }
       else => {
-        line = own_job_line("wait", number)
+        line = about_job("wait", "ann", number)
         if ended.has(number) {
           expect spooler.reports_after(connection, line) == [(connection, number)]
         } else if Set.of(open.map(wait => wait.0) + [connection]).size > 500 {
@@ -707,52 +667,52 @@ test "however waits come and go, up to 500 connections have one, and each is ans
 }
 
 fn Spooler.shows_holdup(edit self, trouble: Str) -> Bool {
-  status = @say(kiosk, `{"type":"status","member":"ann"}`)
-  status.contains(`"holdups":[{"printer":"desk","trouble":"` + trouble + `"}]`)
+  answer = @say(kiosk, status("ann"))
+  answer.contains(`"holdups":[{"printer":"desk","trouble":"` + trouble + `"}]`)
 }
 
 test "a member's status says what's holding a copy up" {
   var spooler = under_way()
   expect spooler.holdups_of(1) == "printing: "
   _ = spooler.say(desk, printed(1))
-  _ = spooler.say(desk, `{"type":"jammed","ticket":2}`)
+  _ = spooler.say(desk, jammed(2))
   expect spooler.shows_holdup("jammed")
 
   spooler.disconnect(desk)
   expect spooler.shows_holdup("offline")
-  _ = spooler.say(9, `{"type":"hello","printer":"desk","last_printed":1,"empty_trays":["1","2"]}`)
+  _ = spooler.say(9, hello("desk", 1, `"empty_trays":["1","2"]`))
   expect spooler.shows_holdup("out_of_paper")
 }
 
 test "a member isn't told of trouble at a printer that has none of their work" {
   var spooler = under_way()
-  _ = spooler.say(kiosk, print_line("bo", `"paper":"a4","color":true`))
+  _ = spooler.say(kiosk, print("bo", 6, `"color":true`))
   for ticket in 1..=3 { _ = spooler.say(desk, printed(ticket)) }  // Ann's second copy is begun.
-  expect spooler.sheets_after(hall, hall_hello) == "3: #5 job 2 1/-"
+  expect spooler.sheets_after(hall, hello("hall")) == "3: #5 job 2 1/-"
   _ = spooler.say(desk, printed(4))
-  _ = spooler.say(desk, `{"type":"jammed","ticket":6}`)
+  _ = spooler.say(desk, jammed(6))
 
   expect spooler.shows_holdup("jammed")
-  status = spooler.say(kiosk, `{"type":"status","member":"bo"}`)
-  expect status.contains(`"state":"printing"`) and status.contains(`"holdups":[]`)
+  answer = spooler.say(kiosk, status("bo"))
+  expect answer.contains(`"state":"printing"`) and answer.contains(`"holdups":[]`)
 }
 
 test "a waiting job is told of the trouble at the only printer that suits it" {
   var spooler = funded()
-  _ = spooler.say(kiosk, print_whole("bo", 1, `,"color":true`))
+  _ = spooler.say(kiosk, print("bo", 1, `"color":true`))
   expect spooler.holdups_of(1) == "waiting: hall offline"
-  _ = spooler.say(hall, `{"type":"hello","printer":"hall","last_printed":0,"empty_trays":["1"]}`)
+  _ = spooler.say(hall, hello("hall", 0, `"empty_trays":["1"]`))
   expect spooler.holdups_of(1) == "waiting: hall out_of_paper"
-  _ = spooler.say(hall, `{"type":"jammed"}`)
+  _ = spooler.say(hall, jammed())
   expect spooler.holdups_of(1) == "waiting: hall jammed"
 
-  _ = spooler.say(hall, `{"type":"cleared"}`)
-  _ = spooler.say(kiosk, print_line("ann", `"paper":"a3","pages":"1-2"`))
+  _ = spooler.say(hall, cleared())
+  _ = spooler.say(kiosk, print("ann", 6, `"pages":"1-2"`, paper: "a3"))
   _ = spooler.say(hall, printed(1))
   expect spooler.holdups_of(1) == "waiting: hall out_of_paper"  // It's busy too.
-  _ = spooler.say(hall, `{"type":"refilled","tray":"1"}`)
+  _ = spooler.say(hall, refilled("1"))
   expect spooler.holdups_of(1) == "waiting: "
-  _ = spooler.say(hall, `{"type":"empty","tray":"2","ticket":2}`)
+  _ = spooler.say(hall, empty("2", 2))
   expect spooler.holdups_of(1) == "waiting: hall out_of_paper"
 }
 
@@ -761,31 +721,25 @@ test "a held printer's first trouble counts, and holdups are in the config's ord
   desk_printer = reordered.printers.swap_remove("desk") else panic("desk is in the config")
   reordered.printers["desk"] = desk_printer
   var spooler = Spooler.new(reordered, with_desk_held().books)
-  _ = spooler.say(kiosk, print_whole("bo", 1))
+  _ = spooler.say(kiosk, print("bo", 1))
   expect spooler.holdups_of(1) == "waiting: hall offline, desk offline"
-  _ = spooler.say(
-    desk,
-    `{"type":"hello","printer":"desk","last_printed":2,"jammed":true,"empty_trays":["1","2"]}`,
-  )
+  _ = spooler.say(desk, hello("desk", 2, `"jammed":true,"empty_trays":["1","2"]`))
   expect spooler.holdups_of(1) == "waiting: hall offline, desk jammed"
-  _ = spooler.say(desk, `{"type":"cleared"}`)
+  _ = spooler.say(desk, cleared())
   expect spooler.holdups_of(2) == "waiting: hall offline, desk held"
 }
 
 test "a printing job isn't told of an empty tray while its sheet is on its way" {
   var spooler = under_way()
-  _ = spooler.say(desk, `{"type":"empty","tray":"1"}`)
-  _ = spooler.say(desk, `{"type":"empty","tray":"2"}`)
+  _ = spooler.say(desk, empty("1"))
+  _ = spooler.say(desk, empty("2"))
   expect spooler.holdups_of(1) == "printing: "
 }
 
 test "the operator is told of each jam and empty tray, even those that a hello reports" {
   var spooler = funded()
-  spooler.receive(
-    hall,
-    `{"type":"hello","printer":"hall","last_printed":0,"jammed":true,"empty_trays":["1"]}`,
-  )
-  spooler.receive(hall, `{"type":"empty","tray":"2"}`)
+  spooler.receive(hall, hello("hall", 0, `"jammed":true,"empty_trays":["1"]`))
+  spooler.receive(hall, empty("2"))
   spooler.disconnect(hall)
   expect spooler.notices() == [
     "printer hall is online",
@@ -799,8 +753,8 @@ test "the operator is told of each jam and empty tray, even those that a hello r
 test "a status has every open job, and the latest of the others" {
   var spooler = under_way()
   for number in 2..=30 {
-    _ = spooler.say(kiosk, print_line("ann", `"paper":"a4"`))
-    _ = spooler.say(kiosk, `{"type":"cancel","member":"ann","job":` + "{number}}")
+    _ = spooler.say(kiosk, print("ann", 6))
+    _ = spooler.say(kiosk, about_job("cancel", "ann", number))
   }
 
   report =
@@ -811,32 +765,32 @@ test "a status has every open job, and the latest of the others" {
 test "a request that's repeated with its key is done once" {
   var spooler = funded()
   for _ in 0..2 {
-    _ = spooler.say(kiosk, `{"type":"credit","member":"ann","credits":5,"key":"top-up"}`)
-    expect spooler.say(kiosk, print_line("ann", `"paper":"a4","key":"k"`)).contains(`"job":1,`)
-    expect spooler.say(kiosk, print_line("bo", `"paper":"a4","key":"k"`)).contains(`"job":2,`)
+    _ = spooler.say(kiosk, credit("ann", 5, `"key":"top-up"`))
+    expect spooler.say(kiosk, print("ann", 6, `"key":"k"`)).contains(`"job":1,`)
+    expect spooler.say(kiosk, print("bo", 6, `"key":"k"`)).contains(`"job":2,`)
   }
 
   expect spooler.books.accounts["ann"].available() == 99
   other: Text = each(
-    print_line("ann", `"paper":"a4","key":"k","copies":2`),
-    print_line("ann", `"paper":"a4","key":"top-up"`),
-    `{"type":"credit","member":"ann","credits":6,"key":"top-up"}`,
+    print("ann", 6, `"key":"k","copies":2`),
+    print("ann", 6, `"key":"top-up"`),
+    credit("ann", 6, `"key":"top-up"`),
   )
   expect spooler.refusal(kiosk, other) == :key_reused
 }
 
 test "a refused request doesn't use up its key" {
   var spooler = funded()
-  line = print_line("ann", `"paper":"a4","copies":17,"key":"k"`)
+  line = print("ann", 6, `"copies":17,"key":"k"`)
   expect spooler.refusal(kiosk, line) == :too_little_credit
-  _ = spooler.say(kiosk, `{"type":"credit","member":"ann","credits":2}`)
+  _ = spooler.say(kiosk, credit("ann", 2))
   expect spooler.say(kiosk, line).contains(`"reserved":102`)
 }
 
 test "a sheet with a layout lists its places instead of a front and a back" {
   var spooler = funded()
-  _ = spooler.say(kiosk, print_whole("ann", 5, `,"layout":"2up","two_sided":true`))
-  expect spooler.say(desk, desk_hello).ends_with(
+  _ = spooler.say(kiosk, print("ann", 5, `"layout":"2up","two_sided":true`))
+  expect spooler.say(desk, hello("desk")).ends_with(
     `"sheet":1,"sheets":2,"layout":"2up","front_pages":[1,2],"back_pages":[3,4],"color":false,`
       + `"paper_tray":"1","output_tray":"top"}`
   )
@@ -845,21 +799,20 @@ test "a sheet with a layout lists its places instead of a front and a back" {
 
 test "a printer that loses its layouts is held for its booklet, which goes on at another" {
   var before = funded(), changed = samples.three_printers()
-  _ = before.say(kiosk, print_whole("ann", 8, `,"layout":"booklet"`))
-  expect before.sheets_after(desk, desk_hello) == "2: #1 job 1 [8,1]/[2,7]"
+  _ = before.say(kiosk, print("ann", 8, `"layout":"booklet"`))
+  expect before.sheets_after(desk, hello("desk")) == "2: #1 job 1 [8,1]/[2,7]"
   _ = before.say(desk, printed(1))
   changed.printers["desk"].layouts = false
 
   var spooler = Spooler.new(changed, before.books)
-  expect spooler.sheets_after(desk, desk_hello_after(1)) == ""
+  expect spooler.sheets_after(desk, hello("desk", 1)) == ""
   expect spooler.holdups_of(1) == "waiting: desk held, hall offline"
-  _ = spooler.say(kiosk, print_line("bo", `"paper":"a3","pages":"1-2","layout":"2up"`))
+  _ = spooler.say(kiosk, print("bo", 6, `"pages":"1-2","layout":"2up"`, paper: "a3"))
   expect spooler.holdups_of(2) == "waiting: hall offline"
-  expect spooler.say(4, `{"type":"hello","printer":"attic","last_printed":0}`)
-    == `4 {"type":"welcome"}`
-  _ = spooler.say(kiosk, `{"type":"cancel","member":"bo","job":2}`)
+  expect spooler.say(4, hello("attic")) == `4 {"type":"welcome"}`
+  _ = spooler.say(kiosk, about_job("cancel", "bo", 2))
 
-  expect spooler.sheets_after(hall, hall_hello) == "3: #3 job 1 [6,3]/[4,5]"
+  expect spooler.sheets_after(hall, hello("hall")) == "3: #3 job 1 [6,3]/[4,5]"
   _ = spooler.say(hall, printed(3))
   expect spooler.first_job() == (:done, 4, 0, 0)
 }
@@ -867,12 +820,12 @@ test "a printer that loses its layouts is held for its booklet, which goes on at
 test "to a key, a booklet is the same whatever two_sided says, and 1up is the default" {
   var spooler = funded()
   for options in [`"booklet"`, `"booklet","two_sided":true`] {
-    line = print_whole("ann", 4, `,"key":"k","layout":` + options)
+    line = print("ann", 4, `"key":"k","layout":` + options)
     expect spooler.say(kiosk, line).contains(`"job":1,`)
   }
 
-  for options in [`,"key":"j"`, `,"key":"j","layout":"1up"`] {
-    expect spooler.say(kiosk, print_whole("ann", 4, options)).contains(`"job":2,`)
+  for options in [`"key":"j"`, `"key":"j","layout":"1up"`] {
+    expect spooler.say(kiosk, print("ann", 4, options)).contains(`"job":2,`)
   }
 }
 
@@ -906,14 +859,14 @@ fn Spooler.print_sheets(edit self, at: Connection, line: Str, count: Int) -> Lis
 
 test "a report with two color charts pays for two color sides, and all goes to a color printer" {
   var spooler = funded()
-  _ = spooler.say(kiosk, print_whole("ann", 40, `,"two_sided":true,"color_pages":"3,18"`))
+  _ = spooler.say(kiosk, print("ann", 40, `"two_sided":true,"color_pages":"3,18"`))
   expect spooler.first_job() == (:waiting, 0, 46, 0)
-  expect spooler.sheets_after(desk, desk_hello) == ""
+  expect spooler.sheets_after(desk, hello("desk")) == ""
 
   var expected = List.filled_by(20, at => "{2 * at + 1}/{2 * at + 2}")
   expected[1] = "3/4 color front"
   expected[8] = "17/18 color back"
-  sheets = spooler.print_sheets(hall, hall_hello, 20)
+  sheets = spooler.print_sheets(hall, hello("hall"), 20)
   expect sheets.map(sheet => look_of(sheet)) == expected
   expect sheets.all(sheet => sheet.layout is none and sheet.front_pages is none)
   expect spooler.first_job() == (:done, 46, 0, 0)
@@ -921,20 +874,17 @@ test "a report with two color charts pays for two color sides, and all goes to a
 
 test "a booklet's color sheet is sent again after a jam, and its copy is finished first" {
   var spooler = funded()
-  _ = spooler.say(
-    kiosk,
-    `{"type":"print","member":"ann","document":"d","document_pages":12,"pages":"1-4,9-10",`
-      + `"copies":2,"paper":"a3","layout":"booklet","color_pages":"1,7,10"}`,
-  )
+  options = `"pages":"1-4,9-10","copies":2,"layout":"booklet","color_pages":"1,7,10"`
+  _ = spooler.say(kiosk, print("ann", 12, options, paper: "a3"))
   expect spooler.first_job() == (:waiting, 0, 40, 0)
   (outer, inner) = ("[0,1]/[2,0] color front", "[10,3]/[4,9] color front")
-  sent = [spooler.sheet_after(hall, hall_hello), spooler.sheet_after(hall, printed(1))]
+  sent = [spooler.sheet_after(hall, hello("hall")), spooler.sheet_after(hall, printed(1))]
   expect sent.map(sheet => look_of(sheet)) == [outer, inner]
   expect sent.all(sheet => sheet.layout == :booklet)
 
-  _ = spooler.say(hall, `{"type":"jammed","ticket":2}`)
-  _ = spooler.say(kiosk, print_whole("bo", 1))
-  expect spooler.print_sheets(hall, `{"type":"cleared"}`, 4).map(sheet => look_of(sheet))
+  _ = spooler.say(hall, jammed(2))
+  _ = spooler.say(kiosk, print("bo", 1))
+  expect spooler.print_sheets(hall, cleared(), 4).map(sheet => look_of(sheet))
     == [inner, "1/-", outer, inner]
   expect spooler.first_job() == (:done, 40, 0, 0)
   expect spooler.books.job(1).piles == Map.of_pairs([(("hall", "left"), 4)])
@@ -942,24 +892,24 @@ test "a booklet's color sheet is sent again after a jam, and its copy is finishe
 
 test "a job whose color pages aren't selected is black and white, and a side is paid for once" {
   var spooler = funded()
-  options = `,"pages":"2-10","two_sided":true,"layout":"4up","color_pages":"1,11"`
-  _ = spooler.say(kiosk, print_whole("ann", 11, options))
-  _ = spooler.say(kiosk, print_whole("ann", 3, `,"layout":"2up"`))
-  _ = spooler.say(kiosk, print_whole("ann", 1, `,"layout":"booklet"`))
-  expect spooler.print_sheets(desk, desk_hello, 5).map(sheet => look_of(sheet))
+  options = `"pages":"2-10","two_sided":true,"layout":"4up","color_pages":"1,11"`
+  _ = spooler.say(kiosk, print("ann", 11, options))
+  _ = spooler.say(kiosk, print("ann", 3, `"layout":"2up"`))
+  _ = spooler.say(kiosk, print("ann", 1, `"layout":"booklet"`))
+  expect spooler.print_sheets(desk, hello("desk"), 5).map(sheet => look_of(sheet))
     == ["[2,3,4,5]/[6,7,8,9]", "[10,0,0,0]", "[1,2]", "[3,0]", "[0,1]"]
   expect spooler.books.jobs.map((_, job) => job.charged) == [3, 2, 1]
 }
 
 test "a cancel or a failure returns each sheet's own cost" {
   var spooler = funded()
-  _ = spooler.say(kiosk, print_whole("ann", 6, `,"two_sided":true,"color_pages":"3-4"`))
+  _ = spooler.say(kiosk, print("ann", 6, `"two_sided":true,"color_pages":"3-4"`))
   expect spooler.first_job() == (:waiting, 0, 12, 0)
-  expect look_of(spooler.sheet_after(hall, hall_hello)) == "1/2"
+  expect look_of(spooler.sheet_after(hall, hello("hall"))) == "1/2"
   expect look_of(spooler.sheet_after(hall, printed(1))) == "3/4 color"
 
   if each(true, false) {
-    _ = spooler.say(kiosk, cancel_first)
+    _ = spooler.say(kiosk, about_job("cancel", "ann", 1))
     expect spooler.first_job() == (:canceling, 2, 8, 2)
     _ = spooler.say(hall, printed(2))
     expect spooler.first_job() == (:canceled, 10, 0, 2)
@@ -971,53 +921,48 @@ test "a cancel or a failure returns each sheet's own cost" {
 
 test "a job needs a color printer even once its color sheets are out" {
   var before = funded(), changed = samples.three_printers()
-  _ = before.say(kiosk, print_whole("ann", 2, `,"color_pages":"1"`))
-  expect look_of(before.sheet_after(hall, hall_hello)) == "1/- color"
+  _ = before.say(kiosk, print("ann", 2, `"color_pages":"1"`))
+  expect look_of(before.sheet_after(hall, hello("hall"))) == "1/- color"
   _ = before.say(hall, printed(1))
   changed.printers["hall"].color = false
 
   var spooler = Spooler.new(changed, before.books)
-  expect spooler.sheets_after(hall, hall_hello_after_first) == ""
-  expect spooler.sheets_after(desk, desk_hello) == ""
+  expect spooler.sheets_after(hall, hello("hall", 1)) == ""
+  expect spooler.sheets_after(desk, hello("desk")) == ""
   expect spooler.holdups_of(1) == "waiting: hall held"
 }
 
 test "color pages are checked like pages, and can't go with color" {
   var spooler = funded()
-  expect spooler.refusal(kiosk, print_whole("ann", 4, `,"color":true,"color_pages":"1"`))
+  expect spooler.refusal(kiosk, print("ann", 4, `"color":true,"color_pages":"1"`))
     == :color_conflict
   wrong = each(`"5"`, `"3,2"`, `""`)
-  expect spooler.refusal(kiosk, print_whole("ann", 4, `,"color_pages":` + wrong)) == :bad_pages
+  expect spooler.refusal(kiosk, print("ann", 4, `"color_pages":` + wrong)) == :bad_pages
 }
 
 test "to a key, another layout or other color pages make another request" {
   var spooler = funded()
   for _ in 0..2 {
-    line = print_whole("ann", 4, `,"key":"k","layout":"2up"`)
+    line = print("ann", 4, `"key":"k","layout":"2up"`)
     expect spooler.say(kiosk, line).contains(`"job":1,`)
   }
 
   for other in [`"4up"`, `"2up","color_pages":"1"`] {
-    line = print_whole("ann", 4, `,"key":"k","layout":` + other)
+    line = print("ann", 4, `"key":"k","layout":` + other)
     expect spooler.refusal(kiosk, line) == :key_reused
   }
 
   expect spooler.books.accounts["ann"].reserved == 2
 
   // These two would come out the same.
-  options = `,"key":"j","layout":"2up","color_pages":`
-  _ = spooler.say(kiosk, print_whole("ann", 4, options + `"1"`))
-  expect spooler.refusal(kiosk, print_whole("ann", 4, options + `"2"`)) == :key_reused
-}
-
-// A request for a quote on A4, with these further JSON members.
-fn quote_line(page_count: Int, options: Str = "") -> Text {
-  `{"type":"quote","paper":"a4","document_pages":` + "{page_count}{options}}"
+  options = `"key":"j","layout":"2up","color_pages":`
+  _ = spooler.say(kiosk, print("ann", 4, options + `"1"`))
+  expect spooler.refusal(kiosk, print("ann", 4, options + `"2"`)) == :key_reused
 }
 
 test "a quote is for all the copies, needs no account and changes nothing" {
   var spooler = Spooler.new(samples.three_printers(), Books.new())
-  spooler.receive(kiosk, quote_line(40, `,"two_sided":true,"color_pages":"3,18","copies":3`))
+  spooler.receive(kiosk, quote(40, `"two_sided":true,"color_pages":"3,18","copies":3`))
   effects = spooler.take_effects()
   expect effects.entries.is_empty()
   expect effects.messages.map(((to, message)) => "{to} {json.encode(message)}")
@@ -1026,30 +971,27 @@ test "a quote is for all the copies, needs no account and changes nothing" {
 
 test "a quote is refused as a print would be, and takes no member, document or key" {
   var spooler = funded()
-  expect spooler.refusal(kiosk, quote_line(4, `,"color":true,"color_pages":"1"`)) == :color_conflict
-  for wrong in [`,"color_pages":"5"`, `,"color_pages":"3,2"`, `,"pages":"5"`] {
-    expect spooler.refusal(kiosk, quote_line(4, wrong)) == :bad_pages
+  expect spooler.refusal(kiosk, quote(4, `"color":true,"color_pages":"1"`)) == :color_conflict
+  for wrong in [`"color_pages":"5"`, `"color_pages":"3,2"`, `"pages":"5"`] {
+    expect spooler.refusal(kiosk, quote(4, wrong)) == :bad_pages
   }
 
-  for wrong in [`,"layout":"3up"`, `,"member":"ann"`, `,"document":"d"`, `,"key":"k"`] {
-    expect spooler.refusal(kiosk, quote_line(4, wrong)) == :malformed
+  for wrong in [`"layout":"3up"`, `"member":"ann"`, `"document":"d"`, `"key":"k"`] {
+    expect spooler.refusal(kiosk, quote(4, wrong)) == :malformed
   }
 }
 
 test "with no printer that has layouts, only a job that was already accepted may have one" {
   var before = funded(), plain = samples.three_printers()
-  keyed = print_whole("ann", 4, `,"layout":"2up","key":"k"`)
+  keyed = print("ann", 4, `"layout":"2up","key":"k"`)
   _ = before.say(kiosk, keyed)
   for _, edit printer in plain.printers { printer.layouts = false }
 
   var spooler = Spooler.new(plain, before.books)
-  expect spooler.refusal(kiosk, quote_line(4, `,"layout":"2up"`)) == :no_suitable_printer
-  expect spooler.refusal(kiosk, print_whole("ann", 4, `,"layout":"2up"`)) == :no_suitable_printer
+  expect spooler.refusal(kiosk, quote(4, `"layout":"2up"`)) == :no_suitable_printer
+  expect spooler.refusal(kiosk, print("ann", 4, `"layout":"2up"`)) == :no_suitable_printer
   expect spooler.say(kiosk, keyed).contains(`"job":1,`)
 }
-
-const pause_first = `{"type":"pause","member":"ann","job":1}`
-const resume_first = `{"type":"resume","member":"ann","job":1}`
 
 // The state in the job report that answers the line, which has to be all that's sent.
 fn Spooler.state_after(edit self, line: Str) -> protocol.JobState {
@@ -1066,32 +1008,32 @@ fn copy_of(sheet: protocol.Sheet) -> Text {
 
 test "a paused job makes way for others, and goes on from its next copy" {
   var spooler = funded()
-  _ = spooler.say(kiosk, print_whole("ann", 1, `,"copies":3`))
-  _ = spooler.say(kiosk, print_whole("bo", 1, `,"copies":2`))
-  expect copy_of(spooler.sheet_after(desk, desk_hello)) == "job 1 copy 1 1/-"
-  expect spooler.state_after(pause_first) == :pausing
+  _ = spooler.say(kiosk, print("ann", 1, `"copies":3`))
+  _ = spooler.say(kiosk, print("bo", 1, `"copies":2`))
+  expect copy_of(spooler.sheet_after(desk, hello("desk"))) == "job 1 copy 1 1/-"
+  expect spooler.state_after(about_job("pause", "ann", 1)) == :pausing
   expect spooler.first_job() == (:pausing, 0, 3, 0)
 
   expect spooler.print_sheets(desk, printed(1), 2).map(sheet => sheet.job) == [2, 2]
   expect spooler.first_job() == (:paused, 1, 2, 0) and spooler.books.job(1).finished == 1
 
-  expect copy_of(spooler.sheet_after(kiosk, resume_first)) == "job 1 copy 2 1/-"
+  expect copy_of(spooler.sheet_after(kiosk, about_job("resume", "ann", 1))) == "job 1 copy 2 1/-"
   expect spooler.print_sheets(desk, printed(4), 1).map(sheet => sheet.copy_number) == [3]
   expect spooler.first_job() == (:done, 3, 0, 0)
 }
 
 test "a job is pausing until every printer has answered, and then names no holdups" {
   var spooler = funded()
-  _ = spooler.say(kiosk, print_whole("ann", 1, `,"copies":3`))
-  _ = spooler.say(desk, desk_hello)
-  _ = spooler.say(hall, hall_hello)
-  _ = spooler.say(kiosk, pause_first)
+  _ = spooler.say(kiosk, print("ann", 1, `"copies":3`))
+  _ = spooler.say(desk, hello("desk"))
+  _ = spooler.say(hall, hello("hall"))
+  _ = spooler.say(kiosk, about_job("pause", "ann", 1))
   expect spooler.say(desk, printed(1)) == "" and spooler.holdups_of(1) == "pausing: "
-  expect spooler.say(hall, `{"type":"jammed","ticket":2}`) == ""
+  expect spooler.say(hall, jammed(2)) == ""
   expect spooler.first_job() == (:paused, 1, 2, 0) and spooler.holdups_of(1) == "paused: "
-  expect spooler.say(hall, `{"type":"cleared"}`) == ""
+  expect spooler.say(hall, cleared()) == ""
 
-  spooler.receive(kiosk, resume_first)
+  spooler.receive(kiosk, about_job("resume", "ann", 1))
   sent = spooler.take_effects().messages.filter_map(((to, message)) => {
     :sheet(sheet) = message else return none
     (to, sheet.copy_number)
@@ -1102,16 +1044,16 @@ test "a job is pausing until every printer has answered, and then names no holdu
 
 test "a paused job is open until it's canceled, and its member's other jobs carry on" {
   var spooler = funded()
-  _ = spooler.say(kiosk, print_whole("ann", 2))
-  expect spooler.state_after(pause_first) == :paused
-  expect spooler.say(7, wait_first) == ""
-  _ = spooler.say(kiosk, print_whole("ann", 1))
-  expect spooler.sheets_after(desk, desk_hello) == "2: #1 job 2 1/-"
+  _ = spooler.say(kiosk, print("ann", 2))
+  expect spooler.state_after(about_job("pause", "ann", 1)) == :paused
+  expect spooler.say(7, about_job("wait", "ann", 1)) == ""
+  _ = spooler.say(kiosk, print("ann", 1))
+  expect spooler.sheets_after(desk, hello("desk")) == "2: #1 job 2 1/-"
   expect spooler.say(desk, printed(1)) == ""
 
-  expect spooler.reports_after(kiosk, cancel_first) == [(kiosk, 1), (7, 1)]
+  expect spooler.reports_after(kiosk, about_job("cancel", "ann", 1)) == [(kiosk, 1), (7, 1)]
   expect spooler.first_job() == (:canceled, 0, 0, 2)
-  expect spooler.state_after(resume_first) == :canceled
+  expect spooler.state_after(about_job("resume", "ann", 1)) == :canceled
 }
 
 // Says the line, which has to change nothing.
@@ -1126,67 +1068,72 @@ fn Spooler.state_despite(edit self, line: Str) -> protocol.JobState {
 
 test "a job whose last sheet is answered for while it's pausing is done, or has failed" {
   var spooler = funded()
-  _ = spooler.say(kiosk, print_whole("ann", 1))
-  _ = spooler.say(desk, desk_hello)
-  expect spooler.state_after(pause_first) == :pausing
-  expect spooler.state_despite(pause_first) == :pausing
+  _ = spooler.say(kiosk, print("ann", 1))
+  _ = spooler.say(desk, hello("desk"))
+  expect spooler.state_after(about_job("pause", "ann", 1)) == :pausing
+  expect spooler.state_despite(about_job("pause", "ann", 1)) == :pausing
 
   comes_out = each(true, false)
   _ = spooler.say(desk, if comes_out { printed(1) } else { unprintable(1, "torn") })
   ending: protocol.JobState = if comes_out { :done } else { :failed }
   expect spooler.first_job() == if comes_out { (ending, 1, 0, 0) } else { (ending, 0, 0, 1) }
-  for line in [pause_first, resume_first] { expect spooler.state_despite(line) == ending }
+  for line in [about_job("pause", "ann", 1), about_job("resume", "ann", 1)] {
+    expect spooler.state_despite(line) == ending
+  }
 }
 
 test "a resume with no pause changes nothing, and nor does either once a job is stopped" {
   var spooler = at_two_printers()
-  expect spooler.state_despite(resume_first) == :printing
-  if each(true, false) { _ = spooler.say(kiosk, pause_first) }
+  expect spooler.state_despite(about_job("resume", "ann", 1)) == :printing
+  if each(true, false) { _ = spooler.say(kiosk, about_job("pause", "ann", 1)) }
 
   fails_first = each(true, false)
-  _ = spooler.say(desk, if fails_first { unprintable(1, "torn") } else { cancel_first })
-  for line in [pause_first, resume_first] {
+  _ = spooler.say(
+    desk,
+    if fails_first { unprintable(1, "torn") } else { about_job("cancel", "ann", 1) },
+  )
+  for line in [about_job("pause", "ann", 1), about_job("resume", "ann", 1)] {
     expect spooler.state_despite(line) == if fails_first { :failing } else { :canceling }
   }
 }
 
 test "a pause and a resume neither repeat a sheet nor win a turn, and only their member may ask" {
   var spooler = funded()
-  _ = spooler.say(kiosk, print_whole("ann", 1, `,"copies":2`))
-  _ = spooler.say(kiosk, print_whole("bo", 1))
-  _ = spooler.say(desk, desk_hello)
-  expect spooler.state_after(pause_first) == :pausing
-  expect spooler.refusal(kiosk, `{"type":"resume","member":"bo","job":1}`) == :unknown_job
-  expect spooler.state_after(resume_first) == :printing
+  _ = spooler.say(kiosk, print("ann", 1, `"copies":2`))
+  _ = spooler.say(kiosk, print("bo", 1))
+  _ = spooler.say(desk, hello("desk"))
+  expect spooler.state_after(about_job("pause", "ann", 1)) == :pausing
+  expect spooler.refusal(kiosk, about_job("resume", "bo", 1)) == :unknown_job
+  expect spooler.state_after(about_job("resume", "ann", 1)) == :printing
   expect spooler.print_sheets(desk, printed(1), 2).map(sheet => copy_of(sheet))
     == ["job 2 copy 1 1/-", "job 1 copy 2 1/-"]
 
-  expect spooler.refusal(kiosk, `{"type":"pause","member":"bo","job":1}`) == :unknown_job
-  expect spooler.refusal(kiosk, own_job_line("resume", 9)) == :unknown_job
+  expect spooler.refusal(kiosk, about_job("pause", "bo", 1)) == :unknown_job
+  expect spooler.refusal(kiosk, about_job("resume", "ann", 9)) == :unknown_job
 }
 
 test "a pause lets a half-printed copy finish, even through a jam, so nothing lands inside it" {
   var spooler = under_way()
-  _ = spooler.say(kiosk, print_whole("bo", 1))
-  expect spooler.state_after(pause_first) == :pausing
+  _ = spooler.say(kiosk, print("bo", 1))
+  expect spooler.state_after(about_job("pause", "ann", 1)) == :pausing
   expect spooler.sheets_after(desk, printed(1)) == "2: #2 job 1 3/4"
-  expect spooler.say(desk, `{"type":"jammed","ticket":2}`) == ""
+  expect spooler.say(desk, jammed(2)) == ""
   expect spooler.holdups_of(1) == "pausing: desk jammed"
-  expect spooler.print_sheets(desk, `{"type":"cleared"}`, 3).map(sheet => copy_of(sheet))
+  expect spooler.print_sheets(desk, cleared(), 3).map(sheet => copy_of(sheet))
     == ["job 1 copy 1 3/4", "job 1 copy 1 5/-", "job 2 copy 1 1/-"]
   expect spooler.first_job() == (:paused, 5, 5, 0)
 }
 
 test "a pausing job's first sheet isn't sent again, even to a printer that could print it" {
   var spooler = under_way()
-  _ = spooler.say(kiosk, print_whole("bo", 1))
-  _ = spooler.say(kiosk, pause_first)
+  _ = spooler.say(kiosk, print("bo", 1))
+  _ = spooler.say(kiosk, about_job("pause", "ann", 1))
   if each(true, false) {
-    expect spooler.sheets_after(desk, `{"type":"empty","tray":"1","ticket":1}`) == "2: #2 job 2 1/-"
+    expect spooler.sheets_after(desk, empty("1", 1)) == "2: #2 job 2 1/-"
   } else {
     spooler.disconnect(desk)
     expect spooler.holdups_of(1) == "pausing: desk offline"
-    expect spooler.sheets_after(8, desk_hello) == "8: #2 job 2 1/-"
+    expect spooler.sheets_after(8, hello("desk")) == "8: #2 job 2 1/-"
   }
 
   expect spooler.first_job() == (:paused, 0, 10, 0)
@@ -1194,25 +1141,26 @@ test "a pausing job's first sheet isn't sent again, even to a printer that could
 
 test "a printer that's held for a paused job's copy stays held, and gets it back on the resume" {
   var held = with_desk_held()
-  _ = held.say(kiosk, print_whole("bo", 1))
-  expect held.state_after(pause_first) == :paused and held.holdups_of(1) == "paused: "
+  _ = held.say(kiosk, print("bo", 1))
+  expect held.state_after(about_job("pause", "ann", 1)) == :paused
+    and held.holdups_of(1) == "paused: "
 
   var spooler = Spooler.new(samples.three_printers(), held.books)
-  expect spooler.sheets_after(desk, desk_hello_after(2)) == ""
+  expect spooler.sheets_after(desk, hello("desk", 2)) == ""
   expect spooler.holdups_of(2) == "waiting: desk held, hall offline"
-  expect spooler.sheets_after(hall, hall_hello) == "3: #4 job 2 1/-"
+  expect spooler.sheets_after(hall, hello("hall")) == "3: #4 job 2 1/-"
   expect spooler.say(hall, printed(4)) == "" and spooler.first_job() == (:paused, 4, 4, 0)
-  expect spooler.sheets_after(kiosk, resume_first) == "2: #5 job 1 5/6"
+  expect spooler.sheets_after(kiosk, about_job("resume", "ann", 1)) == "2: #5 job 1 5/6"
 }
 
 test "a resume's answer doesn't call a printer held that's about to go on with the job" {
   var held = with_desk_held()
-  _ = held.say(kiosk, pause_first)
+  _ = held.say(kiosk, about_job("pause", "ann", 1))
   is_restored = each(true, false)
   config = if is_restored { samples.three_printers() } else { with_one_sided_desk() }
   var spooler = Spooler.new(config, held.books)
-  _ = spooler.say(desk, desk_hello_after(2))
-  answer = spooler.say(kiosk, resume_first)
+  _ = spooler.say(desk, hello("desk", 2))
+  answer = spooler.say(kiosk, about_job("resume", "ann", 1))
   expect answer.contains(`"holdups":[]`) == is_restored
   expect answer.contains(`"type":"sheet"`) == is_restored
 }
@@ -1220,12 +1168,13 @@ test "a resume's answer doesn't call a printer held that's about to go on with t
 test "a pausing job whose printer is retired is paused, and goes on at another when it's resumed" {
   var before = under_way(), smaller = samples.three_printers()
   _ = before.say(desk, printed(1))
-  _ = before.say(kiosk, pause_first)
+  _ = before.say(kiosk, about_job("pause", "ann", 1))
   _ = smaller.printers.swap_remove("desk")
 
   var spooler = Spooler.new(smaller, before.books)
-  expect spooler.sheets_after(hall, hall_hello) == "" and spooler.first_job() == (:paused, 2, 8, 0)
-  expect spooler.sheets_after(kiosk, resume_first) == "3: #3 job 1 3/4"
+  expect spooler.sheets_after(hall, hello("hall")) == ""
+    and spooler.first_job() == (:paused, 2, 8, 0)
+  expect spooler.sheets_after(kiosk, about_job("resume", "ann", 1)) == "3: #3 job 1 3/4"
 }
 
 // The sample config without these printers, and with a new one, front, that's just like desk.
@@ -1237,40 +1186,39 @@ fn with_front_instead_of(retired: [Str]) -> Site {
 }
 
 const newcomer = 4
-const front_hello = `{"type":"hello","printer":"front","last_printed":0}`
 
 test "a printer that has confirmed a sheet before leaves a retired one's copy until its turn" {
   var before = funded()
-  _ = before.say(kiosk, print_whole("ann", 1, `,"color":true`))
-  _ = before.print_sheets(hall, hall_hello, 1)
+  _ = before.say(kiosk, print("ann", 1, `"color":true`))
+  _ = before.print_sheets(hall, hello("hall"), 1)
   before.disconnect(hall)
-  _ = before.say(kiosk, print_whole("ann", 3))
-  _ = before.say(kiosk, print_whole("bo", 1))
-  _ = before.say(desk, desk_hello)
+  _ = before.say(kiosk, print("ann", 3))
+  _ = before.say(kiosk, print("bo", 1))
+  _ = before.say(desk, hello("desk"))
   _ = before.say(desk, printed(2))
 
   var spooler = Spooler.new(with_front_instead_of(["desk"]), before.books)
-  expect spooler.print_sheets(hall, hall_hello_after_first, 3).map(sheet => copy_of(sheet))
+  expect spooler.print_sheets(hall, hello("hall", 1), 3).map(sheet => copy_of(sheet))
     == ["job 3 copy 1 1/-", "job 2 copy 1 2/-", "job 2 copy 1 3/-"]
 }
 
 test "a new printer takes the half-printed copy, and not another that its job had handed back" {
   var before = at_two_printers()
-  _ = before.say(kiosk, print_whole("bo", 1))
+  _ = before.say(kiosk, print("bo", 1))
   _ = before.say(desk, printed(1))
 
   var spooler = Spooler.new(with_front_instead_of(["desk", "hall"]), before.books)
-  expect copy_of(spooler.sheet_after(newcomer, front_hello)) == "job 1 copy 1 2/-"
+  expect copy_of(spooler.sheet_after(newcomer, hello("front"))) == "job 1 copy 1 2/-"
   expect copy_of(spooler.sheet_after(newcomer, printed(4))) == "job 2 copy 1 1/-"
 }
 
 // Desk and hall were retired with a page out of Ann's jobs 1 and 2. Bo's job 3 is waiting.
 fn with_two_copies_left() -> Spooler {
   var before = funded()
-  for _ in 0..2 { _ = before.say(kiosk, print_whole("ann", 2)) }
-  _ = before.say(desk, desk_hello)
-  _ = before.say(hall, hall_hello)
-  _ = before.say(kiosk, print_whole("bo", 1))
+  for _ in 0..2 { _ = before.say(kiosk, print("ann", 2)) }
+  _ = before.say(desk, hello("desk"))
+  _ = before.say(hall, hello("hall"))
+  _ = before.say(kiosk, print("bo", 1))
   _ = before.say(hall, printed(2))
   _ = before.say(desk, printed(1))
   Spooler.new(with_front_instead_of(["desk", "hall"]), before.books)
@@ -1279,24 +1227,24 @@ fn with_two_copies_left() -> Spooler {
 test "a new printer takes the lowest-numbered job's copy that it can, as its member's turn" {
   var spooler = with_two_copies_left()
   if each(true, false) {
-    expect spooler.print_sheets(newcomer, front_hello, 3).map(sheet => sheet.job) == [1, 3, 2]
+    expect spooler.print_sheets(newcomer, hello("front"), 3).map(sheet => sheet.job) == [1, 3, 2]
   } else {
-    _ = spooler.say(kiosk, pause_first)
-    expect spooler.print_sheets(newcomer, front_hello, 2).map(sheet => sheet.job) == [2, 3]
+    _ = spooler.say(kiosk, about_job("pause", "ann", 1))
+    expect spooler.print_sheets(newcomer, hello("front"), 2).map(sheet => sheet.job) == [2, 3]
   }
 }
 
 test "a member doesn't get two turns in a row at a new printer, even if the first printed nothing" {
   var spooler = with_two_copies_left()
-  expect spooler.sheets_after(newcomer, front_hello) == "4: #5 job 1 2/-"
+  expect spooler.sheets_after(newcomer, hello("front")) == "4: #5 job 1 2/-"
   expect spooler.sheets_after(newcomer, unprintable(5, "torn")) == "4: #6 job 3 1/-"
 }
 
 test "a new printer that's left out of the config for a while takes the same copy again" {
   var before = with_two_copies_left()
-  _ = before.say(newcomer, front_hello)
+  _ = before.say(newcomer, hello("front"))
   retired = Spooler.new(with_front_instead_of(["desk", "hall", "front"]), before.books)
 
   var spooler = Spooler.new(before.site, retired.books)
-  expect spooler.sheets_after(newcomer, front_hello) == "4: #6 job 1 2/-"
+  expect spooler.sheets_after(newcomer, hello("front")) == "4: #6 job 1 2/-"
 }
