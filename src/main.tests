@@ -4,6 +4,7 @@ import net
 import streams { LineReader }
 import tasks
 import server/scenarios { CommandResult, HostProcess, becomes_true, run_command, start_command }
+import ./lines { about_job, cleared, credit, hello, jammed, print, printed, status, unprintable }
 import ./protocol { Outgoing }
 import ./samples
 
@@ -17,6 +18,17 @@ fn start_worker() -> HostProcess {
   process = start_command(serve_line)
   expect becomes_true(10s, () => process.stderr().contains("ready"))
   process
+}
+
+// Cuts the power, and starts the worker again with this config, or else with the same one.
+fn restart_worker(config: [u8]? = none) -> HostProcess {
+  scenarios.power_loss()
+  if config is some(changed) { scenarios.write_file("site.json", changed) }
+  start_worker()
+}
+
+fn dearer_config() -> List<u8> {
+  samples.config.replace(`"mono": 1, "color": 4`, `"mono": 2, "color": 10`)
 }
 
 type Peer { socket: net.Conn, lines: LineReader = LineReader.new(1 << 20) }
@@ -38,8 +50,7 @@ fn Peer.ask(edit self, line: Str) -> Outgoing? {
 
 fn connect_printer(name: Str, last_printed: Int = 0) -> Peer {
   var printer = connect()
-  hello = json.object().put("type", "hello").put("printer", name).put("last_printed", last_printed)
-  expect printer.ask(hello.finish()) == :welcome
+  expect printer.ask(hello(name, last_printed)) == :welcome
   printer
 }
 
@@ -48,35 +59,28 @@ fn Peer.next_sheet(edit self) -> protocol.Sheet {
   sheet
 }
 
-fn Peer.report(self, kind: Str, sheet: protocol.Sheet) {
-  @say(json.object().put("type", kind).put("ticket", sheet.ticket).finish())
-}
+fn Peer.confirm(self, sheet: protocol.Sheet) { @say(printed(sheet.ticket)) }
 
-const credit_ann = `{"type":"credit","member":"ann","credits":100}`
-const status_ann = `{"type":"status","member":"ann"}`
-const wait_ann = `{"type":"wait","member":"ann","job":1}`
-
-const print_ann = `{"type":"print","member":"ann","document":"d.pdf","document_pages":3,`
-  + `"paper":"a4","two_sided":true,"copies":2}`
+fn Peer.jam_on(self, sheet: protocol.Sheet) { @say(jammed(sheet.ticket)) }
 
 test "two printers share a job, and one's jam doesn't stop the other" with scenarios {
   with_site(() => {
     process = start_worker()
     var kiosk = connect(), desk = connect_printer("desk"), hall = connect_printer("hall")
-    _ = kiosk.ask(credit_ann)
-    _ = kiosk.ask(print_ann)
+    _ = kiosk.ask(credit("ann", 100))
+    _ = kiosk.ask(print("ann", 3, `"two_sided":true,"copies":2`))
 
-    desk.report("printed", desk.next_sheet())
-    desk.report("jammed", desk.next_sheet())
-    for _ in 0..2 { hall.report("printed", hall.next_sheet()) }
-    desk.say(`{"type":"cleared"}`)
+    desk.confirm(desk.next_sheet())
+    desk.jam_on(desk.next_sheet())
+    for _ in 0..2 { hall.confirm(hall.next_sheet()) }
+    desk.say(cleared())
     last = desk.next_sheet()
     expect last.front == 3 and last.back is none
-    desk.report("printed", last)
+    desk.confirm(last)
 
-    expect kiosk.ask(wait_ann) is some(:job(job)) and job.state is :done
+    expect kiosk.ask(about_job("wait", "ann", 1)) is some(:job(job)) and job.state is :done
     expect process.stderr().contains("printer desk is jammed")
-    some(:account(account)) = kiosk.ask(status_ann) else panic("expected an account")
+    some(:account(account)) = kiosk.ask(status("ann")) else panic("expected an account")
     expect (account.available, account.reserved, account.spent) == (94, 0, 6)
     expect account.jobs[0].trays
         .map(pile => "{pile.printer} {pile.tray} {pile.sheets}")
@@ -90,12 +94,13 @@ test "lines may come in pieces, and one that's too long is refused alone" with s
   with_site(() => {
     _ = start_worker()
     var kiosk = connect(), other = connect()
-    kiosk.socket.add(credit_ann[..9])
-    expect other.ask(status_ann) is some(:refused(_))
-    expect kiosk.ask(credit_ann[9..]) is some(:account(_))
+    line = credit("ann", 100)
+    kiosk.socket.add(line[..9])
+    expect other.ask(status("ann")) is some(:refused(_))
+    expect kiosk.ask(line[9..]) is some(:account(_))
     expect kiosk.ask("x".repeat(2 << 20)) is some(:refused(refused))
       and refused.message.contains("1 MiB")
-    expect kiosk.ask(status_ann) is some(:account(_))
+    expect kiosk.ask(status("ann")) is some(:account(_))
   })
 }
 
@@ -116,7 +121,7 @@ test "the worker won't start with a bad config, or beside another" with scenario
 
     _ = start_worker()
     expect run_command(serve_line).exit_code == 2
-    expect connect().ask(credit_ann) is some(:account(_))
+    expect connect().ask(credit("ann", 100)) is some(:account(_))
   })
 }
 
@@ -124,20 +129,18 @@ test "after a power cut, a sheet that came out meanwhile is charged once" with s
   with_site(() => {
     _ = start_worker()
     var kiosk = connect(), desk = connect_printer("desk")
-    _ = kiosk.ask(credit_ann)
-    _ = kiosk.ask(print_ann)
-    desk.report("printed", desk.next_sheet())
+    _ = kiosk.ask(credit("ann", 100))
+    _ = kiosk.ask(print("ann", 3, `"two_sided":true,"copies":2`))
+    desk.confirm(desk.next_sheet())
     unanswered = desk.next_sheet()
 
-    scenarios.power_loss()
-    scenarios.write_file("site.json", samples.config.replace(`"mono": 1`, `"mono": 7`))
-    _ = start_worker()
+    _ = restart_worker(samples.config.replace(`"mono": 1`, `"mono": 7`))
     desk = connect_printer("desk", last_printed: unanswered.ticket)
     next = desk.next_sheet()
     expect (next.ticket, next.copy_number, next.sheet) == (unanswered.ticket + 1, 2, 1)
 
     // The job keeps the price that it was accepted at.
-    some(:account(account)) = connect().ask(status_ann) else panic("expected an account")
+    some(:account(account)) = connect().ask(status("ann")) else panic("expected an account")
     expect (account.available, account.reserved, account.spent) == (94, 3, 3)
   })
 }
@@ -147,12 +150,12 @@ test "a worker that can't save stops without answering" with scenarios {
     process = start_worker()
     var kiosk = connect()
     scenarios.set_disk_fault(:full)
-    expect (kiosk.ask(credit_ann) catch _ { none }) is none
+    expect (kiosk.ask(credit("ann", 100)) catch _ { none }) is none
     expect process.wait_for_exit(1m) == 2
 
     scenarios.set_disk_fault(:ok)
     _ = start_worker()
-    expect connect().ask(status_ann) is some(:refused(_))
+    expect connect().ask(status("ann")) is some(:refused(_))
   })
 }
 
@@ -176,7 +179,7 @@ test "a member's commands, from credit to receipt" with scenarios {
     expect printq("cancel ann 1").stdout.contains("canceling")
     expect waiting.wait_for_exit(5m) is none
 
-    hall.report("printed", sheet)
+    hall.confirm(sheet)
     receipt = "job 1, menu.pdf: canceled, 0 of 2 copies\n"
       + "  credits: 16 charged, 0 reserved, 32 returned\n  hall, tray left: 1 sheet\n"
     expect waiting.wait_for_exit(1m) == 0 and waiting.stdout() == receipt
@@ -238,17 +241,14 @@ test "a booklet keeps both its prices through a restart, and a quote has the new
     var hall = connect_printer("hall")
     outer = hall.next_sheet()
     expect outer.front_pages == [8, 1] and outer.back_pages == [2, 7] and not outer.color
-    hall.report("printed", outer)
+    hall.confirm(outer)
     _ = hall.next_sheet()
 
-    scenarios.power_loss()
-    dearer = samples.config.replace(`"mono": 1, "color": 4`, `"mono": 2, "color": 10`)
-    scenarios.write_file("site.json", dearer)
-    _ = start_worker()
+    _ = restart_worker(dearer_config())
     hall = connect_printer("hall", last_printed: outer.ticket)
     inner = hall.next_sheet()
     expect inner.front_pages == [6, 3] and inner.back_pages == [4, 5] and inner.color_side == :back
-    hall.report("printed", inner)
+    hall.confirm(inner)
     expect printq("wait ann 1").stdout.contains(" 7 charged, 0 reserved, 0 returned")
     expect printq("quote {options}").stdout
       == "16 credits for 2 sheets\n  sides: 3 black and white, 1 color\n"
@@ -261,8 +261,8 @@ test "a member sees that their printer is jammed, and then that it has gone away
     _ = printq("credit ann 50")
     _ = printq("print ann d --document-pages 2 --paper a4")
     var desk = connect_printer("desk")
-    desk.report("printed", desk.next_sheet())
-    desk.report("jammed", desk.next_sheet())
+    desk.confirm(desk.next_sheet())
+    desk.jam_on(desk.next_sheet())
     expect becomes_true(10s, () => printq("status ann").stdout.ends_with("  desk is jammed\n"))
 
     _ = take desk
@@ -277,14 +277,12 @@ test "members and staff are told that a printer is held, until its config is res
     for member in ["ann", "bo"] { _ = printq("credit {member} 100") }
     _ = printq("print ann d --document-pages 8 --paper a4 --two-sided")
     var desk = connect_printer("desk")
-    for _ in 0..2 { desk.report("printed", desk.next_sheet()) }
+    for _ in 0..2 { desk.confirm(desk.next_sheet()) }
     _ = desk.next_sheet()
 
-    scenarios.power_loss()
     var lesser = samples.three_printers()
     lesser.printers["desk"].two_sided = false
-    scenarios.write_file("site.json", json.encode(lesser))
-    process = start_worker()
+    process = restart_worker(json.encode(lesser))
     desk = connect_printer("desk", last_printed: 2)
     _ = printq("print bo d --document-pages 1 --paper a4")
     for member in ["ann", "bo"] {
@@ -294,16 +292,9 @@ test "members and staff are told that a printer is held, until its config is res
 
     expect process.stderr().contains("printer desk is held for an unfinished copy of job 1 by ann")
 
-    scenarios.power_loss()
-    scenarios.write_file("site.json", samples.config)
-    _ = start_worker()
+    _ = restart_worker(samples.config)
     desk = connect_printer("desk", last_printed: 2)
-    for expected in [(1, 5), (1, 7), (2, 1)] {
-      sheet = desk.next_sheet()
-      expect (sheet.job, sheet.front) == expected
-      desk.report("printed", sheet)
-    }
-
+    desk.expect_to_print([(1, 5), (1, 7), (2, 1)])
     expect printq("wait ann 1").stdout.contains("8 charged")
     expect printq("wait bo 2").stdout.contains("1 charged")
   })
@@ -321,7 +312,7 @@ fn Peer.expect_to_print(edit self, pages: [(Int, Int)]) {
   for (job, page) in pages {
     sheet = @next_sheet()
     expect sheet.job == job and sheet.front == page
-    @report("printed", sheet)
+    @confirm(sheet)
   }
 }
 
@@ -333,10 +324,10 @@ test "a job that jams three times is logged and makes way, even after a restart"
     for jams in 1..=3 {
       sheet = desk.next_sheet()
       expect (sheet.job, sheet.front) == (1, 1)
-      desk.report("jammed", sheet)
+      desk.jam_on(sheet)
       desk.expect_no_sheet()
       expect process.stderr().contains("job 1 by ann") == (jams == 3)
-      if jams < 3 { desk.say(`{"type":"cleared"}`) }
+      if jams < 3 { desk.say(cleared()) }
     }
 
     expect process.stderr()
@@ -345,10 +336,9 @@ test "a job that jams three times is logged and makes way, even after a restart"
       .contains("waiting, 0 of 1 copy\n  credits: 0 charged, 3 reserved")
 
     if each(true, false) {
-      desk.say(`{"type":"cleared"}`)
+      desk.say(cleared())
     } else {
-      scenarios.power_loss()
-      _ = start_worker()
+      _ = restart_worker()
       desk = connect_printer("desk")
     }
 
@@ -366,24 +356,16 @@ test "a printer that's renamed in mid-copy finishes that copy first" with scenar
     desk.expect_to_print([(1, 1)])
     expect desk.next_sheet().ticket == 2
 
-    scenarios.power_loss()
-    scenarios.write_file("site.json", samples.config.replace(`"desk"`, `"front"`))
-    _ = start_worker()
+    _ = restart_worker(samples.config.replace(`"desk"`, `"front"`))
     var front = connect_printer("front", last_printed: 2)
     front.expect_to_print([(1, 2), (1, 3), (2, 1)])
     _ = printq("wait bo 2")
 
-    scenarios.power_loss()
-    _ = start_worker()
+    _ = restart_worker()
     expect printq("wait ann 1").stdout.ends_with(
       " 3 charged, 0 reserved, 0 returned\n  desk, tray top: 1 sheet\n  front, tray top: 2 sheets\n"
     )
   })
-}
-
-fn Peer.report_unprintable(self, sheet: protocol.Sheet, reason: Str) {
-  report = json.object().put("type", "unprintable").put("ticket", sheet.ticket)
-  @say(report.put("reason", reason).finish())
 }
 
 test "a job that can't be printed makes way, and its receipt says why for good" with scenarios {
@@ -394,8 +376,8 @@ test "a job that can't be printed makes way, and its receipt says why for good" 
     _ = printq("print bo d --document-pages 1 --paper a4")
     waiting = start_command("-d queue wait ann 1")
     var desk = connect_printer("desk")
-    desk.report("printed", desk.next_sheet())
-    desk.report_unprintable(desk.next_sheet(), "it has only 1 page")
+    desk.confirm(desk.next_sheet())
+    desk.say(unprintable(desk.next_sheet().ticket, "it has only 1 page"))
     expect desk.next_sheet().job == 2
 
     receipt = """
@@ -406,8 +388,7 @@ test "a job that can't be printed makes way, and its receipt says why for good" 
 
       """
     expect waiting.wait_for_exit(1m) == 0 and waiting.stdout() == receipt
-    scenarios.power_loss()
-    _ = start_worker()
+    _ = restart_worker()
     expect printq("wait ann 1") == CommandResult { stdout: receipt }
   })
 }
@@ -420,14 +401,14 @@ test "a failure is a job's last line, whole, and has no control characters" with
     var desk = connect_printer("desk"), hall = connect_printer("hall")
     _ = hall.next_sheet()
     _ = take hall
-    desk.report_unprintable(desk.next_sheet(), "a\nb\u{1B}[2J ")
+    desk.say(unprintable(desk.next_sheet().ticket, "a\nb\u{1B}[2J "))
     ending = "  hall is offline\n  desk can't print it: a\u{FFFD}b\u{FFFD}[2J \n"
     expect becomes_true(10s, () => printq("status ann").stdout.ends_with(ending))
   })
 }
 
 // Fails unless the worker has nothing to send before its answer to a status.
-fn Peer.expect_no_sheet(edit self) { expect @ask(status_ann) is some(:account(_)) }
+fn Peer.expect_no_sheet(edit self) { expect @ask(status("ann")) is some(:account(_)) }
 
 test "a member pauses a job, and nothing is printed until they resume it" with scenarios {
   with_site(() => {
@@ -442,12 +423,7 @@ test "a member pauses a job, and nothing is printed until they resume it" with s
     var desk = connect_printer("desk")
     desk.expect_no_sheet()
     expect printq("resume ann 1").exit_code == 0
-    for page in 1..=3 {
-      sheet = desk.next_sheet()
-      expect sheet.front == page
-      desk.report("printed", sheet)
-    }
-
+    desk.expect_to_print([(1, 1), (1, 2), (1, 3)])
     expect printq("wait ann 1").stdout.contains(" 3 charged, 0 reserved, 0 returned")
   })
 }
@@ -460,17 +436,14 @@ test "a pause lasts through a restart, and its job keeps its prices" with scenar
     expect printq("print ann d {options}").stdout.contains(" 10 reserved")
     _ = printq("pause ann 1")
 
-    scenarios.power_loss()
-    dearer = samples.config.replace(`"mono": 1, "color": 4`, `"mono": 2, "color": 10`)
-    scenarios.write_file("site.json", dearer)
-    _ = start_worker()
+    _ = restart_worker(dearer_config())
     var hall = connect_printer("hall")
     hall.expect_no_sheet()
     expect printq("status ann").stdout
       .ends_with("paused, 0 of 2 copies\n  credits: 0 charged, 10 reserved, 0 returned\n")
 
     _ = printq("resume ann 1")
-    for _ in 0..2 { hall.report("printed", hall.next_sheet()) }
+    for _ in 0..2 { hall.confirm(hall.next_sheet()) }
     expect printq("wait ann 1").stdout.contains("done, 2 of 2 copies\n  credits: 10 charged,")
   })
 }
@@ -479,7 +452,7 @@ test "pauses and resumes that race with a printer don't change what comes out" w
   with_site(() => {
     _ = start_worker()
     _ = printq("credit ann 100")
-    _ = connect().ask(print_ann)
+    _ = connect().ask(print("ann", 3, `"two_sided":true,"copies":2`))
     outputs = simulate(only: [], () => tasks.map_index(3, task => {
       var output = List<protocol.Sheet>(), has_jammed = false
       if task == 0 {
@@ -522,8 +495,8 @@ test "jobs that are sent at the same time can't overdraw an account" with scenar
 
 // A wait that's accepted gets no answer yet, so the next one is the status's.
 fn Peer.start_waiting(edit self) {
-  @say(wait_ann)
-  expect @ask(status_ann) is some(:account(_))
+  @say(about_job("wait", "ann", 1))
+  expect @ask(status("ann")) is some(:account(_))
 }
 
 fn connect_waiter() -> Peer {
@@ -548,7 +521,7 @@ test "only 500 connections may wait, and a printer still gets in to end their jo
     waiters.push(connect_waiter())
 
     var desk = connect_printer("desk")
-    desk.report("printed", desk.next_sheet())
+    desk.confirm(desk.next_sheet())
     for edit waiter in waiters {
       expect waiter.hear() is some(:job(job)) and job.state is :done
     }
@@ -567,9 +540,8 @@ test "a refused wait ends its connection after the answers so far, unless it's a
     for _ in 0..500 { waiters.push(connect_waiter()) }
 
     var late = connect()
-    late.say(
-      [`{"type":"wait","member":"ann","job":9}`, status_ann, wait_ann, credit_ann].join("\n")
-    )
+    (bad_wait, good_wait) = (about_job("wait", "ann", 9), about_job("wait", "ann", 1))
+    late.say([bad_wait, status("ann"), good_wait, credit("ann", 100)].join("\n"))
     expect late.hear() is some(:refused(refused)) and refused.reason is :unknown_job
     expect late.hear() is some(:account(_))
     expect late.hear() is some(:refused(refused)) and refused.reason is :too_many_waits
@@ -577,8 +549,9 @@ test "a refused wait ends its connection after the answers so far, unless it's a
 
     var desk = connect_printer("desk")
     sheet = desk.next_sheet()
-    expect desk.ask(wait_ann) is some(:refused(refused)) and refused.reason is :too_many_waits
-    desk.report("printed", sheet)
+    expect desk.ask(about_job("wait", "ann", 1)) is some(:refused(refused))
+      and refused.reason is :too_many_waits
+    desk.confirm(sheet)
     expect waiters[0].hear() is some(:job(job)) and job.state is :done
     expect printq("status ann").stdout.starts_with("ann: 99 available")
   })
@@ -588,16 +561,15 @@ test "a refused wait ends its connection after the answers so far, unless it's a
 // once.
 fn run_desk(edit output: List<protocol.Sheet>, edit has_jammed: Bool) {
   var desk = connect()
-  last_printed = output.last()?.ticket else 0
-  desk.say(json.encode(protocol.Incoming.hello(protocol.Hello { printer: "desk", last_printed })))
+  desk.say(hello("desk", last_printed: output.last()?.ticket else 0))
   while desk.hear() is some(message) {
     :sheet(sheet) = message else continue
     if output.size == 1 and not replace(edit has_jammed, true) {
-      desk.report("jammed", sheet)
-      desk.say(`{"type":"cleared"}`)
+      desk.jam_on(sheet)
+      desk.say(cleared())
     } else {
       output.push(sheet)
-      desk.report("printed", sheet)
+      desk.confirm(sheet)
     }
   }
 }
@@ -607,11 +579,11 @@ test "whenever the worker or its disk fails, each sheet is printed and paid for 
   set_time_limit(120s)
   with_site(() => {
     var process = start_worker(), output = List<protocol.Sheet>(), has_jammed = false
-    credit = "credit ann 100 --key c"
-    print = "print ann d --document-pages 3 --paper a4 --two-sided --copies 2 --key p"
+    top_up = "credit ann 100 --key c"
+    order = "print ann d --document-pages 3 --paper a4 --two-sided --copies 2 --key p"
     simulate(() => {
-      _ = printq(credit)
-      _ = printq(print)
+      _ = printq(top_up)
+      _ = printq(order)
       run_desk(edit output, edit has_jammed) catch _ {}
     })
 
@@ -619,7 +591,7 @@ test "whenever the worker or its disk fails, each sheet is printed and paid for 
     process.signal(:kill)
     _ = process.wait_for_exit(1m)
     process = start_worker()
-    expect printq(credit).exit_code == 0 and printq(print).exit_code == 0
+    expect printq(top_up).exit_code == 0 and printq(order).exit_code == 0
     run_desk(edit output, edit has_jammed) catch _ {}
 
     expect output.map(sheet => (sheet.copy_number, sheet.sheet)) == [(1, 1), (1, 2), (2, 1), (2, 2)]
