@@ -8,6 +8,8 @@ import ./lines { about_job, cleared, credit, hello, jammed, print, printed, stat
 import ./protocol { Outgoing }
 import ./samples
 
+// Helpers for the worker and its commands
+
 const serve_line = "-d queue serve --config site.json"
 
 fn with_site(scene: fn()) {
@@ -31,6 +33,17 @@ fn dearer_config() -> List<u8> {
   samples.config.replace(`"mono": 1, "color": 4`, `"mono": 2, "color": 10`)
 }
 
+fn printq(arguments: Str) -> CommandResult { run_command("-d queue {arguments}") }
+
+// Ann has ordered three pages, and then Bo one.
+fn queue_ann_and_bo() {
+  for member in ["ann", "bo"] { _ = printq("credit {member} 100") }
+  _ = printq("print ann a.pdf --document-pages 3 --paper a4")
+  _ = printq("print bo b.pdf --document-pages 1 --paper a4")
+}
+
+// Helpers for kiosks and printers
+
 type Peer { socket: net.Conn, lines: LineReader = LineReader.new(1 << 20) }
 
 fn connect() -> Peer { Peer { socket: net.connect_at("queue/socket") } }
@@ -48,6 +61,18 @@ fn Peer.ask(edit self, line: Str) -> Outgoing? {
   @hear()
 }
 
+// A wait that's accepted gets no answer yet, so the next one is the status's.
+fn Peer.start_waiting(edit self) {
+  @say(about_job("wait", "ann", 1))
+  expect @ask(status("ann")) is some(:account(_))
+}
+
+fn connect_waiter() -> Peer {
+  var waiter = connect()
+  waiter.start_waiting()
+  waiter
+}
+
 fn connect_printer(name: Str, last_printed: Int = 0) -> Peer {
   var printer = connect()
   expect printer.ask(hello(name, last_printed)) == :welcome
@@ -63,103 +88,36 @@ fn Peer.confirm(self, sheet: protocol.Sheet) { @say(printed(sheet.ticket)) }
 
 fn Peer.jam_on(self, sheet: protocol.Sheet) { @say(jammed(sheet.ticket)) }
 
-test "two printers share a job, and one's jam doesn't stop the other" with scenarios {
-  with_site(() => {
-    process = start_worker()
-    var kiosk = connect(), desk = connect_printer("desk"), hall = connect_printer("hall")
-    _ = kiosk.ask(credit("ann", 100))
-    _ = kiosk.ask(print("ann", 3, `"two_sided":true,"copies":2`))
-
-    desk.confirm(desk.next_sheet())
-    desk.jam_on(desk.next_sheet())
-    for _ in 0..2 { hall.confirm(hall.next_sheet()) }
-    desk.say(cleared())
-    last = desk.next_sheet()
-    expect last.front == 3 and last.back is none
-    desk.confirm(last)
-
-    expect kiosk.ask(about_job("wait", "ann", 1)) is some(:job(job)) and job.state is :done
-    expect process.stderr().contains("printer desk is jammed")
-    some(:account(account)) = kiosk.ask(status("ann")) else panic("expected an account")
-    expect (account.available, account.reserved, account.spent) == (94, 0, 6)
-    expect account.jobs[0].trays
-        .map(pile => "{pile.printer} {pile.tray} {pile.sheets}")
-        .sorted()
-        .join(", ")
-      == "desk top 2, hall left 2"
-  })
+// Confirms the next sheets, which have to be these pages of these jobs.
+fn Peer.expect_to_print(edit self, pages: [(Int, Int)]) {
+  for (job, page) in pages {
+    sheet = @next_sheet()
+    expect sheet.job == job and sheet.front == page
+    @confirm(sheet)
+  }
 }
 
-test "lines may come in pieces, and one that's too long is refused alone" with scenarios {
-  with_site(() => {
-    _ = start_worker()
-    var kiosk = connect(), other = connect()
-    line = credit("ann", 100)
-    kiosk.socket.add(line[..9])
-    expect other.ask(status("ann")) is some(:refused(_))
-    expect kiosk.ask(line[9..]) is some(:account(_))
-    expect kiosk.ask("x".repeat(2 << 20)) is some(:refused(refused))
-      and refused.message.contains("1 MiB")
-    expect kiosk.ask(status("ann")) is some(:account(_))
-  })
+// Fails unless the worker has nothing to send before its answer to a status.
+fn Peer.expect_no_sheet(edit self) { expect @ask(status("ann")) is some(:account(_)) }
+
+// Prints whatever the worker sends, until the worker goes quiet or away. The second sheet jams
+// once.
+fn run_desk(edit output: List<protocol.Sheet>, edit has_jammed: Bool) {
+  var desk = connect()
+  desk.say(hello("desk", last_printed: output.last()?.ticket else 0))
+  while desk.hear() is some(message) {
+    :sheet(sheet) = message else continue
+    if output.size == 1 and not replace(edit has_jammed, true) {
+      desk.jam_on(sheet)
+      desk.say(cleared())
+    } else {
+      output.push(sheet)
+      desk.confirm(sheet)
+    }
+  }
 }
 
-test "a printer's new connection ends its old one" with scenarios {
-  with_site(() => {
-    _ = start_worker()
-    var first = connect_printer("desk")
-    _second = connect_printer("desk")
-    expect (first.hear() catch _ { none }) is none
-  })
-}
-
-test "the worker won't start with a bad config, or beside another" with scenarios {
-  with_site(() => {
-    scenarios.write_file("bad.json", `{"prices":{}}`)
-    result = run_command("-d queue serve --config bad.json")
-    expect result.exit_code == 2 and result.stderr.contains("printers")
-
-    _ = start_worker()
-    expect run_command(serve_line).exit_code == 2
-    expect connect().ask(credit("ann", 100)) is some(:account(_))
-  })
-}
-
-test "after a power cut, a sheet that came out meanwhile is charged once" with scenarios {
-  with_site(() => {
-    _ = start_worker()
-    var kiosk = connect(), desk = connect_printer("desk")
-    _ = kiosk.ask(credit("ann", 100))
-    _ = kiosk.ask(print("ann", 3, `"two_sided":true,"copies":2`))
-    desk.confirm(desk.next_sheet())
-    unanswered = desk.next_sheet()
-
-    _ = restart_worker(samples.config.replace(`"mono": 1`, `"mono": 7`))
-    desk = connect_printer("desk", last_printed: unanswered.ticket)
-    next = desk.next_sheet()
-    expect (next.ticket, next.copy_number, next.sheet) == (unanswered.ticket + 1, 2, 1)
-
-    // The job keeps the price that it was accepted at.
-    some(:account(account)) = connect().ask(status("ann")) else panic("expected an account")
-    expect (account.available, account.reserved, account.spent) == (94, 3, 3)
-  })
-}
-
-test "a worker that can't save stops without answering" with scenarios {
-  with_site(() => {
-    process = start_worker()
-    var kiosk = connect()
-    scenarios.set_disk_fault(:full)
-    expect (kiosk.ask(credit("ann", 100)) catch _ { none }) is none
-    expect process.wait_for_exit(1m) == 2
-
-    scenarios.set_disk_fault(:ok)
-    _ = start_worker()
-    expect connect().ask(status("ann")) is some(:refused(_))
-  })
-}
-
-fn printq(arguments: Str) -> CommandResult { run_command("-d queue {arguments}") }
+// Commands
 
 test "a member's commands, from credit to receipt" with scenarios {
   with_site(() => {
@@ -231,27 +189,132 @@ test "a flag may be given twice, since it has no value to lose" with scenarios {
   })
 }
 
-test "a booklet keeps both its prices through a restart, and a quote has the new ones"
+test "the exit code tells a refusal, no worker and no answer apart" with scenarios {
+  with_site(() => {
+    expect printq("status ann").exit_code == 2
+    _ = start_worker()
+    expect printq("status ann")
+      == CommandResult { exit_code: 1, stderr: "printq: that member has no account\n" }
+    scenarios.set_disk_fault(:full)
+    expect printq("credit ann 5").exit_code == 3
+  })
+}
+
+test "jobs that are sent at the same time can't overdraw an account" with scenarios {
+  with_site(() => {
+    _ = start_worker()
+    _ = printq("credit ann 10")
+    codes = simulate(
+      only: [],
+      () => tasks.map_index(4, _ => printq("print ann d --document-pages 4 --paper a4").exit_code),
+    )
+    expect codes.sorted() == [0, 0, 1, 1]
+  })
+}
+
+// Connections
+
+test "lines may come in pieces, and one that's too long is refused alone" with scenarios {
+  with_site(() => {
+    _ = start_worker()
+    var kiosk = connect(), other = connect()
+    line = credit("ann", 100)
+    kiosk.socket.add(line[..9])
+    expect other.ask(status("ann")) is some(:refused(_))
+    expect kiosk.ask(line[9..]) is some(:account(_))
+    expect kiosk.ask("x".repeat(2 << 20)) is some(:refused(refused))
+      and refused.message.contains("1 MiB")
+    expect kiosk.ask(status("ann")) is some(:account(_))
+  })
+}
+
+test "a printer's new connection ends its old one" with scenarios {
+  with_site(() => {
+    _ = start_worker()
+    var first = connect_printer("desk")
+    _second = connect_printer("desk")
+    expect (first.hear() catch _ { none }) is none
+  })
+}
+
+test "only 500 connections may wait, and a printer still gets in to end their job" with scenarios {
+  with_site(() => {
+    _ = start_worker()
+    _ = printq("credit ann 100")
+    _ = printq("print ann d --document-pages 1 --paper a4")
+    var waiters = List<Peer>()
+    for _ in 0..500 { waiters.push(connect_waiter()) }
+    waiters[0].start_waiting()
+
+    expect start_command("-d queue wait ann 1").wait_for_exit(1m) == 1
+    expect printq("status ann").exit_code == 0
+    _ = waiters.pop()
+    _ = tasks.sleep(1s)
+    waiters.push(connect_waiter())
+
+    var desk = connect_printer("desk")
+    desk.confirm(desk.next_sheet())
+    for edit waiter in waiters {
+      expect waiter.hear() is some(:job(job)) and job.state is :done
+    }
+
+    expect waiters[0].hear() is some(:job(job)) and job.state is :done
+  })
+}
+
+test "a refused wait ends its connection after the answers so far, unless it's a printer's"
     with scenarios {
   with_site(() => {
     _ = start_worker()
     _ = printq("credit ann 100")
-    options = "--document-pages 8 --paper a4 --layout booklet --color-pages 4-5"
-    expect printq("print ann d {options}").stdout.contains(" 7 reserved")
-    var hall = connect_printer("hall")
-    outer = hall.next_sheet()
-    expect outer.front_pages == [8, 1] and outer.back_pages == [2, 7] and not outer.color
-    hall.confirm(outer)
-    _ = hall.next_sheet()
+    _ = printq("print ann d --document-pages 1 --paper a4")
+    var waiters = List<Peer>()
+    for _ in 0..500 { waiters.push(connect_waiter()) }
 
-    _ = restart_worker(dearer_config())
-    hall = connect_printer("hall", last_printed: outer.ticket)
-    inner = hall.next_sheet()
-    expect inner.front_pages == [6, 3] and inner.back_pages == [4, 5] and inner.color_side == :back
-    hall.confirm(inner)
-    expect printq("wait ann 1").stdout.contains(" 7 charged, 0 reserved, 0 returned")
-    expect printq("quote {options}").stdout
-      == "16 credits for 2 sheets\n  sides: 3 black and white, 1 color\n"
+    var late = connect()
+    (bad_wait, good_wait) = (about_job("wait", "ann", 9), about_job("wait", "ann", 1))
+    late.say([bad_wait, status("ann"), good_wait, credit("ann", 100)].join("\n"))
+    expect late.hear() is some(:refused(refused)) and refused.reason is :unknown_job
+    expect late.hear() is some(:account(_))
+    expect late.hear() is some(:refused(refused)) and refused.reason is :too_many_waits
+    expect late.hear() is none
+
+    var desk = connect_printer("desk")
+    sheet = desk.next_sheet()
+    expect desk.ask(about_job("wait", "ann", 1)) is some(:refused(refused))
+      and refused.reason is :too_many_waits
+    desk.confirm(sheet)
+    expect waiters[0].hear() is some(:job(job)) and job.state is :done
+    expect printq("status ann").stdout.starts_with("ann: 99 available")
+  })
+}
+
+// Jams and failures
+
+test "two printers share a job, and one's jam doesn't stop the other" with scenarios {
+  with_site(() => {
+    process = start_worker()
+    var kiosk = connect(), desk = connect_printer("desk"), hall = connect_printer("hall")
+    _ = kiosk.ask(credit("ann", 100))
+    _ = kiosk.ask(print("ann", 3, `"two_sided":true,"copies":2`))
+
+    desk.confirm(desk.next_sheet())
+    desk.jam_on(desk.next_sheet())
+    for _ in 0..2 { hall.confirm(hall.next_sheet()) }
+    desk.say(cleared())
+    last = desk.next_sheet()
+    expect last.front == 3 and last.back is none
+    desk.confirm(last)
+
+    expect kiosk.ask(about_job("wait", "ann", 1)) is some(:job(job)) and job.state is :done
+    expect process.stderr().contains("printer desk is jammed")
+    some(:account(account)) = kiosk.ask(status("ann")) else panic("expected an account")
+    expect (account.available, account.reserved, account.spent) == (94, 0, 6)
+    expect account.jobs[0].trays
+        .map(pile => "{pile.printer} {pile.tray} {pile.sheets}")
+        .sorted()
+        .join(", ")
+      == "desk top 2, hall left 2"
   })
 }
 
@@ -268,52 +331,6 @@ test "a member sees that their printer is jammed, and then that it has gone away
     _ = take desk
     expect becomes_true(10s, () => printq("status ann").stdout.ends_with("  desk is offline\n"))
   })
-}
-
-test "members and staff are told that a printer is held, until its config is restored"
-    with scenarios {
-  with_site(() => {
-    _ = start_worker()
-    for member in ["ann", "bo"] { _ = printq("credit {member} 100") }
-    _ = printq("print ann d --document-pages 8 --paper a4 --two-sided")
-    var desk = connect_printer("desk")
-    for _ in 0..2 { desk.confirm(desk.next_sheet()) }
-    _ = desk.next_sheet()
-
-    var lesser = samples.three_printers()
-    lesser.printers["desk"].two_sided = false
-    process = restart_worker(json.encode(lesser))
-    desk = connect_printer("desk", last_printed: 2)
-    _ = printq("print bo d --document-pages 1 --paper a4")
-    for member in ["ann", "bo"] {
-      expect printq("status {member}").stdout
-        .ends_with("  desk is held for an unfinished copy\n  hall is offline\n")
-    }
-
-    expect process.stderr().contains("printer desk is held for an unfinished copy of job 1 by ann")
-
-    _ = restart_worker(samples.config)
-    desk = connect_printer("desk", last_printed: 2)
-    desk.expect_to_print([(1, 5), (1, 7), (2, 1)])
-    expect printq("wait ann 1").stdout.contains("8 charged")
-    expect printq("wait bo 2").stdout.contains("1 charged")
-  })
-}
-
-// Ann has ordered three pages, and then Bo one.
-fn queue_ann_and_bo() {
-  for member in ["ann", "bo"] { _ = printq("credit {member} 100") }
-  _ = printq("print ann a.pdf --document-pages 3 --paper a4")
-  _ = printq("print bo b.pdf --document-pages 1 --paper a4")
-}
-
-// Confirms the next sheets, which have to be these pages of these jobs.
-fn Peer.expect_to_print(edit self, pages: [(Int, Int)]) {
-  for (job, page) in pages {
-    sheet = @next_sheet()
-    expect sheet.job == job and sheet.front == page
-    @confirm(sheet)
-  }
 }
 
 test "a job that jams three times is logged and makes way, even after a restart" with scenarios {
@@ -345,26 +362,6 @@ test "a job that jams three times is logged and makes way, even after a restart"
     desk.expect_to_print([(2, 1), (1, 1), (1, 2), (1, 3)])
     expect printq("wait ann 1").stdout.contains(" 3 charged")
     expect printq("wait bo 2").stdout.contains(" 1 charged")
-  })
-}
-
-test "a printer that's renamed in mid-copy finishes that copy first" with scenarios {
-  with_site(() => {
-    _ = start_worker()
-    queue_ann_and_bo()
-    var desk = connect_printer("desk")
-    desk.expect_to_print([(1, 1)])
-    expect desk.next_sheet().ticket == 2
-
-    _ = restart_worker(samples.config.replace(`"desk"`, `"front"`))
-    var front = connect_printer("front", last_printed: 2)
-    front.expect_to_print([(1, 2), (1, 3), (2, 1)])
-    _ = printq("wait bo 2")
-
-    _ = restart_worker()
-    expect printq("wait ann 1").stdout.ends_with(
-      " 3 charged, 0 reserved, 0 returned\n  desk, tray top: 1 sheet\n  front, tray top: 2 sheets\n"
-    )
   })
 }
 
@@ -407,8 +404,7 @@ test "a failure is a job's last line, whole, and has no control characters" with
   })
 }
 
-// Fails unless the worker has nothing to send before its answer to a status.
-fn Peer.expect_no_sheet(edit self) { expect @ask(status("ann")) is some(:account(_)) }
+// Pauses
 
 test "a member pauses a job, and nothing is printed until they resume it" with scenarios {
   with_site(() => {
@@ -470,108 +466,128 @@ test "pauses and resumes that race with a printer don't change what comes out" w
   })
 }
 
-test "the exit code tells a refusal, no worker and no answer apart" with scenarios {
-  with_site(() => {
-    expect printq("status ann").exit_code == 2
-    _ = start_worker()
-    expect printq("status ann")
-      == CommandResult { exit_code: 1, stderr: "printq: that member has no account\n" }
-    scenarios.set_disk_fault(:full)
-    expect printq("credit ann 5").exit_code == 3
-  })
-}
+// Changes of config
 
-test "jobs that are sent at the same time can't overdraw an account" with scenarios {
-  with_site(() => {
-    _ = start_worker()
-    _ = printq("credit ann 10")
-    codes = simulate(
-      only: [],
-      () => tasks.map_index(4, _ => printq("print ann d --document-pages 4 --paper a4").exit_code),
-    )
-    expect codes.sorted() == [0, 0, 1, 1]
-  })
-}
-
-// A wait that's accepted gets no answer yet, so the next one is the status's.
-fn Peer.start_waiting(edit self) {
-  @say(about_job("wait", "ann", 1))
-  expect @ask(status("ann")) is some(:account(_))
-}
-
-fn connect_waiter() -> Peer {
-  var waiter = connect()
-  waiter.start_waiting()
-  waiter
-}
-
-test "only 500 connections may wait, and a printer still gets in to end their job" with scenarios {
-  with_site(() => {
-    _ = start_worker()
-    _ = printq("credit ann 100")
-    _ = printq("print ann d --document-pages 1 --paper a4")
-    var waiters = List<Peer>()
-    for _ in 0..500 { waiters.push(connect_waiter()) }
-    waiters[0].start_waiting()
-
-    expect start_command("-d queue wait ann 1").wait_for_exit(1m) == 1
-    expect printq("status ann").exit_code == 0
-    _ = waiters.pop()
-    _ = tasks.sleep(1s)
-    waiters.push(connect_waiter())
-
-    var desk = connect_printer("desk")
-    desk.confirm(desk.next_sheet())
-    for edit waiter in waiters {
-      expect waiter.hear() is some(:job(job)) and job.state is :done
-    }
-
-    expect waiters[0].hear() is some(:job(job)) and job.state is :done
-  })
-}
-
-test "a refused wait ends its connection after the answers so far, unless it's a printer's"
+test "a booklet keeps both its prices through a restart, and a quote has the new ones"
     with scenarios {
   with_site(() => {
     _ = start_worker()
     _ = printq("credit ann 100")
-    _ = printq("print ann d --document-pages 1 --paper a4")
-    var waiters = List<Peer>()
-    for _ in 0..500 { waiters.push(connect_waiter()) }
+    options = "--document-pages 8 --paper a4 --layout booklet --color-pages 4-5"
+    expect printq("print ann d {options}").stdout.contains(" 7 reserved")
+    var hall = connect_printer("hall")
+    outer = hall.next_sheet()
+    expect outer.front_pages == [8, 1] and outer.back_pages == [2, 7] and not outer.color
+    hall.confirm(outer)
+    _ = hall.next_sheet()
 
-    var late = connect()
-    (bad_wait, good_wait) = (about_job("wait", "ann", 9), about_job("wait", "ann", 1))
-    late.say([bad_wait, status("ann"), good_wait, credit("ann", 100)].join("\n"))
-    expect late.hear() is some(:refused(refused)) and refused.reason is :unknown_job
-    expect late.hear() is some(:account(_))
-    expect late.hear() is some(:refused(refused)) and refused.reason is :too_many_waits
-    expect late.hear() is none
-
-    var desk = connect_printer("desk")
-    sheet = desk.next_sheet()
-    expect desk.ask(about_job("wait", "ann", 1)) is some(:refused(refused))
-      and refused.reason is :too_many_waits
-    desk.confirm(sheet)
-    expect waiters[0].hear() is some(:job(job)) and job.state is :done
-    expect printq("status ann").stdout.starts_with("ann: 99 available")
+    _ = restart_worker(dearer_config())
+    hall = connect_printer("hall", last_printed: outer.ticket)
+    inner = hall.next_sheet()
+    expect inner.front_pages == [6, 3] and inner.back_pages == [4, 5] and inner.color_side == :back
+    hall.confirm(inner)
+    expect printq("wait ann 1").stdout.contains(" 7 charged, 0 reserved, 0 returned")
+    expect printq("quote {options}").stdout
+      == "16 credits for 2 sheets\n  sides: 3 black and white, 1 color\n"
   })
 }
 
-// Prints whatever the worker sends, until the worker goes quiet or away. The second sheet jams
-// once.
-fn run_desk(edit output: List<protocol.Sheet>, edit has_jammed: Bool) {
-  var desk = connect()
-  desk.say(hello("desk", last_printed: output.last()?.ticket else 0))
-  while desk.hear() is some(message) {
-    :sheet(sheet) = message else continue
-    if output.size == 1 and not replace(edit has_jammed, true) {
-      desk.jam_on(sheet)
-      desk.say(cleared())
-    } else {
-      output.push(sheet)
-      desk.confirm(sheet)
+test "members and staff are told that a printer is held, until its config is restored"
+    with scenarios {
+  with_site(() => {
+    _ = start_worker()
+    for member in ["ann", "bo"] { _ = printq("credit {member} 100") }
+    _ = printq("print ann d --document-pages 8 --paper a4 --two-sided")
+    var desk = connect_printer("desk")
+    for _ in 0..2 { desk.confirm(desk.next_sheet()) }
+    _ = desk.next_sheet()
+
+    var lesser = samples.three_printers()
+    lesser.printers["desk"].two_sided = false
+    process = restart_worker(json.encode(lesser))
+    desk = connect_printer("desk", last_printed: 2)
+    _ = printq("print bo d --document-pages 1 --paper a4")
+    for member in ["ann", "bo"] {
+      expect printq("status {member}").stdout
+        .ends_with("  desk is held for an unfinished copy\n  hall is offline\n")
     }
-  }
+
+    expect process.stderr().contains("printer desk is held for an unfinished copy of job 1 by ann")
+
+    _ = restart_worker(samples.config)
+    desk = connect_printer("desk", last_printed: 2)
+    desk.expect_to_print([(1, 5), (1, 7), (2, 1)])
+    expect printq("wait ann 1").stdout.contains("8 charged")
+    expect printq("wait bo 2").stdout.contains("1 charged")
+  })
+}
+
+test "a printer that's renamed in mid-copy finishes that copy first" with scenarios {
+  with_site(() => {
+    _ = start_worker()
+    queue_ann_and_bo()
+    var desk = connect_printer("desk")
+    desk.expect_to_print([(1, 1)])
+    expect desk.next_sheet().ticket == 2
+
+    _ = restart_worker(samples.config.replace(`"desk"`, `"front"`))
+    var front = connect_printer("front", last_printed: 2)
+    front.expect_to_print([(1, 2), (1, 3), (2, 1)])
+    _ = printq("wait bo 2")
+
+    _ = restart_worker()
+    expect printq("wait ann 1").stdout.ends_with(
+      " 3 charged, 0 reserved, 0 returned\n  desk, tray top: 1 sheet\n  front, tray top: 2 sheets\n"
+    )
+  })
+}
+
+// Starting, and losing the power or the disk
+
+test "the worker won't start with a bad config, or beside another" with scenarios {
+  with_site(() => {
+    scenarios.write_file("bad.json", `{"prices":{}}`)
+    result = run_command("-d queue serve --config bad.json")
+    expect result.exit_code == 2 and result.stderr.contains("printers")
+
+    _ = start_worker()
+    expect run_command(serve_line).exit_code == 2
+    expect connect().ask(credit("ann", 100)) is some(:account(_))
+  })
+}
+
+test "after a power cut, a sheet that came out meanwhile is charged once" with scenarios {
+  with_site(() => {
+    _ = start_worker()
+    var kiosk = connect(), desk = connect_printer("desk")
+    _ = kiosk.ask(credit("ann", 100))
+    _ = kiosk.ask(print("ann", 3, `"two_sided":true,"copies":2`))
+    desk.confirm(desk.next_sheet())
+    unanswered = desk.next_sheet()
+
+    _ = restart_worker(samples.config.replace(`"mono": 1`, `"mono": 7`))
+    desk = connect_printer("desk", last_printed: unanswered.ticket)
+    next = desk.next_sheet()
+    expect (next.ticket, next.copy_number, next.sheet) == (unanswered.ticket + 1, 2, 1)
+
+    // The job keeps the price that it was accepted at.
+    some(:account(account)) = connect().ask(status("ann")) else panic("expected an account")
+    expect (account.available, account.reserved, account.spent) == (94, 3, 3)
+  })
+}
+
+test "a worker that can't save stops without answering" with scenarios {
+  with_site(() => {
+    process = start_worker()
+    var kiosk = connect()
+    scenarios.set_disk_fault(:full)
+    expect (kiosk.ask(credit("ann", 100)) catch _ { none }) is none
+    expect process.wait_for_exit(1m) == 2
+
+    scenarios.set_disk_fault(:ok)
+    _ = start_worker()
+    expect connect().ask(status("ann")) is some(:refused(_))
+  })
 }
 
 test "whenever the worker or its disk fails, each sheet is printed and paid for once"
