@@ -132,67 +132,6 @@ test "a copy goes on from another tray, or waits for paper" {
   expect spooler.sheets_after(desk, refilled("1")) == "2: #4 job 1 3/4"
 }
 
-test "trouble with no ticket leaves the sheet that's on its way to be answered" {
-  var spooler = under_way()
-  expect spooler.say(desk, jammed()) == ""
-  expect spooler.say(desk, printed(1)) == ""
-  expect spooler.sheets_after(desk, cleared()) == "2: #2 job 1 3/4"
-}
-
-test "a repeated or borrowed ticket counts for nothing" {
-  var spooler = under_way()
-  expect spooler.sheets_after(hall, hello("hall")) == "3: #2 job 1 1/2"
-  _ = spooler.say(desk, printed(1))
-  expect spooler.refusal(desk, printed(each(1, 2, 99))) == :wrong_ticket
-  expect spooler.refusal(desk, jammed(1)) == :wrong_ticket
-  expect spooler.sheets_after(desk, printed(3)) == "2: #4 job 1 5/-"
-}
-
-test "a printer that comes back says whether its unanswered sheet came out" {
-  var spooler = under_way()
-  if each(true, false) { spooler.disconnect(desk) }
-  expect spooler.sheets_after(8, hello("desk")) == "8: #2 job 1 1/2"
-  expect spooler.books.accounts["ann"].spent == 0
-  expect spooler.refusal(desk, printed(1)) == :out_of_order
-
-  expect spooler.sheets_after(9, hello("desk", 2)) == "9: #3 job 1 3/4"
-  expect spooler.books.accounts["ann"].spent == 2
-}
-
-test "a printer that remembers some other ticket hasn't printed its unanswered sheet" {
-  var spooler = under_way()
-  _ = spooler.say(desk, printed(1))
-  last_printed = each(-2, 0, 1, 3, Int.max_value())
-  expect spooler.sheets_after(8, hello("desk", last_printed)).ends_with("job 1 3/4")
-  expect spooler.books.accounts["ann"].spent == 2
-}
-
-test "a ticket from an earlier folder can't be mistaken for a sheet that was lost" {
-  var spooler = funded()
-  line = hello("desk", each(1, 2))
-  _ = spooler.say(desk, line)
-  _ = spooler.say(kiosk, print("ann", 6))
-  for connection in 8..=10 {
-    expect spooler.sheets_after(connection, line).ends_with("job 1 1/-")
-  }
-
-  expect spooler.books.accounts["ann"].spent == 0
-}
-
-test "a late hello on an old connection doesn't spoil the new one's sheet" {
-  var spooler = under_way()
-  _ = spooler.say(9, hello("desk"))
-  expect spooler.refusal(8, hello("desk")) == :out_of_order
-}
-
-test "a printer has to match the config, and say hello once" {
-  var spooler = under_way()
-  expect spooler.refusal(9, hello("cellar")) == :unknown_printer
-  expect spooler.refusal(9, hello("desk", 0, `"empty_trays":["7"]`)) == :unknown_tray
-  expect spooler.refusal(desk, empty("7", 1)) == :unknown_tray
-  expect spooler.refusal(desk, hello("desk")) == :out_of_order
-}
-
 // The first job's state, and what it has charged, reserved and returned.
 fn Spooler.first_job(self) -> (protocol.JobState, Int, Int, Int) {
   report = reports.of_job(@books, 1, @fleet())

@@ -1,0 +1,126 @@
+// A spooler with no sockets and no disk, for the tests of each subject to talk to.
+import json
+import ./books { Account, Books, JobNumber }
+import ./lines { credit, hello, print, printed, status }
+import ./protocol { JobReport, JobState, Sheet }
+import ./samples
+import ./site { Site }
+import ./spooler { Connection, Effects, Spooler }
+
+// The usual connections. Tests use higher numbers for any others.
+pub const kiosk = 1
+pub const desk = 2
+pub const hall = 3
+
+pub type Bench {
+  pub readonly spooler: Spooler,
+  pub readonly log: List<Text> = [],  // since the latest start
+}
+
+pub fn Bench.new(
+  take config: Site = samples.three_printers(),
+  take books: Books = Books.new(),
+) -> Bench {
+  var bench = Bench { spooler: Spooler.new(config, books) }
+  _ = bench.take_effects()
+  bench
+}
+
+// Every connection ends, and only the books are kept.
+pub fn Bench.restart(edit self, take config: Site = samples.three_printers()) {
+  self = Bench.new(config, @spooler.books)
+}
+
+pub fn Bench.say(edit self, from: Connection, line: Str) -> Reply {
+  @spooler.receive(from, line)
+  Reply { from, effects: @take_effects() }
+}
+
+pub fn Bench.disconnect(edit self, connection: Connection) {
+  @spooler.disconnect(connection)
+  expect @take_effects().messages.is_empty()
+}
+
+fn Bench.take_effects(edit self) -> Effects {
+  effects = @spooler.take_effects()
+  @log += effects.notices.map(notice => "{notice}")
+  effects
+}
+
+pub fn Bench.account(self, member: Str) -> Account { @spooler.books.accounts[member] }
+
+// What the job's member would be told by a status. A copy is asked, so looking changes nothing.
+pub fn Bench.report(self, number: JobNumber) -> JobReport {
+  var twin = copy self
+  reply = twin.say(kiosk, status(@spooler.books.job(number).order.member))
+  [(_, :account(account)), ..] = reply.effects.messages else panic("expected an account")
+  account.jobs.first_where(report => report.job == number) else panic("the job isn't listed")
+}
+
+// The job's state, and what it has charged, reserved and returned.
+pub fn Bench.standing(self, number: JobNumber) -> (JobState, Int, Int, Int) {
+  report = @report(number)
+  (report.state, report.charged, report.reserved, report.returned)
+}
+
+// All that came of one line.
+pub data Reply { from: Connection, effects: Effects }
+
+// Every message as a line of JSON, after its connection's number.
+pub fn Reply.json(self) -> Text {
+  @effects.messages.map(((to, message)) => "{to} {json.encode(message)}").join("\n")
+}
+
+// Why the line was refused, which has to be all that came of it.
+pub fn Reply.refusal(self) -> protocol.Reason {
+  [(to, :refused(refused))] = @effects.messages else panic("it wasn't refused")
+  expect to == @from and @effects.entries.is_empty()
+  expect @effects.dismissals == if refused.reason is :too_many_waits { [@from] } else { [] }
+  refused.reason
+}
+
+// The sheets that were sent, as `describe` puts them.
+pub fn Reply.sheets(self) -> Text { @sent().map(((to, sheet)) => describe(to, sheet)).join(", ") }
+
+fn Reply.sent(self) -> List<(Connection, Sheet)> {
+  @effects.messages.filter_map(((to, message)) => {
+    :sheet(sheet) = message else return none
+    (to, sheet)
+  })
+}
+
+// Its connection, ticket, job and pages, as in "2: #7 job 1 3/4". It says so if the sheet is from a
+// later copy, has a layout or is in color, as in "3: #8 job 1 copy 2 booklet [8,1]/[2,7] color
+// back".
+fn describe(to: Connection, sheet: Sheet) -> Text {
+  var words = "{to}: #{sheet.ticket} job {sheet.job}"
+  if sheet.copy_number != 1 { words.add(" copy {sheet.copy_number}") }
+  if sheet.layout is some(style) { words.add(" {style.name}") }
+  if sheet.front is some(front) {
+    words.add(" {front}/{sheet.back.map(back => "{back}") else "-"}")
+  }
+
+  if sheet.front_pages is some(places) { words.add(" {json.encode(places)}") }
+  if sheet.back_pages is some(places) { words.add("/{json.encode(places)}") }
+  if sheet.color { words.add(" color") }
+  if sheet.color_side is some(face) { words.add(" {face.name}") }
+  words
+}
+
+// Places to start from
+
+// Ann and Bo have 100 credits each.
+pub fn funded() -> Bench {
+  var bench = Bench.new()
+  for member in ["ann", "bo"] { _ = bench.say(kiosk, credit(member, 100)) }
+  bench
+}
+
+// Desk has been sent the first sheet of Ann's two two-sided copies of pages 1 to 5.
+pub fn under_way() -> Bench {
+  var bench = funded()
+  _ = bench.say(desk, hello("desk"))
+  line = print("ann", 6, `"pages":"1-5","two_sided":true,"copies":2`)
+  expect bench.say(kiosk, line).sheets() == "2: #1 job 1 1/2"
+  bench
+}
