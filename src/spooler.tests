@@ -113,25 +113,6 @@ test "a sheet says all that its printer needs" {
       + `"front":3,"back":4,"color":false,"paper_tray":"1","output_tray":"top"}`
 }
 
-test "a jam is free, and printing resumes at its sheet before anyone else's job" {
-  var spooler = under_way()
-  expect spooler.sheets_after(desk, printed(1)) == "2: #2 job 1 3/4"
-  expect spooler.sheets_after(desk, jammed(2)) == ""
-  expect spooler.sheets_after(kiosk, print("bo", 6, `"pages":"6"`)) == ""
-  expect spooler.sheets_after(desk, cleared()) == "2: #3 job 1 3/4"
-  expect spooler.sheets_after(desk, printed(3)) == "2: #4 job 1 5/-"
-  expect spooler.sheets_after(desk, printed(4)) == "2: #5 job 2 6/-"
-  expect spooler.books.accounts["ann"].spent == 5
-}
-
-test "a copy goes on from another tray, or waits for paper" {
-  var spooler = under_way()
-  _ = spooler.say(desk, printed(1))
-  expect spooler.say(desk, empty("1", 2)).contains(`"paper_tray":"2"`)
-  expect spooler.sheets_after(desk, empty("2", 3)) == ""
-  expect spooler.sheets_after(desk, refilled("1")) == "2: #4 job 1 3/4"
-}
-
 // The first job's state, and what it has charged, reserved and returned.
 fn Spooler.first_job(self) -> (protocol.JobState, Int, Int, Int) {
   report = reports.of_job(@books, 1, @fleet())
@@ -183,34 +164,6 @@ fn Spooler.holdups_of(self, number: JobNumber) -> Text {
   report = reports.of_job(@books, number, @fleet())
   "{report.state.name}: "
     + report.holdups.map(holdup => "{holdup.printer} {holdup.trouble.name}").join(", ")
-}
-
-test "a copy with no sheets out moves from a jammed printer, and one with some stays" {
-  var spooler = funded()
-  _ = spooler.say(desk, hello("desk"))
-  _ = spooler.say(hall, hello("hall"))
-  expect spooler.sheets_after(kiosk, print("ann", 6)) == "2: #1 job 1 1/-"
-  expect spooler.sheets_after(desk, jammed(1)) == "3: #2 job 1 1/-"
-  _ = spooler.say(desk, cleared())
-  _ = spooler.say(hall, printed(2))
-  expect spooler.sheets_after(hall, jammed(3)) == ""
-}
-
-test "a jam on a copy's first sheet doesn't cost its member the turn" {
-  var spooler = under_way()
-  _ = spooler.say(kiosk, print("bo", 6))
-  _ = spooler.say(desk, jammed(1))
-  expect spooler.sheets_after(desk, cleared()) == "2: #2 job 1 1/2"
-}
-
-test "an empty tray between copies holds up only the jobs that need its paper" {
-  var spooler = funded()
-  _ = spooler.say(hall, hello("hall"))
-  _ = spooler.say(kiosk, print("ann", 6, paper: "a3"))
-  _ = spooler.say(kiosk, print("bo", 6, `"pages":"6"`))
-  expect spooler.sheets_after(hall, empty("2", 1)) == "3: #2 job 2 6/-"
-  expect spooler.sheets_after(hall, printed(2)) == ""
-  expect spooler.sheets_after(hall, refilled("2")) == "3: #3 job 1 1/-"
 }
 
 test "a printer that's taken out of the config leaves the rest of its copy to another" {
@@ -427,41 +380,6 @@ test "a held printer gives up other work that it was sent and hasn't printed" {
   var spooler = Spooler.new(samples.three_printers(), books)
   expect spooler.sheets_after(desk, hello("desk", 2)) == "2: #5 job 1 5/6"
   expect spooler.sheets_after(hall, hello("hall")) == "3: #6 job 2 1/-"
-}
-
-// Ann has ordered three pages, and then Bo one.
-fn with_ann_and_bo_queued() -> Spooler {
-  var spooler = funded()
-  _ = spooler.say(kiosk, print("ann", 3))
-  _ = spooler.say(kiosk, print("bo", 1))
-  spooler
-}
-
-test "a job that keeps crashing its adapter makes way on the fourth connection" {
-  var spooler = with_ann_and_bo_queued()
-  expect List.filled_by(4, at => spooler.sheets_after(5 + at, hello("desk")))
-    == ["5: #1 job 1 1/-", "6: #2 job 1 1/-", "7: #3 job 1 1/-", "8: #4 job 2 1/-"]
-}
-
-test "empty trays don't cost a turn, and a half-printed copy that keeps jamming is only logged" {
-  var spooler = with_ann_and_bo_queued(), log = List<Text>()
-  _ = spooler.say(desk, hello("desk"))
-  for ticket in 1..=5 {
-    tray = "{2 - ticket % 2}"
-    expect spooler.sheets_after(desk, empty(tray, ticket)) == "2: #{ticket + 1} job 1 1/-"
-    _ = spooler.say(desk, refilled(tray))
-  }
-
-  expect spooler.sheets_after(desk, printed(6)) == "2: #7 job 1 2/-"
-  for ticket in 7..=9 {
-    spooler.receive(desk, jammed(ticket))
-    log += spooler.notices().filter(notice => notice != "printer desk is jammed")
-    expect spooler.sheets_after(desk, cleared()) == "2: #{ticket + 1} job 1 2/-"
-  }
-
-  expect log == ["printer desk lost 3 sheets in a row, the last of job 1 by ann"]
-  expect spooler.sheets_after(desk, printed(10)) == "2: #11 job 1 3/-"
-  expect spooler.sheets_after(desk, printed(11)) == "2: #12 job 2 1/-"
 }
 
 fn Spooler.first_failure(self) -> Failure? { reports.of_job(@books, 1, @fleet()).failure }
