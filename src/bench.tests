@@ -79,6 +79,14 @@ pub fn Reply.refusal(self) -> protocol.Reason {
   refused.reason
 }
 
+// The connection and the job of each message, which all have to be job reports.
+pub fn Reply.reports(self) -> List<(Connection, JobNumber)> {
+  @effects.messages.map(((to, message)) => {
+    :job(report) = message else panic("expected only job reports")
+    (to, report.job)
+  })
+}
+
 // The sheets that were sent, as `describe` puts them.
 pub fn Reply.sheets(self) -> Text { @sent().map(((to, sheet)) => describe(to, sheet)).join(", ") }
 

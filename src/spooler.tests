@@ -1,4 +1,3 @@
-import random
 import ./lines {
   about_job, cleared, credit, empty, hello, jammed, print, printed, quote, refilled, status,
   unprintable,
@@ -442,37 +441,6 @@ test "a held printer is free once its copy's job fails at another" {
   expect spooler.first_job() == (:failed, 4, 0, 4)
 }
 
-test "a member who waits is told the trays and the cost when the job ends, or at once if it has" {
-  var spooler = under_way()
-  expect spooler.refusal(7, about_job("wait", "bo", 1)) == :unknown_job
-  expect spooler.say(7, about_job("wait", "ann", 1)) == ""
-    and spooler.say(8, about_job("wait", "ann", 1)) == ""
-  spooler.disconnect(8)
-  for ticket in 1..=5 { _ = spooler.say(desk, printed(ticket)) }
-
-  receipt = `7 {"type":"job","job":1,"document":"d.pdf","state":"done","copies":2,`
-    + `"finished_copies":2,"charged":10,"reserved":0,"returned":0,`
-    + `"trays":[{"printer":"desk","tray":"top","sheets":6}],"holdups":[]}`
-  expect spooler.say(desk, printed(6)) == receipt
-  expect spooler.say(7, about_job("wait", "ann", 1)) == receipt
-}
-
-test "everyone who waits is told of their own job, in whatever order the jobs end" {
-  var spooler = under_way()
-  _ = spooler.say(kiosk, print("bo", 6))
-  _ = spooler.say(7, about_job("wait", "ann", 1))
-  for connection in 8..=9 { _ = spooler.say(connection, about_job("wait", "bo", 2)) }
-
-  spooler.receive(kiosk, about_job("cancel", "bo", 2))
-  for ticket in 1..=6 { spooler.receive(desk, printed(ticket)) }
-  told = spooler.take_effects().messages.filter_map(((to, message)) => {
-    :job(report) = message else return none
-    (to, report.job)
-  })
-
-  expect told == [(kiosk, 2), (8, 2), (9, 2), (7, 1)]
-}
-
 // The job reports that are sent because of the line, as connections and job numbers.
 fn Spooler.reports_after(edit self, from: Connection, line: Str) -> List<(Connection, JobNumber)> {
   @receive(from, line)
@@ -480,47 +448,6 @@ fn Spooler.reports_after(edit self, from: Connection, line: Str) -> List<(Connec
     :job(report) = message else panic("expected only job reports")
     (to, report.job)
   })
-}
-
-test "however waits come and go, up to 500 connections have one, and each is answered once" (
-  seed: u32,
-) {
-  var rng = random.new(seed), spooler = funded()
-  var open = List<(Connection, JobNumber)>(), ended = Set<JobNumber>()
-  for _ in 1..=9 { _ = spooler.say(kiosk, print("ann", 6)) }
-
-  // Connections up to 509 come and go, and the others wait for the first job throughout.
-  for connection in 510..1005 {
-    expect spooler.say(connection, about_job("wait", "ann", 1)) == ""
-    open.push((connection, 1))
-  }
-
-  for _ in 0..60 {
-    (connection, number) = (500 + rng.below(10), 2 + rng.below(8))
-    match rng.below(10) {
-      0 => {
-        spooler.disconnect(connection)
-        open.retain(wait => wait.0 != connection)
-      }
-      1 => {
-        told = spooler.reports_after(kiosk, about_job("cancel", "ann", number))
-        expect told.sorted() == [(kiosk, number)] + open.filter(wait => wait.1 == number).sorted()
-        open.retain(wait => wait.1 != number)
-        ended.add(number)
-      }
-      else => {
-        line = about_job("wait", "ann", number)
-        if ended.has(number) {
-          expect spooler.reports_after(connection, line) == [(connection, number)]
-        } else if Set.of(open.map(wait => wait.0) + [connection]).size > 500 {
-          expect spooler.refusal(connection, line) == :too_many_waits
-        } else {
-          expect spooler.say(connection, line) == ""
-          open.push((connection, number))
-        }
-      }
-    }
-  }
 }
 
 fn Spooler.shows_holdup(edit self, trouble: Str) -> Bool {
