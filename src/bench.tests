@@ -63,6 +63,14 @@ pub fn Bench.standing(self, number: JobNumber) -> (JobState, Int, Int, Int) {
   (report.state, report.charged, report.reserved, report.returned)
 }
 
+// The job's state, and then each holdup's printer and trouble as the JSON spells them.
+pub fn Bench.holdups(self, number: JobNumber) -> Text {
+  report = json.parse(json.encode(protocol.Outgoing.job(@report(number))))
+  holdups =
+    report.at("holdups").list(f: at => "{at.at("printer").text()} {at.at("trouble").text()}")
+  "{report.at("state").text()}: {holdups.join(", ")}"
+}
+
 // All that came of one line.
 pub data Reply { from: Connection, effects: Effects }
 
@@ -115,6 +123,31 @@ fn describe(to: Connection, sheet: Sheet) -> Text {
   words
 }
 
+// Changes to the sample config
+
+pub type Ability = color | two_sides | layouts | a3_paper
+
+pub fn without_ability(
+  name: Str,
+  ability: Ability,
+  take config: Site = samples.three_printers(),
+) -> Site {
+  edit printer = config.printers[name]
+  match ability {
+    :color => printer.color = false
+    :two_sides => printer.two_sided = false
+    :layouts => printer.layouts = false
+    :a3_paper => for _, edit paper in printer.paper_trays { paper = "a4" }
+  }
+
+  config
+}
+
+pub fn without_printers(names: [Str], take config: Site = samples.three_printers()) -> Site {
+  for name in names { _ = config.printers.swap_remove(name) }
+  config
+}
+
 // Places to start from
 
 // Ann and Bo have 100 credits each.
@@ -130,5 +163,23 @@ pub fn under_way() -> Bench {
   _ = bench.say(desk, hello("desk"))
   line = print("ann", 6, `"pages":"1-5","two_sided":true,"copies":2`)
   expect bench.say(kiosk, line).sheets() == "2: #1 job 1 1/2"
+  bench
+}
+
+// Desk has confirmed two of Ann's four two-sided sheets, and has been sent the third.
+pub fn half_printed_at_desk() -> Bench {
+  var bench = funded()
+  _ = bench.say(kiosk, print("ann", 8, `"two_sided":true`))
+  _ = bench.say(desk, hello("desk"))
+  _ = bench.say(desk, printed(1))
+  expect bench.say(desk, printed(2)).sheets() == "2: #3 job 1 5/6"
+  bench
+}
+
+// After that, desk has come back without its two sides.
+pub fn with_desk_held() -> Bench {
+  var bench = half_printed_at_desk()
+  bench.restart(without_ability("desk", :two_sides))
+  expect bench.say(desk, hello("desk", 2)).sheets() == ""
   bench
 }

@@ -165,104 +165,6 @@ fn Spooler.holdups_of(self, number: JobNumber) -> Text {
     + report.holdups.map(holdup => "{holdup.printer} {holdup.trouble.name}").join(", ")
 }
 
-test "a printer that's taken out of the config leaves the rest of its copy to another" {
-  var before = under_way(), smaller = samples.three_printers()
-  _ = before.say(desk, printed(1))
-  _ = smaller.printers.swap_remove("desk")
-
-  var spooler = Spooler.new(smaller, before.books)
-  expect spooler.sheets_after(hall, hello("hall")) == "3: #3 job 1 3/4"
-  for ticket in 3..=7 { _ = spooler.say(hall, printed(ticket)) }
-  expect spooler.first_job() == (:done, 10, 0, 0)
-  expect reports.of_job(spooler.books, 1, spooler.fleet()).trays.map(pile => pile.sheets) == [1, 5]
-}
-
-type Loss = color | two_sides | paper
-
-// The sample config, except that the hall printer has lost an ability and the desk one has them
-// all.
-fn with_lesser_hall(loss: Loss) -> Site {
-  var changed = samples.three_printers()
-  changed.printers["desk"] = changed.printers["hall"]
-  match loss {
-    :color => changed.printers["hall"].color = false
-    :two_sides => changed.printers["hall"].two_sided = false
-    :paper => changed.printers["hall"].paper_trays["2"] = "a4"
-  }
-
-  changed
-}
-
-// Ann's first job needs all of the hall printer's abilities, and one of its sheets is out.
-fn half_printed_in_color() -> Spooler {
-  var spooler = funded()
-  _ = spooler.say(hall, hello("hall"))
-  _ = spooler.say(kiosk, print("ann", 6, `"color":true,"two_sided":true`, paper: "a3"))
-  expect spooler.sheets_after(hall, printed(1)) == "3: #2 job 1 3/4"
-  spooler
-}
-
-test "a printer that no longer suits its half-printed copy leaves the rest to another" {
-  var spooler = Spooler.new(with_lesser_hall(each(Loss.all)), half_printed_in_color().books)
-  expect spooler.sheets_after(desk, hello("desk")) == ""  // The second sheet may have come out.
-  expect spooler.sheets_after(hall, hello("hall", 1)) == "2: #3 job 1 3/4"
-  expect spooler.sheets_after(kiosk, print("bo", 6)) == ""
-  expect spooler.sheets_after(desk, printed(3)) == "2: #4 job 1 5/6, 3: #5 job 2 1/-"
-}
-
-test "a copy that leaves its printer with sheets out has used its member's turn there" {
-  var before = half_printed_in_color()
-  _ = before.say(kiosk, print("ann", 6))
-  _ = before.say(kiosk, print("bo", 6))
-
-  var spooler = Spooler.new(with_lesser_hall(:color), before.books)
-  expect spooler.sheets_after(hall, hello("hall", 1)) == ""
-  expect spooler.sheets_after(kiosk, about_job("cancel", "ann", 1)) == "3: #3 job 3 1/-"
-}
-
-test "a copy stays in its output tray when the config adds or reorders trays" {
-  var changed = samples.three_printers()
-  changed.printers["hall"].output_trays = each(["right", "left"], ["top", "left", "right"])
-  var spooler = Spooler.new(changed, half_printed_in_color().books)
-  expect spooler.say(hall, hello("hall", 1)).contains(`"output_tray":"left"`)
-}
-
-// The worker is started once with no printers, and then with the sample config again.
-fn retired_and_put_back(take books: Books) -> Spooler {
-  retired = Spooler.new(Site { ..samples.three_printers(), printers: Map() }, books)
-  Spooler.new(samples.three_printers(), retired.books)
-}
-
-test "a printer that's put back in the config finishes its copy before anyone else's" {
-  var before = half_printed_in_color()
-  _ = before.say(kiosk, print("bo", 6, `"color":true`))
-
-  var spooler = retired_and_put_back(before.books)
-  expect spooler.sheets_after(hall, hello("hall", 1)) == "3: #3 job 1 3/4"
-}
-
-test "printers that are put back in the config each get their own copy again" {
-  var before = under_way()
-  _ = before.say(hall, hello("hall"))
-  _ = before.say(desk, printed(1))
-  for ticket in [2, 4] { _ = before.say(hall, printed(ticket)) }
-
-  var spooler = retired_and_put_back(before.books)
-  expect spooler.sheets_after(desk, hello("desk", 1)) == "2: #6 job 1 3/4"
-  expect spooler.sheets_after(desk, printed(6)) == "2: #7 job 1 5/-"
-  expect spooler.sheets_after(desk, printed(7)) == ""
-  expect spooler.sheets_after(hall, hello("hall", 4)) == "3: #8 job 1 5/-"
-}
-
-test "a printer that gets an ability back finishes its copy before anyone else's" {
-  var lesser = Spooler.new(with_lesser_hall(each(Loss.all)), half_printed_in_color().books)
-  expect lesser.sheets_after(hall, hello("hall", 1)) == ""
-
-  var spooler = Spooler.new(samples.three_printers(), lesser.books)
-  _ = spooler.say(kiosk, print("bo", 6))
-  expect spooler.sheets_after(hall, hello("hall", 1)) == "3: #3 job 1 3/4"
-}
-
 fn with_one_sided_desk() -> Site {
   var changed = samples.three_printers()
   changed.printers["desk"].two_sided = false
@@ -284,53 +186,6 @@ fn with_desk_held() -> Spooler {
   var spooler = Spooler.new(with_one_sided_desk(), half_printed_at_desk())
   expect spooler.sheets_after(desk, hello("desk", 2)) == ""
   spooler
-}
-
-test "a printer that can't finish its copy does nothing else until it can" {
-  var held = with_desk_held()
-  expect held.sheets_after(kiosk, print("bo", 1)) == ""
-  for number in 1..=2 {
-    expect held.holdups_of(number) == "waiting: desk held, hall offline"
-  }
-
-  var spooler = Spooler.new(samples.three_printers(), held.books)
-  expect spooler.sheets_after(desk, hello("desk", 2)) == "2: #4 job 1 5/6"
-  expect spooler.sheets_after(desk, printed(4)) == "2: #5 job 1 7/8"
-  expect spooler.sheets_after(desk, printed(5)) == "2: #6 job 2 1/-"
-  _ = spooler.say(desk, printed(6))
-  expect spooler.books.accounts["ann"].spent == 8 and spooler.books.accounts["bo"].spent == 1
-}
-
-test "a held printer is free once another has confirmed its copy's next sheet" {
-  var spooler = with_desk_held()
-  expect spooler.sheets_after(hall, hello("hall")) == "3: #4 job 1 5/6"
-  expect spooler.sheets_after(kiosk, print("bo", 1)) == ""
-  expect spooler.holdups_of(2) == "waiting: "
-  expect spooler.sheets_after(hall, printed(4)) == "2: #5 job 2 1/-, 3: #6 job 1 7/8"
-  _ = spooler.say(hall, printed(6))
-  expect spooler.first_job() == (:done, 8, 0, 0)
-  expect spooler.books.job(1).piles == Map.of_pairs([(("desk", "top"), 2), (("hall", "left"), 2)])
-}
-
-test "a held printer is free once its copy's job is canceled" {
-  var spooler = with_desk_held()
-  expect spooler.sheets_after(kiosk, print("bo", 1)) == ""
-  expect spooler.sheets_after(kiosk, about_job("cancel", "ann", 1)) == "2: #4 job 2 1/-"
-  expect spooler.first_job() == (:canceled, 4, 0, 4)
-}
-
-test "a printer that's put back is held while its copy is at another, which may yet give it up" {
-  var smaller = samples.three_printers()
-  _ = smaller.printers.swap_remove("desk")
-  var retired = Spooler.new(smaller, half_printed_at_desk())
-  expect retired.sheets_after(hall, hello("hall")) == "3: #4 job 1 5/6"
-  _ = retired.say(kiosk, print("bo", 1))
-
-  var held = Spooler.new(samples.three_printers(), retired.books)
-  expect held.sheets_after(desk, hello("desk", 2)) == ""
-
-  var spooler = retired_and_put_back(held.books)
-  expect spooler.sheets_after(desk, hello("desk", 2)) == "2: #5 job 1 5/6"
 }
 
 fn Spooler.notices(edit self) -> List<Text> { @take_effects().notices.map(notice => "{notice}") }
@@ -367,18 +222,6 @@ test "staff are told of each printer that's held for the same copy" {
     "printer desk is held for an unfinished copy of job 1 by ann",
     "printer hall is held for an unfinished copy of job 1 by ann",
   ]
-}
-
-// Earlier releases gave such a printer other work, and their journals still have to open.
-test "a held printer gives up other work that it was sent and hasn't printed" {
-  var books = with_desk_held().books
-  books.apply(:accept(samples.order("bo", page_count: 1, copies: 1), samples.prices(1)))
-  books.apply(:step(2, :begin("desk")))
-  books.apply(:step(2, :feed("desk", samples.feed(4))))
-
-  var spooler = Spooler.new(samples.three_printers(), books)
-  expect spooler.sheets_after(desk, hello("desk", 2)) == "2: #5 job 1 5/6"
-  expect spooler.sheets_after(hall, hello("hall")) == "3: #6 job 2 1/-"
 }
 
 fn Spooler.first_failure(self) -> Failure? { reports.of_job(@books, 1, @fleet()).failure }
@@ -431,14 +274,6 @@ test "a job that was canceled first doesn't fail" {
   expect spooler.say(desk, unprintable(1, "no such file")) == ""
   expect spooler.first_job() == (:canceled, 0, 0, 2)
   expect not spooler.say(kiosk, about_job("cancel", "ann", 1)).contains("failure")
-}
-
-test "a held printer is free once its copy's job fails at another" {
-  var spooler = with_desk_held()
-  _ = spooler.say(hall, hello("hall"))
-  expect spooler.sheets_after(kiosk, print("bo", 1, `"copies":2`)) == ""
-  expect spooler.sheets_after(hall, unprintable(4, "torn")) == "2: #5 job 2 1/-, 3: #6 job 2 1/-"
-  expect spooler.first_job() == (:failed, 4, 0, 4)
 }
 
 // The job reports that are sent because of the line, as connections and job numbers.
@@ -581,26 +416,6 @@ test "a sheet with a layout lists its places instead of a front and a back" {
   expect spooler.say(desk, printed(1)).contains(`"layout":"2up","front_pages":[5,0],"color":false`)
 }
 
-test "a printer that loses its layouts is held for its booklet, which goes on at another" {
-  var before = funded(), changed = samples.three_printers()
-  _ = before.say(kiosk, print("ann", 8, `"layout":"booklet"`))
-  expect before.sheets_after(desk, hello("desk")) == "2: #1 job 1 [8,1]/[2,7]"
-  _ = before.say(desk, printed(1))
-  changed.printers["desk"].layouts = false
-
-  var spooler = Spooler.new(changed, before.books)
-  expect spooler.sheets_after(desk, hello("desk", 1)) == ""
-  expect spooler.holdups_of(1) == "waiting: desk held, hall offline"
-  _ = spooler.say(kiosk, print("bo", 6, `"pages":"1-2","layout":"2up"`, paper: "a3"))
-  expect spooler.holdups_of(2) == "waiting: hall offline"
-  expect spooler.say(4, hello("attic")) == `4 {"type":"welcome"}`
-  _ = spooler.say(kiosk, about_job("cancel", "bo", 2))
-
-  expect spooler.sheets_after(hall, hello("hall")) == "3: #3 job 1 [6,3]/[4,5]"
-  _ = spooler.say(hall, printed(3))
-  expect spooler.first_job() == (:done, 4, 0, 0)
-}
-
 test "to a key, a booklet is the same whatever two_sided says, and 1up is the default" {
   var spooler = funded()
   for options in [`"booklet"`, `"booklet","two_sided":true`] {
@@ -701,19 +516,6 @@ test "a cancel or a failure returns each sheet's own cost" {
     _ = spooler.say(hall, unprintable(2, "torn"))
     expect spooler.first_job() == (:failed, 2, 0, 10)
   }
-}
-
-test "a job needs a color printer even once its color sheets are out" {
-  var before = funded(), changed = samples.three_printers()
-  _ = before.say(kiosk, print("ann", 2, `"color_pages":"1"`))
-  expect look_of(before.sheet_after(hall, hello("hall"))) == "1/- color"
-  _ = before.say(hall, printed(1))
-  changed.printers["hall"].color = false
-
-  var spooler = Spooler.new(changed, before.books)
-  expect spooler.sheets_after(hall, hello("hall", 1)) == ""
-  expect spooler.sheets_after(desk, hello("desk")) == ""
-  expect spooler.holdups_of(1) == "waiting: hall held"
 }
 
 test "color pages are checked like pages, and can't go with color" {
