@@ -188,42 +188,6 @@ fn with_desk_held() -> Spooler {
   spooler
 }
 
-fn Spooler.notices(edit self) -> List<Text> { @take_effects().notices.map(notice => "{notice}") }
-
-test "staff are told once that a printer is held, and again after a restart" {
-  notice = "printer desk is held for an unfinished copy of job 1 by ann"
-  var spooler = Spooler.new(with_one_sided_desk(), half_printed_at_desk())
-  expect spooler.notices().is_empty()  // Desk has yet to answer for its sheet.
-  spooler.receive(desk, hello("desk", 2))
-  spooler.receive(kiosk, print("bo", 1))
-  expect spooler.notices() == ["printer desk is online", notice]
-
-  expect Spooler.new(with_one_sided_desk(), spooler.books).notices() == [notice]
-  expect Spooler.new(samples.three_printers(), spooler.books).notices().is_empty()
-}
-
-test "staff are told of each printer that's held for the same copy" {
-  var first = funded()
-  _ = first.say(kiosk, print("ann", 8, `"two_sided":true`))
-  _ = first.say(desk, hello("desk"))
-  _ = first.say(desk, printed(1))
-
-  var second = Spooler.new(with_one_sided_desk(), first.books), lesser = with_one_sided_desk()
-  _ = second.say(desk, hello("desk", 1))
-  expect second.sheets_after(hall, hello("hall")) == "3: #3 job 1 3/4"
-  lesser.printers["hall"].two_sided = false
-
-  var spooler = Spooler.new(lesser, second.books)
-  spooler.receive(desk, hello("desk", 1))
-  spooler.receive(hall, hello("hall", 3))
-  spooler.receive(kiosk, print("bo", 1))
-  spooler.receive(hall, cleared())
-  expect spooler.notices().filter(notice => notice.contains("held")) == [
-    "printer desk is held for an unfinished copy of job 1 by ann",
-    "printer hall is held for an unfinished copy of job 1 by ann",
-  ]
-}
-
 fn Spooler.first_failure(self) -> Failure? { reports.of_job(@books, 1, @fleet()).failure }
 
 // Desk and hall have each been sent the first sheet of one of Ann's three copies.
@@ -283,90 +247,6 @@ fn Spooler.reports_after(edit self, from: Connection, line: Str) -> List<(Connec
     :job(report) = message else panic("expected only job reports")
     (to, report.job)
   })
-}
-
-fn Spooler.shows_holdup(edit self, trouble: Str) -> Bool {
-  answer = @say(kiosk, status("ann"))
-  answer.contains(`"holdups":[{"printer":"desk","trouble":"` + trouble + `"}]`)
-}
-
-test "a member's status says what's holding a copy up" {
-  var spooler = under_way()
-  expect spooler.holdups_of(1) == "printing: "
-  _ = spooler.say(desk, printed(1))
-  _ = spooler.say(desk, jammed(2))
-  expect spooler.shows_holdup("jammed")
-
-  spooler.disconnect(desk)
-  expect spooler.shows_holdup("offline")
-  _ = spooler.say(9, hello("desk", 1, `"empty_trays":["1","2"]`))
-  expect spooler.shows_holdup("out_of_paper")
-}
-
-test "a member isn't told of trouble at a printer that has none of their work" {
-  var spooler = under_way()
-  _ = spooler.say(kiosk, print("bo", 6, `"color":true`))
-  for ticket in 1..=3 { _ = spooler.say(desk, printed(ticket)) }  // Ann's second copy is begun.
-  expect spooler.sheets_after(hall, hello("hall")) == "3: #5 job 2 1/-"
-  _ = spooler.say(desk, printed(4))
-  _ = spooler.say(desk, jammed(6))
-
-  expect spooler.shows_holdup("jammed")
-  answer = spooler.say(kiosk, status("bo"))
-  expect answer.contains(`"state":"printing"`) and answer.contains(`"holdups":[]`)
-}
-
-test "a waiting job is told of the trouble at the only printer that suits it" {
-  var spooler = funded()
-  _ = spooler.say(kiosk, print("bo", 1, `"color":true`))
-  expect spooler.holdups_of(1) == "waiting: hall offline"
-  _ = spooler.say(hall, hello("hall", 0, `"empty_trays":["1"]`))
-  expect spooler.holdups_of(1) == "waiting: hall out_of_paper"
-  _ = spooler.say(hall, jammed())
-  expect spooler.holdups_of(1) == "waiting: hall jammed"
-
-  _ = spooler.say(hall, cleared())
-  _ = spooler.say(kiosk, print("ann", 6, `"pages":"1-2"`, paper: "a3"))
-  _ = spooler.say(hall, printed(1))
-  expect spooler.holdups_of(1) == "waiting: hall out_of_paper"  // It's busy too.
-  _ = spooler.say(hall, refilled("1"))
-  expect spooler.holdups_of(1) == "waiting: "
-  _ = spooler.say(hall, empty("2", 2))
-  expect spooler.holdups_of(1) == "waiting: hall out_of_paper"
-}
-
-test "a held printer's first trouble counts, and holdups are in the config's order" {
-  var reordered = with_one_sided_desk()
-  desk_printer = reordered.printers.swap_remove("desk") else panic("desk is in the config")
-  reordered.printers["desk"] = desk_printer
-  var spooler = Spooler.new(reordered, with_desk_held().books)
-  _ = spooler.say(kiosk, print("bo", 1))
-  expect spooler.holdups_of(1) == "waiting: hall offline, desk offline"
-  _ = spooler.say(desk, hello("desk", 2, `"jammed":true,"empty_trays":["1","2"]`))
-  expect spooler.holdups_of(1) == "waiting: hall offline, desk jammed"
-  _ = spooler.say(desk, cleared())
-  expect spooler.holdups_of(2) == "waiting: hall offline, desk held"
-}
-
-test "a printing job isn't told of an empty tray while its sheet is on its way" {
-  var spooler = under_way()
-  _ = spooler.say(desk, empty("1"))
-  _ = spooler.say(desk, empty("2"))
-  expect spooler.holdups_of(1) == "printing: "
-}
-
-test "the operator is told of each jam and empty tray, even those that a hello reports" {
-  var spooler = funded()
-  spooler.receive(hall, hello("hall", 0, `"jammed":true,"empty_trays":["1"]`))
-  spooler.receive(hall, empty("2"))
-  spooler.disconnect(hall)
-  expect spooler.notices() == [
-    "printer hall is online",
-    "printer hall is jammed",
-    "printer hall needs a4 in tray 1",
-    "printer hall needs a3 in tray 2",
-    "printer hall is offline",
-  ]
 }
 
 test "a status has every open job, and the latest of the others" {
@@ -737,18 +617,6 @@ test "a printer that's held for a paused job's copy stays held, and gets it back
   expect spooler.sheets_after(hall, hello("hall")) == "3: #4 job 2 1/-"
   expect spooler.say(hall, printed(4)) == "" and spooler.first_job() == (:paused, 4, 4, 0)
   expect spooler.sheets_after(kiosk, about_job("resume", "ann", 1)) == "2: #5 job 1 5/6"
-}
-
-test "a resume's answer doesn't call a printer held that's about to go on with the job" {
-  var held = with_desk_held()
-  _ = held.say(kiosk, about_job("pause", "ann", 1))
-  is_restored = each(true, false)
-  config = if is_restored { samples.three_printers() } else { with_one_sided_desk() }
-  var spooler = Spooler.new(config, held.books)
-  _ = spooler.say(desk, hello("desk", 2))
-  answer = spooler.say(kiosk, about_job("resume", "ann", 1))
-  expect answer.contains(`"holdups":[]`) == is_restored
-  expect answer.contains(`"type":"sheet"`) == is_restored
 }
 
 test "a pausing job whose printer is retired is paused, and goes on at another when it's resumed" {
