@@ -166,6 +166,15 @@ pub fn under_way() -> Bench {
   bench
 }
 
+// Desk and hall have each been sent the first sheet of one of Ann's three copies.
+pub fn at_two_printers() -> Bench {
+  var bench = funded()
+  _ = bench.say(kiosk, print("ann", 2, `"copies":3`))
+  expect bench.say(desk, hello("desk")).sheets() == "2: #1 job 1 1/-"
+  expect bench.say(hall, hello("hall")).sheets() == "3: #2 job 1 copy 2 1/-"
+  bench
+}
+
 // Desk has confirmed two of Ann's four two-sided sheets, and has been sent the third.
 pub fn half_printed_at_desk() -> Bench {
   var bench = funded()

@@ -118,46 +118,6 @@ fn Spooler.first_job(self) -> (protocol.JobState, Int, Int, Int) {
   (report.state, report.charged, report.reserved, report.returned)
 }
 
-test "a cancel returns all but the sheet that's on its way, which is paid for if it comes out" {
-  var spooler = under_way()
-  for _ in 0..2 {
-    expect spooler.sheets_after(kiosk, about_job("cancel", "ann", 1)) == ""
-  }
-
-  expect spooler.first_job() == (:canceling, 0, 2, 8)
-
-  if each(true, false) {
-    expect spooler.sheets_after(desk, printed(1)) == ""
-    expect spooler.first_job() == (:canceled, 2, 0, 8)
-    expect spooler.books.accounts["ann"].available() == 98
-  } else {
-    _ = spooler.say(desk, jammed(1))
-    expect spooler.sheets_after(desk, cleared()) == ""
-    expect spooler.first_job() == (:canceled, 0, 0, 10)
-    expect spooler.books.accounts["ann"].available() == 100
-  }
-}
-
-test "canceling a copy that's waiting for paper frees its printer" {
-  var spooler = funded()
-  _ = spooler.say(hall, hello("hall"))
-  _ = spooler.say(kiosk, print("ann", 6, paper: "a3"))
-  _ = spooler.say(hall, printed(1))
-  _ = spooler.say(hall, empty("2", 2))
-  expect spooler.sheets_after(kiosk, print("bo", 6)) == ""
-  expect spooler.sheets_after(kiosk, about_job("cancel", "ann", 1)) == "3: #3 job 2 1/-"
-  expect spooler.first_job() == (:canceled, 2, 0, 10)
-}
-
-test "a member can cancel only their own job, and a finished one stays finished" {
-  var spooler = under_way()
-  expect spooler.refusal(kiosk, about_job("cancel", "bo", 1)) == :unknown_job
-  expect spooler.refusal(kiosk, about_job("cancel", "ann", 2)) == :unknown_job
-  for ticket in 1..=6 { _ = spooler.say(desk, printed(ticket)) }
-  _ = spooler.say(kiosk, about_job("cancel", "ann", 1))
-  expect spooler.first_job() == (:done, 10, 0, 0)
-}
-
 // The job's state, and then each holdup's printer and trouble.
 fn Spooler.holdups_of(self, number: JobNumber) -> Text {
   report = reports.of_job(@books, number, @fleet())
@@ -188,8 +148,6 @@ fn with_desk_held() -> Spooler {
   spooler
 }
 
-fn Spooler.first_failure(self) -> Failure? { reports.of_job(@books, 1, @fleet()).failure }
-
 // Desk and hall have each been sent the first sheet of one of Ann's three copies.
 fn at_two_printers() -> Spooler {
   var spooler = funded()
@@ -197,47 +155,6 @@ fn at_two_printers() -> Spooler {
   expect spooler.sheets_after(desk, hello("desk")) == "2: #1 job 1 1/-"
   expect spooler.sheets_after(hall, hello("hall")) == "3: #2 job 1 1/-"
   spooler
-}
-
-test "an unprintable sheet stops its job at every printer, and a cancel leaves it failing" {
-  var spooler = at_two_printers()
-  expect spooler.refusal(desk, unprintable(2, "no such file")) == :wrong_ticket
-  expect spooler.refusal(desk, unprintable(1, "")) == :malformed
-  expect spooler.sheets_after(desk, unprintable(1, "no such file")) == ""
-  expect spooler.first_job() == (:failing, 0, 1, 5)
-  expect spooler.say(kiosk, about_job("cancel", "ann", 1))
-    .ends_with(`"holdups":[],"failure":{"printer":"desk","reason":"no such file"}}`)
-  expect spooler.first_job() == (:failing, 0, 1, 5)
-
-  expect spooler.sheets_after(hall, printed(2)) == ""
-  expect spooler.first_job() == (:failed, 1, 0, 5)
-  expect spooler.books.accounts["ann"].available() == 99
-}
-
-test "only a printer can say unprintable, once, and with at most 200 bytes" {
-  var spooler = at_two_printers()
-  expect spooler.refusal(kiosk, unprintable(1, "x")) == :out_of_order
-  expect spooler.refusal(desk, unprintable(1, "é".repeat(100) + "x")) == :malformed
-  expect spooler.say(desk, unprintable(1, "é".repeat(100))) == ""
-  expect spooler.refusal(desk, each(unprintable(1, "x"), printed(1))) == :wrong_ticket
-}
-
-test "a second failure leaves the first one's reason" {
-  var spooler = at_two_printers()
-  _ = spooler.say(hall, unprintable(2, "first"))
-  _ = spooler.say(desk, unprintable(1, "second"))
-  expect spooler.first_job() == (:failed, 0, 0, 6)
-  expect spooler.first_failure() == Failure { printer: "hall", reason: "first" }
-}
-
-test "a job that was canceled first doesn't fail" {
-  var spooler = funded()
-  _ = spooler.say(kiosk, print("ann", 2))
-  _ = spooler.say(desk, hello("desk"))
-  _ = spooler.say(kiosk, about_job("cancel", "ann", 1))
-  expect spooler.say(desk, unprintable(1, "no such file")) == ""
-  expect spooler.first_job() == (:canceled, 0, 0, 2)
-  expect not spooler.say(kiosk, about_job("cancel", "ann", 1)).contains("failure")
 }
 
 // The job reports that are sent because of the line, as connections and job numbers.
@@ -378,24 +295,6 @@ test "a job whose color pages aren't selected is black and white, and a side is 
   expect spooler.print_sheets(desk, hello("desk"), 5).map(sheet => look_of(sheet))
     == ["[2,3,4,5]/[6,7,8,9]", "[10,0,0,0]", "[1,2]", "[3,0]", "[0,1]"]
   expect spooler.books.jobs.map((_, job) => job.charged) == [3, 2, 1]
-}
-
-test "a cancel or a failure returns each sheet's own cost" {
-  var spooler = funded()
-  _ = spooler.say(kiosk, print("ann", 6, `"two_sided":true,"color_pages":"3-4"`))
-  expect spooler.first_job() == (:waiting, 0, 12, 0)
-  expect look_of(spooler.sheet_after(hall, hello("hall"))) == "1/2"
-  expect look_of(spooler.sheet_after(hall, printed(1))) == "3/4 color"
-
-  if each(true, false) {
-    _ = spooler.say(kiosk, about_job("cancel", "ann", 1))
-    expect spooler.first_job() == (:canceling, 2, 8, 2)
-    _ = spooler.say(hall, printed(2))
-    expect spooler.first_job() == (:canceled, 10, 0, 2)
-  } else {
-    _ = spooler.say(hall, unprintable(2, "torn"))
-    expect spooler.first_job() == (:failed, 2, 0, 10)
-  }
 }
 
 test "color pages are checked like pages, and can't go with color" {
