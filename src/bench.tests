@@ -36,6 +36,19 @@ pub fn Bench.say(edit self, from: Connection, line: Str) -> Reply {
   Reply { from, effects: @take_effects() }
 }
 
+// The printer says the line, and then confirms each sheet that it's sent until there are no more.
+// Returns those sheets. No other printer may be sent any.
+pub fn Bench.print_all(edit self, at: Connection, line: Str) -> List<Text> {
+  var reply = @say(at, line), sheets = List<Text>()
+  while reply.sent() is [(to, sheet)] and to == at {
+    sheets.push(describe(to, sheet))
+    reply = @say(at, printed(sheet.ticket))
+  }
+
+  expect reply.sheets() == ""
+  sheets
+}
+
 pub fn Bench.disconnect(edit self, connection: Connection) {
   @spooler.disconnect(connection)
   expect @take_effects().messages.is_empty()

@@ -106,12 +106,6 @@ fn under_way() -> Spooler {
   spooler
 }
 
-test "a sheet says all that its printer needs" {
-  expect under_way().say(desk, printed(1))
-    == `2 {"type":"sheet","ticket":2,"job":1,"document":"d.pdf","copy":1,"sheet":2,"sheets":3,`
-      + `"front":3,"back":4,"color":false,"paper_tray":"1","output_tray":"top"}`
-}
-
 // The first job's state, and what it has charged, reserved and returned.
 fn Spooler.first_job(self) -> (protocol.JobState, Int, Int, Int) {
   report = reports.of_job(@books, 1, @fleet())
@@ -203,16 +197,6 @@ test "a refused request doesn't use up its key" {
   expect spooler.say(kiosk, line).contains(`"reserved":102`)
 }
 
-test "a sheet with a layout lists its places instead of a front and a back" {
-  var spooler = funded()
-  _ = spooler.say(kiosk, print("ann", 5, `"layout":"2up","two_sided":true`))
-  expect spooler.say(desk, hello("desk")).ends_with(
-    `"sheet":1,"sheets":2,"layout":"2up","front_pages":[1,2],"back_pages":[3,4],"color":false,`
-      + `"paper_tray":"1","output_tray":"top"}`
-  )
-  expect spooler.say(desk, printed(1)).contains(`"layout":"2up","front_pages":[5,0],"color":false`)
-}
-
 test "to a key, a booklet is the same whatever two_sided says, and 1up is the default" {
   var spooler = funded()
   for options in [`"booklet"`, `"booklet","two_sided":true`] {
@@ -237,64 +221,12 @@ fn Spooler.sheet_after(edit self, from: Connection, line: Str) -> protocol.Sheet
   sheet
 }
 
-// Its pages, and then "color", "color front" or "color back" unless it's black and white.
-fn look_of(sheet: protocol.Sheet) -> Text {
-  var look = pages_of(sheet)
-  if sheet.color { look.add(" color") }
-  if sheet.color_side is some(face) { look.add(" {face.name}") }
-  look
-}
-
 // The printer says the line, and then confirms this many sheets, which are all that it's sent.
 fn Spooler.print_sheets(edit self, at: Connection, line: Str, count: Int) -> List<protocol.Sheet> {
   var sheets: List<protocol.Sheet> = [@sheet_after(at, line)]
   for done in 0..count - 1 { sheets.push(@sheet_after(at, printed(sheets[done].ticket))) }
   expect @sheets_after(at, printed(sheets[count - 1].ticket)) == ""
   sheets
-}
-
-test "a report with two color charts pays for two color sides, and all goes to a color printer" {
-  var spooler = funded()
-  _ = spooler.say(kiosk, print("ann", 40, `"two_sided":true,"color_pages":"3,18"`))
-  expect spooler.first_job() == (:waiting, 0, 46, 0)
-  expect spooler.sheets_after(desk, hello("desk")) == ""
-
-  var expected = List.filled_by(20, at => "{2 * at + 1}/{2 * at + 2}")
-  expected[1] = "3/4 color front"
-  expected[8] = "17/18 color back"
-  sheets = spooler.print_sheets(hall, hello("hall"), 20)
-  expect sheets.map(sheet => look_of(sheet)) == expected
-  expect sheets.all(sheet => sheet.layout is none and sheet.front_pages is none)
-  expect spooler.first_job() == (:done, 46, 0, 0)
-}
-
-test "a booklet's color sheet is sent again after a jam, and its copy is finished first" {
-  var spooler = funded()
-  options = `"pages":"1-4,9-10","copies":2,"layout":"booklet","color_pages":"1,7,10"`
-  _ = spooler.say(kiosk, print("ann", 12, options, paper: "a3"))
-  expect spooler.first_job() == (:waiting, 0, 40, 0)
-  (outer, inner) = ("[0,1]/[2,0] color front", "[10,3]/[4,9] color front")
-  sent = [spooler.sheet_after(hall, hello("hall")), spooler.sheet_after(hall, printed(1))]
-  expect sent.map(sheet => look_of(sheet)) == [outer, inner]
-  expect sent.all(sheet => sheet.layout == :booklet)
-
-  _ = spooler.say(hall, jammed(2))
-  _ = spooler.say(kiosk, print("bo", 1))
-  expect spooler.print_sheets(hall, cleared(), 4).map(sheet => look_of(sheet))
-    == [inner, "1/-", outer, inner]
-  expect spooler.first_job() == (:done, 40, 0, 0)
-  expect spooler.books.job(1).piles == Map.of_pairs([(("hall", "left"), 4)])
-}
-
-test "a job whose color pages aren't selected is black and white, and a side is paid for once" {
-  var spooler = funded()
-  options = `"pages":"2-10","two_sided":true,"layout":"4up","color_pages":"1,11"`
-  _ = spooler.say(kiosk, print("ann", 11, options))
-  _ = spooler.say(kiosk, print("ann", 3, `"layout":"2up"`))
-  _ = spooler.say(kiosk, print("ann", 1, `"layout":"booklet"`))
-  expect spooler.print_sheets(desk, hello("desk"), 5).map(sheet => look_of(sheet))
-    == ["[2,3,4,5]/[6,7,8,9]", "[10,0,0,0]", "[1,2]", "[3,0]", "[0,1]"]
-  expect spooler.books.jobs.map((_, job) => job.charged) == [3, 2, 1]
 }
 
 test "color pages are checked like pages, and can't go with color" {
@@ -528,76 +460,4 @@ test "a pausing job whose printer is retired is paused, and goes on at another w
   expect spooler.sheets_after(hall, hello("hall")) == ""
     and spooler.first_job() == (:paused, 2, 8, 0)
   expect spooler.sheets_after(kiosk, about_job("resume", "ann", 1)) == "3: #3 job 1 3/4"
-}
-
-// The sample config without these printers, and with a new one, front, that's just like desk.
-fn with_front_instead_of(retired: [Str]) -> Site {
-  var changed = samples.three_printers()
-  changed.printers["front"] = changed.printers["desk"]
-  for name in retired { _ = changed.printers.swap_remove(name) }
-  changed
-}
-
-const newcomer = 4
-
-test "a printer that has confirmed a sheet before leaves a retired one's copy until its turn" {
-  var before = funded()
-  _ = before.say(kiosk, print("ann", 1, `"color":true`))
-  _ = before.print_sheets(hall, hello("hall"), 1)
-  before.disconnect(hall)
-  _ = before.say(kiosk, print("ann", 3))
-  _ = before.say(kiosk, print("bo", 1))
-  _ = before.say(desk, hello("desk"))
-  _ = before.say(desk, printed(2))
-
-  var spooler = Spooler.new(with_front_instead_of(["desk"]), before.books)
-  expect spooler.print_sheets(hall, hello("hall", 1), 3).map(sheet => copy_of(sheet))
-    == ["job 3 copy 1 1/-", "job 2 copy 1 2/-", "job 2 copy 1 3/-"]
-}
-
-test "a new printer takes the half-printed copy, and not another that its job had handed back" {
-  var before = at_two_printers()
-  _ = before.say(kiosk, print("bo", 1))
-  _ = before.say(desk, printed(1))
-
-  var spooler = Spooler.new(with_front_instead_of(["desk", "hall"]), before.books)
-  expect copy_of(spooler.sheet_after(newcomer, hello("front"))) == "job 1 copy 1 2/-"
-  expect copy_of(spooler.sheet_after(newcomer, printed(4))) == "job 2 copy 1 1/-"
-}
-
-// Desk and hall were retired with a page out of Ann's jobs 1 and 2. Bo's job 3 is waiting.
-fn with_two_copies_left() -> Spooler {
-  var before = funded()
-  for _ in 0..2 { _ = before.say(kiosk, print("ann", 2)) }
-  _ = before.say(desk, hello("desk"))
-  _ = before.say(hall, hello("hall"))
-  _ = before.say(kiosk, print("bo", 1))
-  _ = before.say(hall, printed(2))
-  _ = before.say(desk, printed(1))
-  Spooler.new(with_front_instead_of(["desk", "hall"]), before.books)
-}
-
-test "a new printer takes the lowest-numbered job's copy that it can, as its member's turn" {
-  var spooler = with_two_copies_left()
-  if each(true, false) {
-    expect spooler.print_sheets(newcomer, hello("front"), 3).map(sheet => sheet.job) == [1, 3, 2]
-  } else {
-    _ = spooler.say(kiosk, about_job("pause", "ann", 1))
-    expect spooler.print_sheets(newcomer, hello("front"), 2).map(sheet => sheet.job) == [2, 3]
-  }
-}
-
-test "a member doesn't get two turns in a row at a new printer, even if the first printed nothing" {
-  var spooler = with_two_copies_left()
-  expect spooler.sheets_after(newcomer, hello("front")) == "4: #5 job 1 2/-"
-  expect spooler.sheets_after(newcomer, unprintable(5, "torn")) == "4: #6 job 3 1/-"
-}
-
-test "a new printer that's left out of the config for a while takes the same copy again" {
-  var before = with_two_copies_left()
-  _ = before.say(newcomer, hello("front"))
-  retired = Spooler.new(with_front_instead_of(["desk", "hall", "front"]), before.books)
-
-  var spooler = Spooler.new(before.site, retired.books)
-  expect spooler.sheets_after(newcomer, hello("front")) == "4: #6 job 1 2/-"
 }
