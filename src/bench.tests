@@ -95,10 +95,19 @@ pub fn Reply.json(self) -> Text {
 // Why the line was refused, which has to be all that came of it.
 pub fn Reply.refusal(self) -> protocol.Reason {
   [(to, :refused(refused))] = @effects.messages else panic("it wasn't refused")
-  expect to == @from and @effects.entries.is_empty()
+  expect to == @from and @saves_nothing()
   expect @effects.dismissals == if refused.reason is :too_many_waits { [@from] } else { [] }
   refused.reason
 }
+
+// The state in the job report that answers the line, which has to be all that's sent.
+pub fn Reply.state(self) -> JobState {
+  [(to, :job(report))] = @effects.messages else panic("expected just a job report")
+  expect to == @from
+  report.state
+}
+
+pub fn Reply.saves_nothing(self) -> Bool { @effects.entries.is_empty() }
 
 // The connection and the job of each message, which all have to be job reports.
 pub fn Reply.reports(self) -> List<(Connection, JobNumber)> {
