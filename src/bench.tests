@@ -62,12 +62,17 @@ fn Bench.take_effects(edit self) -> Effects {
 
 pub fn Bench.account(self, member: Str) -> Account { @spooler.books.accounts[member] }
 
-// What the job's member would be told by a status. A copy is asked, so looking changes nothing.
-pub fn Bench.report(self, number: JobNumber) -> JobReport {
+// The jobs in the member's status. A twin of the spooler is asked, so looking changes nothing.
+pub fn Bench.listed_jobs(self, member: Str) -> List<JobReport> {
   var twin = copy self
-  reply = twin.say(kiosk, status(@spooler.books.job(number).order.member))
+  reply = twin.say(kiosk, status(member))
   [(_, :account(account)), ..] = reply.effects.messages else panic("expected an account")
-  account.jobs.first_where(report => report.job == number) else panic("the job isn't listed")
+  account.jobs
+}
+
+pub fn Bench.report(self, number: JobNumber) -> JobReport {
+  jobs = @listed_jobs(@spooler.books.job(number).order.member)
+  jobs.first_where(report => report.job == number) else panic("the job isn't listed")
 }
 
 // The job's state, and what it has charged, reserved and returned.
