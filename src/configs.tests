@@ -64,6 +64,18 @@ test "printers that are put back in the config each get their own copy again" {
   expect bench.say(hall, hello("hall", 4)).sheets() == "3: #8 job 1 copy 2 5/-"
 }
 
+test "a job that no printer suits any more waits with no holdups, until one does" {
+  var bench = funded()
+  _ = bench.say(kiosk, print("ann", 2, `"color":true`))
+  bench.restart(without_printers(["hall"]))
+  expect bench.say(desk, hello("desk")).sheets() == ""
+  expect bench.standing(1) == (:waiting, 0, 8, 0) and bench.holdups(1) == "waiting: "
+
+  bench.restart()
+  expect bench.print_all(hall, hello("hall")) == ["3: #1 job 1 1/- color", "3: #2 job 1 2/- color"]
+  expect bench.standing(1) == (:done, 8, 0, 0) and bench.account("ann").spent == 8
+}
+
 // Changed abilities and trays
 
 test "a printer that no longer suits its half-printed copy leaves the rest to another" {
@@ -190,6 +202,32 @@ test "a printer that's put back is held while its copy is at another, which may 
 
   retire_and_put_back(edit bench)
   expect bench.say(desk, hello("desk", 2)).sheets() == "2: #5 job 1 5/6"
+}
+
+test "two printers whose abilities are swapped in mid-copy are both held, until a cancel" {
+  var bench = funded()
+  _ = bench.say(kiosk, print("ann", 2, `"color":true`))
+  _ = bench.say(kiosk, print("bo", 4, `"two_sided":true`))
+  expect bench.say(hall, hello("hall")).sheets() == "3: #1 job 1 1/- color"
+  expect bench.say(desk, hello("desk")).sheets() == "2: #2 job 2 1/2"
+  _ = bench.say(hall, printed(1))
+  _ = bench.say(desk, printed(2))
+
+  var swapped = without_ability("hall", :color, without_ability("desk", :two_sides))
+  swapped.printers["desk"].color = true
+  bench.restart(swapped)
+  expect bench.say(hall, hello("hall", 1)).sheets() == ""
+  expect bench.say(desk, hello("desk", 2)).sheets() == ""
+  expect bench.log.filter(notice => notice.contains("held")) == [
+    "printer hall is held for an unfinished copy of job 1 by ann",
+    "printer desk is held for an unfinished copy of job 2 by bo",
+  ]
+
+  expect bench.say(kiosk, about_job("cancel", "ann", 1)).sheets() == "3: #5 job 2 3/4"
+  _ = bench.say(hall, printed(5))
+  expect bench.standing(2) == (:done, 4, 0, 0) and bench.account("bo").spent == 4
+  expect bench.report(2).trays.map(pile => "{pile.printer} {pile.tray} {pile.sheets}")
+    == ["desk top 1", "hall right 1"]
 }
 
 // Earlier releases gave such a printer other work, and their journals still have to open.

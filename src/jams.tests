@@ -1,6 +1,6 @@
 // Jams, empty trays, and printers that keep losing sheets.
 import ./bench { Bench, desk, funded, hall, kiosk, under_way }
-import ./lines { cleared, empty, hello, jammed, print, printed, refilled }
+import ./lines { about_job, cleared, empty, hello, jammed, print, printed, refilled }
 
 // Jams and empty trays
 
@@ -87,4 +87,21 @@ test "empty trays don't cost a turn, and a half-printed copy that keeps jamming 
     == ["printer desk lost 3 sheets in a row, the last of job 1 by ann"]
   expect bench.say(desk, printed(10)).sheets() == "2: #11 job 1 3/-"
   expect bench.say(desk, printed(11)).sheets() == "2: #12 job 2 1/-"
+}
+
+test "a count of lost sheets goes on from one of a member's jobs to the next" {
+  var bench = funded()
+  for member in ["ann", "ann", "bo"] { _ = bench.say(kiosk, print(member, 1)) }
+  expect bench.say(desk, hello("desk")).sheets() == "2: #1 job 1 1/-"
+  _ = bench.say(desk, jammed(1))
+  expect bench.say(desk, cleared()).sheets() == "2: #2 job 1 1/-"
+  _ = bench.say(desk, jammed(2))
+  _ = bench.say(kiosk, about_job("cancel", "ann", 1))
+  expect bench.say(desk, cleared()).sheets() == "2: #3 job 2 1/-"
+  expect not bench.log.any(notice => notice.contains("lost"))
+
+  _ = bench.say(desk, jammed(3))
+  expect bench.log.filter(notice => notice.contains("lost"))
+    == ["printer desk lost 3 sheets in a row, the last of job 2 by ann"]
+  expect bench.say(desk, cleared()).sheets() == "2: #4 job 3 1/-"
 }

@@ -58,3 +58,12 @@ test "to a key, another layout or other color pages make another request" {
   _ = bench.say(kiosk, print("ann", 4, options + `"1"`))
   expect bench.say(kiosk, print("ann", 4, options + `"2"`)).refusal() == :key_reused
 }
+
+test "to a key, pages are compared range by range" {
+  var bench = funded()
+  as_range = print("ann", 4, `"key":"k","pages":"1-2"`)
+  expect bench.say(kiosk, as_range).reports() == [(kiosk, 1)]
+  expect bench.say(kiosk, print("ann", 4, `"key":"k","pages":"1,2"`)).refusal() == :key_reused
+  expect bench.say(kiosk, as_range).reports() == [(kiosk, 1)]
+  expect bench.account("ann").available() == 98 and bench.account("ann").reserved == 2
+}

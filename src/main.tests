@@ -97,6 +97,14 @@ fn Peer.expect_to_print(edit self, pages: [(Int, Int)]) {
   }
 }
 
+// Jams on the next sheet, which has to be this job's page, and waits until the worker has heard.
+fn Peer.expect_to_jam_on(edit self, page: (Int, Int)) {
+  sheet = @next_sheet()
+  expect sheet.job == page.0 and sheet.front == page.1
+  @jam_on(sheet)
+  @expect_no_sheet()
+}
+
 // Fails unless the worker has nothing to send before its answer to a status.
 fn Peer.expect_no_sheet(edit self) { expect @ask(status("ann")) is some(:account(_)) }
 
@@ -339,10 +347,7 @@ test "a job that jams three times is logged and makes way, even after a restart"
     queue_ann_and_bo()
     var desk = connect_printer("desk")
     for jams in 1..=3 {
-      sheet = desk.next_sheet()
-      expect (sheet.job, sheet.front) == (1, 1)
-      desk.jam_on(sheet)
-      desk.expect_no_sheet()
+      desk.expect_to_jam_on((1, 1))
       expect process.stderr().contains("job 1 by ann") == (jams == 3)
       if jams < 3 { desk.say(cleared()) }
     }
@@ -362,6 +367,24 @@ test "a job that jams three times is logged and makes way, even after a restart"
     desk.expect_to_print([(2, 1), (1, 1), (1, 2), (1, 3)])
     expect printq("wait ann 1").stdout.contains(" 3 charged")
     expect printq("wait bo 2").stdout.contains(" 1 charged")
+  })
+}
+
+test "a count of lost sheets begins again when the worker starts" with scenarios {
+  with_site(() => {
+    _ = start_worker()
+    queue_ann_and_bo()
+    var desk = connect_printer("desk")
+    desk.expect_to_jam_on((1, 1))
+    desk.say(cleared())
+    desk.expect_to_jam_on((1, 1))
+
+    _ = restart_worker()
+    desk = connect_printer("desk", last_printed: 0)
+    for page in [(1, 1), (1, 1), (1, 1), (2, 1)] {
+      desk.expect_to_jam_on(page)
+      desk.say(cleared())
+    }
   })
 }
 

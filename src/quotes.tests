@@ -1,5 +1,5 @@
 // Asking what a job would cost.
-import ./bench { Bench, funded, kiosk }
+import ./bench { Bench, funded, kiosk, without_ability, without_printers }
 import ./lines { print, quote }
 import ./samples
 
@@ -33,4 +33,17 @@ test "with no printer that has layouts, only a job that was already accepted may
   expect bench.say(kiosk, quote(4, `"layout":"2up"`)).refusal() == :no_suitable_printer
   expect bench.say(kiosk, print("ann", 4, `"layout":"2up"`)).refusal() == :no_suitable_printer
   expect bench.say(kiosk, keyed).json().contains(`"job":1,`)
+}
+
+test "color pages conflict with color even if they're badly written" {
+  expect funded().say(kiosk, quote(4, `"color":true,"color_pages":"x"`)).refusal()
+    == :color_conflict
+}
+
+test "even a booklet of one page needs a two-sided printer" {
+  var bench = funded()
+  bench.restart(without_ability("desk", :two_sides, without_printers(["hall"])))
+  expect bench.say(kiosk, quote(1, `"layout":"booklet"`)).refusal() == :no_suitable_printer
+  expect bench.say(kiosk, quote(1, `"layout":"2up"`)).json()
+    == `1 {"type":"quote","sheets":1,"mono_sides":1,"color_sides":0,"credits":1}`
 }

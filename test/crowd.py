@@ -1,15 +1,13 @@
 #!/usr/bin/env python3
 """Crowds the built program, $PROGRAM, with members who wait, and then connects a printer."""
-import os
 import resource
 import shutil
 import sys
 from contextlib import ExitStack, closing, contextmanager
 
 sys.dont_write_bytecode = True
-from harness import Client, start_worker
+from harness import EXAMPLE_CONFIG, Client, start_worker
 
-CONFIG = os.path.join(os.path.dirname(__file__), "../examples/site.json")
 PATIENCE = 10  # seconds
 
 _, most_files = resource.getrlimit(resource.RLIMIT_NOFILE)
@@ -21,7 +19,7 @@ def office(max_files):
     """A worker that has Ann's one page to print. Gives a way to connect clients that stay."""
     shutil.rmtree("queue", ignore_errors=True)
     with ExitStack() as cleanup:
-        worker = cleanup.enter_context(start_worker(CONFIG, max_files))
+        worker = cleanup.enter_context(start_worker(EXAMPLE_CONFIG, max_files))
         cleanup.callback(worker.kill)
         with closing(Client()) as kiosk:
             kiosk.ask("credit", member="ann", credits=100)

@@ -5,6 +5,8 @@ import resource
 import socket
 import subprocess
 
+EXAMPLE_CONFIG = os.path.join(os.path.dirname(__file__), "../examples/site.json")
+
 
 class Client:
     def __init__(self, patience=60):
@@ -32,11 +34,17 @@ class Client:
 
 
 def start_worker(config="site.json", max_files=None):
+    """Returns the process once it says "ready". Its startup_log has the lines before that."""
+
     def limit_files():
         if max_files:
             resource.setrlimit(resource.RLIMIT_NOFILE, (max_files, max_files))
 
     command = [os.environ["PROGRAM"], "-d", "queue", "serve", "--config", config]
     process = subprocess.Popen(command, stderr=subprocess.PIPE, text=True, preexec_fn=limit_files)
-    assert "ready\n" in process.stderr
-    return process
+    process.startup_log = []
+    for line in process.stderr:
+        if line == "ready\n":
+            return process
+        process.startup_log.append(line)
+    raise AssertionError(f"the worker didn't start: {process.startup_log}")
