@@ -14,8 +14,8 @@ import ./spooler { Spooler }
 type Member = ann | bo | cy
 type Paper = a4 | a3
 
-// The printers of the sample config.
-type Model = desk | attic | hall
+// The printers of the sample config, whatever they're named now.
+type Device = desk | attic | hall
 
 // What the config says of one printer.
 data Setup {
@@ -27,7 +27,7 @@ data Setup {
   output_trays: List<Name> = ["top"],
 }
 
-fn Model.usual_setup(self) -> Setup {
+fn Device.usual_setup(self) -> Setup {
   match self {
     :desk => Setup {
       has_two_sides: true,
@@ -139,9 +139,9 @@ data Task { job: Int, copy_number: Int }
 // Each pair is a member who's waiting at a printer, and one who has had a turn there meanwhile.
 type Overtaken = Set<(Member, Member)>
 
-// A printer under one name.
+// A device under one name.
 data Machine {
-  model: Model,
+  device: Device,
   name: Name,
   setup: Setup,
   connection: Int? = none,
@@ -149,8 +149,8 @@ data Machine {
   empty_trays: List<Name> = [],
   last_printed: Int = 0,
   task: Task? = none,
-  holding: Sheet? = none,  // sent, and neither printed nor lost
-  unheard: Sheet? = none,  // printed, which the worker doesn't know yet
+  in_motion: Sheet? = none,  // sent, and neither printed nor dropped
+  unheard: Sheet? = none,    // printed, which the worker doesn't know yet
   owes_answer: Bool = false,
   output: List<Sheet> = [],
   overtaken: Overtaken = Set(),
@@ -171,7 +171,7 @@ fn Machine.is_ready_for(self, wish: Wish) -> Bool {
 fn Machine.trouble(self) -> protocol.Trouble? {
   if @connection is none { return :offline }
   if @is_jammed { return :jammed }
-  if @holding is none { :out_of_paper } else { none }
+  if @in_motion is none { :out_of_paper } else { none }
 }
 
 data Accepted {
@@ -193,7 +193,7 @@ type Office {
   spooler: Spooler = Spooler.new(samples.three_printers(), Books.new()),
   saved: List<Entry> = [],
   machines: List<Machine> =
-    Model.all.map(model => Machine { model, name: model.name, setup: model.usual_setup() }),
+    Device.all.map(device => Machine { device, name: device.name, setup: device.usual_setup() }),
   former: List<Machine> = [],  // the same printers, under names that they no longer have
   markup: Int = 1,             // times the usual prices
   jobs: List<Accepted> = [],
@@ -263,7 +263,7 @@ fn Office.tell(edit self, from: Int, message: Incoming) -> Outgoing? {
 
   // No printer stands idle beside work that it could do.
   for machine in @machines {
-    if machine.holding is not none { continue }
+    if machine.in_motion is not none { continue }
     if machine.task is some(task) {
       expect not machine.is_ready_for(@job_of(task).wish)
     } else if @open_copy(machine) is none {
@@ -288,24 +288,24 @@ fn Office.check_log(edit self, notices: [LogLine]) {
 }
 
 fn Office.update_tasks(edit self) {
-  for model in Model.all { @release_if_due(model) }
-  for model in Model.all { @reclaim_if_due(model) }
+  for device in Device.all { @release_if_due(device) }
+  for device in Device.all { @reclaim_if_due(device) }
 }
 
 // A printer whose latest sheet is part of an unfinished copy has to go on with that copy if it can.
 // Anything else would land in the middle of it.
-fn Office.reclaim_if_due(edit self, model: Model) {
-  machine = @machines[Int(model)]
+fn Office.reclaim_if_due(edit self, device: Device) {
+  machine = @machines[Int(device)]
   task = @open_copy(machine) else return
   if @job_of(task).has_pause or not machine.setup.suits(@job_of(task).wish) { return }
 
   has_moved = @machines.any(other => other.task == task)
-  if machine.task is none and not has_moved { @machines[Int(model)].task = task }
+  if machine.task is none and not has_moved { @machines[Int(device)].task = task }
 }
 
 // These are the only ways for a copy to leave its printer.
-fn Office.release_if_due(edit self, model: Model) {
-  machine = @machines[Int(model)]
+fn Office.release_if_due(edit self, device: Device) {
+  machine = @machines[Int(device)]
   task = machine.task else return
   if machine.owes_answer { return }
 
@@ -314,13 +314,13 @@ fn Office.release_if_due(edit self, model: Model) {
   if job.is_stopped
       or out == job.wish.sheets().size
       or (out > 0 and not machine.setup.suits(job.wish)) {
-    @machines[Int(model)].task = none
+    @machines[Int(device)].task = none
   } else if out == 0 and (job.has_pause or not machine.is_ready_for(job.wish)) {
     // A turn that put nothing on paper doesn't count.
     member = job.wish.member
-    @machines[Int(model)].overtaken = machine.overtaken_before_task
-    @machines[Int(model)].served.swap_remove(member)
-    @machines[Int(model)].task = none
+    @machines[Int(device)].overtaken = machine.overtaken_before_task
+    @machines[Int(device)].served.swap_remove(member)
+    @machines[Int(device)].task = none
   }
 }
 
@@ -355,7 +355,7 @@ fn Office.deliver(edit self, at: Int, sheet: Sheet) {
 
   served = job.wish.member
   machine.losses.retain(member => member == served)
-  machine.holding = sheet
+  machine.in_motion = sheet
   machine.owes_answer = true
 }
 
@@ -390,32 +390,32 @@ fn Office.begin(edit self, at: Int, task: Task) {
 }
 
 // Throws away the sheet that the printer was sent.
-fn Office.lose_sheet(edit self, model: Model) -> Int? {
-  @machines[Int(model)].holding.take()?.ticket
+fn Office.drop_sheet(edit self, device: Device) -> Int? {
+  @machines[Int(device)].in_motion.take()?.ticket
 }
 
-// The first message after a sheet is printed or lost is the one that answers for it.
-fn Office.report(edit self, model: Model, message: Incoming) {
-  edit machine = @machines[Int(model)]
+// The first message after a sheet is printed or dropped is the one that answers for it.
+fn Office.report(edit self, device: Device, message: Incoming) {
+  edit machine = @machines[Int(device)]
   connection = machine.connection else return
-  is_answer = machine.owes_answer and machine.holding is none
-  machine.owes_answer = machine.holding is not none
+  is_answer = machine.owes_answer and machine.in_motion is none
+  machine.owes_answer = machine.in_motion is not none
   if machine.unheard.take() is some(sheet) {
     @jobs[sheet.job - 1].sheets_out[sheet.copy_number - 1] += 1
     machine.output.push(sheet)
     machine.losses.clear()
   } else if is_answer and message is :jammed(_) | :hello(_) {
-    @count_loss(model)
+    @count_loss(device)
   }
 
   _ = @tell(connection, message)
 }
 
 // The third in a row is logged, and ends a turn that has put nothing on paper.
-fn Office.count_loss(edit self, model: Model) {
-  task = @machines[Int(model)].task else panic("the printer was sent a sheet")
+fn Office.count_loss(edit self, device: Device) {
+  task = @machines[Int(device)].task else panic("the printer was sent a sheet")
   (member, out) = (@job_of(task).wish.member, @sheets_out(task))
-  edit machine = @machines[Int(model)]
+  edit machine = @machines[Int(device)]
   machine.losses.push(member)
   if machine.losses.size < 3 { return }
 
@@ -504,16 +504,16 @@ fn Office.resume(edit self, number: Int) {
   expect told.state is not :pausing | :paused
 
   // The answer comes before any sheet, and mustn't call a job stuck that goes on at once.
-  if told.state is :waiting and @machines.any(machine => machine.holding?.job == number) {
+  if told.state is :waiting and @machines.any(machine => machine.in_motion?.job == number) {
     expect told.holdups.is_empty()
   }
 }
 
 // Most pauses are for a job that's at a printer or holds one, and most resumes follow a pause.
-fn Office.pause_or_resume(edit self, model: Model, edit rng: random.Rng) {
+fn Office.pause_or_resume(edit self, device: Device, edit rng: random.Rng) {
   if @jobs.is_empty() { return }
   any_job = 1 + rng.below(@jobs.size)
-  machine = @machines[Int(model)]
+  machine = @machines[Int(device)]
   paused = @jobs.find_where(job => job.has_pause).map(at => at + 1)
   match rng.below(8) {
     0 => @pause(any_job)
@@ -523,46 +523,48 @@ fn Office.pause_or_resume(edit self, model: Model, edit rng: random.Rng) {
   }
 }
 
-fn Office.print(edit self, model: Model, is_heard: Bool = true) {
-  edit machine = @machines[Int(model)]
-  sheet = machine.holding.take() else return
+fn Office.print(edit self, device: Device, is_heard: Bool = true) {
+  edit machine = @machines[Int(device)]
+  sheet = machine.in_motion.take() else return
   machine.unheard = sheet
   machine.last_printed = sheet.ticket
-  if not is_heard { @unplug(model) }
-  @report(model, :printed(protocol.Printed { ticket: sheet.ticket }))
+  if not is_heard { @unplug(device) }
+  @report(device, :printed(protocol.Printed { ticket: sheet.ticket }))
 }
 
-fn Office.jam(edit self, model: Model) {
-  @machines[Int(model)].is_jammed = true
-  ticket = @lose_sheet(model)
-  @report(model, :jammed(protocol.Jammed { ticket }))
+fn Office.jam(edit self, device: Device) {
+  @machines[Int(device)].is_jammed = true
+  ticket = @drop_sheet(device)
+  @report(device, :jammed(protocol.Jammed { ticket }))
 }
 
-fn Office.give_up(edit self, model: Model) {
-  sheet = @machines[Int(model)].holding.take() else return
+fn Office.give_up(edit self, device: Device) {
+  sheet = @machines[Int(device)].in_motion.take() else return
   reason = "ticket {sheet.ticket} is unreadable"
   edit job = @jobs[sheet.job - 1]
   if not replace(edit job.is_stopped, true) {
-    job.failure = Failure { printer: @machines[Int(model)].name, reason }
+    job.failure = Failure { printer: @machines[Int(device)].name, reason }
   }
 
-  @report(model, :unprintable(protocol.Unprintable { ticket: sheet.ticket, reason }))
+  @report(device, :unprintable(protocol.Unprintable { ticket: sheet.ticket, reason }))
 }
 
-fn Office.run_out(edit self, model: Model) {
-  tray: Name = @machines[Int(model)].holding?.paper_tray else "1"
-  @machines[Int(model)].empty_trays.push_unique(tray)
-  ticket = @lose_sheet(model)
-  @report(model, :empty(protocol.Empty { tray, ticket }))
+fn Office.run_out(edit self, device: Device) {
+  tray: Name = @machines[Int(device)].in_motion?.paper_tray else "1"
+  @machines[Int(device)].empty_trays.push_unique(tray)
+  ticket = @drop_sheet(device)
+  @report(device, :empty(protocol.Empty { tray, ticket }))
 }
 
-fn Office.unplug(edit self, model: Model) {
-  _ = @lose_sheet(model)
-  if @machines[Int(model)].connection.take() is some(connection) { @spooler.disconnect(connection) }
+fn Office.unplug(edit self, device: Device) {
+  _ = @drop_sheet(device)
+  if @machines[Int(device)].connection.take() is some(connection) {
+    @spooler.disconnect(connection)
+  }
 }
 
-fn Office.plug_in(edit self, model: Model) {
-  edit machine = @machines[Int(model)]
+fn Office.plug_in(edit self, device: Device) {
+  edit machine = @machines[Int(device)]
   if machine.connection is not none or machine.setup.is_retired { return }
   @last_connection += 1
   machine.connection = @last_connection
@@ -573,37 +575,37 @@ fn Office.plug_in(edit self, model: Model) {
     empty_trays: machine.empty_trays,
   }
 
-  @report(model, :hello(hello))
+  @report(device, :hello(hello))
 }
 
-fn Office.mend(edit self, model: Model) {
-  @plug_in(model)
-  @machines[Int(model)].is_jammed = false
-  @report(model, :cleared)
-  while @machines[Int(model)].empty_trays.pop() is some(tray) {
-    @report(model, :refilled(protocol.Refilled { tray }))
+fn Office.mend(edit self, device: Device) {
+  @plug_in(device)
+  @machines[Int(device)].is_jammed = false
+  @report(device, :cleared)
+  while @machines[Int(device)].empty_trays.pop() is some(tray) {
+    @report(device, :refilled(protocol.Refilled { tray }))
   }
 }
 
 // The printer jams or its adapter crashes, and it's put right at once.
-fn Office.choke(edit self, model: Model, edit rng: random.Rng) {
-  if rng.below(2) == 0 { @jam(model) } else { @unplug(model) }
-  @mend(model)
+fn Office.choke(edit self, device: Device, edit rng: random.Rng) {
+  if rng.below(2) == 0 { @jam(device) } else { @unplug(device) }
+  @mend(device)
 }
 
-fn Office.have_bad_spell(edit self, model: Model, edit rng: random.Rng) {
+fn Office.have_bad_spell(edit self, device: Device, edit rng: random.Rng) {
   for _ in 0..2 + rng.below(4) {
-    if rng.below(4) == 0 { @run_out(model) } else { @choke(model, edit rng) }
+    if rng.below(4) == 0 { @run_out(device) } else { @choke(device, edit rng) }
   }
 }
 
 // The printer is used with another folder for a while, where it prints some ticket that this one
 // has used or may yet use.
-fn Office.lend(edit self, model: Model, offset: Int) {
-  if @machines[Int(model)].owes_answer { return }
-  @unplug(model)
-  @machines[Int(model)].last_printed = @spooler.books.last_ticket + offset
-  @plug_in(model)
+fn Office.lend(edit self, device: Device, offset: Int) {
+  if @machines[Int(device)].owes_answer { return }
+  @unplug(device)
+  @machines[Int(device)].last_printed = @spooler.books.last_ticket + offset
+  @plug_in(device)
 }
 
 fn Office.config(self) -> Site {
@@ -613,7 +615,7 @@ fn Office.config(self) -> Site {
   }
 
   for machine in @machines {
-    var printer = config.printers.swap_remove(machine.model.name) else panic("it's in the sample")
+    var printer = config.printers.swap_remove(machine.device.name) else panic("it's in the sample")
     printer.color = machine.setup.has_color
     printer.two_sided = machine.setup.has_two_sides
     printer.layouts = machine.setup.has_layouts
@@ -626,9 +628,9 @@ fn Office.config(self) -> Site {
 }
 
 fn Office.restart(edit self) {
-  for model in Model.all {
-    @unplug(model)
-    edit machine = @machines[Int(model)]
+  for device in Device.all {
+    @unplug(device)
+    edit machine = @machines[Int(device)]
     machine.losses.clear()
     if machine.setup.is_retired {
       // Its unanswered sheet is free, even if it came out.
@@ -647,8 +649,8 @@ fn Office.restart(edit self) {
   @check_log(effects.notices)
 }
 
-fn Office.change_config(edit self, model: Model, edit rng: random.Rng) {
-  edit setup = @machines[Int(model)].setup
+fn Office.change_config(edit self, device: Device, edit rng: random.Rng) {
+  edit setup = @machines[Int(device)].setup
   match rng.below(8) {
     0 => setup.is_retired = true
     1 => setup.has_color = not setup.has_color
@@ -661,20 +663,20 @@ fn Office.change_config(edit self, model: Model, edit rng: random.Rng) {
       setup.output_trays.truncate(1 + rng.below(3))
     }
     6 => setup.has_layouts = not setup.has_layouts
-    else => setup = model.usual_setup()
+    else => setup = device.usual_setup()
   }
 
   @restart_with_most_printers(edit rng)
 }
 
 // Staff give the printer a new name, and sometimes the others too.
-fn Office.rename(edit self, model: Model, edit rng: random.Rng) {
-  for renamed in Model.all {
-    if renamed != model and rng.below(3) > 0 { continue }
+fn Office.rename(edit self, device: Device, edit rng: random.Rng) {
+  for renamed in Device.all {
+    if renamed != device and rng.below(3) > 0 { continue }
     @unplug(renamed)
     Machine { setup, is_jammed, empty_trays, last_printed, .. } = @machines[Int(renamed)]
     name: Name = "{renamed.name}-{@former.size}"
-    fresh = Machine { model: renamed, name, setup, is_jammed, empty_trays, last_printed }
+    fresh = Machine { device: renamed, name, setup, is_jammed, empty_trays, last_printed }
     was = replace(edit @machines[Int(renamed)], fresh)
     @former.push(Machine { ..was, setup: Setup { ..was.setup, is_retired: true }, task: none })
   }
@@ -684,8 +686,8 @@ fn Office.rename(edit self, model: Model, edit rng: random.Rng) {
 
 fn Office.restart_with_most_printers(edit self, edit rng: random.Rng) {
   @restart()
-  for model in Model.all {
-    if rng.below(4) > 0 { @plug_in(model) }
+  for device in Device.all {
+    if rng.below(4) > 0 { @plug_in(device) }
   }
 }
 
@@ -709,7 +711,7 @@ fn Office.trouble_for(self, wish: Wish, machine: Machine) -> protocol.Trouble? {
   if machine.connection is none { return :offline }
   if machine.is_jammed { return :jammed }
   if @held_for(machine) is not none { return :held }
-  has_stopped = machine.task is not none and machine.holding is none
+  has_stopped = machine.task is not none and machine.in_motion is none
   if has_stopped or not machine.has_paper_for(wish) { :out_of_paper } else { none }
 }
 
@@ -761,7 +763,7 @@ fn Office.expected_job(self, number: Int) -> JobReport {
     charged,
     reserved,
     returned: unspent - reserved,
-    trays: piles.map((place, sheets) => Pile { printer: place.0, tray: place.1, sheets }),
+    trays: piles.map(((printer, tray), sheets) => Pile { printer, tray, sheets }),
     holdups: if state is :waiting { @holdups_while_waiting(number) } else { holdups },
     failure: job.failure,
   })
@@ -819,10 +821,10 @@ fn Office.work_around(edit self, unlucky: Member, edit rng: random.Rng) {
   others = @jobs.filter(job => job.wish.member != unlucky)
   for _ in 0..10 * (1 + others.sum(job => job.wish.quote(1).sheets)) {
     if @is_all_done_but(unlucky) { return }
-    for model in Model.all {
-      sheet = @machines[Int(model)].holding else continue
+    for device in Device.all {
+      sheet = @machines[Int(device)].in_motion else continue
       is_doomed = sheet.sheet == 1 and @jobs[sheet.job - 1].wish.member == unlucky
-      if is_doomed { @choke(model, edit rng) } else { @print(model) }
+      if is_doomed { @choke(device, edit rng) } else { @print(device) }
     }
   }
 
@@ -836,19 +838,19 @@ fn Office.is_all_done_but(self, member: Member) -> Bool {
 // Mends every printer, resumes every job and lets the work finish. Then the books have to match the
 // paper.
 fn Office.close(edit self, edit rng: random.Rng) {
-  if @machines.any(machine => machine.setup != machine.model.usual_setup()) {
-    for edit machine in @machines { machine.setup = machine.model.usual_setup() }
+  if @machines.any(machine => machine.setup != machine.device.usual_setup()) {
+    for edit machine in @machines { machine.setup = machine.device.usual_setup() }
     @restart()
   }
 
-  for model in Model.all { @mend(model) }
+  for device in Device.all { @mend(device) }
   for number in 1..=@jobs.size {
     if @jobs[number - 1].has_pause { @resume(number) }
   }
 
   @work_around(Member.all[rng.below(3)], edit rng)
-  while @machines.any(machine => machine.holding is not none) {
-    for model in Model.all { @print(model) }
+  while @machines.any(machine => machine.in_motion is not none) {
+    for device in Device.all { @print(device) }
   }
 
   for member in Member.all { @check_status(member) }
@@ -861,10 +863,11 @@ fn Office.close(edit self, edit rng: random.Rng) {
 
 // Wherever a sheet and the next of its copy are both in this output, nothing is between them.
 fn is_uninterrupted(output: [Sheet]) -> Bool {
-  var places = Map<(Int, Int, Int), Int>()
+  var positions = Map<(Int, Int, Int), Int>()
   for at, out in output {
-    places[(out.job, out.copy_number, out.sheet)] = at
-    if places.get((out.job, out.copy_number, out.sheet - 1)) is some(before) and before != at - 1 {
+    positions[(out.job, out.copy_number, out.sheet)] = at
+    if positions.get((out.job, out.copy_number, out.sheet - 1)) is some(before)
+        and before != at - 1 {
       return false
     }
   }
@@ -913,25 +916,25 @@ test "whatever happens, copies are whole, turns are fair and the books match the
 ) {
   var rng = random.new(seed), office = funded_office()
   for _ in 0..200 {
-    model = Model.all[rng.below(3)]
+    device = Device.all[rng.below(3)]
     match rng.below(100) {
       0..=11 => office.submit(random_wish(edit rng))
       12..=13 => if not office.jobs.is_empty() { office.cancel(1 + rng.below(office.jobs.size)) }
-      14..=17 => office.jam(model)
-      18..=21 => office.run_out(model)
-      22..=23 => office.unplug(model)
-      24..=25 => office.print(model, is_heard: false)
+      14..=17 => office.jam(device)
+      18..=21 => office.run_out(device)
+      22..=23 => office.unplug(device)
+      24..=25 => office.print(device, is_heard: false)
       26 => office.restart()
-      27..=34 => office.plug_in(model)
-      35..=46 => office.mend(model)
-      47..=48 => office.lend(model, offset: [-1, 1, 2, 1000][rng.below(4)])
-      49..=52 if does_config_change => office.change_config(model, edit rng)
+      27..=34 => office.plug_in(device)
+      35..=46 => office.mend(device)
+      47..=48 => office.lend(device, offset: [-1, 1, 2, 1000][rng.below(4)])
+      49..=52 if does_config_change => office.change_config(device, edit rng)
       53 if does_config_change => office.mistype_config(edit rng)
-      54..=55 => office.give_up(model)
-      56..=62 => office.pause_or_resume(model, edit rng)
-      63..=65 => office.have_bad_spell(model, edit rng)
-      66..=67 if does_config_change => office.rename(model, edit rng)
-      else => office.print(model)
+      54..=55 => office.give_up(device)
+      56..=62 => office.pause_or_resume(device, edit rng)
+      63..=65 => office.have_bad_spell(device, edit rng)
+      66..=67 if does_config_change => office.rename(device, edit rng)
+      else => office.print(device)
     }
 
     if rng.below(8) == 0 { office.check_status(Member.all[rng.below(3)]) }
@@ -946,7 +949,7 @@ test "however printers lose and regain what their copies need, the log names eac
 ) {
   var rng = random.new(seed), office = funded_office()
   for _ in 0..60 {
-    model: Model = if rng.below(2) == 0 { :desk } else { :hall }
+    device: Device = if rng.below(2) == 0 { :desk } else { :hall }
     if office.jobs.all(job => job.finished() == 1) or rng.below(30) == 0 {
       office.submit(Wish {
         ..random_wish(edit rng),
@@ -960,11 +963,11 @@ test "however printers lose and regain what their copies need, the log names eac
     }
 
     match rng.below(4) {
-      0 => office.plug_in(model)
-      1 => office.print(model)
+      0 => office.plug_in(device)
+      1 => office.print(device)
       else => {
-        if rng.below(2) == 0 { office.print(model, is_heard: false) }
-        edit setup = office.machines[Int(model)].setup
+        if rng.below(2) == 0 { office.print(device, is_heard: false) }
+        edit setup = office.machines[Int(device)].setup
         setup.has_two_sides = not setup.has_two_sides
         office.restart_with_most_printers(edit rng)
       }
