@@ -21,7 +21,7 @@ pub type Books {
   pub readonly accounts: Map<Text, Account> = Map(),
   pub readonly jobs: Map<JobNumber, Job> = Map(),
   // The job that each busy printer has a copy of.
-  pub readonly holders: Map<Text, JobNumber> = Map(),
+  pub readonly current_jobs: Map<Text, JobNumber> = Map(),
   // The copy that each printer's latest sheet belongs to, while that copy's next is still to come.
   // Anything else that the printer did would land in the middle of it.
   pub readonly open_copies: Map<Text, CopyId> = Map(),
@@ -53,9 +53,9 @@ pub type Books {
 
   // No printer has copies of two jobs at once, and one that has no copy is free.
   claim every number, job in @jobs {
-    every printer, _ in job.printing { @holders.get(printer) == number }
+    every printer, _ in job.printing { @current_jobs.get(printer) == number }
   }
-  claim every printer, number in @holders {
+  claim every printer, number in @current_jobs {
     @jobs.get(number) is some(job) and job.printing.has(printer)
   }
 
@@ -75,7 +75,7 @@ pub fn Books.job(self, number: JobNumber) -> read Job {
 
 // The copy that the printer is working on.
 pub fn Books.progress_at(self, printer: Str) -> read Progress? {
-  @job(try @holders.get(printer)).printing.get(printer)
+  @job(try @current_jobs.get(printer)).printing.get(printer)
 }
 
 // The printer's open copy, if it no longer has it.
@@ -87,13 +87,14 @@ pub fn Books.held_for(self, printer: Str) -> CopyId? {
   }
 
   open = try @open_copies.get(printer)
-  has_it = @holders.get(printer) == open.job and @progress_at(printer)?.number == open.copy_number
+  has_it =
+    @current_jobs.get(printer) == open.job and @progress_at(printer)?.number == open.copy_number
   if has_it { none } else { open }
 }
 
 // A free printer's open copy, if no other printer has it.
 pub fn Books.left_behind_at(self, printer: Str) -> CopyId? {
-  if @holders.has(printer) { return none }
+  if @current_jobs.has(printer) { return none }
   open = try @open_copies.get(printer)
   if @is_handed_back(open) { open } else { none }
 }
@@ -105,7 +106,7 @@ pub fn Books.is_handed_back(self, id: CopyId) -> Bool {
 
 // The sheet that the printer hasn't answered for.
 pub spec fn Books.sent_to(self, printer: Text) -> Feed? {
-  job = try @jobs.get(try @holders.get(printer))
+  job = try @jobs.get(try @current_jobs.get(printer))
   job.sent_to(printer)
 }
 
@@ -115,7 +116,7 @@ pub spec fn Books.account_of(self, member: Text) -> Account {
 
 // What the member owes if the printer confirms its sheet.
 pub spec fn Books.owed_at(self, printer: Text, member: Text) -> Int {
-  number = @holders.get(printer) else return 0
+  number = @current_jobs.get(printer) else return 0
   job = @jobs.get(number) else return 0
   progress = job.printing.get(printer) else return 0
   if job.order.member == member { job.order.cost_of(progress.confirmed, job.prices) } else { 0 }
@@ -205,19 +206,19 @@ pub fn Books.apply(edit self, entry: Entry) {
   }
 
   claim if succeeds and entry is :step(number, :begin(printer) | :take_over(printer, _)) {
-    @holders.get(printer) == number
+    @current_jobs.get(printer) == number
   }
 
   claim if succeeds and entry is :step(_, :spoil(printer)) {
     identical(@turns, old @turns)
-      and if @holders.has(printer) {
-        @holders.get(printer) == (old @holders).get(printer)
+      and if @current_jobs.has(printer) {
+        @current_jobs.get(printer) == (old @current_jobs).get(printer)
           and @progress_at(printer)?.confirmed == (old self).progress_at(printer)?.confirmed
       }
   }
 
   claim if succeeds and entry is :step(_, :forfeit(printer)) {
-    identical(@turns, old @turns) and not @holders.has(printer)
+    identical(@turns, old @turns) and not @current_jobs.has(printer)
   }
 
   // A sheet waits from when it's fed until it's confirmed or spoiled, whatever else happens.
@@ -225,7 +226,7 @@ pub fn Books.apply(edit self, entry: Entry) {
     every printer: Text {
       match entry {
         :step(number, :feed(at, feed)) if at == printer =>
-          @sent_to(printer) == feed and @holders.get(printer) == number
+          @sent_to(printer) == feed and @current_jobs.get(printer) == number
         :step(_, :confirm(at) | :spoil(at)) if at == printer => @sent_to(printer) is none
         else => @sent_to(printer) == (old self).sent_to(printer)
       }
@@ -317,7 +318,7 @@ fn Books.step(edit self, number: JobNumber, step: Step) {
     none
   }
 
-  if taker is some(printer) and @holders.has(printer) { fail OutOfStep {} }
+  if taker is some(printer) and @current_jobs.has(printer) { fail OutOfStep {} }
 
   (was_charged, was_reserved) = (job.charged, job.reserved)
   is_turn_unused = step is :hand_back(printer) and job.printing.get(printer)?.confirmed == 0
@@ -338,7 +339,7 @@ fn Books.step(edit self, number: JobNumber, step: Step) {
 
   if step is :cancel | :abandon(_) { @open_copies.retain((_, open) => open.job != number) }
 
-  if taker is some(printer) { @holders[printer] = number }
+  if taker is some(printer) { @current_jobs[printer] = number }
   if step is :begin(printer) | :take_over(printer, _) {
     @turns.record(printer, job.order.member, number)
   }
@@ -355,9 +356,11 @@ fn Books.step(edit self, number: JobNumber, step: Step) {
   if job.has_waiting_copy() { @waiting.add(number) } else { @waiting.swap_remove(number) }
 
   // This frees the printers whose copies just ended, and leaves other jobs' printers alone.
-  prove every printer, _ in job.printing { @holders.get(printer) == number }
-  spec held = @holders
-  @holders.retain((printer, holder) => holder != number or job.printing.has(printer))
-  prove every printer, _ in job.printing { @holders.get(printer) == number }
-  prove every printer, holder in held { holder == number or @holders.get(printer) == holder }
+  prove every printer, _ in job.printing { @current_jobs.get(printer) == number }
+  spec before = @current_jobs
+  @current_jobs.retain((printer, current) => current != number or job.printing.has(printer))
+  prove every printer, _ in job.printing { @current_jobs.get(printer) == number }
+  prove every printer, current in before {
+    current == number or @current_jobs.get(printer) == current
+  }
 }

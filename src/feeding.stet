@@ -50,7 +50,7 @@ fn Spooler.greet(edit self, from: Connection, hello: protocol.Hello) {
 
   // Only the printer knows whether a sheet that it never answered for came out.
   sent = @unanswered(hello.printer) else return
-  number = @books.holders[hello.printer]
+  number = @books.current_jobs[hello.printer]
   if sent.ticket == hello.last_printed {
     @confirm_sheet(hello.printer, number)
   } else {
@@ -76,7 +76,7 @@ fn Spooler.hear_unprintable(edit self, from: Connection, report: protocol.Unprin
     if link.connection == from and (old @books).sent_to(name)?.ticket == report.ticket {
       succeeds
         and is_settled(old @books, @books, name, came_out: false)
-        and (old @books).holders.get(name) is some(number)
+        and (old @books).current_jobs.get(name) is some(number)
         and @books.jobs.get(number)?.stop is not none
     }
   }
@@ -141,12 +141,12 @@ fn Spooler.confirm_sheet(edit self, name: Name, number: JobNumber) {
 // A lost sheet doesn't cost its member the turn at first. But if it never did, a document that
 // always jams would keep its printer for ever.
 fn Spooler.lose_sheet(edit self, name: Name, number: JobNumber) {
-  proved require @books.holders.get(name) == number
+  proved require @books.current_jobs.get(name) == number
 
   // At the third, a copy with nothing out leaves the printer, and nobody moves up the line.
   claim if (old @losses).count(name, @books.job(number).order.member) >= 2
       and (old @books).progress_at(name)?.confirmed == 0 {
-    not @books.holders.has(name)
+    not @books.current_jobs.has(name)
   }
 
   claim identical(@books.turns, (old @books).turns)
@@ -193,7 +193,7 @@ fn Spooler.job_of_ticket(self, name: Str, ticket: Ticket) -> JobNumber {
     fail Refused { reason: :wrong_ticket, message: "ticket {ticket} isn't waiting for an answer" }
   }
 
-  @books.holders[name]
+  @books.current_jobs[name]
 }
 
 fn Spooler.fleet(self) -> Fleet {
@@ -206,7 +206,7 @@ fn Spooler.fleet(self) -> Fleet {
 fn Spooler.feed_printers(edit self) {
   claim @is_caught_up()
 
-  busy = @books.holders.keys()
+  busy = @books.current_jobs.keys()
   for at, name in busy {
     invariant every other: Text {
       if @strands_copy(other) { busy[at..].has(other) }
@@ -255,7 +255,7 @@ fn Spooler.hand_back_if_stuck(edit self, name: Name) {
     if @strands_copy(other) { (old self).strands_copy(other) }
   }
 
-  number = @books.holders[name]
+  number = @books.current_jobs[name]
   if not @site.printers.has(name) and @unanswered(name) is not none {
     @take_step(number, :spoil(name))  // Nobody will ever confirm that sheet.
   }
@@ -316,28 +316,28 @@ fn Spooler.feed(edit self, name: Name) {
   if @books.held_for(name) is not none { return }
   printer = @site.printers[name]
   condition = @links[name].condition
-  if not @books.holders.has(name) {
+  if not @books.current_jobs.has(name) {
     (next, step) = @next_turn(name) else return
     @take_step(next, step)
-    prove @books.holders.get(name) == next and @books.sent_to(name) is none
+    prove @books.current_jobs.get(name) == next and @books.sent_to(name) is none
     prove @is_ready_for(name, @books.job(next).order) and not @books.job(next).has_pause
   }
 
-  number = @books.holders[name]
+  number = @books.current_jobs[name]
   paper_tray = printer.tray_for(@books.job(number).order, condition) else return
   output_tray = printer.output_tray_for(number, @books.job(number).last_trays.get(name))
   sent = Feed { ticket: @next_ticket(name), paper_tray, output_tray }
   prove not is_paused_at(@books.job(number), name)
   @losses.note_sent(name, @books.job(number).order.member)
   @take_step(number, :feed(name, sent))
-  prove @books.holders.get(name) == number and @books.sent_to(name) == sent
+  prove @books.current_jobs.get(name) == number and @books.sent_to(name) == sent
   @send_sheet(name, number, sent)
 }
 
 // The job that a free printer is to take a copy of, and the step that takes it.
 fn Spooler.next_turn(self, name: Name) -> (JobNumber, Step)? {
   proved require @links.has(name)
-    and not @books.holders.has(name)
+    and not @books.current_jobs.has(name)
     and not @books.open_copies.has(name)
   proved require every other: Text { not @lacks_own_copy(other) }
   claim match result {

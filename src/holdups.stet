@@ -21,8 +21,8 @@ spec fn is_working(books: Books, number: JobNumber, fleet: Fleet, name: Text) ->
     and books.jobs.get(number) is some(job)
     and printer.is_ready_for(job.order, condition)
     and match books.held_for(name) {
-      some(open) => open.job == number and not books.holders.has(name)
-      none => not books.holders.has(name) or books.sent_to(name) is not none
+      some(open) => open.job == number and not books.current_jobs.has(name)
+      none => not books.current_jobs.has(name) or books.sent_to(name) is not none
     }
 }
 
@@ -59,8 +59,8 @@ pub fn of_job(books: Books, number: JobNumber, fleet: Fleet) -> List<Holdup> {
   }
 
   if books.job(number).is_waiting() { return of_waiting_job(books, number, fleet) }
-  books.holders.filter_map((name, holder) => {
-    if holder != number { return none }
+  books.current_jobs.filter_map((name, current) => {
+    if current != number { return none }
     Holdup { printer: name, trouble: try trouble_at(books, name, fleet) }
   })
 }
@@ -73,8 +73,9 @@ fn of_waiting_job(books: Books, number: JobNumber, fleet: Fleet) -> List<Holdup>
     if not printer.suits(order) and books.held_for(name)?.job != number { continue }
     if trouble_at(books, name, fleet) is some(trouble) {
       // A resume is answered just before a printer that was held for the job gets its copy back.
-      is_kept_free =
-        trouble is :held and books.held_for(name)?.job == number and not books.holders.has(name)
+      is_kept_free = trouble is :held
+        and books.held_for(name)?.job == number
+        and not books.current_jobs.has(name)
       if is_kept_free and printer.can_print_now(order, fleet.conditions[name]) { return [] }
       holdups.push(Holdup { printer: name, trouble })
     } else if printer.can_print_now(order, fleet.conditions[name]) {

@@ -156,13 +156,13 @@ spec fn Job.is_finished_by(self, step: Step) -> Bool {
   step is :confirm(printer) and @printing.get(printer)?.confirmed == @order.layout.sheet_count() - 1
 }
 
-spec fn Job.sheets_in(self, place: (Text, Text)) -> Int { @piles.get(place) else 0 }
+spec fn Job.sheets_in(self, tray: (Text, Text)) -> Int { @piles.get(tray) else 0 }
 
-spec fn Job.lands_in(self, step: Step, place: (Text, Text)) -> Bool {
+spec fn Job.lands_in(self, step: Step, tray: (Text, Text)) -> Bool {
   step is :confirm(printer)
     and @printing.get(printer)?.sent is some(sent)
-    and place.0 == printer
-    and place.1 == sent.output_tray
+    and tray.0 == printer
+    and tray.1 == sent.output_tray
 }
 
 pub fn Job.apply(edit self, step: Step) {
@@ -188,8 +188,8 @@ pub fn Job.apply(edit self, step: Step) {
     }
   }
 
-  // A copy that's handed back keeps its number and its place. A new one gets the next number, and
-  // starts at its first sheet.
+  // A copy that's handed back keeps its number and its progress. A new one gets the next number,
+  // and starts at its first sheet.
   claim if succeeds {
     match step {
       :hand_back(printer) | :forfeit(printer) => @handed_back
@@ -275,9 +275,9 @@ pub fn Job.apply(edit self, step: Step) {
 
   // A confirmed sheet is counted in the tray that it was sent to, and no other count changes.
   claim if succeeds {
-    every place: (Text, Text) {
-      @sheets_in(place)
-        == (old self).sheets_in(place) + if (old self).lands_in(step, place) { 1 } else { 0 }
+    every tray: (Text, Text) {
+      @sheets_in(tray)
+        == (old self).sheets_in(tray) + if (old self).lands_in(step, tray) { 1 } else { 0 }
     }
   }
 
@@ -425,7 +425,8 @@ fn Job.take_up(edit self, printer: Str, copy_number: Int) {
   }
 }
 
-// A sheet that was already sent may yet come out, so its credit is held until its printer answers.
+// A sheet that was already sent may yet come out, so its credit stays reserved until its printer
+// answers.
 fn Job.stop_early(edit self, take why: Stop) {
   if @is_stopped() or @has_ended() { fail OutOfStep {} }
   spec before = self

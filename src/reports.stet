@@ -42,9 +42,9 @@ spec fn is_state_of(job: Job, state: JobState) -> Bool {
 
 // Each tray that holds any of the job is listed once, with its count.
 spec fn are_trays_of(job: Job, trays: [Pile]) -> Bool {
-  trays.size == job.piles.size and every place, sheets in job.piles {
+  trays.size == job.piles.size and every at, sheets in job.piles {
     any pile in trays {
-      pile.printer == place.0 and pile.tray == place.1 and pile.sheets == sheets
+      pile.printer == at.0 and pile.tray == at.1 and pile.sheets == sheets
     }
   }
 }
@@ -121,7 +121,7 @@ pub fn of_job(books: Books, number: JobNumber, fleet: Fleet) -> JobReport {
     charged: job.charged,
     reserved: job.reserved,
     returned: job.returned(),
-    trays: job.piles.map((place, sheets) => Pile { printer: place.0, tray: place.1, sheets }),
+    trays: job.piles.map((at, sheets) => Pile { printer: at.0, tray: at.1, sheets }),
     holdups: holdups.of_job(books, number, fleet),
     failure: if job.stop is some(:failed(failure)) { failure } else { none },
   }

@@ -3,7 +3,7 @@
 part of spooler
 
 // What a printer says of the sheet that it was sent.
-spec type Answer = came_out | was_lost
+spec type Answer = came_out | did_not_come_out
 
 // None unless the message is this printer's own answer for the sheet that it has now.
 spec fn Spooler.answer_of(self, name: Text, from: Connection, message: Incoming) -> Answer? {
@@ -11,13 +11,13 @@ spec fn Spooler.answer_of(self, name: Text, from: Connection, message: Incoming)
   if @links.get(name)?.connection != from { return none }
   match message {
     :printed(report) if report.ticket == sent.ticket => :came_out
-    :unprintable(report) if report.ticket == sent.ticket => :was_lost
-    :jammed(report) if report.ticket == sent.ticket => :was_lost
-    :empty(report) if report.ticket == sent.ticket => :was_lost
+    :unprintable(report) if report.ticket == sent.ticket => :did_not_come_out
+    :jammed(report) if report.ticket == sent.ticket => :did_not_come_out
+    :empty(report) if report.ticket == sent.ticket => :did_not_come_out
     :hello(hello) if hello.printer == name => if hello.last_printed == sent.ticket {
       :came_out
     } else {
-      :was_lost
+      :did_not_come_out
     }
     else => none
   }
@@ -45,9 +45,9 @@ spec fn Spooler.is_asked_for(self, entry: Entry, from: Connection, message: Inco
     :step(number, :abandon(failure)) => message is :unprintable(report)
       and failure.reason == report.reason
       and @answer_of(failure.printer, from, message) is not none
-      and @books.holders.get(failure.printer) == number
+      and @books.current_jobs.get(failure.printer) == number
     :step(_, :confirm(name)) => @answer_of(name, from, message) is some(:came_out)
-    :step(_, :spoil(name)) => @answer_of(name, from, message) is some(:was_lost)
+    :step(_, :spoil(name)) => @answer_of(name, from, message) is some(:did_not_come_out)
     :step(number, :forfeit(name)) => message is :jammed(_) | :hello(_)
       and @links.get(name)?.connection == from
       and @keeps_losing_first_sheet(name, number)
@@ -211,7 +211,7 @@ spec fn Spooler.is_caught_up(self) -> Bool {
 
 // The printer has a copy that it may not go on with, and that nothing keeps there.
 spec fn Spooler.strands_copy(self, name: Text) -> Bool {
-  number = @books.holders.get(name) else return false
+  number = @books.current_jobs.get(name) else return false
   job = @books.jobs.get(number) else return false
   not @site.printers.has(name)
     or (job.sent_to(name) is none
@@ -227,14 +227,14 @@ spec fn Spooler.lacks_own_copy(self, name: Text) -> Bool {
   job = @books.jobs.get(open.job) else return false
   @is_equipped_for(name, job.order)
     and not job.has_pause
-    and not @books.holders.has(name)
+    and not @books.current_jobs.has(name)
     and any progress in job.handed_back { progress.number == open.copy_number }
 }
 
 // The printer has no sheet, though there's one that it could print.
 spec fn Spooler.idles(self, name: Text) -> Bool {
   @books.sent_to(name) is none and any number, job in @books.jobs {
-    @is_ready_for(name, job.order) and match @books.holders.get(name) {
+    @is_ready_for(name, job.order) and match @books.current_jobs.get(name) {
       some(own) => own == number and not @interrupts(name, number)
       none => job.has_waiting_copy() and not @books.open_copies.has(name)
     }
@@ -245,7 +245,7 @@ spec fn Spooler.idles(self, name: Text) -> Bool {
 spec fn leaves_others(was: Books, now: Books, name: Text) -> Bool {
   (every other: Text {
     other == name
-      or (now.holders.get(other) == was.holders.get(other)
+      or (now.current_jobs.get(other) == was.current_jobs.get(other)
         and now.sent_to(other) == was.sent_to(other)
         and now.open_copies.get(other) == was.open_copies.get(other)
         and now.progress_at(other)?.number == was.progress_at(other)?.number

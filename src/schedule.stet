@@ -2,13 +2,14 @@
 import ./books { Books, CopyId, JobNumber }
 import ./site { Condition, Printer, Site }
 
-// A job's place in line at one printer. The lowest goes first, and the fields count in this order.
-data Place { member_turn: Size, job_turn: Size, number: JobNumber }
+// Where a job stands in one printer's line. The lowest goes first, and the fields count in this
+// order.
+data Rank { member_turn: Size, job_turn: Size, number: JobNumber }
 
-Place is Ordered
+Rank is Ordered
 
-fn place_of(books: Books, printer: Text, number: JobNumber) -> Place {
-  Place {
+fn rank_of(books: Books, printer: Text, number: JobNumber) -> Rank {
+  Rank {
     member_turn: books.turns.last_of_member(printer, books.job(number).order.member),
     job_turn: books.turns.last_of_job(number),
     number,
@@ -34,24 +35,24 @@ pub fn next_job(books: Books, name: Text, printer: Printer, condition: Condition
     }
   }
 
-  var first: Place? = none
+  var first: Rank? = none
   for number in books.waiting {
     invariant if first is some(best) {
       books.waiting.has(best.number)
-        and best == place_of(books, name, best.number)
+        and best == rank_of(books, name, best.number)
         and printer.is_ready_for(books.job(best.number).order, condition)
     }
 
     invariant every seen in books.waiting {
       if not _rest.has(seen) and printer.is_ready_for(books.job(seen).order, condition) {
-        first is some(best) and best.member_turn <= place_of(books, name, seen).member_turn
+        first is some(best) and best.member_turn <= rank_of(books, name, seen).member_turn
       }
     }
 
     if not printer.can_print_now(books.job(number).order, condition) { continue }
-    place = place_of(books, name, number)
-    if first is some(best) and best < place { continue }
-    first = place
+    rank = rank_of(books, name, number)
+    if first is some(best) and best < rank { continue }
+    first = rank
   }
 
   first?.number
@@ -77,7 +78,7 @@ pub spec fn is_left_for(
 // Everyone starts level at a new printer, so this only stops a member's second turn from going
 // ahead of `next`. Picking up the copy that the printer last took over is no new turn.
 fn keeps_turns(books: Books, name: Text, left: CopyId, next: JobNumber) -> Bool {
-  place_of(books, name, left.job).member_turn <= place_of(books, name, next).member_turn
+  rank_of(books, name, left.job).member_turn <= rank_of(books, name, next).member_turn
     or books.taken_over.get(name) == left
 }
 

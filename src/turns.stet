@@ -25,10 +25,10 @@ pub fn Turns.record(edit self, printer: Text, member: Text, job_number: Int) {
     other == member or @last_of_member(printer, other) < @last_of_member(printer, member)
   }
 
-  claim every place: Text {
+  claim every at: Text {
     every other: Text {
-      (place == printer and other == member)
-        or @last_of_member(place, other) == (old self).last_of_member(place, other)
+      (at == printer and other == member)
+        or @last_of_member(at, other) == (old self).last_of_member(at, other)
     }
   }
 
@@ -39,14 +39,10 @@ pub fn Turns.record(edit self, printer: Text, member: Text, job_number: Int) {
 
 // The printer couldn't do any of the member's copy after all, so they go back to the front there.
 pub fn Turns.give_back(edit self, printer: Text, member: Text, job_number: Int) {
-  claim every place: Text {
+  claim every at: Text {
     every other: Text {
-      @last_of_member(place, other)
-        == if place == printer and other == member {
-          0
-        } else {
-          (old self).last_of_member(place, other)
-        }
+      @last_of_member(at, other)
+        == if at == printer and other == member { 0 } else { (old self).last_of_member(at, other) }
     }
   }
 
