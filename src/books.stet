@@ -152,8 +152,7 @@ spec fn Books.open_copy_after(self, printer: Text, entry: Entry) -> CopyId? {
 pub fn Books.apply(edit self, entry: Entry) {
   claim if fails { identical(self, old self) }
 
-  // A member's spending moves only when a sheet of theirs is confirmed, and their credit only by a
-  // grant.
+  // A member's spending moves only when a sheet of theirs is confirmed.
   claim if succeeds {
     every member: Text {
       @account_of(member).spent
@@ -166,6 +165,7 @@ pub fn Books.apply(edit self, entry: Entry) {
     }
   }
 
+  // Their credit moves only by a grant.
   claim if succeeds {
     every member: Text {
       @account_of(member).granted
@@ -179,12 +179,13 @@ pub fn Books.apply(edit self, entry: Entry) {
     entry is :step(_, step) and taken == step and not Job.apply called
   }
 
-  // A job changes only by its own steps, and a new one is just what was ordered.
+  // A job changes only by its own steps.
   claim every number, was in old @jobs {
     @jobs.get(number) is some(now)
       and (identical(now, was) or (entry is :step(stepped, _) and stepped == number))
   }
 
+  // Only an order adds a job, and that job is just what was ordered.
   claim if succeeds {
     if entry is :accept(order, prices) {
       @jobs.size == (old @jobs).size + 1
@@ -196,19 +197,23 @@ pub fn Books.apply(edit self, entry: Entry) {
     }
   }
 
+  // The latest ticket is kept, so that the spooler can give each sheet a higher one.
   claim if succeeds {
     @last_ticket == if entry is :step(_, :feed(_, feed)) { feed.ticket } else { old @last_ticket }
   }
 
+  // Only a pause or a resume begins or ends a pause.
   claim if succeeds and entry is :step(number, step) {
     @jobs.get(number)?.has_pause
       == if step is :pause | :resume { step is :pause } else { (old @jobs).get(number)?.has_pause }
   }
 
+  // A printer that has its turn for a job is then busy with that job.
   claim if succeeds and entry is :step(number, :begin(printer) | :take_over(printer, _)) {
     @current_jobs.get(printer) == number
   }
 
+  // A sheet that didn't come out moves nobody in line, and doesn't move its copy on.
   claim if succeeds and entry is :step(_, :spoil(printer)) {
     identical(@turns, old @turns)
       and if @current_jobs.has(printer) {
@@ -217,6 +222,7 @@ pub fn Books.apply(edit self, entry: Entry) {
       }
   }
 
+  // A forfeit frees the printer, and doesn't give the member their turn back.
   claim if succeeds and entry is :step(_, :forfeit(printer)) {
     identical(@turns, old @turns) and not @current_jobs.has(printer)
   }
@@ -233,12 +239,14 @@ pub fn Books.apply(edit self, entry: Entry) {
     }
   }
 
+  // The books know which copy is on top of each printer's output, so nothing need land inside it.
   claim if succeeds {
     every printer: Text {
       @open_copies.get(printer) == (old self).open_copy_after(printer, entry)
     }
   }
 
+  // A printer counts as new until it confirms a sheet, and never again.
   claim if succeeds {
     every printer: Text {
       @known_printers.has(printer)
@@ -247,6 +255,8 @@ pub fn Books.apply(edit self, entry: Entry) {
     }
   }
 
+  // A copy that was taken over is remembered until the printer's next turn, so that picking it up
+  // again isn't a second turn.
   claim if succeeds {
     every printer: Text {
       match entry {
@@ -310,50 +320,64 @@ fn Books.accept(edit self, order: Order, prices: Prices) {
   @waiting.add(number)
 }
 
+// Each arm takes the step, and then notes what it means for the printers and their turns.
 fn Books.step(edit self, number: JobNumber, step: Step) {
-  edit job = @jobs.get(number) else fail OutOfStep {}
-  taker = if step is :begin(printer) | :take_back(printer, _) | :take_over(printer, _) {
-    printer
-  } else {
-    none
+  match step {
+    :begin(printer) => {
+      @update_job(number, step)
+      @turns.record(printer, @jobs[number].order.member, number)
+      _ = @taken_over.swap_remove(printer)
+    }
+    :take_over(printer, copy_number) => {
+      @update_job(number, step)
+      @turns.record(printer, @jobs[number].order.member, number)
+      @taken_over[printer] = CopyId { job: number, copy_number }
+    }
+    :feed(_, feed) => {
+      @update_job(number, step)
+      @last_ticket = feed.ticket
+    }
+    :confirm(printer) => {
+      confirmed = CopyId { job: number, copy_number: @progress_of(number, printer).number }
+      @update_job(number, step)
+      @open_copies.retain((at, open) => at != printer and open != confirmed)
+      if @jobs[number].printing.has(printer) { @open_copies[printer] = confirmed }
+      @known_printers.add(printer)
+    }
+    :hand_back(printer) => {
+      sheets_out = @progress_of(number, printer).confirmed
+      @update_job(number, step)
+      if sheets_out == 0 {
+        @turns.give_back(printer, @jobs[number].order.member, number)
+      }
+    }
+    :cancel | :abandon(_) => {
+      @update_job(number, step)
+      @open_copies.retain((_, open) => open.job != number)
+    }
+    :spoil(_) | :forfeit(_) | :take_back(_, _) | :pause | :resume => @update_job(number, step)
   }
+}
 
-  if taker is some(printer) and @current_jobs.has(printer) { fail OutOfStep {} }
+fn Books.progress_of(self, number: JobNumber, printer: Str) -> read Progress {
+  job = @jobs.get(number) else fail OutOfStep {}
+  job.printing.get(printer) else fail OutOfStep {}
+}
+
+// The job takes the step, and whatever mirrors the job follows it: its member's account, the
+// waiting jobs and the printers' current jobs.
+fn Books.update_job(edit self, number: JobNumber, step: Step) {
+  edit job = @jobs.get(number) else fail OutOfStep {}
+  if step.taker() is some(printer) and @current_jobs.has(printer) { fail OutOfStep {} }
 
   (was_charged, was_reserved) = (job.charged, job.reserved)
-  is_turn_unused = step is :hand_back(printer) and job.printing.get(printer)?.confirmed == 0
-  answered = if step is :confirm(printer) { job.printing.get(printer) } else { none }
   job.apply(step)
-
   edit account = @accounts.get(job.order.member) else panic("every job has an account")
   account.reserved += job.reserved - was_reserved
   account.spent += job.charged - was_charged
 
-  if step is :feed(_, feed) { @last_ticket = feed.ticket }
-  if step is :confirm(printer) and answered is some(was) {
-    confirmed = CopyId { job: number, copy_number: was.number }
-    @open_copies.retain((at, open) => at != printer and open != confirmed)
-    if job.printing.has(printer) { @open_copies[printer] = confirmed }
-    @known_printers.add(printer)
-  }
-
-  if step is :cancel | :abandon(_) { @open_copies.retain((_, open) => open.job != number) }
-
-  if taker is some(printer) { @current_jobs[printer] = number }
-  if step is :begin(printer) | :take_over(printer, _) {
-    @turns.record(printer, job.order.member, number)
-  }
-
-  if step is :begin(printer) { _ = @taken_over.swap_remove(printer) }
-  if step is :take_over(printer, copy_number) {
-    @taken_over[printer] = CopyId { job: number, copy_number }
-  }
-
-  if is_turn_unused and step is :hand_back(printer) {
-    @turns.give_back(printer, job.order.member, number)
-  }
-
   if job.has_waiting_copy() { @waiting.add(number) } else { @waiting.swap_remove(number) }
+  if step.taker() is some(printer) { @current_jobs[printer] = number }
 
   // This frees the printers whose copies just ended, and leaves other jobs' printers alone.
   prove every printer, _ in job.printing { @current_jobs.get(printer) == number }

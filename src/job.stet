@@ -97,6 +97,15 @@ pub type Step =
   | forfeit(Name)                      // it gives up a copy whose first sheet it keeps losing
   | take_over(Name, copy_number: Int)  // it goes on with a copy that a retired printer left
 
+// The printer that gets a copy by this step.
+pub fn Step.taker(self) -> read Name? {
+  if self is :begin(printer) | :take_back(printer, _) | :take_over(printer, _) {
+    printer
+  } else {
+    none
+  }
+}
+
 // The step makes no sense for the job as it stands.
 pub data OutOfStep {}
 
