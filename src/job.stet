@@ -325,33 +325,24 @@ fn Job.set_pause(edit self, has_pause: Bool) {
   @has_pause = has_pause
 }
 
+// The copy that was handed back last goes before a new one.
 fn Job.begin(edit self, printer: Str) {
   if @printing.has(printer) or not @has_waiting_copy() { fail OutOfStep {} }
-  spec before = self
-  if @handed_back.pop() is some(progress) {
-    spec resumed = progress
-    @printing[printer] = progress
-    prove before.handed_back == @handed_back + [resumed]
-    prove cost_left(@order, @prices, @handed_back)
-      == cost_left(@order, @prices, before.handed_back)
-        - @order.cost_from(resumed.confirmed, @prices)
-    prove cost_left(@order, @prices, @printing.values())
-      == cost_left(@order, @prices, before.printing.values())
-        + @order.cost_from(resumed.confirmed, @prices)
-  } else {
-    @begun += 1
-    @printing[printer] = Progress { number: @begun }
-    prove @printing.size == before.printing.size + 1
-    prove @printing.values() == before.printing.values() + [Progress { number: @begun }]
-    prove every number: Int {
-      @printing.values().count(progress => progress.number == number)
-        == before.printing.values().count(progress => progress.number == number)
-          + if number == @begun { 1 } else { 0 }
-    }
+  if not @handed_back.is_empty() { return @move_to(printer, at: @handed_back.size - 1) }
 
-    prove cost_left(@order, @prices, @printing.values())
-      == cost_left(@order, @prices, before.printing.values()) + @order.cost_from(0, @prices)
+  spec before = self
+  @begun += 1
+  @printing[printer] = Progress { number: @begun }
+  prove @printing.size == before.printing.size + 1
+  prove @printing.values() == before.printing.values() + [Progress { number: @begun }]
+  prove every number: Int {
+    @printing.values().count(progress => progress.number == number)
+      == before.printing.values().count(progress => progress.number == number)
+        + if number == @begun { 1 } else { 0 }
   }
+
+  prove cost_left(@order, @prices, @printing.values())
+    == cost_left(@order, @prices, before.printing.values()) + @order.cost_from(0, @prices)
 }
 
 // A copy that has sheets out goes on through a pause, since its printer may do nothing else until
@@ -411,6 +402,13 @@ fn Job.hand_back(edit self, printer: Str) {
 fn Job.take_up(edit self, printer: Str, copy_number: Int) {
   if @printing.has(printer) or @is_stopped() or @has_pause { fail OutOfStep {} }
   at = @handed_back.find_where(progress => progress.number == copy_number) else fail OutOfStep {}
+  @move_to(printer, at)
+}
+
+// Gives the printer the copy at this index of those that were handed back.
+fn Job.move_to(edit self, printer: Str, at: Int) {
+  proved require 0 <= at < @handed_back.size and not @printing.has(printer) and not @is_stopped()
+
   spec before = self
   spec resumed = @handed_back[at]
   @printing[printer] = @handed_back.remove(at)
@@ -424,13 +422,13 @@ fn Job.take_up(edit self, printer: Str, copy_number: Int) {
   prove every number: Int {
     @handed_back.count(progress => progress.number == number)
       == before.handed_back.count(progress => progress.number == number)
-        - if number == copy_number { 1 } else { 0 }
+        - if number == resumed.number { 1 } else { 0 }
   }
 
   prove every number: Int {
     @printing.values().count(progress => progress.number == number)
       == before.printing.values().count(progress => progress.number == number)
-        + if number == copy_number { 1 } else { 0 }
+        + if number == resumed.number { 1 } else { 0 }
   }
 }
 
