@@ -1,206 +1,5 @@
-// The spooler's dealings with printers: hearing their reports, and sending each its next sheet.
-//
-// A printer has one sheet at a time. So when it jams or goes away, there's no doubt about which
-// sheets are out, apart from that one, whose ticket settles it.
+// Moves copies to and from printers, and sends each printer its next sheet.
 part of spooler
-
-// A printer that's connected.
-data Link {
-  connection: Connection,
-  condition: Condition,
-  remembered: Ticket,  // the last ticket that it had printed when it said hello
-}
-
-fn Spooler.greet(edit self, from: Connection, hello: protocol.Hello) {
-  claim if succeeds {
-    @links.get(hello.printer) is some(link)
-      and link.connection == from
-      and link.remembered == hello.last_printed
-  }
-
-  claim if succeeds and (old @books).sent_to(hello.printer) is some(sent) {
-    is_settled(old @books, @books, hello.printer, came_out: sent.ticket == hello.last_printed)
-  }
-
-  if not @site.printers.has(hello.printer) {
-    fail Refused { reason: :unknown_printer, message: "the config has no such printer" }
-  }
-
-  if @printer_at(from) is not none {
-    fail Refused { reason: :out_of_order, message: "this connection has already said hello" }
-  }
-
-  for tray in hello.empty_trays { @check_tray(hello.printer, tray) }
-
-  // A printer that restarts can be back before its old connection is seen to be dead.
-  if @links.get(hello.printer) is some(other) {
-    if other.connection > from {
-      fail Refused { reason: :out_of_order, message: "this printer has a newer connection" }
-    }
-
-    @effects.hang_ups.push(other.connection)
-  }
-
-  condition = Condition { is_jammed: hello.jammed, empty_trays: Set.of(hello.empty_trays) }
-  @links[hello.printer] = Link { connection: from, condition, remembered: hello.last_printed }
-  @send(from, :welcome)
-  @effects.notices.push("printer {hello.printer} is online")
-  if hello.jammed { @notice_jam(hello.printer) }
-  for tray in hello.empty_trays { @notice_empty(hello.printer, tray) }
-
-  // Only the printer knows whether a sheet that it never answered for came out.
-  sent = @unanswered(hello.printer) else return
-  number = @books.current_jobs[hello.printer]
-  if sent.ticket == hello.last_printed {
-    @confirm_sheet(hello.printer, number)
-  } else {
-    @lose_sheet(hello.printer, number)
-  }
-}
-
-fn Spooler.hear_printed(edit self, from: Connection, ticket: Ticket) {
-  // A printer's report of its waiting ticket is never turned away.
-  claim every name, link in old @links {
-    if link.connection == from and (old @books).sent_to(name)?.ticket == ticket {
-      succeeds and is_settled(old @books, @books, name, came_out: true)
-    }
-  }
-
-  name = @sender(from)
-  @confirm_sheet(name, @job_of_ticket(name, ticket))
-}
-
-fn Spooler.hear_unprintable(edit self, from: Connection, report: protocol.Unprintable) {
-  // That sheet is free, and its job is stopped.
-  claim every name, link in old @links {
-    if link.connection == from and (old @books).sent_to(name)?.ticket == report.ticket {
-      succeeds
-        and is_settled(old @books, @books, name, came_out: false)
-        and (old @books).current_jobs.get(name) is some(number)
-        and @books.jobs.get(number)?.stop is not none
-    }
-  }
-
-  name = @sender(from)
-  number = @job_of_ticket(name, report.ticket)
-  if not @books.job(number).is_stopped() {
-    @take_step(number, :abandon(Failure { printer: name, reason: report.reason }))
-  }
-
-  @take_step(number, :spoil(name))
-}
-
-// Trouble that's reported with no ticket says nothing about a sheet, which may be on its way.
-fn Spooler.hear_jam(edit self, from: Connection, ticket: Ticket?) {
-  name = @sender(from)
-  if ticket is some(lost) { @lose_sheet(name, @job_of_ticket(name, lost)) }
-  @condition_of(name).is_jammed = true
-  @notice_jam(name)
-}
-
-fn Spooler.hear_cleared(edit self, from: Connection) {
-  name = @sender(from)
-  @condition_of(name).is_jammed = false
-}
-
-fn Spooler.hear_empty(edit self, from: Connection, tray: Name, ticket: Ticket?) {
-  name = @sender(from)
-  @check_tray(name, tray)
-  if ticket is some(unfed) { @take_step(@job_of_ticket(name, unfed), :spoil(name)) }
-  @condition_of(name).empty_trays.add(tray)
-  @notice_empty(name, tray)
-}
-
-fn Spooler.hear_refilled(edit self, from: Connection, tray: Name) {
-  name = @sender(from)
-  @check_tray(name, tray)
-  @condition_of(name).empty_trays.swap_remove(tray)
-}
-
-fn Spooler.notice_jam(edit self, name: Str) { @effects.notices.push("printer {name} is jammed") }
-
-fn Spooler.notice_empty(edit self, name: Name, tray: Name) {
-  paper = @site.printers[name].paper_trays[tray]
-  @effects.notices.push("printer {name} needs {paper} in tray {tray}")
-}
-
-fn Spooler.notice_if_held(edit self, name: Name) {
-  open = @books.held_for(name) else return
-  if not @noticed_holds.add((name, open)) { return }
-  member = @books.job(open.job).order.member
-  @effects.notices.push(
-    "printer {name} is held for an unfinished copy of job {open.job} by {member}"
-  )
-}
-
-fn Spooler.confirm_sheet(edit self, name: Name, number: JobNumber) {
-  @take_step(number, :confirm(name))
-  @losses.reset(name)
-}
-
-// A lost sheet doesn't cost its member the turn at first. But if it never did, a document that
-// always jams would keep its printer for ever.
-fn Spooler.lose_sheet(edit self, name: Name, number: JobNumber) {
-  proved require @books.current_jobs.get(name) == number
-
-  // At the third, a copy with nothing out leaves the printer, and nobody moves up the line.
-  claim if (old @losses).count(name, @books.job(number).order.member) >= 2
-      and (old @books).progress_at(name)?.confirmed == 0 {
-    not @books.current_jobs.has(name)
-  }
-
-  claim identical(@books.turns, (old @books).turns)
-
-  @take_step(number, :spoil(name))
-  member = @books.job(number).order.member
-  @losses.add(name, member)
-  if @losses.count(name, member) < max_losses { return }
-
-  if @books.progress_at(name)?.confirmed == 0 { @take_step(number, :forfeit(name)) }
-  @losses.reset(name)
-  @effects.notices.push(
-    "printer {name} lost {max_losses} sheets in a row, the last of job {number} by {member}"
-  )
-}
-
-fn Spooler.printer_at(self, connection: Connection) -> Name? {
-  for name, link in @links {
-    if link.connection == connection { return name }
-  }
-
-  none
-}
-
-fn Spooler.sender(self, from: Connection) -> Name {
-  @printer_at(from)
-    else fail Refused { reason: :out_of_order, message: "a printer has to say hello first" }
-}
-
-fn Spooler.condition_of(self, name: Str) -> edit Condition { @links[name].condition }
-
-fn Spooler.check_tray(self, name: Name, tray: Str) {
-  if not @site.printers[name].paper_trays.has(tray) {
-    fail Refused { reason: :unknown_tray, message: "this printer has no paper tray {tray}" }
-  }
-}
-
-fn Spooler.unanswered(self, name: Str) -> Feed? { @books.progress_at(name)?.sent }
-
-// Refuses any ticket but the one that the printer has to answer for, so a repeat counts for
-// nothing.
-fn Spooler.job_of_ticket(self, name: Str, ticket: Ticket) -> JobNumber {
-  if @unanswered(name)?.ticket != ticket {
-    fail Refused { reason: :wrong_ticket, message: "ticket {ticket} isn't waiting for an answer" }
-  }
-
-  @books.current_jobs[name]
-}
-
-fn Spooler.fleet(self) -> Fleet {
-  var conditions = Map<Name, Condition>()
-  for name, link in @links { conditions[name] = link.condition }
-  Fleet { site: @site, conditions }
-}
 
 // Printers that are free at the same moment are offered work in the config's order.
 fn Spooler.feed_printers(edit self) {
@@ -372,39 +171,5 @@ fn Spooler.send_sheet(edit self, name: Name, number: JobNumber, sent: Feed) {
     and @is_sheet_at(name, sheet)
     and @effects.messages == old @effects.messages + [last]
 
-  job = @books.job(number)
-  progress = job.printing[name]
-  sheet = job.next_sheet(name) else panic("the printer has a copy of this job")
-  (front, back) = job.order.layout.sides_of(progress.confirmed)
-  is_front_color = job.order.is_color_side(front)
-  is_back_color = back.map(side => job.order.is_color_side(side))
-  var message = protocol.Sheet {
-    ticket: sent.ticket,
-    job: number,
-    document: job.order.document,
-    copy_number: progress.number,
-    sheet: progress.confirmed + 1,
-    sheets: job.order.layout.sheet_count(),
-    color: is_front_color or is_back_color == true,
-    color_side: lone_color_side(is_front_color, is_back_color),
-    paper_tray: sent.paper_tray,
-    output_tray: sent.output_tray,
-  }
-
-  if job.order.layout.style is :one_up {
-    message.front = sheet.front[0]
-    message.back = sheet.back.map(places => Page(places[0]))
-  } else {
-    message.layout = job.order.layout.style
-    message.front_pages = sheet.front
-    message.back_pages = sheet.back
-  }
-
-  @send(@links[name].connection, :sheet(message))
-}
-
-table lone_color_side(is_front_color: Bool, is_back_color: Bool?) -> protocol.Face? {
-  true  | some(false) => :front
-  false | some(true)  => :back
-  _     | _           => none
+  @send(@links[name].connection, :sheet(sheets.message_for(number, @books.job(number), name, sent)))
 }

@@ -1,6 +1,6 @@
 // Turns each message from a client into entries for the books and messages to send. It uses no
 // ports, so all waiting, saving and sending is left to its caller.
-part feeding, rules
+part feeding, hearing, notices, rules
 
 import json
 import system
@@ -10,10 +10,11 @@ import ./job { Failure, Feed, Job, OutOfStep, Step, Ticket }
 import ./layout { Layout }
 import ./losses { Losses, max_losses }
 import ./orders { Name, Order, RequestKey }
-import ./pages { Page }
+import ./pages
 import ./protocol { Incoming, Outgoing, Refused }
 import ./reports
 import ./schedule
+import ./sheets
 import ./site { Condition, Site }
 import ./waiters { Waiters }
 
@@ -96,7 +97,7 @@ pub fn Spooler.disconnect(edit self, connection: Connection) {
   @waiters.forget(connection)
   name = @printer_at(connection) else return
   _ = @links.swap_remove(name)
-  @effects.notices.push("printer {name} is offline")
+  @notice_offline(name)
 }
 
 fn decode(line: [u8]) -> Incoming {
