@@ -46,8 +46,7 @@ fn Spooler.feed_printers(edit self) {
   for name in names { @notice_if_held(name) }
 }
 
-// A copy that has sheets out waits for its printer, unless the config says that it would wait
-// forever. One that has none out leaves if its printer can't go on, or its job has a pause.
+// A copy stays with a sheet that hasn't been answered for, unless its printer has been retired.
 fn Spooler.hand_back_if_stuck(edit self, name: Name) {
   claim not @strands_copy(name)
   claim every other: Text {
@@ -60,17 +59,30 @@ fn Spooler.hand_back_if_stuck(edit self, name: Name) {
   }
 
   progress = @books.progress_at(name) else return
-  if progress.sent is not none { return }
-
-  // In an earlier release's journal, a held printer may have been given other work.
-  is_held = @books.held_for(name) is not none
-  job = @books.job(number)
-  if not is_held and @site.printers.get(name) is some(printer) and printer.suits(job.order) {
-    is_ready = @links.get(name) is some(link) and printer.can_print_now(job.order, link.condition)
-    if (is_ready and not job.has_pause) or progress.confirmed > 0 { return }
+  if progress.sent is none and @must_leave(name, @books.job(number), progress.confirmed) {
+    @take_step(number, :hand_back(name))
   }
+}
 
-  @take_step(number, :hand_back(name))
+// The three reasons for an unfinished copy to leave its printer. Otherwise it waits out any trouble
+// there, so that it ends up in one piece.
+fn Spooler.must_leave(self, name: Name, job: Job, sheets_out: Size) -> Bool {
+  is_unsuited = not @suits(name, job.order)
+  is_held = @books.held_for(name) is not none  // An earlier release gave held printers other work.
+  cannot_start = sheets_out == 0 and (job.has_pause or not @can_print_now(name, job.order))
+  is_unsuited or is_held or cannot_start
+}
+
+// False if the printer has been retired.
+fn Spooler.suits(self, name: Name, order: Order) -> Bool {
+  @site.printers.get(name) is some(printer) and printer.suits(order)
+}
+
+// False if the printer has been retired, or is offline.
+fn Spooler.can_print_now(self, name: Name, order: Order) -> Bool {
+  @site.printers.get(name) is some(printer)
+    and @links.get(name) is some(link)
+    and printer.can_print_now(order, link.condition)
 }
 
 // If the config lets a printer finish the copy that it left after all, the copy is that printer's
@@ -87,7 +99,7 @@ fn Spooler.take_back_if_able(edit self, name: Name) {
 
   open = @books.left_behind_at(name) else return
   job = @books.job(open.job)
-  if not job.has_pause and @site.printers[name].suits(job.order) {
+  if not job.has_pause and @suits(name, job.order) {
     @take_step(open.job, :take_back(name, open.copy_number))
   }
 }
