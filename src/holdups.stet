@@ -71,21 +71,29 @@ fn of_waiting_job(books: Books, number: JobNumber, fleet: Fleet) -> List<Holdup>
   var holdups = List<Holdup>()
   for name, printer in fleet.site.printers {
     if not printer.suits(order) and books.held_for(name)?.job != number { continue }
-    if trouble_at(books, name, fleet) is some(trouble) {
-      // A resume is answered just before a printer that was held for the job gets its copy back.
-      is_kept_free = trouble is :held
-        and books.held_for(name)?.job == number
-        and not books.current_jobs.has(name)
-      if is_kept_free and printer.can_print_now(order, fleet.conditions[name]) { return [] }
-      holdups.push(Holdup { printer: name, trouble })
-    } else if printer.can_print_now(order, fleet.conditions[name]) {
-      return []
-    } else {
-      holdups.push(Holdup { printer: name, trouble: :out_of_paper })
-    }
+    trouble = trouble_for_job(books, number, fleet, name) else return []
+    holdups.push(Holdup { printer: name, trouble })
   }
 
   holdups
+}
+
+// What keeps a printer in the config from this waiting job, or none if it's working.
+fn trouble_for_job(books: Books, number: JobNumber, fleet: Fleet, name: Str) -> Trouble? {
+  trouble = trouble_at(books, name, fleet)
+  is_available = trouble is none or (trouble is some(:held) and is_kept_for(books, number, name))
+  order = books.job(number).order
+  if is_available and fleet.site.printers[name].can_print_now(order, fleet.conditions[name]) {
+    return none
+  }
+
+  trouble else :out_of_paper
+}
+
+// The printer is held for this very job, and has no other. It may be about to get its copy back,
+// since a resume is answered before that.
+fn is_kept_for(books: Books, number: JobNumber, name: Str) -> Bool {
+  books.held_for(name)?.job == number and not books.current_jobs.has(name)
 }
 
 // What keeps the printer from any job, whatever paper that needs.
