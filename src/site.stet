@@ -70,23 +70,16 @@ pub fn Printer.output_tray_for(self, job_number: Int, last_used: Name?) -> Name 
 pub fn Printer.can_print_now(self, order: Order, condition: Condition) -> Bool {
   claim result == @is_ready_for(order, condition)
 
-  not condition.is_jammed
-    and @suits(order)
-    and @paper_trays.any(
-      (tray, paper) => paper == order.paper and not condition.empty_trays.has(tray)
-    )
+  @tray_for(order, condition) is not none
 }
 
 // The tray to take the order's next sheet from, or none if this printer can't print it now.
-pub fn Printer.tray_for(self, order: Order, condition: Condition) -> Name? {
+pub fn Printer.tray_for(self, order: Order, condition: Condition) -> read Name? {
   claim (result is not none) == @is_ready_for(order, condition)
   claim if result is some(tray) {
     not condition.is_jammed
       and not condition.empty_trays.has(tray)
       and @paper_trays.get(tray) == order.paper
-      and (if order.needs_color() { @color })
-      and (if order.layout.is_two_sided { @two_sided })
-      and (if order.layout.style is not :one_up { @layouts })
   }
 
   if condition.is_jammed or not @suits(order) { return none }
