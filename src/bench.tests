@@ -101,7 +101,7 @@ pub fn Reply.json(self) -> Text {
 pub fn Reply.refusal(self) -> protocol.Reason {
   [(to, :refused(refused))] = @effects.messages else panic("it wasn't refused")
   expect to == @from and @saves_nothing()
-  expect @effects.dismissals == if refused.reason is :too_many_waits { [@from] } else { [] }
+  expect @effects.to_close == if refused.reason is :too_many_waits { [@from] } else { [] }
   refused.reason
 }
 

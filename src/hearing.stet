@@ -38,7 +38,7 @@ fn Spooler.greet(edit self, from: Connection, hello: protocol.Hello) {
       fail Refused { reason: :out_of_order, message: "this printer has a newer connection" }
     }
 
-    @effects.hang_ups.push(other.connection)
+    @effects.to_cut_off.push(other.connection)
   }
 
   condition = Condition { is_jammed: hello.jammed, empty_trays: Set.of(hello.empty_trays) }

@@ -24,9 +24,11 @@ pub type Connection = Int
 pub data Effects {
   entries: List<Entry> = [],
   messages: List<(Connection, Outgoing)> = [],
-  hang_ups: List<Connection> = [],
-  dismissals: List<Connection> = [],  // to be closed once they've been sent their messages
-  notices: List<LogLine> = [],        // for whoever looks after the printers
+  // Printers' old connections. They end before the messages are sent, and hear nothing more.
+  to_cut_off: List<Connection> = [],
+  // Members who were refused a wait. They end after the messages, and can still read them all.
+  to_close: List<Connection> = [],
+  notices: List<LogLine> = [],  // for whoever looks after the printers
 }
 
 pub type Spooler {
@@ -82,7 +84,7 @@ pub fn Spooler.receive(edit self, from: Connection, line: [u8]) {
   @handle(from, decode(line)) catch Refused(refused) {
     // A member who stayed connected would use up as much room as one who waits.
     if refused.reason is :too_many_waits and @printer_at(from) is none {
-      @effects.dismissals.push(from)
+      @effects.to_close.push(from)
     }
 
     @send(from, :refused(refused))

@@ -1,9 +1,7 @@
 // Who is waiting to hear that a job has ended.
 import ./books { Books, JobNumber }
+import ./capacity { max_waiting_connections }
 import ./spooler { Connection }
-
-// A wait ties up its connection, so most of the worker's are kept for printers and commands.
-const max_waiting_connections = 500
 
 pub type Waiters {
   pub readonly room: Size,  // how many connections may wait
@@ -14,12 +12,11 @@ pub type Waiters {
 
 pub data TooManyWaits {}
 
-// Each connection is an open file.
 pub fn Waiters.new(max_open_files: Size) -> Waiters {
   claim result.room <= 500 and 2 * result.room <= max_open_files
   claim result.room == 500 or 2 * (result.room + 1) > max_open_files
 
-  Waiters { room: min(max_waiting_connections, max_open_files / 2) }
+  Waiters { room: capacity.room_to_wait(max_open_files) }
 }
 
 pub spec fn Waiters.has(self, connection: Connection, number: JobNumber) -> Bool {

@@ -4,6 +4,7 @@ import json
 import net
 import streams { LineReader }
 import tasks
+import ./capacity
 import ./journal { Journal }
 import ./protocol { Refused }
 import ./spooler { Connection, Spooler }
@@ -12,7 +13,7 @@ const max_line_bytes = 1 << 20
 
 const limits = conns.Limits {
   max_unsent_bytes: 16 << 20,
-  max_connections: 4096,
+  max_connections: capacity.max_connections,
   idle_timeout: forever,  // A printer may have nothing to do all weekend.
   write_timeout: 1m,
 }
@@ -24,16 +25,15 @@ type Worker {
   // The connections that are still listened to, each with its unfinished line.
   readers: Map<Connection, LineReader> = Map(),
   last_connection: Connection = 0,
-  // The latest connections that were dismissed, oldest first, and how many of those may linger.
-  dismissed: Deque<Connection> = Deque(),
+  // The latest connections that were closed for a refused wait, oldest first, and how many of those
+  // may stay open.
+  lingering: Deque<Connection> = Deque(),
   max_lingering: Size,
 }
 
 // Fails if the journal can't be written, since the books in memory are then ahead of those on disk.
 pub fn run(take spooler: Spooler, take journal: Journal, listener: net.Conn, max_open_files: Size) {
-  // Waits may take half of the connections, so this leaves most of the other half free.
-  max_lingering = min(max_open_files, limits.max_connections) / 8
-  var worker = Worker { spooler, journal, max_lingering }
+  var worker = Worker { spooler, journal, max_lingering: capacity.room_to_linger(max_open_files) }
   worker.carry_out()
   while not tasks.is_canceled() {
     worker.sockets.wait_and_accept([listener.id()])
@@ -50,9 +50,9 @@ pub fn run(take spooler: Spooler, take journal: Journal, listener: net.Conn, max
 // of those would keep a printer out, so the oldest go at once. On a Unix socket, their clients can
 // still read whatever has been written.
 fn Worker.cut_off_lingerers(edit self) {
-  if @dismissed.size <= @max_lingering { return }
+  if @lingering.size <= @max_lingering { return }
   tasks.limit_waits(0s, () => @sockets.wait())  // This writes what it can.
-  while @dismissed.size > @max_lingering and @dismissed.pop_front() is some(connection) {
+  while @lingering.size > @max_lingering and @lingering.pop_front() is some(connection) {
     if @sockets.unsent_bytes(connection) == 0 { @sockets.abort(connection) }
   }
 }
@@ -96,17 +96,17 @@ fn Worker.carry_out(edit self) {
   effects = @spooler.take_effects()
   @journal.save(effects.entries)
   for notice in effects.notices { Log.line("{notice}") }
-  for connection in effects.hang_ups { @hang_up(connection) }
+  for connection in effects.to_cut_off { @cut_off(connection) }
   for (connection, message) in effects.messages { @send(connection, message) }
-  for connection in effects.dismissals {
+  for connection in effects.to_close {
     @close(connection)
-    @dismissed.push_back(connection)
+    @lingering.push_back(connection)
   }
 }
 
 // A client that has stopped reading is dropped, so that it holds nobody up.
 fn Worker.send(edit self, connection: Connection, message: protocol.Outgoing) {
-  if @sockets.send(connection, "{json.encode(message)}\n") is :full { @hang_up(connection) }
+  if @sockets.send(connection, "{json.encode(message)}\n") is :full { @cut_off(connection) }
 }
 
 // The client can still read all that it was sent.
@@ -115,7 +115,8 @@ fn Worker.close(edit self, connection: Connection) {
   @sockets.close(connection)
 }
 
-fn Worker.hang_up(edit self, connection: Connection) {
+// Whatever hasn't been written to the client yet is dropped.
+fn Worker.cut_off(edit self, connection: Connection) {
   @forget(connection)
   @sockets.abort(connection)
 }
