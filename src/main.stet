@@ -9,9 +9,7 @@ import unix { Process }
 import ./books { JobNumber }
 import ./client
 import ./journal
-import ./layout { Style }
-import ./orders { Copies, Credits, Document, Name, RequestKey }
-import ./pages { Page }
+import ./orders { Credits, Name, RequestKey }
 import ./protocol
 import ./site { Site }
 import ./spooler { Spooler }
@@ -28,37 +26,24 @@ data Options {
 }
 
 type Command =
-  | serve(Serve)                                       // run the worker
+  | serve(Serve)  // run the worker
   | credit(member: Name, credits: Credits, KeyOption)  // add to a member's credits
-  // queue a job, and reserve its cost
-  | print(member: Name, document: Document, PrintOptions, KeyOption)
-  | quote(PrintOptions)                   // say what a job would cost
-  | status(member: Name)                  // show a member's credits and jobs
-  | wait(member: Name, job: JobNumber)    // wait for a job to end, and show its trays and cost
+  | print(protocol.Print)  // queue a job, and reserve its cost
+  | quote(protocol.JobOptions)  // say what a job would cost
+  | status(member: Name)  // show a member's credits and jobs
+  | wait(member: Name, job: JobNumber)  // wait for a job to end, and show its trays and cost
   | cancel(member: Name, job: JobNumber)  // stop a job, and return its unused credits
-  | pause(member: Name, job: JobNumber)   // pause a job, once any half-printed copy is finished
+  | pause(member: Name, job: JobNumber)  // pause a job, once any half-printed copy is finished
   | resume(member: Name, job: JobNumber)  // let a paused job go on
 
 data KeyOption {
   key: RequestKey?,  // makes the command safe to repeat
 }
 
-data PrintOptions {
-  document_pages: Page,     // how many pages the document has
-  paper: Name,              // the paper size, as the config names it
-  pages: Text = "1-",       // which pages to print, such as 1-3,7,9-
-  copies: Copies = 1,       // how many copies
-  color: Bool,              // print in color
-  color_pages: Text?,       // print only the sides that have these pages in color
-  two_sided: Bool,          // print on both sides
-  layout: Style = :one_up,  // how the pages go on the sheets
-}
-
 data Serve {
   config: cli.File,  // the printers and the prices, as JSON
 }
 
-PrintOptions is cli.Cli { layout as "--layout" }
 Options is cli.Cli { dir as "-d --dir FOLDER", command as "COMMAND" }
 
 fn serve(folder: Path, config: Path) {
@@ -77,12 +62,6 @@ fn max_open_files() -> Size {
     :ok(soft, _) => min(soft, system.no_limit)
     :failed(reason) => fail error.other("can't read the limit on open files: {reason}")
   }
-}
-
-fn PrintOptions.to_quote(self) -> protocol.Quote {
-  PrintOptions { document_pages, paper, pages, copies, color, color_pages, two_sided, layout } =
-    self
-  protocol.Quote { document_pages, paper, pages, copies, color, color_pages, two_sided, layout }
 }
 
 fn ask(folder: Path, request: protocol.Incoming) -> u8 {
@@ -108,14 +87,14 @@ fn main() -> u8 {
       return 0
     }
     :credit(member, credits, more) => :credit(protocol.Credit { member, credits, key: more.key })
-    :print(member, argument, work, more) => {
+    :print(print) => {
       // An argument's stray bytes come escaped, in a form that no printer would know.
-      typed = system.raw_name_bytes(argument)
+      typed = system.raw_name_bytes(print.document)
       document =
         typed.utf8() else return cli.report(cli.invalid("printq", "DOCUMENT: must be UTF-8"))
-      :print(work.to_quote().to_print(member, document, more.key))
+      :print(protocol.Print { ..print, document })
     }
-    :quote(work) => :quote(work.to_quote())
+    :quote(job_options) => :quote(job_options)
     :status(member) => :status(protocol.Status { member })
     :wait(member, job) => :wait(protocol.OwnJob { member, job })
     :cancel(member, job) => :cancel(protocol.OwnJob { member, job })

@@ -443,7 +443,9 @@ fn Office.submit(edit self, wish: Wish) {
     none
   }
 
-  options = protocol.Quote {
+  request = protocol.Print {
+    member: wish.member.name,
+    document: "d",
     document_pages,
     pages: as_ranges(wish.pages),
     copies: wish.copies,
@@ -452,9 +454,10 @@ fn Office.submit(edit self, wish: Wish) {
     color_pages: if wish.color_pages.is_empty() { none } else { as_ranges(wish.color_pages) },
     two_sided: wish.two_sided,
     layout: wish.layout,
+    key: none,
   }
 
-  quoted = @tell(kiosk, :quote(options))
+  quoted = @tell(kiosk, :quote(request.options()))
   if refusal is some(:no_suitable_printer) {
     expect quoted is some(:refused(refused)) and refused.reason == refusal
   } else {
@@ -465,7 +468,7 @@ fn Office.submit(edit self, wish: Wish) {
     @jobs.push(Accepted { wish, markup: @markup, sheets_out: List.filled(wish.copies, 0) })
   }
 
-  answer = @tell(kiosk, :print(options.to_print(wish.member.name, "d", key: none)))
+  answer = @tell(kiosk, :print(request))
   if refusal is none {
     expect answer is some(:job(job)) and job.job == @jobs.size and job.reserved == cost
   } else {

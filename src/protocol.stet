@@ -1,4 +1,5 @@
 // The messages that pass between the worker and its clients, as one JSON object on each line.
+import cli
 import json { Json }
 import ./books { JobNumber }
 import ./job { Failure, FailureReason, Ticket }
@@ -10,7 +11,7 @@ pub type Incoming =
   // From members
   | credit(Credit)
   | print(Print)
-  | quote(Quote)
+  | quote(JobOptions)
   | status(Status)
   | cancel(OwnJob)
   | pause(OwnJob)
@@ -31,47 +32,46 @@ pub data Credit { member: Name, credits: Credits, key: RequestKey? }
 pub data Status { member: Name }
 pub data OwnJob { member: Name, job: JobNumber }
 
+// Print and JobOptions are also the command lines of `print` and `quote`, whose help is made of the
+// comments beside their fields.
+//
+// Print could hold a `format.Flat<JobOptions>`. But that's read after the other fields, so the
+// refusal of a message with several mistakes would no longer name the first.
+
 pub data Print {
   member: Name,
   document: Document,
-  document_pages: Page,
-  pages: Text = "1-",
-  copies: Copies = 1,
-  paper: Name,
-  color: Bool = false,
-  color_pages: Text? = none,
-  two_sided: Bool = false,
-  layout: Style = :one_up,
-  key: RequestKey?,
+  document_pages: Page,       // how many pages the document has
+  paper: Name,                // the paper size, as the config names it
+  pages: Text = "1-",         // which pages to print, such as 1-3,7,9-
+  copies: Copies = 1,         // how many copies
+  color: Bool = false,        // print in color
+  color_pages: Text? = none,  // print only the sides that have these pages in color
+  two_sided: Bool = false,    // print on both sides
+  layout: Style = :one_up,    // how the pages go on the sheets
+  key: RequestKey?,           // makes the command safe to repeat
 }
 
-// What a Print says about the work, and nothing about whose it is.
-pub data Quote {
-  document_pages: Page,
-  pages: Text = "1-",
-  copies: Copies = 1,
-  paper: Name,
-  color: Bool = false,
-  color_pages: Text? = none,
-  two_sided: Bool = false,
-  layout: Style = :one_up,
+pub Print is cli.Cli {
+  member as "MEMBER", document as "DOCUMENT", layout as "--layout"
 }
 
-pub fn Quote.to_print(self, member: Name, document: Document, key: RequestKey?) -> Print {
-  Quote { document_pages, pages, copies, paper, color, color_pages, two_sided, layout } = self
-  Print {
-    member,
-    document,
-    document_pages,
-    pages,
-    copies,
-    paper,
-    color,
-    color_pages,
-    two_sided,
-    layout,
-    key,
-  }
+pub data JobOptions {
+  document_pages: Page,       // how many pages the document has
+  paper: Name,                // the paper size, as the config names it
+  pages: Text = "1-",         // which pages to print, such as 1-3,7,9-
+  copies: Copies = 1,         // how many copies
+  color: Bool = false,        // print in color
+  color_pages: Text? = none,  // print only the sides that have these pages in color
+  two_sided: Bool = false,    // print on both sides
+  layout: Style = :one_up,    // how the pages go on the sheets
+}
+
+pub JobOptions is cli.Cli { layout as "--layout" }
+
+pub fn Print.options(self) -> JobOptions {
+  Print { document_pages, paper, pages, copies, color, color_pages, two_sided, layout, .. } = self
+  JobOptions { document_pages, paper, pages, copies, color, color_pages, two_sided, layout }
 }
 
 pub data Hello {

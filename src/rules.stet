@@ -92,7 +92,11 @@ spec fn has_color_pages_of(request: protocol.Print, order: Order) -> Bool {
 }
 
 // It's true of any job that would be accepted now with the same options, whoever sent it.
-spec fn Spooler.is_quote_for(self, request: protocol.Quote, report: protocol.QuoteReport) -> Bool {
+spec fn Spooler.is_quote_for(
+  self,
+  request: protocol.JobOptions,
+  report: protocol.QuoteReport,
+) -> Bool {
   every print: protocol.Print {
     every order: Order {
       if has_options_of(request, print) and is_order_of(print, order) {
@@ -102,7 +106,7 @@ spec fn Spooler.is_quote_for(self, request: protocol.Quote, report: protocol.Quo
   }
 }
 
-spec fn has_options_of(request: protocol.Quote, print: protocol.Print) -> Bool {
+spec fn has_options_of(request: protocol.JobOptions, print: protocol.Print) -> Bool {
   print.document_pages == request.document_pages
     and print.pages == request.pages
     and print.copies == request.copies

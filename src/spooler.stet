@@ -194,7 +194,7 @@ fn Spooler.grant(edit self, request: protocol.Credit) {
 }
 
 fn Spooler.accept(edit self, request: protocol.Print) -> JobNumber {
-  order = order_from(request)
+  order = order_from(request.member, request.document, request.options())
   if @earlier_outcome(request.member, request.key) is some(outcome) {
     if outcome is :accepted(number) and @books.job(number).order == order { return number }
     fail key_reused()
@@ -207,10 +207,10 @@ fn Spooler.accept(edit self, request: protocol.Print) -> JobNumber {
 }
 
 // It's worked out from the very order that a print would make. Names make no difference to that.
-fn Spooler.quote(self, request: protocol.Quote) -> protocol.QuoteReport {
-  claim if succeeds { @is_quote_for(request, result) }
+fn Spooler.quote(self, options: protocol.JobOptions) -> protocol.QuoteReport {
+  claim if succeeds { @is_quote_for(options, result) }
 
-  order = order_from(request.to_print("anyone", "any document", key: none))
+  order = order_from("anyone", "any document", options)
   reports.of_order(order, @prices_for(order))
 }
 
@@ -230,34 +230,34 @@ fn key_reused() -> Refused {
   Refused { reason: :key_reused, message: "that key was already used for a different request" }
 }
 
-fn order_from(request: protocol.Print) -> Order {
-  selection = pages.parse(request.pages, request.document_pages) catch problem {
+fn order_from(member: Name, document: orders.Document, options: protocol.JobOptions) -> Order {
+  selection = pages.parse(options.pages, options.document_pages) catch problem {
     fail Refused { reason: :bad_pages, message: problem.message }
   }
 
-  color_pages = color_pages_of(request)
-  is_two_sided = request.two_sided or request.layout is :booklet
-  layout = Layout { pages: selection, is_two_sided, style: request.layout }
+  color_pages = color_pages_of(options)
+  is_two_sided = options.two_sided or options.layout is :booklet
+  layout = Layout { pages: selection, is_two_sided, style: options.layout }
   color_sides = if color_pages is some(wanted) { layout.sides_with(wanted) } else { none }
   Order {
-    member: request.member,
-    document: request.document,
+    member,
+    document,
     layout,
-    copies: request.copies,
-    paper: request.paper,
-    is_color: request.color,
+    copies: options.copies,
+    paper: options.paper,
+    is_color: options.color,
     color_pages,
     color_sides,
   }
 }
 
-fn color_pages_of(request: protocol.Print) -> pages.Selection? {
-  text = try request.color_pages
-  if request.color {
+fn color_pages_of(options: protocol.JobOptions) -> pages.Selection? {
+  text = try options.color_pages
+  if options.color {
     fail Refused { reason: :color_conflict, message: "ask for color or for color pages, not both" }
   }
 
-  pages.parse(text, request.document_pages) catch problem {
+  pages.parse(text, options.document_pages) catch problem {
     fail Refused { reason: :bad_pages, message: "in the color pages, {problem.message}" }
   }
 }
