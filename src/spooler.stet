@@ -7,12 +7,13 @@ import system
 import ./books { Books, CopyId, Entry, JobNumber, Outcome }
 import ./holdups { Fleet }
 import ./job { Failure, Feed, Job, OutOfStep, Step, Ticket }
-import ./layout { Layout }
+import ./layout
 import ./losses { Losses, max_losses }
 import ./orders { Name, Order, RequestKey }
 import ./pages
 import ./protocol { Incoming, Outgoing, Refused }
 import ./reports
+import ./requests
 import ./schedule
 import ./sheets
 import ./site { Condition, Site }
@@ -194,7 +195,7 @@ fn Spooler.grant(edit self, request: protocol.Credit) {
 }
 
 fn Spooler.accept(edit self, request: protocol.Print) -> JobNumber {
-  order = order_from(request.member, request.document, request.options())
+  order = requests.order_for(request)
   if @earlier_outcome(request.member, request.key) is some(outcome) {
     if outcome is :accepted(number) and @books.job(number).order == order { return number }
     fail key_reused()
@@ -206,11 +207,10 @@ fn Spooler.accept(edit self, request: protocol.Print) -> JobNumber {
   number
 }
 
-// It's worked out from the very order that a print would make. Names make no difference to that.
 fn Spooler.quote(self, options: protocol.JobOptions) -> protocol.QuoteReport {
   claim if succeeds { @is_quote_for(options, result) }
 
-  order = order_from("anyone", "any document", options)
+  order = requests.order_to_quote(options)
   reports.of_order(order, @prices_for(order))
 }
 
@@ -228,38 +228,6 @@ fn Spooler.earlier_outcome(self, member: Text, key: RequestKey?) -> Outcome? {
 
 fn key_reused() -> Refused {
   Refused { reason: :key_reused, message: "that key was already used for a different request" }
-}
-
-fn order_from(member: Name, document: orders.Document, options: protocol.JobOptions) -> Order {
-  selection = pages.parse(options.pages, options.document_pages) catch problem {
-    fail Refused { reason: :bad_pages, message: problem.message }
-  }
-
-  color_pages = color_pages_of(options)
-  is_two_sided = options.two_sided or options.layout is :booklet
-  layout = Layout { pages: selection, is_two_sided, style: options.layout }
-  color_sides = if color_pages is some(wanted) { layout.sides_with(wanted) } else { none }
-  Order {
-    member,
-    document,
-    layout,
-    copies: options.copies,
-    paper: options.paper,
-    is_color: options.color,
-    color_pages,
-    color_sides,
-  }
-}
-
-fn color_pages_of(options: protocol.JobOptions) -> pages.Selection? {
-  text = try options.color_pages
-  if options.color {
-    fail Refused { reason: :color_conflict, message: "ask for color or for color pages, not both" }
-  }
-
-  pages.parse(text, options.document_pages) catch problem {
-    fail Refused { reason: :bad_pages, message: "in the color pages, {problem.message}" }
-  }
 }
 
 fn Spooler.own_job(self, request: protocol.OwnJob) -> read Job {
