@@ -367,6 +367,29 @@ fn Books.progress_of(self, number: JobNumber, printer: Str) -> read Progress {
 // The job takes the step, and whatever mirrors the job follows it: its member's account, the
 // waiting jobs and the printers' current jobs.
 fn Books.update_job(edit self, number: JobNumber, step: Step) {
+  // No other job changes.
+  claim every other, was in old @jobs {
+    @jobs.get(other) is some(now) and (identical(now, was) or other == number)
+  }
+
+  // Only a confirmation costs anything.
+  claim if succeeds {
+    every member: Text {
+      @account_of(member).spent
+        == (old self).account_of(member).spent
+          + if step is :confirm(printer) { (old self).owed_at(printer, member) } else { 0 }
+    }
+  }
+
+  // After one, the printer keeps its copy just if more of that is to come.
+  claim if succeeds and step is :confirm(printer) {
+    (old @jobs).get(number) is some(was)
+      and was.printing.get(printer) is some(progress)
+      and @jobs.get(number) is some(now)
+      and now.printing.has(printer)
+        == (progress.confirmed + 1 < was.order.layout.sheet_count() and not was.is_stopped())
+  }
+
   edit job = @jobs.get(number) else fail OutOfStep {}
   if step.taker() is some(printer) and @current_jobs.has(printer) { fail OutOfStep {} }
 
