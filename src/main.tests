@@ -168,6 +168,14 @@ test "a quote's command shows the credits, the sheets and the sides" with scenar
   })
 }
 
+test "the help of print has all the options of quote, in the same words" with scenarios {
+  with_site(() => {
+    (print_help, quote_help) = (printq("print --help").stdout, printq("quote --help").stdout)
+    options = quote_help.lines().filter(line => line.trim().starts_with("--"))
+    expect options.size >= 8 and options.all(line => print_help.contains(line))
+  })
+}
+
 test "an option that's given twice is refused by name, and nothing is ordered" with scenarios {
   with_site(() => {
     _ = start_worker()

@@ -63,3 +63,8 @@ test "a malformed message is refused" {
   )
   expect bench.say(kiosk, line).refusal() == :malformed
 }
+
+test "the refusal of a message with several mistakes names the first" {
+  line = `{"type":"print","copies":0,"member":"Ann","document":"d","document_pages":1,"paper":"a4"}`
+  expect funded().say(kiosk, line).json().contains(`"reason":"malformed","message":"\"copies\"`)
+}
