@@ -1,27 +1,53 @@
 # printq
 
-A worker that shares unlike printers among coworking members. It lays each job's pages out on sheets, reserves its cost, and feeds all the suitable printers at once. Members take turns a copy at a time, so five hundred brochures don't hold up a boarding pass. After a jam or a restart it goes on from the first unconfirmed sheet, and it charges only for sheets that came out.
+printq shares a coworking space's printers among its members. A member sends a job, and the worker lays its pages out on sheets, reserves its cost from the member's credits, and feeds it to any printers that can do it. Members take turns a copy at a time, so five hundred brochures don't hold up a boarding pass, and nobody's sheets land in the middle of another's copy. After a jam or a restart, printing goes on from the first sheet that wasn't confirmed. A member pays only for the sheets that came out, and is told which trays hold them.
 
 ## Try it
-Build it with `stet build`, which writes tmp/main. This starts the worker and a pretend printer that jams on every fifth sheet, and prints two jobs:
+Run `stet build`, which writes tmp/main, and then run this in the same folder. It writes a small config, and starts the worker and a pretend printer that jams on every fifth sheet. Ann orders five hundred brochures, and Bo's boarding pass comes out without waiting for them.
 
 ```sh
-printq="tmp/main --dir tmp/queue"
-$printq serve --config examples/site.json &
-python3 examples/printer.py tmp/queue hall 5 > tmp/hall.txt &
-sleep 1
+cat > tmp/site.json <<'END'
+{
+  "prices": {"a4": {"mono": 1, "color": 4}},
+  "printers": {
+    "hall": {
+      "color": true,
+      "two_sided": true,
+      "paper_trays": {"1": "a4"},
+      "output_trays": ["left", "right"]
+    }
+  }
+}
+END
 
-$printq credit ann 2000
-$printq credit bo 10
-$printq print ann brochure.pdf --document-pages 8 --pages 1-2,8 --paper a4 --two-sided --copies 500
-$printq print bo pass.pdf --document-pages 1 --paper a4 --color
-$printq wait bo 2
-$printq cancel ann 1
-$printq status ann
-kill %1 %2
+rm -rf tmp/demo
+tmp/main --dir tmp/demo serve --config tmp/site.json &
+worker=$!
+python3 examples/printer.py tmp/demo hall 5 > tmp/hall.txt &
+printer=$!
+until [ -S tmp/demo/socket ]; do sleep 0.1; done
+
+printq() { tmp/main --dir tmp/demo "$@"; }
+printq credit ann 2000
+printq credit bo 10
+printq quote --document-pages 40 --paper a4 --two-sided --color-pages 3,18
+printq print ann brochure.pdf --document-pages 8 --pages 1-2,8 --paper a4 --two-sided --copies 500
+printq print bo pass.pdf --document-pages 1 --paper a4 --color
+printq wait bo 2
+printq cancel ann 1
+printq status ann
+
+kill $worker $printer
 ```
 
-`wait` prints Bo's receipt:
+`quote` says what a job would cost, without ordering it:
+
+```text
+46 credits for 20 sheets
+  sides: 38 black and white, 2 color
+```
+
+`wait` prints Bo's receipt once his job has ended:
 
 ```text
 job 2, pass.pdf: done, 1 of 1 copy
@@ -29,35 +55,49 @@ job 2, pass.pdf: done, 1 of 1 copy
   hall, tray right: 1 sheet
 ```
 
-### Layouts, color pages and quotes
-`--layout` is `1up`, which is the default, `2up`, `4up` or `booklet`. A booklet is always two-sided, is padded at its end to a multiple of four pages, and reads in order once it's folded. Any layout but `1up` needs a printer with `"layouts": true` in the config.
+tmp/hall.txt then lists the sheets in the order that they came out.
 
-`--color` prints every side in color, and `--color-pages` only the sides that have one of those pages. They're written like `--pages`, by the document's own numbers. A printed side costs its paper's color or mono price once, however many pages it holds.
+## Printing
+`credit` adds to a member's credits, and opens their account the first time. `print` queues a job and reserves its whole cost. It's refused unless some printer in the config could do the job and the member can pay for all of it. `status` shows a member's credits, their open jobs and their latest 20. `cancel` stops a job, and returns the credit for the sheets that didn't come out.
 
-`quote` takes the options of `print`, apart from `--key`, and changes nothing. `$printq quote --document-pages 40 --paper a4 --two-sided --color-pages 3,18` prints:
+**Layouts.** `--layout` is `1up`, which is the default, `2up`, `4up` or `booklet`. A booklet is always two-sided, is padded at its end to a multiple of four pages, and reads in order once it's folded.
 
-```text
-46 credits for 20 sheets
-  sides: 38 black and white, 2 color
-```
+**Color and prices.** `--color` prints every side in color, and `--color-pages` only the sides that have one of those pages. They're written like `--pages`, by the document's own numbers. A printed side costs its paper's color or mono price once, however many pages it holds, and a blank back is free. A job keeps the prices that it was accepted at. `quote` takes the options of `print`, apart from `--key`.
 
-### Pausing
-`pause ann 1` stops a job so that its printers go on to other work, and `resume ann 1` lets it go on from where it stopped. The job is `pausing` while a printer still has a copy of it, and then `paused`, or `done` if nothing is left. It stays open for as long as it's paused, through restarts too, and keeps its prices and its reserved credit.
+**Pausing.** `pause ann 1` sets a job aside so that its printers go on to other work, and `resume ann 1` lets it go on from where it stopped. A pause takes effect between copies, so a printer first finishes a copy that has any sheet out, and those sheets are charged. Only `cancel` stops a copy partway. The job is `pausing` while a printer still has a copy of it, and then `paused`, or `done` if nothing is left. A paused job stays open and keeps its reserved credit, even through a restart.
 
-**A pause takes effect between copies.** A printer first finishes a copy that has any sheet out, and those sheets are charged, since nothing else may land in the middle of it. Only `cancel` stops a copy partway.
+**Exit codes.** A command exits with 1 if the worker refused it, 2 if it's mistyped or there's no worker, and 3 if no answer came. An option that takes a value is mistyped if it's given twice. If you give `credit` or `print` a `--key` of your choosing, it's safe to repeat after a 3.
 
-### Trouble, the config and exit codes
-A job's report names its `holdups`, each a printer that's `offline`, `jammed`, `held` or `out_of_paper`. A `waiting` job has them only if every printer that it could go to has trouble. A printer is held if a change of config took a half-printed copy from it. It does nothing else until that copy comes back, goes on at another printer, or is canceled or fails. A pause doesn't free it, and the copy then waits for the resume.
+## Running the worker
+The config gives the price of one printed side of each paper, and lists the printers. Each printer has the paper size in each of its `paper_trays`, and the names of its `output_trays`. Say `"color": true`, `"two_sided": true` or `"layouts": true` for what it can do. Any layout but `1up` needs the last of those. examples/site.json has three unlike printers. The config is read at startup, so restart the worker to change it.
 
-A sheet is *lost* when its printer says, by `jammed` or `hello`, that it didn't come out. When a printer loses three of one member's sheets in a row, the log names the printer, job and member. If none of that copy is out, it also leaves the printer, and counts as the member's turn there. Its job stays open. A half-printed copy stays where it is. The count begins again after the third, after a confirmed sheet or another member's sheet at that printer, and when the worker starts. An `empty` leaves it as it is.
+The worker keeps its journal and its socket in `--dir`, and can be stopped at any moment by any signal. It logs printers' comings, goings and troubles to standard error. It exits with 2 if it can't start or can't save.
 
-If a printer can't print a document at all, its job stops as on a cancel. It's `failing` while another printer has a sheet of it to answer for, and then `failed`. Its report has `"failure":{"printer":…,"reason":…}`, and its last line is like `desk can't print it: it has only 1 page`.
+**There's no sign-in, so whoever can open that folder can act for any member or printer.** Members are meant to reach the worker through a kiosk or a portal that knows who they are. Each real printer needs an adapter that speaks the protocol below, as examples/printer.py does. The worker never opens a document. It passes on the document's name, and takes the member's word for its length.
 
-The config, such as examples/site.json, lists each printer's abilities and trays, and the mono and color prices of a printed side. It's read at startup. The worker keeps its journal and its socket in `--dir`, logs jams, empty trays, runs of lost sheets and held printers to standard error, and can be stopped at any moment by any signal. **Whoever can open that folder can act for any member or printer.**
+## When something goes wrong
+A job's report names its *holdups*, which are the printers that are `offline`, `jammed`, `held` or `out_of_paper`. A `waiting` job has them only if every printer that it could go to has trouble.
 
-**A printer is known only by its name, so each needs its own, and renaming is sure to be safe only between copies.** To the worker, a renamed printer is one that's retired and one that's new. So a printer that has never confirmed a sheet in this folder first takes a half-printed copy that a retired printer left, if it could take that copy now. Of several, it takes one of the lowest-numbered job. That counts as the member's turn there, and never gives them a second one ahead of somebody else. A sheet that the old name never answered for is printed again.
+**A printer jams or runs out of paper.** A half-printed copy waits for it, so that the copy ends up in one piece. A copy with no sheet out may go to another printer.
 
-A command exits with 1 if the worker refused it, 2 if it's mistyped or there's no worker, and 3 if no answer came. An option that takes a value is mistyped if it's given twice, even with the same value. Give `credit` and `print` a `--key` of your choosing, and they're safe to repeat after a 3. The worker exits with 2 if it can't start or can't save.
+**A job keeps jamming.** A sheet is *lost* when its printer says, by `jammed` or `hello`, that it didn't come out. When a printer loses three of one member's sheets in a row, the log says whose they were. If none of that copy is out, the member's turn there ends, and the job waits for its next.
+
+**A printer can't print a document at all.** The job stops as on a cancel, and its report gives the printer and the reason. It's `failing` while another printer has a sheet of it to answer for, and then `failed`.
+
+**The config changes in the middle of a copy.** If the printer is *retired*, by being taken out of the config, or loses an ability that the copy needs, another printer may finish the copy. Until the copy comes back, goes on elsewhere, or is canceled or fails, the first printer is *held* and does nothing else, since its work would land inside that copy.
+
+**A printer is renamed.** A printer is known only by its name, so each needs its own, and renaming is sure to be safe only between copies. To the worker, one printer has been retired and another is *new*, which means that it has never confirmed a sheet in this folder. So a new printer first takes over a half-printed copy that a retired one left, if it can.
+
+NOTES.md has the finer rules.
+
+### Known limits
+- A printer keeps only one count of lost sheets. So two members' always-jamming jobs can keep others waiting for as long as two printers keep swapping them.
+- A printer's refused message isn't logged, and can leave the printer offline or stalled.
+- An adapter that answers everything with `unprintable` can fail the whole queue, and failures aren't logged.
+- A job that no printer suits any more waits with no holdups.
+- A command that can't write its output exits with 101, though its work is done.
+- A journal that's put back to an earlier state opens with no warning.
+- Idle connections can use up all the room, and then no printer can connect. The worker has 4,096 connections, or fewer if its limit on open files (`ulimit -Hn`) is lower, and needs about a dozen files for itself.
 
 ## The protocol
 Clients connect to the Unix socket `DIR/socket`, and send one JSON object on each line, whose `type` says what it is. src/protocol.stet has every field. Any message may get `{"type":"refused","reason":…,"message":…}`, and then it has changed nothing.
@@ -71,11 +111,11 @@ Clients connect to the Unix socket `DIR/socket`, and send one JSON object on eac
 | `cancel`, `pause`, `resume` | `member`, `job` | `job` |
 | `wait` | `member`, `job` | `job`, once it has ended. Keep the connection open both ways until then |
 
-The connections with a `wait` open may number 500, or half the worker's limit on open files (`ulimit -Hn`) if that's fewer, however many waits each has. That leaves room for printers. A connection stops counting once it's closed or all its waits are answered. A `wait` on a further connection is refused as `too_many_waits`, unless its job has already ended. The worker then closes that connection, unless it's a printer's. The client can still read the refusal and all earlier answers, and its later lines aren't acted on. Other refusals keep their connection.
+The report of a job that's failing or has failed also has `"failure":{"printer":…,"reason":…}`.
 
-**Idle connections can still use up the rest,** and then no printer can connect. The worker has 4,096 connections in all, or fewer if its limit on open files is lower, and needs about a dozen files for itself.
+To leave room for printers, only 500 connections may have a `wait` open, or half the worker's limit on open files if that's fewer. A `wait` on a further connection is refused as `too_many_waits`, and the worker then closes that connection, unless it's a printer's.
 
-A printer is sent one `sheet` at a time, with a `ticket`, the `document`, the `front` page, any `back` page, `color`, a `paper_tray` and an `output_tray`. It has to answer each once, by its ticket, on the same connection. examples/printer.py is a small adapter.
+A printer is sent one `sheet` at a time, with a `ticket`, the `document`, the `front` page, any `back` page, `color`, a `paper_tray` and an `output_tray`. It has to answer each once, by its ticket, on the same connection.
 - With any layout but `1up`, a sheet has `layout`, `front_pages` and `back_pages` instead of `front` and `back`. They list the page in each place, left to right and then downward, with 0 for an empty one. A back with no page is left out.
 - `color` is true if either side is in color. If the other side is printed in black and white, `color_side` says whether the `front` or the `back` is the color one.
 
@@ -90,6 +130,8 @@ A printer is sent one `sheet` at a time, with a `ticket`, the `document`, the `f
 | `refilled` | `tray` | That tray has paper again |
 
 ## What's proved
+The compiler proves these rules for every message, config and order of events.
+
 **Pages and copies**
 - In every layout, each sheet has the right pages in the right places on its front and back. Each selected page has exactly one place in a copy, and no sheet is blank. The ranges go upward, and stay inside the document.
 - A side is sent as color just when its job has `color`, or one of the job's color pages is on it.
@@ -141,19 +183,18 @@ The proofs cover what the worker decides, from a decoded message to the entries 
 The proofs don't rule out a panic. That a job is ready for each of its steps is checked on every call, and the worker stops if it isn't.
 
 ## What's only tested
-- That a valid message is acted on and answered, whether it's a member's request or a printer's confirmation. The reason that any other is refused for, and that a key is remembered.
-- That a `print` or a `cancel` is answered with the right one of its member's jobs.
-- That a copy with no sheet out leaves a jammed or empty printer, so that another can take it.
-- Keeping track of each printer's jams, empty trays and lost connections.
-- That a report names the right holdups. The rule that picks a `waiting` job's printers is proved, but not that it's given their true condition, or that its answer reaches the report.
-- That other members' jobs finish beside one whose first sheet never comes out.
-- That everyone who waits is answered, that a connection is closed after `too_many_waits`, and that a printer can still connect beside a crowd of waits, with as few as 40 open files.
-- Restoring the accounts, jobs and pauses after a crash or from an earlier release's journal, refusing a damaged journal, and making the folder private.
-- Reading the text of page ranges, the command line, the JSON and sockets. The wording of messages and receipts, and what's logged, which includes every held printer.
-- That a booklet reads in order once its sheets are folded.
-- That a million pages are quoted or accepted within a second.
-- The order of a member's own jobs, the choice of a job's first output tray, and a status's latest 20 jobs.
+- A valid request or confirmation is acted on and answered, and any other is refused for the right reason. A key is remembered.
+- A `print` or a `cancel` is answered with the right one of its member's jobs.
+- The worker keeps track of each printer's jams, empty trays and connection. A copy with no sheet out leaves a jammed or empty printer, so that another can take it.
+- A report names the right holdups. The rule that picks a `waiting` job's printers is proved, but not that it's given their true condition, or that its answer reaches the report.
+- Other members' jobs finish beside one whose first sheet never comes out.
+- Everyone who waits is answered, and a connection is closed after `too_many_waits`. A printer can still connect beside a crowd of waits, with as few as 40 open files.
+- The accounts, jobs and pauses are restored after a crash, and from an earlier release's journal. A damaged journal is refused, and a new folder is private.
+- Page ranges, command lines, JSON and sockets are read correctly. Messages, receipts and the log say what they should, and the log names every held printer.
+- A booklet reads in order once its sheets are folded.
+- A million pages are quoted or accepted within a second.
+- A member's own jobs take turns, jobs go round a printer's output trays, and a status has the latest 20 jobs.
 
-The tests play random days of jobs in every layout, with jams, empty trays, lost connections, runs of lost sheets, cancels, pauses, unprintable sheets and restarts. On some days printers are renamed, are retired and put back, or change their abilities or output trays, and prices change. They compare each quote, each sheet, each turn, members' statuses and the log's lines about jobs with a model of the paper that comes out. They also kill the worker, cut its power and fail its disk as it writes.
+`stet test --scripts` runs the tests, and `stet prove` checks the proofs. The tests in src/ are in a file for each subject, such as jams.tests and pauses.tests. src/office.tests plays random days with every kind of job, trouble and change of config. It compares each quote, sheet, turn and status, and the log's lines about jobs, with a model of the paper that comes out. src/main.tests also kills the worker, cuts its power and fails its disk as it writes.
 
 It all relies on each printer reporting truthfully, and remembering `last_printed`.
