@@ -65,8 +65,13 @@ fn Spooler.hand_back_if_stuck(edit self, name: Name) {
 }
 
 // The three reasons for an unfinished copy to leave its printer. Otherwise it waits out any trouble
-// there, so that it ends up in one piece.
+// there, so that it ends up in one piece. `lose_sheet` deals with a first sheet that keeps jamming.
 fn Spooler.must_leave(self, name: Name, job: Job, sheets_out: Size) -> Bool {
+  claim result
+    == (not @is_equipped_for(name, job.order)
+      or @books.held_for(name) is not none
+      or (sheets_out == 0 and (job.has_pause or not @is_ready_for(name, job.order))))
+
   is_unsuited = not @suits(name, job.order)
   is_held = @books.held_for(name) is not none  // An earlier release gave held printers other work.
   cannot_start = sheets_out == 0 and (job.has_pause or not @can_print_now(name, job.order))
